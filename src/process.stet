@@ -1,0 +1,74 @@
+// What one look at the system shows of a process, and the names that the process goes by.
+
+pub type Pid = Int where it > 0
+
+// A higher nice value is a lower priority.
+pub type Nice = Int where -20 <= it <= 19
+
+// Pids are reused, so it takes the start time too to name one process.
+pub data Identity { pid: Pid, start_time: Int }
+
+// Linux schedules threads and not processes, so each thread has its own priority and counters.
+pub data Thread {
+  id: Pid,
+  nice: Nice = 0,
+  has_special_policy: Bool = false,  // It's real-time or idle, and so ignores its nice value.
+  running_ns: u64 = 0,
+  waiting_ns: u64 = 0,  // The time that it was ready to run, but had no CPU.
+  sleeps: u64 = 0,      // How often it gave up the CPU by itself.
+}
+
+pub type Threads = List<Thread> where it.size > 0
+
+// How a process can reach the person at the computer. It's `unknown` if the system won't say.
+pub type Contact = detached | terminal | window | unknown
+
+pub data Process {
+  identity: Identity,
+  parent: Pid?,
+  name: Text,  // The kernel's name for it, which is cut off at 15 bytes.
+  threads: Threads,
+  is_own: Bool,
+
+  // These are only read for the user's own processes.
+  executable: Text? = none,
+  arguments: List<Text> = [],
+  contact: Contact = :unknown,
+}
+
+const interpreters: [Str] = [
+  "bash", "dash", "java", "lua", "node", "nodejs", "perl", "php", "python", "ruby", "sh", "zsh",
+]
+
+pub fn file_name(path: Str) -> Str {
+  (before, after) = path.cut_last('/')
+  after else before
+}
+
+// The nice value of its most favored thread.
+pub fn Process.nice(self) -> Nice {
+  claim every thread in @threads { result <= thread.nice }
+  claim any thread in @threads { result == thread.nice }
+
+  favored = @threads.min_by(thread => thread.nice) else panic("a process has a thread")
+  favored.nice
+}
+
+pub fn Process.program(self) -> Str { file_name(@executable else return @name) }
+
+// The name that its runs are remembered by. An interpreter's includes the script, since one Python
+// program says nothing about another. Other arguments are left out, as they vary and may be
+// private.
+pub fn Process.command(self) -> Text {
+  if @script() is some(script) { "{@program()} {script}" } else { @program() }
+}
+
+fn Process.script(self) -> Str? {
+  if not interpreters.has(@program().trim_chars(ascii_set("0123456789."))) { return none }
+  for at, argument in @arguments {
+    if argument is "-c" | "-e" { return none }  // What follows is code.
+    if at > 0 and not argument.starts_with("-") { return file_name(argument) }
+  }
+
+  none
+}
