@@ -1,0 +1,71 @@
+// Finds out whether a process can reach the person at the computer, from the files it has open.
+import error
+import io
+import unix
+import ./kernel { Kernel }
+import ./process { Contact, Pid, file_name }
+
+// The connections to X11 and Wayland servers, at one moment.
+pub type Displays {
+  sockets: Set<Int>,  // The inodes of both ends, so that the server counts as having a window too.
+  network: List<u8>,  // The network namespace that they were listed in.
+}
+
+pub fn Displays.find() -> Displays {
+  connected = Kernel.unix_sockets() catch e {
+    fail error.other("can't tell which programs have windows (sock_diag): {e.message}")
+  }
+
+  :target(network) = Kernel.process_link(unix.Process.pid(), "ns/net")
+    else fail error.other("can't tell which network namespace this is")
+
+  var sockets = Set<Int>()
+  for socket in connected {
+    if is_display(socket.address.utf8_lossy()) { sockets.extend([socket.inode, socket.peer_inode]) }
+  }
+
+  Displays { sockets, network }
+}
+
+fn is_display(address: Str) -> Bool {
+  address.contains("/.X11-unix/X") or file_name(address).starts_with("wayland-")
+}
+
+fn is_terminal(path: [u8]) -> Bool {
+  path.starts_with("/dev/pts/") or path.starts_with("/dev/tty")
+}
+
+fn socket_inode(path: [u8]) -> Int? {
+  (try (try path.strip_prefix("socket:[")).strip_suffix("]")).to_int()
+}
+
+// Being in the foreground isn't enough to be at a terminal, since on some desktops the whole
+// session is in the foreground of the console that it started from.
+pub fn Displays.contact_of(self, pid: Pid, is_foreground: Bool) -> Contact {
+  files = open_files(pid) else return :unknown
+  sockets = files.filter_map(path => socket_inode(path))
+  if sockets.any(inode => @sockets.has(inode)) { return :window }
+  if is_foreground and files.any(path => is_terminal(path)) { return :terminal }
+
+  // The sockets of another namespace, such as a Flatpak's, weren't listed.
+  if sockets.is_empty() or @shares_network_with(pid) { :detached } else { :unknown }
+}
+
+fn Displays.shares_network_with(self, pid: Pid) -> Bool {
+  Kernel.process_link(pid, "ns/net") is :target(network) and network == @network
+}
+
+// Returns none unless it can tell what all of them are.
+fn open_files(pid: Pid) -> List<List<u8>>? {
+  descriptors = io.list_names("/proc/{pid}/fd") catch _ { return none }
+  var paths = List<List<u8>>()
+  for descriptor in descriptors {
+    match Kernel.process_link(pid, "fd/{descriptor}") {
+      :target(path) => paths.push(path)
+      :missing => {}  // It has just been closed.
+      :unreadable => return none
+    }
+  }
+
+  paths
+}

@@ -1,0 +1,52 @@
+import system { FakeDisk }
+import unix { FakeProcess }
+import ./fake_kernel { FakeKernel, link_to }
+import ./kernel { UnixSocket }
+
+const connections: List<UnixSocket> = [
+  UnixSocket { inode: 10, peer_inode: 11, address: "\0/tmp/.X11-unix/X0".bytes },
+  UnixSocket { inode: 20, peer_inode: 21, address: "/run/user/1000/wayland-0\0".bytes },
+  UnixSocket { inode: 30, peer_inode: 31, address: "/run/user/1000/bus\0".bytes },
+]
+
+with Kernel = FakeKernel { sockets: connections },
+  unix.Process = FakeProcess.new(),
+  Fs, Disk, FileInfo, FileControl = FakeDisk.new()
+
+fn contact_with(path: Str, is_foreground: Bool = false) -> Contact {
+  Fs.files["/proc/9/fd/0"] = []
+  Kernel.links["9/fd/0"] = link_to(path)
+  Displays.find().contact_of(9, is_foreground)
+}
+
+test "either end of a connection to a display is a window" {
+  expect contact_with("socket:[{each(10, 11, 20, 21)}]", each(false, true)) == :window
+}
+
+test "other files aren't" {
+  expect contact_with(each("socket:[31]", "pipe:[11]", "/dev/null"), each(false, true)) == :detached
+}
+
+test "a terminal only counts in its foreground" {
+  terminal = each("/dev/pts/3", "/dev/tty", "/dev/tty2")
+  expect contact_with(terminal, is_foreground: true) == :terminal
+  expect contact_with(terminal, is_foreground: false) == :detached
+}
+
+test "a socket of another network namespace might be a window" {
+  Kernel.links["9/ns/net"] = link_to("net:[2]")
+  expect contact_with("socket:[99]") == :unknown
+  expect contact_with("/dev/null") == :detached
+}
+
+test "so might a file that's hidden" {
+  expect Displays.find().contact_of(9, false) == :unknown
+  Fs.files["/proc/9/fd/1"] = []
+  Kernel.links["9/fd/1"] = :unreadable
+  expect contact_with("/dev/null") == :unknown
+}
+
+test "it doesn't guess if the kernel can't list sockets" {
+  Kernel.sockets = none
+  expect Displays.find() fails error.Error { .. }
+}

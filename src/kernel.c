@@ -1,0 +1,61 @@
+// The C side of kernel.stet.
+#include <errno.h>
+#include <limits.h>
+#include <linux/netlink.h>
+#include <linux/rtnetlink.h>
+#include <linux/sock_diag.h>
+#include <linux/unix_diag.h>
+#include <netinet/tcp.h>
+#include <stdio.h>
+#include <string.h>
+#include <sys/socket.h>
+#include <unistd.h>
+#include "stet.h"
+
+static Link kernel_process_link(int64_t pid, Text name) {
+  char path[PATH_MAX], target[PATH_MAX];
+  snprintf(path, sizeof path, "/proc/%lld/%s", (long long)pid, name.data);
+  ssize_t size = readlink(path, target, sizeof target);
+  if (size >= 0) return (Link){.kind = Link_target, .target = stet_bytes(target, size)};
+  return (Link){.kind = errno == ENOENT || errno == ESRCH ? Link_missing : Link_unreadable};
+}
+
+static UnixSocket parse_socket(struct nlmsghdr *header) {
+  struct unix_diag_msg *message = NLMSG_DATA(header);
+  UnixSocket parsed = {.inode = message->udiag_ino, .address = stet_bytes("", 0)};
+  int left = header->nlmsg_len - NLMSG_LENGTH(sizeof *message);
+  for (struct rtattr *field = (void *)(message + 1); RTA_OK(field, left); field = RTA_NEXT(field, left)) {
+    if (field->rta_type == UNIX_DIAG_NAME) parsed.address = stet_bytes(RTA_DATA(field), RTA_PAYLOAD(field));
+    if (field->rta_type == UNIX_DIAG_PEER) parsed.peer_inode = *(uint32_t *)RTA_DATA(field);
+  }
+  return parsed;
+}
+
+// Returns 0 or an errno. It asks by netlink because /proc/net/unix doesn't show a socket's peer.
+static int list_sockets(int netlink, UnixSocketList *sockets) {
+  struct { struct nlmsghdr header; struct unix_diag_req body; } request = {
+    {.nlmsg_len = sizeof request, .nlmsg_type = SOCK_DIAG_BY_FAMILY, .nlmsg_flags = NLM_F_REQUEST | NLM_F_DUMP},
+    {.sdiag_family = AF_UNIX, .udiag_states = 1 << TCP_ESTABLISHED, .udiag_show = UDIAG_SHOW_NAME | UDIAG_SHOW_PEER},
+  };
+  if (TEMP_FAILURE_RETRY(send(netlink, &request, sizeof request, 0)) < 0) return errno;
+
+  for (;;) {
+    _Alignas(struct nlmsghdr) char reply[8192];
+    ssize_t left = TEMP_FAILURE_RETRY(recv(netlink, reply, sizeof reply, MSG_TRUNC));
+    if (left < 0) return errno;
+    if (left == 0 || left > (ssize_t)sizeof reply) return EMSGSIZE;
+    for (struct nlmsghdr *header = (void *)reply; NLMSG_OK(header, left); header = NLMSG_NEXT(header, left)) {
+      // Both of these begin with 0 or a negated errno.
+      if (header->nlmsg_type == NLMSG_DONE || header->nlmsg_type == NLMSG_ERROR) return -*(int *)NLMSG_DATA(header);
+      stet_push(sockets, parse_socket(header));
+    }
+  }
+}
+
+static StetOutcome kernel_unix_sockets(StetOutcome ok(UnixSocketList result)) {
+  UnixSocketList sockets = {0};
+  int netlink = socket(AF_NETLINK, SOCK_RAW | SOCK_CLOEXEC, NETLINK_SOCK_DIAG);
+  int error = netlink < 0 ? errno : list_sockets(netlink, &sockets);
+  if (netlink >= 0) close(netlink);
+  return error ? stet_fail("%s", strerror(error)) : ok(sockets);
+}

@@ -1,0 +1,16 @@
+// The system calls that Stet's library doesn't have. kernel.c answers the port, and decides
+// nothing.
+import glue
+
+// A connected Unix socket. A server's end has the address that the server listens at.
+pub data UnixSocket { inode: Int, peer_inode: Int, address: List<u8> }
+
+pub type Link = target(List<u8>) | missing | unreadable
+
+pub port Kernel {
+  // Reads a link below /proc/PID, such as "exe" or "fd/3", and doesn't open what it leads to.
+  process_link(pid: Int, name: Str) readonly -> Link
+
+  // Lists the connected Unix sockets of this network namespace.
+  unix_sockets() readonly -> List<UnixSocket> fails glue.LibraryError
+}
