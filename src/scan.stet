@@ -1,0 +1,132 @@
+// Reads the processes from /proc.
+import error
+import io
+import unix
+import ./contact { Displays }
+import ./kernel { Kernel }
+import ./process { Identity, Nice, Pid, Process, Thread, Threads }
+
+// Every process that this user can see, apart from the watcher itself.
+pub fn all() -> List<Process> {
+  displays = Displays.find()
+  io.list_names("/proc")
+    .filter_map(name => Pid.of(try name.to_int()))
+    .filter(pid => pid != unix.Process.pid())
+    .filter_map(pid => read_process(pid, displays))
+}
+
+pub fn find(pid: Pid) -> Process? { read_process(pid, Displays.find()) }
+
+// The fields of a stat file that are needed. proc_pid_stat(5) describes them.
+data Stat {
+  name: Text,
+  is_dead: Bool,
+  parent: Pid?,
+  is_foreground: Bool,
+  is_kernel: Bool,
+  nice: Nice,
+  start_time: Int,
+  has_special_policy: Bool,
+}
+
+const kernel_thread_flag = 0x0020_0000
+
+fn parse_stat(text: Str) -> Stat? {
+  // A name can have spaces and parentheses of its own.
+  (start, some(rest)) = text.cut_last(')') else return none
+  fields = rest.words().list()
+  Stat {
+    name: try start.cut('(').1,
+    is_dead: (try fields.first()) is "Z" | "X",
+    parent: Pid.of(try stat_field(fields, 4)),
+    is_foreground: (try stat_field(fields, 5)) == (try stat_field(fields, 8)),
+    is_kernel: ((try stat_field(fields, 9)) & kernel_thread_flag) != 0,
+    nice: try Nice.of(try stat_field(fields, 19)),
+    start_time: try stat_field(fields, 22),
+    has_special_policy: (try stat_field(fields, 41)) is not 0 | 3,  // SCHED_OTHER and SCHED_BATCH
+  }
+}
+
+// `number` is the manual's, which counts the pid and the name as 1 and 2.
+fn stat_field(fields: [Str], number: Int) -> Int? { (try fields.get(number - 3)).to_int() }
+
+// `label` begins with a line break, which the kernel never lets a process's name put in this file.
+fn status_field(status: Str, label: Str) -> Str? {
+  (try status.cut_text(label).1).cut('\n').0.trim()
+}
+
+// Returns true if the real and the effective user are both this one.
+fn belongs_to(status: Str, user: Int) -> Bool? {
+  [real, effective, ..] = (try status_field(status, "\nUid:")).words().list() else return none
+  real.to_int() == user and effective.to_int() == user
+}
+
+fn parse_thread(id: Pid, stat: Str, schedstat: Str, status: Str) -> Thread? {
+  Stat { nice, has_special_policy, .. } = try parse_stat(stat)
+  [running, waiting, ..] = schedstat.words().list() else return none
+  Thread {
+    id,
+    nice,
+    has_special_policy,
+    running_ns: try running.to_u64(),
+    waiting_ns: try waiting.to_u64(),
+    sleeps: try (try status_field(status, "\nvoluntary_ctxt_switches:")).to_u64(),
+  }
+}
+
+// Returns none if the process has ended or is hidden. Linux reports an end in several ways,
+// depending on how far the read had got, so it's the folder that tells.
+fn read_file(folder: Path, name: Str) -> Text? {
+  contents = io.read("{folder}/{name}") catch e {
+    return if e.reason is :denied or not io.exists(folder) { none } else { fail e }
+  }
+
+  contents.utf8_lossy()
+}
+
+fn read_threads(pid: Pid) -> Threads? {
+  tasks: Path = "/proc/{pid}/task"
+  names = io.list_names(tasks) catch e {
+    return if not io.exists(tasks) { none } else { fail e }
+  }
+
+  Threads.of(names.filter_map(name => {
+    folder: Path = "{tasks}/{name}"
+    stat = try read_file(folder, "stat")
+    schedstat = try read_file(folder, "schedstat")
+    status = try read_file(folder, "status")
+    id = Pid.of(try name.to_int()) else fail malformed(pid)
+    parse_thread(id, stat, schedstat, status) else fail malformed(pid)
+  }))
+}
+
+fn read_process(pid: Pid, displays: Displays) -> Process? {
+  folder: Path = "/proc/{pid}"
+  stat = parse_stat(try read_file(folder, "stat")) else fail malformed(pid)
+  if stat.is_dead { return none }
+  is_mine =
+    belongs_to(try read_file(folder, "status"), unix.Process.user()) else fail malformed(pid)
+  var found = Process {
+    identity: Identity { pid, start_time: stat.start_time },
+    parent: stat.parent,
+    name: stat.name,
+    threads: try read_threads(pid),
+    is_own: is_mine and not stat.is_kernel and pid != 1,
+  }
+
+  if found.is_own {
+    found.arguments = (try read_file(folder, "cmdline")).split('\0').filter_map(word => {
+      if word.is_empty() { none } else { copy word }
+    })
+
+    if Kernel.process_link(pid, "exe") is :target(path) {
+      // An upgrade replaces the file of a program that's running.
+      found.executable = path.utf8_lossy().trim_suffix(" (deleted)")
+      found.contact = displays.contact_of(pid, stat.is_foreground)
+    }
+  }
+
+  found
+}
+
+fn malformed(pid: Pid) -> error.Error { error.other("/proc/{pid} isn't in the form expected") }

@@ -1,0 +1,83 @@
+import system { FakeDisk }
+import unix { FakeProcess }
+import ./fake_kernel { FakeKernel, link_to }
+
+with Kernel = FakeKernel {},
+  unix.Process = FakeProcess { own_user: 1000, own_pid: 77 },
+  Fs, Disk, FileInfo, FileControl = FakeDisk.new()
+
+fn stat_text(name: Str, state: Str = "R", flags: Int = 0, nice: Int = 0, policy: Int = 0) -> Text {
+  "9 ({name}) {state} 4 9 4 34816 4 {flags} 105 0 0 0 7 1 0 0 20 {nice} 1 0 3825 3133440 411 "
+    + "18446744073709551615 1 2 3 0 0 0 0 0 0 0 0 0 17 2 0 {policy} 0 0 0 1 2 3 4 5 6 7 0\n"
+}
+
+fn add_task(folder: Str, stat: Str, users: Str = "1000\t1000") {
+  Fs.files["{folder}/stat"] = stat.bytes
+  Fs.files["{folder}/schedstat"] = "5000 3000 12\n".bytes
+  status =
+    "Name:\tx\nUid:\t{users}\t0\t0\nvoluntary_ctxt_switches:\t8\nnonvoluntary_ctxt_switches:\t4\n"
+  Fs.files["{folder}/status"] = status.bytes
+}
+
+fn add_process(pid: Int, stat: Str, users: Str = "1000\t1000") {
+  for folder in ["/proc/{pid}", "/proc/{pid}/task/{pid}"] { add_task(folder, stat, users) }
+  Fs.files["/proc/{pid}/cmdline"] = "ffmpeg\0-i\0a b.mov\0".bytes
+  Fs.files["/proc/{pid}/fd/0"] = []
+  Kernel.links["{pid}/exe"] = link_to("/usr/bin/ffmpeg (deleted)")
+}
+
+test "a process is read with all of its threads" {
+  add_process(9, stat_text("a) S 1 (b"))
+  add_task("/proc/9/task/10", stat_text("worker", nice: -3, policy: 1))
+  main = Thread { id: 9, running_ns: 5000, waiting_ns: 3000, sleeps: 8 }
+  expect all() == [
+    Process {
+      identity: Identity { pid: 9, start_time: 3825 },
+      parent: 4,
+      name: "a) S 1 (b",
+      threads: [Thread { ..main, id: 10, nice: -3, has_special_policy: true }, main],
+      is_own: true,
+      executable: "/usr/bin/ffmpeg",
+      arguments: ["ffmpeg", "-i", "a b.mov"],
+      contact: :detached,
+    },
+  ]
+}
+
+test "other users' processes, setuid ones, the kernel's and init aren't the user's own" {
+  add_process(1, stat_text("init"))
+  add_process(2, stat_text("kthreadd", flags: 2129984))
+  add_process(3, stat_text("theirs"), users: "1001\t1001")
+  add_process(4, stat_text("sudo"), users: "1000\t0")
+  add_process(5, stat_text("setuid"), users: "1001\t1000")
+  expect all().map(found => found.is_own) == [false; 5]
+}
+
+test "the watcher, zombies and hidden processes are left out" {
+  add_process(77, stat_text("sure-enough"))
+  add_process(8, stat_text("dead", state: "Z"))
+  add_process(9, stat_text("hidden"))
+  Fs.denied = ["/proc/9/stat"]
+  expect all().is_empty()
+  expect find(10) is none
+}
+
+test "nothing is assumed of a process whose program is hidden" {
+  add_process(9, stat_text("ssh-agent"))
+  Kernel.links["9/exe"] = :unreadable
+  expect find(9)?.contact == :unknown
+}
+
+test "a kernel that doesn't measure waiting is reported" {
+  add_process(9, stat_text("ffmpeg"))
+  io.remove("/proc/9/task/9/schedstat")
+  expect all() fails io.Error { reason: :missing, .. }
+}
+
+test "any name is read back" (name: Text) {
+  expect parse_stat(stat_text(name, nice: 7)) is some(stat) and stat.name == name and stat.nice == 7
+}
+
+test "a stat file that's cut short is refused" {
+  expect parse_stat(stat_text("x").first_bytes(each(0..110))) is none
+}
