@@ -1,0 +1,45 @@
+// What a process did between two looks.
+import ./process { Thread }
+
+pub type Milliseconds = Size
+pub type Elapsed = Milliseconds where it > 0
+
+// The times are added up over all of its threads, so they can exceed the time that has elapsed.
+pub data Usage { elapsed: Elapsed, running: Milliseconds, waiting: Milliseconds, sleeps: Size }
+
+pub fn Usage.between(before: [Thread], after: [Thread], elapsed: Elapsed) -> Usage {
+  earlier = Map.of(before, thread => (thread.id, thread))
+  var running_ns = 0, waiting_ns = 0, sleeps = 0
+  for thread in after {
+    start = earlier.get(thread.id) else Thread { id: thread.id }  // A new thread starts from zero.
+
+    // If a counter has gone back, another thread has taken over this id, and there's no baseline.
+    running = thread.running_ns.checked_sub(start.running_ns) else continue
+    waiting = thread.waiting_ns.checked_sub(start.waiting_ns) else continue
+    slept = thread.sleeps.checked_sub(start.sleeps) else continue
+    running_ns += Int(running)
+    waiting_ns += Int(waiting)
+    sleeps += Int(slept)
+  }
+
+  Usage { elapsed, running: running_ns / 1_000_000, waiting: waiting_ns / 1_000_000, sleeps }
+}
+
+pub table Activity | is_busy: Bool {
+  solid            | true  // It worked, and seldom stopped to wait for anything.
+  choppy           | true  // It worked, but kept stopping, as a player or a server does.
+  light            | false
+  asleep           | false
+}
+
+const solid_ms_between_sleeps = 20
+
+// Waiting for a CPU counts as work, or a job would look idler the more crowded the machine was.
+pub fn Usage.activity(self) -> Activity {
+  claim result.is_busy == (4 * (@running + @waiting) >= 3 * @elapsed)
+
+  demand = @running + @waiting
+  if 4 * demand < @elapsed { return :asleep }
+  if 4 * demand < 3 * @elapsed { return :light }
+  if @running >= @sleeps * solid_ms_between_sleeps { :solid } else { :choppy }
+}

@@ -1,0 +1,19 @@
+fn thread(id: Int, running_ms: u64, waiting_ms: u64 = 0, sleeps: u64 = 0) -> Thread {
+  Thread { id, running_ns: running_ms * 1_000_000, waiting_ns: waiting_ms * 1_000_000, sleeps }
+}
+
+test "threads that stay, start and end are added up without going below zero" {
+  before = [thread(1, 100, 10, 1), thread(2, 9000, 9000, 90), thread(3, 500)]
+  after = [thread(1, 300, 30, 4), thread(3, 7, 70), thread(4, 50, 5, 2)]
+  expect Usage.between(before, after, 1000)
+    == Usage { elapsed: 1000, running: 250, waiting: 25, sleeps: 5 }
+}
+
+fn in_a_second(running: Size, waiting: Size = 0, sleeps: Size = 0) -> Activity {
+  Usage { elapsed: 1000, running, waiting, sleeps }.activity()
+}
+
+expect in_a_second(249) == :asleep and in_a_second(250) == :light
+expect in_a_second(749) == :light and in_a_second(750) == :solid
+expect in_a_second(100, waiting: 900) == :solid
+expect in_a_second(1000, sleeps: 50) == :solid and in_a_second(1000, sleeps: 51) == :choppy
