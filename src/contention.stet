@@ -1,0 +1,52 @@
+// Measures whether a process is in anyone's way, by the time that the scheduler kept threads
+// waiting for a CPU. A machine that's fully used but keeps nobody waiting isn't crowded.
+import ./process { Nice }
+import ./usage { Elapsed, Milliseconds, Usage }
+
+// The waiting that all processes did between two looks, by their nice values from -20 up.
+pub type Waits { by_nice: [Milliseconds; 40] = [0; 40] }
+
+pub fn Waits.new() -> Waits { Waits {} }
+
+pub fn Waits.add(edit self, nice: Nice, usage: Usage) { @by_nice[nice + 20] += usage.waiting }
+
+// Takes a process that has been added. Those with a lower priority than it are meant to wait for
+// it, so they don't count.
+pub fn Waits.reading_for(self, nice: Nice, usage: Usage) -> Reading {
+  Reading {
+    elapsed: usage.elapsed,
+    own_waiting: usage.waiting,
+    others_waiting: @by_nice[..nice + 21].sum() - usage.waiting,
+  }
+}
+
+pub data Reading { elapsed: Elapsed, own_waiting: Milliseconds, others_waiting: Milliseconds }
+
+// Others waited for a tenth of the time. The process waited too, so it's competing with them, and
+// isn't on a CPU of its own. That limit is lower, since one that's winning waits less.
+pub fn Reading.is_crowded(self) -> Bool {
+  10 * @others_waiting >= @elapsed and 50 * @own_waiting >= @elapsed
+}
+
+const looks_needed = 3
+
+// The latest readings for one process, back to the last that wasn't crowded.
+pub type Contention { pub readonly readings: List<Reading> = [] }
+  claim @readings.size <= looks_needed
+  claim every reading in @readings {
+    10 * reading.others_waiting >= reading.elapsed and reading.own_waiting > 0
+  }
+
+pub fn Contention.new() -> Contention { Contention {} }
+
+pub fn Contention.observe(edit self, reading: Reading) {
+  claim @readings.size
+    == if reading.is_crowded() { min(old @readings.size + 1, looks_needed) } else { 0 }
+  claim if reading.is_crowded() { @readings.last() == reading }
+
+  if not reading.is_crowded() { return @readings.clear() }
+  if @readings.size == looks_needed { _ = @readings.remove(0) }
+  @readings.push(reading)
+}
+
+pub fn Contention.is_sustained(self) -> Bool { @readings.size == looks_needed }
