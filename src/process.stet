@@ -72,3 +72,22 @@ fn Process.script(self) -> Str? {
 
   none
 }
+
+// Whether a user who wrote `command` might mean this process. It errs on the side of yes. Folders
+// are ignored, any argument counts since it may be a script, and each of several words has to
+// match.
+pub fn Process.answers_to(self, command: Str) -> Bool {
+  claim if command == @name or file_name(command) == @program() { result }
+  claim if @arguments.any(argument => file_name(argument) == file_name(command)) { result }
+
+  command == @name or @is_called(command) or command.words().all(word => @is_called(word))
+}
+
+const max_name_bytes = 15
+
+fn Process.is_called(self, path: Str) -> Bool {
+  wanted = file_name(path)
+  wanted == @program()
+    or wanted.first_bytes(max_name_bytes) == @name
+    or @arguments.any(argument => file_name(argument) == wanted)
+}

@@ -11,3 +11,17 @@ test "a process is as favored as its most favored thread" {
   threads: Threads = [Thread { id: 9, nice: 10 }, Thread { id: 10, nice: 3 }]
   expect Process { ..sample(9, "ffmpeg"), threads }.nice() == 3
 }
+
+test "a process answers to its program, its script and the command that it's remembered by" {
+  script = Process { ..sample(9, "python3 -W ignore /srv/pay.py"), executable: "/bin/python3.11" }
+  expect script.answers_to(
+    each("python3", "/bin/python3.11", "pay.py", "./pay.py", "python3 pay.py")
+  )
+  expect script.answers_to(script.command())
+  expect not script.answers_to(each("python", "pay", "python3 maps.py", "srv"))
+}
+
+test "and to a name that has spaces, or that the kernel has cut short" {
+  expect Process { ..sample(9, "firefox"), name: "Web Content" }.answers_to("Web Content")
+  expect Process { ..sample(9, "sh"), name: "end-of-year-acc" }.answers_to("end-of-year-accounts")
+}
