@@ -15,3 +15,10 @@ pub fn sample(pid: Pid, command_line: Str, parent: Pid? = none) -> Process {
     contact: :detached,
   }
 }
+
+// Moves a process on by this many milliseconds of running and of waiting for a CPU.
+pub fn work(edit worker: Process, running: u64, waiting: u64 = 0, sleeps: u64 = 0) {
+  worker.threads[0].running_ns += running * 1_000_000
+  worker.threads[0].waiting_ns += waiting * 1_000_000
+  worker.threads[0].sleeps += sleeps
+}

@@ -1,0 +1,100 @@
+import ./samples { sample, work }
+
+data Scene {
+  processes: List<Process>,
+  protected: List<Text> = [],
+  tracker: Tracker = Tracker.new(),
+  history: History = History.new(),
+}
+
+// Takes a look each second, while the processes with these pids share one CPU.
+fn Scene.run(edit self, looks: Int, busy: [Int] = []) {
+  for _ in 0..looks {
+    for edit member in @processes {
+      share = u64(1000 / max(busy.size, 1))
+      if busy.has(member.identity.pid) { work(edit member, share, waiting: 1000 - share) }
+    }
+
+    look = Look { processes: @processes, elapsed: 1000, protected: @protected }
+    @tracker.observe(look, 10_000, edit @history)
+  }
+}
+
+fn Scene.job(self, pid: Pid) -> Job {
+  @tracker.jobs.values().first_where(job => job.process.identity.pid == pid)
+    else panic("no such job")
+}
+
+test "evidence and contention build up, and a demotion uses them up" {
+  var scene = Scene { processes: [sample(2, "ffmpeg"), sample(3, "gdalwarp")] }
+  scene.run(6, busy: [2, 3])
+  expect scene.job(2).evidence.solid == 4000 and scene.job(2).contention.is_sustained()
+  scene.tracker.note_demotion(scene.processes[0].identity)
+  expect scene.job(2).evidence.solid == 0 and scene.job(3).evidence.solid == 4000
+  expect not scene.job(3).contention.is_sustained()
+}
+
+test "a reused pid or a new program starts with no evidence, and the old run is remembered" {
+  var scene = Scene { processes: [sample(2, "ffmpeg"), sample(3, "gdalwarp")] }
+  scene.run(6, busy: [2, 3])
+  if each(false, true) {
+    scene.processes[0].identity.start_time += 1
+  } else {
+    scene.processes[0].executable = "/usr/bin/vlc"
+  }
+
+  scene.run(1, busy: [2, 3])
+  expect scene.job(2).evidence.busy == 0 and not scene.job(2).contention.is_sustained()
+  expect scene.history.commands.keys() == ["ffmpeg"]
+    and scene.history.of("ffmpeg").runs == [:background]
+}
+
+test "every ancestor of a window is a launcher, and stays one after it has closed" {
+  viewer = Process { ..sample(4, "evince", parent: 3), contact: :window }
+  family = [sample(2, "python3 report.py"), sample(3, "make", 2), sample(5, "gs", 3), viewer]
+  var scene = Scene { processes: family }
+  scene.run(1)
+  _ = scene.processes.pop()
+  scene.run(1)
+  expect [2, 3, 5].map(pid => scene.job(pid).has_launched_interactive) == [true, true, false]
+  expect scene.history.commands.keys().sorted() == ["make", "python3 report.py"]
+  expect scene.history.of("make").launches_interactive
+}
+
+test "a launcher is found out even if it ends before the window opens" {
+  var scene = Scene { processes: [sample(3, "evince", parent: 2), sample(2, "report")] }
+  scene.run(1)
+  scene.processes = [Process { ..sample(3, "evince"), contact: :window }]
+  scene.run(1)
+  expect scene.history.of("report").launches_interactive
+}
+
+test "a browser's tab is interactive, but an editor's renderer isn't" {
+  browser = Process { ..sample(2, "firefox"), contact: :window }
+  var scene = Scene { processes: [browser, sample(3, "firefox -tab", 2), sample(4, "ffmpeg", 2)] }
+  scene.run(1)
+  expect scene.job(3).was_interactive and not scene.job(4).was_interactive
+}
+
+test "at a terminal, it's the process that waits for keys that's interactive" {
+  family = [sample(2, "git"), sample(3, "vim", 2), sample(4, "make"), sample(5, "cc", 4)]
+  var scene = Scene { processes: family.map(member => Process { ..member, contact: :terminal }) }
+  scene.run(3, busy: [5])
+  expect [2, 3, 4, 5].filter(pid => scene.job(pid).was_interactive) == [3]
+  expect scene.history.commands.keys() == ["git"]
+}
+
+test "protection reaches ancestors and descendants, even orphans, but not siblings" {
+  family = [sample(2, "make"), sample(4, "gzip", 3), sample(5, "cc", 2), sample(3, "backup", 2)]
+  var scene = Scene { processes: family, protected: ["backup"] }
+  scene.run(1)
+  _ = scene.processes.pop()
+  scene.run(1)
+  expect [2, 4, 5].filter(pid => scene.job(pid).protected_relatives.has("backup")) == [2, 4]
+}
+
+test "parents that form a circle don't hang it" {
+  var scene = Scene { processes: [sample(2, "a", 3), sample(3, "b", 2), sample(4, "c", 3)] }
+  scene.run(1)
+  expect scene.job(4).ancestors.map(ancestor => ancestor.pid) == [3, 2]
+}
