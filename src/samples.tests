@@ -1,5 +1,8 @@
 // Processes for tests to start from.
+import ./contention { Reading }
 import ./process { Identity, Pid, Process, Thread, file_name }
+import ./tracker { Job }
+import ./usage { Usage }
 
 // One of the user's own processes, with one thread and no window or terminal.
 pub fn sample(pid: Pid, command_line: Str, parent: Pid? = none) -> Process {
@@ -21,4 +24,15 @@ pub fn work(edit worker: Process, running: u64, waiting: u64 = 0, sleeps: u64 = 
   worker.threads[0].running_ns += running * 1_000_000
   worker.threads[0].waiting_ns += waiting * 1_000_000
   worker.threads[0].sleeps += sleeps
+}
+
+// A job that has been in a solid burst for this many seconds, while others waited for it.
+pub fn busy_job(worker: Process, seconds: Int) -> Job {
+  var job = Job { process: worker }
+  for _ in 0..=seconds {
+    job.evidence.observe(Usage { elapsed: 1000, running: 500, waiting: 500, sleeps: 0 }, 60_000)
+    job.contention.observe(Reading { elapsed: 1000, own_waiting: 500, others_waiting: 400 })
+  }
+
+  job
 }

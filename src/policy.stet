@@ -1,0 +1,110 @@
+// Decides whether a process may be demoted. Only this module can make a Demotion, and nothing is
+// demoted without one.
+import ./evidence { Patience }
+import ./history { Reputation }
+import ./process { Nice, Process }
+import ./tracker { Job }
+
+// All that a decision is based on.
+pub data Case { job: Job, reputation: Reputation, protected: List<Text>, patience: Patience }
+
+pub fn Case.weight(self) -> Int {
+  @job.evidence.from_bursts() + @job.evidence.from_sleep() + @reputation.weight(@patience)
+}
+
+pub fn Case.is_convincing(self) -> Bool { @job.evidence.is_in_burst and @weight() >= @patience }
+
+pub type Demotion { pub readonly case: Case, pub readonly to: Nice }
+  // The last three looks were crowded, which is all that a Contention holds, and there's enough
+  // evidence.
+  claim @case.job.contention.readings.size == 3
+  claim @case.weight() >= @case.patience
+
+  // Whatever its history, this very run is at work, and has been seen at it for a good while.
+  claim @case.job.evidence.is_in_burst and 2 * @case.job.evidence.busy >= @case.patience
+
+  // It isn't protected.
+  claim every command in @case.protected {
+    not @case.job.process.answers_to(command) and not @case.job.protected_relatives.has(command)
+  }
+
+  // It isn't in use, and isn't known to launch what is.
+  claim @case.job.process.contact is :detached and not @case.job.was_interactive
+  claim not @case.job.has_launched_interactive and not @case.reputation.launches_interactive
+  claim not is_well_known_launcher(@case.job.process)
+
+  // It's the user's own, and it goes down by one step.
+  claim @case.job.process.is_own
+  claim 0 <= @case.job.process.nice() < @to <= @case.job.process.nice() + 5
+
+// Why a process is left alone, however much evidence there is.
+pub type Exemption =
+  | not_own
+  | protected(Text)
+  | launcher
+  | interactive
+  | foreground
+  | unknown_contact
+  | special_priority
+  | lowest_priority
+
+pub type Verdict =
+  | demote(Demotion)
+  | unconvinced
+  | exempt(Exemption)
+  | uncrowded
+  | measuring  // It's crowded, but hasn't been for long.
+
+const step = 5
+const lowest: Nice = 19
+
+// These are launchers even before they're seen to be. A shell that's running a script is no
+// exception, since the script's next line may open anything.
+const launchers: [Str] = [
+  "ash", "bash", "busybox", "csh", "dash", "fish", "ksh", "mksh", "nu", "sh", "tcsh", "zsh",
+  "doas", "login", "mosh-server", "screen", "sshd", "sshd-session", "su", "sudo", "tmux",
+  "bwrap", "dbus-broker-launch", "dbus-daemon", "flatpak", "systemd", "xdg-open", "xinit",
+]
+
+fn is_well_known_launcher(candidate: Process) -> Bool {
+  launchers.has(candidate.program()) or launchers.has(candidate.name)
+}
+
+pub fn Case.exemption(self) -> Exemption? {
+  candidate = @job.process
+  if not candidate.is_own { return :not_own }
+  for command in @protected {
+    if candidate.answers_to(command) or @job.protected_relatives.has(command) {
+      return :protected(command)
+    }
+  }
+
+  if @job.was_interactive { return :interactive }
+  if @job.has_launched_interactive or @reputation.launches_interactive { return :launcher }
+  if is_well_known_launcher(candidate) { return :launcher }
+  match candidate.contact {
+    :window => return :interactive
+    :terminal => return :foreground
+    :unknown => return :unknown_contact
+    :detached => {}
+  }
+
+  if candidate.nice() < 0 or candidate.threads.any(thread => thread.has_special_policy) {
+    return :special_priority
+  }
+
+  if candidate.nice() == lowest { :lowest_priority } else { none }
+}
+
+pub fn judge(case: Case) -> Verdict {
+  // A job that meets every condition isn't let off.
+  claim (result is :demote(_))
+    == (case.is_convincing() and case.exemption() is none and case.job.contention.is_sustained())
+  claim if result is :demote(demotion) { identical(demotion.case, case) }
+
+  if not case.is_convincing() { return :unconvinced }
+  if case.exemption() is some(exemption) { return :exempt(exemption) }
+  if case.job.contention.readings.is_empty() { return :uncrowded }
+  if not case.job.contention.is_sustained() { return :measuring }
+  :demote(Demotion { case, to: min(case.job.process.nice() + step, lowest) })
+}

@@ -1,0 +1,67 @@
+import ./contention { Contention, Reading }
+import ./history { Run }
+import ./process { Thread }
+import ./samples { busy_job, sample }
+import ./usage { Usage }
+
+fn case_after(seconds: Int, runs: List<Run> = []) -> Case {
+  job = busy_job(sample(9, "ffmpeg"), seconds)
+  Case { job, reputation: Reputation { runs }, protected: ["qgis"], patience: 60_000 }
+}
+
+fn seconds_to_demotion(runs: List<Run>) -> Int? {
+  for seconds in 0..100 {
+    if judge(case_after(seconds, runs)) is :demote(_) { return seconds }
+  }
+
+  none
+}
+
+expect seconds_to_demotion([]) == 40
+expect seconds_to_demotion(List.filled(5, Run.background)) == 30
+expect seconds_to_demotion(List.filled(5, Run.other)) == 60
+
+test "each step is 5, down to 19" {
+  (from, to) = each((0, 5), (5, 10), (7, 12), (15, 19), (18, 19))
+  var case = case_after(60)
+  case.job.process.threads[0].nice = from
+  expect judge(case) is :demote(demotion) and demotion.to == to
+}
+
+test "evidence isn't enough without lasting contention" {
+  var case = case_after(180)
+  case.job.contention = Contention.new()
+  expect judge(case) is :uncrowded
+  case.job.contention.observe(Reading { elapsed: 1000, own_waiting: 900, others_waiting: 9000 })
+  expect judge(case) is :measuring
+}
+
+test "a job that has just stopped working isn't demoted for what it did before" {
+  var case = case_after(180)
+  case.job.evidence.observe(Usage { elapsed: 1000, running: 0, waiting: 0, sleeps: 1 }, 60_000)
+  expect case.weight() > case.patience and judge(case) is :unconvinced
+}
+
+fn exemption_if(change: fn(edit Case)) -> Exemption? {
+  var case = case_after(180)
+  change(edit case)
+  if judge(case) is :exempt(exemption) { exemption } else { none }
+}
+
+expect exemption_if(case => case.job.process.is_own = false) == :not_own
+expect exemption_if(case => case.protected.push("/bin/ffmpeg")) == :protected("/bin/ffmpeg")
+expect exemption_if(case => case.job.protected_relatives.extend(["qgis"])) == :protected("qgis")
+expect exemption_if(case => case.job.protected_relatives.extend(["unprotected"])) is none
+expect exemption_if(case => case.job.was_interactive = true) == :interactive
+expect exemption_if(case => case.job.has_launched_interactive = true) == :launcher
+expect exemption_if(case => case.reputation.launches_interactive = true) == :launcher
+expect exemption_if(case => case.job.process.executable = "/bin/dash") == :launcher
+expect exemption_if(case => case.job.process.contact = :window) == :interactive
+expect exemption_if(case => case.job.process.contact = :terminal) == :foreground
+expect exemption_if(case => case.job.process.contact = :unknown) == :unknown_contact
+expect exemption_if(case => case.job.process.threads[0].nice = 19) == :lowest_priority
+
+test "one thread that was given priority on purpose exempts the process" {
+  audio = each(Thread { id: 10, nice: -11 }, Thread { id: 10, has_special_policy: true })
+  expect exemption_if(case => case.job.process.threads.push(audio)) == :special_priority
+}
