@@ -1,0 +1,71 @@
+// Puts decisions into words. Evidence is given in points, of which a demotion needs 100.
+import printf
+import ./history { Reputation }
+import ./policy { Case, Demotion, Exemption }
+import ./process { Process }
+
+// A process chooses its own name, so it could otherwise forge a line of the log.
+fn printable(name: Str) -> Text { printf.replace_control_chars(name) }
+
+pub fn title(subject: Process) -> Text {
+  "{printable(subject.command())} (pid {subject.identity.pid})"
+}
+
+pub fn demotion(decided: Demotion, is_dry_run: Bool) -> Text {
+  case = decided.case
+  readings = case.job.contention.readings
+  waited = Duration.from_ms(readings.sum(reading => reading.others_waiting))
+  elapsed = Duration.from_ms(readings.sum(reading => reading.elapsed))
+  verb = if is_dry_run { "Would lower" } else { "Lowering" }
+  "{verb} {title(case.job.process)} from nice {case.job.process.nice()} to {decided.to}: "
+    + "other processes waited {waited} for a CPU in the last {elapsed}. {evidence(case)}"
+}
+
+pub fn exemption(case: Case, reason: Exemption) -> Text {
+  words: Text = match reason {
+    :not_own => "it isn't yours"
+    :protected(command) =>
+      "it is, starts or was started by {printable(command)}, which is protected"
+    :launcher => "it's known to launch interactive programs, which would inherit the change"
+    :interactive => "it's an interactive program, or part of one"
+    :foreground => "it's in the foreground of a terminal"
+    :unknown_contact => "the system won't say whether it has a window"
+    :special_priority => "it was given a special priority on purpose"
+    :lowest_priority => "it already has the lowest priority"
+  }
+
+  "Leaving {title(case.job.process)} alone: {words}."
+}
+
+pub fn uncrowded(case: Case) -> Text {
+  "Leaving {title(case.job.process)} alone for now: it isn't crowding anything. {evidence(case)}"
+}
+
+fn evidence(case: Case) -> Text {
+  gathered = case.job.evidence
+  bursts = points(gathered.from_bursts(), case)
+  sleep = points(gathered.from_sleep(), case)
+  total = points(case.weight(), case)
+  past = points(case.reputation.weight(case.patience), case)
+  burst_time = Duration.from_ms(gathered.from_bursts())
+  habit = if gathered.from_sleep() > 0 { "seldom" } else { "often" }
+  "Evidence {total} of 100: {bursts} for {burst_time} in long bursts, "
+    + "{sleep} for {habit} sleeping, {past} for {runs(case.reputation)}."
+}
+
+fn points(weight: Int, case: Case) -> Int { 100 * weight / case.patience }
+
+fn runs(reputation: Reputation) -> Text {
+  if reputation.runs.is_empty() { return "no earlier runs" }
+  "background work in {reputation.background_runs()} of {reputation.runs.size.with_noun("recent run", "recent runs")}"
+}
+
+pub fn reputation(command: Str, learned: Reputation) -> Text {
+  summary = if learned.launches_interactive {
+    "launches interactive programs"
+  } else {
+    runs(learned)
+  }
+
+  "{printable(command)}: {summary}"
+}
