@@ -14,8 +14,8 @@ pub fn title(subject: Process) -> Text {
 pub fn demotion(decided: Demotion, is_dry_run: Bool) -> Text {
   case = decided.case
   readings = case.job.contention.readings
-  waited = Duration.from_ms(readings.sum(reading => reading.others_waiting))
-  elapsed = Duration.from_ms(readings.sum(reading => reading.elapsed))
+  waited = seconds(readings.sum(reading => reading.others_waiting))
+  elapsed = seconds(readings.sum(reading => reading.elapsed))
   verb = if is_dry_run { "Would lower" } else { "Lowering" }
   "{verb} {title(case.job.process)} from nice {case.job.process.nice()} to {decided.to}: "
     + "other processes waited {waited} for a CPU in the last {elapsed}. {evidence(case)}"
@@ -47,11 +47,13 @@ fn evidence(case: Case) -> Text {
   sleep = points(gathered.from_sleep(), case)
   total = points(case.weight(), case)
   past = points(case.reputation.weight(case.patience), case)
-  burst_time = Duration.from_ms(gathered.from_bursts())
+  burst_time = seconds(gathered.from_bursts())
   habit = if gathered.from_sleep() > 0 { "seldom" } else { "often" }
   "Evidence {total} of 100: {bursts} for {burst_time} in long bursts, "
     + "{sleep} for {habit} sleeping, {past} for {runs(case.reputation)}."
 }
+
+fn seconds(ms: Int) -> Duration { Duration.from_ms(ms - ms % 100) }
 
 fn points(weight: Int, case: Case) -> Int { 100 * weight / case.patience }
 

@@ -1,20 +1,69 @@
 import cli
+import error
 import io
+import sockets
+import system
+import zone
+import ./explain
+import ./process { Identity, Pid }
 import ./protection
+import ./scan
+import ./state
+import ./watcher
 
 // Learns which of your processes are background work, and lowers their priority when the machine is
 // crowded.
 type Action =
+  | watch(Watch)                 // watch until stopped
+  | history                      // show what has been learned about each command
   | protect(commands: Commands)  // never demote these commands, or what they start
   | unprotect(command: Text)     // take a command off that list
   | protected                    // list the protected commands
 
 type Commands = List<protection.Command> where it.size > 0
 
+data Watch {
+  interval: Interval = 5s,  // the time between looks
+  patience: Patience = 3m,  // how much evidence each step needs, in time spent in long bursts
+  under: Pid?,              // only demote this process and its descendants
+}
+
+type Interval = Duration where 100ms <= it <= 1h, "has to be from 100ms to 1h"
+type Patience = Duration where 1s <= it <= 24h, "has to be from 1s to 24h"
+
 Action is cli.Cli
+
+Watch is cli.Cli {
+  interval as "--interval TIME", patience as "--patience TIME", under as "--under PID"
+}
+
+fn identify(pid: Pid) -> Identity {
+  scan.find(pid)?.identity else fail error.other("there's no process {pid}")
+}
+
+fn watch(options: Watch) {
+  settings = watcher.Settings {
+    interval: options.interval,
+    patience: options.patience.ms(),
+    under: if options.under is some(pid) { identify(pid) } else { none },
+    zone: zone.local(system.time_zone()),
+  }
+
+  (_, received) = sockets.until_signal([:int, :term, :hup], 5s, () => watcher.run(settings))
+  if received is some(signal) { Signals.exit_with_signal(signal) }
+}
+
+fn show_history() {
+  learned = state.load_history()
+  for command in learned.commands.keys().sorted() {
+    Console.print(explain.reputation(command, learned.of(command)))
+  }
+}
 
 fn run(action: Action) {
   match action {
+    :watch(options) => watch(options)
+    :history => show_history()
     :protect(commands) => protection.protect(commands)
     :unprotect(command) => protection.unprotect(command)
     :protected => for command in protection.load() { Console.print(command) }

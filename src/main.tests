@@ -58,3 +58,25 @@ test "two commands at once act as if one ran after the other" with scenarios {
 test "whatever fails, the list is the old one or the new one" with scenarios {
   with_tool(() => check_all_or_nothing("protect qgis melt", reads: ["protected"]))
 }
+
+test "history shows what has been learned" with scenarios {
+  with_tool(() => {
+    expect run_command("history") == CommandResult {}
+    write_file(
+      "/home/clerk/.local/state/sure-enough/history.json",
+      `{"commands":{"melt":{"runs":["other","background"]},"git":{"launches_interactive":true}}}`,
+    )
+    expect run_command("history").stdout
+      == "git: launches interactive programs\nmelt: background work in 1 of 2 recent runs\n"
+  })
+}
+
+test "times and pids that are out of range are refused" with scenarios {
+  with_tool(() => {
+    for option in [
+      "--interval 99ms", "--interval 2h", "--patience 0s", "--patience 25h", "--under 0",
+    ] {
+      expect run_command("watch {option}").exit_code == 2
+    }
+  })
+}

@@ -1,0 +1,157 @@
+// These tests run the watcher on a simulated office computer that has one CPU.
+import clock { FakeRandom }
+import error
+import io
+import system { Disks, FakeDisk, FakeEnv, FakeLog }
+import unix { FakeProcess }
+import ./fake_kernel { FakeKernel, link_to }
+import ./kernel { Kernel, UnixSocket }
+
+const display = UnixSocket { inode: 10, peer_inode: 11, address: "/tmp/.X11-unix/X0".bytes }
+
+with Kernel = FakeKernel { sockets: [display] },
+  unix.Process = FakeProcess { own_user: 1000 },
+  Env = FakeEnv { vars: Map.of_pairs([("HOME", "/home/clerk")]), arguments: [] },
+  Fs, Disk, Disks, FileInfo, FileControl = FakeDisk.new(),
+  Random = FakeRandom.new(),
+  Log = FakeLog.new()
+
+const log_file = "/home/clerk/.local/state/sure-enough/decisions.log"
+const history_file = "/home/clerk/.local/state/sure-enough/history.json"
+
+data Program {
+  pid: Int,
+  name: Text,
+  parent: Int = 1,
+  is_busy: Bool = true,
+  has_window: Bool = false,
+  user: Int = 1000,
+  running_ms: Int = 0,
+  waiting_ms: Int = 0,
+}
+
+fn publish(program: Program) {
+  Program { pid, name, parent, user, running_ms, waiting_ms, .. } = program
+  stat = "{pid} ({name}) R {parent} 0 0 0 -1 {"0 ".repeat(10)}0 1 {"0 ".repeat(25)}"
+  for folder in ["/proc/{pid}", "/proc/{pid}/task/{pid}"] {
+    Fs.files["{folder}/stat"] = stat.bytes
+    Fs.files["{folder}/status"] = "\nUid:\t{user}\t{user}\nvoluntary_ctxt_switches:\t0\n".bytes
+    Fs.files["{folder}/schedstat"] = "{running_ms * 1_000_000} {waiting_ms * 1_000_000} 0".bytes
+  }
+
+  Fs.files["/proc/{pid}/cmdline"] = name.bytes
+  Fs.files["/proc/{pid}/fd/3"] = []
+  Kernel.links["{pid}/exe"] = link_to("/usr/bin/{name}")
+  Kernel.links["{pid}/fd/3"] = link_to(if program.has_window { "socket:[11]" } else { "/dev/null" })
+}
+
+// Runs just these programs for a while. The busy ones share the CPU equally.
+fn run_programs(take programs: List<Program>, time: Duration) {
+  for name in io.list_names("/proc") {
+    if name != "stat" { io.remove_tree("/proc/{name}") }
+  }
+
+  share = 1000 / max(programs.count(program => program.is_busy), 1)
+  for _ in 0..time.seconds() {
+    for edit program in programs {
+      if program.is_busy {
+        program.running_ms += share
+        program.waiting_ms += 1000 - share
+      }
+
+      publish(program)
+    }
+
+    _ = tasks.sleep(1s)
+  }
+}
+
+fn usual() -> Settings {
+  Settings { interval: 5s, patience: 60_000, under: none, zone: zone.local("UTC0") }
+}
+
+fn watch_during(story: concurrent fn()) { watch_with(usual(), story) }
+
+fn watch_with(settings: Settings, story: concurrent fn()) {
+  Fs.files["/proc/stat"] = []
+  tasks.cancel_when(() => {
+    _ = tasks.sleep(500ms)
+    run(settings)
+  }, story)
+}
+
+// The decisions in the log, without their times or their reasons.
+fn decisions() -> List<Text> {
+  log = (Fs.files.get(log_file) else return []).utf8_lossy()
+  log.lines().map(line => copy line["2027-03-01 09:00:00 ".size..].cut(':').0)
+}
+
+const encoder = Program { pid: 20, name: "ffmpeg" }
+const accounts = Program { pid: 30, name: "gnucash", has_window: true }
+
+test "a job that crowds the accounts is demoted, and the accounts aren't" {
+  watch_during(() => run_programs([encoder, accounts], 1m))
+  expect decisions()
+    == ["Would lower ffmpeg (pid 20) from nice 0 to 5", "Leaving gnucash (pid 30) alone"]
+  expect Console.print.calls.size == 2
+}
+
+test "a job that has the machine to itself is left alone, and that's said once" {
+  watch_during(() => run_programs([encoder], 10m))
+  expect decisions() == ["Leaving ffmpeg (pid 20) alone for now"]
+}
+
+test "another user's work counts as contention, and is never judged" {
+  watch_during(() => run_programs([encoder, Program { pid: 40, name: "qgis", user: 1001 }], 1m))
+  expect decisions() == ["Would lower ffmpeg (pid 20) from nice 0 to 5"]
+}
+
+test "only one family is judged if that's asked for" {
+  script = Program { pid: 40, name: "bash", is_busy: false }
+  programs = [encoder, script, Program { pid: 41, name: "gdalwarp", parent: 40 }]
+  settings = Settings { ..usual(), under: Identity { pid: 40, start_time: 0 } }
+  watch_with(settings, () => run_programs(programs, 1m))
+  expect decisions() == ["Would lower gdalwarp (pid 41) from nice 0 to 5"]
+}
+
+test "a launcher is remembered by the next watcher" {
+  viewer = Program { ..accounts, parent: 20, is_busy: false }
+  watch_during(() => run_programs([encoder, viewer], 10s))
+  watch_during(() => run_programs([Program { ..encoder, pid: 21 }, accounts], 5m))
+  expect decisions() == ["Leaving ffmpeg (pid 21) alone", "Leaving gnucash (pid 30) alone"]
+}
+
+fn run_encoder_five_times() {
+  for pid in 100..105 { run_programs([Program { ..encoder, pid }], 38s) }
+}
+
+test "earlier runs hasten a demotion" {
+  watch_during(() => {
+    run_encoder_five_times()
+    run_programs([Program { pid: 19, name: "melt" }, encoder], 44s)
+  })
+
+  expect decisions() == ["Would lower ffmpeg (pid 20) from nice 0 to 5"]
+}
+
+test "but they never bring one about, however crowded it is" {
+  crowd = [31, 32].map(pid => Program { ..accounts, pid, user: 0 })
+  watch_during(() => {
+    run_encoder_five_times()
+    run_programs(crowd + [Program { ..encoder, is_busy: false }], 5m)
+    run_programs(crowd + [Program { ..encoder, pid: 21 }], 29s)
+  })
+
+  expect decisions().is_empty()
+}
+
+test "a second watcher refuses to start" {
+  _lock = state.lock()
+  expect run(usual()) fails error.Error { .. }
+}
+
+test "a damaged history stops it, and is kept" {
+  Fs.files[history_file] = "\{".bytes
+  expect run(usual()) fails error.Error { .. }
+  expect Fs.files[history_file] == "\{"
+}
