@@ -21,6 +21,10 @@ pub fn demotion(decided: Demotion, is_dry_run: Bool) -> Text {
     + "other processes waited {waited} for a CPU in the last {elapsed}. {evidence(case)}"
 }
 
+pub fn setback(decided: Demotion, reason: Str) -> Text {
+  "Couldn't finish lowering {title(decided.case.job.process)}: {reason}."
+}
+
 pub fn exemption(case: Case, reason: Exemption) -> Text {
   words: Text = match reason {
     :not_own => "it isn't yours"

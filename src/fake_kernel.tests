@@ -4,6 +4,8 @@ import ./kernel { Kernel, Link, UnixSocket }
 pub shared type FakeKernel {
   pub links: Map<Text, Link> = Map(),  // By their paths below /proc.
   pub sockets: List<UnixSocket>? = [],
+  pub nice: Map<Int, Int> = Map(),  // Of the threads that have been lowered.
+  pub refuses: Bool = false,
 }
 
 pub FakeKernel is Kernel {
@@ -13,6 +15,14 @@ pub FakeKernel is Kernel {
 
   fn unix_sockets(self) -> List<UnixSocket> {
     @sockets else fail glue.LibraryError { message: "Protocol not supported" }
+  }
+
+  fn lower_thread(edit self, _pid: Int, thread: Int, nice: Int) fails glue.LibraryError {
+    if @refuses {
+      fail glue.LibraryError { message: "Operation not permitted" }
+    }
+
+    @nice[thread] = nice
   }
 }
 

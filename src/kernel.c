@@ -8,7 +8,9 @@
 #include <netinet/tcp.h>
 #include <stdio.h>
 #include <string.h>
+#include <sys/resource.h>
 #include <sys/socket.h>
+#include <sys/syscall.h>
 #include <unistd.h>
 #include "stet.h"
 
@@ -58,4 +60,14 @@ static StetOutcome kernel_unix_sockets(StetOutcome ok(UnixSocketList result)) {
   int error = netlink < 0 ? errno : list_sockets(netlink, &sockets);
   if (netlink >= 0) close(netlink);
   return error ? stet_fail("%s", strerror(error)) : ok(sockets);
+}
+
+static StetOutcome kernel_lower_thread(int64_t pid, int64_t thread, int64_t nice, StetOutcome ok(void)) {
+  // Signal 0 isn't sent. It checks that the thread still belongs to this process.
+  if (syscall(SYS_tgkill, pid, thread, 0) == 0) {
+    errno = 0;  // A nice value can be -1, so only errno tells of a failure.
+    int current = getpriority(PRIO_PROCESS, thread);
+    if (errno == 0 && (current >= nice || setpriority(PRIO_PROCESS, thread, nice) == 0)) return ok();
+  }
+  return errno == ESRCH ? ok() : stet_fail("%s", strerror(errno));
 }

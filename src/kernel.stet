@@ -13,4 +13,9 @@ pub port Kernel {
 
   // Lists the connected Unix sockets of this network namespace.
   unix_sockets() readonly -> List<UnixSocket> fails glue.LibraryError
+
+  // Sets the nice value of one of a process's threads, unless that would raise its priority or the
+  // thread has ended.
+  lower_thread(pid: Int, thread: Int, nice: Int) fails glue.LibraryError
+    require pid > 0 and thread > 0
 }

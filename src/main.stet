@@ -5,11 +5,16 @@ import sockets
 import system
 import zone
 import ./explain
+import ./kernel { Kernel }
+import ./priority
 import ./process { Identity, Pid }
 import ./protection
 import ./scan
 import ./state
 import ./watcher
+
+// No priority is ever changed without a Demotion, whose claims are the program's rules.
+claim never uses Kernel.lower_thread except [priority.lower]
 
 // Learns which of your processes are background work, and lowers their priority when the machine is
 // crowded.
@@ -26,6 +31,7 @@ data Watch {
   interval: Interval = 5s,  // the time between looks
   patience: Patience = 3m,  // how much evidence each step needs, in time spent in long bursts
   under: Pid?,              // only demote this process and its descendants
+  dry_run: Bool,            // say what would be demoted, and change no priority
 }
 
 type Interval = Duration where 100ms <= it <= 1h, "has to be from 100ms to 1h"
@@ -46,6 +52,7 @@ fn watch(options: Watch) {
     interval: options.interval,
     patience: options.patience.ms(),
     under: if options.under is some(pid) { identify(pid) } else { none },
+    is_dry_run: options.dry_run,
     zone: zone.local(system.time_zone()),
   }
 

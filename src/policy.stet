@@ -108,3 +108,21 @@ pub fn judge(case: Case) -> Verdict {
   if not case.job.contention.is_sustained() { return :measuring }
   :demote(Demotion { case, to: min(case.job.process.nice() + step, lowest) })
 }
+
+// Whether the decision still stands for the process as it is now. It may have run another program
+// or opened a window since it was judged, or ended and left its pid to another.
+pub fn Demotion.applies_to(self, current: Process) -> Bool {
+  claim if result {
+    current.identity == @case.job.process.identity
+      and current.is_own
+      and current.contact is :detached
+      and @to <= current.nice() + 5
+      and every command in @case.protected { not current.answers_to(command) }
+  }
+
+  judged = @case.job.process
+  current.identity == judged.identity
+    and current.command() == judged.command()
+    and current.nice() >= judged.nice()
+    and Case { ..@case, job: Job { ..@case.job, process: current } }.exemption() is none
+}

@@ -65,3 +65,16 @@ test "one thread that was given priority on purpose exempts the process" {
   audio = each(Thread { id: 10, nice: -11 }, Thread { id: 10, has_special_policy: true })
   expect exemption_if(case => case.job.process.threads.push(audio)) == :special_priority
 }
+
+fn still_applies_if(change: fn(edit Process)) -> Bool {
+  :demote(demotion) = judge(case_after(60)) else panic("it's convincing")
+  var current = copy demotion.case.job.process
+  change(edit current)
+  demotion.applies_to(current)
+}
+
+expect still_applies_if(current => current.threads.push(Thread { id: 10 }))
+expect not still_applies_if(current => current.identity.start_time += 1)
+expect not still_applies_if(current => current.executable = "/usr/bin/vlc")
+expect not still_applies_if(current => current.arguments.push("qgis"))
+expect not still_applies_if(current => current.contact = :window)

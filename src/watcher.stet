@@ -4,7 +4,9 @@ import zone
 import ./evidence { Patience }
 import ./explain
 import ./history { History }
+import ./kernel { Kernel }
 import ./policy { Case, Demotion, judge }
+import ./priority
 import ./process { Identity }
 import ./protection
 import ./scan
@@ -12,7 +14,13 @@ import ./state
 import ./tracker { Look, Tracker }
 import ./usage { Elapsed }
 
-pub data Settings { interval: Duration, patience: Patience, under: Identity?, zone: zone.Zone }
+pub data Settings {
+  interval: Duration,
+  patience: Patience,
+  under: Identity?,
+  is_dry_run: Bool,
+  zone: zone.Zone,
+}
 
 type Watcher {
   settings: Settings,
@@ -25,6 +33,9 @@ type Watcher {
 
 // Runs until it's canceled.
 pub fn run(settings: Settings) {
+  claim if settings.is_dry_run { Kernel.lower_thread never called }
+  claim never uses priority.lower except [Watcher.demote]
+
   _lock = state.lock()
   history = state.load_history()
   var watcher = Watcher { settings, history, saved_history: history, last_look: Clock.monotonic() }
@@ -102,10 +113,24 @@ fn Watcher.review(self, protected: [Text]) -> Review {
 }
 
 fn Watcher.demote(edit self, demotion: Demotion) {
-  @announce(explain.demotion(demotion, is_dry_run: true))
+  claim before priority.lower(lowered) {
+    identical(lowered, demotion) and state.log_decision returned _
+  }
+
+  line = @timestamped(explain.demotion(demotion, @settings.is_dry_run))
+  state.log_decision(line)
   demoted = demotion.case.job.process.identity
   @tracker.note_demotion(demoted)
   @explained.retain(((identity, _)) => identity != demoted)
+
+  var setback: Text? = none
+  if not @settings.is_dry_run {
+    priority.lower(demotion) catch e { setback = "{e}" }
+  }
+
+  // Printing can block for any length of time, so it comes afterward.
+  Console.print(line)
+  if setback is some(reason) { @announce(explain.setback(demotion, reason)) }
 }
 
 fn Watcher.explain_once(edit self, refusal: Refusal) {
@@ -116,7 +141,11 @@ fn Watcher.explain_once(edit self, refusal: Refusal) {
 }
 
 fn Watcher.announce(self, words: Str) {
-  line = "{@settings.zone.format("%Y-%m-%d %H:%M:%S", Clock.now())} {words}"
+  line = @timestamped(words)
   state.log_decision(line)
   Console.print(line)
+}
+
+fn Watcher.timestamped(self, words: Str) -> Text {
+  "{@settings.zone.format("%Y-%m-%d %H:%M:%S", Clock.now())} {words}"
 }

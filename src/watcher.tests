@@ -32,7 +32,8 @@ data Program {
 
 fn publish(program: Program) {
   Program { pid, name, parent, user, running_ms, waiting_ms, .. } = program
-  stat = "{pid} ({name}) R {parent} 0 0 0 -1 {"0 ".repeat(10)}0 1 {"0 ".repeat(25)}"
+  nice = Kernel.nice.get(pid) else 0
+  stat = "{pid} ({name}) R {parent} 0 0 0 -1 {"0 ".repeat(10)}{nice} 1 {"0 ".repeat(25)}"
   for folder in ["/proc/{pid}", "/proc/{pid}/task/{pid}"] {
     Fs.files["{folder}/stat"] = stat.bytes
     Fs.files["{folder}/status"] = "\nUid:\t{user}\t{user}\nvoluntary_ctxt_switches:\t0\n".bytes
@@ -67,7 +68,13 @@ fn run_programs(take programs: List<Program>, time: Duration) {
 }
 
 fn usual() -> Settings {
-  Settings { interval: 5s, patience: 60_000, under: none, zone: zone.local("UTC0") }
+  Settings {
+    interval: 5s,
+    patience: 60_000,
+    under: none,
+    is_dry_run: false,
+    zone: zone.local("UTC0"),
+  }
 }
 
 fn watch_during(story: concurrent fn()) { watch_with(usual(), story) }
@@ -92,8 +99,68 @@ const accounts = Program { pid: 30, name: "gnucash", has_window: true }
 test "a job that crowds the accounts is demoted, and the accounts aren't" {
   watch_during(() => run_programs([encoder, accounts], 1m))
   expect decisions()
-    == ["Would lower ffmpeg (pid 20) from nice 0 to 5", "Leaving gnucash (pid 30) alone"]
+    == ["Lowering ffmpeg (pid 20) from nice 0 to 5", "Leaving gnucash (pid 30) alone"]
   expect Console.print.calls.size == 2
+}
+
+test "it goes down in steps, and stops at the bottom" {
+  watch_during(() => run_programs([encoder, accounts], 10m))
+  expect Kernel.lower_thread.calls.map(call => (call.args.thread, call.args.nice))
+    == [(20, 5), (20, 10), (20, 15), (20, 19)]
+  expect decisions().last() == "Leaving ffmpeg (pid 20) alone"
+}
+
+test "a dry run only says what it would do" {
+  watch_with(Settings { ..usual(), is_dry_run: true }, () => run_programs([encoder, accounts], 1m))
+  expect decisions()[0] == "Would lower ffmpeg (pid 20) from nice 0 to 5" and Kernel.nice.is_empty()
+}
+
+test "a command that's protected while the watcher runs is never touched after that" {
+  look = each(9..=11)  // The tenth leads to the first demotion.
+  var steps_before = 0
+  _ = tasks.all(
+    () => {
+      _ = tasks.sleep(40s)
+      while Kernel.unix_sockets.calls.size < look { _ = tasks.sleep(1ms) }
+      protection.protect(["ffmpeg"])
+      steps_before = Kernel.lower_thread.calls.size
+    },
+    () => watch_during(() => run_programs([encoder, accounts], 3m)),
+  )
+  expect Kernel.lower_thread.calls.size == steps_before
+}
+
+test "nothing is demoted while the protected list can't be read, or the log can't be written" {
+  path = each("/home/clerk/.config/sure-enough/protected", log_file)
+  Fs.files[path] = []
+  watch_during(() => {
+    run_programs([accounts], 10s)
+    Fs.denied = [path]
+    run_programs([encoder, Program { ..accounts, pid: 31 }], 5m)
+    expect Kernel.nice.is_empty() and Log.lines.size == 1
+    Fs.denied = []
+    run_programs([Program { ..encoder, pid: 21 }, accounts], 1m)
+  })
+
+  expect Kernel.nice == Map.of_pairs([(21, 5)])
+}
+
+test "a process that runs another program just after it's judged isn't lowered" {
+  _ = tasks.all(
+    () => {
+      _ = tasks.sleep(40s)
+      while not Fs.files.has(log_file) { _ = tasks.sleep(100us) }
+      Kernel.links["20/exe"] = link_to("/usr/bin/vlc")
+    },
+    () => watch_during(() => run_programs([encoder, accounts], 1m)),
+  )
+  expect decisions()[1] == "Couldn't finish lowering ffmpeg (pid 20)" and Kernel.nice.is_empty()
+}
+
+test "if the system refuses, the log says so" {
+  Kernel.refuses = true
+  watch_during(() => run_programs([encoder, accounts], 1m))
+  expect decisions()[1] == "Couldn't finish lowering ffmpeg (pid 20)"
 }
 
 test "a job that has the machine to itself is left alone, and that's said once" {
@@ -103,7 +170,7 @@ test "a job that has the machine to itself is left alone, and that's said once" 
 
 test "another user's work counts as contention, and is never judged" {
   watch_during(() => run_programs([encoder, Program { pid: 40, name: "qgis", user: 1001 }], 1m))
-  expect decisions() == ["Would lower ffmpeg (pid 20) from nice 0 to 5"]
+  expect decisions() == ["Lowering ffmpeg (pid 20) from nice 0 to 5"]
 }
 
 test "only one family is judged if that's asked for" {
@@ -111,7 +178,7 @@ test "only one family is judged if that's asked for" {
   programs = [encoder, script, Program { pid: 41, name: "gdalwarp", parent: 40 }]
   settings = Settings { ..usual(), under: Identity { pid: 40, start_time: 0 } }
   watch_with(settings, () => run_programs(programs, 1m))
-  expect decisions() == ["Would lower gdalwarp (pid 41) from nice 0 to 5"]
+  expect decisions() == ["Lowering gdalwarp (pid 41) from nice 0 to 5"]
 }
 
 test "a launcher is remembered by the next watcher" {
@@ -131,7 +198,7 @@ test "earlier runs hasten a demotion" {
     run_programs([Program { pid: 19, name: "melt" }, encoder], 44s)
   })
 
-  expect decisions() == ["Would lower ffmpeg (pid 20) from nice 0 to 5"]
+  expect decisions() == ["Lowering ffmpeg (pid 20) from nice 0 to 5"]
 }
 
 test "but they never bring one about, however crowded it is" {
