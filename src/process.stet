@@ -13,6 +13,7 @@ pub data Thread {
   id: Pid,
   nice: Nice = 0,
   has_special_policy: Bool = false,  // It's real-time or idle, and so ignores its nice value.
+  is_runnable: Bool = false,         // It has a CPU, or is waiting for one.
   running_ns: u64 = 0,
   waiting_ns: u64 = 0,  // The time that it was ready to run, but had no CPU.
   sleeps: u64 = 0,      // How often it gave up the CPU by itself.

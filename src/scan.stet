@@ -20,6 +20,7 @@ pub fn find(pid: Pid) -> Process? { read_process(pid, Displays.find()) }
 // The fields of a stat file that are needed. proc_pid_stat(5) describes them.
 data Stat {
   name: Text,
+  is_runnable: Bool,
   is_dead: Bool,
   parent: Pid?,
   is_foreground: Bool,
@@ -37,6 +38,7 @@ fn parse_stat(text: Str) -> Stat? {
   fields = rest.words().list()
   Stat {
     name: try start.cut('(').1,
+    is_runnable: (try fields.first()) == "R",
     is_dead: (try fields.first()) is "Z" | "X",
     parent: Pid.of(try stat_field(fields, 4)),
     is_foreground: (try stat_field(fields, 5)) == (try stat_field(fields, 8)),
@@ -62,12 +64,13 @@ fn belongs_to(status: Str, user: Int) -> Bool? {
 }
 
 fn parse_thread(id: Pid, stat: Str, schedstat: Str, status: Str) -> Thread? {
-  Stat { nice, has_special_policy, .. } = try parse_stat(stat)
+  Stat { nice, has_special_policy, is_runnable, .. } = try parse_stat(stat)
   [running, waiting, ..] = schedstat.words().list() else return none
   Thread {
     id,
     nice,
     has_special_policy,
+    is_runnable,
     running_ns: try running.to_u64(),
     waiting_ns: try waiting.to_u64(),
     sleeps: try (try status_field(status, "\nvoluntary_ctxt_switches:")).to_u64(),

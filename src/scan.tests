@@ -29,7 +29,7 @@ fn add_process(pid: Int, stat: Str, users: Str = "1000\t1000") {
 test "a process is read with all of its threads" {
   add_process(9, stat_text("a) S 1 (b"))
   add_task("/proc/9/task/10", stat_text("worker", nice: -3, policy: 1))
-  main = Thread { id: 9, running_ns: 5000, waiting_ns: 3000, sleeps: 8 }
+  main = Thread { id: 9, is_runnable: true, running_ns: 5000, waiting_ns: 3000, sleeps: 8 }
   expect all() == [
     Process {
       identity: Identity { pid: 9, start_time: 3825 },

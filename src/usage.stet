@@ -5,11 +5,17 @@ pub type Milliseconds = Size
 pub type Elapsed = Milliseconds where it > 0
 
 // The times are added up over all of its threads, so they can exceed the time that has elapsed.
-pub data Usage { elapsed: Elapsed, running: Milliseconds, waiting: Milliseconds, sleeps: Size }
+pub data Usage {
+  elapsed: Elapsed,
+  running: Milliseconds,
+  waiting: Milliseconds,
+  sleeps: Size,
+  is_unbroken: Bool = false,  // One of its threads was runnable for the whole time.
+}
 
 pub fn Usage.between(before: [Thread], after: [Thread], elapsed: Elapsed) -> Usage {
   earlier = Map.of(before, thread => (thread.id, thread))
-  var running_ns = 0, waiting_ns = 0, sleeps = 0
+  var running_ns = 0, waiting_ns = 0, sleeps = 0, is_unbroken = false
   for thread in after {
     start = earlier.get(thread.id) else Thread { id: thread.id }  // A new thread starts from zero.
 
@@ -17,12 +23,29 @@ pub fn Usage.between(before: [Thread], after: [Thread], elapsed: Elapsed) -> Usa
     running = thread.running_ns.checked_sub(start.running_ns) else continue
     waiting = thread.waiting_ns.checked_sub(start.waiting_ns) else continue
     slept = thread.sleeps.checked_sub(start.sleeps) else continue
+
+    // Linux only counts a wait when it ends. So a starved thread shows none for a while, and then
+    // one that's longer than the time between looks.
+    never_slept = start.is_runnable and thread.is_runnable and slept == 0
+    if never_slept { is_unbroken = true }
+    elapsed_ns = elapsed * 1_000_000
+    waiting_ns += if never_slept and running == 0 {
+      elapsed_ns
+    } else {
+      min(Int(waiting), elapsed_ns)
+    }
+
     running_ns += Int(running)
-    waiting_ns += Int(waiting)
     sleeps += Int(slept)
   }
 
-  Usage { elapsed, running: running_ns / 1_000_000, waiting: waiting_ns / 1_000_000, sleeps }
+  Usage {
+    elapsed,
+    running: running_ns / 1_000_000,
+    waiting: waiting_ns / 1_000_000,
+    sleeps,
+    is_unbroken,
+  }
 }
 
 pub table Activity | is_busy: Bool {
@@ -36,9 +59,9 @@ const solid_ms_between_sleeps = 20
 
 // Waiting for a CPU counts as work, or a job would look idler the more crowded the machine was.
 pub fn Usage.activity(self) -> Activity {
-  claim result.is_busy == (4 * (@running + @waiting) >= 3 * @elapsed)
+  claim result.is_busy == (@is_unbroken or 4 * (@running + @waiting) >= 3 * @elapsed)
 
-  demand = @running + @waiting
+  demand = if @is_unbroken { @elapsed } else { @running + @waiting }
   if 4 * demand < @elapsed { return :asleep }
   if 4 * demand < 3 * @elapsed { return :light }
   if @running >= @sleeps * solid_ms_between_sleeps { :solid } else { :choppy }

@@ -17,3 +17,19 @@ expect in_a_second(249) == :asleep and in_a_second(250) == :light
 expect in_a_second(749) == :light and in_a_second(750) == :solid
 expect in_a_second(100, waiting: 900) == :solid
 expect in_a_second(1000, sleeps: 50) == :solid and in_a_second(1000, sleeps: 51) == :choppy
+
+test "a starved thread is busy, though Linux hasn't counted its wait yet" {
+  start = Thread { ..thread(1, 100), is_runnable: true }
+  starved = Usage.between([start], [start], 300)
+  expect starved.waiting == 300 and starved.activity() == :solid
+
+  waiting_ms = each(u64(150), 900)
+  served = Usage.between([start], [Thread { ..thread(1, 104, waiting_ms), is_runnable: true }], 300)
+  expect served.waiting == min(Int(waiting_ms), 300) and served.activity() == :solid
+}
+
+test "one that only happens to be awake at a look isn't" {
+  awake = Thread { ..thread(1, 100), is_runnable: true }
+  expect Usage.between([thread(1, 100)], [awake], 300).activity() == :asleep
+  expect Usage.between([awake], [Thread { ..awake, sleeps: 1 }], 300).activity() == :asleep
+}

@@ -32,8 +32,9 @@ data Program {
 
 fn publish(program: Program) {
   Program { pid, name, parent, user, running_ms, waiting_ms, .. } = program
+  state = if program.is_busy { "R" } else { "S" }
   nice = Kernel.nice.get(pid) else 0
-  stat = "{pid} ({name}) R {parent} 0 0 0 -1 {"0 ".repeat(10)}{nice} 1 {"0 ".repeat(25)}"
+  stat = "{pid} ({name}) {state} {parent} 0 0 0 -1 {"0 ".repeat(10)}{nice} 1 {"0 ".repeat(25)}"
   for folder in ["/proc/{pid}", "/proc/{pid}/task/{pid}"] {
     Fs.files["{folder}/stat"] = stat.bytes
     Fs.files["{folder}/status"] = "\nUid:\t{user}\t{user}\nvoluntary_ctxt_switches:\t0\n".bytes

@@ -1,0 +1,127 @@
+#!/usr/bin/env python3
+"""Runs the built program, $PROGRAM, on real processes that compete for one CPU.
+
+The watcher is always given --under, so it can't demote anything that this test didn't start.
+"""
+import os
+import re
+import signal
+import subprocess
+import sys
+import time
+
+PROGRAM = os.environ["PROGRAM"]
+os.environ.update(XDG_CONFIG_HOME=os.path.abspath("config"), XDG_STATE_HOME=os.path.abspath("state"))
+LOG = "state/sure-enough/decisions.log"
+START = os.getpriority(os.PRIO_PROCESS, 0)
+
+if not 0 <= START <= 9:
+    with open(os.environ["SKIP_FILE"], "w") as skip:
+        skip.write(f"it needs room for two steps, and was started at nice {START}")
+    sys.exit(0)
+
+# Each role is this script under another name. All of them end when the test closes their input.
+ROLE = """
+import os, pty, socket, subprocess, sys, threading, time
+role = os.path.basename(__file__)[:-3]
+lifeline = os.dup(0)
+start = lambda other: subprocess.Popen([sys.executable, other + ".py"])
+
+if role == "office":
+    for other in ["encoder", "payroll", "map", "menu", "prompt"]:
+        start(other)
+    for _ in range(1000):
+        subprocess.Popen(["cat"])
+if role == "menu":
+    start("viewer")
+if role == "prompt" and pty.fork()[0] != 0:
+    role = "terminal"
+if role in ("map", "viewer"):
+    server, client = socket.socket(socket.AF_UNIX), socket.socket(socket.AF_UNIX)
+    server.bind(f"\\0/test/.X11-unix/X{os.getpid()}")
+    server.listen()
+    client.connect(server.getsockname())
+    accepted = server.accept()
+if role == "encoder":
+    for _ in range(500):
+        threading.Thread(target=time.sleep, args=[600], daemon=True).start()
+
+def end_with_test():
+    os.read(lifeline, 1)
+    os._exit(0)
+
+threading.Thread(target=end_with_test).start()
+with open(role + ".pid", "w") as file:
+    file.write(f"{os.getpid()}\\n")
+if role not in ("office", "terminal", "viewer"):
+    os.sched_setaffinity(0, [max(os.sched_getaffinity(0))])
+    while True:
+        pass
+"""
+SPARED = {
+    "payroll": "which is protected",
+    "map": "it's an interactive program",
+    "menu": "it's known to launch interactive programs",
+    "prompt": "it's in the foreground of a terminal",
+}
+ROLES = ["office", "outsider", "encoder", "viewer", *SPARED]
+
+
+def read(path):
+    return open(path).read() if os.path.exists(path) else ""
+
+
+def wait_for(what, is_true):
+    deadline = time.monotonic() + 90
+    while not is_true():
+        assert time.monotonic() < deadline, f"still waiting for {what}:\n{read(LOG)}"
+        time.sleep(0.1)
+
+
+def nice_values(role):
+    threads = os.listdir(f"/proc/{int(read(role + '.pid'))}/task")
+    return {os.getpriority(os.PRIO_PROCESS, int(thread)) for thread in threads}
+
+
+def is_explained(role):
+    return re.search(rf"Leaving \S+ {role}\.py .* alone: .*{SPARED[role]}", read(LOG))
+
+
+def watch_until(what, is_true, *options):
+    command = [PROGRAM, "watch", "--interval", "300ms", "--patience", "2s", "--under", str(office.pid)]
+    watcher = subprocess.Popen([*command, *options], stdout=subprocess.PIPE, text=True)
+    logged_before = read(LOG)
+    try:
+        wait_for(what, is_true)
+        assert subprocess.run(command, timeout=30).returncode == 1, "two watchers ran"
+    finally:
+        watcher.terminate()
+    printed, _ = watcher.communicate(timeout=30)
+    assert watcher.returncode == -signal.SIGTERM, watcher.returncode
+    assert logged_before + printed == read(LOG), printed
+
+
+for role in ROLES:
+    with open(f"{role}.py", "w") as file:
+        file.write(ROLE)
+
+subprocess.run([PROGRAM, "protect", "payroll.py"], check=True)
+office, outsider = [
+    subprocess.Popen([sys.executable, script], stdin=subprocess.PIPE) for script in ["office.py", "outsider.py"]
+]
+wait_for("the roles to start", lambda: all(read(f"{role}.pid").endswith("\n") for role in ROLES))
+
+watch_until("a dry run's decision", lambda: "Would lower" in read(LOG), "--dry-run")
+assert all(nice_values(role) == {START} for role in ROLES)
+
+watch_until("the last step", lambda: nice_values("encoder") == {19} and all(map(is_explained, SPARED)))
+assert all(nice_values(role) == {START} for role in ROLES if role != "encoder"), read(LOG)
+steps = re.findall(r"Lowering \S+ (\S+) .* to (\d+):", read(LOG))
+assert steps == [("encoder.py", str(nice)) for nice in [*range(START + 5, 19, 5), 19]], steps
+
+history = subprocess.run([PROGRAM, "history"], check=True, capture_output=True, text=True).stdout
+assert "menu.py: launches interactive programs" in history, history
+
+for root in [office, outsider]:
+    root.communicate(timeout=30)
+print(read(LOG))
