@@ -41,11 +41,10 @@ pub fn run(settings: Settings) {
   var watcher = Watcher { settings, history, saved_history: history, last_look: Clock.monotonic() }
 
   // A failure now is probably in the setup. A later one, such as a full disk, may well pass.
-  watcher.take_turn()
+  watcher.take_whole_turn()
   var last_problem = ""
   while tasks.sleep(settings.interval) is :woke {
-    watcher.take_turn() catch e {
-      if tasks.is_canceled() { break }
+    watcher.take_whole_turn() catch e {
       if "{e}" != last_problem { Log.line("sure-enough: {e}") }
       last_problem = "{e}"
       continue
@@ -53,9 +52,10 @@ pub fn run(settings: Settings) {
 
     last_problem = ""
   }
-
-  as_cleanup(() => watcher.save_history())
 }
+
+// Stopping partway could lose what was learned, or leave a demotion in the log that wasn't made.
+fn Watcher.take_whole_turn(edit self) { tasks.uncanceled(forever, () => @take_turn()) }
 
 fn Watcher.take_turn(edit self) {
   lock = protection.lock()

@@ -158,6 +158,20 @@ test "a process that runs another program just after it's judged isn't lowered" 
   expect decisions()[1] == "Couldn't finish lowering ffmpeg (pid 20)" and Kernel.nice.is_empty()
 }
 
+test "a demotion that has been logged is made, even if the watcher is stopped just then" {
+  watch_during(() => {
+    tasks.cancel_when(
+      () => run_programs([encoder, accounts], 1m),
+      () => {
+        _ = tasks.sleep(40s)
+        while not Fs.files.has(log_file) { _ = tasks.sleep(100us) }
+      },
+    )
+  })
+
+  expect decisions()[0] == "Lowering ffmpeg (pid 20) from nice 0 to 5" and Kernel.nice.get(20) == 5
+}
+
 test "if the system refuses, the log says so" {
   Kernel.refuses = true
   watch_during(() => run_programs([encoder, accounts], 1m))
