@@ -45,6 +45,7 @@ if role in ("map", "viewer"):
 if role == "encoder":
     for _ in range(500):
         threading.Thread(target=time.sleep, args=[600], daemon=True).start()
+    os.setpriority(os.PRIO_PROCESS, threading.enumerate()[-1].native_id, 19)
 
 def end_with_test():
     os.read(lifeline, 1)
@@ -87,6 +88,12 @@ def is_explained(role):
     return re.search(rf"Leaving \S+ {role}\.py .* alone: .*{SPARED[role]}", read(LOG))
 
 
+def is_finished():
+    values = nice_values("encoder")
+    assert 19 in values, "the thread that began at the lowest priority was raised"
+    return values == {19} and all(map(is_explained, SPARED))
+
+
 def watch_until(what, is_true, *options):
     command = [PROGRAM, "watch", "--interval", "300ms", "--patience", "2s", "--under", str(office.pid)]
     watcher = subprocess.Popen([*command, *options], stdout=subprocess.PIPE, text=True)
@@ -112,9 +119,9 @@ office, outsider = [
 wait_for("the roles to start", lambda: all(read(f"{role}.pid").endswith("\n") for role in ROLES))
 
 watch_until("a dry run's decision", lambda: "Would lower" in read(LOG), "--dry-run")
-assert all(nice_values(role) == {START} for role in ROLES)
+assert all(nice_values(role) == ({START, 19} if role == "encoder" else {START}) for role in ROLES)
 
-watch_until("the last step", lambda: nice_values("encoder") == {19} and all(map(is_explained, SPARED)))
+watch_until("the last step", is_finished)
 assert all(nice_values(role) == {START} for role in ROLES if role != "encoder"), read(LOG)
 steps = re.findall(r"Lowering \S+ (\S+) .* to (\d+):", read(LOG))
 assert steps == [("encoder.py", str(nice)) for nice in [*range(START + 5, 19, 5), 19]], steps
