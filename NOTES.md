@@ -5,6 +5,7 @@ The spec is a short brief. Where it's silent, the program takes the side that de
 - **Is a long job in a terminal's foreground background work?** Taken as no, since someone may be waiting for it. It can be demoted once it's in the background.
 - **Does protecting a command protect what it starts?** Taken as yes, since a protected script's work is done by its children. What starts it is left alone too, or its next run would inherit a demotion.
 - **Is the machine crowded if background jobs only crowd each other?** Taken as yes. One job whose threads only crowd each other doesn't count.
+- **Should it lower a whole scheduling group, where nice values don't reach across groups?** Taken as no, since the group includes the shell or the app that started the job.
 
 ## Rules that must always hold
 1. Nothing is demoted unless the machine was measured to be crowded, and there's enough evidence that it's background work.
@@ -13,3 +14,18 @@ The spec is a short brief. Where it's silent, the program takes the side that de
 4. A program that I'm using, or one that's known to launch such programs, is left alone.
 5. Priority goes down one step at a time, never goes up, and only changes for my own processes.
 6. Every demotion is explained in writing before it's made, and a dry run makes none.
+
+## Other rules
+- Only one process is demoted at a look, the most convincing, and contention is then measured again for all of them.
+- A demotion covers all of a process's threads, but not the children that it already has. They're judged by themselves.
+- A command is its program's file name, plus the script's name for a well-known interpreter. Other arguments aren't saved or printed.
+- A protected command is matched without its folder, against a process's name, its program and each of its arguments. If it has several words, all have to match.
+- A shell is never demoted, even while it runs a script.
+- A process is interactive for life once it has had a window, or has slept in a terminal's foreground with no child to wait for. So is a descendant of a windowed program that runs the same executable, such as a browser's tab. All of their ancestors are launchers.
+- A process that runs another program starts with no evidence.
+- A run goes into the history when it's seen to end, if it was watched for half of the patience. It was background work if it was busy for three quarters of that time and never interactive.
+- Leaving a process alone is only explained if the evidence against it is enough, and once for each reason between steps.
+- A dry run writes the history and the log as usual. Since nothing changes, it keeps proposing the same step.
+- Only one watcher runs for each state folder. A damaged history keeps it from starting.
+- If the protected list can't be read or the log can't be written, nothing is demoted. A watcher that's already running says so once, and keeps trying.
+- The exit code is 2 for a wrong command line, and 1 for any other failure. A signal stops the watcher once it has finished its look.
