@@ -15,7 +15,8 @@ pub data Usage {
 
 pub fn Usage.between(before: [Thread], after: [Thread], elapsed: Elapsed) -> Usage {
   earlier = Map.of(before, thread => (thread.id, thread))
-  var running_ns = 0, waiting_ns = 0, sleeps = 0, is_unbroken = false
+  elapsed_ns = elapsed * 1_000_000
+  var running_ns = i128(0), waiting_ns = 0, sleeps = 0, is_unbroken = false
   for thread in after {
     start = earlier.get(thread.id) else Thread { id: thread.id }  // A new thread starts from zero.
 
@@ -23,25 +24,25 @@ pub fn Usage.between(before: [Thread], after: [Thread], elapsed: Elapsed) -> Usa
     running = thread.running_ns.checked_sub(start.running_ns) else continue
     waiting = thread.waiting_ns.checked_sub(start.waiting_ns) else continue
     slept = thread.sleeps.checked_sub(start.sleeps) else continue
+    if slept > u64(elapsed_ns) { continue }  // Nor is there one if it has leapt impossibly far.
 
     // Linux only counts a wait when it ends. So a starved thread shows none for a while, and then
     // one that's longer than the time between looks.
     never_slept = start.is_runnable and thread.is_runnable and slept == 0
     if never_slept { is_unbroken = true }
-    elapsed_ns = elapsed * 1_000_000
     waiting_ns += if never_slept and running == 0 {
       elapsed_ns
     } else {
-      min(Int(waiting), elapsed_ns)
+      Int(min(waiting, u64(elapsed_ns)))
     }
 
-    running_ns += Int(running)
+    running_ns += i128(running)
     sleeps += Int(slept)
   }
 
   Usage {
     elapsed,
-    running: running_ns / 1_000_000,
+    running: Int(running_ns / 1_000_000),
     waiting: waiting_ns / 1_000_000,
     sleeps,
     is_unbroken,

@@ -33,3 +33,15 @@ test "one that only happens to be awake at a look isn't" {
   expect Usage.between([thread(1, 100)], [awake], 300).activity() == :asleep
   expect Usage.between([awake], [Thread { ..awake, sleeps: 1 }], 300).activity() == :asleep
 }
+
+test "counters at their largest don't overflow" {
+  most = u64.max_value()
+  after = [
+    Thread { id: 1, sleeps: most },
+    Thread { id: 2, running_ns: most, waiting_ns: most },
+    Thread { id: 3, running_ns: most },
+  ]
+
+  expect Usage.between([], after, 1000)
+    == Usage { elapsed: 1000, running: 36_893_488_147_419, waiting: 1000, sleeps: 0 }
+}
