@@ -89,6 +89,12 @@ const max_name_bytes = 15
 fn Process.is_called(self, path: Str) -> Bool {
   wanted = file_name(path)
   wanted == @program()
-    or wanted.first_bytes(max_name_bytes) == @name
+    or is_kernel_name_for(@name, wanted)
     or @arguments.any(argument => file_name(argument) == wanted)
+}
+
+// The kernel may cut a name inside a character, and what's left of that is then read as U+FFFD.
+fn is_kernel_name_for(name: Str, whole: Str) -> Bool {
+  start = whole.first_bytes(max_name_bytes)
+  name == start or (start.size < whole.size and name.strip_suffix("\u{fffd}") == start)
 }

@@ -81,3 +81,11 @@ test "any name is read back" (name: Text) {
 test "a stat file that's cut short is refused" {
   expect parse_stat(stat_text("x").first_bytes(each(0..110))) is none
 }
+
+test "a process answers to its whole name, even if the kernel cut that inside a character" {
+  name = each("jahresabschlusß", "comptabilité-générale", "abcdefghijkl📒", "会計-年度末の処理")
+  add_process(9, stat_text("NAME"))
+  (start, some(rest)) = stat_text("NAME").cut_text("NAME") else panic("it has a name")
+  Fs.files["/proc/9/stat"] = concat([start, name.bytes[..15], rest])
+  expect find(9) is some(found) and found.answers_to(name)
+}
