@@ -42,6 +42,10 @@ const interpreters: [Str] = [
 ]
 
 pub fn file_name(path: Str) -> Str {
+  // It's all that follows the last slash.
+  claim path.ends_with(result) and not result.has('/')
+  claim result.size == path.size or path[path.size - result.size - 1] == '/'
+
   (before, after) = path.cut_last('/')
   after else before
 }
@@ -55,7 +59,11 @@ pub fn Process.nice(self) -> Nice {
   favored.nice
 }
 
-pub fn Process.program(self) -> Str { file_name(@executable else return @name) }
+pub fn Process.program(self) -> Str {
+  claim result == if @executable is some(path) { file_name(path) } else { @name }
+
+  file_name(@executable else return @name)
+}
 
 // The name that its runs are remembered by. An interpreter's includes the script, since one Python
 // program says nothing about another. Other arguments are left out, as they vary and may be
@@ -78,15 +86,28 @@ fn Process.script(self) -> Str? {
 // are ignored, any argument counts since it may be a script, and each of several words has to
 // match.
 pub fn Process.answers_to(self, command: Str) -> Bool {
-  claim if command == @name or file_name(command) == @program() { result }
-  claim if @arguments.any(argument => file_name(argument) == file_name(command)) { result }
+  claim result
+    == (command == @name
+      or @goes_by(file_name(command))
+      or every word in command.words() { @goes_by(file_name(word)) })
 
   command == @name or @is_called(command) or command.words().all(word => @is_called(word))
+}
+
+// The names of a process: its program's, any of its arguments', and any whose first 15 bytes are
+// the kernel's name for it. If those end inside a character, that one may be missing or garbled.
+spec fn Process.goes_by(self, wanted: Str) -> Bool {
+  wanted == @program()
+    or (any argument in @arguments { file_name(argument) == wanted })
+    or @name == wanted.first_bytes(15)
+    or (wanted.size > 15 and @name.bytes == wanted.first_bytes(15).bytes + "\u{fffd}".bytes)
 }
 
 const max_name_bytes = 15
 
 fn Process.is_called(self, path: Str) -> Bool {
+  claim result == @goes_by(file_name(path))
+
   wanted = file_name(path)
   wanted == @program()
     or is_kernel_name_for(@name, wanted)
