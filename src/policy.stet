@@ -122,7 +122,7 @@ pub fn Demotion.applies_to(self, current: Process) -> Bool {
 
   judged = @case.job.process
   current.identity == judged.identity
-    and current.command() == judged.command()
+    and current.runs_same_as(judged)
     and current.nice() >= judged.nice()
     and Case { ..@case, job: Job { ..@case.job, process: current } }.exemption() is none
 }

@@ -76,5 +76,6 @@ fn still_applies_if(change: fn(edit Process)) -> Bool {
 expect still_applies_if(current => current.threads.push(Thread { id: 10 }))
 expect not still_applies_if(current => current.identity.start_time += 1)
 expect not still_applies_if(current => current.executable = "/usr/bin/vlc")
+expect not still_applies_if(current => current.executable = "/opt/studio/ffmpeg")
 expect not still_applies_if(current => current.arguments.push("qgis"))
 expect not still_applies_if(current => current.contact = :window)

@@ -72,6 +72,14 @@ pub fn Process.command(self) -> Text {
   if @script() is some(script) { "{@program()} {script}" } else { @program() }
 }
 
+// Whether it's still running what it was. Two programs can have one file name, as a wrapper and
+// what it starts often do.
+pub fn Process.runs_same_as(self, earlier: Process) -> Bool {
+  @executable == earlier.executable
+    and @command() == earlier.command()
+    and @is_own == earlier.is_own
+}
+
 fn Process.script(self) -> Str? {
   if not interpreters.has(@program().trim_chars(ascii_set("0123456789."))) { return none }
   for at, argument in @arguments {

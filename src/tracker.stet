@@ -36,7 +36,7 @@ pub fn Tracker.observe(edit self, look: Look, patience: Patience, edit history: 
 
     usage = Usage.between(job.process.threads, current.threads, look.elapsed)
     waits.add(current.nice(), usage)
-    if job.process.command() == current.command() and job.process.is_own == current.is_own {
+    if current.runs_same_as(job.process) {
       job.evidence.observe(usage, patience)
       usages[current.identity] = usage
     } else {

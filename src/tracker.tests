@@ -40,7 +40,7 @@ test "a reused pid or a new program starts with no evidence, and the old run is 
   if each(false, true) {
     scene.processes[0].identity.start_time += 1
   } else {
-    scene.processes[0].executable = "/usr/bin/vlc"
+    scene.processes[0].executable = each("/usr/bin/vlc", "/opt/studio/ffmpeg")
   }
 
   scene.run(1, busy: [2, 3])
