@@ -25,7 +25,9 @@ pub type Demotion { pub readonly case: Case, pub readonly to: Nice }
 
   // It isn't protected.
   claim every command in @case.protected {
-    not @case.job.process.answers_to(command) and not @case.job.protected_relatives.has(command)
+    not @case.job.process.answers_to(command)
+      and not @case.job.protected_above.has(command)
+      and not @case.job.protected_below.has(command)
   }
 
   // It isn't in use, and isn't known to launch what is.
@@ -74,9 +76,8 @@ pub fn Case.exemption(self) -> Exemption? {
   candidate = @job.process
   if not candidate.is_own { return :not_own }
   for command in @protected {
-    if candidate.answers_to(command) or @job.protected_relatives.has(command) {
-      return :protected(command)
-    }
+    is_relative = @job.protected_above.has(command) or @job.protected_below.has(command)
+    if is_relative or candidate.answers_to(command) { return :protected(command) }
   }
 
   if @job.was_interactive { return :interactive }

@@ -50,8 +50,10 @@ fn exemption_if(change: fn(edit Case)) -> Exemption? {
 
 expect exemption_if(case => case.job.process.is_own = false) == :not_own
 expect exemption_if(case => case.protected.push("/bin/ffmpeg")) == :protected("/bin/ffmpeg")
-expect exemption_if(case => case.job.protected_relatives.extend(["qgis"])) == :protected("qgis")
-expect exemption_if(case => case.job.protected_relatives.extend(["unprotected"])) is none
+expect exemption_if(case => case.job.protected_above.extend(["qgis"])) == :protected("qgis")
+expect exemption_if(case => case.job.protected_below.extend(["qgis"])) == :protected("qgis")
+expect exemption_if(case => case.job.protected_above.extend(["unprotected"])) is none
+expect exemption_if(case => case.job.protected_below.extend(["unprotected"])) is none
 expect exemption_if(case => case.job.was_interactive = true) == :interactive
 expect exemption_if(case => case.job.has_launched_interactive = true) == :launcher
 expect exemption_if(case => case.reputation.launches_interactive = true) == :launcher

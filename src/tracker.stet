@@ -15,8 +15,11 @@ pub data Job {
   was_interactive: Bool = false,
   has_launched_interactive: Bool = false,
   ancestors: Set<Identity> = Set(),
-  started_by: Set<Text> = Set(),           // The commands of those ancestors that are the user's.
-  protected_relatives: Set<Text> = Set(),  // Protected commands seen in it, above it or below it.
+  started_by: Set<Text> = Set(),  // The commands of those ancestors that are the user's.
+
+  // Protected commands. Only the first kind is passed down, so that siblings aren't covered.
+  protected_above: Set<Text> = Set(),  // Seen in it or above it.
+  protected_below: Set<Text> = Set(),
 }
 
 pub type Tracker { pub readonly jobs: Map<Identity, Job> = Map() }
@@ -73,7 +76,8 @@ fn Job.end_run(edit self, patience: Patience, edit history: History) {
 // Passes what's known of each process up to its ancestors and down to its descendants.
 fn Tracker.trace_families(edit self, look: Look, usages: Map<Identity, Usage>) {
   by_pid = Map.of(look.processes, member => {
-    protected_as = look.protected.filter(command => member.answers_to(command))
+    var protected_as = look.protected.filter(command => member.answers_to(command))
+    protected_as.append(@jobs[member.identity].protected_above.keys())
     (member.identity.pid, Member { process: member, command: member.command(), protected_as })
   })
 
@@ -83,18 +87,18 @@ fn Tracker.trace_families(edit self, look: Look, usages: Map<Identity, Usage>) {
     is_waiting = not parents.has(pid) and usages.get(identity)?.activity() is some(:asleep)
     is_interactive = member.is_interactive(is_waiting)
     if is_interactive { @jobs[identity].was_interactive = true }
-    @jobs[identity].protected_relatives.extend(member.protected_as)
+    @jobs[identity].protected_above.extend(member.protected_as)
 
     for ancestor_pid in ancestors_of(pid, by_pid) {
       ancestor = by_pid[ancestor_pid]
       edit above = @jobs[ancestor.process.identity]
       if is_interactive { above.has_launched_interactive = true }
-      above.protected_relatives.extend(member.protected_as)
+      above.protected_below.extend(member.protected_as)
 
       edit below = @jobs[identity]
       _ = below.ancestors.add(ancestor.process.identity)
       if ancestor.process.is_own { _ = below.started_by.add(ancestor.command) }
-      below.protected_relatives.extend(ancestor.protected_as)
+      below.protected_above.extend(ancestor.protected_as)
       if ancestor.has_helper(member.process) { below.was_interactive = true }
     }
   }

@@ -90,7 +90,17 @@ test "protection reaches ancestors and descendants, even orphans, but not siblin
   scene.run(1)
   _ = scene.processes.pop()
   scene.run(1)
-  expect [2, 4, 5].filter(pid => scene.job(pid).protected_relatives.has("backup")) == [2, 4]
+  expect [2, 4, 5].filter(pid => scene.job(pid).protected_above.has("backup")) == [4]
+  expect [2, 4, 5].filter(pid => scene.job(pid).protected_below.has("backup")) == [2]
+}
+
+test "it reaches work that starts after the protected command has ended, or run another program" {
+  var scene = Scene { processes: [sample(3, "backup"), sample(4, "tar", 3)], protected: ["backup"] }
+  scene.run(1)
+  heir = each(3, 4)
+  scene.processes = [sample(heir, "tar"), sample(5, "gzip", heir)]
+  scene.run(1)
+  expect scene.job(5).protected_above.has("backup")
 }
 
 test "parents that form a circle don't hang it" {
