@@ -1,22 +1,34 @@
 // Measures whether a process is in anyone's way, by the time that the scheduler kept threads
 // waiting for a CPU. A machine that's fully used but keeps nobody waiting isn't crowded.
-import ./process { Nice }
+import ./process { Identity, Nice }
 import ./usage { Elapsed, Milliseconds, Usage }
 
-// The waiting that all processes did between two looks, by their nice values from -20 up.
-pub type Waits { by_nice: [Milliseconds; 40] = [0; 40] }
+pub data Load { nice: Nice, usage: Usage }
+
+// What all processes did between two looks.
+pub type Waits {
+  pub readonly loads: Map<Identity, Load> = Map(),
+  up_to: [Milliseconds; 40] = [0; 40],  // For each nice value from -20, the waiting at it or below.
+}
 
 pub fn Waits.new() -> Waits { Waits {} }
 
-pub fn Waits.add(edit self, nice: Nice, usage: Usage) { @by_nice[nice + 20] += usage.waiting }
+pub fn Waits.add(edit self, identity: Identity, load: Load) {
+  require not @loads.has(identity)
 
-// Takes a process that has been added. Those with a lower priority than it are meant to wait for
-// it, so they don't count.
-pub fn Waits.reading_for(self, nice: Nice, usage: Usage) -> Reading {
+  @loads[identity] = load
+  for level in load.nice + 20..40 { @up_to[level] += load.usage.waiting }
+}
+
+// Those with a lower priority than this process are meant to wait for it, so they don't count.
+pub fn Waits.reading_for(self, identity: Identity) -> Reading {
+  require @loads.has(identity)
+
+  Load { nice, usage } = @loads[identity]
   Reading {
     elapsed: usage.elapsed,
     own_waiting: usage.waiting,
-    others_waiting: @by_nice[..nice + 21].sum() - usage.waiting,
+    others_waiting: @up_to[nice + 20] - usage.waiting,
   }
 }
 

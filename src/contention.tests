@@ -3,8 +3,11 @@ fn waited(waiting: Size) -> Usage { Usage { elapsed: 1000, running: 500, waiting
 // Each process is a nice value and its waiting in one second. The answer is for the first.
 fn is_first_in_the_way(processes: [(Nice, Size)]) -> Bool {
   var waits = Waits.new()
-  for (nice, waiting) in processes { waits.add(nice, waited(waiting)) }
-  waits.reading_for(processes[0].0, waited(processes[0].1)).is_crowded()
+  for at, (nice, waiting) in processes {
+    waits.add(Identity { pid: at + 1, start_time: 0 }, Load { nice, usage: waited(waiting) })
+  }
+
+  waits.reading_for(Identity { pid: 1, start_time: 0 }).is_crowded()
 }
 
 expect is_first_in_the_way([(0, 20), (0, 60), (-20, 40)])

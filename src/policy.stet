@@ -3,7 +3,7 @@
 import ./evidence { Patience }
 import ./history { Reputation }
 import ./process { Nice, Process }
-import ./tracker { Job }
+import ./job { Job }
 
 // All that a decision is based on.
 pub data Case { job: Job, reputation: Reputation, protected: List<Text>, patience: Patience }

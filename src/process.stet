@@ -37,6 +37,9 @@ pub data Process {
   contact: Contact = :unknown,
 }
 
+// The processes that one look found.
+pub type Processes = Map<Pid, Process> where every pid, found in it { found.identity.pid == pid }
+
 const interpreters: [Str] = [
   "bash", "dash", "java", "lua", "node", "nodejs", "perl", "php", "python", "ruby", "sh", "zsh",
 ]

@@ -1,7 +1,7 @@
 // Processes for tests to start from.
 import ./contention { Reading }
-import ./process { Identity, Pid, Process, Thread, file_name }
-import ./tracker { Job }
+import ./process { Identity, Pid, Process, Processes, Thread, file_name }
+import ./job { Job }
 import ./usage { Usage }
 
 // One of the user's own processes, with one thread and no window or terminal.
@@ -17,6 +17,10 @@ pub fn sample(pid: Pid, command_line: Str, parent: Pid? = none) -> Process {
     arguments,
     contact: :detached,
   }
+}
+
+pub fn by_pid(processes: [Process]) -> Processes {
+  Map.of(processes, found => (found.identity.pid, found))
 }
 
 // Moves a process on by this many milliseconds of running and of waiting for a CPU.

@@ -4,15 +4,20 @@ import io
 import unix
 import ./contact { Displays }
 import ./kernel { Kernel }
-import ./process { Identity, Nice, Pid, Process, Thread, Threads }
+import ./process { Identity, Nice, Pid, Process, Processes, Thread, Threads }
 
 // Every process that this user can see, apart from the watcher itself.
-pub fn all() -> List<Process> {
+pub fn all() -> Processes {
   displays = Displays.find()
-  io.list_names("/proc")
-    .filter_map(name => Pid.of(try name.to_int()))
-    .filter(pid => pid != unix.Process.pid())
-    .filter_map(pid => read_process(pid, displays))
+  var processes: Processes = Map()
+  for name in io.list_names("/proc") {
+    pid = Pid.of(name.to_int() else continue) else continue
+    if pid == unix.Process.pid() { continue }
+    found = read_process(pid, displays) else continue
+    processes[found.identity.pid] = found
+  }
+
+  processes
 }
 
 pub fn find(pid: Pid) -> Process? { read_process(pid, Displays.find()) }

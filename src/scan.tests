@@ -30,7 +30,7 @@ test "a process is read with all of its threads" {
   add_process(9, stat_text("a) S 1 (b"))
   add_task("/proc/9/task/10", stat_text("worker", nice: -3, policy: 1))
   main = Thread { id: 9, is_runnable: true, running_ns: 5000, waiting_ns: 3000, sleeps: 8 }
-  expect all() == [
+  expect all().values() == [
     Process {
       identity: Identity { pid: 9, start_time: 3825 },
       parent: 4,
@@ -50,7 +50,7 @@ test "other users' processes, setuid ones, the kernel's and init aren't the user
   add_process(3, stat_text("theirs"), users: "1001\t1001")
   add_process(4, stat_text("sudo"), users: "1000\t0")
   add_process(5, stat_text("setuid"), users: "1001\t1000")
-  expect all().map(found => found.is_own) == [false; 5]
+  expect all().values().map(found => found.is_own) == [false; 5]
 }
 
 test "the watcher, zombies and hidden processes are left out" {

@@ -1,4 +1,5 @@
-import ./samples { sample, work }
+import ./process { Pid, Process }
+import ./samples { by_pid, sample, work }
 
 data Scene {
   processes: List<Process>,
@@ -15,7 +16,7 @@ fn Scene.run(edit self, looks: Int, busy: [Int] = []) {
       if busy.has(member.identity.pid) { work(edit member, share, waiting: 1000 - share) }
     }
 
-    look = Look { processes: @processes, elapsed: 1000, protected: @protected }
+    look = Look { processes: by_pid(@processes), elapsed: 1000, protected: @protected }
     @tracker.observe(look, 10_000, edit @history)
   }
 }
@@ -65,6 +66,23 @@ test "a launcher is found out even if it ends before the window opens" {
   var scene = Scene { processes: [sample(3, "evince", parent: 2), sample(2, "report")] }
   scene.run(1)
   scene.processes = [Process { ..sample(3, "evince"), contact: :window }]
+  scene.run(1)
+  expect scene.history.of("report").launches_interactive
+}
+
+test "or if the process in between has ended, and the launcher now runs another program" {
+  family = [sample(2, "report"), sample(3, "sh", 2), sample(4, "evince", 3)]
+  var scene = Scene { processes: family }
+  scene.run(1)
+  scene.processes = [sample(2, "ffmpeg"), Process { ..sample(4, "evince"), contact: :window }]
+  scene.run(1)
+  expect scene.job(2).has_launched_interactive
+}
+
+test "or if it left a helper behind, which opens the window later" {
+  var scene = Scene { processes: [sample(2, "report"), sample(3, "helper", 2)] }
+  scene.run(1)
+  scene.processes = [sample(3, "helper"), Process { ..sample(4, "evince", 3), contact: :window }]
   scene.run(1)
   expect scene.history.of("report").launches_interactive
 }
