@@ -10,11 +10,22 @@ pub type Waits {
   pub readonly loads: Map<Identity, Load> = Map(),
   up_to: [Milliseconds; 40] = [0; 40],  // For each nice value from -20, the waiting at it or below.
 }
+  claim every level in 0..40 {
+    @up_to[level] == @loads.entry_list().sum(entry => waiting_up_to(entry.value, level - 20))
+  }
+
+spec fn waiting_up_to(load: Load, nice: Int) -> Int {
+  if load.nice <= nice { load.usage.waiting } else { 0 }
+}
 
 pub fn Waits.new() -> Waits { Waits {} }
 
 pub fn Waits.add(edit self, identity: Identity, load: Load) {
   require not @loads.has(identity)
+  claim @loads.get(identity) == load
+  claim every other: Identity {
+    other == identity or @loads.get(other) == (old @loads).get(other)
+  }
 
   @loads[identity] = load
   for level in load.nice + 20..40 { @up_to[level] += load.usage.waiting }
@@ -23,6 +34,14 @@ pub fn Waits.add(edit self, identity: Identity, load: Load) {
 // Those with a lower priority than this process are meant to wait for it, so they don't count.
 pub fn Waits.reading_for(self, identity: Identity) -> Reading {
   require @loads.has(identity)
+  claim result.elapsed == @loads[identity].usage.elapsed
+  claim result.own_waiting == @loads[identity].usage.waiting
+
+  // It's all the waiting of the other processes that have the same or a higher priority.
+  claim result.others_waiting == @loads.entry_list().sum(entry => {
+    is_rival = entry.key != identity and entry.value.nice <= @loads[identity].nice
+    if is_rival { entry.value.usage.waiting } else { 0 }
+  })
 
   Load { nice, usage } = @loads[identity]
   Reading {
@@ -46,15 +65,18 @@ const looks_needed = 3
 pub type Contention { pub readonly readings: List<Reading> = [] }
   claim @readings.size <= looks_needed
   claim every reading in @readings {
-    10 * reading.others_waiting >= reading.elapsed and reading.own_waiting > 0
+    10 * reading.others_waiting >= reading.elapsed and 50 * reading.own_waiting >= reading.elapsed
   }
 
 pub fn Contention.new() -> Contention { Contention {} }
 
 pub fn Contention.observe(edit self, reading: Reading) {
-  claim @readings.size
-    == if reading.is_crowded() { min(old @readings.size + 1, looks_needed) } else { 0 }
-  claim if reading.is_crowded() { @readings.last() == reading }
+  claim if 10 * reading.others_waiting >= reading.elapsed
+      and 50 * reading.own_waiting >= reading.elapsed {
+    @readings == (old @readings).last_items(2) + [reading]
+  } else {
+    @readings.is_empty()
+  }
 
   if not reading.is_crowded() { return @readings.clear() }
   if @readings.size == looks_needed { _ = @readings.remove(0) }
