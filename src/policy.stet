@@ -90,7 +90,7 @@ pub fn Case.exemption(self) -> Exemption? {
     :detached => {}
   }
 
-  if candidate.nice() < 0 or candidate.threads.any(thread => thread.has_special_policy) {
+  if candidate.nice() < 0 or candidate.threads.any(thread => thread.scheduling is not :normal) {
     return :special_priority
   }
 

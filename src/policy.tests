@@ -64,7 +64,11 @@ expect exemption_if(case => case.job.process.contact = :unknown) == :unknown_con
 expect exemption_if(case => case.job.process.threads[0].nice = 19) == :lowest_priority
 
 test "one thread that was given priority on purpose exempts the process" {
-  audio = each(Thread { id: 10, nice: -11 }, Thread { id: 10, has_special_policy: true })
+  audio = each(
+    Thread { id: 10, nice: -11 },
+    Thread { id: 10, scheduling: :real_time },
+    Thread { id: 10, scheduling: :idle },
+  )
   expect exemption_if(case => case.job.process.threads.push(audio)) == :special_priority
 }
 

@@ -8,12 +8,15 @@ pub type Nice = Int where -20 <= it <= 19
 // Pids are reused, so it takes the start time too to name one process.
 pub data Identity { pid: Pid, start_time: Int }
 
+// Only a normal thread goes by its nice value. An idle one has a lower priority than any of those.
+pub type Scheduling = normal | idle | real_time
+
 // Linux schedules threads and not processes, so each thread has its own priority and counters.
 pub data Thread {
   id: Pid,
   nice: Nice = 0,
-  has_special_policy: Bool = false,  // It's real-time or idle, and so ignores its nice value.
-  is_runnable: Bool = false,         // It has a CPU, or is waiting for one.
+  scheduling: Scheduling = :normal,
+  is_runnable: Bool = false,  // It has a CPU, or is waiting for one.
   running_ns: u64 = 0,
   waiting_ns: u64 = 0,  // The time that it was ready to run, but had no CPU.
   sleeps: u64 = 0,      // How often it gave up the CPU by itself.

@@ -4,7 +4,7 @@ import io
 import unix
 import ./contact { Displays }
 import ./kernel { Kernel }
-import ./process { Identity, Nice, Pid, Process, Processes, Thread, Threads }
+import ./process { Identity, Nice, Pid, Process, Processes, Scheduling, Thread, Threads }
 
 // Every process that this user can see, apart from the watcher itself.
 pub fn all() -> Processes {
@@ -32,7 +32,7 @@ data Stat {
   is_kernel: Bool,
   nice: Nice,
   start_time: Int,
-  has_special_policy: Bool,
+  scheduling: Scheduling,
 }
 
 const kernel_thread_flag = 0x0020_0000
@@ -50,8 +50,14 @@ fn parse_stat(text: Str) -> Stat? {
     is_kernel: ((try stat_field(fields, 9)) & kernel_thread_flag) != 0,
     nice: try Nice.of(try stat_field(fields, 19)),
     start_time: try stat_field(fields, 22),
-    has_special_policy: (try stat_field(fields, 41)) is not 0 | 3,  // SCHED_OTHER and SCHED_BATCH
+    scheduling: scheduling_of(try stat_field(fields, 41)),
   }
+}
+
+table scheduling_of(policy: Int) -> Scheduling {
+  0 or 3 => :normal  // SCHED_OTHER and SCHED_BATCH
+  5      => :idle
+  else   => :real_time
 }
 
 // `number` is the manual's, which counts the pid and the name as 1 and 2.
@@ -69,12 +75,12 @@ fn belongs_to(status: Str, user: Int) -> Bool? {
 }
 
 fn parse_thread(id: Pid, stat: Str, schedstat: Str, status: Str) -> Thread? {
-  Stat { nice, has_special_policy, is_runnable, .. } = try parse_stat(stat)
+  Stat { nice, scheduling, is_runnable, .. } = try parse_stat(stat)
   [running, waiting, ..] = schedstat.words().list() else return none
   Thread {
     id,
     nice,
-    has_special_policy,
+    scheduling,
     is_runnable,
     running_ns: try running.to_u64(),
     waiting_ns: try waiting.to_u64(),

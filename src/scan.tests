@@ -1,6 +1,7 @@
 import system { FakeDisk }
 import unix { FakeProcess }
 import ./fake_kernel { FakeKernel, link_to }
+import ./usage { Usage }
 
 with Kernel = FakeKernel {},
   unix.Process = FakeProcess { own_user: 1000, own_pid: 77 },
@@ -35,7 +36,7 @@ test "a process is read with all of its threads" {
       identity: Identity { pid: 9, start_time: 3825 },
       parent: 4,
       name: "a) S 1 (b",
-      threads: [Thread { ..main, id: 10, nice: -3, has_special_policy: true }, main],
+      threads: [Thread { ..main, id: 10, nice: -3, scheduling: :real_time }, main],
       is_own: true,
       executable: "/usr/bin/ffmpeg",
       arguments: ["ffmpeg", "-i", "a b.mov"],
@@ -88,4 +89,11 @@ test "a process answers to its whole name, even if the kernel cut that inside a 
   (start, some(rest)) = stat_text("NAME").cut_text("NAME") else panic("it has a name")
   Fs.files["/proc/9/stat"] = concat([start, name.bytes[..15], rest])
   expect find(9) is some(found) and found.answers_to(name)
+}
+
+test "a thread that only asked for spare time doesn't count as kept waiting" {
+  (policy, waiting) = each((0, 900), (3, 900), (1, 900), (5, 0))
+  add_process(9, stat_text("indexer", policy: policy))
+  Fs.files["/proc/9/task/9/schedstat"] = "5000 900000000 12\n".bytes
+  expect find(9) is some(found) and Usage.between([], found.threads, 1000).waiting == waiting
 }

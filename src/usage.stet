@@ -30,7 +30,9 @@ pub fn Usage.between(before: [Thread], after: [Thread], elapsed: Elapsed) -> Usa
     // one that's longer than the time between looks.
     never_slept = start.is_runnable and thread.is_runnable and slept == 0
     if never_slept { is_unbroken = true }
-    waiting_ns += if never_slept and running == 0 {
+    waiting_ns += if thread.scheduling is :idle {
+      0  // It has asked to wait for everything else.
+    } else if never_slept and running == 0 {
       elapsed_ns
     } else {
       Int(min(waiting, u64(elapsed_ns)))
