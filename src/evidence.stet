@@ -19,11 +19,29 @@ pub type Evidence {
   // All of the evidence is backed by time in which this run was seen to be busy.
   claim @solid + @choppy <= @busy <= @watched
 
-pub fn Evidence.new() -> Evidence { Evidence {} }
+pub fn Evidence.new() -> Evidence {
+  claim result.watched == 0 and not result.is_busy and not result.is_in_burst
+
+  Evidence {}
+}
 
 pub fn Evidence.observe(edit self, usage: Usage, patience: Patience) {
   claim @busy == old @busy + if usage.activity().is_busy { usage.elapsed } else { 0 }
   claim @is_in_burst == (old @is_busy and usage.activity().is_busy)
+  claim @is_busy == usage.activity().is_busy and @watched == old @watched + usage.elapsed
+
+  // Evidence only grows during a burst, and by no more than the time that has passed.
+  claim @solid + @choppy <= old @solid + old @choppy + if @is_in_burst { usage.elapsed } else { 0 }
+
+  // A burst adds to its own kind, and rest takes from both.
+  claim match usage.activity() {
+    :solid => @choppy == old @choppy
+      and (not @is_in_burst or @solid == min(old @solid + usage.elapsed, 3 * patience))
+    :choppy => @solid == old @solid
+      and (not @is_in_burst or @choppy == min(old @choppy + usage.elapsed, 3 * patience))
+    :light | :asleep => @solid <= max(old @solid - usage.elapsed, 0)
+      and @choppy <= max(old @choppy - usage.elapsed, 0)
+  }
 
   // A burst has to last beyond its first look to count. Evidence stops growing at some point, so
   // that a short rest outweighs even a day's work.
@@ -47,7 +65,7 @@ pub fn Evidence.observe(edit self, usage: Usage, patience: Patience) {
 
 // Each step down needs evidence of its own.
 pub fn Evidence.spend(edit self) {
-  claim @solid == 0 and @choppy == 0
+  claim self == Evidence { ..old self, solid: 0, choppy: 0 }
 
   @solid = 0
   @choppy = 0

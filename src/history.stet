@@ -14,22 +14,41 @@ pub data Reputation {
 }
 
 pub type History { pub readonly commands: Map<Text, Reputation> = Map() }
+  // A launcher is never forgotten.
+  claim every method { @keeps_launchers_of(old self) }
+
+pub spec fn History.keeps_launchers_of(self, earlier: History) -> Bool {
+  every command: Text {
+    if earlier.of(command).launches_interactive { @of(command).launches_interactive }
+  }
+}
 
 pub History is Json { is_saved = true }
 
 pub fn History.new() -> History { History {} }
 
-pub fn History.of(self, command: Str) -> Reputation { @commands.get(command) else Reputation {} }
+pub fn History.of(self, command: Str) -> Reputation {
+  claim if @commands.get(command) is some(known) {
+    result == known
+  } else {
+    result.runs.is_empty() and not result.launches_interactive
+  }
+
+  @commands.get(command) else Reputation {}
+}
 
 pub fn History.add_run(edit self, command: Str, run: Run) {
   claim @of(command).launches_interactive == (old self).of(command).launches_interactive
+  claim @of(command).runs == (old self).of(command).runs.last_items(4) + [run]
+  claim every other: Text { other == command or @of(other) == (old self).of(other) }
 
   edit reputation = @commands.get_or_insert(command, Reputation {})
   reputation.runs = reputation.runs.last_items(runs_kept - 1) + [run]
 }
 
 pub fn History.add_launcher(edit self, command: Str) {
-  claim @of(command).launches_interactive
+  claim @of(command).launches_interactive and @of(command).runs == (old self).of(command).runs
+  claim every other: Text { other == command or @of(other) == (old self).of(other) }
 
   @commands.get_or_insert(command, Reputation {}).launches_interactive = true
 }
@@ -37,6 +56,11 @@ pub fn History.add_launcher(edit self, command: Str) {
 // What a finished run says about its command, or none if it was too short to say anything. It
 // doesn't matter whether it was demoted, so a mistake can't vouch for the next one.
 pub fn classify(evidence: Evidence, was_interactive: Bool, patience: Patience) -> Run? {
+  claim (result is none) == (2 * evidence.watched < patience)
+  claim if result is some(run) {
+    (run is :background) == (not was_interactive and 4 * evidence.busy >= 3 * evidence.watched)
+  }
+
   if 2 * evidence.watched < patience { return none }
   if not was_interactive and 4 * evidence.busy >= 3 * evidence.watched {
     :background

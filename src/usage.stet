@@ -14,6 +14,17 @@ pub data Usage {
 }
 
 pub fn Usage.between(before: [Thread], after: [Thread], elapsed: Elapsed) -> Usage {
+  claim result.elapsed == elapsed
+
+  // No thread waits for longer than the time that has passed, and an idle one's waiting is left
+  // out.
+  claim result.waiting <= elapsed * after.count(thread => thread.scheduling is not :idle)
+
+  // A process that has slept throughout has neither worked nor waited.
+  claim if every thread in after { has_slept_since(before, thread) } {
+    result.running == 0 and result.waiting == 0 and not result.is_unbroken
+  }
+
   earlier = Map.of(before, thread => (thread.id, thread))
   elapsed_ns = elapsed * 1_000_000
   var running_ns = i128(0), waiting_ns = 0, sleeps = 0, is_unbroken = false
@@ -51,6 +62,12 @@ pub fn Usage.between(before: [Thread], after: [Thread], elapsed: Elapsed) -> Usa
   }
 }
 
+spec fn has_slept_since(before: [Thread], thread: Thread) -> Bool {
+  not thread.is_runnable
+    and before.has(thread)
+    and every start in before { start.id != thread.id or start == thread }
+}
+
 pub table Activity | is_busy: Bool {
   solid            | true  // It worked, and seldom stopped to wait for anything.
   choppy           | true  // It worked, but kept stopping, as a player or a server does.
@@ -63,6 +80,8 @@ const solid_ms_between_sleeps = 20
 // Waiting for a CPU counts as work, or a job would look idler the more crowded the machine was.
 pub fn Usage.activity(self) -> Activity {
   claim result.is_busy == (@is_unbroken or 4 * (@running + @waiting) >= 3 * @elapsed)
+  claim (result is :asleep) == (not @is_unbroken and 4 * (@running + @waiting) < @elapsed)
+  claim (result is :solid) == (result.is_busy and @running >= 20 * @sleeps)
 
   demand = if @is_unbroken { @elapsed } else { @running + @waiting }
   if 4 * demand < @elapsed { return :asleep }
