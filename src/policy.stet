@@ -1,6 +1,6 @@
 // Decides whether a process may be demoted. Only this module can make a Demotion, and nothing is
 // demoted without one.
-import ./evidence { Patience }
+import ./evidence { Evidence, Patience }
 import ./history { Reputation }
 import ./process { Nice, Process }
 import ./job { Job }
@@ -8,7 +8,17 @@ import ./job { Job }
 // All that a decision is based on.
 pub data Case { job: Job, reputation: Reputation, protected: List<Text>, patience: Patience }
 
+// README.md's table of points, as a share of the patience.
+spec fn Case.worth(self) -> Int {
+  Evidence { solid, choppy, .. } = @job.evidence
+  points_for_runs =
+    5 * @reputation.runs.count_of(:background) - 10 * @reputation.runs.count_of(:other)
+  solid + choppy + (solid - choppy) / 2 + points_for_runs * @patience / 100
+}
+
 pub fn Case.weight(self) -> Int {
+  claim result == @worth()
+
   @job.evidence.from_bursts() + @job.evidence.from_sleep() + @reputation.weight(@patience)
 }
 
@@ -18,10 +28,12 @@ pub type Demotion { pub readonly case: Case, pub readonly to: Nice }
   // The last three looks were crowded, which is all that a Contention holds, and there's enough
   // evidence.
   claim @case.job.contention.readings.size == 3
-  claim @case.weight() >= @case.patience
+  claim @case.worth() >= @case.patience
 
   // Whatever its history, this very run is at work, and has been seen at it for a good while.
+  // That only counts the bursts that haven't faded, or been spent on an earlier step.
   claim @case.job.evidence.is_in_burst and 2 * @case.job.evidence.busy >= @case.patience
+  claim 2 * (@case.job.evidence.solid + @case.job.evidence.choppy) >= @case.patience
 
   // It isn't protected.
   claim every command in @case.protected {
@@ -33,10 +45,12 @@ pub type Demotion { pub readonly case: Case, pub readonly to: Nice }
   // It isn't in use, and isn't known to launch what is.
   claim @case.job.process.contact is :detached and not @case.job.was_interactive
   claim not @case.job.has_launched_interactive and not @case.reputation.launches_interactive
-  claim not is_well_known_launcher(@case.job.process)
+  claim not names_launcher(@case.job.process.program())
+    and not names_launcher(@case.job.process.name)
 
   // It's the user's own, and it goes down by one step.
   claim @case.job.process.is_own
+  claim every thread in @case.job.process.threads { thread.scheduling is :normal }
   claim 0 <= @case.job.process.nice() < @to <= @case.job.process.nice() + 5
 
 // Why a process is left alone, however much evidence there is.
@@ -49,6 +63,33 @@ pub type Exemption =
   | unknown_contact
   | special_priority
   | lowest_priority
+
+// Whether a reason is true of this case.
+spec fn Case.bears_out(self, reason: Exemption) -> Bool {
+  candidate = @job.process
+  match reason {
+    :not_own => not candidate.is_own
+    :protected(command) => @protected.has(command)
+      and (candidate.answers_to(command)
+        or @job.protected_above.has(command)
+        or @job.protected_below.has(command))
+    :launcher => @job.has_launched_interactive
+      or @reputation.launches_interactive
+      or names_launcher(candidate.program())
+      or names_launcher(candidate.name)
+    :interactive => @job.was_interactive or candidate.contact is :window
+    :foreground => candidate.contact is :terminal
+    :unknown_contact => candidate.contact is :unknown
+    :special_priority => any thread in candidate.threads {
+      thread.nice < 0 or thread.scheduling is not :normal
+    }
+    :lowest_priority => every thread in candidate.threads { thread.nice == 19 }
+  }
+}
+
+spec fn Case.has_exemption(self) -> Bool {
+  any reason: Exemption { @bears_out(reason) }
+}
 
 pub type Verdict =
   | demote(Demotion)
@@ -68,11 +109,25 @@ const launchers: [Str] = [
   "bwrap", "dbus-broker-launch", "dbus-daemon", "flatpak", "systemd", "xdg-open", "xinit",
 ]
 
+// The claims have a list of their own, so that a name can't drop out unnoticed.
+spec fn names_launcher(name: Str) -> Bool {
+  name is "ash" | "bash" | "busybox" | "csh" | "dash" | "fish" | "ksh" | "mksh" | "nu" | "sh"
+    or name is "tcsh" | "zsh" | "doas" | "login" | "mosh-server" | "screen" | "sshd"
+      | "sshd-session"
+    or name is "su" | "sudo" | "tmux" | "bwrap" | "dbus-broker-launch" | "dbus-daemon" | "flatpak"
+    or name is "systemd" | "xdg-open" | "xinit"
+}
+
 fn is_well_known_launcher(candidate: Process) -> Bool {
+  claim result == (names_launcher(candidate.program()) or names_launcher(candidate.name))
+
   launchers.has(candidate.program()) or launchers.has(candidate.name)
 }
 
 pub fn Case.exemption(self) -> Exemption? {
+  // It gives a true reason, if there is one.
+  claim if result is some(reason) { @bears_out(reason) } else { not @has_exemption() }
+
   candidate = @job.process
   if not candidate.is_own { return :not_own }
   for command in @protected {
@@ -97,11 +152,23 @@ pub fn Case.exemption(self) -> Exemption? {
   if candidate.nice() == lowest { :lowest_priority } else { none }
 }
 
+pub spec fn Case.meets_every_condition(self) -> Bool {
+  @job.contention.readings.size == 3
+    and @job.evidence.is_in_burst
+    and @worth() >= @patience
+    and not @has_exemption()
+}
+
 pub fn judge(case: Case) -> Verdict {
   // A job that meets every condition isn't let off.
-  claim (result is :demote(_))
-    == (case.is_convincing() and case.exemption() is none and case.job.contention.is_sustained())
-  claim if result is :demote(demotion) { identical(demotion.case, case) }
+  claim (result is :demote(_)) == case.meets_every_condition()
+  claim if result is :demote(demotion) {
+    identical(demotion.case, case) and demotion.to == min(case.job.process.nice() + 5, 19)
+  }
+
+  // The reason for leaving a job alone is true.
+  claim if result is :exempt(reason) { case.bears_out(reason) }
+  claim if result is :uncrowded { case.job.contention.readings.is_empty() }
 
   if not case.is_convincing() { return :unconvinced }
   if case.exemption() is some(exemption) { return :exempt(exemption) }
@@ -119,6 +186,22 @@ pub fn Demotion.applies_to(self, current: Process) -> Bool {
       and current.contact is :detached
       and @to <= current.nice() + 5
       and every command in @case.protected { not current.answers_to(command) }
+  }
+
+  // It's running the same program, which still isn't a launcher and has no special priority.
+  claim if result {
+    current.executable == @case.job.process.executable
+      and current.command() == @case.job.process.command()
+      and not names_launcher(current.program())
+      and not names_launcher(current.name)
+      and every thread in current.threads { thread.nice >= 0 and thread.scheduling is :normal }
+  }
+
+  // It isn't called off just because the process has gone on working.
+  claim if identical(current, Process { ..@case.job.process, threads: current.threads })
+      and current.nice() == @case.job.process.nice()
+      and current.threads.all(thread => thread.scheduling is :normal) {
+    result
   }
 
   judged = @case.job.process
