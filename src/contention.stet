@@ -70,13 +70,17 @@ pub type Contention { pub readonly readings: List<Reading> = [] }
 
 pub fn Contention.new() -> Contention { Contention {} }
 
-pub fn Contention.observe(edit self, reading: Reading) {
-  claim if 10 * reading.others_waiting >= reading.elapsed
+pub spec fn Contention.follows(self, was: Contention, reading: Reading) -> Bool {
+  if 10 * reading.others_waiting >= reading.elapsed
       and 50 * reading.own_waiting >= reading.elapsed {
-    @readings == (old @readings).last_items(2) + [reading]
+    @readings == was.readings.last_items(2) + [reading]
   } else {
     @readings.is_empty()
   }
+}
+
+pub fn Contention.observe(edit self, reading: Reading) {
+  claim @follows(old self, reading)
 
   if not reading.is_crowded() { return @readings.clear() }
   if @readings.size == looks_needed { _ = @readings.remove(0) }

@@ -25,23 +25,30 @@ pub fn Evidence.new() -> Evidence {
   Evidence {}
 }
 
+// How a look changes the evidence. A burst adds to its own kind, and rest takes from both.
+pub spec fn Evidence.follows(self, was: Evidence, usage: Usage, patience: Patience) -> Bool {
+  activity = usage.activity()
+  faded = if activity is :asleep { 2 * usage.elapsed } else { usage.elapsed }
+  (solid, choppy) = match activity {
+    :light | :asleep => (max(was.solid - faded, 0), max(was.choppy - faded, 0))
+    _ if not was.is_busy => (was.solid, was.choppy)
+    :solid => (min(was.solid + usage.elapsed, 3 * patience), was.choppy)
+    :choppy => (was.solid, min(was.choppy + usage.elapsed, 3 * patience))
+  }
+
+  @solid == solid
+    and @choppy == choppy
+    and @is_busy == activity.is_busy
+    and @is_in_burst == (was.is_busy and activity.is_busy)
+    and @watched == was.watched + usage.elapsed
+    and @busy == was.busy + if activity.is_busy { usage.elapsed } else { 0 }
+}
+
 pub fn Evidence.observe(edit self, usage: Usage, patience: Patience) {
-  claim @busy == old @busy + if usage.activity().is_busy { usage.elapsed } else { 0 }
-  claim @is_in_burst == (old @is_busy and usage.activity().is_busy)
-  claim @is_busy == usage.activity().is_busy and @watched == old @watched + usage.elapsed
+  claim @follows(old self, usage, patience)
 
   // Evidence only grows during a burst, and by no more than the time that has passed.
   claim @solid + @choppy <= old @solid + old @choppy + if @is_in_burst { usage.elapsed } else { 0 }
-
-  // A burst adds to its own kind, and rest takes from both.
-  claim match usage.activity() {
-    :solid => @choppy == old @choppy
-      and (not @is_in_burst or @solid == min(old @solid + usage.elapsed, 3 * patience))
-    :choppy => @solid == old @solid
-      and (not @is_in_burst or @choppy == min(old @choppy + usage.elapsed, 3 * patience))
-    :light | :asleep => @solid <= max(old @solid - usage.elapsed, 0)
-      and @choppy <= max(old @choppy - usage.elapsed, 0)
-  }
 
   // A burst has to last beyond its first look to count. Evidence stops growing at some point, so
   // that a short rest outweighs even a day's work.

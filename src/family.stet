@@ -1,17 +1,153 @@
 // Passes what's known of each process down to its descendants and up to its ancestors.
+part proofs/family
+
+import ./ancestry { ancestors_of, is_above }
 import ./job { Job }
 import ./process { Identity, Pid, Process, Processes }
 
-// Takes a job for each of the processes.
-pub fn mark(edit jobs: Map<Identity, Job>, processes: Processes, protected: [Text]) {
-  mark_each(edit jobs, processes, protected)
-  pass_down(edit jobs, processes)
-  pass_up(edit jobs, protected)
+pub type Jobs = Map<Identity, Job>
+
+// There's a job for each of the processes, and no others.
+pub spec fn are_jobs_for(jobs: Jobs, processes: Processes) -> Bool {
+  (every _, found in processes { jobs.has(found.identity) }) and every identity, job in jobs {
+    job.process.identity == identity and processes.get(identity.pid) == job.process
+  }
 }
 
-fn mark_each(edit jobs: Map<Identity, Job>, processes: Processes, protected: [Text]) {
+pub spec fn have_same_keys(jobs: Jobs, earlier: Jobs) -> Bool {
+  every identity: Identity { jobs.has(identity) == earlier.has(identity) }
+}
+
+pub spec fn has_window_below(processes: Processes, pid: Pid) -> Bool {
+  any other, below in processes { below.contact is :window and is_above(processes, pid, other) }
+}
+
+// Whether a process above or below this one answers to the command.
+pub spec fn has_relative_called(processes: Processes, pid: Pid, command: Text) -> Bool {
+  any other, relative in processes {
+    relative.answers_to(command)
+      and (is_above(processes, other, pid) or is_above(processes, pid, other))
+  }
+}
+
+spec fn is_in_use(job: Job, pid: Pid, processes: Processes) -> Bool {
+  job.process.contact is :window
+    or (job.process.contact is :terminal
+      and job.activity is some(:asleep)
+      and every _, other in processes { other.parent != pid })
+}
+
+pub spec fn is_helper_in(processes: Processes, found: Process) -> Bool {
+  any pid, above in processes {
+    is_above(processes, pid, found.identity.pid)
+      and above.contact is :window
+      and above.executable == found.executable
+  }
+}
+
+pub spec fn passes_on(job: Job, protected: [Text], command: Text) -> Bool {
+  job.protected_above.has(command) or (protected.has(command) and job.process.answers_to(command))
+}
+
+pub fn mark(edit jobs: Jobs, processes: Processes, protected: [Text]) {
+  proved require are_jobs_for(jobs, processes)
+  claim have_same_keys(jobs, old jobs)
+  claim every identity, job in jobs {
+    job.is_run_of((old jobs)[identity]) and job.keeps_marks_of((old jobs)[identity])
+  }
+
+  // A job remembers just the processes that it has been seen below, and their commands.
+  claim every identity, job in jobs {
+    every other: Identity {
+      job.ancestors.has(other)
+        == ((old jobs)[identity].ancestors.has(other) or any pid, above in processes {
+          is_above(processes, pid, identity.pid) and above.identity == other
+        })
+    }
+  }
+
+  claim every identity, job in jobs {
+    every command: Text {
+      job.started_by.has(command)
+        == ((old jobs)[identity].started_by.has(command) or any pid, above in processes {
+          is_above(processes, pid, identity.pid) and above.is_own and above.command() == command
+        })
+    }
+  }
+
+  // It's interactive once it's in use, or is a helper of a program that has a window.
+  claim every identity, job in jobs {
+    job.was_interactive
+      == ((old jobs)[identity].was_interactive
+        or is_in_use(job, identity.pid, processes)
+        or is_helper_in(processes, job.process))
+  }
+
+  // It's a launcher once it's the ancestor of one that's interactive.
+  claim every identity, job in jobs {
+    job.has_launched_interactive
+      == ((old jobs)[identity].has_launched_interactive
+        or any _, below in jobs { below.was_interactive and below.ancestors.has(identity) })
+  }
+
+  // Protection passes down from a protected command, or from a job that already has it from above.
+  claim every identity, job in jobs {
+    every command: Text {
+      job.protected_above.has(command)
+        == (passes_on((old jobs)[identity], protected, command) or any pid, above in processes {
+          is_above(processes, pid, identity.pid)
+            and passes_on((old jobs)[above.identity], protected, command)
+        })
+    }
+  }
+
+  // It passes up to their ancestors, but not down again from those.
+  claim every identity, job in jobs {
+    every command: Text {
+      job.protected_below.has(command)
+        == ((old jobs)[identity].protected_below.has(command)
+          or (protected.has(command) and any _, below in jobs {
+            below.protected_above.has(command) and below.ancestors.has(identity)
+          }))
+    }
+  }
+
+  mark_each(edit jobs, processes, protected)
+  spec marked = jobs
+  pass_down(edit jobs, processes)
+  spec inherited = jobs
+  pass_up(edit jobs, protected)
+  prove every identity, job in jobs {
+    (old jobs).has(identity)
+      and marked.has(identity)
+      and inherited.has(identity)
+      and is_marked(marked[identity], (old jobs)[identity], identity.pid, processes, protected)
+      and has_inherited(inherited[identity], marked[identity], marked, processes)
+      and has_heard(job, identity, inherited, protected)
+  }
+}
+
+fn mark_each(edit jobs: Jobs, processes: Processes, protected: [Text]) {
+  claim have_same_keys(jobs, old jobs)
+  claim every identity, job in jobs {
+    is_marked(job, (old jobs)[identity], identity.pid, processes, protected)
+  }
+
   parents = Set.of(processes.filter_map((_, child) => child.parent))
+  prove every pid: Pid {
+    parents.has(pid) == any _, child in processes { child.parent == pid }
+  }
+
   for identity, edit job in jobs {
+    invariant have_same_keys(jobs, old jobs)
+    invariant every key, value in jobs {
+      if _rest.has(key) {
+        identical(value, (old jobs)[key])
+      } else {
+        is_marked(value, (old jobs)[key], key.pid, processes, protected)
+      }
+    }
+
     if is_interactive(job, parents.has(identity.pid)) { job.was_interactive = true }
     job.protected_above.extend(protected.filter(command => job.process.answers_to(command)))
   }
@@ -27,21 +163,79 @@ fn is_interactive(job: Job, has_child: Bool) -> Bool {
 // What a process hands down to its descendants.
 data Legacy { command: Text, protected: Set<Text> }
 
-fn pass_down(edit jobs: Map<Identity, Job>, processes: Processes) {
+fn pass_down(edit jobs: Jobs, processes: Processes) {
+  proved require are_jobs_for(jobs, processes)
+  claim have_same_keys(jobs, old jobs)
+  claim every identity, job in jobs {
+    has_inherited(job, (old jobs)[identity], old jobs, processes)
+  }
+
   var legacies = Map<Identity, Legacy>()
   for identity, job in jobs {
+    invariant every key, value in jobs { _rest.has(key) or is_legacy_of(legacies.get(key), value) }
+
     legacies[identity] = Legacy { command: job.process.command(), protected: job.protected_above }
   }
 
-  for identity, edit job in jobs {
-    for pid in ancestors_of(identity.pid, processes) {
-      ancestor = processes[pid]
-      legacy = legacies[ancestor.identity]
-      _ = job.ancestors.add(ancestor.identity)
-      if ancestor.is_own { _ = job.started_by.add(legacy.command) }
-      job.protected_above.add_all(legacy.protected)
-      if is_helper(job.process, ancestor) { job.was_interactive = true }
+  spec before = jobs
+  for _, edit job in jobs {
+    invariant have_same_keys(jobs, before)
+    invariant every key, value in jobs {
+      if _rest.has(key) {
+        identical(value, before[key])
+      } else {
+        has_inherited(value, before[key], before, processes)
+      }
     }
+
+    inherit(edit job, legacies, processes, proof_only(before))
+  }
+}
+
+fn inherit(
+  edit job: Job,
+  legacies: Map<Identity, Legacy>,
+  processes: Processes,
+  jobs: ProofOnly<Jobs>,
+) {
+  proved require are_jobs_for(jobs, processes)
+  proved require every identity, each_job in jobs { is_legacy_of(legacies.get(identity), each_job) }
+  claim has_inherited(job, old job, jobs, processes)
+
+  pids = ancestors_of(job.process.identity.pid, processes)
+  for pid in pids {
+    invariant every identity: Identity {
+      job.ancestors.has(identity)
+        == ((old job).ancestors.has(identity) or any key, above in processes {
+          pids.has(key) and not _rest.has(key) and above.identity == identity
+        })
+    }
+
+    invariant every command: Text {
+      job.started_by.has(command)
+        == ((old job).started_by.has(command) or any key, above in processes {
+          pids.has(key) and not _rest.has(key) and above.is_own and above.command() == command
+        })
+    }
+
+    invariant every command: Text {
+      job.protected_above.has(command)
+        == ((old job).protected_above.has(command) or any key, above in processes {
+          pids.has(key) and not _rest.has(key) and jobs[above.identity].protected_above.has(command)
+        })
+    }
+
+    invariant job.was_interactive
+      == ((old job).was_interactive or any key, above in processes {
+        pids.has(key) and not _rest.has(key) and is_helper(job.process, above)
+      })
+
+    ancestor = processes[pid]
+    legacy = legacies[ancestor.identity]
+    _ = job.ancestors.add(ancestor.identity)
+    if ancestor.is_own { _ = job.started_by.add(legacy.command) }
+    job.protected_above.add_all(legacy.protected)
+    if is_helper(job.process, ancestor) { job.was_interactive = true }
   }
 }
 
@@ -50,33 +244,45 @@ fn is_helper(descendant: Process, ancestor: Process) -> Bool {
   ancestor.contact is :window and ancestor.executable == descendant.executable
 }
 
-// A look isn't instant, so if a pid is reused during one, the parents can even form a circle.
-fn ancestors_of(pid: Pid, processes: Processes) -> Set<Pid> {
-  var ancestors = Set<Pid>(), current = pid
-  while processes[current].parent is some(parent) and processes.has(parent) {
-    if not ancestors.add(parent) { break }
-    current = parent
-  }
-
-  ancestors
-}
-
 // This goes by the ancestors that a job remembers, since those in between may have ended.
-fn pass_up(edit jobs: Map<Identity, Job>, protected: [Text]) {
+fn pass_up(edit jobs: Jobs, protected: [Text]) {
+  claim have_same_keys(jobs, old jobs)
+  claim every identity, job in jobs { has_heard(job, identity, old jobs, protected) }
+
   launchers = ancestors_where(jobs, job => job.was_interactive)
-  for identity, edit job in jobs {
-    if launchers.has(identity) { job.has_launched_interactive = true }
+  var starters = Map<Text, Set<Identity>>()
+  for at, command in protected {
+    invariant every done in protected[..at] {
+      starters.has(done) and every identity: Identity {
+        starters[done].has(identity) == any _, below in jobs {
+          below.protected_above.has(done) and below.ancestors.has(identity)
+        }
+      }
+    }
+
+    starters[command] = ancestors_where(jobs, job => job.protected_above.has(command))
   }
 
-  for command in protected {
-    starters = ancestors_where(jobs, job => job.protected_above.has(command))
-    for identity, edit job in jobs {
-      if starters.has(identity) { _ = job.protected_below.add(command) }
+  for identity, edit job in jobs {
+    invariant have_same_keys(jobs, old jobs)
+    invariant every key, value in jobs {
+      if _rest.has(key) {
+        identical(value, (old jobs)[key])
+      } else {
+        has_heard(value, key, old jobs, protected)
+      }
     }
+
+    if launchers.has(identity) { job.has_launched_interactive = true }
+    job.protected_below.extend(protected.filter(command => starters[command].has(identity)))
   }
 }
 
-fn ancestors_where(jobs: Map<Identity, Job>, is_wanted: fn(Job) -> Bool) -> Set<Identity> {
+fn ancestors_where(jobs: Jobs, is_wanted: fn(Job) -> Bool) -> Set<Identity> {
+  claim every identity: Identity {
+    result.has(identity) == any _, job in jobs { is_wanted(job) and job.ancestors.has(identity) }
+  }
+
   var ancestors = Set<Identity>()
   for _, job in jobs {
     if is_wanted(job) { ancestors.add_all(job.ancestors) }

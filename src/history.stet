@@ -23,6 +23,12 @@ pub spec fn History.keeps_launchers_of(self, earlier: History) -> Bool {
   }
 }
 
+pub spec fn History.has_launchers_of(self, other: History) -> Bool {
+  every command: Text {
+    @of(command).launches_interactive == other.of(command).launches_interactive
+  }
+}
+
 pub History is Json { is_saved = true }
 
 pub fn History.new() -> History { History {} }

@@ -25,6 +25,59 @@ pub data Job {
   protected_below: Set<Text> = Set(),
 }
 
+// It has no evidence against it, and no readings of contention.
+pub spec fn Job.is_fresh(self) -> Bool {
+  @evidence.watched == 0
+    and not @evidence.is_busy
+    and not @evidence.is_in_burst
+    and @contention.readings.is_empty()
+    and @activity is none
+}
+
+// A job's evidence and contention move on by one look, or start again if it has run another
+// program.
+pub spec fn Job.follows(
+  self,
+  was: Job,
+  usage: Usage,
+  reading: Reading,
+  patience: Patience,
+) -> Bool {
+  is_same_run = @process.executable == was.process.executable
+    and @process.command() == was.process.command()
+    and @process.is_own == was.process.is_own
+  if not is_same_run { return @is_fresh() }
+  @activity == usage.activity()
+    and @evidence.follows(was.evidence, usage, patience)
+    and @contention.follows(was.contention, reading)
+}
+
+pub spec fn Job.has_marks_of(self, other: Job) -> Bool {
+  identical(self, Job {
+    ..other,
+    process: @process,
+    activity: @activity,
+    evidence: @evidence,
+    contention: @contention,
+  })
+}
+
+pub spec fn Job.is_run_of(self, other: Job) -> Bool {
+  identical(@process, other.process)
+    and @activity == other.activity
+    and @evidence == other.evidence
+    and @contention == other.contention
+}
+
+pub spec fn Job.keeps_marks_of(self, was: Job) -> Bool {
+  (@was_interactive or not was.was_interactive)
+    and (@has_launched_interactive or not was.has_launched_interactive)
+    and @ancestors.has_all(was.ancestors)
+    and @started_by.has_all(was.started_by)
+    and @protected_above.has_all(was.protected_above)
+    and @protected_below.has_all(was.protected_below)
+}
+
 // Moves on to the next look, which shows the process as `current`.
 pub fn Job.follow(
   edit self,
@@ -34,6 +87,10 @@ pub fn Job.follow(
   patience: Patience,
   edit history: History,
 ) {
+  claim identical(@process, current) and @has_marks_of(old self)
+  claim @follows(old self, usage, reading, patience)
+  claim history.has_launchers_of(old history)
+
   if current.runs_same_as(@process) {
     @activity = usage.activity()
     @evidence.observe(usage, patience)
@@ -49,6 +106,8 @@ pub fn Job.follow(
 }
 
 pub fn Job.record_run(self, patience: Patience, edit history: History) {
+  claim history.has_launchers_of(old history)
+
   if @process.is_own and classify(@evidence, @was_interactive, patience) is some(run) {
     history.add_run(@process.command(), run)
   }

@@ -1,7 +1,10 @@
 // Follows the processes from one look to the next.
+import ./ancestry { is_above }
 import ./contention { Contention, Load, Waits }
 import ./evidence { Patience }
-import ./family
+import ./family {
+  Jobs, are_jobs_for, have_same_keys, has_relative_called, has_window_below, is_helper_in,
+}
 import ./history { History }
 import ./job { Job }
 import ./process { Identity, Processes }
@@ -14,16 +17,129 @@ pub fn Tracker.new() -> Tracker { Tracker {} }
 pub data Look { processes: Processes, elapsed: Elapsed, protected: List<Text> }
 
 pub fn Tracker.observe(edit self, look: Look, patience: Patience, edit history: History) {
-  follow(edit @jobs, look, patience, edit history)
+  claim are_jobs_for(@jobs, look.processes)
+
+  // A job moves on by what was measured. A new process, or one with a reused pid, starts afresh.
+  claim every identity, job in @jobs {
+    waits = measure(old @jobs, look)
+    if (old @jobs).get(identity) is some(was) {
+      job.follows(was, waits.loads[identity].usage, waits.reading_for(identity), patience)
+    } else {
+      job.is_fresh()
+    }
+  }
+
+  // No mark is ever lost.
+  claim every identity, job in @jobs {
+    (old @jobs).get(identity) is not some(was) or job.keeps_marks_of(was)
+  }
+
+  claim history.keeps_launchers_of(old history)
+
+  // The history's new launchers are the commands that started an interactive job, or its launcher.
+  claim every command: Text {
+    history.of(command).launches_interactive
+      == ((old history).of(command).launches_interactive or any _, job in @jobs {
+        (job.was_interactive or job.has_launched_interactive) and job.started_by.has(command)
+      })
+  }
+
+  // Whatever came before, nobody that this look shows to be in harm's way is left unmarked.
+  claim every identity, job in @jobs {
+    if has_window_below(look.processes, identity.pid) { job.has_launched_interactive }
+  }
+
+  claim every _, job in @jobs {
+    if is_helper_in(look.processes, job.process) { job.was_interactive }
+  }
+
+  claim every identity, job in @jobs {
+    every command in look.protected {
+      if has_relative_called(look.processes, identity.pid, command) {
+        job.protected_above.has(command) or job.protected_below.has(command)
+      }
+    }
+  }
+
+  claim every pid, above in look.processes {
+    if above.is_own and has_window_below(look.processes, pid) {
+      history.of(above.command()).launches_interactive
+    }
+  }
+
+  waits = measure(@jobs, look)
+  follow(edit @jobs, look, waits, patience, edit history)
+  prove every _, found in look.processes {
+    @jobs.has(found.identity) and identical(@jobs[found.identity].process, found)
+  }
+
+  spec followed = @jobs
   family.mark(edit @jobs, look.processes, look.protected)
+  prove every _, found in look.processes {
+    every command in look.protected {
+      if found.answers_to(command) {
+        family.passes_on(followed[found.identity], look.protected, command)
+      }
+    }
+  }
+
+  prove every pid, below in look.processes {
+    @jobs.has(below.identity)
+      and (below.contact is not :window or @jobs[below.identity].was_interactive)
+      and (every command in look.protected {
+        not below.answers_to(command) or @jobs[below.identity].protected_above.has(command)
+      })
+      and every identity, _ in @jobs {
+        not is_above(look.processes, identity.pid, pid)
+          or @jobs[below.identity].ancestors.has(identity)
+      }
+  }
+
+  prove every identity, job in @jobs {
+    every pid, below in look.processes {
+      every command in look.protected {
+        if below.answers_to(command) and is_above(look.processes, identity.pid, pid) {
+          job.protected_below.has(command)
+        }
+      }
+    }
+  }
+
+  prove every identity, job in @jobs {
+    every pid, above in look.processes {
+      every command in look.protected {
+        if above.answers_to(command) and is_above(look.processes, pid, identity.pid) {
+          job.protected_above.has(command)
+        }
+      }
+    }
+  }
+
   record_launchers(@jobs, edit history)
 }
 
 // Leaves a job for each process of the look, and no others.
-fn follow(edit jobs: Map<Identity, Job>, look: Look, patience: Patience, edit history: History) {
-  waits = measure(jobs, look)
+fn follow(edit jobs: Jobs, look: Look, waits: Waits, patience: Patience, edit history: History) {
+  claim are_jobs_for(jobs, look.processes)
+  claim every identity, job in jobs { is_next(job, (old jobs).get(identity), waits, patience) }
+  claim history.has_launchers_of(old history)
+
   var earlier = replace(edit jobs, Map())
   for _, current in look.processes {
+    invariant every pid, found in look.processes { _rest.has(pid) or jobs.has(found.identity) }
+    invariant every key, value in jobs {
+      not _rest.has(key.pid)
+        and value.process.identity == key
+        and look.processes.get(key.pid) == value.process
+        and is_next(value, (old jobs).get(key), waits, patience)
+    }
+
+    invariant every key: Identity {
+      not _rest.has(key.pid) or identical(earlier.get(key), (old jobs).get(key))
+    }
+
+    invariant history.has_launchers_of(old history)
+
     identity = current.identity
     var job = earlier.swap_remove(identity) else {
       jobs[identity] = Job { process: current }
@@ -43,8 +159,29 @@ fn follow(edit jobs: Map<Identity, Job>, look: Look, patience: Patience, edit hi
   for _, ended in earlier { ended.record_run(patience, edit history) }
 }
 
+spec fn is_next(job: Job, earlier: Job?, waits: Waits, patience: Patience) -> Bool {
+  identity = job.process.identity
+  was = earlier else return job.is_fresh() and job.has_marks_of(Job { process: job.process })
+  job.has_marks_of(was)
+    and waits.loads.get(identity) is some(load)
+    and job.follows(was, load.usage, waits.reading_for(identity), patience)
+}
+
 // What each process has done since the last look, if it was there then.
-fn measure(jobs: Map<Identity, Job>, look: Look) -> Waits {
+fn measure(jobs: Jobs, look: Look) -> Waits {
+  claim every identity, _ in result.loads {
+    jobs.has(identity) and look.processes.get(identity.pid)?.identity == identity
+  }
+
+  claim every _, current in look.processes {
+    if jobs.get(current.identity) is some(job) {
+      result.loads.get(current.identity) == Load {
+        nice: current.nice(),
+        usage: Usage.between(job.process.threads, current.threads, look.elapsed),
+      }
+    }
+  }
+
   var waits = Waits.new()
   for _, current in look.processes {
     job = jobs.get(current.identity) else continue
@@ -56,7 +193,14 @@ fn measure(jobs: Map<Identity, Job>, look: Look) -> Waits {
 }
 
 // Whatever started a launcher is one too.
-fn record_launchers(jobs: Map<Identity, Job>, edit history: History) {
+fn record_launchers(jobs: Jobs, edit history: History) {
+  claim every command: Text {
+    history.of(command).launches_interactive
+      == ((old history).of(command).launches_interactive or any _, job in jobs {
+        (job.was_interactive or job.has_launched_interactive) and job.started_by.has(command)
+      })
+  }
+
   for _, job in jobs {
     if job.was_interactive or job.has_launched_interactive {
       for command in job.started_by { history.add_launcher(command) }
@@ -67,6 +211,18 @@ fn record_launchers(jobs: Map<Identity, Job>, edit history: History) {
 // After a demotion, the next step needs new evidence. And since this one may have been enough, the
 // contention is measured again before anything else is demoted.
 pub fn Tracker.note_demotion(edit self, demoted: Identity) {
+  claim every _, job in @jobs { job.contention.readings.is_empty() }
+  claim if @jobs.get(demoted) is some(job) { job.evidence.solid == 0 and job.evidence.choppy == 0 }
+
+  // Nothing else is lost.
+  claim have_same_keys(@jobs, old @jobs)
+  claim every identity, job in @jobs {
+    was = (old @jobs)[identity]
+    job.has_marks_of(was)
+      and identical(job.process, was.process)
+      and (identity == demoted or job.evidence == was.evidence)
+  }
+
   for identity, edit job in @jobs {
     if identity == demoted { job.evidence.spend() }
     job.contention = Contention.new()

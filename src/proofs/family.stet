@@ -1,0 +1,72 @@
+// What each pass does to one job. The claims on `mark` are proved from these.
+part of family
+
+spec fn is_marked(job: Job, was: Job, pid: Pid, processes: Processes, protected: [Text]) -> Bool {
+  identical(job, Job {
+    ..was,
+    was_interactive: job.was_interactive,
+    protected_above: job.protected_above,
+  })
+    and job.was_interactive == (was.was_interactive or is_in_use(was, pid, processes))
+    and every command: Text {
+      job.protected_above.has(command)
+        == (was.protected_above.has(command)
+          or (protected.has(command) and was.process.answers_to(command)))
+    }
+}
+
+spec fn is_legacy_of(legacy: Legacy?, job: Job) -> Bool {
+  legacy is some(left)
+    and left.command == job.process.command()
+    and identical(left.protected, job.protected_above)
+}
+
+spec fn has_inherited(job: Job, was: Job, jobs: Jobs, processes: Processes) -> Bool {
+  pid = was.process.identity.pid
+  identical(job, Job {
+    ..was,
+    ancestors: job.ancestors,
+    started_by: job.started_by,
+    was_interactive: job.was_interactive,
+    protected_above: job.protected_above,
+  })
+    and (every identity: Identity {
+      job.ancestors.has(identity)
+        == (was.ancestors.has(identity) or any key, above in processes {
+          is_above(processes, key, pid) and above.identity == identity
+        })
+    })
+    and (every command: Text {
+      job.started_by.has(command)
+        == (was.started_by.has(command) or any key, above in processes {
+          is_above(processes, key, pid) and above.is_own and above.command() == command
+        })
+    })
+    and (every command: Text {
+      job.protected_above.has(command)
+        == (was.protected_above.has(command) or any key, above in processes {
+          is_above(processes, key, pid)
+            and jobs.get(above.identity)?.protected_above.has(command) == true
+        })
+    })
+    and job.was_interactive == (was.was_interactive or is_helper_in(processes, was.process))
+}
+
+spec fn has_heard(job: Job, identity: Identity, jobs: Jobs, protected: [Text]) -> Bool {
+  was = jobs.get(identity) else return false
+  identical(job, Job {
+    ..was,
+    has_launched_interactive: job.has_launched_interactive,
+    protected_below: job.protected_below,
+  })
+    and job.has_launched_interactive
+      == (was.has_launched_interactive
+        or any _, below in jobs { below.was_interactive and below.ancestors.has(identity) })
+    and every command: Text {
+      job.protected_below.has(command)
+        == (was.protected_below.has(command)
+          or (protected.has(command) and any _, below in jobs {
+            below.protected_above.has(command) and below.ancestors.has(identity)
+          }))
+    }
+}
