@@ -48,6 +48,8 @@ fn identify(pid: Pid) -> Identity {
 }
 
 fn watch(options: Watch) {
+  claim if options.dry_run { Kernel.lower_thread never called }
+
   settings = watcher.Settings {
     interval: options.interval,
     patience: options.patience.ms(),

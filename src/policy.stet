@@ -9,7 +9,7 @@ import ./job { Job }
 pub data Case { job: Job, reputation: Reputation, protected: List<Text>, patience: Patience }
 
 // README.md's table of points, as a share of the patience.
-spec fn Case.worth(self) -> Int {
+pub spec fn Case.worth(self) -> Int {
   Evidence { solid, choppy, .. } = @job.evidence
   points_for_runs =
     5 * @reputation.runs.count_of(:background) - 10 * @reputation.runs.count_of(:other)
@@ -153,6 +153,10 @@ pub fn Case.exemption(self) -> Exemption? {
 }
 
 pub spec fn Case.meets_every_condition(self) -> Bool {
+  claim if result { @job.process.is_own }
+
+  prove @job.process.is_own or @bears_out(:not_own)
+
   @job.contention.readings.size == 3
     and @job.evidence.is_in_burst
     and @worth() >= @patience

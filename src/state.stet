@@ -31,4 +31,10 @@ pub fn load_history() -> History {
 pub fn save_history(learned: History) { io.save("{folder()}/history.json", json.encode(learned)) }
 
 // Once this returns, the line survives a power cut.
-pub fn log_decision(line: Str) { io.append_lines("{folder()}/decisions.log", "{line}\n") }
+pub fn log_decision(line: Str) {
+  claim if succeeds {
+    any io.append_lines(_, bytes) returned _ { bytes == line.bytes + ['\n'] }
+  }
+
+  io.append_lines("{folder()}/decisions.log", "{line}\n")
+}

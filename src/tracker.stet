@@ -11,6 +11,7 @@ import ./process { Identity, Processes }
 import ./usage { Elapsed, Usage }
 
 pub type Tracker { pub readonly jobs: Map<Identity, Job> = Map() }
+  claim every identity, job in @jobs { job.process.identity == identity }
 
 pub fn Tracker.new() -> Tracker { Tracker {} }
 
@@ -208,11 +209,15 @@ fn record_launchers(jobs: Jobs, edit history: History) {
   }
 }
 
+pub spec fn Tracker.has_spent(self, demoted: Identity) -> Bool {
+  (every _, job in @jobs { job.contention.readings.is_empty() })
+    and (@jobs.get(demoted) is not some(job) or job.evidence.solid + job.evidence.choppy == 0)
+}
+
 // After a demotion, the next step needs new evidence. And since this one may have been enough, the
 // contention is measured again before anything else is demoted.
 pub fn Tracker.note_demotion(edit self, demoted: Identity) {
-  claim every _, job in @jobs { job.contention.readings.is_empty() }
-  claim if @jobs.get(demoted) is some(job) { job.evidence.solid == 0 and job.evidence.choppy == 0 }
+  claim @has_spent(demoted)
 
   // Nothing else is lost.
   claim have_same_keys(@jobs, old @jobs)

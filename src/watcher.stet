@@ -3,6 +3,7 @@ import tasks
 import zone
 import ./evidence { Patience }
 import ./explain
+import ./family { has_relative_called, has_window_below, is_helper_in }
 import ./history { History }
 import ./kernel { Kernel }
 import ./policy { Case, Demotion, judge }
@@ -35,15 +36,25 @@ type Watcher {
 pub fn run(settings: Settings) {
   claim if settings.is_dry_run { Kernel.lower_thread never called }
   claim never uses priority.lower except [Watcher.demote]
+  claim never uses Watcher.demote except [Watcher.take_turn]
+
+  // A launcher that an earlier watcher saved is never demoted, however long this one runs.
+  claim before priority.lower(demotion) {
+    last state.load_history returned saved
+      and not saved.of(demotion.case.job.process.command()).launches_interactive
+  }
 
   _lock = state.lock()
   history = state.load_history()
+  spec loaded = history
   var watcher = Watcher { settings, history, saved_history: history, last_look: Clock.monotonic() }
 
   // A failure now is probably in the setup. A later one, such as a full disk, may well pass.
   watcher.take_whole_turn()
   var last_problem = ""
   while tasks.sleep(settings.interval) is :woke {
+    invariant watcher.history.keeps_launchers_of(loaded)
+
     watcher.take_whole_turn() catch e {
       if "{e}" != last_problem { Log.line("sure-enough: {e}") }
       last_problem = "{e}"
@@ -58,6 +69,43 @@ pub fn run(settings: Settings) {
 fn Watcher.take_whole_turn(edit self) { tasks.uncanceled(forever, () => @take_turn()) }
 
 fn Watcher.take_turn(edit self) {
+  claim priority.lower.calls.size <= 1
+  claim @history.keeps_launchers_of(old @history) and identical(@settings, old @settings)
+
+  // A turn that succeeds has acted on the review's choice, and saved what was learned.
+  claim if succeeds {
+    last Watcher.review(_, _) returned review and (review.chosen is none or Watcher.demote called)
+  }
+
+  claim if succeeds { @saved_history == @history }
+
+  // The list was read after the lock was taken, and the processes after that.
+  claim before protection.load() { protection.lock returned _ }
+  claim before scan.all() { protection.load returned _ }
+
+  // A demotion is judged on that list, that look and the history as the look left it.
+  claim before Watcher.demote(watcher, demotion) {
+    last protection.load returned protected and watcher.is_case_for_job(demotion.case, protected)
+  }
+
+  claim before priority.lower(demotion) {
+    not (old @history).of(demotion.case.job.process.command()).launches_interactive
+  }
+
+  // So that look showed no window below it, and nothing protected in it, above it or below it.
+  claim before priority.lower(demotion) {
+    judged = demotion.case.job.process
+    pid = judged.identity.pid
+    last scan.all returned processes
+      and processes.get(pid) == judged
+      and not has_window_below(processes, pid)
+      and not is_helper_in(processes, judged)
+      and last protection.load returned protected
+      and every command in protected {
+        not judged.answers_to(command) and not has_relative_called(processes, pid, command)
+      }
+  }
+
   lock = protection.lock()
   protected = protection.load()
   @look(protected)
@@ -81,6 +129,9 @@ fn Watcher.look(edit self, protected: [Text]) {
 }
 
 fn Watcher.save_history(edit self) {
+  claim @saved_history == old @saved_history
+    or (any state.save_history(saved) returned _ { saved == @saved_history })
+
   if @history == @saved_history { return }
   state.save_history(@history)
   @saved_history = @history
@@ -90,9 +141,38 @@ fn Watcher.save_history(edit self) {
 data Review { chosen: Demotion?, refusals: List<Refusal> }
 data Refusal { identity: Identity, reason: Text, words: Text }
 
+// Whether this is all that's known of a job that the watcher was asked to watch.
+spec fn Watcher.is_case_for_job(self, case: Case, protected: [Text]) -> Bool {
+  identity = case.job.process.identity
+  @tracker.jobs.get(identity) is some(job)
+    and identical(case.job, job)
+    and case.reputation == @history.of(job.process.command())
+    and case.protected == protected
+    and case.patience == @settings.patience
+    and (@settings.under is not some(top) or identity == top or job.ancestors.has(top))
+}
+
 fn Watcher.review(self, protected: [Text]) -> Review {
+  claim if result.chosen is some(demotion) { @is_case_for_job(demotion.case, protected) }
+
+  // If any job meets every condition, one is chosen, and none of them is more convincing.
+  claim every case: Case {
+    if @is_case_for_job(case, protected) and case.meets_every_condition() {
+      result.chosen is some(demotion) and demotion.case.worth() >= case.worth()
+    }
+  }
+
   var allowed = List<Demotion>(), refusals = List<Refusal>()
   for identity, job in @tracker.jobs {
+    invariant every demotion in allowed { @is_case_for_job(demotion.case, protected) }
+    invariant every case: Case {
+      if @is_case_for_job(case, protected)
+          and case.meets_every_condition()
+          and not _rest.has(case.job.process.identity) {
+        any demotion in allowed { identical(demotion.case, case) }
+      }
+    }
+
     is_in_scope = @settings.under is not some(top) or identity == top or job.ancestors.has(top)
     if not is_in_scope or not job.process.is_own or not job.evidence.is_in_burst { continue }
     reputation = @history.of(job.process.command())
@@ -113,8 +193,18 @@ fn Watcher.review(self, protected: [Text]) -> Review {
 }
 
 fn Watcher.demote(edit self, demotion: Demotion) {
+  // The last line to be logged is this demotion's explanation.
   claim before priority.lower(lowered) {
-    identical(lowered, demotion) and state.log_decision returned _
+    identical(lowered, demotion)
+      and last state.log_decision(line) returned _
+      and line.ends_with(explain.demotion(demotion, is_dry_run: false))
+  }
+
+  claim if succeeds and not @settings.is_dry_run { priority.lower called }
+
+  // However it turns out, the next step needs new evidence and new readings.
+  claim if succeeds or priority.lower called {
+    @tracker.has_spent(demotion.case.job.process.identity)
   }
 
   line = @timestamped(explain.demotion(demotion, @settings.is_dry_run))
