@@ -112,7 +112,13 @@ fn Watcher.take_turn(edit self) {
 
   // Nothing slow comes between the look and the demotion.
   Review { chosen, refusals } = @review(protected)
-  if chosen is some(demotion) { @demote(demotion) }
+  if chosen is some(demotion) {
+    @demote(demotion) catch e {
+      @save_history()  // The log may stay unwritable until the watcher is stopped.
+      fail e
+    }
+  }
+
   _ = take lock
 
   @save_history()

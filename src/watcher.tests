@@ -237,3 +237,21 @@ test "a damaged history stops it, and is kept" {
   expect run(usual()) fails error.Error { .. }
   expect Fs.files[history_file] == "\{"
 }
+
+test "a launcher is saved even while a demotion is stuck at a log that can't be written" {
+  Fs.files[log_file] = []
+  Fs.denied = [log_file]
+  menu = Program { pid: 40, name: "menu", is_busy: false }
+  viewer = Program { ..accounts, pid: 41, parent: 40, is_busy: false }
+  watch_during(() => {
+    _ = tasks.all(
+      () => run_programs([encoder, accounts], 2m),
+      () => {
+        _ = tasks.sleep(90s)
+        for program in [menu, viewer] { publish(program) }
+      },
+    )
+  })
+
+  expect state.load_history().of("menu").launches_interactive and Kernel.nice.is_empty()
+}
