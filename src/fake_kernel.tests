@@ -1,4 +1,5 @@
 import glue
+import sim
 import ./kernel { Kernel, Link, UnixSocket }
 
 pub shared type FakeKernel {
@@ -10,10 +11,12 @@ pub shared type FakeKernel {
 
 pub FakeKernel is Kernel {
   fn process_link(self, pid: Int, name: Str) -> Link {
+    if sim.should_fail("link") { return :unreadable }
     @links.get("{pid}/{name}") else if name == "ns/net" { link_to("net:[1]") } else { :missing }
   }
 
   fn unix_sockets(self) -> List<UnixSocket> {
+    if sim.should_fail("sockets") { fail glue.LibraryError { message: "Too many open files" } }
     @sockets else fail glue.LibraryError { message: "Protocol not supported" }
   }
 

@@ -30,7 +30,8 @@ pub fn load_history() -> History {
 
 pub fn save_history(learned: History) { io.save("{folder()}/history.json", json.encode(learned)) }
 
-// Once this returns, the line survives a power cut.
+// Once this returns, the line survives a power cut, unless an earlier line could be neither synced
+// nor cut off again. Only copying the log would survive that, which is too slow before a demotion.
 pub fn log_decision(line: Str) {
   claim if succeeds {
     any io.append_lines(_, bytes) returned _ { bytes == line.bytes + ['\n'] }

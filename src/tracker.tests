@@ -1,4 +1,4 @@
-import ./process { Pid, Process }
+import ./process { Contact, Nice, Pid, Process, Thread }
 import ./samples { by_pid, sample, work }
 
 data Scene {
@@ -125,4 +125,35 @@ test "parents that form a circle don't hang it" {
   var scene = Scene { processes: [sample(2, "a", 3), sample(3, "b", 2), sample(4, "c", 3)] }
   scene.run(1)
   expect scene.job(4).ancestors.map(ancestor => ancestor.pid) == [3, 2]
+}
+
+// With so few of each, pids are often reused, and parents often form circles.
+type FewPids = Int where 1 <= it <= 5
+type Name = backup | editor | make
+
+data Drawn {
+  pid: FewPids,
+  is_reused: Bool,
+  parent: FewPids?,
+  name: Name,
+  contact: Contact,
+  is_own: Bool,
+  nice: Nice,
+}
+
+// The claims only cover the calls that return.
+test "no series of looks makes it panic" (looks: List<List<Drawn>>) {
+  var scene = Scene { processes: [], protected: ["backup", "backup"] }
+  for look in looks {
+    scene.processes = look.map(drawn => Process {
+      ..sample(drawn.pid, drawn.name.name, drawn.parent),
+      identity: Identity { pid: drawn.pid, start_time: if drawn.is_reused { 200 } else { 100 } },
+      threads: [Thread { id: drawn.pid, nice: drawn.nice }],
+      contact: drawn.contact,
+      is_own: drawn.is_own,
+    })
+
+    scene.run(2, busy: [1, 2])
+    expect scene.tracker.jobs.size == Set.of(look.map(drawn => drawn.pid)).size
+  }
 }

@@ -2,6 +2,7 @@
 import clock { FakeRandom }
 import error
 import io
+import sim
 import system { Disks, FakeDisk, FakeEnv, FakeLog }
 import unix { FakeProcess }
 import ./fake_kernel { FakeKernel, link_to }
@@ -254,4 +255,48 @@ test "a launcher is saved even while a demotion is stuck at a log that can't be 
   })
 
   expect state.load_history().of("menu").launches_interactive and Kernel.nice.is_empty()
+}
+
+// Eight seconds of three busy programs, one of them protected, under a watcher with little
+// patience. Unlike `run_programs`, it makes no file calls that a simulation could fail.
+fn watch_short_crowd() {
+  programs = [encoder, accounts, Program { pid: 40, name: "payroll" }]
+  Fs.files["/proc/stat"] = []
+  tasks.cancel_when(
+    () => {
+      _ = tasks.sleep(500ms)
+      run(Settings { ..usual(), interval: 1s, patience: 1000 }) catch _ {}
+    },
+    () => for second in 0..8 {
+      for program in programs {
+        publish(Program { ..program, running_ms: 333 * second, waiting_ms: 667 * second })
+      }
+
+      _ = tasks.sleep(1s)
+    },
+  )
+}
+
+test "however much evidence there is, each step needs three new readings" {
+  protection.protect(["payroll"])
+  watch_short_crowd()
+  expect Kernel.lower_thread.calls.map(call => (call.args.pid, call.args.nice))
+    == [(20, 5), (20, 10)]
+}
+
+test "whatever the disk does, only that job is lowered, and each step's line outlasts a power cut" {
+  protection.protect(["payroll"])
+  simulate(() => watch_short_crowd())
+
+  // See `state.log_decision` for the one case in which the line is only written, and may not last.
+  is_log_in_doubt = Disk.has_lost_writes() and Log.lines.any(line => line.contains("decisions.log"))
+  if not is_log_in_doubt { Disk.restart(Sim.below(9)) }
+
+  var nice = 0
+  for call in Kernel.lower_thread.calls {
+    expect call.args.pid == 20 and call.args.nice == nice + 5
+    log = (Fs.files.get(log_file) else []).utf8_lossy()
+    expect log.contains("Lowering ffmpeg (pid 20) from nice {nice} to {nice + 5}:")
+    nice += 5
+  }
 }
