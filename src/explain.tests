@@ -1,5 +1,7 @@
+import ./job { Job }
 import ./policy { judge }
 import ./samples { busy_job, sample }
+import ./usage { Usage }
 
 fn case_of(command_line: Str) -> Case {
   reputation = Reputation { runs: [:other, :background, :background, :background] }
@@ -19,4 +21,28 @@ test "a name can't add a line to the log" {
   var case = case_of("x")
   case.job.process.executable = "/tmp/a\nLowering b"
   expect not exemption(case, :launcher).has('\n')
+}
+
+test "each reason for leaving a job alone has its own words" {
+  (reason, words) = each(
+    (Exemption.not_own, "it isn't yours"),
+    (:protected("pay"), "it is, starts or was started by pay, which is protected"),
+    (:launcher, "it's known to launch interactive programs, which would inherit the change"),
+    (:interactive, "it's an interactive program, or part of one"),
+    (:foreground, "it's in the foreground of a terminal"),
+    (:unknown_contact, "the system won't say whether it has a window"),
+    (:special_priority, "it was given a special priority on purpose"),
+    (:lowest_priority, "it already has the lowest priority"),
+  )
+  expect exemption(case_of("melt"), reason) == "Leaving melt (pid 9) alone: {words}."
+}
+
+test "frequent sleep and earlier runs can count against the evidence" {
+  var job = Job { process: sample(9, "melt") }
+  choppy = Usage { elapsed: 150_000, running: 150_000, waiting: 0, sleeps: 90_000 }
+  for _ in 0..2 { job.evidence.observe(choppy, 60_000) }
+  case = Case { job, reputation: Reputation { runs: [:other] }, protected: [], patience: 60_000 }
+  expect uncrowded(case)
+    == "Leaving melt (pid 9) alone for now: it isn't crowding anything. Evidence 115 of 100: 250 for "
+      + "150s in long bursts, -125 for often sleeping, -10 for background work in 0 of 1 recent run."
 }

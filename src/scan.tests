@@ -1,6 +1,7 @@
 import system { FakeDisk }
 import unix { FakeProcess }
 import ./fake_kernel { FakeKernel, link_to }
+import ./process { Contact }
 import ./usage { Usage }
 
 with Kernel = FakeKernel {},
@@ -96,4 +97,18 @@ test "a thread that only asked for spare time doesn't count as kept waiting" {
   add_process(9, stat_text("indexer", policy: policy))
   Fs.files["/proc/9/task/9/schedstat"] = "5000 900000000 12\n".bytes
   expect find(9) is some(found) and Usage.between([], found.threads, 1000).waiting == waiting
+}
+
+test "a process is at a terminal if its group is the one in the foreground" {
+  (foreground_group, contact) = each((9, Contact.terminal), (4, :detached), (-1, :detached))
+  add_process(9, stat_text("vim").replace("34816 4", "34816 {foreground_group}"))
+  Kernel.links["9/fd/0"] = link_to("/dev/pts/0")
+  expect find(9)?.contact == contact
+}
+
+test "a file that isn't in the form expected stops the look, and isn't taken for an end" {
+  add_process(9, stat_text("ffmpeg"))
+  name = each("stat", "status", "task/9/stat", "task/9/status", "task/9/schedstat")
+  Fs.files["/proc/9/{name}"] = each("", "\nUid:\t1000\n").bytes
+  expect all() fails error.Error { .. }
 }
