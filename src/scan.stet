@@ -9,7 +9,7 @@ import ./process { Identity, Nice, Pid, Process, Processes, Scheduling, Thread, 
 // Every process that this user can see, apart from the watcher itself.
 pub fn all() -> Processes {
   displays = Displays.find()
-  var processes: Processes = Map()
+  var processes = Map<Pid, Process>()
   for name in io.list_names("/proc") {
     pid = Pid.of(name.to_int() else continue) else continue
     if pid == unix.Process.pid() { continue }
