@@ -1,7 +1,7 @@
 // A process, and all that has been found out about it.
 import ./contention { Contention, Reading }
 import ./evidence { Evidence, Patience }
-import ./history { History, classify }
+import ./history { History, Run, classify }
 import ./process { Identity, Process }
 import ./usage { Activity, Usage }
 
@@ -107,6 +107,15 @@ pub fn Job.follow(
 
 pub fn Job.record_run(self, patience: Patience, edit history: History) {
   claim history.has_launchers_of(old history)
+
+  // Only the user's own runs are remembered, and one that was interactive wasn't background work.
+  claim if not @process.is_own or 2 * @evidence.watched < patience {
+    identical(history, old history)
+  } else {
+    is_background = not @was_interactive and 4 * @evidence.busy >= 3 * @evidence.watched
+    history.of(@process.command()).runs.last()
+      == if is_background { Run.background } else { :other }
+  }
 
   if @process.is_own and classify(@evidence, @was_interactive, patience) is some(run) {
     history.add_run(@process.command(), run)

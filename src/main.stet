@@ -49,6 +49,11 @@ fn identify(pid: Pid) -> Identity {
 
 fn watch(options: Watch) {
   claim if options.dry_run { Kernel.lower_thread never called }
+  claim before watcher.run(given) {
+    given.patience == options.patience.ms()
+      and given.interval == options.interval
+      and (given.under is none) == (options.under is none)
+  }
 
   settings = watcher.Settings {
     interval: options.interval,

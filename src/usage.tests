@@ -31,6 +31,7 @@ test "a starved thread is busy, though Linux hasn't counted its wait yet" {
 test "one that only happens to be awake at a look isn't" {
   awake = Thread { ..thread(1, 100), is_runnable: true }
   expect Usage.between([thread(1, 100)], [awake], 300).activity() == :asleep
+  expect Usage.between([awake], [thread(1, 100)], 300).activity() == :asleep
   expect Usage.between([awake], [Thread { ..awake, sleeps: 1 }], 300).activity() == :asleep
 }
 

@@ -79,7 +79,8 @@ fn Watcher.take_turn(edit self) {
 
   claim if succeeds { @saved_history == @history }
 
-  // The list was read after the lock was taken, and the processes after that.
+  // The lock is taken once, and then the list is read, and then the processes.
+  claim protection.lock.calls.size <= 1
   claim before protection.load() { protection.lock returned _ }
   claim before scan.all() { protection.load returned _ }
 

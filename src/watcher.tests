@@ -54,6 +54,10 @@ fn run_programs(take programs: List<Program>, time: Duration) {
     if name != "stat" { io.remove_tree("/proc/{name}") }
   }
 
+  continue_programs(edit programs, time)
+}
+
+fn continue_programs(edit programs: List<Program>, time: Duration) {
   share = 1000 / max(programs.count(program => program.is_busy), 1)
   for _ in 0..time.seconds() {
     for edit program in programs {
@@ -182,6 +186,19 @@ test "if the system refuses, the log says so" {
 test "a job that has the machine to itself is left alone, and that's said once" {
   watch_during(() => run_programs([encoder], 10m))
   expect decisions() == ["Leaving ffmpeg (pid 20) alone for now"]
+}
+
+test "after a step, it's said again" {
+  watch_during(() => {
+    var programs: List<Program> = [encoder, Program { pid: 40, name: "qgis", user: 1001 }]
+    for (is_crowded, time) in [(false, 1m), (true, 25s), (false, 2m)] {
+      programs[1].is_busy = is_crowded
+      continue_programs(edit programs, time)
+    }
+  })
+
+  left_alone = "Leaving ffmpeg (pid 20) alone for now"
+  expect decisions() == [left_alone, "Lowering ffmpeg (pid 20) from nice 0 to 5", left_alone]
 }
 
 test "another user's work counts as contention, and is never judged" {
