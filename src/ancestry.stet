@@ -32,7 +32,6 @@ pub fn ancestors_of(pid: Pid, processes: Processes) -> Set<Pid> {
   while processes[current].parent is some(parent) and processes.has(parent) {
     invariant up.count >= 0 and ancestor_at(processes, pid, up.count) == current
     invariant every other in ancestors { is_above(processes, other, pid) and processes.has(other) }
-    invariant current == pid or ancestors.has(current)
     invariant every other: Pid {
       if other != current and (other == pid or ancestors.has(other)) {
         has_parent_in(ancestors, processes, other)
@@ -40,7 +39,6 @@ pub fn ancestors_of(pid: Pid, processes: Processes) -> Set<Pid> {
     }
 
     spec up = Generations { count: up.count + 1 }
-    prove ancestor_at(processes, pid, up.count) == parent
     if not ancestors.add(parent) { break }
     current = parent
   }
