@@ -45,7 +45,8 @@ pub fn Tracker.observe(edit self, look: Look, patience: Patience, edit history: 
       })
   }
 
-  // Whatever came before, nobody that this look shows to be in harm's way is left unmarked.
+  // Whatever came before, this look marks all that's above a window, a window's helpers, and the
+  // relatives of a protected command.
   claim every identity, job in @jobs {
     if has_window_below(look.processes, identity.pid) { job.has_launched_interactive }
   }

@@ -70,7 +70,13 @@ fn Watcher.take_whole_turn(edit self) { tasks.uncanceled(forever, () => @take_tu
 
 fn Watcher.take_turn(edit self) {
   claim priority.lower.calls.size <= 1
-  claim @history.keeps_launchers_of(old @history) and identical(@settings, old @settings)
+  claim identical(@settings, old @settings)
+
+  // However a turn ends, no launcher is forgotten, and no job loses a mark.
+  claim @history.keeps_launchers_of(old @history)
+  claim every identity, job in @tracker.jobs {
+    (old @tracker.jobs).get(identity) is not some(was) or job.keeps_marks_of(was)
+  }
 
   // A turn that succeeds has acted on the review's choice, and saved what was learned.
   claim if succeeds {
