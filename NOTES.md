@@ -5,6 +5,7 @@ The spec is a short brief. Where it's silent, the program takes the side that de
 - **Is a long job in a terminal's foreground background work?** Taken as no, since someone may be waiting for it. It can be demoted once it's in the background.
 - **Does protecting a command protect what it starts?** Taken as yes, since a protected script's work is done by its children. What starts it is left alone too, or its next run would inherit a demotion.
 - **Is the machine crowded if background jobs only crowd each other?** Taken as yes. One job whose threads only crowd each other doesn't count.
+- **What's the priority of a process whose threads differ?** Taken as that of its most favored thread. So the waiting of its threads with higher nice values counts as contention too, which errs toward demoting. An idle (SCHED_IDLE) thread's waiting never counts.
 - **Should it lower a whole scheduling group, where nice values don't reach across groups?** Taken as no, since the group includes the shell or the app that started the job.
 
 ## Rules that must always hold
@@ -21,8 +22,9 @@ The spec is a short brief. Where it's silent, the program takes the side that de
 - A command is its program's file name, plus the script's name for a well-known interpreter. Other arguments aren't saved or printed.
 - A protected command is matched without its folder, against a process's name, its program and each of its arguments. If it has several words, all have to match.
 - A shell is never demoted, even while it runs a script.
-- A process is interactive for life once it has had a window, or has slept in a terminal's foreground with no child to wait for. So is a descendant of a windowed program that runs the same executable, such as a browser's tab. All of their ancestors are launchers.
-- A process that runs another program starts with no evidence.
+- A process is interactive for life once it has had a window, or has slept in a terminal's foreground with no child to wait for. So is a descendant of a windowed program that runs the same executable, such as a browser's tab. Every process that one of those has been seen below is a launcher for life, even if those in between have ended. So are the commands that started a launcher.
+- A protected command's descendants stay protected after it has ended or run another program, and so does what they start later. So does every process that one of those has been seen below, but not that one's other children. Protecting a command doesn't cover what a run that had already ended left behind.
+- A process that runs another program starts with no evidence, even if the two have the same file name.
 - A run goes into the history when it's seen to end, if it was watched for half of the patience. It was background work if it was busy for three quarters of that time and never interactive.
 - Leaving a process alone is only explained if the evidence against it is enough, and once for each reason between steps.
 - A dry run writes the history and the log as usual. Since nothing changes, it keeps proposing the same step.

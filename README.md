@@ -42,18 +42,39 @@ It looks every 5 seconds. Each step of 5 in the nice value, down to 19, needs al
 - The kernel needs CONFIG_SCHED_INFO and CONFIG_UNIX_DIAG. Without them, `watch` stops with an error.
 
 ## What's proved
-These hold for what the watcher has recorded about a process. Most are claims on `Demotion`, in src/policy.stet, and no priority is changed without one.
-- A demotion needs three crowded readings and 100 points.
-- Whatever its history, the run itself has been seen busy for at least half of the patience, and is still in a burst.
-- The process's name, program and arguments match no protected command, and it isn't marked as a relative of one.
-- It isn't marked as interactive or as a launcher, and wasn't found to have a window or to be in a terminal's foreground.
-- It's the user's own, and its nice value goes up by 1 to 5.
-- A job that meets every condition is judged fit to demote.
-- The log is written before a demotion is made, and a dry run changes no priority.
+The proofs start from what a look returned, and from the protected list and the history as they were loaded. They end at the calls that write the log and set a priority. They don't rule out a panic, which stops the watcher. `stet prove --list-claims` prints the claims.
+
+**Contention and evidence** (src/policy.stet, contention.stet, evidence.stet and tracker.stet)
+- No priority is changed without three crowded readings in a row and 100 points, counted as in the table above.
+- A reading adds up the waiting of just the other processes that have the same or a higher priority. It's crowded if that's a tenth of the time, and the job itself waited for a fiftieth.
+- Whatever its history, the job is still in a burst, and has bursts of its own for half of the patience.
+- Bursts grow by no more than the time between looks. A new process, a reused pid and a process that runs another program all start with no evidence and no readings.
+- A demotion spends that job's bursts and every job's readings, even if the system refuses it. There's at most one at a look.
+
+**Who's left alone** (src/family.stet, tracker.stet and watcher.stet)
+- A job is judged on the look and the protected list that were just read, and on the history as that look left it.
+- It isn't demoted if it, or any of its ancestors or descendants in that look, matches a protected command. That covers a command of several words, and a name that the kernel cut short.
+- Nor is it if it has a window, is in a terminal's foreground, has a descendant with a window, is a helper of a program with one, or is on the built-in list of shells and launchers.
+- The marks for interactive programs, launchers and relatives of a protected command reach exactly the processes that NOTES.md says. They last for as long as each look finds the process, and a marked job isn't demoted, unless its command has since been unprotected.
+- A launcher's command goes into the history, stays there, and is never demoted after that. Nor is one that was in the history at the start.
+
+**The demotion** (src/watcher.stet and priority.stet)
+- The line that's logged just before it is that demotion's explanation, and a dry run changes no priority.
+- The process is first read again. It has to be the same one, the user's own, running the same program, and still not protected, in use or at a special priority.
+- Each thread that's lowered is one of that process's, and its nice value goes up by 1 to 5 from what was just read. If the demotion succeeds, no thread that was found has been left out.
+- If any job meets every condition, a look that doesn't fail acts on the most convincing one. An exemption that's given is true of the job's record.
 
 ## What's only tested
-Everything that makes those records is only tested: reading /proc, finding windows and terminals, adding up the waiting, marking relatives and launchers, and keeping the history. So are the words in the log, the lock that makes `protect` take effect at once, and that every thread is lowered and none is raised. The tests in src/ use a simulated machine, and test/real_processes.py uses real processes on one crowded CPU.
+- Reading /proc and the clock, and finding windows and terminals.
+- Turning threads' counters into time spent working and waiting. Only some limits on that are proved, such as that a process that slept throughout did neither.
+- Working out a process's command from its arguments. The claims about the history and about running another program use that same code.
+- Reading and writing the files, and that a finished run reaches the history.
+- The words of each explanation, and how often a job that's left alone is mentioned.
+- That the lock is held until the demotion is made, so that `protect` takes effect at once, and that only one watcher runs.
+- That a logged line survives a power cut. It may not if an earlier line could be neither synced nor cut off again.
+
+The tests in src/ use a simulated machine, whose disk also fails. test/real_processes.py uses real processes on one crowded CPU, and test/kernel_calls.stet checks that src/kernel.c refuses to raise a thread, or to lower another process's.
 
 src/kernel.c makes the few system calls that Stet's library doesn't have. It runs outside the limits in package.stet, and the proofs assume that it behaves.
 
-Just before a demotion, the process is read again to check that it's still the one that was judged. Linux can't make that check and the change in one step, so a process that runs another program in the instant between them would still be lowered.
+Linux can't read a process again and change its priority in one step, so one that runs another program in the instant between them would still be lowered. Its relatives aren't read again, so one that appears after the look is missed.
