@@ -55,14 +55,14 @@ The proofs start from what a look returned, and from the protected list and the 
 - A job is judged on the look and the protected list that were just read, and on the history as that look left it.
 - It isn't demoted if it, or any of its ancestors or descendants in that look, matches a protected command. That covers a command of several words, and a name that the kernel cut short.
 - Nor is it if it has a window, is in a terminal's foreground, has a descendant with a window, is a helper of a program with one, or is on the built-in list of shells and launchers.
-- The marks for interactive programs, launchers and relatives of a protected command reach exactly the processes that NOTES.md says. They last for as long as each look finds the process, and a marked job isn't demoted, unless its command has since been unprotected.
-- A launcher's command goes into the history, stays there, and is never demoted after that. Nor is one that was in the history at the start.
+- The step that marks interactive programs, launchers and relatives of a protected command reaches exactly the processes that NOTES.md says. Marks last for as long as each look finds the process, and a marked job isn't demoted, unless its command has since been unprotected.
+- The command that a launcher was seen to run goes into the history, stays there, and is never demoted after that. Nor is one that was in the history at the start.
 
 **The demotion** (src/watcher.stet and priority.stet)
 - The line that's logged just before it is that demotion's explanation, and a dry run changes no priority.
 - The process is first read again. It has to be the same one, the user's own, running the same program, and still not protected, in use or at a special priority.
 - Each thread that's lowered is one of that process's, and its nice value goes up by 1 to 5 from what was just read. If the demotion succeeds, no thread that was found has been left out.
-- If any job meets every condition, a look that doesn't fail acts on the most convincing one. An exemption that's given is true of the job's record.
+- If any job within `--under` meets every condition, a look that doesn't fail acts on the most convincing one. An exemption that's given is true of the job's record.
 
 ## What's only tested
 - Reading /proc and the clock, and finding windows and terminals.
