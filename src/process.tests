@@ -25,3 +25,8 @@ test "and to a name that has spaces, or that the kernel has cut short" {
   expect Process { ..sample(9, "firefox"), name: "Web Content" }.answers_to("Web Content")
   expect Process { ..sample(9, "sh"), name: "end-of-year-acc" }.answers_to("end-of-year-accounts")
 }
+
+test "a script with a space in its name answers to the command that runs it" {
+  script = Process { ..sample(9, "python3"), arguments: ["python3", "year end.py"] }
+  expect script.answers_to(each("python3 year end.py", `python3 "year end.py"`))
+}
