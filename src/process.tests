@@ -30,3 +30,22 @@ test "a script with a space in its name answers to the command that runs it" {
   script = Process { ..sample(9, "python3"), arguments: ["python3", "year end.py"] }
   expect script.answers_to(each("python3 year end.py", `python3 "year end.py"`))
 }
+
+table Piece | spelling: Str {
+  word      | "year"
+  extension | ".py"
+  space     | " "
+  slash     | "/"
+  dash      | "-"
+  quote     | "'"
+}
+
+test "whatever its arguments, it answers to what the log and ps call it" (
+  drawn: List<List<Piece>>,
+) {
+  program = sample(9, each("python3", "melt"))
+  operands = drawn.map(pieces => pieces.map(piece => piece.spelling).join(""))
+  running = Process { ..program, arguments: program.arguments + operands }
+  expect running.answers_to(running.command().trim())
+  expect running.answers_to(running.arguments.join(" ").trim())
+}
