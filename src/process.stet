@@ -98,15 +98,26 @@ fn Process.script(self) -> Str? {
 
 // Whether a user who wrote `command` might mean this process. It errs on the side of yes. Folders
 // are ignored, any argument counts since it may be a script, and each of several words has to
-// match.
+// match. Those can also be the pieces of an argument that has spaces.
 pub fn Process.answers_to(self, command: Str) -> Bool {
   claim result
-    == (command == @name
-      or @goes_by(file_name(command))
-      or every word in command.words() { @goes_by(file_name(word)) })
+    == (command == @name or @goes_by(file_name(command)) or every word in command.words() {
+      @goes_by(file_name(word)) or (has_several_words(command) and @has_word(word))
+    })
 
-  command == @name or @is_called(command) or command.words().all(word => @is_called(word))
+  if command == @name or @is_called(command) { return true }
+  is_several = has_several_words(command)
+  command.words().all(word => @is_called(word) or (is_several and @has_word(word)))
 }
+
+fn has_several_words(command: Str) -> Bool { command.words().count() > 1 }
+
+fn Process.has_word(self, word: Str) -> Bool {
+  @arguments.any(argument => argument.words().any(piece => unquoted(piece) == unquoted(word)))
+}
+
+// A word's file name, without the marks that a shell would need around a name that has spaces.
+fn unquoted(word: Str) -> Str { file_name(word).trim_chars(ascii_set(`"'\`)) }
 
 // The names of a process: its program's, any of its arguments', and any whose first 15 bytes are
 // the kernel's name for it. If those end inside a character, that one may be missing or garbled.

@@ -49,3 +49,8 @@ test "whatever its arguments, it answers to what the log and ps call it" (
   expect running.answers_to(running.command().trim())
   expect running.answers_to(running.arguments.join(" ").trim())
 }
+
+test "but one word doesn't protect every job that mentions it" {
+  encoder = Process { ..sample(9, "ffmpeg"), arguments: ["ffmpeg", "payroll meeting.mov"] }
+  expect not encoder.answers_to(each("payroll", "ffmpeg payroll report.mov"))
+}
