@@ -18,6 +18,7 @@ with Kernel = FakeKernel { sockets: [display] },
   Log = FakeLog.new()
 
 const log_file = "/home/clerk/.local/state/sure-enough/decisions.log"
+const list_file = "/home/clerk/.config/sure-enough/protected"
 const history_file = "/home/clerk/.local/state/sure-enough/history.json"
 
 data Program {
@@ -136,8 +137,28 @@ test "a command that's protected while the watcher runs is never touched after t
   expect Kernel.lower_thread.calls.size == steps_before
 }
 
+// Protects a busy job, and after a while leaves the list as `meanwhile` for the time of an edit.
+fn watch_during_edit(start: Duration, length: Duration, meanwhile: Str?) {
+  protection.protect(["qgis", "ffmpeg"])
+  _ = tasks.all(
+    () => {
+      _ = tasks.sleep(start)
+      _ = Fs.files.swap_remove(list_file)
+      if meanwhile is some(text) { Fs.files[list_file] = text.bytes }
+      _ = tasks.sleep(length)
+      Fs.files[list_file] = "qgis\nffmpeg\nmelt\n".bytes
+    },
+    () => watch_during(() => run_programs([encoder, accounts], 80s)),
+  )
+}
+
+test "a look that falls while an editor is saving the list doesn't end a protection" {
+  watch_during_edit(60s, 2s, meanwhile: none)
+  expect Kernel.nice.is_empty()
+}
+
 test "nothing is demoted while the protected list can't be read, or the log can't be written" {
-  path = each("/home/clerk/.config/sure-enough/protected", log_file)
+  path = each(list_file, log_file)
   Fs.files[path] = []
   watch_during(() => {
     run_programs([accounts], 10s)
