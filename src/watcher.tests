@@ -157,6 +157,20 @@ test "a look that falls while an editor is saving the list doesn't end a protect
   expect Kernel.nice.is_empty()
 }
 
+type EditStart = Int where 50_000 <= it <= 60_000
+type EditLength = Int where 0 <= it < 10_000
+type BytesWritten = Int where 0 <= it <= 12
+
+test "nor does any edit that's over within two intervals" (
+  start: EditStart,
+  length: EditLength,
+  written: BytesWritten?,
+) {
+  meanwhile = written.map(size => "qgis\nffmpeg\n".first_bytes(size))
+  watch_during_edit(Duration.from_ms(start), Duration.from_ms(length), meanwhile)
+  expect Kernel.nice.is_empty()
+}
+
 test "nothing is demoted while the protected list can't be read, or the log can't be written" {
   path = each(list_file, log_file)
   Fs.files[path] = []
