@@ -229,8 +229,16 @@ pub fn Tracker.note_demotion(edit self, demoted: Identity) {
       and (identity == demoted or job.evidence == was.evidence)
   }
 
-  for identity, edit job in @jobs {
-    if identity == demoted { job.evidence.spend() }
-    job.contention = Contention.new()
+  if edit @jobs.get(demoted) is some(job) { job.evidence.spend() }
+  @forget_contention()
+}
+
+pub fn Tracker.forget_contention(edit self) {
+  claim have_same_keys(@jobs, old @jobs)
+  claim every identity, job in @jobs {
+    job.contention.readings.is_empty()
+      and identical(job, Job { ..(old @jobs)[identity], contention: job.contention })
   }
+
+  for _, edit job in @jobs { job.contention = Contention.new() }
 }

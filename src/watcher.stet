@@ -29,6 +29,7 @@ type Watcher {
   saved_history: History,
   last_look: MonotonicTime,
   tracker: Tracker = Tracker.new(),
+  last_protected: List<Text> = [],
   explained: Set<(Identity, Text)> = Set(),  // So that a reason for leaving a job is given once.
 }
 
@@ -133,6 +134,11 @@ fn Watcher.take_turn(edit self) {
 }
 
 fn Watcher.look(edit self, protected: [Text]) {
+  // The list may be missing or cut short while an editor saves it. So when it loses a command,
+  // nothing is demoted until that has been missing at three looks.
+  if @last_protected.any(command => not protected.has(command)) { @tracker.forget_contention() }
+  @last_protected = protected
+
   now = Clock.monotonic()
   processes = scan.all()
   elapsed: Elapsed = max((now - @last_look).ms(), 1)  // Only the first look can take no time.

@@ -171,6 +171,11 @@ test "nor does any edit that's over within two intervals" (
   expect Kernel.nice.is_empty()
 }
 
+test "a command that stays off the list can be demoted at the third look" {
+  watch_during_edit(60s, 12s, meanwhile: "qgis\n")
+  expect Kernel.nice == Map.of_pairs([(20, 5)])
+}
+
 test "nothing is demoted while the protected list can't be read, or the log can't be written" {
   path = each(list_file, log_file)
   Fs.files[path] = []
