@@ -4,10 +4,12 @@
 The watcher is always given --under, so it can't demote anything that this test didn't start.
 """
 import os
+import pty
 import re
 import signal
 import subprocess
 import sys
+import termios
 import time
 
 PROGRAM = os.environ["PROGRAM"]
@@ -94,8 +96,25 @@ def is_finished():
     return values == {19} and all(map(is_explained, SPARED))
 
 
+def watch_command(top):
+    return [PROGRAM, "watch", "--interval", "300ms", "--patience", "2s", "--under", str(top)]
+
+
+def protect_while_output_is_stopped():
+    _keyboard, screen = pty.openpty()
+    termios.tcflow(screen, termios.TCOOFF)  # As Ctrl-S does.
+    logged_before = read(LOG)
+    watcher = subprocess.Popen([*watch_command(int(read("encoder.pid"))), "--dry-run"], stdout=screen)
+    try:
+        wait_for("a decision that can't be printed", lambda: read(LOG) != logged_before)
+        subprocess.run([PROGRAM, "protect", "gnucash"], check=True, timeout=20)
+    finally:
+        watcher.kill()
+        watcher.wait()
+
+
 def watch_until(what, is_true, *options):
-    command = [PROGRAM, "watch", "--interval", "300ms", "--patience", "2s", "--under", str(office.pid)]
+    command = watch_command(office.pid)
     watcher = subprocess.Popen([*command, *options], stdout=subprocess.PIPE, text=True)
     logged_before = read(LOG)
     try:
@@ -120,6 +139,8 @@ wait_for("the roles to start", lambda: all(read(f"{role}.pid").endswith("\n") fo
 
 watch_until("a dry run's decision", lambda: "Would lower" in read(LOG), "--dry-run")
 assert all(nice_values(role) == ({START, 19} if role == "encoder" else {START}) for role in ROLES)
+
+protect_while_output_is_stopped()
 
 watch_until("the last step", is_finished)
 assert all(nice_values(role) == {START} for role in ROLES if role != "encoder"), read(LOG)
