@@ -23,6 +23,9 @@ pub fn lock() -> io.Lock {
   io.lock("{folder()}/")
 }
 
+// Dropping the lock does the same, but a claim can't refer to that.
+pub fn unlock(take _lock: io.Lock) {}
+
 pub fn load() -> List<Text> {
   text = io.read_text("{folder()}/protected") catch io.Error { reason: :missing, .. } { "" }
   text.trim_prefix("\u{feff}").lines().filter_map(line => {

@@ -91,6 +91,10 @@ fn Watcher.take_turn(edit self) {
   claim before protection.load() { protection.lock returned _ }
   claim before scan.all() { protection.load returned _ }
 
+  // It's held until the demotion is made, but not while printing, which can block for ever.
+  claim before priority.lower(_) { protection.unlock never called }
+  claim before Console.print(_) { protection.unlock called }
+
   // A demotion is judged on that list, that look and the history as the look left it.
   claim before Watcher.demote(watcher, demotion) {
     last protection.load returned protected and watcher.is_case_for_job(demotion.case, protected)
@@ -127,7 +131,7 @@ fn Watcher.take_turn(edit self) {
     }
   }
 
-  _ = take lock
+  protection.unlock(lock)
 
   @save_history()
   for refusal in refusals { @explain_once(refusal) }
