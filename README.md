@@ -60,6 +60,7 @@ The proofs start from what a look returned, and from the protected list and the 
 
 **The demotion** (src/watcher.stet and priority.stet)
 - The line that's logged just before it is that demotion's explanation, and a dry run changes no priority.
+- The protected list's lock is held from reading the list until the demotion is made, and never while printing.
 - The process is first read again. It has to be the same one, the user's own, running the same program, and still not protected, in use or at a special priority.
 - Each thread that's lowered is one of that process's, and its nice value goes up by 1 to 5 from what was just read. If the demotion succeeds, no thread that was found has been left out.
 - If any job within `--under` meets every condition, a look that doesn't fail acts on the most convincing one. An exemption that's given is true of the job's record.
@@ -70,7 +71,7 @@ The proofs start from what a look returned, and from the protected list and the 
 - Working out a process's command from its arguments. The claims about the history and about running another program use that same code.
 - Reading and writing the files, and that a finished run reaches the history.
 - The words of each explanation, and how often a job that's left alone is mentioned.
-- That the lock is held until the demotion is made, so that `protect` takes effect at once, and that only one watcher runs.
+- That the locks keep others out, so that `protect` takes effect at once and only one watcher runs.
 - That a logged line survives a power cut. It may not if an earlier line could be neither synced nor cut off again.
 
 The tests in src/ use a simulated machine, whose disk also fails. test/real_processes.py uses real processes on one crowded CPU, and test/kernel_calls.stet checks that src/kernel.c refuses to raise a thread, or to lower another process's.

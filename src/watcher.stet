@@ -124,8 +124,9 @@ fn Watcher.take_turn(edit self) {
 
   // Nothing slow comes between the look and the demotion.
   Review { chosen, refusals } = @review(protected)
+  var lines = List<Text>()
   if chosen is some(demotion) {
-    @demote(demotion) catch e {
+    lines = @demote(demotion) catch e {
       @save_history()  // The log may stay unwritable until the watcher is stopped.
       fail e
     }
@@ -133,6 +134,7 @@ fn Watcher.take_turn(edit self) {
 
   protection.unlock(lock)
 
+  for line in lines { Console.print(line) }
   @save_history()
   for refusal in refusals { @explain_once(refusal) }
 }
@@ -215,7 +217,8 @@ fn Watcher.review(self, protected: [Text]) -> Review {
   Review { chosen: allowed.max_by(demotion => demotion.case.weight()), refusals }
 }
 
-fn Watcher.demote(edit self, demotion: Demotion) {
+// Returns the lines that it logged, for printing.
+fn Watcher.demote(edit self, demotion: Demotion) -> List<Text> {
   // The last line to be logged is this demotion's explanation.
   claim before priority.lower(lowered) {
     identical(lowered, demotion)
@@ -230,35 +233,28 @@ fn Watcher.demote(edit self, demotion: Demotion) {
     @tracker.has_spent(demotion.case.job.process.identity)
   }
 
-  line = @timestamped(explain.demotion(demotion, @settings.is_dry_run))
-  state.log_decision(line)
+  line = @log(explain.demotion(demotion, @settings.is_dry_run))
   demoted = demotion.case.job.process.identity
   @tracker.note_demotion(demoted)
   @explained.retain(((identity, _)) => identity != demoted)
 
-  var setback: Text? = none
   if not @settings.is_dry_run {
-    priority.lower(demotion) catch e { setback = "{e}" }
+    priority.lower(demotion) catch e { return [line, @log(explain.setback(demotion, "{e}"))] }
   }
 
-  // Printing can block for any length of time, so it comes afterward.
-  Console.print(line)
-  if setback is some(reason) { @announce(explain.setback(demotion, reason)) }
+  [line]
 }
 
 fn Watcher.explain_once(edit self, refusal: Refusal) {
   key = (refusal.identity, refusal.reason)
   if @explained.has(key) { return }
-  @announce(refusal.words)
+  Console.print(@log(refusal.words))
   _ = @explained.add(key)
 }
 
-fn Watcher.announce(self, words: Str) {
-  line = @timestamped(words)
+// Returns the line that it logged.
+fn Watcher.log(self, words: Str) -> Text {
+  line = "{@settings.zone.format("%Y-%m-%d %H:%M:%S", Clock.now())} {words}"
   state.log_decision(line)
-  Console.print(line)
-}
-
-fn Watcher.timestamped(self, words: Str) -> Text {
-  "{@settings.zone.format("%Y-%m-%d %H:%M:%S", Clock.now())} {words}"
+  line
 }

@@ -221,6 +221,7 @@ test "if the system refuses, the log says so" {
   Kernel.refuses = true
   watch_during(() => run_programs([encoder, accounts], 1m))
   expect decisions()[1] == "Couldn't finish lowering ffmpeg (pid 20)"
+  expect Console.print.calls.size == decisions().size
 }
 
 test "a job that has the machine to itself is left alone, and that's said once" {
