@@ -64,6 +64,25 @@ test "the watcher, zombies and hidden processes are left out" {
   expect find(10) is none
 }
 
+// Starts process 9, whose threads are numbered from 9. As in Linux, only the threads that are alive
+// show its program, its arguments and its files, each in a folder that /proc doesn't list.
+fn add_threads(are_alive: [Bool]) {
+  for at, is_alive in are_alive {
+    (id, stat) = (9 + at, stat_text("payroll", state: if is_alive { "S" } else { "Z" }))
+    add_task("/proc/9/task/{id}", stat)
+    add_process(id, stat)
+    if not is_alive {
+      Fs.files["/proc/{id}/cmdline"] = []
+      Kernel.links["{id}/exe"] = :missing
+    }
+  }
+}
+
+test "a process is still seen after its main thread has ended" {
+  add_threads([false, true])
+  expect find(9) is some(found) and found.answers_to("payroll")
+}
+
 test "nothing is assumed of a process whose program is hidden" {
   add_process(9, stat_text("ssh-agent"))
   Kernel.links["9/exe"] = :unreadable
