@@ -83,6 +83,21 @@ test "a process is still seen after its main thread has ended" {
   expect find(9) is some(found) and found.answers_to("payroll")
 }
 
+test "whichever threads have ended, it's read in full for as long as one is left" {
+  add_threads([true])
+  whole = find(9) else panic("it has started")
+  are_alive = [each(false, true), each(false, true), each(false, true)]
+  add_threads(are_alive)
+  left = [9, 10, 11].filter(id => are_alive[id - 9])
+  found = find(9) else {
+    expect left.is_empty()
+    return
+  }
+
+  expect found.threads.map(thread => Int(thread.id)).sorted() == left
+  expect found == Process { ..whole, threads: found.threads }
+}
+
 test "nothing is assumed of a process whose program is hidden" {
   add_process(9, stat_text("ssh-agent"))
   Kernel.links["9/exe"] = :unreadable
