@@ -74,8 +74,8 @@ fn belongs_to(status: Str, user: Int) -> Bool? {
   real.to_int() == user and effective.to_int() == user
 }
 
-fn parse_thread(id: Pid, stat: Str, schedstat: Str, status: Str) -> Thread? {
-  Stat { nice, scheduling, is_runnable, .. } = try parse_stat(stat)
+fn parse_thread(id: Pid, stat: Stat, schedstat: Str, status: Str) -> Thread? {
+  Stat { nice, scheduling, is_runnable, .. } = stat
   [running, waiting, ..] = schedstat.words().list() else return none
   Thread {
     id,
@@ -98,6 +98,7 @@ fn read_file(folder: Path, name: Str) -> Text? {
   contents.utf8_lossy()
 }
 
+// Returns the threads that are alive. The main one can end before the others.
 fn read_threads(pid: Pid) -> Threads? {
   tasks: Path = "/proc/{pid}/task"
   names = io.list_names(tasks) catch e {
@@ -106,7 +107,8 @@ fn read_threads(pid: Pid) -> Threads? {
 
   Threads.of(names.filter_map(name => {
     folder: Path = "{tasks}/{name}"
-    stat = try read_file(folder, "stat")
+    stat = parse_stat(try read_file(folder, "stat")) else fail malformed(pid)
+    if stat.is_dead { return none }
     schedstat = try read_file(folder, "schedstat")
     status = try read_file(folder, "status")
     id = Pid.of(try name.to_int()) else fail malformed(pid)
@@ -117,7 +119,6 @@ fn read_threads(pid: Pid) -> Threads? {
 fn read_process(pid: Pid, displays: Displays) -> Process? {
   folder: Path = "/proc/{pid}"
   stat = parse_stat(try read_file(folder, "stat")) else fail malformed(pid)
-  if stat.is_dead { return none }
   is_mine =
     belongs_to(try read_file(folder, "status"), unix.Process.user()) else fail malformed(pid)
   var found = Process {
@@ -129,14 +130,16 @@ fn read_process(pid: Pid, displays: Displays) -> Process? {
   }
 
   if found.is_own {
-    found.arguments = (try read_file(folder, "cmdline")).split('\0').filter_map(word => {
+    // Only a thread that's alive shows these. Each has a folder in /proc, though it isn't listed.
+    alive = if found.threads.any(thread => thread.id == pid) { pid } else { found.threads[0].id }
+    found.arguments = (try read_file("/proc/{alive}", "cmdline")).split('\0').filter_map(word => {
       if word.is_empty() { none } else { copy word }
     })
 
-    if Kernel.process_link(pid, "exe") is :target(path) {
+    if Kernel.process_link(alive, "exe") is :target(path) {
       // An upgrade replaces the file of a program that's running.
       found.executable = path.utf8_lossy().trim_suffix(" (deleted)")
-      found.contact = displays.contact_of(pid, stat.is_foreground)
+      found.contact = displays.contact_of(alive, stat.is_foreground)
     }
   }
 
