@@ -87,6 +87,15 @@ test "or if it left a helper behind, which opens the window later" {
   expect scene.history.of("report").launches_interactive
 }
 
+test "a command that ends by turning into an interactive program has launched it" {
+  var scene = Scene { processes: [sample(2, "render")] }
+  scene.run(1)
+  scene.processes = [Process { ..sample(2, "evince"), contact: :window }]
+  scene.run(1)
+  expect scene.history.of("render").launches_interactive
+  expect not scene.history.of("evince").launches_interactive
+}
+
 test "a browser's tab is interactive, but an editor's renderer isn't" {
   browser = Process { ..sample(2, "firefox"), contact: :window }
   var scene = Scene { processes: [browser, sample(3, "firefox -tab", 2), sample(4, "ffmpeg", 2)] }
