@@ -86,6 +86,12 @@ pub fn Process.runs_same_as(self, earlier: Process) -> Bool {
     and @is_own == earlier.is_own
 }
 
+// Whether it has gone from one of the user's commands to another. A process that's ending has no
+// executable, and only seems to.
+pub fn Process.has_replaced(self, earlier: Process) -> Bool {
+  earlier.is_own and @executable is not none and @command() != earlier.command()
+}
+
 fn Process.script(self) -> Str? {
   if not interpreters.has(@program().trim_chars(ascii_set("0123456789."))) { return none }
   for at, argument in @arguments {

@@ -35,6 +35,14 @@ pub fn Tracker.observe(edit self, look: Look, patience: Patience, edit history: 
     (old @jobs).get(identity) is not some(was) or job.keeps_marks_of(was)
   }
 
+  // A priority is inherited through an exec as it is through a fork. So a command has also started
+  // the program that it was seen to turn into.
+  claim every identity, job in @jobs {
+    if (old @jobs).get(identity) is some(was) and job.process.has_replaced(was.process) {
+      job.started_by.has(was.process.command())
+    }
+  }
+
   claim history.keeps_launchers_of(old history)
 
   // The history's new launchers are the commands that started an interactive job, or its launcher.
