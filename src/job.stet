@@ -18,7 +18,7 @@ pub data Job {
   was_interactive: Bool = false,
   has_launched_interactive: Bool = false,
   ancestors: Set<Identity> = Set(),
-  started_by: Set<Text> = Set(),  // The commands of those ancestors that are the user's.
+  started_by: Set<Text> = Set(),  // The user's commands that they ran, or that it ran earlier.
 
   // Protected commands. Only the first kind is passed down, so that siblings aren't covered.
   protected_above: Set<Text> = Set(),  // Seen in it or above it.
@@ -62,6 +62,15 @@ pub spec fn Job.has_marks_of(self, other: Job) -> Bool {
   })
 }
 
+// Its marks are as they were, apart from a command that it has just left for another.
+pub spec fn Job.carries_marks_of(self, was: Job) -> Bool {
+  @has_marks_of(Job { ..was, started_by: @started_by }) and every command: Text {
+    @started_by.has(command)
+      == (was.started_by.has(command)
+        or (@process.has_replaced(was.process) and command == was.process.command()))
+  }
+}
+
 pub spec fn Job.is_run_of(self, other: Job) -> Bool {
   identical(@process, other.process)
     and @activity == other.activity
@@ -87,7 +96,7 @@ pub fn Job.follow(
   patience: Patience,
   edit history: History,
 ) {
-  claim identical(@process, current) and @has_marks_of(old self)
+  claim identical(@process, current) and @carries_marks_of(old self)
   claim @follows(old self, usage, reading, patience)
   claim history.has_launchers_of(old history)
 
@@ -102,6 +111,7 @@ pub fn Job.follow(
     @contention = Contention.new()
   }
 
+  if current.has_replaced(@process) { _ = @started_by.add(@process.command()) }
   @process = current
 }
 

@@ -172,7 +172,7 @@ fn follow(edit jobs: Jobs, look: Look, waits: Waits, patience: Patience, edit hi
 spec fn is_next(job: Job, earlier: Job?, waits: Waits, patience: Patience) -> Bool {
   identity = job.process.identity
   was = earlier else return job.is_fresh() and job.has_marks_of(Job { process: job.process })
-  job.has_marks_of(was)
+  job.carries_marks_of(was)
     and waits.loads.get(identity) is some(load)
     and job.follows(was, load.usage, waits.reading_for(identity), patience)
 }

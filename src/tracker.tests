@@ -96,6 +96,14 @@ test "a command that ends by turning into an interactive program has launched it
   expect not scene.history.of("evince").launches_interactive
 }
 
+test "but an interactive program that's seen as it ends hasn't launched anything" {
+  var scene = Scene { processes: [Process { ..sample(2, "python3 map.py"), contact: :window }] }
+  scene.run(1)
+  scene.processes = [Process { ..sample(2, "python3"), executable: none, contact: :unknown }]
+  scene.run(1)
+  expect scene.history.commands.is_empty()
+}
+
 test "a browser's tab is interactive, but an editor's renderer isn't" {
   browser = Process { ..sample(2, "firefox"), contact: :window }
   var scene = Scene { processes: [browser, sample(3, "firefox -tab", 2), sample(4, "ffmpeg", 2)] }
