@@ -262,6 +262,18 @@ test "a launcher is remembered by the next watcher" {
   expect decisions() == ["Leaving ffmpeg (pid 21) alone", "Leaving gnucash (pid 30) alone"]
 }
 
+const payroll = Program { pid: 40, name: "payroll", is_busy: false }
+
+test "a command that was seen to start a protected one isn't demoted on its next run" {
+  protection.protect(["payroll"])
+  watch_during(() => {
+    run_programs([encoder, Program { ..payroll, parent: 20 }], 10s)
+    run_programs([Program { ..encoder, pid: 21 }, accounts], 1m)
+  })
+
+  expect Kernel.nice.is_empty()
+}
+
 fn run_encoder_five_times() {
   for pid in 100..105 { run_programs([Program { ..encoder, pid }], 38s) }
 }
