@@ -274,6 +274,32 @@ test "a command that was seen to start a protected one isn't demoted on its next
   expect Kernel.nice.is_empty()
 }
 
+type Start = directly | through_a_shell | by_exec
+
+test "however it started it, the next watcher spares just that command, until it's unprotected" {
+  shell = Program { pid: 25, name: "sh", parent: 20, is_busy: false }
+  family: List<Program> = match each(Start.all) {
+    :directly => [encoder, Program { ..payroll, parent: 20 }]
+    :through_a_shell => [encoder, shell, Program { ..payroll, parent: 25 }]
+    :by_exec => [Program { ..payroll, pid: 20 }]
+  }
+
+  sibling = Program { pid: 50, name: "melt", parent: 20 }
+  protection.protect(["payroll"])
+  watch_during(() => {
+    run_programs([encoder], 10s)
+    run_programs(family + [sibling], 10s)
+  })
+
+  next_runs = [Program { ..encoder, pid: 21 }, Program { pid: 51, name: "melt" }, accounts]
+  watch_during(() => run_programs(next_runs, 80s))
+  expect Kernel.nice.keys() == [51]
+
+  protection.unprotect("payroll")
+  watch_during(() => run_programs(next_runs, 80s))
+  expect Kernel.nice.has(21)
+}
+
 fn run_encoder_five_times() {
   for pid in 100..105 { run_programs([Program { ..encoder, pid }], 38s) }
 }
