@@ -25,6 +25,7 @@ The spec is a short brief. Where it's silent, the program takes the side that de
 - A shell is never demoted, even while it runs a script.
 - A process is interactive for life once it has had a window, or has slept in a terminal's foreground with no child to wait for. So is a descendant of a windowed program that runs the same executable, such as a browser's tab. Every process that one of those has been seen below is a launcher for life, even if those in between have ended. So are the commands that started a launcher, and those that an interactive process or a launcher was seen to run before an exec.
 - A protected command's descendants stay protected after it has ended or run another program, and so does what they start later. So does every process that one of those has been seen below, but not that one's other children. Protecting a command doesn't cover what a run that had already ended left behind.
+- A command that was seen to start a protected one is left alone on its later runs too, for as long as that one is protected.
 - A process that runs another program starts with no evidence, even if the two have the same file name.
 - A run goes into the history when it's seen to end, if it was watched for half of the patience. It was background work if it was busy for three quarters of that time and never interactive.
 - Leaving a process alone is only explained if the evidence against it is enough, and once for each reason between steps.

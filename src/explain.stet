@@ -73,5 +73,6 @@ pub fn reputation(command: Str, learned: Reputation) -> Text {
     runs(learned)
   }
 
-  "{printable(command)}: {summary}"
+  started = learned.has_started.sorted().map(name => "; has started {printable(name)}")
+  "{printable(command)}: {summary}{started.join("")}"
 }

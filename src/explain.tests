@@ -37,6 +37,9 @@ test "each reason for leaving a job alone has its own words" {
   expect exemption(case_of("melt"), reason) == "Leaving melt (pid 9) alone: {words}."
 }
 
+expect reputation("make", Reputation { has_started: ["payroll", "gnucash"] })
+  == "make: no earlier runs; has started gnucash; has started payroll"
+
 test "frequent sleep and earlier runs can count against the evidence" {
   var job = Job { process: sample(9, "melt") }
   choppy = Usage { elapsed: 150_000, running: 150_000, waiting: 0, sleeps: 90_000 }

@@ -11,21 +11,24 @@ pub type Runs = List<Run> where it.size <= runs_kept
 pub data Reputation {
   runs: Runs = [],  // The latest is last.
   launches_interactive: Bool = false,
+  has_started: List<Text> = [],  // Commands that were protected at the time.
 }
 
 pub type History { pub readonly commands: Map<Text, Reputation> = Map() }
-  // A launcher is never forgotten.
+  // A launcher is never forgotten, whether it launched an interactive or a protected command.
   claim every method { @keeps_launchers_of(old self) }
 
 pub spec fn History.keeps_launchers_of(self, earlier: History) -> Bool {
   every command: Text {
-    if earlier.of(command).launches_interactive { @of(command).launches_interactive }
+    (@of(command).launches_interactive or not earlier.of(command).launches_interactive)
+      and every started in earlier.of(command).has_started { @of(command).has_started.has(started) }
   }
 }
 
 pub spec fn History.has_launchers_of(self, other: History) -> Bool {
   every command: Text {
     @of(command).launches_interactive == other.of(command).launches_interactive
+      and @of(command).has_started == other.of(command).has_started
   }
 }
 
@@ -37,14 +40,14 @@ pub fn History.of(self, command: Str) -> Reputation {
   claim if @commands.get(command) is some(known) {
     result == known
   } else {
-    result.runs.is_empty() and not result.launches_interactive
+    result.runs.is_empty() and not result.launches_interactive and result.has_started.is_empty()
   }
 
   @commands.get(command) else Reputation {}
 }
 
 pub fn History.add_run(edit self, command: Str, run: Run) {
-  claim @of(command).launches_interactive == (old self).of(command).launches_interactive
+  claim @has_launchers_of(old self)
   claim @of(command).runs == (old self).of(command).runs.last_items(4) + [run]
   claim every other: Text { other == command or @of(other) == (old self).of(other) }
 
@@ -57,6 +60,19 @@ pub fn History.add_launcher(edit self, command: Str) {
   claim every other: Text { other == command or @of(other) == (old self).of(other) }
 
   @commands.get_or_insert(command, Reputation {}).launches_interactive = true
+}
+
+pub fn History.add_starters(edit self, starters: Set<Text>, protected: Text) {
+  claim every starter in starters { @of(starter).has_started.has(protected) }
+  claim every command: Text {
+    @of(command).launches_interactive == (old self).of(command).launches_interactive
+  }
+
+  for starter in starters {
+    invariant @keeps_launchers_of(old self)
+
+    _ = @commands.get_or_insert(starter, Reputation {}).has_started.push_unique(protected)
+  }
 }
 
 // What a finished run says about its command, or none if it was too short to say anything. It

@@ -40,6 +40,7 @@ pub type Demotion { pub readonly case: Case, pub readonly to: Nice }
     not @case.job.process.answers_to(command)
       and not @case.job.protected_above.has(command)
       and not @case.job.protected_below.has(command)
+      and not @case.reputation.has_started.has(command)
   }
 
   // It isn't in use, and isn't known to launch what is.
@@ -72,7 +73,8 @@ spec fn Case.bears_out(self, reason: Exemption) -> Bool {
     :protected(command) => @protected.has(command)
       and (candidate.answers_to(command)
         or @job.protected_above.has(command)
-        or @job.protected_below.has(command))
+        or @job.protected_below.has(command)
+        or @reputation.has_started.has(command))
     :launcher => @job.has_launched_interactive
       or @reputation.launches_interactive
       or names_launcher(candidate.program())
@@ -131,7 +133,9 @@ pub fn Case.exemption(self) -> Exemption? {
   candidate = @job.process
   if not candidate.is_own { return :not_own }
   for command in @protected {
-    is_relative = @job.protected_above.has(command) or @job.protected_below.has(command)
+    is_relative = @job.protected_above.has(command)
+      or @job.protected_below.has(command)
+      or @reputation.has_started.has(command)
     if is_relative or candidate.answers_to(command) { return :protected(command) }
   }
 

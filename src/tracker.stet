@@ -53,6 +53,9 @@ pub fn Tracker.observe(edit self, look: Look, patience: Patience, edit history: 
       })
   }
 
+  // It also has the commands that started a protected one.
+  claim has_starters(history, @jobs, look.protected)
+
   // Whatever came before, this look marks all that's above a window, a window's helpers, and the
   // relatives of a protected command.
   claim every identity, job in @jobs {
@@ -126,6 +129,7 @@ pub fn Tracker.observe(edit self, look: Look, patience: Patience, edit history: 
   }
 
   record_launchers(@jobs, edit history)
+  record_starters(@jobs, look.protected, edit history)
 }
 
 // Leaves a job for each process of the look, and no others.
@@ -204,6 +208,7 @@ fn measure(jobs: Jobs, look: Look) -> Waits {
 
 // Whatever started a launcher is one too.
 fn record_launchers(jobs: Jobs, edit history: History) {
+  claim history.keeps_launchers_of(old history)
   claim every command: Text {
     history.of(command).launches_interactive
       == ((old history).of(command).launches_interactive or any _, job in jobs {
@@ -214,6 +219,31 @@ fn record_launchers(jobs: Jobs, edit history: History) {
   for _, job in jobs {
     if job.was_interactive or job.has_launched_interactive {
       for command in job.started_by { history.add_launcher(command) }
+    }
+  }
+}
+
+spec fn has_starters(history: History, jobs: Jobs, protected: [Text]) -> Bool {
+  every _, job in jobs {
+    every command in protected {
+      if job.process.answers_to(command) {
+        every starter in job.started_by { history.of(starter).has_started.has(command) }
+      }
+    }
+  }
+}
+
+// A starter's next run may work for a long time before it reaches the protected command.
+fn record_starters(jobs: Jobs, protected: [Text], edit history: History) {
+  claim has_starters(history, jobs, protected)
+  claim history.keeps_launchers_of(old history)
+  claim every command: Text {
+    history.of(command).launches_interactive == (old history).of(command).launches_interactive
+  }
+
+  for _, job in jobs {
+    for command in protected {
+      if job.process.answers_to(command) { history.add_starters(job.started_by, command) }
     }
   }
 }

@@ -45,6 +45,12 @@ pub fn run(settings: Settings) {
       and not saved.of(demotion.case.job.process.command()).launches_interactive
   }
 
+  claim before priority.lower(demotion) {
+    last state.load_history returned saved and every command in demotion.case.protected {
+      not saved.of(demotion.case.job.process.command()).has_started.has(command)
+    }
+  }
+
   _lock = state.lock()
   history = state.load_history()
   spec loaded = history
@@ -101,7 +107,9 @@ fn Watcher.take_turn(edit self) {
   }
 
   claim before priority.lower(demotion) {
-    not (old @history).of(demotion.case.job.process.command()).launches_interactive
+    known = (old @history).of(demotion.case.job.process.command())
+    not known.launches_interactive
+      and every command in demotion.case.protected { not known.has_started.has(command) }
   }
 
   // So that look showed no window below it, and nothing protected in it, above it or below it.
