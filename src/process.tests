@@ -4,6 +4,8 @@ expect sample(9, "ffmpeg -i council.mov out.mp4").command() == "ffmpeg"
 expect sample(9, "python3.11 -u /srv/tiles.py north").command() == "python3.11 tiles.py"
 expect sample(9, "python3 -m http.server").command() == "python3 http.server"
 expect sample(9, "python3 -c print(password)").command() == "python3"
+expect sample(9, "python3 -uc print(password)").command() == "python3"
+expect sample(9, "python3 -W ignore menu.py").command() == "python3 menu.py"
 expect sample(9, "python3").command() == "python3"
 expect Process { ..sample(9, "ssh-agent"), executable: none }.command() == "ssh-agent"
 
