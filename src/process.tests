@@ -56,3 +56,45 @@ test "but one word doesn't protect every job that mentions it" {
   encoder = Process { ..sample(9, "ffmpeg"), arguments: ["ffmpeg", "payroll meeting.mov"] }
   expect not encoder.answers_to(each("payroll", "ffmpeg payroll report.mov"))
 }
+
+// For each interpreter, options from its manual: some that may come before a script, and the ways
+// to run code that isn't in a file. Neither the code nor any value may end up in the command.
+const manuals: [(Str, [Str], [Str])] = [
+  (
+    "python3.11",
+    ["-u", "-E", "-OO", "-W secret", "-Wsecret", "-uX secret", "--check-hash-based-pycs always"],
+    ["-c secret", "-csecret", "-uc secret", "-"],
+  ),
+  (
+    "bash",
+    ["-e", "+x", "-eux", "-o pipefail", "-euo pipefail", "+O extglob", "--norc", "--rcfile secret"],
+    ["-c secret", "-lc secret", "-s"],
+  ),
+  (
+    "perl",
+    ["-w", "-c", "-I secret", "-Isecret", "-Mfeature=say", "-pi.old-copies", "-0777"],
+    ["-e secret", "-E secret", "-lane secret", "-esecret", "-0777ne secret"],
+  ),
+  ("ruby", ["-w", "-r secret", "-I secret", "-W:no-deprecated"], ["-e secret", "-ne secret"]),
+  (
+    "node",
+    ["-r secret", "--require secret", "--import=secret", "--inspect"],
+    ["-e secret", "-p secret", "--eval secret", "--eval=secret", "--print secret"],
+  ),
+  ("php", ["-n", "-d secret=1", "-c secret", "-f"], ["-r secret", "-R secret"]),
+  ("lua5.4", ["-W", "-l secret"], ["-e secret"]),
+  (
+    "java",
+    ["-jar", "-ea", "-Xmx2g", "-Dkey=secret", "-cp secret", "--add-opens secret", "@secret"],
+    [],
+  ),
+]
+
+test "whatever the options, a command is just the interpreter and its script" (drawn: List<u8>) {
+  (program, options, ways_to_run_code) = each(manuals)
+  before = drawn.map(choice => options[Int(choice) % options.size]).join(" ")
+  expect sample(9, "{program} {before} /srv/menu -c secret").command() == "{program} menu"
+  for code in ways_to_run_code {
+    expect sample(9, "{program} {before} {code} secret").command() == program
+  }
+}
