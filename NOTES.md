@@ -19,7 +19,7 @@ The spec is a short brief. Where it's silent, the program takes the side that de
 ## Other rules
 - Only one process is demoted at a look, the most convincing, and contention is then measured again for all of them.
 - A demotion covers all of a process's threads, but not the children that it already has. They're judged by themselves.
-- A command is its program's file name, plus the script's name for a well-known interpreter. Other arguments aren't saved or printed.
+- A command is its program's file name, plus the script's name for a well-known interpreter. Other arguments aren't saved or printed, though the value of an interpreter's option that src/script.stet doesn't list can be taken for the script.
 - A protected command is matched without its folder, against a process's name, its program and each of its arguments. If it has several words, all have to match, and each may then be a word of an argument that has spaces, with or without quotes.
 - When a command leaves the protected list, contention is measured again for all jobs. So it's still safe if an editor takes less than two intervals to save the list.
 - A shell is never demoted, even while it runs a script.

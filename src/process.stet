@@ -1,4 +1,5 @@
 // What one look at the system shows of a process, and the names that the process goes by.
+import ./script
 
 pub type Pid = Int where it > 0
 
@@ -43,10 +44,6 @@ pub data Process {
 // The processes that one look found.
 pub type Processes = Map<Pid, Process> where every pid, found in it { found.identity.pid == pid }
 
-const interpreters: [Str] = [
-  "bash", "dash", "java", "lua", "node", "nodejs", "perl", "php", "python", "ruby", "sh", "zsh",
-]
-
 pub fn file_name(path: Str) -> Str {
   // It's all that follows the last slash.
   claim path.ends_with(result) and not result.has('/')
@@ -75,7 +72,8 @@ pub fn Process.program(self) -> Str {
 // program says nothing about another. Other arguments are left out, as they vary and may be
 // private.
 pub fn Process.command(self) -> Text {
-  if @script() is some(script) { "{@program()} {script}" } else { @program() }
+  path = script.find(@program(), @arguments) else return @program()
+  "{@program()} {file_name(path)}"
 }
 
 // Whether it's still running what it was. Two programs can have one file name, as a wrapper and
@@ -90,16 +88,6 @@ pub fn Process.runs_same_as(self, earlier: Process) -> Bool {
 // executable, and only seems to.
 pub fn Process.has_replaced(self, earlier: Process) -> Bool {
   earlier.is_own and @executable is not none and @command() != earlier.command()
-}
-
-fn Process.script(self) -> Str? {
-  if not interpreters.has(@program().trim_chars(ascii_set("0123456789."))) { return none }
-  for at, argument in @arguments {
-    if argument is "-c" | "-e" { return none }  // What follows is code.
-    if at > 0 and not argument.starts_with("-") { return file_name(argument) }
-  }
-
-  none
 }
 
 // Whether a user who wrote `command` might mean this process. It errs on the side of yes. Folders

@@ -3,6 +3,7 @@ import ./samples { sample }
 expect sample(9, "ffmpeg -i council.mov out.mp4").command() == "ffmpeg"
 expect sample(9, "python3.11 -u /srv/tiles.py north").command() == "python3.11 tiles.py"
 expect sample(9, "python3 -m http.server").command() == "python3 http.server"
+expect sample(9, "python3 -mhttp.server 8000").command() == "python3 http.server"
 expect sample(9, "python3 -c print(password)").command() == "python3"
 expect sample(9, "python3 -uc print(password)").command() == "python3"
 expect sample(9, "python3 -W ignore menu.py").command() == "python3 menu.py"
@@ -97,4 +98,10 @@ test "whatever the options, a command is just the interpreter and its script" (d
   for code in ways_to_run_code {
     expect sample(9, "{program} {before} {code} secret").command() == program
   }
+}
+
+test "no option makes it panic" (option: Text) {
+  interpreter = sample(9, each(manuals).0)
+  odd = Process { ..interpreter, arguments: ["", "-{option}", option] }
+  expect odd.command().starts_with(interpreter.name)
 }
