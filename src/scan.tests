@@ -140,6 +140,12 @@ test "a process is at a terminal if its group is the one in the foreground" {
   expect find(9)?.contact == contact
 }
 
+test "even if its input and output all go elsewhere" {
+  add_process(9, stat_text("sums").replace("34816 4", "34816 9"))
+  Kernel.links["9/fd/0"] = link_to("/dev/null")
+  expect find(9)?.contact == :terminal
+}
+
 test "a file that isn't in the form expected stops the look, and isn't taken for an end" {
   add_process(9, stat_text("ffmpeg"))
   name = each("stat", "status", "task/9/stat", "task/9/status", "task/9/schedstat")
