@@ -146,6 +146,32 @@ test "even if its input and output all go elsewhere" {
   expect find(9)?.contact == :terminal
 }
 
+type PtyNumber = Int where 0 <= it < 1_048_576
+type ConsoleNumber = Int where 1 <= it <= 63
+
+// Starts process 9 with this device as its controlling terminal, and returns its contact.
+fn contact_at(major: Int, minor: Int, is_foreground: Bool, input: Str) -> Contact? {
+  device = i32.wrap((minor & 0xff) | (major << 8) | ((minor >> 8) << 20))  // As in proc_pid_stat(5)
+  group = if is_foreground { 9 } else { 4 }
+  add_process(9, stat_text("sums").replace("34816 4", "{device} {group}"))
+  Kernel.links["9/fd/0"] = link_to(input)
+  find(9)?.contact
+}
+
+test "at any terminal window, only the foreground matters" (
+  number: PtyNumber,
+  is_foreground: Bool,
+) {
+  input = each("/dev/pts/{number}", "/dev/null", "pipe:[5]", "socket:[6]", "/home/clerk/in.csv")
+  expected = if is_foreground { Contact.terminal } else { :detached }
+  expect contact_at(136, number, is_foreground, input) == expected
+}
+
+test "a desktop that started from a console isn't all at a terminal" (number: ConsoleNumber) {
+  expect contact_at(4, number, is_foreground: true, input: "/dev/null") == :detached
+  expect contact_at(4, number, is_foreground: true, input: "/dev/tty{number}") == :terminal
+}
+
 test "a file that isn't in the form expected stops the look, and isn't taken for an end" {
   add_process(9, stat_text("ffmpeg"))
   name = each("stat", "status", "task/9/stat", "task/9/status", "task/9/schedstat")
