@@ -3,6 +3,7 @@
 ## Open questions
 The spec is a short brief. Where it's silent, the program takes the side that demotes less, since a demotion can't be undone.
 - **Is a long job in a terminal's foreground background work?** Taken as no, since someone may be waiting for it. It can be demoted once it's in the background.
+- **And one in the foreground of a text console, with its input and output all redirected?** Taken as yes, since it looks just like the jobs of a desktop that was started from that console. The alternative is to demote nothing on such a desktop.
 - **Does protecting a command protect what it starts?** Taken as yes, since a protected script's work is done by its children. What starts it is left alone too, or its next run would inherit a demotion.
 - **Is the machine crowded if background jobs only crowd each other?** Taken as yes. One job whose threads only crowd each other doesn't count.
 - **What's the priority of a process whose threads differ?** Taken as that of its most favored thread. So the waiting of its threads with higher nice values counts as contention too, which errs toward demoting. An idle (SCHED_IDLE) thread's waiting never counts.

@@ -39,13 +39,17 @@ fn socket_inode(path: [u8]) -> Int? {
   (try (try path.strip_prefix("socket:[")).strip_suffix("]")).to_int()
 }
 
-// Being in the foreground isn't enough to be at a terminal, since on some desktops the whole
-// session is in the foreground of the console that it started from.
-pub fn Displays.contact_of(self, pid: Pid, is_foreground: Bool) -> Contact {
+// The kind of terminal that a process is in the foreground of. A terminal window's is a `pty`.
+pub type Foreground = pty | console
+
+// Being in a console's foreground isn't enough to be at a terminal, since on some desktops the
+// whole session is in the foreground of the console that it started from.
+pub fn Displays.contact_of(self, pid: Pid, foreground: Foreground?) -> Contact {
   files = open_files(pid) else return :unknown
   sockets = files.filter_map(path => socket_inode(path))
   if sockets.any(inode => @sockets.has(inode)) { return :window }
-  if is_foreground and files.any(path => is_terminal(path)) { return :terminal }
+  if foreground == :pty { return :terminal }
+  if foreground == :console and files.any(path => is_terminal(path)) { return :terminal }
 
   // The sockets of another namespace, such as a Flatpak's, weren't listed.
   if sockets.is_empty() or @shares_network_with(pid) { :detached } else { :unknown }

@@ -13,24 +13,26 @@ with Kernel = FakeKernel { sockets: connections },
   unix.Process = FakeProcess.new(),
   Fs, Disk, FileInfo, FileControl = FakeDisk.new()
 
-fn contact_with(path: Str, is_foreground: Bool = false) -> Contact {
+fn contact_with(path: Str, foreground: Foreground? = none) -> Contact {
   Fs.files["/proc/9/fd/0"] = []
   Kernel.links["9/fd/0"] = link_to(path)
-  Displays.find().contact_of(9, is_foreground)
+  Displays.find().contact_of(9, foreground)
 }
 
 test "either end of a connection to a display is a window" {
-  expect contact_with("socket:[{each(10, 11, 20, 21)}]", each(false, true)) == :window
+  foreground: Foreground? = each(none, :console, :pty)
+  expect contact_with("socket:[{each(10, 11, 20, 21)}]", foreground) == :window
 }
 
 test "other files aren't" {
-  expect contact_with(each("socket:[31]", "pipe:[11]", "/dev/null"), each(false, true)) == :detached
+  foreground: Foreground? = each(none, :console)
+  expect contact_with(each("socket:[31]", "pipe:[11]", "/dev/null"), foreground) == :detached
 }
 
 test "a terminal only counts in its foreground" {
   terminal = each("/dev/pts/3", "/dev/tty", "/dev/tty2")
-  expect contact_with(terminal, is_foreground: true) == :terminal
-  expect contact_with(terminal, is_foreground: false) == :detached
+  expect contact_with(terminal, foreground: each(Foreground.all)) == :terminal
+  expect contact_with(terminal, foreground: none) == :detached
 }
 
 test "a socket of another network namespace might be a window" {
@@ -40,7 +42,7 @@ test "a socket of another network namespace might be a window" {
 }
 
 test "so might a file that's hidden" {
-  expect Displays.find().contact_of(9, false) == :unknown
+  expect Displays.find().contact_of(9, none) == :unknown
   Fs.files["/proc/9/fd/1"] = []
   Kernel.links["9/fd/1"] = :unreadable
   expect contact_with("/dev/null") == :unknown

@@ -2,7 +2,7 @@
 import error
 import io
 import unix
-import ./contact { Displays }
+import ./contact { Displays, Foreground }
 import ./kernel { Kernel }
 import ./process { Identity, Nice, Pid, Process, Processes, Scheduling, Thread, Threads }
 
@@ -28,7 +28,7 @@ data Stat {
   is_runnable: Bool,
   is_dead: Bool,
   parent: Pid?,
-  is_foreground: Bool,
+  foreground: Foreground?,
   is_kernel: Bool,
   nice: Nice,
   start_time: Int,
@@ -41,17 +41,23 @@ fn parse_stat(text: Str) -> Stat? {
   // A name can have spaces and parentheses of its own.
   (start, some(rest)) = text.cut_last(')') else return none
   fields = rest.words().list()
+  is_foreground = (try stat_field(fields, 5)) == (try stat_field(fields, 8))
   Stat {
     name: try start.cut('(').1,
     is_runnable: (try fields.first()) == "R",
     is_dead: (try fields.first()) is "Z" | "X",
     parent: Pid.of(try stat_field(fields, 4)),
-    is_foreground: (try stat_field(fields, 5)) == (try stat_field(fields, 8)),
+    foreground: if is_foreground { terminal_kind(try stat_field(fields, 7)) } else { none },
     is_kernel: ((try stat_field(fields, 9)) & kernel_thread_flag) != 0,
     nice: try Nice.of(try stat_field(fields, 19)),
     start_time: try stat_field(fields, 22),
     scheduling: scheduling_of(try stat_field(fields, 41)),
   }
+}
+
+// Majors 136 to 143 are the devices in /dev/pts.
+fn terminal_kind(device: Int) -> Foreground {
+  if ((device >> 8) & 0xfff) is 136..=143 { :pty } else { :console }
 }
 
 table scheduling_of(policy: Int) -> Scheduling {
@@ -139,7 +145,7 @@ fn read_process(pid: Pid, displays: Displays) -> Process? {
     if Kernel.process_link(alive, "exe") is :target(path) {
       // An upgrade replaces the file of a program that's running.
       found.executable = path.utf8_lossy().trim_suffix(" (deleted)")
-      found.contact = displays.contact_of(alive, stat.is_foreground)
+      found.contact = displays.contact_of(alive, stat.foreground)
     }
   }
 

@@ -132,8 +132,10 @@ for role in ROLES:
         file.write(ROLE)
 
 subprocess.run([PROGRAM, "protect", "payroll.py"], check=True)
+# Each has its own process group, so that it's in the background even if the test is run at a terminal.
 office, outsider = [
-    subprocess.Popen([sys.executable, script], stdin=subprocess.PIPE) for script in ["office.py", "outsider.py"]
+    subprocess.Popen([sys.executable, script], stdin=subprocess.PIPE, preexec_fn=os.setpgrp)
+    for script in ["office.py", "outsider.py"]
 ]
 wait_for("the roles to start", lambda: all(read(f"{role}.pid").endswith("\n") for role in ROLES))
 
