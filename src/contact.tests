@@ -24,6 +24,23 @@ test "either end of a connection to a display is a window" {
   expect contact_with("socket:[{each(10, 11, 20, 21)}]", foreground) == :window
 }
 
+// Lists one connection, whose inode is 50, in /proc/net/tcp or tcp6.
+fn connect_by(protocol: Str, local_port: Int, remote_port: Int) {
+  host = if protocol == "tcp" { "0100007F" } else { "00000000000000000000000001000000" }
+  (local, remote) = (local_port.hex(4).upper_ascii(), remote_port.hex(4).upper_ascii())
+  listing = """
+      sl  local_address rem_address   st tx_queue rx_queue tr tm->when retrnsmt   uid  timeout inode
+       0: {host}:{local} {host}:{remote} 01 00000000:00000000 00:00000000 00000000  1000        0 50 1 00000000c0ffee00 20 0 0 10 -1
+
+    """
+  Fs.files["/proc/{unix.Process.pid()}/net/{protocol}"] = listing.bytes
+}
+
+test "so is a connection to the display that ssh -X forwards" {
+  connect_by("tcp", 40_000, 6010)
+  expect contact_with("socket:[50]") == :window
+}
+
 test "other files aren't" {
   foreground: Foreground? = each(none, :console)
   expect contact_with(each("socket:[31]", "pipe:[11]", "/dev/null"), foreground) == :detached
