@@ -41,6 +41,14 @@ test "so is a connection to the display that ssh -X forwards" {
   expect contact_with("socket:[50]") == :window
 }
 
+test "a TCP connection is a window just if it leads to one of X11's ports" {
+  port_number = each(5990..6070)
+  connect_by(each("tcp", "tcp6"), 40_000, port_number)
+  expected = if 6000 <= port_number <= 6063 { Contact.window } else { :detached }
+  expect contact_with("socket:[50]") == expected
+  expect contact_with("socket:[51]") == :detached
+}
+
 test "other files aren't" {
   foreground: Foreground? = each(none, :console)
   expect contact_with(each("socket:[31]", "pipe:[11]", "/dev/null"), foreground) == :detached
