@@ -38,7 +38,7 @@ It looks every 5 seconds. Each step of 5 in the nice value, down to 19, needs al
 
 ## Limits
 - Linux only compares nice values within one scheduling group. If `kernel.sched_autogroup_enabled` is 1, or the desktop gives each app its own CPU cgroup, a demoted job only gives way to others in its session or group. For the full effect, have an administrator turn those off.
-- It only knows what it sees at a look. It misses a launcher whose child detaches at once, work that's split into very short processes, and a window that's shown over TCP, as by `ssh -X`. Protect any command that you're unsure of.
+- It only knows what it sees at a look. It misses a launcher whose child detaches at once, and work that's split into very short processes. Protect any command that you're unsure of.
 - The kernel needs CONFIG_SCHED_INFO and CONFIG_UNIX_DIAG. Without them, `watch` stops with an error.
 
 ## What's proved

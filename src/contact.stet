@@ -7,7 +7,7 @@ import ./process { Contact, Pid, file_name }
 
 // The connections to X11 and Wayland servers, at one moment.
 pub type Displays {
-  sockets: Set<Int>,  // The inodes of both ends, so that the server counts as having a window too.
+  sockets: Set<Int>,  // Their inodes. A Unix socket's server counts as having a window too.
   network: List<u8>,  // The network namespace that they were listed in.
 }
 
@@ -24,7 +24,30 @@ pub fn Displays.find() -> Displays {
     if is_display(socket.address.utf8_lossy()) { sockets.extend([socket.inode, socket.peer_inode]) }
   }
 
+  for protocol in ["tcp", "tcp6"] { sockets.extend(x11_connections(protocol)) }
+
   Displays { sockets, network }
+}
+
+// The inodes of the TCP connections that lead to X11's ports, as under `ssh -X`.
+fn x11_connections(protocol: Str) -> List<Int> {
+  // The file is missing if the kernel doesn't have that protocol.
+  path: Path = "/proc/{unix.Process.pid()}/net/{protocol}"
+  listing = io.read_text(path) catch io.Error { reason: :missing, .. } { return [] }
+  var inodes = List<Int>()
+  for at, line in listing.lines() {
+    if at == 0 { continue }  // The heading.
+    (remote_port, inode) =
+      parse_connection(line) else fail error.other("{path.display()} isn't in the form expected")
+    if remote_port is 6000..=6063 { inodes.push(inode) }
+  }
+
+  inodes
+}
+
+fn parse_connection(line: Str) -> (Int, Int)? {
+  [_, _, remote, _, _, _, _, _, _, inode, ..] = line.words().list() else return none
+  (try (try remote.cut(':').1).parse_digits(16), try inode.to_int())
 }
 
 fn is_display(address: Str) -> Bool {

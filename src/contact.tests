@@ -77,3 +77,8 @@ test "it doesn't guess if the kernel can't list sockets" {
   Kernel.sockets = none
   expect Displays.find() fails error.Error { .. }
 }
+
+test "or if its list of TCP connections isn't in the form expected" {
+  Fs.files["/proc/{unix.Process.pid()}/net/tcp"] = "heading\n 0: 0100007F:9C40\n".bytes
+  expect Displays.find() fails error.Error { .. }
+}
