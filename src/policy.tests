@@ -63,6 +63,11 @@ expect exemption_if(case => case.job.process.contact = :terminal) == :foreground
 expect exemption_if(case => case.job.process.contact = :unknown) == :unknown_contact
 expect exemption_if(case => case.job.process.threads[0].nice = 19) == :lowest_priority
 
+test "a shell that's running a script is a launcher, though its file has another name" {
+  shell = Process { ..sample(9, "/bin/ksh ./nightly"), name: "nightly", executable: "/bin/ksh93" }
+  expect exemption_if(case => case.job.process = shell) == :launcher
+}
+
 test "one thread that was given priority on purpose exempts the process" {
   audio = each(
     Thread { id: 10, nice: -11 },
