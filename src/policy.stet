@@ -2,7 +2,7 @@
 // demoted without one.
 import ./evidence { Evidence, Patience }
 import ./history { Reputation }
-import ./process { Nice, Process }
+import ./process { Nice, Process, file_name }
 import ./job { Job }
 
 // All that a decision is based on.
@@ -46,8 +46,7 @@ pub type Demotion { pub readonly case: Case, pub readonly to: Nice }
   // It isn't in use, and isn't known to launch what is.
   claim @case.job.process.contact is :detached and not @case.job.was_interactive
   claim not @case.job.has_launched_interactive and not @case.reputation.launches_interactive
-  claim not names_launcher(@case.job.process.program())
-    and not names_launcher(@case.job.process.name)
+  claim not goes_by_launcher_name(@case.job.process)
 
   // It's the user's own, and it goes down by one step.
   claim @case.job.process.is_own
@@ -77,8 +76,7 @@ spec fn Case.bears_out(self, reason: Exemption) -> Bool {
         or @reputation.has_started.has(command))
     :launcher => @job.has_launched_interactive
       or @reputation.launches_interactive
-      or names_launcher(candidate.program())
-      or names_launcher(candidate.name)
+      or goes_by_launcher_name(candidate)
     :interactive => @job.was_interactive or candidate.contact is :window
     :foreground => candidate.contact is :terminal
     :unknown_contact => candidate.contact is :unknown
@@ -120,8 +118,15 @@ spec fn names_launcher(name: Str) -> Bool {
     or name is "systemd" | "xdg-open" | "xinit"
 }
 
+// A process has three names: its file's, the kernel's and the one that it was started by.
+spec fn goes_by_launcher_name(candidate: Process) -> Bool {
+  names_launcher(candidate.program())
+    or names_launcher(candidate.name)
+    or (candidate.arguments.first() is some(path) and names_launcher(file_name(path)))
+}
+
 fn is_well_known_launcher(candidate: Process) -> Bool {
-  claim result == (names_launcher(candidate.program()) or names_launcher(candidate.name))
+  claim result == goes_by_launcher_name(candidate)
 
   launchers.has(candidate.program()) or launchers.has(candidate.name)
 }
@@ -200,8 +205,7 @@ pub fn Demotion.applies_to(self, current: Process) -> Bool {
   claim if result {
     current.executable == @case.job.process.executable
       and current.command() == @case.job.process.command()
-      and not names_launcher(current.program())
-      and not names_launcher(current.name)
+      and not goes_by_launcher_name(current)
       and every thread in current.threads { thread.nice >= 0 and thread.scheduling is :normal }
   }
 
