@@ -23,7 +23,7 @@ The spec is a short brief. Where it's silent, the program takes the side that de
 - A command is its program's file name, plus the script's name for a well-known interpreter. Other arguments aren't saved or printed, though the value of an interpreter's option that src/script.stet doesn't list can be taken for the script.
 - A protected command is matched without its folder, against a process's name, its program and each of its arguments. If it has several words, all have to match, and each may then be a word of an argument that has spaces, with or without quotes.
 - When a command leaves the protected list, contention is measured again for all jobs. So it's still safe if an editor takes less than two intervals to save the list.
-- A shell is never demoted, even while it runs a script.
+- A well-known shell is never demoted, even while it runs a script. It's known by its file's name, the kernel's name for it, or the name that it was started by.
 - Any TCP connection to a port from 6000 to 6063 counts as a window, since those are X11's.
 - A process is interactive for life once it has had a window, or has slept in a terminal's foreground with no child to wait for. So is a descendant of a windowed program that runs the same executable, such as a browser's tab. Every process that one of those has been seen below is a launcher for life, even if those in between have ended. So are the commands that started a launcher, and those that an interactive process or a launcher was seen to run before an exec.
 - A protected command's descendants stay protected after it has ended or run another program, and so does what they start later. So does every process that one of those has been seen below, but not that one's other children. Protecting a command doesn't cover what a run that had already ended left behind.

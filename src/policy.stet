@@ -128,7 +128,9 @@ spec fn goes_by_launcher_name(candidate: Process) -> Bool {
 fn is_well_known_launcher(candidate: Process) -> Bool {
   claim result == goes_by_launcher_name(candidate)
 
-  launchers.has(candidate.program()) or launchers.has(candidate.name)
+  launchers.has(candidate.program())
+    or launchers.has(candidate.name)
+    or (candidate.arguments.first() is some(path) and launchers.has(file_name(path)))
 }
 
 pub fn Case.exemption(self) -> Exemption? {
