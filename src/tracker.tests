@@ -35,6 +35,17 @@ test "evidence and contention build up, and a demotion uses them up" {
   expect not scene.job(3).contention.is_sustained()
 }
 
+test "a thread that has lowered its own priority isn't crowded by a job that's above it" {
+  indexer = Process {
+    ..sample(3, "indexer"),
+    threads: [Thread { id: 4, nice: 19 }, Thread { id: 3 }],
+  }
+
+  var scene = Scene { processes: [sample(2, "ffmpeg"), indexer] }
+  scene.run(6, busy: [2, 3])
+  expect scene.job(2).contention.readings.is_empty()
+}
+
 test "a reused pid or a new program starts with no evidence, and the old run is remembered" {
   var scene = Scene { processes: [sample(2, "ffmpeg"), sample(3, "gdalwarp")] }
   scene.run(6, busy: [2, 3])
