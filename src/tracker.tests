@@ -46,6 +46,39 @@ test "a thread that has lowered its own priority isn't crowded by a job that's a
   expect scene.job(2).contention.readings.is_empty()
 }
 
+type WaitInASecond = Int where 0 <= it <= 1000
+data DrawnThread { nice: Nice, is_idle: Bool, waiting: WaitInASecond }
+type DrawnThreads = List<DrawnThread> where it.size > 0
+
+test "a reading has the waiting of just the threads at the job's priority or above" (
+  own: DrawnThreads,
+  others: List<DrawnThreads>,
+) {
+  drawn = [own] + others
+  looks = [0, 1].map(seconds => by_pid(List.filled_by(drawn.size, at => Process {
+    ..sample(at + 1, "melt"),
+    threads: List.filled_by(drawn[at].size, index => Thread {
+      id: index + 1,
+      nice: drawn[at][index].nice,
+      scheduling: if drawn[at][index].is_idle { :idle } else { :normal },
+      waiting_ns: u64(seconds * drawn[at][index].waiting * 1_000_000),
+    }),
+  })))
+
+  jobs = Map.of(looks[0].values(), found => (found.identity, Job { process: found }))
+  waits = measure(jobs, Look { processes: looks[1], elapsed: 1000, protected: [] })
+  reading = waits.reading_for(sample(1, "melt").identity)
+
+  level = own.map(thread => thread.nice).min() else panic("it has a thread")
+  waited = drawn.map(threads => {
+    threads
+      .filter(thread => thread.nice <= level and not thread.is_idle)
+      .sum(thread => thread.waiting)
+  })
+
+  expect reading.others_waiting == waited[1..].sum() and reading.own_waiting == waited[0]
+}
+
 test "a reused pid or a new program starts with no evidence, and the old run is remembered" {
   var scene = Scene { processes: [sample(2, "ffmpeg"), sample(3, "gdalwarp")] }
   scene.run(6, busy: [2, 3])
