@@ -6,7 +6,7 @@ The spec is a short brief. Where it's silent, the program takes the side that de
 - **And one in the foreground of a text console, with its input and output all redirected?** Taken as yes, since it looks just like the jobs of a desktop that was started from that console. The alternative is to demote nothing on such a desktop.
 - **Does protecting a command protect what it starts?** Taken as yes, since a protected script's work is done by its children. What starts it is left alone too, or its next run would inherit a demotion.
 - **Is the machine crowded if background jobs only crowd each other?** Taken as yes. One job whose threads only crowd each other doesn't count.
-- **What's the priority of a process whose threads differ?** Taken as that of its most favored thread. So the waiting of its threads with higher nice values counts as contention too, which errs toward demoting. An idle (SCHED_IDLE) thread's waiting never counts.
+- **What's the priority of a process whose threads differ?** Taken as that of its most favored thread. Waiting is counted thread by thread, so a job whose busy threads have a lower priority than its resting ones isn't demoted. An idle (SCHED_IDLE) thread's waiting never counts.
 - **Should it lower a whole scheduling group, where nice values don't reach across groups?** Taken as no, since the group includes the shell or the app that started the job.
 
 ## Rules that must always hold

@@ -46,7 +46,7 @@ The proofs start from what a look returned, and from the protected list and the 
 
 **Contention and evidence** (src/policy.stet, contention.stet, evidence.stet and tracker.stet)
 - No priority is changed without three crowded readings in a row and 100 points, counted as in the table above.
-- A reading adds up the waiting of just the other processes that have the same or a higher priority. It's crowded if that's a tenth of the time, and the job itself waited for a fiftieth.
+- A reading adds up the waiting of just those threads of other processes that have the same or a higher priority. It's crowded if that's a tenth of the time, and the job itself waited for a fiftieth.
 - Whatever its history, the job is still in a burst, and has bursts of its own for half of the patience.
 - Bursts grow by no more than the time between looks. A new process, a reused pid and a process that runs another program all start with no evidence and no readings.
 - A demotion spends that job's bursts and every job's readings, even if the system refuses it. There's at most one at a look.

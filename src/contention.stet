@@ -11,12 +11,8 @@ pub type Waits {
   up_to: [Milliseconds; 40] = [0; 40],  // For each nice value from -20, the waiting at it or below.
 }
   claim every level in 0..40 {
-    @up_to[level] == @loads.entry_list().sum(entry => waiting_up_to(entry.value, level - 20))
+    @up_to[level] == @loads.entry_list().sum(entry => entry.value.usage.waited_up_to(level - 20))
   }
-
-spec fn waiting_up_to(load: Load, nice: Int) -> Int {
-  if load.nice <= nice { load.usage.waiting } else { 0 }
-}
 
 pub fn Waits.new() -> Waits { Waits {} }
 
@@ -28,27 +24,23 @@ pub fn Waits.add(edit self, identity: Identity, load: Load) {
   }
 
   @loads[identity] = load
-  for level in load.nice + 20..40 { @up_to[level] += load.usage.waiting }
+  for level in 0..40 { @up_to[level] += load.usage.waiting_up_to(level - 20) }
 }
 
-// Those with a lower priority than this process are meant to wait for it, so they don't count.
+// Threads with a lower priority than this process are meant to wait for it, so they don't count.
 pub fn Waits.reading_for(self, identity: Identity) -> Reading {
   require @loads.has(identity)
   claim result.elapsed == @loads[identity].usage.elapsed
-  claim result.own_waiting == @loads[identity].usage.waiting
+  claim result.own_waiting == @loads[identity].usage.waited_up_to(@loads[identity].nice)
 
-  // It's all the waiting of the other processes that have the same or a higher priority.
+  // It's all the waiting of the other processes' threads that have the same or a higher priority.
   claim result.others_waiting == @loads.entry_list().sum(entry => {
-    is_rival = entry.key != identity and entry.value.nice <= @loads[identity].nice
-    if is_rival { entry.value.usage.waiting } else { 0 }
+    if entry.key != identity { entry.value.usage.waited_up_to(@loads[identity].nice) } else { 0 }
   })
 
   Load { nice, usage } = @loads[identity]
-  Reading {
-    elapsed: usage.elapsed,
-    own_waiting: usage.waiting,
-    others_waiting: @up_to[nice + 20] - usage.waiting,
-  }
+  own_waiting = usage.waiting_up_to(nice)
+  Reading { elapsed: usage.elapsed, own_waiting, others_waiting: @up_to[nice + 20] - own_waiting }
 }
 
 pub data Reading { elapsed: Elapsed, own_waiting: Milliseconds, others_waiting: Milliseconds }

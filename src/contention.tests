@@ -1,10 +1,14 @@
-fn waited(waiting: Size) -> Usage { Usage { elapsed: 1000, running: 500, waiting, sleeps: 0 } }
+import ./usage { Wait }
+
+fn waited(time: Size, nice: Nice) -> Usage {
+  Usage { elapsed: 1000, running: 500, waits: [Wait { time, nice }], sleeps: 0 }
+}
 
 // Each process is a nice value and its waiting in one second. The answer is for the first.
 fn is_first_in_the_way(processes: [(Nice, Size)]) -> Bool {
   var waits = Waits.new()
   for at, (nice, waiting) in processes {
-    waits.add(Identity { pid: at + 1, start_time: 0 }, Load { nice, usage: waited(waiting) })
+    waits.add(Identity { pid: at + 1, start_time: 0 }, Load { nice, usage: waited(waiting, nice) })
   }
 
   waits.reading_for(Identity { pid: 1, start_time: 0 }).is_crowded()

@@ -2,10 +2,10 @@ import ./usage { Activity }
 
 fn second_of(activity: Activity) -> Usage {
   match activity {
-    :solid => Usage { elapsed: 1000, running: 1000, waiting: 0, sleeps: 1 }
-    :choppy => Usage { elapsed: 1000, running: 900, waiting: 0, sleeps: 600 }
-    :light => Usage { elapsed: 1000, running: 400, waiting: 0, sleeps: 60 }
-    :asleep => Usage { elapsed: 1000, running: 10, waiting: 0, sleeps: 3 }
+    :solid => Usage { elapsed: 1000, running: 1000, sleeps: 1 }
+    :choppy => Usage { elapsed: 1000, running: 900, sleeps: 600 }
+    :light => Usage { elapsed: 1000, running: 400, sleeps: 60 }
+    :asleep => Usage { elapsed: 1000, running: 10, sleeps: 3 }
   }
 }
 

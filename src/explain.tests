@@ -42,7 +42,7 @@ expect reputation("make", Reputation { has_started: ["payroll", "gnucash"] })
 
 test "frequent sleep and earlier runs can count against the evidence" {
   var job = Job { process: sample(9, "melt") }
-  choppy = Usage { elapsed: 150_000, running: 150_000, waiting: 0, sleeps: 90_000 }
+  choppy = Usage { elapsed: 150_000, running: 150_000, sleeps: 90_000 }
   for _ in 0..2 { job.evidence.observe(choppy, 60_000) }
   case = Case { job, reputation: Reputation { runs: [:other] }, protected: [], patience: 60_000 }
   expect uncrowded(case)

@@ -15,8 +15,8 @@ test "only the latest runs count, and being a launcher is never forgotten" {
 
 fn run_of(busy: Int, asleep: Int) -> Evidence {
   var evidence = Evidence.new()
-  evidence.observe(Usage { elapsed: busy, running: busy, waiting: 0, sleeps: 0 }, 8000)
-  evidence.observe(Usage { elapsed: asleep, running: 0, waiting: 0, sleeps: 0 }, 8000)
+  evidence.observe(Usage { elapsed: busy, running: busy, sleeps: 0 }, 8000)
+  evidence.observe(Usage { elapsed: asleep, running: 0, sleeps: 0 }, 8000)
   evidence
 }
 

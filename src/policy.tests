@@ -38,7 +38,7 @@ test "evidence isn't enough without lasting contention" {
 
 test "a job that has just stopped working isn't demoted for what it did before" {
   var case = case_after(180)
-  case.job.evidence.observe(Usage { elapsed: 1000, running: 0, waiting: 0, sleeps: 1 }, 60_000)
+  case.job.evidence.observe(Usage { elapsed: 1000, running: 0, sleeps: 1 }, 60_000)
   expect case.weight() > case.patience and judge(case) is :unconvinced
 }
 

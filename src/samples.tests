@@ -2,7 +2,7 @@
 import ./contention { Reading }
 import ./process { Identity, Pid, Process, Processes, Thread, file_name }
 import ./job { Job }
-import ./usage { Usage }
+import ./usage { Usage, Wait }
 
 // One of the user's own processes, with one thread and no window or terminal.
 pub fn sample(pid: Pid, command_line: Str, parent: Pid? = none) -> Process {
@@ -34,7 +34,10 @@ pub fn work(edit worker: Process, running: u64, waiting: u64 = 0, sleeps: u64 = 
 pub fn busy_job(worker: Process, seconds: Int) -> Job {
   var job = Job { process: worker }
   for _ in 0..=seconds {
-    job.evidence.observe(Usage { elapsed: 1000, running: 500, waiting: 500, sleeps: 0 }, 60_000)
+    job.evidence.observe(
+      Usage { elapsed: 1000, running: 500, waits: [Wait { time: 500 }], sleeps: 0 },
+      60_000,
+    )
     job.contention.observe(Reading { elapsed: 1000, own_waiting: 500, others_waiting: 400 })
   }
 

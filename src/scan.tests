@@ -130,7 +130,8 @@ test "a thread that only asked for spare time doesn't count as kept waiting" {
   (policy, waiting) = each((0, 900), (3, 900), (1, 900), (5, 0))
   add_process(9, stat_text("indexer", policy: policy))
   Fs.files["/proc/9/task/9/schedstat"] = "5000 900000000 12\n".bytes
-  expect find(9) is some(found) and Usage.between([], found.threads, 1000).waiting == waiting
+  expect find(9) is some(found)
+    and Usage.between([], found.threads, 1000).waiting_up_to(19) == waiting
 }
 
 test "a process is at a terminal if its group is the one in the foreground" {

@@ -1,14 +1,16 @@
 // What a process did between two looks.
-import ./process { Thread }
+import ./process { Nice, Thread }
 
 pub type Milliseconds = Size
 pub type Elapsed = Milliseconds where it > 0
 
-// The times are added up over all of its threads, so they can exceed the time that has elapsed.
+// How long one thread was kept waiting for a CPU.
+pub data Wait { time: Milliseconds, nice: Nice = 0 }
+
 pub data Usage {
   elapsed: Elapsed,
-  running: Milliseconds,
-  waiting: Milliseconds,
+  running: Milliseconds,  // Added up over its threads, so it can exceed the time that has elapsed.
+  waits: List<Wait> = [],
   sleeps: Size,
   is_unbroken: Bool = false,  // One of its threads was runnable for the whole time.
 }
@@ -18,16 +20,20 @@ pub fn Usage.between(before: [Thread], after: [Thread], elapsed: Elapsed) -> Usa
 
   // No thread waits for longer than the time that has passed, and an idle one's waiting is left
   // out.
-  claim result.waiting <= elapsed * after.count(thread => thread.scheduling is not :idle)
+  claim result.waits.size <= after.count(thread => thread.scheduling is not :idle)
+  claim every wait in result.waits {
+    wait.time <= elapsed
+      and any thread in after { thread.nice == wait.nice and thread.scheduling is not :idle }
+  }
 
   // A process that has slept throughout has neither worked nor waited.
   claim if every thread in after { has_slept_since(before, thread) } {
-    result.running == 0 and result.waiting == 0 and not result.is_unbroken
+    result.running == 0 and result.waits.is_empty() and not result.is_unbroken
   }
 
   earlier = Map.of(before, thread => (thread.id, thread))
   elapsed_ns = elapsed * 1_000_000
-  var running_ns = i128(0), waiting_ns = 0, sleeps = 0, is_unbroken = false
+  var running_ns = i128(0), waits = List<Wait>(), sleeps = 0, is_unbroken = false
   for thread in after {
     start = earlier.get(thread.id) else Thread { id: thread.id }  // A new thread starts from zero.
 
@@ -41,25 +47,32 @@ pub fn Usage.between(before: [Thread], after: [Thread], elapsed: Elapsed) -> Usa
     // one that's longer than the time between looks.
     never_slept = start.is_runnable and thread.is_runnable and slept == 0
     if never_slept { is_unbroken = true }
-    waiting_ns += if thread.scheduling is :idle {
+    time = if thread.scheduling is :idle {
       0  // It has asked to wait for everything else.
     } else if never_slept and running == 0 {
-      elapsed_ns
+      elapsed
     } else {
-      Int(min(waiting, u64(elapsed_ns)))
+      min(Int(waiting / 1_000_000), elapsed)
     }
 
+    if time > 0 { waits.push(Wait { time, nice: thread.nice }) }
     running_ns += i128(running)
     sleeps += Int(slept)
   }
 
-  Usage {
-    elapsed,
-    running: Int(running_ns / 1_000_000),
-    waiting: waiting_ns / 1_000_000,
-    sleeps,
-    is_unbroken,
-  }
+  Usage { elapsed, running: Int(running_ns / 1_000_000), waits, sleeps, is_unbroken }
+}
+
+// The waiting of its threads that have this nice value or a lower one.
+pub fn Usage.waiting_up_to(self, nice: Int) -> Milliseconds {
+  claim result == @waited_up_to(nice)
+
+  @waits.sum(wait => if wait.nice <= nice { wait.time } else { 0 })
+}
+
+// The same sum without a limit, since a claim can't add up calls that might overflow.
+pub spec fn Usage.waited_up_to(self, nice: Int) -> Int {
+  @waits.sum(wait => if wait.nice <= nice { wait.time } else { 0 })
 }
 
 spec fn has_slept_since(before: [Thread], thread: Thread) -> Bool {
@@ -79,11 +92,11 @@ const solid_ms_between_sleeps = 20
 
 // Waiting for a CPU counts as work, or a job would look idler the more crowded the machine was.
 pub fn Usage.activity(self) -> Activity {
-  claim result.is_busy == (@is_unbroken or 4 * (@running + @waiting) >= 3 * @elapsed)
-  claim (result is :asleep) == (not @is_unbroken and 4 * (@running + @waiting) < @elapsed)
+  claim result.is_busy == (@is_unbroken or 4 * (@running + @waited_up_to(19)) >= 3 * @elapsed)
+  claim (result is :asleep) == (not @is_unbroken and 4 * (@running + @waited_up_to(19)) < @elapsed)
   claim (result is :solid) == (result.is_busy and @running >= 20 * @sleeps)
 
-  demand = if @is_unbroken { @elapsed } else { @running + @waiting }
+  demand = if @is_unbroken { @elapsed } else { @running + @waiting_up_to(19) }
   if 4 * demand < @elapsed { return :asleep }
   if 4 * demand < 3 * @elapsed { return :light }
   if @running >= @sleeps * solid_ms_between_sleeps { :solid } else { :choppy }

@@ -5,12 +5,16 @@ fn thread(id: Int, running_ms: u64, waiting_ms: u64 = 0, sleeps: u64 = 0) -> Thr
 test "threads that stay, start and end are added up without going below zero" {
   before = [thread(1, 100, 10, 1), thread(2, 9000, 9000, 90), thread(3, 500)]
   after = [thread(1, 300, 30, 4), thread(3, 7, 70), thread(4, 50, 5, 2)]
-  expect Usage.between(before, after, 1000)
-    == Usage { elapsed: 1000, running: 250, waiting: 25, sleeps: 5 }
+  expect Usage.between(before, after, 1000) == Usage {
+    elapsed: 1000,
+    running: 250,
+    waits: [Wait { time: 20 }, Wait { time: 5 }],
+    sleeps: 5,
+  }
 }
 
 fn in_a_second(running: Size, waiting: Size = 0, sleeps: Size = 0) -> Activity {
-  Usage { elapsed: 1000, running, waiting, sleeps }.activity()
+  Usage { elapsed: 1000, running, waits: [Wait { time: waiting }], sleeps }.activity()
 }
 
 expect in_a_second(249) == :asleep and in_a_second(250) == :light
@@ -21,11 +25,12 @@ expect in_a_second(1000, sleeps: 50) == :solid and in_a_second(1000, sleeps: 51)
 test "a starved thread is busy, though Linux hasn't counted its wait yet" {
   start = Thread { ..thread(1, 100), is_runnable: true }
   starved = Usage.between([start], [start], 300)
-  expect starved.waiting == 300 and starved.activity() == :solid
+  expect starved.waits == [Wait { time: 300 }] and starved.activity() == :solid
 
   waiting_ms = each(u64(150), 900)
   served = Usage.between([start], [Thread { ..thread(1, 104, waiting_ms), is_runnable: true }], 300)
-  expect served.waiting == min(Int(waiting_ms), 300) and served.activity() == :solid
+  expect served.waits == [Wait { time: min(Int(waiting_ms), 300) }]
+  expect served.activity() == :solid
 }
 
 test "one that only happens to be awake at a look isn't" {
@@ -44,5 +49,5 @@ test "counters at their largest don't overflow" {
   ]
 
   expect Usage.between([], after, 1000)
-    == Usage { elapsed: 1000, running: 36_893_488_147_419, waiting: 1000, sleeps: 0 }
+    == Usage { elapsed: 1000, running: 36_893_488_147_419, waits: [Wait { time: 1000 }], sleeps: 0 }
 }
