@@ -40,6 +40,11 @@ test "one that only happens to be awake at a look isn't" {
   expect Usage.between([awake], [Thread { ..awake, sleeps: 1 }], 300).activity() == :asleep
 }
 
+test "nor is a server whose many threads each wait a moment" {
+  after = List.filled_by(200, at => thread(at + 1, 0, waiting_ms: 20, sleeps: 10))
+  expect Usage.between([], after, 1000).activity() == :asleep
+}
+
 test "counters at their largest don't overflow" {
   most = u64.max_value()
   after = [
