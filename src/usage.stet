@@ -96,6 +96,11 @@ pub fn Usage.activity(self) -> Activity {
   claim (result is :asleep) == (not @is_unbroken and 4 * (@running + @waited_up_to(19)) < @elapsed)
   claim (result is :solid) == (result.is_busy and @running >= 20 * @sleeps)
 
+  // However many threads it has, one that does little work isn't busy unless one of them is.
+  claim if result.is_busy and 4 * @running < @elapsed {
+    @is_unbroken or any wait in @waits { 2 * wait.time > @elapsed }
+  }
+
   demand = if @is_unbroken { @elapsed } else { @running + @waiting_up_to(19) }
   if 4 * demand < @elapsed { return :asleep }
   if 4 * demand < 3 * @elapsed { return :light }
