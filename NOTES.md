@@ -29,6 +29,7 @@ The spec is a short brief. Where it's silent, the program takes the side that de
 - A protected command's descendants stay protected after it has ended or run another program, and so does what they start later. So does every process that one of those has been seen below, but not that one's other children. Protecting a command doesn't cover what a run that had already ended left behind.
 - A command that was seen to start a protected one is left alone on its later runs too, for as long as that one is protected.
 - A process that runs another program starts with no evidence, even if the two have the same file name.
+- A process is busy at a look if its work, plus the waiting of the thread that waited longest, fills three quarters of the time. It also is if one thread never slept.
 - A run goes into the history when it's seen to end, if it was watched for half of the patience. It was background work if it was busy for three quarters of that time and never interactive.
 - Leaving a process alone is only explained if the evidence against it is enough, and once for each reason between steps.
 - A dry run writes the history and the log as usual. Since nothing changes, it keeps proposing the same step.

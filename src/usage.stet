@@ -90,10 +90,18 @@ pub table Activity | is_busy: Bool {
 
 const solid_ms_between_sleeps = 20
 
+fn Usage.longest_wait(self) -> Milliseconds {
+  claim every wait in @waits { wait.time <= result }
+  claim result == 0 or any wait in @waits { wait.time == result }
+
+  @waits.max_by(wait => wait.time)?.time else 0
+}
+
 // Waiting for a CPU counts as work, or a job would look idler the more crowded the machine was.
+// But only one thread's does, since threads that wake together all wait through the same moment.
 pub fn Usage.activity(self) -> Activity {
-  claim result.is_busy == (@is_unbroken or 4 * (@running + @waited_up_to(19)) >= 3 * @elapsed)
-  claim (result is :asleep) == (not @is_unbroken and 4 * (@running + @waited_up_to(19)) < @elapsed)
+  claim result.is_busy == (@is_unbroken or 4 * (@running + @longest_wait()) >= 3 * @elapsed)
+  claim (result is :asleep) == (not @is_unbroken and 4 * (@running + @longest_wait()) < @elapsed)
   claim (result is :solid) == (result.is_busy and @running >= 20 * @sleeps)
 
   // However many threads it has, one that does little work isn't busy unless one of them is.
@@ -101,7 +109,7 @@ pub fn Usage.activity(self) -> Activity {
     @is_unbroken or any wait in @waits { 2 * wait.time > @elapsed }
   }
 
-  demand = if @is_unbroken { @elapsed } else { @running + @waiting_up_to(19) }
+  demand = if @is_unbroken { @elapsed } else { @running + @longest_wait() }
   if 4 * demand < @elapsed { return :asleep }
   if 4 * demand < 3 * @elapsed { return :light }
   if @running >= @sleeps * solid_ms_between_sleeps { :solid } else { :choppy }
