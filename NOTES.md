@@ -2,12 +2,15 @@
 
 ## Open questions
 The spec is a short brief. Where it's silent, the program takes the side that demotes less, since a demotion can't be undone.
+- **Should protecting a wrapper cover the program that it execs at once?** Taken as no, since Linux keeps no record of the wrapper. So `protect payroll` does nothing if payroll is a script that goes straight to `exec python3 app.py`. The alternative is for `protect` to read the script and warn, which needs access to the user's programs.
+- **Should a process's marks outlast the watcher?** Taken as no, since only commands are saved. After a restart, it can demote what a finished protected command left running, or a program that has closed its window. The alternative is to save the marks of running processes too.
+- **Should protecting a command cover what an earlier run left behind?** Taken as no, since the arguments of a process that has ended aren't kept. The alternative is to match it by its command alone.
 - **Is a long job in a terminal's foreground background work?** Taken as no, since someone may be waiting for it. It can be demoted once it's in the background.
 - **And one in the foreground of a text console, with its input and output all redirected?** Taken as yes, since it looks just like the jobs of a desktop that was started from that console. The alternative is to demote nothing on such a desktop.
 - **Does protecting a command protect what it starts?** Taken as yes, since a protected script's work is done by its children. What starts it is left alone too, or its next run would inherit a demotion.
 - **Is the machine crowded if background jobs only crowd each other?** Taken as yes. One job whose threads only crowd each other doesn't count.
 - **What's the priority of a process whose threads differ?** Taken as that of its most favored thread. Waiting is counted thread by thread, so a job whose busy threads have a lower priority than its resting ones isn't demoted. An idle (SCHED_IDLE) thread's waiting never counts.
-- **Should it lower a whole scheduling group, where nice values don't reach across groups?** Taken as no, since the group includes the shell or the app that started the job.
+- **Should it lower a whole scheduling group, where nice values don't reach across groups?** Taken as no, since the group includes the shell or the app that started the job. Waiting in other groups still counts as contention, so such a job can reach nice 19 and help nobody. The alternative is to count only its own group's.
 
 ## Rules that must always hold
 1. Nothing is demoted unless the machine was measured to be crowded, and there's enough evidence that it's background work.
@@ -26,7 +29,7 @@ The spec is a short brief. Where it's silent, the program takes the side that de
 - A well-known shell is never demoted, even while it runs a script. It's known by its file's name, the kernel's name for it, or the name that it was started by.
 - Any TCP connection to a port from 6000 to 6063 counts as a window, since those are X11's.
 - A process is interactive for life once it has had a window, or has slept in a terminal's foreground with no child to wait for. So is a descendant of a windowed program that runs the same executable, such as a browser's tab. Every process that one of those has been seen below is a launcher for life, even if those in between have ended. So are the commands that started a launcher, and those that an interactive process or a launcher was seen to run before an exec.
-- A protected command's descendants stay protected after it has ended or run another program, and so does what they start later. So does every process that one of those has been seen below, but not that one's other children. Protecting a command doesn't cover what a run that had already ended left behind.
+- A protected command's descendants stay protected after it has ended or run another program, and so does what they start later. So does every process that one of those has been seen below, but not that one's other children.
 - A command that was seen to start a protected one is left alone on its later runs too, for as long as that one is protected.
 - A process that runs another program starts with no evidence, even if the two have the same file name.
 - A process is busy at a look if its work, plus the waiting of the thread that waited longest, fills three quarters of the time. It also is if one thread never slept.

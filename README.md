@@ -31,12 +31,16 @@ It looks every 5 seconds. Each step of 5 in the nice value, down to 19, needs al
 | The command's last five runs | 5 for each that was background work, and -10 for each that wasn't |
 
 **No reason to leave it alone.** It never demotes:
-- a protected command, what it starts, or what starts it
+- a protected command, what it starts, or any command that it has seen start one
 - a program that has a window (a connection to X11 or Wayland), or is in the foreground of a terminal
 - a shell or a similar launcher, or any command that has ever been seen to launch an interactive program
 - another user's process, one that it can't inspect, or one with a raised or real-time priority
 
 ## Limits
+- It never sees a wrapper script that goes straight to `exec`, so protecting that name does nothing. Protect the name that `watch --dry-run` or `history` shows.
+- A command's first run can be demoted before it starts an interactive or a protected program, which then inherits that.
+- A restart keeps what it has learned about commands, but not about running processes. What a finished protected command left running is then no longer protected.
+- On a text console, a foreground job only counts as one if it has the terminal open.
 - Linux only compares nice values within one scheduling group. If `kernel.sched_autogroup_enabled` is 1, or the desktop gives each app its own CPU cgroup, a demoted job only gives way to others in its session or group. For the full effect, have an administrator turn those off.
 - It only knows what it sees at a look. It misses a launcher whose child detaches at once, and work that's split into very short processes. Protect any command that you're unsure of.
 - The kernel needs CONFIG_SCHED_INFO and CONFIG_UNIX_DIAG. Without them, `watch` stops with an error.
@@ -56,7 +60,8 @@ The proofs start from what a look returned, and from the protected list and the 
 - It isn't demoted if it, or any of its ancestors or descendants in that look, matches a protected command. That covers a command of several words, and a name that the kernel cut short.
 - Nor is it if it has a window, is in a terminal's foreground, has a descendant with a window, is a helper of a program with one, or is on the built-in list of shells and launchers.
 - The step that marks interactive programs, launchers and relatives of a protected command reaches exactly the processes that NOTES.md says. Marks last for as long as each look finds the process, and a marked job isn't demoted, unless its command has since been unprotected.
-- The command that a launcher was seen to run goes into the history, stays there, and is never demoted after that. Nor is one that was in the history at the start.
+- The command that a launcher was seen to run goes into the history, stays there, and is never demoted after that. Nor is one that was in the history at the start. That includes a command that was seen to exec an interactive program.
+- The same goes for a command that was seen to start a protected one, for as long as that one is protected.
 
 **The demotion** (src/watcher.stet and priority.stet)
 - The line that's logged just before it is that demotion's explanation, and a dry run changes no priority.
@@ -67,9 +72,10 @@ The proofs start from what a look returned, and from the protected list and the 
 
 ## What's only tested
 - Reading /proc and the clock, and finding windows and terminals.
-- Turning threads' counters into time spent working and waiting. Only some limits on that are proved, such as that a process that slept throughout did neither.
+- Turning threads' counters into time spent working, and waiting at each priority. Only some limits on that are proved, such as that a process that slept throughout did neither.
 - Working out a process's command from its arguments. The claims about the history and about running another program use that same code.
-- Reading and writing the files, and that a finished run reaches the history.
+- That a protected command of several words matches an argument that has spaces.
+- Reading and writing the files, that a finished run reaches the history, and that a command stays protected while an editor saves the list.
 - The words of each explanation, and how often a job that's left alone is mentioned.
 - That the locks keep others out, so that `protect` takes effect at once and only one watcher runs.
 - That a logged line survives a power cut. It may not if an earlier line could be neither synced nor cut off again.
