@@ -62,6 +62,15 @@ pub fn History.add_launcher(edit self, command: Str) {
   @commands.get_or_insert(command, Reputation {}).launches_interactive = true
 }
 
+pub fn History.add_launchers(edit self, launchers: Set<Text>) {
+  claim every command: Text {
+    @of(command).launches_interactive
+      == ((old self).of(command).launches_interactive or launchers.has(command))
+  }
+
+  for command in launchers { @add_launcher(command) }
+}
+
 pub fn History.add_starters(edit self, starters: Set<Text>, protected: Text) {
   claim every starter in starters { @of(starter).has_started.has(protected) }
   claim every command: Text {

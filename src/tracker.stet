@@ -217,9 +217,16 @@ fn record_launchers(jobs: Jobs, edit history: History) {
   }
 
   for _, job in jobs {
-    if job.was_interactive or job.has_launched_interactive {
-      for command in job.started_by { history.add_launcher(command) }
+    invariant every command: Text {
+      history.of(command).launches_interactive
+        == ((old history).of(command).launches_interactive or any key, done in jobs {
+          not _rest.has(key)
+            and (done.was_interactive or done.has_launched_interactive)
+            and done.started_by.has(command)
+        })
     }
+
+    if job.was_interactive or job.has_launched_interactive { history.add_launchers(job.started_by) }
   }
 }
 
