@@ -219,8 +219,19 @@ pub fn Demotion.applies_to(self, current: Process) -> Bool {
   }
 
   judged = @case.job.process
+  case = Case { ..@case, job: Job { ..@case.job, process: current } }
+  is_exempt = case.exemption() is not none
+
+  // Each thing that the claims rule out is one of the exemptions.
+  prove is_exempt or not case.bears_out(:launcher)
+  prove is_exempt or not case.bears_out(:special_priority)
+  prove is_exempt or not case.bears_out(:interactive)
+  prove is_exempt or not case.bears_out(:foreground)
+  prove is_exempt or not case.bears_out(:unknown_contact)
+  prove is_exempt or every command in case.protected { not case.bears_out(:protected(command)) }
+
   current.identity == judged.identity
     and current.runs_same_as(judged)
     and current.nice() >= judged.nice()
-    and Case { ..@case, job: Job { ..@case.job, process: current } }.exemption() is none
+    and not is_exempt
 }

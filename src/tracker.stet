@@ -217,6 +217,7 @@ fn record_launchers(jobs: Jobs, edit history: History) {
   }
 
   for _, job in jobs {
+    // The launchers so far are those of the jobs that are done.
     invariant every command: Text {
       history.of(command).launches_interactive
         == ((old history).of(command).launches_interactive or any key, done in jobs {
