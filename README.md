@@ -37,7 +37,7 @@ It looks every 5 seconds. Each step of 5 in the nice value, down to 19, needs al
 - another user's process, one that it can't inspect, or one with a raised or real-time priority
 
 ## Limits
-- It never sees a wrapper script that goes straight to `exec`, so protecting that name does nothing. Protect the name that `watch --dry-run` or `history` shows.
+- It never sees a wrapper script that goes straight to `exec`, so protecting that name does nothing. Protect the name that `watch --dry-run` or `history` shows, or just the script in it, which outlasts an upgrade of the interpreter.
 - A command's first run can be demoted before it starts an interactive or a protected program, which then inherits that.
 - A restart keeps what it has learned about commands, but not about running processes. What a finished protected command left running is then no longer protected.
 - On a text console, a foreground job only counts as one if it has the terminal open.
