@@ -2,8 +2,13 @@
 import server/scenarios {
   CommandResult, check_all_or_nothing, check_concurrent, run_command, write_file,
 }
+import ./fake_kernel { FakeKernel, link_to }
+import ./kernel { Kernel }
+
+with Kernel = FakeKernel {}
 
 const list_file = "/home/clerk/.config/sure-enough/protected"
+const history_file = "/home/clerk/.local/state/sure-enough/history.json"
 
 fn with_tool(scene: fn()) {
   files: [(Str, [u8])] = [(list_file, "gnucash\n")]
@@ -43,6 +48,54 @@ test "a list that can't be read isn't overwritten" with scenarios {
   })
 }
 
+// The simulated machine runs its commands as user 0.
+fn start_process(pid: Int, command_line: Str, parent: Int = 1, user: Int = 0) {
+  program = command_line.cut(' ').0
+  for folder in ["/proc/{pid}", "/proc/{pid}/task/{pid}"] {
+    write_file("{folder}/stat", "{pid} ({program}) S {parent} 0 0 0 -1 {"0 ".repeat(37)}")
+    write_file("{folder}/status", "\nUid:\t{user}\t{user}\nvoluntary_ctxt_switches:\t0\n")
+    write_file("{folder}/schedstat", "0 0 0")
+  }
+
+  write_file("/proc/{pid}/cmdline", command_line.replace(" ", "\0"))
+  Kernel.links["{pid}/exe"] = link_to("/usr/bin/{program}")
+}
+
+fn warning_of(commands: [Str]) -> CommandResult {
+  lines = commands.map(command => {
+    "sure-enough: {command} is protected, but nothing has been seen to go by it. "
+      + "If it's a wrapper, protect what it runs.\n"
+  })
+
+  CommandResult { stderr: lines.join("") }
+}
+
+test "protecting a wrapper that has turned into another program brings a warning" with scenarios {
+  with_tool(() => {
+    start_process(20, "python3 work.py")
+    expect run_command("protect payroll work.py") == warning_of(["payroll"])
+    expect run_command("protect payroll") == warning_of(["payroll"])
+    expect run_command("protected").stdout == "gnucash\npayroll\nwork.py\n"
+  })
+}
+
+test "a name in the history has been seen, and a misspelled one hasn't" with scenarios {
+  with_tool(() => {
+    write_file(history_file, `{"commands":{"python3.11 year end.py":{},"gnucash":{}}}`)
+    expect run_command("protect 'year end.py'") == CommandResult {}
+    expect run_command("protect gnucahs") == warning_of(["gnucahs"])
+  })
+}
+
+test "a damaged history doesn't keep a command from being protected" with scenarios {
+  with_tool(() => {
+    start_process(20, "melt")
+    write_file(history_file, "\{")
+    expect run_command("protect qgis melt") == warning_of(["qgis"])
+    expect run_command("protected").stdout == "gnucash\nqgis\nmelt\n"
+  })
+}
+
 table Concurrent | arguments: Str {
   protect_qgis   | "protect qgis"
   protect_melt   | "protect melt"
@@ -63,7 +116,7 @@ test "history shows what has been learned" with scenarios {
   with_tool(() => {
     expect run_command("history") == CommandResult {}
     write_file(
-      "/home/clerk/.local/state/sure-enough/history.json",
+      history_file,
       `{"commands":{"melt":{"runs":["other","background"]},"git":{"launches_interactive":true}}}`,
     )
     expect run_command("history").stdout
