@@ -87,6 +87,50 @@ test "a name in the history has been seen, and a misspelled one hasn't" with sce
   })
 }
 
+// Where "python3.11 /srv/roll.py north" may be found.
+type Place = nowhere | running | other_user | protect_itself | parent | grandparent | history
+
+// Whether each is a name for that command while it's running, and once it's only in the history.
+const spellings: [(Str, Bool, Bool)] = [
+  ("python3.11 roll.py", true, true),
+  ("python3.11", true, true),
+  ("/usr/bin/python3.11", true, true),
+  ("roll.py", true, true),
+  ("/srv/roll.py", true, true),
+  ("north", true, false),
+  ("roll.py north", true, false),
+  ("python3", false, false),
+  ("roll", false, false),
+  ("python3.11 maps.py", false, false),
+]
+
+fn command_at(place: Place, at: Place) -> Str {
+  if at == place { "python3.11 /srv/roll.py north" } else { "cat" }
+}
+
+const first_command_pid = 4_000_000
+
+test "it warns of just the commands that nothing else has gone by" with scenarios {
+  place = each(Place.all)
+  with_tool(() => {
+    start_process(20, command_at(place, :grandparent))
+    start_process(21, command_at(place, :parent), parent: 20)
+    start_process(22, command_at(place, :running), parent: 21)
+    start_process(23, command_at(place, :other_user), user: 1001)
+    start_process(first_command_pid, command_at(place, :protect_itself), parent: 21)
+    if place is :history {
+      write_file(history_file, `{"commands":{"python3.11 roll.py":{}}}`)
+    }
+
+    unseen = spellings.filter(((_, if_running, if_ended)) => {
+      not (place is :running and if_running) and not (place is :history and if_ended)
+    })
+
+    given = spellings.map(spelling => "'{spelling.0}'").join(" ")
+    expect run_command("protect {given}") == warning_of(unseen.map(spelling => spelling.0))
+  })
+}
+
 test "a damaged history doesn't keep a command from being protected" with scenarios {
   with_tool(() => {
     start_process(20, "melt")
