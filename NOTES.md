@@ -2,7 +2,6 @@
 
 ## Open questions
 The spec is a short brief. Where it's silent, the program takes the side that demotes less, since a demotion can't be undone.
-- **Should protecting a wrapper cover the program that it execs at once?** Taken as no, since Linux keeps no record of the wrapper. So `protect payroll` does nothing if payroll is a script that goes straight to `exec python3 app.py`. The alternative is for `protect` to read the script and warn, which needs access to the user's programs.
 - **Should a process's marks outlast the watcher?** Taken as no, since only commands are saved. After a restart, it can demote what a finished protected command left running, or a program that has closed its window. The alternative is to save the marks of running processes too.
 - **Should protecting a command cover what an earlier run left behind?** Taken as no, since the arguments of a process that has ended aren't kept. The alternative is to match it by its command alone.
 - **Is a long job in a terminal's foreground background work?** Taken as no, since someone may be waiting for it. It can be demoted once it's in the background.
@@ -25,6 +24,7 @@ The spec is a short brief. Where it's silent, the program takes the side that de
 - A demotion covers all of a process's threads, but not the children that it already has. They're judged by themselves.
 - A command is its program's file name, plus the script's name for a well-known interpreter. Other arguments aren't saved or printed, though the value of an interpreter's option that src/script.stet doesn't list can be taken for the script.
 - A protected command is matched without its folder, against a process's name, its program and each of its arguments. If it has several words, all have to match, and each may then be a word of an argument that has spaces, with or without quotes.
+- `protect` warns on standard error, once for each command that it's given, whether that's new or already listed. Its own process and those above it don't count as running. If the history or /proc can't be read, that counts as having no matches, and the exit code is still 0.
 - When a command leaves the protected list, contention is measured again for all jobs. So it's still safe if an editor takes less than two intervals to save the list.
 - A well-known shell is never demoted, even while it runs a script. It's known by its file's name, the kernel's name for it, or the name that it was started by.
 - Any TCP connection to a port from 6000 to 6063 counts as a window, since those are X11's.

@@ -11,6 +11,7 @@ import ./process { Identity, Pid }
 import ./protection
 import ./scan
 import ./state
+import ./unseen
 import ./watcher
 
 // No priority is ever changed without a Demotion, whose claims are the program's rules.
@@ -78,7 +79,10 @@ fn run(action: Action) {
   match action {
     :watch(options) => watch(options)
     :history => show_history()
-    :protect(commands) => protection.protect(commands)
+    :protect(commands) => {
+      protection.protect(commands)
+      unseen.warn_of(commands)
+    }
     :unprotect(command) => protection.unprotect(command)
     :protected => for command in protection.load() { Console.print(command) }
   }

@@ -17,7 +17,7 @@ fn with_tool(scene: fn()) {
 
 test "commands are protected once each, and can be unprotected" with scenarios {
   with_tool(() => {
-    expect run_command("protect qgis gnucash melt") == CommandResult {}
+    expect run_command("protect qgis gnucash melt qgis") == warning_of(["qgis", "gnucash", "melt"])
     expect run_command("unprotect qgis") == CommandResult {}
     expect run_command("protected") == CommandResult { stdout: "gnucash\nmelt\n" }
     expect run_command("unprotect qgis")

@@ -76,6 +76,17 @@ pub fn Process.command(self) -> Text {
   "{@program()} {file_name(path)}"
 }
 
+// Whether a user who wrote `command` means a process that `Process.command` called `name`. That's
+// all there is to go by once it has ended.
+pub fn is_name_for(name: Str, command: Str) -> Bool {
+  wanted = file_name(command)
+  if name == command or name == wanted { return true }
+
+  // A script's name may have spaces, and so may a program's, but not an interpreter's.
+  (program, some(its_script)) = name.cut(' ') else return false
+  (program == wanted or its_script == wanted) and script.is_interpreter(program)
+}
+
 // Whether it's still running what it was. Two programs can have one file name, as a wrapper and
 // what it starts often do.
 pub fn Process.runs_same_as(self, earlier: Process) -> Bool {

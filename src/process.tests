@@ -53,6 +53,15 @@ test "whatever its arguments, it answers to what the log and ps call it" (
   expect running.answers_to(running.arguments.join(" ").trim())
 }
 
+test "once it has ended, it goes by its whole name, its program and its script" {
+  script = each("pay.py", "year end.py", "python3 notes.py")
+  name = Process { ..sample(9, "python3.11"), arguments: ["python3", "/srv/{script}"] }.command()
+  expect is_name_for(name, each(name, "python3.11", script, "/srv/{script}"))
+  expect not is_name_for(name, each("python3", "year", "end.py", "srv"))
+}
+
+expect is_name_for("Year End", "Year End") and not is_name_for("Year End", "End")
+
 test "but one word doesn't protect every job that mentions it" {
   encoder = Process { ..sample(9, "ffmpeg"), arguments: ["ffmpeg", "payroll meeting.mov"] }
   expect not encoder.answers_to(each("payroll", "ffmpeg payroll report.mov"))

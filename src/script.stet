@@ -75,9 +75,15 @@ fn Language.read_option(self, argument: Str) -> (Operand, Str?) {
   (:nothing, none)
 }
 
+fn language_run_by(program: Str) -> Language? {
+  language_of(program.trim_chars(ascii_set("0123456789.")))
+}
+
+pub fn is_interpreter(program: Str) -> Bool { language_run_by(program) is not none }
+
 // Returns none unless the program is a well-known interpreter that's running a script.
 pub fn find(program: Str, arguments: [Text]) -> Str? {
-  language = try language_of(program.trim_chars(ascii_set("0123456789.")))
+  language = try language_run_by(program)
   var at = 1
   while arguments.get(at) is some(argument) {
     if not language.is_option(argument) { return argument }
