@@ -20,10 +20,13 @@ with Kernel = FakeKernel { sockets: [display] },
 const log_file = "/home/clerk/.local/state/sure-enough/decisions.log"
 const list_file = "/home/clerk/.config/sure-enough/protected"
 const history_file = "/home/clerk/.local/state/sure-enough/history.json"
+const boot_file = "/proc/sys/kernel/random/boot_id"
 
 data Program {
   pid: Int,
   name: Text,
+  script: Text? = none,
+  start_time: Int = 0,
   parent: Int = 1,
   is_busy: Bool = true,
   has_window: Bool = false,
@@ -33,17 +36,18 @@ data Program {
 }
 
 fn publish(program: Program) {
-  Program { pid, name, parent, user, running_ms, waiting_ms, .. } = program
+  Program { pid, name, start_time, parent, user, running_ms, waiting_ms, .. } = program
   state = if program.is_busy { "R" } else { "S" }
   nice = Kernel.nice.get(pid) else 0
-  stat = "{pid} ({name}) {state} {parent} 0 0 0 -1 {"0 ".repeat(10)}{nice} 1 {"0 ".repeat(25)}"
+  stat = "{pid} ({name}) {state} {parent} 0 0 0 -1 {"0 ".repeat(10)}{nice} 1 0 {start_time} "
+    + "0 ".repeat(23)
   for folder in ["/proc/{pid}", "/proc/{pid}/task/{pid}"] {
     Fs.files["{folder}/stat"] = stat.bytes
     Fs.files["{folder}/status"] = "\nUid:\t{user}\t{user}\nvoluntary_ctxt_switches:\t0\n".bytes
     Fs.files["{folder}/schedstat"] = "{running_ms * 1_000_000} {waiting_ms * 1_000_000} 0".bytes
   }
 
-  Fs.files["/proc/{pid}/cmdline"] = name.bytes
+  Fs.files["/proc/{pid}/cmdline"] = "{name}\0{program.script else ""}".bytes
   Fs.files["/proc/{pid}/fd/3"] = []
   Kernel.links["{pid}/exe"] = link_to("/usr/bin/{name}")
   Kernel.links["{pid}/fd/3"] = link_to(if program.has_window { "socket:[11]" } else { "/dev/null" })
@@ -52,7 +56,7 @@ fn publish(program: Program) {
 // Runs just these programs for a while. The busy ones share the CPU equally.
 fn run_programs(take programs: List<Program>, time: Duration) {
   for name in io.list_names("/proc") {
-    if name != "stat" { io.remove_tree("/proc/{name}") }
+    if name != "sys" { io.remove_tree("/proc/{name}") }
   }
 
   continue_programs(edit programs, time)
@@ -86,8 +90,12 @@ fn usual() -> Settings {
 
 fn watch_during(story: concurrent fn()) { watch_with(usual(), story) }
 
+fn boot_if_off() {
+  if not Fs.files.has(boot_file) { Fs.files[boot_file] = "7a363577\n".bytes }
+}
+
 fn watch_with(settings: Settings, story: concurrent fn()) {
-  Fs.files["/proc/stat"] = []
+  boot_if_off()
   tasks.cancel_when(() => {
     _ = tasks.sleep(500ms)
     run(settings)
@@ -300,6 +308,53 @@ test "however it started it, the next watcher spares just that command, until it
   expect Kernel.nice.has(21)
 }
 
+const payroll_script = Program { ..payroll, name: "python3", script: "payroll.py" }
+const work = Program { pid: 41, name: "python3", script: "work.py" }
+const rival = Program { pid: 60, name: "python3", script: "rival.py" }
+
+fn has_logged(words: Str) -> Bool { (Fs.files.get(log_file) else []).contains(words) }
+
+fn watch_payroll_start_work() {
+  watch_during(() => {
+    run_programs([payroll_script, Program { ..work, parent: 40 }, rival], 3s)
+    run_programs([work, rival], 5s)
+  })
+}
+
+test "what a protected command left running is still protected after a restart" {
+  protection.protect(["rival.py", "payroll.py"])
+  watch_payroll_start_work()
+  watch_during(() => run_programs([work, rival], 2m))
+  expect Kernel.nice.is_empty()
+  expect has_logged("work.py (pid 41) alone: it is, starts or was started by payroll.py")
+
+  protection.unprotect("payroll.py")
+  watch_during(() => run_programs([work, rival], 1m))
+  expect Kernel.nice == Map.of_pairs([(41, 5)])
+}
+
+test "a program that has closed its window is still interactive after a restart" {
+  protection.protect(["rival.py"])
+  watch_during(() => run_programs([Program { ..work, has_window: true }, rival], 3s))
+  watch_during(() => {
+    run_programs([work, rival], 2m)
+    expect Kernel.nice.is_empty() and has_logged("work.py (pid 41) alone: it's an interactive")
+    run_programs([Program { ..work, pid: 42 }, rival], 70s)
+  })
+
+  expect Kernel.nice == Map.of_pairs([(42, 5)])
+}
+
+test "but none of that passes to another process with the same pid, even after a reboot" {
+  protection.protect(["rival.py", "payroll.py"])
+  watch_payroll_start_work()
+  has_rebooted = each(false, true)
+  if has_rebooted { Fs.files[boot_file] = "e40066bf\n".bytes }
+  unrelated = Program { ..work, start_time: if has_rebooted { 0 } else { 900 } }
+  watch_during(() => run_programs([unrelated, rival], 1m))
+  expect Kernel.nice == Map.of_pairs([(41, 5)])
+}
+
 fn run_encoder_five_times() {
   for pid in 100..105 { run_programs([Program { ..encoder, pid }], 38s) }
 }
@@ -357,7 +412,7 @@ test "a launcher is saved even while a demotion is stuck at a log that can't be 
 // patience. Unlike `run_programs`, it makes no file calls that a simulation could fail.
 fn watch_short_crowd() {
   programs = [encoder, accounts, Program { pid: 40, name: "payroll" }]
-  Fs.files["/proc/stat"] = []
+  boot_if_off()
   tasks.cancel_when(
     () => {
       _ = tasks.sleep(500ms)
