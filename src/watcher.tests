@@ -355,6 +355,84 @@ test "but none of that passes to another process with the same pid, even after a
   expect Kernel.nice == Map.of_pairs([(41, 5)])
 }
 
+// With so few of each, processes often last from one look to the next, and lose their parents.
+type FewPids = Int where 2 <= it <= 6
+type Name = payroll | melt | make
+data Drawn { pid: FewPids, parent: FewPids?, name: Name, has_window: Bool, is_own: Bool }
+type Glimpse = List<Drawn> where it.size <= 6
+type Glimpses = List<Glimpse> where it.size <= 3
+
+fn programs_in(glimpse: Glimpse) -> List<Program> {
+  Map
+    .of(
+      glimpse,
+      drawn => (
+        drawn.pid,
+        Program {
+          pid: drawn.pid,
+          name: drawn.name.name,
+          parent: drawn.parent else 1,
+          is_busy: false,
+          has_window: drawn.has_window,
+          user: if drawn.is_own { 1000 } else { 0 },
+        },
+      ),
+    )
+    .values()
+}
+
+// Shows each of these to one look of the watcher.
+fn show(glimpses: [Glimpse]) {
+  for glimpse in glimpses {
+    looks = Kernel.unix_sockets.calls.size
+    run_programs(programs_in(glimpse), 0s)
+    for program in programs_in(glimpse) { publish(program) }
+    while Kernel.unix_sockets.calls.size == looks { _ = tasks.sleep(250ms) }
+    _ = tasks.sleep(250ms)
+  }
+}
+
+// Closes their windows and makes them all busy, for long enough to be judged.
+fn set_to_work(glimpse: Glimpse) {
+  var programs =
+    programs_in(glimpse).map(idle => Program { ..idle, is_busy: true, has_window: false })
+  continue_programs(edit programs, 5s)
+}
+
+fn reasons_to_spare() -> List<Text> {
+  log = (Fs.files.get(log_file) else []).utf8_lossy()
+  reasons = log.lines().filter(line => line.contains(" alone: "))
+  reasons.map(line => copy line["2027-03-01 09:00:00 ".size..]).sorted()
+}
+
+fn watch_hastily(story: concurrent fn()) {
+  watch_with(Settings { ..usual(), interval: 1s, patience: 1000, is_dry_run: true }, story)
+}
+
+test "whatever it has seen, a restart changes nobody's reason to be left alone" (
+  earlier: Glimpses,
+  at_restart: Glimpse,
+  later: Glimpses,
+) {
+  protection.protect(["payroll"])
+  (before, after) = (earlier + [at_restart], [at_restart] + later)
+  last = later.last() else at_restart
+  watch_hastily(() => {
+    show(before + after)
+    set_to_work(last)
+  })
+
+  unbroken = reasons_to_spare()
+  io.remove_tree("/home/clerk/.local")
+  watch_hastily(() => show(before))
+  watch_hastily(() => {
+    show(after)
+    set_to_work(last)
+  })
+
+  expect reasons_to_spare() == unbroken
+}
+
 fn run_encoder_five_times() {
   for pid in 100..105 { run_programs([Program { ..encoder, pid }], 38s) }
 }
