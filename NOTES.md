@@ -2,7 +2,6 @@
 
 ## Open questions
 The spec is a short brief. Where it's silent, the program takes the side that demotes less, since a demotion can't be undone.
-- **Should a process's marks outlast the watcher?** Taken as no, since only commands are saved. After a restart, it can demote what a finished protected command left running, or a program that has closed its window. The alternative is to save the marks of running processes too.
 - **Should protecting a command cover what an earlier run left behind?** Taken as no, since the arguments of a process that has ended aren't kept. The alternative is to match it by its command alone.
 - **Is a long job in a terminal's foreground background work?** Taken as no, since someone may be waiting for it. It can be demoted once it's in the background.
 - **And one in the foreground of a text console, with its input and output all redirected?** Taken as yes, since it looks just like the jobs of a desktop that was started from that console. The alternative is to demote nothing on such a desktop.
@@ -18,6 +17,7 @@ The spec is a short brief. Where it's silent, the program takes the side that de
 4. A program that I'm using, or one that's known to launch such programs, is left alone.
 5. Priority goes down one step at a time, never goes up, and only changes for my own processes.
 6. Every demotion is explained in writing before it's made, and a dry run makes none.
+7. Restarting the watcher never exposes a process that it knew to leave alone.
 
 ## Other rules
 - Only one process is demoted at a look, the most convincing, and contention is then measured again for all of them.
@@ -35,7 +35,8 @@ The spec is a short brief. Where it's silent, the program takes the side that de
 - A process is busy at a look if its work, plus the waiting of the thread that waited longest, fills three quarters of the time. It also is if one thread never slept.
 - A run goes into the history when it's seen to end, if it was watched for half of the patience. It was background work if it was busy for three quarters of that time and never interactive.
 - Leaving a process alone is only explained if the evidence against it is enough, and once for each reason between steps.
-- A dry run writes the history and the log as usual. Since nothing changes, it keeps proposing the same step.
-- Only one watcher runs for each state folder. A damaged history keeps it from starting.
+- processes.json covers every process that the watcher sees, whatever `--under` says, apart from the kernel's threads. What it has never passes to another process with the same pid, before or after a reboot. A process leaves it at the first look after its end, and a look that finds nothing new doesn't write it. It has no arguments beyond those in a command's name or on the protected list.
+- A dry run writes the history, processes.json and the log as usual. Since nothing changes, it keeps proposing the same step.
+- Only one watcher runs for each state folder. A damaged history or processes.json keeps it from starting.
 - If the protected list can't be read or the log can't be written, nothing is demoted. A watcher that's already running says so once, and keeps trying.
 - The exit code is 2 for a wrong command line, and 1 for any other failure. A signal stops the watcher once it has finished its look.

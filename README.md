@@ -15,7 +15,7 @@ Learns which of your processes are background work, and lowers their priority wh
     2027-01-09 10:14:05 Lowering ffmpeg (pid 4569) from nice 0 to 5: other processes waited 7.5s for a CPU in the last 15s. Evidence 101 of 100: 61 for 110s in long bursts, 30 for seldom sleeping, 10 for background work in 2 of 2 recent runs.
     2027-01-09 10:16:40 Leaving qgis (pid 3120) alone: it's an interactive program, or part of one.
 
-They're also kept in ~/.local/state/sure-enough/decisions.log, beside history.json. The protected commands are the lines of ~/.config/sure-enough/protected, and a running watcher follows changes to it. XDG_STATE_HOME and XDG_CONFIG_HOME move these.
+They're also kept in ~/.local/state/sure-enough/decisions.log, beside history.json and processes.json. That one has why each running process is left alone and which commands started it, so that a restart forgets neither. The protected commands are the lines of ~/.config/sure-enough/protected, and a running watcher follows changes to it. XDG_STATE_HOME and XDG_CONFIG_HOME move these.
 
 ## How it decides
 It looks every 5 seconds. Each step of 5 in the nice value, down to 19, needs all three of these afresh.
@@ -41,7 +41,7 @@ It looks every 5 seconds. Each step of 5 in the nice value, down to 19, needs al
 - `protect` warns of a command that matches none of your running processes and no name in the history, and protects it all the same. To check a name, run `protect` with it again while the job is running. It doesn't read your scripts, so it also warns of a good name that it hasn't seen yet, and it's silent if something else goes by the name, such as an editor that has the wrapper open.
 - A name in the history is only matched as a whole, by its program or by its script. Other arguments aren't kept, so they can't be matched there.
 - A command's first run can be demoted before it starts an interactive or a protected program, which then inherits that.
-- A restart keeps what it has learned about commands, but not about running processes. What a finished protected command left running is then no longer protected.
+- A restart keeps what finished looks had found, apart from the evidence and the readings. It can't know what happened while it was stopped.
 - On a text console, a foreground job only counts as one if it has the terminal open.
 - Linux only compares nice values within one scheduling group. If `kernel.sched_autogroup_enabled` is 1, or the desktop gives each app its own CPU cgroup, a demoted job only gives way to others in its session or group. For the full effect, have an administrator turn those off.
 - It only knows what it sees at a look. It misses a launcher whose child detaches at once, and work that's split into very short processes. Protect any command that you're unsure of.

@@ -14,7 +14,7 @@ pub data Job {
   contention: Contention = Contention.new(),
 
   // These marks last for as long as the process does, even if its parent ends or it runs another
-  // program.
+  // program, or the watcher is restarted.
   was_interactive: Bool = false,
   has_launched_interactive: Bool = false,
   ancestors: Set<Identity> = Set(),
@@ -23,6 +23,56 @@ pub data Job {
   // Protected commands. Only the first kind is passed down, so that siblings aren't covered.
   protected_above: Set<Text> = Set(),  // Seen in it or above it.
   protected_below: Set<Text> = Set(),
+}
+
+// What a restart keeps of a job.
+pub data Marks {
+  was_interactive: Bool,
+  has_launched_interactive: Bool,
+  ancestors: Set<Identity>,
+  started_by: Set<Text>,
+  protected_above: Set<Text>,
+  protected_below: Set<Text>,
+}
+
+pub type SavedMarks = Map<Identity, Marks>
+
+// The job for a process that this watcher hasn't seen before, though an earlier one may have.
+pub fn Job.new(process: Process, saved: Marks?) -> Job {
+  claim identical(result.process, process) and result.is_fresh()
+
+  marks = saved else return Job { process }
+  Job {
+    process,
+    was_interactive: marks.was_interactive,
+    has_launched_interactive: marks.has_launched_interactive,
+    ancestors: marks.ancestors,
+    started_by: marks.started_by,
+    protected_above: marks.protected_above,
+    protected_below: marks.protected_below,
+  }
+}
+
+// Nothing is kept about a process that has ended, so the ancestors are those still among `jobs`.
+pub fn Job.marks(self, jobs: Map<Identity, Job>) -> Marks {
+  claim result.are_those_of(self, jobs)
+
+  Marks {
+    was_interactive: @was_interactive,
+    has_launched_interactive: @has_launched_interactive,
+    ancestors: @ancestors.filter(ancestor => jobs.has(ancestor)),
+    started_by: @started_by,
+    protected_above: @protected_above,
+    protected_below: @protected_below,
+  }
+}
+
+// They would bring back every mark of the job, including any kind that's added later.
+pub spec fn Marks.are_those_of(self, job: Job, jobs: Map<Identity, Job>) -> Bool {
+  Job.new(job.process, self).has_marks_of(Job { ..job, ancestors: @ancestors })
+    and every other: Identity {
+      @ancestors.has(other) == (job.ancestors.has(other) and jobs.has(other))
+    }
 }
 
 // It has no evidence against it, and no readings of contention.

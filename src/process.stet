@@ -34,6 +34,7 @@ pub data Process {
   name: Text,  // The kernel's name for it, which is cut off at 15 bytes.
   threads: Threads,
   is_own: Bool,
+  is_kernel: Bool = false,
 
   // These are only read for the user's own processes.
   executable: Text? = none,

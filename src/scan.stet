@@ -22,6 +22,9 @@ pub fn all() -> Processes {
 
 pub fn find(pid: Pid) -> Process? { read_process(pid, Displays.find()) }
 
+// Pids and start times begin again at each boot, so an Identity only means something with this.
+pub fn boot_id() -> Text { io.read_text("/proc/sys/kernel/random/boot_id").trim() }
+
 // The fields of a stat file that are needed. proc_pid_stat(5) describes them.
 data Stat {
   name: Text,
@@ -133,6 +136,7 @@ fn read_process(pid: Pid, displays: Displays) -> Process? {
     name: stat.name,
     threads: try read_threads(pid),
     is_own: is_mine and not stat.is_kernel and pid != 1,
+    is_kernel: stat.is_kernel,
   }
 
   if found.is_own {

@@ -53,6 +53,7 @@ test "other users' processes, setuid ones, the kernel's and init aren't the user
   add_process(4, stat_text("sudo"), users: "1000\t0")
   add_process(5, stat_text("setuid"), users: "1001\t1000")
   expect all().values().map(found => found.is_own) == [false; 5]
+  expect all().filter_map((pid, found) => if found.is_kernel { pid } else { none }) == [2]
 }
 
 test "the watcher, zombies and hidden processes are left out" {

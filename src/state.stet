@@ -1,9 +1,11 @@
 // The watcher's own files: what it has learned, and the log of its decisions.
 import error
 import io
-import json
+import json { Json }
 import settings
 import ./history { History }
+import ./job { SavedMarks }
+import ./scan
 
 fn folder() -> Path {
   settings.path("XDG_STATE_HOME/sure-enough")
@@ -19,16 +21,34 @@ pub fn lock() -> io.Lock {
   }
 }
 
-// A damaged history isn't replaced by an empty one, since it says which commands are launchers.
-pub fn load_history() -> History {
-  path: Path = "{folder()}/history.json"
-  saved = io.read(path) catch io.Error { reason: :missing, .. } { return History.new() }
-  json.decode_saved<History>(saved) catch e {
+// A damaged file isn't taken for a missing one, since it says what has to be left alone.
+fn load<T: Json + Owned>(path: Path) -> T? {
+  saved = io.read(path) catch io.Error { reason: :missing, .. } { return none }
+  json.decode_saved<T>(saved) catch e {
     fail error.other("{path.display()} is damaged, so mend or remove it: {e}")
   }
 }
 
+pub fn load_history() -> History { load<History>("{folder()}/history.json") else History.new() }
+
 pub fn save_history(learned: History) { io.save("{folder()}/history.json", json.encode(learned)) }
+
+data Running { boot_id: Text, processes: SavedMarks }
+
+Running is Json { is_saved = true }
+
+// Returns nothing from before a reboot, since other processes may have those identities now.
+pub fn load_marks() -> SavedMarks {
+  path: Path = "{folder()}/processes.json"
+  running = load<Running>(path) else return Map()
+  if running.boot_id == scan.boot_id() { return running.processes }
+  io.remove(path)
+  Map()
+}
+
+pub fn save_marks(processes: SavedMarks) {
+  io.save("{folder()}/processes.json", json.encode(Running { boot_id: scan.boot_id(), processes }))
+}
 
 // Once this returns, the line survives a power cut, unless an earlier line could be neither synced
 // nor cut off again. Only copying the log would survive that, which is too slow before a demotion.

@@ -6,7 +6,7 @@ import ./family {
   Jobs, are_jobs_for, have_same_keys, has_relative_called, has_window_below, is_helper_in,
 }
 import ./history { History }
-import ./job { Job }
+import ./job { Job, SavedMarks }
 import ./process { Identity, Processes }
 import ./usage { Elapsed, Usage }
 
@@ -17,7 +17,13 @@ pub fn Tracker.new() -> Tracker { Tracker {} }
 
 pub data Look { processes: Processes, elapsed: Elapsed, protected: List<Text> }
 
-pub fn Tracker.observe(edit self, look: Look, patience: Patience, edit history: History) {
+pub fn Tracker.observe(
+  edit self,
+  look: Look,
+  saved: SavedMarks,
+  patience: Patience,
+  edit history: History,
+) {
   claim are_jobs_for(@jobs, look.processes)
 
   // A job moves on by what was measured. A new process, or one with a reused pid, starts afresh.
@@ -34,6 +40,9 @@ pub fn Tracker.observe(edit self, look: Look, patience: Patience, edit history: 
   claim every identity, job in @jobs {
     (old @jobs).get(identity) is not some(was) or job.keeps_marks_of(was)
   }
+
+  // Nor is one that an earlier watcher saved.
+  claim has_recalled(@jobs, old @jobs, saved)
 
   // A priority is inherited through an exec as it is through a fork. So a command has also started
   // the program that it was seen to turn into.
@@ -81,7 +90,7 @@ pub fn Tracker.observe(edit self, look: Look, patience: Patience, edit history: 
   }
 
   waits = measure(@jobs, look)
-  follow(edit @jobs, look, waits, patience, edit history)
+  follow(edit @jobs, look, saved, waits, patience, edit history)
   prove every _, found in look.processes {
     @jobs.has(found.identity) and identical(@jobs[found.identity].process, found)
   }
@@ -132,10 +141,26 @@ pub fn Tracker.observe(edit self, look: Look, patience: Patience, edit history: 
   record_starters(@jobs, look.protected, edit history)
 }
 
+pub spec fn has_recalled(jobs: Jobs, earlier: Jobs, saved: SavedMarks) -> Bool {
+  every identity, job in jobs {
+    earlier.has(identity) or job.keeps_marks_of(Job.new(job.process, saved.get(identity)))
+  }
+}
+
 // Leaves a job for each process of the look, and no others.
-fn follow(edit jobs: Jobs, look: Look, waits: Waits, patience: Patience, edit history: History) {
+fn follow(
+  edit jobs: Jobs,
+  look: Look,
+  saved: SavedMarks,
+  waits: Waits,
+  patience: Patience,
+  edit history: History,
+) {
   claim are_jobs_for(jobs, look.processes)
-  claim every identity, job in jobs { is_next(job, (old jobs).get(identity), waits, patience) }
+  claim every identity, job in jobs {
+    is_next(job, (old jobs).get(identity), saved, waits, patience)
+  }
+
   claim history.has_launchers_of(old history)
 
   var earlier = replace(edit jobs, Map())
@@ -145,7 +170,7 @@ fn follow(edit jobs: Jobs, look: Look, waits: Waits, patience: Patience, edit hi
       not _rest.has(key.pid)
         and value.process.identity == key
         and look.processes.get(key.pid) == value.process
-        and is_next(value, (old jobs).get(key), waits, patience)
+        and is_next(value, (old jobs).get(key), saved, waits, patience)
     }
 
     invariant every key: Identity {
@@ -156,7 +181,7 @@ fn follow(edit jobs: Jobs, look: Look, waits: Waits, patience: Patience, edit hi
 
     identity = current.identity
     var job = earlier.swap_remove(identity) else {
-      jobs[identity] = Job { process: current }
+      jobs[identity] = Job.new(current, saved.get(identity))
       continue
     }
 
@@ -173,9 +198,17 @@ fn follow(edit jobs: Jobs, look: Look, waits: Waits, patience: Patience, edit hi
   for _, ended in earlier { ended.record_run(patience, edit history) }
 }
 
-spec fn is_next(job: Job, earlier: Job?, waits: Waits, patience: Patience) -> Bool {
+spec fn is_next(
+  job: Job,
+  earlier: Job?,
+  saved: SavedMarks,
+  waits: Waits,
+  patience: Patience,
+) -> Bool {
   identity = job.process.identity
-  was = earlier else return job.is_fresh() and job.has_marks_of(Job { process: job.process })
+  was = earlier
+    else return job.is_fresh() and job.has_marks_of(Job.new(job.process, saved.get(identity)))
+
   job.carries_marks_of(was)
     and waits.loads.get(identity) is some(load)
     and job.follows(was, load.usage, waits.reading_for(identity), patience)
@@ -254,6 +287,21 @@ fn record_starters(jobs: Jobs, protected: [Text], edit history: History) {
       if job.process.answers_to(command) { history.add_starters(job.started_by, command) }
     }
   }
+}
+
+// The kernel's threads are left out, since they keep changing and never become the user's.
+pub fn Tracker.marks(self) -> SavedMarks {
+  claim every identity, job in @jobs { job.process.is_kernel or result.has(identity) }
+  claim every identity, marks in result {
+    @jobs.get(identity) is some(job) and marks.are_those_of(job, @jobs)
+  }
+
+  var marks = SavedMarks()
+  for identity, job in @jobs {
+    if not job.process.is_kernel { marks[identity] = job.marks(@jobs) }
+  }
+
+  marks
 }
 
 pub spec fn Tracker.has_spent(self, demoted: Identity) -> Bool {

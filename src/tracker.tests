@@ -17,7 +17,7 @@ fn Scene.run(edit self, looks: Int, busy: [Int] = []) {
     }
 
     look = Look { processes: by_pid(@processes), elapsed: 1000, protected: @protected }
-    @tracker.observe(look, 10_000, edit @history)
+    @tracker.observe(look, Map(), 10_000, edit @history)
   }
 }
 

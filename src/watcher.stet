@@ -5,6 +5,7 @@ import ./evidence { Patience }
 import ./explain
 import ./family { has_relative_called, has_window_below, is_helper_in }
 import ./history { History }
+import ./job { SavedMarks }
 import ./kernel { Kernel }
 import ./policy { Case, Demotion, judge }
 import ./priority
@@ -12,7 +13,7 @@ import ./process { Identity }
 import ./protection
 import ./scan
 import ./state
-import ./tracker { Look, Tracker }
+import ./tracker { Look, Tracker, has_recalled }
 import ./usage { Elapsed }
 
 pub data Settings {
@@ -27,6 +28,7 @@ type Watcher {
   settings: Settings,
   history: History,
   saved_history: History,
+  saved_marks: SavedMarks,
   last_look: MonotonicTime,
   tracker: Tracker = Tracker.new(),
   last_protected: List<Text> = [],
@@ -54,7 +56,13 @@ pub fn run(settings: Settings) {
   _lock = state.lock()
   history = state.load_history()
   spec loaded = history
-  var watcher = Watcher { settings, history, saved_history: history, last_look: Clock.monotonic() }
+  var watcher = Watcher {
+    settings,
+    history,
+    saved_history: history,
+    saved_marks: state.load_marks(),
+    last_look: Clock.monotonic(),
+  }
 
   // A failure now is probably in the setup. A later one, such as a full disk, may well pass.
   watcher.take_whole_turn()
@@ -85,12 +93,16 @@ fn Watcher.take_turn(edit self) {
     (old @tracker.jobs).get(identity) is not some(was) or job.keeps_marks_of(was)
   }
 
+  claim has_recalled(@tracker.jobs, old @tracker.jobs, old @saved_marks)
+
   // A turn that succeeds has acted on the review's choice, and saved what was learned.
   claim if succeeds {
     last Watcher.review(_, _) returned review and (review.chosen is none or Watcher.demote called)
   }
 
-  claim if succeeds { @saved_history == @history }
+  claim if succeeds {
+    @saved_history == @history and @saved_marks == @tracker.marks()
+  }
 
   // The lock is taken once, and then the list is read, and then the processes.
   claim protection.lock.calls.size <= 1
@@ -100,6 +112,9 @@ fn Watcher.take_turn(edit self) {
   // It's held until the demotion is made, but not while printing, which can block for ever.
   claim before priority.lower(_) { protection.unlock never called }
   claim before Console.print(_) { protection.unlock called }
+
+  // Nor does saving wait for that.
+  claim before Console.print(_) { Watcher.save called }
 
   // A demotion is judged on that list, that look and the history as the look left it.
   claim before Watcher.demote(watcher, demotion) {
@@ -135,15 +150,19 @@ fn Watcher.take_turn(edit self) {
   var lines = List<Text>()
   if chosen is some(demotion) {
     lines = @demote(demotion) catch e {
-      @save_history()  // The log may stay unwritable until the watcher is stopped.
+      @save()  // The log may stay unwritable until the watcher is stopped.
       fail e
     }
   }
 
   protection.unlock(lock)
 
+  @save() catch e {
+    for line in lines { Console.print(line) }
+    fail e
+  }
+
   for line in lines { Console.print(line) }
-  @save_history()
   for refusal in refusals { @explain_once(refusal) }
 }
 
@@ -157,8 +176,29 @@ fn Watcher.look(edit self, protected: [Text]) {
   processes = scan.all()
   elapsed: Elapsed = max((now - @last_look).ms(), 1)  // Only the first look can take no time.
   @last_look = now
-  @tracker.observe(Look { processes, elapsed, protected }, @settings.patience, edit @history)
+  look = Look { processes, elapsed, protected }
+  @tracker.observe(look, @saved_marks, @settings.patience, edit @history)
   @explained.retain(((identity, _)) => @tracker.jobs.has(identity))
+}
+
+// If one file can't be written, the other still is.
+fn Watcher.save(edit self) {
+  @save_marks() catch e {
+    @save_history()
+    fail e
+  }
+
+  @save_history()
+}
+
+fn Watcher.save_marks(edit self) {
+  claim @saved_marks == old @saved_marks
+    or (any state.save_marks(saved) returned _ { saved == @saved_marks })
+
+  marks = @tracker.marks()
+  if marks == @saved_marks { return }
+  state.save_marks(marks)
+  @saved_marks = marks
 }
 
 fn Watcher.save_history(edit self) {

@@ -20,6 +20,7 @@ with Kernel = FakeKernel { sockets: [display] },
 const log_file = "/home/clerk/.local/state/sure-enough/decisions.log"
 const list_file = "/home/clerk/.config/sure-enough/protected"
 const history_file = "/home/clerk/.local/state/sure-enough/history.json"
+const marks_file = "/home/clerk/.local/state/sure-enough/processes.json"
 const boot_file = "/proc/sys/kernel/random/boot_id"
 
 data Program {
@@ -462,10 +463,42 @@ test "a second watcher refuses to start" {
   expect run(usual()) fails error.Error { .. }
 }
 
-test "a damaged history stops it, and is kept" {
-  Fs.files[history_file] = "\{".bytes
+test "a damaged history or record of processes stops it, and is kept" {
+  path = each(history_file, marks_file)
+  Fs.files[path] = "\{".bytes
   expect run(usual()) fails error.Error { .. }
-  expect Fs.files[history_file] == "\{"
+  expect Fs.files[path] == "\{"
+}
+
+test "what's kept about a process goes when it ends, and an uneventful look writes nothing" {
+  parent = Program { ..payroll_script, pid: 4040, is_busy: false }
+  child = Program { ..work, pid: 4141, parent: 4040, is_busy: false }
+  watch_during(() => {
+    run_programs([parent, child], 3s)
+    expect Fs.files[marks_file].contains("4040")
+    run_programs([Program { ..child, parent: 1 }], 5s)
+    expect Fs.files[marks_file].contains("4141") and not Fs.files[marks_file].contains("4040")
+  })
+
+  Fs.files[marks_file].push('\n')  // Saving it again would drop this.
+  watch_during(() => { _ = tasks.sleep(1m) })
+  expect Fs.files[marks_file].ends_with("\n")
+}
+
+test "if one of those files can't be written, the other is, and decisions are still printed" {
+  (stuck, other) = each((history_file, marks_file), (marks_file, history_file))
+  watch_during(() => {
+    var programs: List<Program> = [encoder, accounts]
+    continue_programs(edit programs, 3s)
+    Fs.files[other] = []
+    _ = Fs.files.swap_remove(stuck)
+    Fs.files["{stuck}/in the way"] = []
+    programs.extend([Program { ..payroll, pid: 70 }, Program { ..accounts, pid: 71, parent: 70 }])
+    continue_programs(edit programs, 1m)
+  })
+
+  expect Fs.files[other].contains("payroll") and Log.lines.size == 1
+  expect Kernel.nice.has(20) and Console.print.calls.size == decisions().size
 }
 
 test "a launcher is saved even while a demotion is stuck at a log that can't be written" {
@@ -528,4 +561,28 @@ test "whatever the disk does, only that job is lowered, and each step's line out
     expect log.contains("Lowering ffmpeg (pid 20) from nice {nice} to {nice + 5}:")
     nice += 5
   }
+}
+
+test "whenever it's killed, and whatever the disk does, a job that it has spared stays spared" {
+  protection.protect(["rival.py", "payroll.py"])
+  boot_if_off()
+  publish(payroll_script)
+  simulate(
+    () => tasks.cancel_when(
+      () => sim.with_crashes(() => {
+        run(Settings { ..usual(), interval: 1s, patience: 1000 }) catch _ {}
+      }),
+      () => for second in 0..12 {
+        _ = tasks.sleep(500ms)
+        is_orphan = has_logged("work.py (pid 41) alone")
+        for program in [Program { ..work, parent: if is_orphan { 1 } else { 40 } }, rival] {
+          publish(Program { ..program, running_ms: 500 * second, waiting_ms: 500 * second })
+        }
+
+        _ = tasks.sleep(500ms)
+      },
+    )
+  )
+
+  expect Kernel.nice.is_empty()
 }
