@@ -356,6 +356,25 @@ test "but none of that passes to another process with the same pid, even after a
   expect Kernel.nice == Map.of_pairs([(41, 5)])
 }
 
+test "protecting a command covers what it has already left running, and not its siblings" {
+  protection.protect(["rival.py"])
+  office = Program { pid: 30, name: "office", is_busy: false }
+  sibling = Program { pid: 50, name: "melt", parent: 30 }
+  watch_during(() => {
+    family = [office, Program { ..payroll_script, parent: 30 }, Program { ..work, parent: 40 }]
+    run_programs(family + [sibling, rival], 3s)
+    run_programs([office, work, sibling, rival], 5s)
+  })
+
+  watch_during(() => {
+    run_programs([office, work, sibling, rival], 10s)
+    protection.protect(["payroll.py"])
+    run_programs([office, work, Program { pid: 42, name: "gzip", parent: 41 }, sibling, rival], 3m)
+  })
+
+  expect Kernel.nice.keys() == [50]
+}
+
 // With so few of each, processes often last from one look to the next, and lose their parents.
 type FewPids = Int where 2 <= it <= 6
 type Name = payroll | melt | make
