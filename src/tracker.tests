@@ -202,19 +202,65 @@ data Drawn {
   nice: Nice,
 }
 
+fn processes_in(look: [Drawn]) -> List<Process> {
+  look.map(drawn => Process {
+    ..sample(drawn.pid, drawn.name.name, drawn.parent),
+    identity: Identity { pid: drawn.pid, start_time: if drawn.is_reused { 200 } else { 100 } },
+    threads: [Thread { id: drawn.pid, nice: drawn.nice }],
+    contact: drawn.contact,
+    is_own: drawn.is_own,
+  })
+}
+
 // The claims only cover the calls that return.
 test "no series of looks makes it panic" (looks: List<List<Drawn>>) {
   var scene = Scene { processes: [], protected: ["backup", "backup"] }
   for look in looks {
-    scene.processes = look.map(drawn => Process {
-      ..sample(drawn.pid, drawn.name.name, drawn.parent),
-      identity: Identity { pid: drawn.pid, start_time: if drawn.is_reused { 200 } else { 100 } },
-      threads: [Thread { id: drawn.pid, nice: drawn.nice }],
-      contact: drawn.contact,
-      is_own: drawn.is_own,
-    })
-
+    scene.processes = processes_in(look)
     scene.run(2, busy: [1, 2])
     expect scene.tracker.jobs.size == Set.of(look.map(drawn => drawn.pid)).size
   }
+}
+
+fn Scene.covered_by(self, command: Str) -> List<Pid> {
+  @tracker.jobs.filter_map((identity, job) => {
+    if job.protected_above.has(command) { identity.pid } else { none }
+  })
+}
+
+test "whatever has come and gone, protecting a command late covers what protecting it first does" (
+  looks: List<List<Drawn>>,
+) {
+  var first = Scene { processes: [], protected: ["backup"] }, late = Scene { processes: [] }
+  for look in looks {
+    first.processes = processes_in(look)
+    late.processes = processes_in(look)
+    first.run(1)
+    late.run(1)
+  }
+
+  late.protected = ["backup"]
+  first.run(1)
+  late.run(1)
+  expect late.covered_by("backup") == first.covered_by("backup")
+}
+
+test "however many of the processes in between have ended, and whatever it's protected by" {
+  var scene = Scene { processes: [sample(2, "python3 pay.py north"), sample(3, "sh", 2)] }
+  scene.run(1)
+  scene.processes.push(sample(4, "tar", 3))
+  scene.run(1)
+  _ = scene.processes.remove(1)
+  scene.processes.push(sample(5, "gzip", 4))
+  command = each("north", "pay.py", "/srv/pay.py", "python3", "python3 pay.py")
+  if command != "north" {
+    // Its name is enough even when it has ended, and was never seen above what's left.
+    _ = scene.processes.remove(0)
+    scene.run(1)
+    _ = scene.processes.remove(0)
+  }
+
+  scene.protected = [command]
+  scene.run(1)
+  expect scene.job(5).protected_above.has(command)
 }
