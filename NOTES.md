@@ -2,7 +2,6 @@
 
 ## Open questions
 The spec is a short brief. Where it's silent, the program takes the side that demotes less, since a demotion can't be undone.
-- **Should protecting a command cover what an earlier run left behind?** Taken as no, since the arguments of a process that has ended aren't kept. The alternative is to match it by its command alone.
 - **Is a long job in a terminal's foreground background work?** Taken as no, since someone may be waiting for it. It can be demoted once it's in the background.
 - **And one in the foreground of a text console, with its input and output all redirected?** Taken as yes, since it looks just like the jobs of a desktop that was started from that console. The alternative is to demote nothing on such a desktop.
 - **Does protecting a command protect what it starts?** Taken as yes, since a protected script's work is done by its children. What starts it is left alone too, or its next run would inherit a demotion.
@@ -18,6 +17,7 @@ The spec is a short brief. Where it's silent, the program takes the side that de
 5. Priority goes down one step at a time, never goes up, and only changes for my own processes.
 6. Every demotion is explained in writing before it's made, and a dry run makes none.
 7. Restarting the watcher never exposes a process that it knew to leave alone.
+8. Once I've protected a command, nothing that it was seen to start is demoted.
 
 ## Other rules
 - Only one process is demoted at a look, the most convincing, and contention is then measured again for all of them.
@@ -29,8 +29,8 @@ The spec is a short brief. Where it's silent, the program takes the side that de
 - A well-known shell is never demoted, even while it runs a script. It's known by its file's name, the kernel's name for it, or the name that it was started by.
 - Any TCP connection to a port from 6000 to 6063 counts as a window, since those are X11's.
 - A process is interactive for life once it has had a window, or has slept in a terminal's foreground with no child to wait for. So is a descendant of a windowed program that runs the same executable, such as a browser's tab. Every process that one of those has been seen below is a launcher for life, even if those in between have ended. So are the commands that started a launcher, and those that an interactive process or a launcher was seen to run before an exec.
-- A protected command's descendants stay protected after it has ended or run another program, and so does what they start later. So does every process that one of those has been seen below, but not that one's other children.
-- A command that was seen to start a protected one is left alone on its later runs too, for as long as that one is protected.
+- A protected command's descendants stay protected after it has ended or run another program, and so does what they start later. So does every process that one of those has been seen below, but not that one's other children. That holds even if the command is only protected afterwards.
+- A command that was seen to start one that was protected at the time is left alone on its later runs too, for as long as that one is protected.
 - A process that runs another program starts with no evidence, even if the two have the same file name.
 - A process is busy at a look if its work, plus the waiting of the thread that waited longest, fills three quarters of the time. It also is if one thread never slept.
 - A run goes into the history when it's seen to end, if it was watched for half of the patience. It was background work if it was busy for three quarters of that time and never interactive.

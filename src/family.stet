@@ -3,7 +3,7 @@ part proofs/family
 
 import ./ancestry { ancestors_of, is_above }
 import ./job { Job }
-import ./process { Identity, Pid, Process, Processes }
+import ./process { Identity, Pid, Process, Processes, is_name_for }
 
 pub type Jobs = Map<Identity, Job>
 
@@ -45,8 +45,28 @@ pub spec fn is_helper_in(processes: Processes, found: Process) -> Bool {
   }
 }
 
-pub spec fn passes_on(job: Job, protected: [Text], command: Text) -> Bool {
-  job.protected_above.has(command) or (protected.has(command) and job.process.answers_to(command))
+// Whether it's that command, or comes from it. Arguments count for as long as the command runs.
+pub spec fn comes_from(job: Job, processes: Processes, command: Text) -> Bool {
+  job.process.answers_to(command)
+    or (any name: Text { hands_down(job, name) and is_name_for(name, command) })
+    or any above in job.ancestors {
+      is_running(processes, above, command) and hands_down(job, processes[above.pid].command())
+    }
+}
+
+spec fn is_running(processes: Processes, identity: Identity, command: Text) -> Bool {
+  processes.get(identity.pid) is some(found)
+    and found.identity == identity
+    and found.answers_to(command)
+}
+
+pub spec fn passes_on(job: Job, processes: Processes, protected: [Text], command: Text) -> Bool {
+  job.protected_above.has(command)
+    or (protected.has(command) and comes_from(job, processes, command))
+}
+
+pub spec fn hands_down(job: Job, name: Text) -> Bool {
+  job.lineage.has(name) or job.process.command() == name
 }
 
 pub fn mark(edit jobs: Jobs, processes: Processes, protected: [Text]) {
@@ -75,6 +95,16 @@ pub fn mark(edit jobs: Jobs, processes: Processes, protected: [Text]) {
     }
   }
 
+  // Its lineage has its own command, and all that's in the lineage of those above it.
+  claim every identity, job in jobs {
+    every name: Text {
+      job.lineage.has(name)
+        == (hands_down((old jobs)[identity], name) or any pid, above in processes {
+          is_above(processes, pid, identity.pid) and hands_down((old jobs)[above.identity], name)
+        })
+    }
+  }
+
   // It's interactive once it's in use, or is a helper of a program that has a window.
   claim every identity, job in jobs {
     job.was_interactive
@@ -94,10 +124,11 @@ pub fn mark(edit jobs: Jobs, processes: Processes, protected: [Text]) {
   claim every identity, job in jobs {
     every command: Text {
       job.protected_above.has(command)
-        == (passes_on((old jobs)[identity], protected, command) or any pid, above in processes {
-          is_above(processes, pid, identity.pid)
-            and passes_on((old jobs)[above.identity], protected, command)
-        })
+        == (passes_on((old jobs)[identity], processes, protected, command)
+          or any pid, above in processes {
+            is_above(processes, pid, identity.pid)
+              and passes_on((old jobs)[above.identity], processes, protected, command)
+          })
     }
   }
 
@@ -128,6 +159,7 @@ pub fn mark(edit jobs: Jobs, processes: Processes, protected: [Text]) {
 }
 
 fn mark_each(edit jobs: Jobs, processes: Processes, protected: [Text]) {
+  proved require are_jobs_for(jobs, processes)
   claim have_same_keys(jobs, old jobs)
   claim every identity, job in jobs {
     is_marked(job, (old jobs)[identity], identity.pid, processes, protected)
@@ -136,6 +168,15 @@ fn mark_each(edit jobs: Jobs, processes: Processes, protected: [Text]) {
   parents = Set.of(processes.filter_map((_, child) => child.parent))
   prove every pid: Pid {
     parents.has(pid) == any _, child in processes { child.parent == pid }
+  }
+
+  var runs = Map<Text, Set<Identity>>()
+  for at, command in protected {
+    invariant every done in protected[..at] {
+      runs.has(done) and are_runs_of(runs[done], done, processes)
+    }
+
+    runs[command] = runs_of(command, processes)
   }
 
   for identity, edit job in jobs {
@@ -149,8 +190,36 @@ fn mark_each(edit jobs: Jobs, processes: Processes, protected: [Text]) {
     }
 
     if is_interactive(job, parents.has(identity.pid)) { job.was_interactive = true }
-    job.protected_above.extend(protected.filter(command => job.process.answers_to(command)))
+    _ = job.lineage.add(job.process.command())
+    covering = protected.filter(command => is_covered(job, command, runs[command], processes))
+    job.protected_above.extend(covering)
   }
+}
+
+fn runs_of(command: Text, processes: Processes) -> Set<Identity> {
+  claim are_runs_of(result, command, processes)
+
+  var runs = Set<Identity>()
+  for _, found in processes {
+    if found.answers_to(command) { _ = runs.add(found.identity) }
+  }
+
+  runs
+}
+
+// The job may have been cut off from a run that's still going, when a process in between ended.
+// But that run may only have begun since, by an exec, so its name has to be in the lineage too.
+fn is_covered(job: Job, command: Text, runs: Set<Identity>, processes: Processes) -> Bool {
+  proved require are_runs_of(runs, command, processes)
+  proved require processes.get(job.process.identity.pid) == job.process
+  proved require job.lineage.has(job.process.command())
+  claim result == comes_from(job, processes, command)
+
+  runs.has(job.process.identity)
+    or job.lineage.any(name => is_name_for(name, command))
+    or job.ancestors.any(
+      above => runs.has(above) and job.lineage.has(processes[above.pid].command())
+    )
 }
 
 // A process at a terminal may be only a compiler or a converter. But one that sleeps there, with no
@@ -161,7 +230,7 @@ fn is_interactive(job: Job, has_child: Bool) -> Bool {
 }
 
 // What a process hands down to its descendants.
-data Legacy { command: Text, protected: Set<Text> }
+data Legacy { command: Text, lineage: Set<Text>, protected: Set<Text> }
 
 fn pass_down(edit jobs: Jobs, processes: Processes) {
   proved require are_jobs_for(jobs, processes)
@@ -174,7 +243,11 @@ fn pass_down(edit jobs: Jobs, processes: Processes) {
   for identity, job in jobs {
     invariant every key, value in jobs { _rest.has(key) or is_legacy_of(legacies.get(key), value) }
 
-    legacies[identity] = Legacy { command: job.process.command(), protected: job.protected_above }
+    legacies[identity] = Legacy {
+      command: job.process.command(),
+      lineage: job.lineage,
+      protected: job.protected_above,
+    }
   }
 
   spec before = jobs
@@ -225,6 +298,13 @@ fn inherit(
         })
     }
 
+    invariant every name: Text {
+      job.lineage.has(name)
+        == ((old job).lineage.has(name) or any key, above in processes {
+          pids.has(key) and not _rest.has(key) and jobs[above.identity].lineage.has(name)
+        })
+    }
+
     invariant job.was_interactive
       == ((old job).was_interactive or any key, above in processes {
         pids.has(key) and not _rest.has(key) and is_helper(job.process, above)
@@ -234,6 +314,7 @@ fn inherit(
     legacy = legacies[ancestor.identity]
     _ = job.ancestors.add(ancestor.identity)
     if ancestor.is_own { _ = job.started_by.add(legacy.command) }
+    job.lineage.add_all(legacy.lineage)
     job.protected_above.add_all(legacy.protected)
     if is_helper(job.process, ancestor) { job.was_interactive = true }
   }

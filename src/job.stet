@@ -20,6 +20,10 @@ pub data Job {
   ancestors: Set<Identity> = Set(),
   started_by: Set<Text> = Set(),  // The user's commands that they ran, or that it ran earlier.
 
+  // Every command seen in it or above it, or that was handed down to it. Any of them may be
+  // protected later.
+  lineage: Set<Text> = Set(),
+
   // Protected commands. Only the first kind is passed down, so that siblings aren't covered.
   protected_above: Set<Text> = Set(),  // Seen in it or above it.
   protected_below: Set<Text> = Set(),
@@ -31,6 +35,7 @@ pub data Marks {
   has_launched_interactive: Bool,
   ancestors: Set<Identity>,
   started_by: Set<Text>,
+  lineage: Set<Text> = Set(),
   protected_above: Set<Text>,
   protected_below: Set<Text>,
 }
@@ -48,6 +53,7 @@ pub fn Job.new(process: Process, saved: Marks?) -> Job {
     has_launched_interactive: marks.has_launched_interactive,
     ancestors: marks.ancestors,
     started_by: marks.started_by,
+    lineage: marks.lineage,
     protected_above: marks.protected_above,
     protected_below: marks.protected_below,
   }
@@ -62,6 +68,7 @@ pub fn Job.marks(self, jobs: Map<Identity, Job>) -> Marks {
     has_launched_interactive: @has_launched_interactive,
     ancestors: @ancestors.filter(ancestor => jobs.has(ancestor)),
     started_by: @started_by,
+    lineage: @lineage,
     protected_above: @protected_above,
     protected_below: @protected_below,
   }
@@ -133,6 +140,7 @@ pub spec fn Job.keeps_marks_of(self, was: Job) -> Bool {
     and (@has_launched_interactive or not was.has_launched_interactive)
     and @ancestors.has_all(was.ancestors)
     and @started_by.has_all(was.started_by)
+    and @lineage.has_all(was.lineage)
     and @protected_above.has_all(was.protected_above)
     and @protected_below.has_all(was.protected_below)
 }

@@ -7,7 +7,7 @@ import ./family {
 }
 import ./history { History }
 import ./job { Job, SavedMarks }
-import ./process { Identity, Processes }
+import ./process { Identity, Processes, is_name_for }
 import ./usage { Elapsed, Usage }
 
 pub type Tracker { pub readonly jobs: Map<Identity, Job> = Map() }
@@ -83,6 +83,15 @@ pub fn Tracker.observe(
     }
   }
 
+  // And it marks whatever a protected command was ever seen to start, however long ago.
+  claim every _, job in @jobs {
+    every name in job.lineage {
+      every command in look.protected {
+        if is_name_for(name, command) { job.protected_above.has(command) }
+      }
+    }
+  }
+
   claim every pid, above in look.processes {
     if above.is_own and has_window_below(look.processes, pid) {
       history.of(above.command()).launches_interactive
@@ -100,7 +109,7 @@ pub fn Tracker.observe(
   prove every _, found in look.processes {
     every command in look.protected {
       if found.answers_to(command) {
-        family.passes_on(followed[found.identity], look.protected, command)
+        family.passes_on(followed[found.identity], look.processes, look.protected, command)
       }
     }
   }

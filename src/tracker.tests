@@ -182,6 +182,14 @@ test "it reaches work that starts after the protected command has ended, or run 
   expect scene.job(5).protected_above.has("backup")
 }
 
+test "but not work that had left before its ancestor turned into the protected command" {
+  var scene = Scene { processes: [sample(2, "make"), sample(3, "tar", 2)], protected: ["backup"] }
+  scene.run(1)
+  scene.processes = [sample(2, "backup"), sample(3, "tar")]
+  scene.run(2)
+  expect scene.covered_by("backup") == [2]
+}
+
 test "parents that form a circle don't hang it" {
   var scene = Scene { processes: [sample(2, "a", 3), sample(3, "b", 2), sample(4, "c", 3)] }
   scene.run(1)

@@ -9,7 +9,7 @@ import ./job { SavedMarks }
 import ./kernel { Kernel }
 import ./policy { Case, Demotion, judge }
 import ./priority
-import ./process { Identity }
+import ./process { Identity, is_name_for }
 import ./protection
 import ./scan
 import ./state
@@ -139,6 +139,13 @@ fn Watcher.take_turn(edit self) {
       and every command in protected {
         not judged.answers_to(command) and not has_relative_called(processes, pid, command)
       }
+  }
+
+  // Nor does it come from a protected command that has ended.
+  claim before priority.lower(demotion) {
+    last protection.load returned protected and every name in demotion.case.job.lineage {
+      every command in protected { not is_name_for(name, command) }
+    }
   }
 
   lock = protection.lock()

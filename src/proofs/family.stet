@@ -4,20 +4,27 @@ part of family
 spec fn is_marked(job: Job, was: Job, pid: Pid, processes: Processes, protected: [Text]) -> Bool {
   identical(job, Job {
     ..was,
+    lineage: job.lineage,
     was_interactive: job.was_interactive,
     protected_above: job.protected_above,
   })
     and job.was_interactive == (was.was_interactive or is_in_use(was, pid, processes))
+    and (every name: Text { job.lineage.has(name) == hands_down(was, name) })
     and every command: Text {
-      job.protected_above.has(command)
-        == (was.protected_above.has(command)
-          or (protected.has(command) and was.process.answers_to(command)))
+      job.protected_above.has(command) == passes_on(was, processes, protected, command)
     }
+}
+
+spec fn are_runs_of(runs: Set<Identity>, command: Text, processes: Processes) -> Bool {
+  every identity: Identity {
+    runs.has(identity) == is_running(processes, identity, command)
+  }
 }
 
 spec fn is_legacy_of(legacy: Legacy?, job: Job) -> Bool {
   legacy is some(left)
     and left.command == job.process.command()
+    and identical(left.lineage, job.lineage)
     and identical(left.protected, job.protected_above)
 }
 
@@ -27,6 +34,7 @@ spec fn has_inherited(job: Job, was: Job, jobs: Jobs, processes: Processes) -> B
     ..was,
     ancestors: job.ancestors,
     started_by: job.started_by,
+    lineage: job.lineage,
     was_interactive: job.was_interactive,
     protected_above: job.protected_above,
   })
@@ -47,6 +55,12 @@ spec fn has_inherited(job: Job, was: Job, jobs: Jobs, processes: Processes) -> B
         == (was.protected_above.has(command) or any key, above in processes {
           is_above(processes, key, pid)
             and jobs.get(above.identity)?.protected_above.has(command) == true
+        })
+    })
+    and (every name: Text {
+      job.lineage.has(name)
+        == (was.lineage.has(name) or any key, above in processes {
+          is_above(processes, key, pid) and jobs.get(above.identity)?.lineage.has(name) == true
         })
     })
     and job.was_interactive == (was.was_interactive or is_helper_in(processes, was.process))
