@@ -22,6 +22,7 @@ const list_file = "/home/clerk/.config/sure-enough/protected"
 const history_file = "/home/clerk/.local/state/sure-enough/history.json"
 const marks_file = "/home/clerk/.local/state/sure-enough/processes.json"
 const boot_file = "/proc/sys/kernel/random/boot_id"
+const autogroups_file = "/proc/sys/kernel/sched_autogroup_enabled"
 
 data Program {
   pid: Int,
@@ -32,6 +33,8 @@ data Program {
   is_busy: Bool = true,
   has_window: Bool = false,
   user: Int = 1000,
+  session: Int = 1,
+  cgroup: Text = "/",
   running_ms: Int = 0,
   waiting_ms: Int = 0,
 }
@@ -45,10 +48,12 @@ fn publish(program: Program) {
   for folder in ["/proc/{pid}", "/proc/{pid}/task/{pid}"] {
     Fs.files["{folder}/stat"] = stat.bytes
     Fs.files["{folder}/status"] = "\nUid:\t{user}\t{user}\nvoluntary_ctxt_switches:\t0\n".bytes
+    Fs.files["{folder}/cgroup"] = "0::{program.cgroup}\n".bytes
     Fs.files["{folder}/schedstat"] = "{running_ms * 1_000_000} {waiting_ms * 1_000_000} 0".bytes
   }
 
   Fs.files["/proc/{pid}/cmdline"] = "{name}\0{program.script else ""}".bytes
+  Fs.files["/proc/{pid}/autogroup"] = "/autogroup-{program.session} nice 0\n".bytes
   Fs.files["/proc/{pid}/fd/3"] = []
   Kernel.links["{pid}/exe"] = link_to("/usr/bin/{name}")
   Kernel.links["{pid}/fd/3"] = link_to(if program.has_window { "socket:[11]" } else { "/dev/null" })
@@ -451,6 +456,52 @@ test "whatever it has seen, a restart changes nobody's reason to be left alone" 
   })
 
   expect reasons_to_spare() == unbroken
+}
+
+fn set_autogroups(are_on: Bool) {
+  Fs.files[autogroups_file] = [if are_on { '1' } else { '0' }, '\n']
+}
+
+// `has_cpu` is whether its parent hands the CPU controller down to it.
+fn make_cgroup(path: Str, has_cpu: Bool) {
+  controllers = if has_cpu { "cpuset cpu pids\n" } else { "cpuset pids\n" }
+  Fs.files["/sys/fs/cgroup/cgroup.controllers"] = "cpuset cpu io memory pids\n".bytes
+  Fs.files["/sys/fs/cgroup{path}/cgroup.controllers"] = controllers.bytes
+  Fs.files["/sys/fs/cgroup{path}/cgroup.type"] = "domain\n".bytes
+}
+
+const would_not_help =
+  "lowering it wouldn't help, since those that wait are in another scheduling group"
+
+fn lines_about_work() -> List<Text> { decisions().filter(line => line.contains("work.py")) }
+
+test "a job in a session of its own is left alone while autogroups are on, and that's said once" {
+  protection.protect(["rival.py"])
+  set_autogroups(true)
+  programs: List<Program> = [Program { ..work, session: 2 }, rival]
+  watch_during(() => run_programs(programs, 10m))
+  expect Kernel.nice.is_empty()
+  expect lines_about_work().size == 1 and has_logged(would_not_help)
+
+  set_autogroups(false)
+  watch_during(() => run_programs(programs, 1m))
+  expect Kernel.nice == Map.of_pairs([(41, 5)])
+}
+
+test "sibling cgroups only divide processes if the CPU controller reaches them" {
+  is_divided = each(true, false)
+  protection.protect(["rival.py"])
+  set_autogroups(true)
+  make_cgroup("/office", has_cpu: true)
+  for path in ["/office/a", "/office/b"] { make_cgroup(path, has_cpu: is_divided) }
+  programs = [
+    Program { ..work, session: 2, cgroup: "/office/a" },
+    Program { ..rival, cgroup: "/office/b" },
+  ]
+
+  watch_during(() => run_programs(programs, 1m))
+  expect Kernel.nice.get(41) == if is_divided { none } else { 5 }
+  expect has_logged(would_not_help) == is_divided
 }
 
 fn run_encoder_five_times() {
