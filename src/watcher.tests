@@ -34,7 +34,7 @@ data Program {
   has_window: Bool = false,
   user: Int = 1000,
   session: Int = 1,
-  cgroup: Text = "/",
+  cgroups: Text = "0::/",
   running_ms: Int = 0,
   waiting_ms: Int = 0,
 }
@@ -48,7 +48,7 @@ fn publish(program: Program) {
   for folder in ["/proc/{pid}", "/proc/{pid}/task/{pid}"] {
     Fs.files["{folder}/stat"] = stat.bytes
     Fs.files["{folder}/status"] = "\nUid:\t{user}\t{user}\nvoluntary_ctxt_switches:\t0\n".bytes
-    Fs.files["{folder}/cgroup"] = "0::{program.cgroup}\n".bytes
+    Fs.files["{folder}/cgroup"] = "{program.cgroups}\n".bytes
     Fs.files["{folder}/schedstat"] = "{running_ms * 1_000_000} {waiting_ms * 1_000_000} 0".bytes
   }
 
@@ -495,13 +495,56 @@ test "sibling cgroups only divide processes if the CPU controller reaches them" 
   make_cgroup("/office", has_cpu: true)
   for path in ["/office/a", "/office/b"] { make_cgroup(path, has_cpu: is_divided) }
   programs = [
-    Program { ..work, session: 2, cgroup: "/office/a" },
-    Program { ..rival, cgroup: "/office/b" },
+    Program { ..work, session: 2, cgroups: "0::/office/a" },
+    Program { ..rival, cgroups: "0::/office/b" },
   ]
 
   watch_during(() => run_programs(programs, 1m))
   expect Kernel.nice.get(41) == if is_divided { none } else { 5 }
   expect has_logged(would_not_help) == is_divided
+}
+
+type Branch = a | b
+type Branches = List<Branch> where it.size <= 3
+type Depth = Int where 0 <= it <= 3
+data Seat { cgroup: Branches, has_own_session: Bool }
+
+fn path_of(branches: [Branch]) -> Text { "/" + branches.map(branch => copy branch.name).join("/") }
+
+// Puts a program in a tree of cgroups, in which the CPU controller reaches down to `reach`.
+fn seated(program: Program, seat: Seat, reach: Depth, is_version_1: Bool) -> Program {
+  for depth in 1..=seat.cgroup.size {
+    make_cgroup(path_of(seat.cgroup[..depth]), has_cpu: depth <= reach and not is_version_1)
+  }
+
+  (whole, for_cpu) = (path_of(seat.cgroup), path_of(seat.cgroup.first_items(reach)))
+  version_1 = "3:cpuset:{whole}\n2:cpu,cpuacct:{for_cpu}\n1:name=systemd:{whole}\n"
+  Program {
+    ..program,
+    session: if seat.has_own_session { program.pid } else { 1 },
+    cgroups: "{if is_version_1 { version_1 } else { "" }}0::{whole}",
+  }
+}
+
+test "on any machine, a job is lowered just if Linux compares it with the one that waits" (
+  job: Seat,
+  other: Seat,
+  reach: Depth,
+  is_version_1: Bool,
+  are_autogroups_on: Bool,
+) {
+  set_autogroups(are_autogroups_on)
+  waiting = Program { ..rival, user: 1001 }
+  programs = [seated(work, job, reach, is_version_1), seated(waiting, other, reach, is_version_1)]
+  watch_with(Settings { ..usual(), interval: 1s, patience: 1000 }, () => run_programs(programs, 5s))
+
+  cpu_cgroup = job.cgroup.first_items(reach)
+  are_apart = cpu_cgroup != other.cgroup.first_items(reach)
+    or (cpu_cgroup.is_empty()
+      and are_autogroups_on
+      and (job.has_own_session or other.has_own_session))
+  expect Kernel.nice.has(41) == not are_apart
+  expect has_logged(would_not_help) == are_apart
 }
 
 fn run_encoder_five_times() {
