@@ -2,7 +2,7 @@ stet 55 sha384:26ddffcae810c9e652173bd82c143449b901fbec22662ef3d37be99e9c436ea6b
 
 // All that this program may access. If its code needs more, stet check says what to add.
 limits src/main.stet
-  may read /proc, /etc/localtime, /usr/share/zoneinfo
+  may read /proc, /sys/fs/cgroup, /etc/localtime, /usr/share/zoneinfo
   may edit $HOME/.config/sure-enough, $XDG_CONFIG_HOME/sure-enough, $HOME/.local/state/sure-enough, $XDG_STATE_HOME/sure-enough
 
 // It looks at other processes and changes their priority, so it has to have the user's own rights.

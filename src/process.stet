@@ -28,6 +28,9 @@ pub type Threads = List<Thread> where it.size > 0
 // How a process can reach the person at the computer. It's `unknown` if the system won't say.
 pub type Contact = detached | terminal | window | unknown
 
+// Linux only compares the nice values of threads that are in the same scheduling group.
+pub type Group = root | autogroup(Int) | cgroup(Text)
+
 pub data Process {
   identity: Identity,
   parent: Pid?,
@@ -35,6 +38,7 @@ pub data Process {
   threads: Threads,
   is_own: Bool,
   is_kernel: Bool = false,
+  group: Group? = none,
 
   // These are only read for the user's own processes.
   executable: Text? = none,

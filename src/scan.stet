@@ -3,24 +3,28 @@ import error
 import io
 import unix
 import ./contact { Displays, Foreground }
+import ./groups { Groups }
 import ./kernel { Kernel }
 import ./process { Identity, Nice, Pid, Process, Processes, Scheduling, Thread, Threads }
 
 // Every process that this user can see, apart from the watcher itself.
 pub fn all() -> Processes {
   displays = Displays.find()
-  var processes = Map<Pid, Process>()
+  var groups = Groups.find(), processes = Map<Pid, Process>()
   for name in io.list_names("/proc") {
     pid = Pid.of(name.to_int() else continue) else continue
     if pid == unix.Process.pid() { continue }
-    found = read_process(pid, displays) else continue
+    found = read_process(pid, displays, edit groups) else continue
     processes[found.identity.pid] = found
   }
 
   processes
 }
 
-pub fn find(pid: Pid) -> Process? { read_process(pid, Displays.find()) }
+pub fn find(pid: Pid) -> Process? {
+  var groups = Groups.find()
+  read_process(pid, Displays.find(), edit groups)
+}
 
 // Pids and start times begin again at each boot, so an Identity only means something with this.
 pub fn boot_id() -> Text { io.read_text("/proc/sys/kernel/random/boot_id").trim() }
@@ -125,7 +129,7 @@ fn read_threads(pid: Pid) -> Threads? {
   }))
 }
 
-fn read_process(pid: Pid, displays: Displays) -> Process? {
+fn read_process(pid: Pid, displays: Displays, edit groups: Groups) -> Process? {
   folder: Path = "/proc/{pid}"
   stat = parse_stat(try read_file(folder, "stat")) else fail malformed(pid)
   is_mine =
@@ -139,6 +143,7 @@ fn read_process(pid: Pid, displays: Displays) -> Process? {
     is_kernel: stat.is_kernel,
   }
 
+  found.group = groups.of(pid, found.threads)
   if found.is_own {
     // Only a thread that's alive shows these. Each has a folder in /proc, though it isn't listed.
     alive = if found.threads.any(thread => thread.id == pid) { pid } else { found.threads[0].id }

@@ -16,6 +16,7 @@ fn stat_text(name: Str, state: Str = "R", flags: Int = 0, nice: Int = 0, policy:
 fn add_task(folder: Str, stat: Str, users: Str = "1000\t1000") {
   Fs.files["{folder}/stat"] = stat.bytes
   Fs.files["{folder}/schedstat"] = "5000 3000 12\n".bytes
+  Fs.files["{folder}/cgroup"] = "1:cpu:/office\n".bytes
   status =
     "Name:\tx\nUid:\t{users}\t0\t0\nvoluntary_ctxt_switches:\t8\nnonvoluntary_ctxt_switches:\t4\n"
   Fs.files["{folder}/status"] = status.bytes
@@ -39,6 +40,7 @@ test "a process is read with all of its threads" {
       name: "a) S 1 (b",
       threads: [Thread { ..main, id: 10, nice: -3, scheduling: :real_time }, main],
       is_own: true,
+      group: :cgroup("/office"),
       executable: "/usr/bin/ffmpeg",
       arguments: ["ffmpeg", "-i", "a b.mov"],
       contact: :detached,
