@@ -7,7 +7,6 @@ The spec is a short brief. Where it's silent, the program takes the side that de
 - **Does protecting a command protect what it starts?** Taken as yes, since a protected script's work is done by its children. What starts it is left alone too, or its next run would inherit a demotion.
 - **Is the machine crowded if background jobs only crowd each other?** Taken as yes. One job whose threads only crowd each other doesn't count.
 - **What's the priority of a process whose threads differ?** Taken as that of its most favored thread. Waiting is counted thread by thread, so a job whose busy threads have a lower priority than its resting ones isn't demoted. An idle (SCHED_IDLE) thread's waiting never counts.
-- **Should it lower a whole scheduling group, where nice values don't reach across groups?** Taken as no, since the group includes the shell or the app that started the job. Waiting in other groups still counts as contention, so such a job can reach nice 19 and help nobody. The alternative is to count only its own group's.
 
 ## Rules that must always hold
 1. Nothing is demoted unless the machine was measured to be crowded, and there's enough evidence that it's background work.
@@ -18,10 +17,14 @@ The spec is a short brief. Where it's silent, the program takes the side that de
 6. Every demotion is explained in writing before it's made, and a dry run makes none.
 7. Restarting the watcher never exposes a process that it knew to leave alone.
 8. Once I've protected a command, nothing that it was seen to start is demoted.
+9. No process is demoted for waiting outside its own scheduling group.
 
 ## Other rules
 - Only one process is demoted at a look, the most convincing, and contention is then measured again for all of them.
 - A demotion covers all of a process's threads, but not the children that it already has. They're judged by themselves.
+- A scheduling group as a whole is never lowered, since it includes the shell or the app that started the job.
+- Cgroups that the CPU controller doesn't reach don't divide processes, and autogroups only apply in the root CPU cgroup. A process's group is unknown if its threads are in different ones. Its waiting counts for nobody while its group is unknown, or at the look after it has moved.
+- A job is said to crowd other groups if their waiting, at any priority, would make a reading crowded, and its own group's doesn't.
 - A command is its program's file name, plus the script's name for a well-known interpreter. Other arguments aren't saved or printed, though the value of an interpreter's option that src/script.stet doesn't list can be taken for the script.
 - A protected command is matched without its folder, against a process's name, its program and each of its arguments. If it has several words, all have to match, and each may then be a word of an argument that has spaces, with or without quotes.
 - `protect` warns on standard error, once for each command that it's given, whether that's new or already listed. Its own process and those above it don't count as running. If the history or /proc can't be read, that counts as having no matches, and the exit code is still 0.

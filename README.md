@@ -20,7 +20,7 @@ They're also kept in ~/.local/state/sure-enough/decisions.log, beside history.js
 ## How it decides
 It looks every 5 seconds. Each step of 5 in the nice value, down to 19, needs all three of these afresh.
 
-**Contention.** At three looks in a row, other processes of the same or a higher priority waited for a CPU for a tenth of the time, and the job had to wait too.
+**Contention.** At three looks in a row, other processes of the same or a higher priority waited for a CPU for a tenth of the time, and the job had to wait too. Only those in the job's scheduling group count, since Linux compares its nice value with no others. That's its CPU cgroup or, where autogroups apply, its session's autogroup.
 
 **100 points of evidence,** and the job is still in a burst. A steady job that it has never seen before gets there in about two minutes.
 
@@ -43,7 +43,8 @@ It looks every 5 seconds. Each step of 5 in the nice value, down to 19, needs al
 - A command's first run can be demoted before it starts an interactive or a protected program, which then inherits that.
 - A restart keeps what finished looks had found, apart from the evidence and the readings. It can't know what happened while it was stopped.
 - On a text console, a foreground job only counts as one if it has the terminal open.
-- Linux only compares nice values within one scheduling group. If `kernel.sched_autogroup_enabled` is 1, or the desktop gives each app its own CPU cgroup, a demoted job only gives way to others in its session or group. For the full effect, have an administrator turn those off.
+- If `kernel.sched_autogroup_enabled` is 1, or the desktop gives each app its own CPU cgroup, a job that only crowds other sessions or apps is left alone, and the log says that lowering it wouldn't help. For the full effect, have an administrator turn those off.
+- A job whose scheduling group can't be found out is left alone. Finding it takes CONFIG_CGROUPS, and version 2 of cgroups has to be mounted at /sys/fs/cgroup or /sys/fs/cgroup/unified, if it's in use.
 - It only knows what it sees at a look. It misses a launcher whose child detaches at once, and work that's split into very short processes. Protect any command that you're unsure of.
 - The kernel needs CONFIG_SCHED_INFO and CONFIG_UNIX_DIAG. Without them, `watch` stops with an error.
 

@@ -8,7 +8,8 @@ fn waited(time: Size, nice: Nice) -> Usage {
 fn is_first_in_the_way(processes: [(Nice, Size)]) -> Bool {
   var waits = Waits.new()
   for at, (nice, waiting) in processes {
-    waits.add(Identity { pid: at + 1, start_time: 0 }, Load { nice, usage: waited(waiting, nice) })
+    load = Load { nice, usage: waited(waiting, nice), group: :root }
+    waits.add(Identity { pid: at + 1, start_time: 0 }, load)
   }
 
   waits.reading_for(Identity { pid: 1, start_time: 0 }).is_crowded()

@@ -36,6 +36,7 @@ pub fn exemption(case: Case, reason: Exemption) -> Text {
     :unknown_contact => "the system won't say whether it has a window"
     :special_priority => "it was given a special priority on purpose"
     :lowest_priority => "it already has the lowest priority"
+    :unknown_group => "there's no telling which scheduling group it's in"
   }
 
   "Leaving {title(case.job.process)} alone: {words}."
@@ -43,6 +44,11 @@ pub fn exemption(case: Case, reason: Exemption) -> Text {
 
 pub fn uncrowded(case: Case) -> Text {
   "Leaving {title(case.job.process)} alone for now: it isn't crowding anything. {evidence(case)}"
+}
+
+pub fn crowded_outside(case: Case) -> Text {
+  "Leaving {title(case.job.process)} alone: "
+    + "lowering it wouldn't help since those that wait are in another scheduling group."
 }
 
 fn evidence(case: Case) -> Text {

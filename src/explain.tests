@@ -33,6 +33,7 @@ test "each reason for leaving a job alone has its own words" {
     (:unknown_contact, "the system won't say whether it has a window"),
     (:special_priority, "it was given a special priority on purpose"),
     (:lowest_priority, "it already has the lowest priority"),
+    (:unknown_group, "there's no telling which scheduling group it's in"),
   )
   expect exemption(case_of("melt"), reason) == "Leaving melt (pid 9) alone: {words}."
 }

@@ -48,6 +48,9 @@ pub type Demotion { pub readonly case: Case, pub readonly to: Nice }
   claim not @case.job.has_launched_interactive and not @case.reputation.launches_interactive
   claim not goes_by_launcher_name(@case.job.process)
 
+  // Its scheduling group is known.
+  claim @case.job.process.group is not none
+
   // It's the user's own, and it goes down by one step.
   claim @case.job.process.is_own
   claim every thread in @case.job.process.threads { thread.scheduling is :normal }
@@ -63,6 +66,7 @@ pub type Exemption =
   | unknown_contact
   | special_priority
   | lowest_priority
+  | unknown_group
 
 // Whether a reason is true of this case.
 spec fn Case.bears_out(self, reason: Exemption) -> Bool {
@@ -84,6 +88,7 @@ spec fn Case.bears_out(self, reason: Exemption) -> Bool {
       thread.nice < 0 or thread.scheduling is not :normal
     }
     :lowest_priority => every thread in candidate.threads { thread.nice == 19 }
+    :unknown_group => candidate.group is none
   }
 }
 
@@ -96,7 +101,8 @@ pub type Verdict =
   | unconvinced
   | exempt(Exemption)
   | uncrowded
-  | measuring  // It's crowded, but hasn't been for long.
+  | crowded_outside  // Only those in other scheduling groups are kept waiting.
+  | measuring        // It's crowded, but hasn't been for long.
 
 const step = 5
 const lowest: Nice = 19
@@ -160,7 +166,8 @@ pub fn Case.exemption(self) -> Exemption? {
     return :special_priority
   }
 
-  if candidate.nice() == lowest { :lowest_priority } else { none }
+  if candidate.nice() == lowest { return :lowest_priority }
+  if candidate.group is none { :unknown_group } else { none }
 }
 
 pub spec fn Case.meets_every_condition(self) -> Bool {
@@ -183,11 +190,17 @@ pub fn judge(case: Case) -> Verdict {
 
   // The reason for leaving a job alone is true.
   claim if result is :exempt(reason) { case.bears_out(reason) }
-  claim if result is :uncrowded { case.job.contention.readings.is_empty() }
+  claim if result is :uncrowded | :crowded_outside {
+    case.job.contention.readings.is_empty()
+      and (result is :crowded_outside) == case.job.contention.is_crowded_outside
+  }
 
   if not case.is_convincing() { return :unconvinced }
   if case.exemption() is some(exemption) { return :exempt(exemption) }
-  if case.job.contention.readings.is_empty() { return :uncrowded }
+  if case.job.contention.readings.is_empty() {
+    return if case.job.contention.is_crowded_outside { :crowded_outside } else { :uncrowded }
+  }
+
   if not case.job.contention.is_sustained() { return :measuring }
   :demote(Demotion { case, to: min(case.job.process.nice() + step, lowest) })
 }
@@ -199,6 +212,7 @@ pub fn Demotion.applies_to(self, current: Process) -> Bool {
     current.identity == @case.job.process.identity
       and current.is_own
       and current.contact is :detached
+      and current.group == @case.job.process.group
       and @to <= current.nice() + 5
       and every command in @case.protected { not current.answers_to(command) }
   }
@@ -232,6 +246,7 @@ pub fn Demotion.applies_to(self, current: Process) -> Bool {
 
   current.identity == judged.identity
     and current.runs_same_as(judged)
+    and current.group == judged.group
     and current.nice() >= judged.nice()
     and not is_exempt
 }

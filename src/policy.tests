@@ -62,6 +62,7 @@ expect exemption_if(case => case.job.process.contact = :window) == :interactive
 expect exemption_if(case => case.job.process.contact = :terminal) == :foreground
 expect exemption_if(case => case.job.process.contact = :unknown) == :unknown_contact
 expect exemption_if(case => case.job.process.threads[0].nice = 19) == :lowest_priority
+expect exemption_if(case => case.job.process.group = none) == :unknown_group
 
 test "a shell that's running a script is a launcher, though its file has another name" {
   shell = Process { ..sample(9, "/bin/ksh ./nightly"), name: "nightly", executable: "/bin/ksh93" }
@@ -90,3 +91,4 @@ expect not still_applies_if(current => current.executable = "/usr/bin/vlc")
 expect not still_applies_if(current => current.executable = "/opt/studio/ffmpeg")
 expect not still_applies_if(current => current.arguments.push("qgis"))
 expect not still_applies_if(current => current.contact = :window)
+expect not still_applies_if(current => current.group = :autogroup(7))

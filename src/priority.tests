@@ -16,6 +16,7 @@ fn write_task(folder: Str, nice: Int = 0, start_time: Int = 0) {
   Fs.files["{folder}/stat"] = stat.bytes
   Fs.files["{folder}/status"] = "\nUid:\t1000\t1000\nvoluntary_ctxt_switches:\t0\n".bytes
   Fs.files["{folder}/schedstat"] = "0 0 0".bytes
+  Fs.files["{folder}/cgroup"] = "0::/\n".bytes
 }
 
 // Starts process 9, whose threads are numbered from 9 and have these nice values, and judges it.

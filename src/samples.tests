@@ -13,6 +13,7 @@ pub fn sample(pid: Pid, command_line: Str, parent: Pid? = none) -> Process {
     name: file_name(arguments[0]).first_bytes(15),
     threads: [Thread { id: pid }],
     is_own: true,
+    group: :root,
     executable: "/usr/bin/{file_name(arguments[0])}",
     arguments,
     contact: :detached,

@@ -234,6 +234,7 @@ fn measure(jobs: Jobs, look: Look) -> Waits {
       result.loads.get(current.identity) == Load {
         nice: current.nice(),
         usage: Usage.between(job.process.threads, current.threads, look.elapsed),
+        group: if current.group == job.process.group { current.group } else { none },
       }
     }
   }
@@ -242,7 +243,10 @@ fn measure(jobs: Jobs, look: Look) -> Waits {
   for _, current in look.processes {
     job = jobs.get(current.identity) else continue
     usage = Usage.between(job.process.threads, current.threads, look.elapsed)
-    waits.add(current.identity, Load { nice: current.nice(), usage })
+
+    // If it has moved, there's no telling in which group it waited.
+    group = if current.group == job.process.group { current.group } else { none }
+    waits.add(current.identity, Load { nice: current.nice(), usage, group })
   }
 
   waits

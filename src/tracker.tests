@@ -1,4 +1,4 @@
-import ./process { Contact, Nice, Pid, Process, Thread }
+import ./process { Contact, Group, Nice, Pid, Process, Thread }
 import ./samples { by_pid, sample, work }
 
 data Scene {
@@ -77,6 +77,17 @@ test "a reading has the waiting of just the threads at the job's priority or abo
   })
 
   expect reading.others_waiting == waited[1..].sum() and reading.own_waiting == waited[0]
+}
+
+test "waiting counts in no group if the process has just moved, or its group isn't known" {
+  var scene = Scene { processes: [sample(2, "ffmpeg"), sample(3, "gdalwarp")] }
+  before = each(none, Group.autogroup(7))
+  odd_one = each(0, 1)
+  scene.processes[odd_one].group = before
+  scene.run(1, busy: [2, 3])
+  scene.processes[odd_one].group = each(none, Group.root)
+  scene.run(1, busy: [2, 3])
+  expect scene.job(2).contention == Contention.new()
 }
 
 test "a reused pid or a new program starts with no evidence, and the old run is remembered" {

@@ -265,6 +265,9 @@ fn Watcher.review(self, protected: [Text]) -> Review {
       :uncrowded => {
         refusals.push(Refusal { identity, reason: "uncrowded", words: explain.uncrowded(case) })
       }
+      :crowded_outside => {
+        refusals.push(Refusal { identity, reason: "outside", words: explain.crowded_outside(case) })
+      }
       :unconvinced | :measuring => {}
     }
   }

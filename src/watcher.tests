@@ -471,7 +471,7 @@ fn make_cgroup(path: Str, has_cpu: Bool) {
 }
 
 const would_not_help =
-  "lowering it wouldn't help, since those that wait are in another scheduling group"
+  "lowering it wouldn't help since those that wait are in another scheduling group"
 
 fn lines_about_work() -> List<Text> { decisions().filter(line => line.contains("work.py")) }
 
@@ -502,6 +502,28 @@ test "sibling cgroups only divide processes if the CPU controller reaches them" 
   watch_during(() => run_programs(programs, 1m))
   expect Kernel.nice.get(41) == if is_divided { none } else { 5 }
   expect has_logged(would_not_help) == is_divided
+}
+
+test "a job whose group can't be found out isn't demoted" {
+  lost = [work, rival].map(program => Program { ..program, cgroups: "0::/gone" })
+  watch_during(() => run_programs([lost[0], lost[1]], 2m))
+  expect Kernel.nice.is_empty() and has_logged("no telling which scheduling group")
+}
+
+test "a job is lowered while its own group waits, and is explained again when only others do" {
+  set_autogroups(true)
+  watch_during(() => {
+    neighbor = Program { ..rival, user: 1001 }
+    var programs: List<Program> = [work, neighbor, Program { ..neighbor, pid: 61, session: 2 }]
+    for (is_crowded, time) in [(false, 1m), (true, 25s), (false, 2m)] {
+      programs[1].is_busy = is_crowded
+      continue_programs(edit programs, time)
+    }
+  })
+
+  left_alone = "Leaving python3 work.py (pid 41) alone"
+  expect decisions()
+    == [left_alone, "Lowering python3 work.py (pid 41) from nice 0 to 5", left_alone]
 }
 
 type Branch = a | b
