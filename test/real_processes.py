@@ -34,6 +34,13 @@ if role == "office":
         start(other)
     for _ in range(1000):
         subprocess.Popen(["cat"])
+if role == "branch":
+    for other in ["batch", "sibling", "loner"]:
+        start(other)
+if role == "batch":
+    start("export")
+if role == "loner":
+    os.setsid()
 if role == "menu":
     start("viewer")
 if role == "prompt" and pty.fork()[0] != 0:
@@ -56,7 +63,7 @@ def end_with_test():
 threading.Thread(target=end_with_test).start()
 with open(role + ".pid", "w") as file:
     file.write(f"{os.getpid()}\\n")
-if role not in ("office", "terminal", "viewer"):
+if role not in ("office", "branch", "batch", "terminal", "viewer"):
     os.sched_setaffinity(0, [max(os.sched_getaffinity(0))])
     while True:
         pass
@@ -68,6 +75,7 @@ SPARED = {
     "prompt": "it's in the foreground of a terminal",
 }
 ROLES = ["office", "outsider", "encoder", "viewer", *SPARED]
+BRANCH_ROLES = ["branch", "batch", "export", "sibling", "loner"]
 
 
 def read(path):
@@ -127,7 +135,50 @@ def watch_until(what, is_true, *options):
     assert logged_before + printed == read(LOG), printed
 
 
-for role in ROLES:
+def warnings_of(*commands):
+    # The shell has the commands among its arguments too, and stays above `protect`.
+    shell = ["sh", "-c", '"$@"; exit', "sh", PROGRAM, "protect", *commands]
+    done = subprocess.run(shell, check=True, capture_output=True, text=True)
+    assert done.stdout == "", done.stdout
+    return [line.split()[1] for line in done.stderr.splitlines()]
+
+
+def do_autogroups_apply():
+    cgroups = read("/proc/self/cgroup")
+    is_real_root = cgroups == "0::/\n" and not os.path.exists("/sys/fs/cgroup/cgroup.type")
+    is_in_root = is_real_root or re.search(r":cpu(,cpuacct)?:/$", cgroups, re.MULTILINE)
+    return is_in_root and read("/proc/sys/kernel/sched_autogroup_enabled") == "1\n"
+
+
+def kill_watcher_when(top, what, is_true, *options):
+    watcher = subprocess.Popen([*watch_command(top.pid), *options], stdout=subprocess.DEVNULL)
+    try:
+        wait_for(what, is_true)
+    finally:
+        watcher.kill()
+        watcher.wait()
+
+
+def protect_what_has_ended():
+    branch = subprocess.Popen([sys.executable, "branch.py"], stdin=subprocess.PIPE, preexec_fn=os.setpgrp)
+    wait_for("the roles to start", lambda: all(read(f"{role}.pid").endswith("\n") for role in BRANCH_ROLES))
+    marks = "state/sure-enough/processes.json"
+    kill_watcher_when(branch, "a look", lambda: "export.py" in read(marks), "--dry-run")
+    os.kill(int(read("batch.pid")), signal.SIGKILL)
+    assert warnings_of("a-wrapper", "export.py", "menu.py") == ["a-wrapper"]
+    subprocess.run([PROGRAM, "unprotect", "export.py"], check=True)
+    subprocess.run([PROGRAM, "protect", "batch.py"], check=True)
+
+    expected = [r"export\.py .* alone: .* batch\.py, which is protected", r"Lowering \S+ sibling\.py"]
+    if do_autogroups_apply():
+        expected.append(r"loner\.py .* alone: lowering it wouldn't help")
+    kill_watcher_when(branch, "each decision", lambda: all(re.search(line, read(LOG)) for line in expected))
+    assert nice_values("export") == {START}, read(LOG)
+    assert nice_values("loner") == {START} or not do_autogroups_apply(), read(LOG)
+    branch.communicate(timeout=30)
+
+
+for role in ROLES + BRANCH_ROLES:
     with open(f"{role}.py", "w") as file:
         file.write(ROLE)
 
@@ -152,6 +203,7 @@ assert steps == [("encoder.py", str(nice)) for nice in [*range(START + 5, 19, 5)
 history = subprocess.run([PROGRAM, "history"], check=True, capture_output=True, text=True).stdout
 assert "menu.py: launches interactive programs" in history, history
 
-for root in [office, outsider]:
-    root.communicate(timeout=30)
+office.communicate(timeout=30)
+protect_what_has_ended()
+outsider.communicate(timeout=30)
 print(read(LOG))
