@@ -2,11 +2,7 @@
 
 ## Open questions
 The spec is a short brief. Where it's silent, the program takes the side that demotes less, since a demotion can't be undone.
-- **Is a long job in a terminal's foreground background work?** Taken as no, since someone may be waiting for it. It can be demoted once it's in the background.
-- **And one in the foreground of a text console, with its input and output all redirected?** Taken as yes, since it looks just like the jobs of a desktop that was started from that console. The alternative is to demote nothing on such a desktop.
-- **Does protecting a command protect what it starts?** Taken as yes, since a protected script's work is done by its children. What starts it is left alone too, or its next run would inherit a demotion.
-- **Is the machine crowded if background jobs only crowd each other?** Taken as yes. One job whose threads only crowd each other doesn't count.
-- **What's the priority of a process whose threads differ?** Taken as that of its most favored thread. Waiting is counted thread by thread, so a job whose busy threads have a lower priority than its resting ones isn't demoted. An idle (SCHED_IDLE) thread's waiting never counts.
+- **Should `protect` warn of a command that has ended, but that a running process is known to come from?** Taken as yes, since the warning goes by running processes and the history alone, and a short run never reaches the history. What it left running is protected all the same. The alternative is to count the names in processes.json too.
 
 ## Rules that must always hold
 1. Nothing is demoted unless the machine was measured to be crowded, and there's enough evidence that it's background work.
@@ -20,6 +16,11 @@ The spec is a short brief. Where it's silent, the program takes the side that de
 9. No process is demoted for waiting outside its own scheduling group.
 
 ## Other rules
+- A long job in a terminal's foreground isn't background work, since someone may be waiting for it. It can be demoted once it's in the background.
+- One in the foreground of a text console can be demoted if its input and output are all redirected, since it looks just like the jobs of a desktop that was started from that console.
+- Protecting a command protects what it starts, since a protected script's work is done by its children. What starts it is left alone too, or its next run would inherit a demotion.
+- Background jobs that only crowd each other count as contention. One job whose threads only crowd each other doesn't.
+- A process has the priority of its most favored thread. Waiting is counted thread by thread, so a job whose busy threads have a lower priority than its resting ones isn't demoted. An idle (SCHED_IDLE) thread's waiting never counts.
 - Only one process is demoted at a look, the most convincing, and contention is then measured again for all of them.
 - A demotion covers all of a process's threads, but not the children that it already has. They're judged by themselves.
 - A scheduling group as a whole is never lowered, since it includes the shell or the app that started the job.
