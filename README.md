@@ -49,11 +49,12 @@ It looks every 5 seconds. Each step of 5 in the nice value, down to 19, needs al
 - The kernel needs CONFIG_SCHED_INFO and CONFIG_UNIX_DIAG. Without them, `watch` stops with an error.
 
 ## What's proved
-The proofs start from what a look returned, and from the protected list and the history as they were loaded. They end at the calls that write the log and set a priority. They don't rule out a panic, which stops the watcher. `stet prove --list-claims` prints the claims.
+The proofs start from what a look returned, and from the protected list, the history and processes.json as they were loaded. They end at the calls that write the log and set a priority. They don't rule out a panic, which stops the watcher. `stet prove --list-claims` prints the claims.
 
 **Contention and evidence** (src/policy.stet, contention.stet, evidence.stet and tracker.stet)
 - No priority is changed without three crowded readings in a row and 100 points, counted as in the table above.
-- A reading adds up the waiting of just those threads of other processes that have the same or a higher priority. It's crowded if that's a tenth of the time, and the job itself waited for a fiftieth.
+- A reading adds up the waiting of just those threads of other processes that have the same or a higher priority, and were in the job's scheduling group at both looks. It's crowded if that's a tenth of the time, and the job itself waited for a fiftieth.
+- A job whose group isn't known is never demoted.
 - Whatever its history, the job is still in a burst, and has bursts of its own for half of the patience.
 - Bursts grow by no more than the time between looks. A new process, a reused pid and a process that runs another program all start with no evidence and no readings.
 - A demotion spends that job's bursts and every job's readings, even if the system refuses it. There's at most one at a look.
@@ -61,25 +62,29 @@ The proofs start from what a look returned, and from the protected list and the 
 **Who's left alone** (src/family.stet, tracker.stet and watcher.stet)
 - A job is judged on the look and the protected list that were just read, and on the history as that look left it.
 - It isn't demoted if it, or any of its ancestors or descendants in that look, matches a protected command. That covers a command of several words, and a name that the kernel cut short.
+- Nor is it if it comes from a command whose name matches a protected one, even one that ended before it was protected. A job has the names of all that it was seen to run or to be below, and all that those had.
 - Nor is it if it has a window, is in a terminal's foreground, has a descendant with a window, is a helper of a program with one, or is on the built-in list of shells and launchers.
 - The step that marks interactive programs, launchers and relatives of a protected command reaches exactly the processes that NOTES.md says. Marks last for as long as each look finds the process, and a marked job isn't demoted, unless its command has since been unprotected.
+- A look that doesn't fail leaves every job's marks saved, apart from those of the kernel's threads, and nothing about a process that has ended but its name in a descendant's marks. Saving is tried before anything is printed. A process that's new to the watcher gets back all the marks that were loaded for it, and no evidence or readings.
 - The command that a launcher was seen to run goes into the history, stays there, and is never demoted after that. Nor is one that was in the history at the start. That includes a command that was seen to exec an interactive program.
 - The same goes for a command that was seen to start a protected one, for as long as that one is protected.
 
 **The demotion** (src/watcher.stet and priority.stet)
 - The line that's logged just before it is that demotion's explanation, and a dry run changes no priority.
 - The protected list's lock is held from reading the list until the demotion is made, and never while printing.
-- The process is first read again. It has to be the same one, the user's own, running the same program, and still not protected, in use or at a special priority.
+- The process is first read again. It has to be the same one, the user's own, running the same program in the same group, and still not protected, in use or at a special priority.
 - Each thread that's lowered is one of that process's, and its nice value goes up by 1 to 5 from what was just read. If the demotion succeeds, no thread that was found has been left out.
 - If any job within `--under` meets every condition, a look that doesn't fail acts on the most convincing one. An exemption that's given is true of the job's record.
 
 ## What's only tested
-- Reading /proc and the clock, and finding windows and terminals.
+- Reading /proc and the clock, and finding windows, terminals and scheduling groups. Cgroups that divide processes are only tried on the simulated machine.
 - Turning threads' counters into time spent working, and waiting at each priority. Only some limits on that are proved, such as that a process that slept throughout did neither.
 - Working out a process's command from its arguments. The claims about the history and about running another program use that same code.
 - That a protected command of several words matches an argument that has spaces.
+- Matching the name of a command that has ended, which the claims take as the code does, and the warning that `protect` gives.
+- That a restart loads the marks that were saved, and drops them after a reboot, and that an uneventful look writes nothing.
 - Reading and writing the files, that a finished run reaches the history, and that a command stays protected while an editor saves the list.
-- The words of each explanation, and how often a job that's left alone is mentioned.
+- The words of each explanation, whether other groups were crowded, and how often a job that's left alone is mentioned.
 - That the locks keep others out, so that `protect` takes effect at once and only one watcher runs.
 - That a logged line survives a power cut. It may not if an earlier line could be neither synced nor cut off again.
 

@@ -38,8 +38,16 @@ pub fn Waits.add(edit self, identity: Identity, load: Load) {
   @loads[identity] = load
   group = load.group else return
   edit up_to = @up_to.get_or_insert(group, [0; 40])
-  for level in 0..40 { up_to[level] += load.usage.waiting_up_to(level - 20) }
+  add_by_level(edit up_to, load.usage)
   @in_all_groups += load.usage.waiting_up_to(19)
+}
+
+fn add_by_level(edit up_to: [Milliseconds; 40], usage: Usage) {
+  claim every level in 0..40 {
+    up_to[level] == (old up_to)[level] + usage.waited_up_to(level - 20)
+  }
+
+  for level in 0..40 { up_to[level] += usage.waiting_up_to(level - 20) }
 }
 
 // Threads with a lower priority than this process are meant to wait for it, so they don't count.

@@ -47,6 +47,8 @@ pub spec fn is_helper_in(processes: Processes, found: Process) -> Bool {
 
 // Whether it's that command, or comes from it. Arguments count for as long as the command runs.
 pub spec fn comes_from(job: Job, processes: Processes, command: Text) -> Bool {
+  opaque
+
   job.process.answers_to(command)
     or (any name: Text { hands_down(job, name) and is_name_for(name, command) })
     or any above in job.ancestors {
@@ -67,6 +69,29 @@ pub spec fn passes_on(job: Job, processes: Processes, protected: [Text], command
 
 pub spec fn hands_down(job: Job, name: Text) -> Bool {
   job.lineage.has(name) or job.process.command() == name
+}
+
+pub spec fn has_lineage(job: Job, identity: Identity, earlier: Jobs, processes: Processes) -> Bool {
+  opaque
+
+  every name: Text {
+    job.lineage.has(name)
+      == (had_name(earlier, identity, name) or any pid, above in processes {
+        is_above(processes, pid, identity.pid) and had_name(earlier, above.identity, name)
+      })
+  }
+}
+
+pub spec fn had_name(jobs: Jobs, identity: Identity, name: Text) -> Bool {
+  jobs.get(identity) is some(job) and hands_down(job, name)
+}
+
+pub spec fn is_protected_by_lineage(job: Job, protected: [Text]) -> Bool {
+  every name in job.lineage {
+    every command in protected {
+      not is_name_for(name, command) or job.protected_above.has(command)
+    }
+  }
 }
 
 pub fn mark(edit jobs: Jobs, processes: Processes, protected: [Text]) {
@@ -96,14 +121,7 @@ pub fn mark(edit jobs: Jobs, processes: Processes, protected: [Text]) {
   }
 
   // Its lineage has its own command, and all that's in the lineage of those above it.
-  claim every identity, job in jobs {
-    every name: Text {
-      job.lineage.has(name)
-        == (hands_down((old jobs)[identity], name) or any pid, above in processes {
-          is_above(processes, pid, identity.pid) and hands_down((old jobs)[above.identity], name)
-        })
-    }
-  }
+  claim every identity, job in jobs { has_lineage(job, identity, old jobs, processes) }
 
   // It's interactive once it's in use, or is a helper of a program that has a window.
   claim every identity, job in jobs {
@@ -132,6 +150,9 @@ pub fn mark(edit jobs: Jobs, processes: Processes, protected: [Text]) {
     }
   }
 
+  // So it reaches whatever a protected command was ever seen to start, however long ago.
+  claim every _, job in jobs { is_protected_by_lineage(job, protected) }
+
   // It passes up to their ancestors, but not down again from those.
   claim every identity, job in jobs {
     every command: Text {
@@ -156,6 +177,18 @@ pub fn mark(edit jobs: Jobs, processes: Processes, protected: [Text]) {
       and has_inherited(inherited[identity], marked[identity], marked, processes)
       and has_heard(job, identity, inherited, protected)
   }
+
+  prove every identity, job in jobs { has_lineage(job, identity, old jobs, processes) } by {
+    lineage_is_handed_down(inherited[identity], identity, old jobs, marked, processes)
+  }
+
+  prove every identity, job in marked { is_protected_by_lineage(job, protected) } by {
+    marking_covers_lineage(job, (old jobs)[identity], identity.pid, processes, protected)
+  }
+
+  prove every identity, job in inherited { is_protected_by_lineage(job, protected) } by {
+    inheriting_covers_lineage(job, marked[identity], marked, processes, protected)
+  }
 }
 
 fn mark_each(edit jobs: Jobs, processes: Processes, protected: [Text]) {
@@ -172,9 +205,8 @@ fn mark_each(edit jobs: Jobs, processes: Processes, protected: [Text]) {
 
   var runs = Map<Text, Set<Identity>>()
   for at, command in protected {
-    invariant every done in protected[..at] {
-      runs.has(done) and are_runs_of(runs[done], done, processes)
-    }
+    invariant every done: Text { runs.has(done) == protected[..at].has(done) }
+    invariant every done, found in runs { are_runs_of(found, done, processes) }
 
     runs[command] = runs_of(command, processes)
   }
@@ -191,8 +223,15 @@ fn mark_each(edit jobs: Jobs, processes: Processes, protected: [Text]) {
 
     if is_interactive(job, parents.has(identity.pid)) { job.was_interactive = true }
     _ = job.lineage.add(job.process.command())
-    covering = protected.filter(command => is_covered(job, command, runs[command], processes))
-    job.protected_above.extend(covering)
+    prove every name: Text {
+      hands_down(job, name) == hands_down((old jobs)[identity], name)
+    }
+
+    prove every command: Text {
+      comes_from(job, processes, command) == comes_from((old jobs)[identity], processes, command)
+    }
+
+    job.protected_above.add_all(sources_of(job, runs, processes))
   }
 }
 
@@ -201,25 +240,46 @@ fn runs_of(command: Text, processes: Processes) -> Set<Identity> {
 
   var runs = Set<Identity>()
   for _, found in processes {
+    invariant every identity: Identity {
+      runs.has(identity)
+        == (not _rest.has(identity.pid) and is_running(processes, identity, command))
+    }
+
     if found.answers_to(command) { _ = runs.add(found.identity) }
   }
 
   runs
 }
 
-// The job may have been cut off from a run that's still going, when a process in between ended.
-// But that run may only have begun since, by an exec, so its name has to be in the lineage too.
-fn is_covered(job: Job, command: Text, runs: Set<Identity>, processes: Processes) -> Bool {
-  proved require are_runs_of(runs, command, processes)
+// The protected commands that a job comes from, given the processes that are running each of them.
+fn sources_of(job: Job, runs: Map<Text, Set<Identity>>, processes: Processes) -> Set<Text> {
+  proved require every command, found in runs { are_runs_of(found, command, processes) }
   proved require processes.get(job.process.identity.pid) == job.process
   proved require job.lineage.has(job.process.command())
-  claim result == comes_from(job, processes, command)
+  claim every command: Text {
+    result.has(command) == (runs.has(command) and comes_from(job, processes, command))
+  }
 
-  runs.has(job.process.identity)
-    or job.lineage.any(name => is_name_for(name, command))
-    or job.ancestors.any(
-      above => runs.has(above) and job.lineage.has(processes[above.pid].command())
-    )
+  var sources = Set<Text>()
+  for command, found in runs {
+    invariant every done: Text {
+      sources.has(done)
+        == (runs.has(done) and not _rest.has(done) and comes_from(job, processes, done))
+    }
+
+    // It may have been cut off from a run that's still going, when a process in between ended. But
+    // that run may only have begun since, by an exec, so its name has to be in the lineage too.
+    is_source = found.has(job.process.identity)
+      or job.lineage.any(name => is_name_for(name, command))
+      or job.ancestors.any(above => {
+        found.has(above) and job.lineage.has(processes[above.pid].command())
+      })
+
+    prove is_source == comes_from(job, processes, command)
+    if is_source { _ = sources.add(command) }
+  }
+
+  sources
 }
 
 // A process at a terminal may be only a compiler or a converter. But one that sleeps there, with no

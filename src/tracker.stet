@@ -7,7 +7,7 @@ import ./family {
 }
 import ./history { History }
 import ./job { Job, SavedMarks }
-import ./process { Identity, Processes, is_name_for }
+import ./process { Identity, Processes }
 import ./usage { Elapsed, Usage }
 
 pub type Tracker { pub readonly jobs: Map<Identity, Job> = Map() }
@@ -84,13 +84,7 @@ pub fn Tracker.observe(
   }
 
   // And it marks whatever a protected command was ever seen to start, however long ago.
-  claim every _, job in @jobs {
-    every name in job.lineage {
-      every command in look.protected {
-        if is_name_for(name, command) { job.protected_above.has(command) }
-      }
-    }
-  }
+  claim every _, job in @jobs { family.is_protected_by_lineage(job, look.protected) }
 
   claim every pid, above in look.processes {
     if above.is_own and has_window_below(look.processes, pid) {

@@ -190,6 +190,16 @@ fn Watcher.look(edit self, protected: [Text]) {
 
 // If one file can't be written, the other still is.
 fn Watcher.save(edit self) {
+  claim if succeeds {
+    @saved_history == @history and @saved_marks == @tracker.marks()
+  }
+
+  claim identical(self, Watcher {
+    ..old self,
+    saved_history: @saved_history,
+    saved_marks: @saved_marks,
+  })
+
   @save_marks() catch e {
     @save_history()
     fail e

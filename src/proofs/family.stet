@@ -84,3 +84,44 @@ spec fn has_heard(job: Job, identity: Identity, jobs: Jobs, protected: [Text]) -
           }))
     }
 }
+
+proof fn lineage_is_handed_down(
+  job: Job,
+  identity: Identity,
+  earlier: Jobs,
+  marked: Jobs,
+  processes: Processes,
+) {
+  require marked.has(identity) and marked[identity].process.identity == identity
+  require has_inherited(job, marked[identity], marked, processes)
+  require every key: Identity {
+    every name: Text {
+      (marked.get(key)?.lineage.has(name) == true) == had_name(earlier, key, name)
+    }
+  }
+
+  claim has_lineage(job, identity, earlier, processes)
+}
+
+proof fn marking_covers_lineage(
+  job: Job,
+  was: Job,
+  pid: Pid,
+  processes: Processes,
+  protected: [Text],
+) {
+  require is_marked(job, was, pid, processes, protected)
+  claim is_protected_by_lineage(job, protected)
+}
+
+proof fn inheriting_covers_lineage(
+  job: Job,
+  was: Job,
+  marked: Jobs,
+  processes: Processes,
+  protected: [Text],
+) {
+  require has_inherited(job, was, marked, processes) and is_protected_by_lineage(was, protected)
+  require every _, above in marked { is_protected_by_lineage(above, protected) }
+  claim is_protected_by_lineage(job, protected)
+}
