@@ -48,9 +48,7 @@ pub fn run(settings: Settings) {
   }
 
   claim before priority.lower(demotion) {
-    last state.load_history returned saved and every command in demotion.case.protected {
-      not saved.of(demotion.case.job.process.command()).has_started.has(command)
-    }
+    last state.load_history returned saved and not is_starter_in(saved, demotion.case)
   }
 
   _lock = state.lock()
@@ -70,6 +68,10 @@ pub fn run(settings: Settings) {
   while tasks.sleep(settings.interval) is :woke {
     invariant watcher.history.keeps_launchers_of(loaded)
 
+    prove every case: Case {
+      is_starter_in(watcher.history, case) or not is_starter_in(loaded, case)
+    }
+
     watcher.take_whole_turn() catch e {
       if "{e}" != last_problem { Log.line("sure-enough: {e}") }
       last_problem = "{e}"
@@ -80,8 +82,21 @@ pub fn run(settings: Settings) {
   }
 }
 
+// Whether the job's command is known to start one that's protected.
+spec fn is_starter_in(history: History, case: Case) -> Bool {
+  opaque
+
+  any command in case.protected {
+    history.of(case.job.process.command()).has_started.has(command)
+  }
+}
+
 // Stopping partway could lose what was learned, or leave a demotion in the log that wasn't made.
-fn Watcher.take_whole_turn(edit self) { tasks.uncanceled(forever, () => @take_turn()) }
+fn Watcher.take_whole_turn(edit self) {
+  claim before priority.lower(demotion) { not is_starter_in(old @history, demotion.case) }
+
+  tasks.uncanceled(forever, () => @take_turn())
+}
 
 fn Watcher.take_turn(edit self) {
   claim priority.lower.calls.size <= 1
