@@ -65,7 +65,7 @@ The proofs start from what a look returned, and from the protected list, the his
 - Nor is it if it comes from a command whose name matches a protected one, even one that ended before it was protected. A job has the names of all that it was seen to run or to be below, and all that those had.
 - Nor is it if it has a window, is in a terminal's foreground, has a descendant with a window, is a helper of a program with one, or is on the built-in list of shells and launchers.
 - The step that marks interactive programs, launchers and relatives of a protected command reaches exactly the processes that NOTES.md says. Marks last for as long as each look finds the process, and a marked job isn't demoted, unless its command has since been unprotected.
-- A look that doesn't fail leaves every job's marks saved, apart from those of the kernel's threads, and nothing about a process that has ended but its name in a descendant's marks. Saving is tried before anything is printed. A process that's new to the watcher gets back all the marks that were loaded for it, and no evidence or readings.
+- A look that doesn't fail leaves every job's marks saved, apart from those of the kernel's threads, and no record of a process that has ended. Saving is tried before anything is printed. A process that's new to the watcher gets back all the marks that were loaded for it, and no evidence or readings.
 - The command that a launcher was seen to run goes into the history, stays there, and is never demoted after that. Nor is one that was in the history at the start. That includes a command that was seen to exec an interactive program.
 - The same goes for a command that was seen to start a protected one, for as long as that one is protected.
 
