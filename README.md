@@ -38,7 +38,7 @@ It looks every 5 seconds. Each step of 5 in the nice value, down to 19, needs al
 
 ## Limits
 - It never sees a wrapper script that goes straight to `exec`, so protecting that name does nothing. Protect the name that `watch --dry-run` or `history` shows, or just the script in it, which outlasts an upgrade of the interpreter.
-- `protect` warns of a command that matches none of your running processes and no name in the history, and protects it all the same. To check a name, run `protect` with it again while the job is running. It doesn't read your scripts, so it also warns of a good name that it hasn't seen yet, and it's silent if something else goes by the name, such as an editor that has the wrapper open.
+- `protect` warns of a command that matches none of your running processes, nothing that one of them is known to come from, and no name in the history, and protects it all the same. To check a name, run `protect` with it again while the job is running. It doesn't read your scripts, so it also warns of a good name that it hasn't seen yet, and it's silent if something else goes by the name, such as an editor that has the wrapper open.
 - Protecting a command also covers what it was seen to leave running. But a command that has ended is only matched by the name that the log would give it: the whole of `python3.11 payroll.py`, its program or its script. So are the names in the history. Other arguments aren't kept, so they can't be matched there.
 - A command's first run can be demoted before it starts an interactive or a protected program, which then inherits that.
 - A restart keeps what finished looks had found, apart from the evidence and the readings. It can't know what happened while it was stopped.

@@ -1,6 +1,6 @@
 // These tests run the commands on a simulated machine.
 import server/scenarios {
-  CommandResult, check_all_or_nothing, check_concurrent, run_command, write_file,
+  CommandResult, check_all_or_nothing, check_concurrent, read_file, run_command, write_file,
 }
 import ./fake_kernel { FakeKernel, link_to }
 import ./kernel { Kernel }
@@ -137,6 +137,54 @@ test "a damaged history doesn't keep a command from being protected" with scenar
     write_file(history_file, "\{")
     expect run_command("protect qgis melt") == warning_of(["qgis"])
     expect run_command("protected").stdout == "gnucash\nqgis\nmelt\n"
+  })
+}
+
+const marks_file = "/home/clerk/.local/state/sure-enough/processes.json"
+const boot_file = "/proc/sys/kernel/random/boot_id"
+
+// Leaves the record of a watcher that saw payroll.py start work.py, as process 41.
+fn save_origin(start_time: Int = 0) {
+  marks = `{"was_interactive":false,"has_launched_interactive":false,"ancestors":[],`
+    + `"started_by":[],"lineage":["python3 payroll.py","python3 work.py"],`
+    + `"protected_above":["north"],"protected_below":[]}`
+  entry = `[{"pid":41,"start_time":` + "{start_time}},{marks}]"
+  write_file(boot_file, "7a363577\n")
+  write_file(marks_file, `{"boot_id":"7a363577","processes":[` + entry + "]}")
+}
+
+test "a command that a running process is known to come from has been seen" with scenarios {
+  with_tool(() => {
+    start_process(41, "python3 work.py")
+    save_origin()
+    expect run_command("protect payroll.py north south") == warning_of(["south"])
+  })
+}
+
+type Loss = ended | pid_reused | not_own | rebooted | damaged
+
+test "but not once that process has ended, or there's no telling that it's the one" with scenarios {
+  loss = each(Loss.all)
+  with_tool(() => {
+    pid = if loss is :ended { 42 } else { 41 }
+    start_process(pid, "python3 work.py", user: if loss is :not_own { 1001 } else { 0 })
+    save_origin(start_time: if loss is :pid_reused { 900 } else { 0 })
+    if loss is :rebooted { write_file(boot_file, "e40066bf\n") }
+    if loss is :damaged { write_file(marks_file, "\{") }
+    saved = read_file(marks_file)
+    expect run_command("protect payroll.py") == warning_of(["payroll.py"])
+    expect run_command("protected").stdout == "gnucash\npayroll.py\n"
+    expect read_file(marks_file) == saved
+  })
+}
+
+test "the process that runs `protect` vouches for what it came from, and not for itself"
+    with scenarios {
+  with_tool(() => {
+    start_process(41, "python3 work.py")
+    start_process(first_command_pid, "cat", parent: 41)
+    save_origin()
+    expect run_command("protect payroll.py work.py") == warning_of(["work.py"])
   })
 }
 

@@ -37,13 +37,18 @@ data Running { boot_id: Text, processes: SavedMarks }
 
 Running is Json { is_saved = true }
 
-// Returns nothing from before a reboot, since other processes may have those identities now.
+// Returns none after a reboot, since other processes may have those identities now.
+pub fn read_marks() -> SavedMarks? {
+  running = load<Running>("{folder()}/processes.json") else return SavedMarks()
+  if running.boot_id == scan.boot_id() { running.processes } else { none }
+}
+
+// This removes those that are out of date, so it's only for the watcher, which has the lock.
 pub fn load_marks() -> SavedMarks {
-  path: Path = "{folder()}/processes.json"
-  running = load<Running>(path) else return Map()
-  if running.boot_id == scan.boot_id() { return running.processes }
-  io.remove(path)
-  Map()
+  read_marks() else {
+    io.remove("{folder()}/processes.json")
+    return Map()
+  }
 }
 
 pub fn save_marks(processes: SavedMarks) {

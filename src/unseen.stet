@@ -4,18 +4,23 @@ import io
 import printf
 import unix
 import ./ancestry { ancestors_of }
-import ./process { Pid, Process, is_name_for }
+import ./job { SavedMarks }
+import ./process { Pid, Process, Processes, is_name_for }
 import ./protection { Command }
 import ./scan
 import ./state
 
 pub fn warn_of(commands: [Command]) {
   // The commands are protected by now, so nothing may fail. What can't be read vouches for none.
-  running = other_processes() catch _ { List<Process>() }
+  processes = scan.all() catch _ { Map<Pid, Process>() }
+  own = processes.values().filter(found => found.is_own)
+  running = other_processes(processes) catch _ { List<Process>() }
   names = state.load_history().commands.keys() catch _ { List<Text>() }
+  marks = (state.read_marks() catch _ { none }) else SavedMarks()
 
   for command in Set.of(commands) {
-    if running.any(found => found.answers_to(command)) { continue }
+    if running.any(found => is_covered_by(found, command, marks)) { continue }
+    if own.any(found => comes_from(found, command, marks)) { continue }
     if names.any(name => is_name_for(name, command)) { continue }
     io.print_error(
       "sure-enough: {printf.replace_control_chars(command)} is protected, but nothing has been seen "
@@ -24,10 +29,19 @@ pub fn warn_of(commands: [Command]) {
   }
 }
 
+// A command that has ended may have been matched by its arguments, if it was protected at the time.
+fn is_covered_by(found: Process, command: Text, marks: SavedMarks) -> Bool {
+  found.answers_to(command) or marks.get(found.identity)?.protected_above.has(command) == true
+}
+
+fn comes_from(found: Process, command: Text, marks: SavedMarks) -> Bool {
+  known = marks.get(found.identity) else return false
+  known.lineage.any(name => is_name_for(name, command) and name != found.command())
+}
+
 // The user's processes, apart from this one and those above it, whose arguments may well have the
 // very commands that are being protected.
-fn other_processes() -> List<Process> {
-  processes = scan.all()
+fn other_processes(processes: Processes) -> List<Process> {
   var above = Set<Pid>()
   if scan.find(unix.Process.pid())?.parent is some(parent) and processes.has(parent) {
     above = ancestors_of(parent, processes)
