@@ -1,6 +1,7 @@
 // Finds out which scheduling group a process is in. sched(7) and cgroups(7) have the rules.
+import error
 import io
-import ./process { Group, Pid, Thread }
+import ./process { Group, Nice, Pid, Session, Thread }
 
 // How the system divides processes, at one moment.
 pub type Groups {
@@ -17,8 +18,22 @@ pub fn Groups.find() -> Groups {
   Groups { are_autogroups_on: setting.trim() != "0" }
 }
 
-// Returns none if that can't be found out, or if its threads aren't all in one group.
-pub fn Groups.of(edit self, pid: Pid, threads: [Thread]) -> Group? {
+// The group is none if it can't be found out, or if its threads aren't all in one.
+pub data Place { group: Group?, session: Session? = none }
+
+pub fn Groups.of(edit self, pid: Pid, threads: [Thread]) -> Place {
+  cgroup = @cgroup_of(pid, threads)
+  if @are_autogroups_on == false { return Place { group: cgroup } }
+  session = session_of(pid) catch _ {
+    return Place { group: if cgroup == :root { none } else { cgroup } }
+  }
+
+  if cgroup != :root { return Place { group: cgroup, session } }
+  if @are_autogroups_on is none { return Place { group: none, session } }
+  Place { group: if session is some(known) { :autogroup(known.number) } else { :root }, session }
+}
+
+fn Groups.cgroup_of(edit self, pid: Pid, threads: [Thread]) -> Group? {
   var cgroups = List<Group>()
   for thread in threads {
     folder: Path = "/proc/{pid}/task/{thread.id}"
@@ -33,14 +48,17 @@ pub fn Groups.of(edit self, pid: Pid, threads: [Thread]) -> Group? {
   }
 
   [cgroup] = cgroups else return none
-  if cgroup is :root and (try @are_autogroups_on) { autogroup(pid) } else { cgroup }
+  cgroup
 }
 
-// The file is empty for a process that has never left the root group.
-fn autogroup(pid: Pid) -> Group? {
-  text = io.read_text("/proc/{pid}/autogroup") catch _ { return none }
-  name = text.words().first() else return :root
-  :autogroup(try (try name.strip_prefix("/autogroup-")).to_int())
+// The file reads "/autogroup-7 nice 0", or is empty if the process has never left the root group.
+pub fn session_of(pid: Pid) -> Session? {
+  text = io.read_text("/proc/{pid}/autogroup")
+  words = text.words().list()
+  name = words.first() else return none
+  number = name.strip_prefix("/autogroup-")?.to_int()
+    else fail error.other("/proc/{pid}/autogroup isn't in the form expected")
+  Session { number, nice: if words.get(2)?.to_int() is some(nice) { Nice.of(nice) } else { none } }
 }
 
 // `listing` has a line such as "2:cpu,cpuacct:/a/b" for each hierarchy. Version 2's is number 0,

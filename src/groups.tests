@@ -12,10 +12,12 @@ fn start(listings: [Str]) -> List<Thread> {
   List.filled_by(listings.size, at => Thread { id: 9 + at })
 }
 
-fn group_of(threads: [Thread]) -> Group? {
+fn place_of(threads: [Thread]) -> Place {
   var groups = Groups.find()
   groups.of(9, threads)
 }
+
+fn group_of(threads: [Thread]) -> Group? { place_of(threads).group }
 
 fn set_controllers(folder: Str, controllers: Str) {
   Fs.files["/sys/fs/cgroup{folder}/cgroup.controllers"] = "{controllers}\n".bytes
@@ -39,7 +41,19 @@ test "and only if the kernel has them, they're on, and the process has been give
     else => Fs.files["/proc/9/autogroup"] = []
   }
 
-  expect group_of(threads) == :root
+  expect place_of(threads) == Place { group: :root, session: none }
+}
+
+test "a process has its session whatever its cgroup, even if that's unknown" {
+  threads = start([each("0::/\n", "1:cpu:/a\n", "")])
+  expect place_of(threads).session == Session { number: 7, nice: -3 }
+}
+
+test "no value is assumed for a session that doesn't show one" {
+  threads = start(["0::/\n"])
+  Fs.files["/proc/9/autogroup"] = "/autogroup-7{each("", " nice", " nice x", " nice 20")}\n".bytes
+  expect place_of(threads)
+    == Place { group: :autogroup(7), session: Session { number: 7, nice: none } }
 }
 
 test "the CPU controller is followed down, wherever version 2 is mounted" {

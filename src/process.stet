@@ -31,6 +31,10 @@ pub type Contact = detached | terminal | window | unknown
 // Linux only compares the nice values of threads that are in the same scheduling group.
 pub type Group = root | autogroup(Int) | cgroup(Text)
 
+// A session, as the scheduler sees it, is an autogroup. Its number is never reused before a reboot.
+// Its nice value is compared with other sessions', and is none if it can't be read.
+pub data Session { number: Int, nice: Nice? }
+
 pub data Process {
   identity: Identity,
   parent: Pid?,
@@ -39,6 +43,9 @@ pub data Process {
   is_own: Bool,
   is_kernel: Bool = false,
   group: Group? = none,
+  session: Session? = none,    // It has one in a CPU cgroup too, but not while autogroups are off.
+  leader: Pid? = none,         // The process that began its session, which may have ended.
+  has_terminal: Bool = false,  // A controlling one, whether it's in the foreground or not.
 
   // These are only read for the user's own processes.
   executable: Text? = none,

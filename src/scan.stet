@@ -3,9 +3,9 @@ import error
 import io
 import unix
 import ./contact { Displays, Foreground }
-import ./groups { Groups }
+import ./groups { Groups, Place }
 import ./kernel { Kernel }
-import ./process { Identity, Nice, Pid, Process, Processes, Scheduling, Thread, Threads }
+import ./process { Identity, Nice, Pid, Process, Processes, Scheduling, Session, Thread, Threads }
 
 // Every process that this user can see, apart from the watcher itself.
 pub fn all() -> Processes {
@@ -18,7 +18,20 @@ pub fn all() -> Processes {
     processes[found.identity.pid] = found
   }
 
+  complete_sessions(edit processes)
   processes
+}
+
+// A process whose autogroup can't be read is still in the session of those that share its leader.
+fn complete_sessions(edit processes: Map<Pid, Process>) {
+  numbers =
+    Map.of_pairs(processes.filter_map((_, found) => (try found.leader, (try found.session).number)))
+
+  for _, edit found in processes {
+    if found.session is none and found.leader is some(pid) and numbers.get(pid) is some(number) {
+      found.session = Session { number, nice: none }
+    }
+  }
 }
 
 pub fn find(pid: Pid) -> Process? {
@@ -35,6 +48,8 @@ data Stat {
   is_runnable: Bool,
   is_dead: Bool,
   parent: Pid?,
+  leader: Pid?,
+  has_terminal: Bool,
   foreground: Foreground?,
   is_kernel: Bool,
   nice: Nice,
@@ -54,6 +69,8 @@ fn parse_stat(text: Str) -> Stat? {
     is_runnable: (try fields.first()) == "R",
     is_dead: (try fields.first()) is "Z" | "X",
     parent: Pid.of(try stat_field(fields, 4)),
+    leader: Pid.of(try stat_field(fields, 6)),
+    has_terminal: (try stat_field(fields, 7)) != 0,
     foreground: if is_foreground { terminal_kind(try stat_field(fields, 7)) } else { none },
     is_kernel: ((try stat_field(fields, 9)) & kernel_thread_flag) != 0,
     nice: try Nice.of(try stat_field(fields, 19)),
@@ -141,9 +158,13 @@ fn read_process(pid: Pid, displays: Displays, edit groups: Groups) -> Process? {
     threads: try read_threads(pid),
     is_own: is_mine and not stat.is_kernel and pid != 1,
     is_kernel: stat.is_kernel,
+    leader: stat.leader,
+    has_terminal: stat.has_terminal,
   }
 
-  found.group = groups.of(pid, found.threads)
+  Place { group, session } = groups.of(pid, found.threads)
+  found.group = group
+  found.session = session
   if found.is_own {
     // Only a thread that's alive shows these. Each has a folder in /proc, though it isn't listed.
     alive = if found.threads.any(thread => thread.id == pid) { pid } else { found.threads[0].id }

@@ -41,6 +41,8 @@ test "a process is read with all of its threads" {
       threads: [Thread { ..main, id: 10, nice: -3, scheduling: :real_time }, main],
       is_own: true,
       group: :cgroup("/office"),
+      leader: 4,
+      has_terminal: true,
       executable: "/usr/bin/ffmpeg",
       arguments: ["ffmpeg", "-i", "a b.mov"],
       contact: :detached,
@@ -181,4 +183,14 @@ test "a file that isn't in the form expected stops the look, and isn't taken for
   name = each("stat", "status", "task/9/stat", "task/9/status", "task/9/schedstat")
   Fs.files["/proc/9/{name}"] = each("", "\nUid:\t1000\n").bytes
   expect all() fails error.Error { .. }
+}
+
+test "a process whose autogroup can't be read is put in its leader's session, with no value" {
+  Fs.files["/proc/sys/kernel/sched_autogroup_enabled"] = "1\n".bytes
+  for pid in [8, 9] { add_process(pid, stat_text("tiles")) }
+  add_process(10, stat_text("loner").replace("4 34816", "10 0"))
+  Fs.files["/proc/9/autogroup"] = "/autogroup-7 nice 5\n".bytes
+  expect [8, 9, 10].map(pid => all()[pid].session)
+    == [Session { number: 7, nice: none }, Session { number: 7, nice: 5 }, none]
+  expect not all()[10].has_terminal
 }
