@@ -12,6 +12,7 @@ pub data Job {
   activity: Activity? = none,  // Between the latest two looks.
   evidence: Evidence = Evidence.new(),
   contention: Contention = Contention.new(),
+  session_contention: Contention = Contention.new(),  // With the threads outside its session.
 
   // These marks last for as long as the process does, even if its parent ends or it runs another
   // program, or the watcher is restarted.
@@ -88,6 +89,7 @@ pub spec fn Job.is_fresh(self) -> Bool {
     and not @evidence.is_busy
     and not @evidence.is_in_burst
     and @contention.readings.is_empty()
+    and @session_contention.readings.is_empty()
     and @activity is none
 }
 
@@ -98,6 +100,7 @@ pub spec fn Job.follows(
   was: Job,
   usage: Usage,
   reading: Reading,
+  session_reading: Reading,
   patience: Patience,
 ) -> Bool {
   is_same_run = @process.executable == was.process.executable
@@ -107,6 +110,7 @@ pub spec fn Job.follows(
   @activity == usage.activity()
     and @evidence.follows(was.evidence, usage, patience)
     and @contention.follows(was.contention, reading)
+    and @session_contention.follows(was.session_contention, session_reading)
 }
 
 pub spec fn Job.has_marks_of(self, other: Job) -> Bool {
@@ -116,6 +120,7 @@ pub spec fn Job.has_marks_of(self, other: Job) -> Bool {
     activity: @activity,
     evidence: @evidence,
     contention: @contention,
+    session_contention: @session_contention,
   })
 }
 
@@ -133,6 +138,7 @@ pub spec fn Job.is_run_of(self, other: Job) -> Bool {
     and @activity == other.activity
     and @evidence == other.evidence
     and @contention == other.contention
+    and @session_contention == other.session_contention
 }
 
 pub spec fn Job.keeps_marks_of(self, was: Job) -> Bool {
@@ -151,22 +157,25 @@ pub fn Job.follow(
   current: Process,
   usage: Usage,
   reading: Reading,
+  session_reading: Reading,
   patience: Patience,
   edit history: History,
 ) {
   claim identical(@process, current) and @carries_marks_of(old self)
-  claim @follows(old self, usage, reading, patience)
+  claim @follows(old self, usage, reading, session_reading, patience)
   claim history.has_launchers_of(old history)
 
   if current.runs_same_as(@process) {
     @activity = usage.activity()
     @evidence.observe(usage, patience)
     @contention.observe(reading)
+    @session_contention.observe(session_reading)
   } else {
     @record_run(patience, edit history)
     @activity = none
     @evidence = Evidence.new()
     @contention = Contention.new()
+    @session_contention = Contention.new()
   }
 
   if current.has_replaced(@process) { _ = @started_by.add(@process.command()) }

@@ -30,7 +30,13 @@ pub fn Tracker.observe(
   claim every identity, job in @jobs {
     waits = measure(old @jobs, look)
     if (old @jobs).get(identity) is some(was) {
-      job.follows(was, waits.loads[identity].usage, waits.reading_for(identity), patience)
+      job.follows(
+        was,
+        waits.loads[identity].usage,
+        waits.reading_for(identity),
+        waits.session_reading_for(identity),
+        patience,
+      )
     } else {
       job.is_fresh()
     }
@@ -192,6 +198,7 @@ fn follow(
       current,
       waits.loads[identity].usage,
       waits.reading_for(identity),
+      waits.session_reading_for(identity),
       patience,
       edit history,
     )
@@ -214,7 +221,13 @@ spec fn is_next(
 
   job.carries_marks_of(was)
     and waits.loads.get(identity) is some(load)
-    and job.follows(was, load.usage, waits.reading_for(identity), patience)
+    and job.follows(
+      was,
+      load.usage,
+      waits.reading_for(identity),
+      waits.session_reading_for(identity),
+      patience,
+    )
 }
 
 // What each process has done since the last look, if it was there then.
@@ -229,6 +242,7 @@ fn measure(jobs: Jobs, look: Look) -> Waits {
         nice: current.nice(),
         usage: Usage.between(job.process.threads, current.threads, look.elapsed),
         group: if current.group == job.process.group { current.group } else { none },
+        session: current.session,
       }
     }
   }
@@ -240,7 +254,12 @@ fn measure(jobs: Jobs, look: Look) -> Waits {
 
     // If it has moved, there's no telling in which group it waited.
     group = if current.group == job.process.group { current.group } else { none }
-    waits.add(current.identity, Load { nice: current.nice(), usage, group })
+    waits.add(current.identity, Load {
+      nice: current.nice(),
+      usage,
+      group,
+      session: current.session,
+    })
   }
 
   waits
@@ -312,8 +331,9 @@ pub fn Tracker.marks(self) -> SavedMarks {
 }
 
 pub spec fn Tracker.has_spent(self, demoted: Identity) -> Bool {
-  (every _, job in @jobs { job.contention.readings.is_empty() })
-    and (@jobs.get(demoted) is not some(job) or job.evidence.solid + job.evidence.choppy == 0)
+  (every _, job in @jobs {
+    job.contention.readings.is_empty() and job.session_contention.readings.is_empty()
+  }) and (@jobs.get(demoted) is not some(job) or job.evidence.solid + job.evidence.choppy == 0)
 }
 
 // After a demotion, the next step needs new evidence. And since this one may have been enough, the
@@ -338,8 +358,16 @@ pub fn Tracker.forget_contention(edit self) {
   claim have_same_keys(@jobs, old @jobs)
   claim every identity, job in @jobs {
     job.contention.readings.is_empty()
-      and identical(job, Job { ..(old @jobs)[identity], contention: job.contention })
+      and job.session_contention.readings.is_empty()
+      and identical(job, Job {
+        ..(old @jobs)[identity],
+        contention: job.contention,
+        session_contention: job.session_contention,
+      })
   }
 
-  for _, edit job in @jobs { job.contention = Contention.new() }
+  for _, edit job in @jobs {
+    job.contention = Contention.new()
+    job.session_contention = Contention.new()
+  }
 }

@@ -1,4 +1,4 @@
-import ./process { Contact, Group, Nice, Pid, Process, Thread }
+import ./process { Contact, Group, Nice, Pid, Process, Session, Thread }
 import ./samples { by_pid, sample, work }
 
 data Scene {
@@ -33,6 +33,21 @@ test "evidence and contention build up, and a demotion uses them up" {
   scene.tracker.note_demotion(scene.processes[0].identity)
   expect scene.job(2).evidence.solid == 0 and scene.job(3).evidence.solid == 4000
   expect not scene.job(3).contention.is_sustained()
+}
+
+test "contention with other sessions builds up apart from that, and is used up too" {
+  apart = Process {
+    ..sample(2, "ffmpeg"),
+    group: :autogroup(7),
+    session: Session { number: 7, nice: 0 },
+  }
+
+  var scene = Scene { processes: [apart, sample(3, "gdalwarp")] }
+  scene.run(4, busy: [2, 3])
+  expect scene.job(2).session_contention.is_sustained()
+  expect scene.job(2).contention.readings.is_empty()
+  scene.tracker.note_demotion(scene.processes[1].identity)
+  expect scene.job(2).session_contention.readings.is_empty()
 }
 
 test "a thread that has lowered its own priority isn't crowded by a job that's above it" {
