@@ -4,6 +4,7 @@ import ./evidence { Evidence, Patience }
 import ./history { Reputation }
 import ./process { Nice, Process, file_name }
 import ./job { Job }
+import ./shells
 
 // All that a decision is based on.
 pub data Case { job: Job, reputation: Reputation, protected: List<Text>, patience: Patience }
@@ -96,6 +97,22 @@ spec fn Case.has_exemption(self) -> Bool {
   any reason: Exemption { @bears_out(reason) }
 }
 
+// Whether it's a reason to leave the process's session alone too. Having the lowest priority isn't,
+// and nor is merely being a shell that's running a script file.
+pub spec fn Case.holds_session_for(self, reason: Exemption) -> Bool {
+  is_mere_shell = not @job.has_launched_interactive
+    and not @reputation.launches_interactive
+    and shells.is_running_file(@job.process)
+    and not goes_by_other_launcher_name(@job.process)
+  @bears_out(reason)
+    and reason is not :lowest_priority
+    and not (reason is :launcher and is_mere_shell)
+}
+
+pub spec fn Case.holds_session(self) -> Bool {
+  any reason: Exemption { @holds_session_for(reason) }
+}
+
 pub type Verdict =
   | demote(Demotion)
   | unconvinced
@@ -107,42 +124,74 @@ pub type Verdict =
 const step = 5
 const lowest: Nice = 19
 
-// These are launchers even before they're seen to be. A shell that's running a script is no
-// exception, since the script's next line may open anything.
-const launchers: [Str] = [
-  "ash", "bash", "busybox", "csh", "dash", "fish", "ksh", "mksh", "nu", "sh", "tcsh", "zsh",
+// These and the shells are launchers even before they're seen to be. A shell that's running a
+// script is no exception, since the script's next line may open anything.
+const other_launchers: [Str] = [
   "doas", "login", "mosh-server", "screen", "sshd", "sshd-session", "su", "sudo", "tmux",
   "bwrap", "dbus-broker-launch", "dbus-daemon", "flatpak", "systemd", "xdg-open", "xinit",
 ]
 
-// The claims have a list of their own, so that a name can't drop out unnoticed.
-spec fn names_launcher(name: Str) -> Bool {
+// The claims have lists of their own, so that a name can't drop out unnoticed.
+spec fn names_shell(name: Str) -> Bool {
   name is "ash" | "bash" | "busybox" | "csh" | "dash" | "fish" | "ksh" | "mksh" | "nu" | "sh"
-    or name is "tcsh" | "zsh" | "doas" | "login" | "mosh-server" | "screen" | "sshd"
-      | "sshd-session"
+    or name is "tcsh" | "zsh"
+}
+
+spec fn names_other_launcher(name: Str) -> Bool {
+  name is "doas" | "login" | "mosh-server" | "screen" | "sshd" | "sshd-session"
     or name is "su" | "sudo" | "tmux" | "bwrap" | "dbus-broker-launch" | "dbus-daemon" | "flatpak"
     or name is "systemd" | "xdg-open" | "xinit"
 }
 
 // A process has three names: its file's, the kernel's and the one that it was started by.
-spec fn goes_by_launcher_name(candidate: Process) -> Bool {
-  names_launcher(candidate.program())
-    or names_launcher(candidate.name)
-    or (candidate.arguments.first() is some(path) and names_launcher(file_name(path)))
+spec fn goes_by_shell_name(candidate: Process) -> Bool {
+  names_shell(candidate.program())
+    or names_shell(candidate.name)
+    or (candidate.arguments.first() is some(path) and names_shell(file_name(path)))
 }
 
-fn is_well_known_launcher(candidate: Process) -> Bool {
-  claim result == goes_by_launcher_name(candidate)
+spec fn goes_by_other_launcher_name(candidate: Process) -> Bool {
+  names_other_launcher(candidate.program())
+    or names_other_launcher(candidate.name)
+    or (candidate.arguments.first() is some(path) and names_other_launcher(file_name(path)))
+}
 
-  launchers.has(candidate.program())
-    or launchers.has(candidate.name)
-    or (candidate.arguments.first() is some(path) and launchers.has(file_name(path)))
+spec fn goes_by_launcher_name(candidate: Process) -> Bool {
+  goes_by_shell_name(candidate) or goes_by_other_launcher_name(candidate)
+}
+
+fn goes_by_one_of(names: [Str], candidate: Process) -> Bool {
+  names.has(candidate.program())
+    or names.has(candidate.name)
+    or (candidate.arguments.first() is some(path) and names.has(file_name(path)))
+}
+
+fn is_well_known_launcher(candidate: Process, is_for_session: Bool) -> Bool {
+  claim result
+    == (goes_by_other_launcher_name(candidate)
+      or (goes_by_shell_name(candidate)
+        and not (is_for_session and shells.is_running_file(candidate))))
+
+  if goes_by_one_of(other_launchers, candidate) { return true }
+  goes_by_one_of(shells.names, candidate)
+    and not (is_for_session and shells.is_running_file(candidate))
 }
 
 pub fn Case.exemption(self) -> Exemption? {
   // It gives a true reason, if there is one.
   claim if result is some(reason) { @bears_out(reason) } else { not @has_exemption() }
 
+  @first_exemption(is_for_session: false)
+}
+
+// Why it keeps its session from being lowered, if it does.
+pub fn Case.session_exemption(self) -> Exemption? {
+  claim if result is some(reason) { @holds_session_for(reason) } else { not @holds_session() }
+
+  @first_exemption(is_for_session: true)
+}
+
+fn Case.first_exemption(self, is_for_session: Bool) -> Exemption? {
   candidate = @job.process
   if not candidate.is_own { return :not_own }
   for command in @protected {
@@ -154,7 +203,7 @@ pub fn Case.exemption(self) -> Exemption? {
 
   if @job.was_interactive { return :interactive }
   if @job.has_launched_interactive or @reputation.launches_interactive { return :launcher }
-  if is_well_known_launcher(candidate) { return :launcher }
+  if is_well_known_launcher(candidate, is_for_session) { return :launcher }
   match candidate.contact {
     :window => return :interactive
     :terminal => return :foreground
@@ -166,7 +215,7 @@ pub fn Case.exemption(self) -> Exemption? {
     return :special_priority
   }
 
-  if candidate.nice() == lowest { return :lowest_priority }
+  if candidate.nice() == lowest and not is_for_session { return :lowest_priority }
   if candidate.group is none { :unknown_group } else { none }
 }
 

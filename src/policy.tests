@@ -78,6 +78,32 @@ test "one thread that was given priority on purpose exempts the process" {
   expect exemption_if(case => case.job.process.threads.push(audio)) == :special_priority
 }
 
+test "a shell that's only running a script file doesn't hold its session back, even at nice 19" {
+  var case = case_after(0)
+  case.job.process = sample(9, "sh tiles.sh")
+  case.job.process.threads[0].nice = each(0, 19)
+  expect case.exemption() == :launcher and case.session_exemption() is none
+}
+
+fn holds_session_if(change: fn(edit Case)) -> Exemption? {
+  var case = case_after(0)
+  case.job.process = Process { ..sample(9, "sh tiles.sh"), threads: [Thread { id: 9, nice: 19 }] }
+  change(edit case)
+  case.session_exemption()
+}
+
+// Those two exceptions hide no other reason.
+expect holds_session_if(case => case.job.process = sample(9, "sh -c melt")) == :launcher
+expect holds_session_if(case => case.job.process.name = "xdg-open") == :launcher
+expect holds_session_if(case => case.reputation.launches_interactive = true) == :launcher
+expect holds_session_if(case => case.job.has_launched_interactive = true) == :launcher
+expect holds_session_if(case => case.job.protected_below.extend(["qgis"])) == :protected("qgis")
+expect holds_session_if(case => case.job.process.is_own = false) == :not_own
+expect holds_session_if(case => case.job.process.contact = :window) == :interactive
+expect holds_session_if(case => case.job.process.contact = :unknown) == :unknown_contact
+expect holds_session_if(case => case.job.process.threads[0].scheduling = :idle) == :special_priority
+expect holds_session_if(case => case.job.process.group = none) == :unknown_group
+
 fn still_applies_if(change: fn(edit Process)) -> Bool {
   :demote(demotion) = judge(case_after(60)) else panic("it's convincing")
   var current = copy demotion.case.job.process
