@@ -122,7 +122,9 @@ pub type Verdict =
   | measuring        // It's crowded, but hasn't been for long.
 
 const step = 5
-const lowest: Nice = 19
+pub const lowest: Nice = 19
+
+pub fn step_below(nice: Nice) -> Nice { min(nice + step, lowest) }
 
 // These and the shells are launchers even before they're seen to be. A shell that's running a
 // script is no exception, since the script's next line may open anything.
@@ -251,7 +253,7 @@ pub fn judge(case: Case) -> Verdict {
   }
 
   if not case.job.contention.is_sustained() { return :measuring }
-  :demote(Demotion { case, to: min(case.job.process.nice() + step, lowest) })
+  :demote(Demotion { case, to: step_below(case.job.process.nice()) })
 }
 
 // Whether the decision still stands for the process as it is now. It may have run another program
