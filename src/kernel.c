@@ -1,5 +1,6 @@
 // The C side of kernel.stet.
 #include <errno.h>
+#include <fcntl.h>
 #include <limits.h>
 #include <linux/netlink.h>
 #include <linux/rtnetlink.h>
@@ -70,4 +71,43 @@ static StetOutcome kernel_lower_thread(int64_t pid, int64_t thread, int64_t nice
     if (errno == 0 && (current >= nice || setpriority(PRIO_PROCESS, thread, nice) == 0)) return ok();
   }
   return errno == ESRCH ? ok() : stet_fail("%s", strerror(errno));
+}
+
+// Returns 0 or an errno. The number is 0 for a thread that's in no autogroup.
+static int read_session(int file, long long *number, int *nice) {
+  char text[64] = "";
+  ssize_t size = TEMP_FAILURE_RETRY(pread(file, text, sizeof text - 1, 0));
+  if (size < 0) return errno;
+  *number = 0;
+  return size == 0 || sscanf(text, "/autogroup-%lld nice %d", number, nice) == 2 ? 0 : EPROTO;
+}
+
+// Returns 0 or an errno. The open file stays with its thread, even if the pid is reused.
+static int change_session(int file, int64_t session, int from, int to, SessionChange *change) {
+  long long number;
+  int nice, error = read_session(file, &number, &nice);
+  if (error) return error;
+  if (number != session) return ESRCH;
+  if (nice != from) {
+    *change = (SessionChange){.kind = SessionChange_differs, .differs = nice};
+    return 0;
+  }
+
+  char text[16];
+  if (TEMP_FAILURE_RETRY(write(file, text, snprintf(text, sizeof text, "%d", to))) < 0) return errno;
+
+  // If it has just begun a session of its own, there's no telling which of the two was changed.
+  return read_session(file, &number, &nice) == 0 && number != session ? ESRCH : 0;
+}
+
+static StetOutcome kernel_set_session(int64_t thread, int64_t session, int64_t from, int64_t to, StetOutcome ok(SessionChange result)) {
+  char path[PATH_MAX];
+  snprintf(path, sizeof path, "/proc/%lld/autogroup", (long long)thread);
+  SessionChange change = {.kind = SessionChange_done};
+  int file = open(path, O_RDWR | O_CLOEXEC);
+  int error = file < 0 ? errno : change_session(file, session, from, to, &change);
+  if (file >= 0) close(file);
+  if (error == ENOENT || error == ESRCH) return ok((SessionChange){.kind = SessionChange_gone});
+  if (error == EAGAIN) return ok((SessionChange){.kind = SessionChange_too_soon});
+  return error ? stet_fail("%s", strerror(error)) : ok(change);
 }

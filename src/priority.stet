@@ -1,4 +1,4 @@
-// Carries out a demotion. Nothing else in the program changes a priority.
+// Carries out a demotion. Nothing else in the program changes a thread's priority.
 import error
 import ./kernel { Kernel }
 import ./policy { Demotion }

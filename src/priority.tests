@@ -60,7 +60,7 @@ test "nothing is lowered if the process has ended, left its pid to another or be
 type Spawning { last: Int }
 
 Spawning is Kernel {
-  forward process_link, unix_sockets
+  forward process_link, unix_sockets, set_session
 
   fn lower_thread(self, pid: Int, thread: Int, nice: Int) fails glue.LibraryError {
     if thread < @last { write_task("/proc/9/task/{thread + 1}") }

@@ -39,6 +39,27 @@ pub fn find(pid: Pid) -> Process? {
   read_process(pid, Displays.find(), edit groups)
 }
 
+// A living thread of each process in a session, whether autogroups are on or not. It reads little
+// else, so that it works even if a look doesn't.
+pub fn threads_in(session: Int) -> List<Pid> {
+  var threads = List<Pid>(), unreadable: Pid? = none
+  for name in io.list_names("/proc") {
+    pid = Pid.of(name.to_int() else continue) else continue
+    found = groups.session_of(pid) catch _ {
+      if read_file("/proc/{pid}", "stat") is not none { unreadable = pid }
+      continue
+    }
+
+    if found?.number == session and read_threads(pid) is some(alive) { threads.push(alive[0].id) }
+  }
+
+  if threads.is_empty() and unreadable is some(pid) {
+    fail error.other("/proc/{pid}/autogroup can't be read")
+  }
+
+  threads
+}
+
 // Pids and start times begin again at each boot, so an Identity only means something with this.
 pub fn boot_id() -> Text { io.read_text("/proc/sys/kernel/random/boot_id").trim() }
 

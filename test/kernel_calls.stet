@@ -3,7 +3,9 @@
 import error
 import io
 import unix
-import /src/kernel { Kernel }
+import /src/groups
+import /src/kernel { Kernel, SessionChange }
+import /src/process { Nice }
 
 fn own_nice() -> Int {
   stat = io.read_text("/proc/{unix.Process.pid()}/stat")
@@ -14,6 +16,12 @@ fn own_nice() -> Int {
 fn check_nice(expected: Int, problem: Str) {
   if own_nice() != expected {
     fail error.other("{problem}: nice {own_nice()}, not {expected}")
+  }
+}
+
+fn check_answer(answer: SessionChange, expected: SessionChange) {
+  if answer != expected {
+    fail error.other("set_session gave {answer}, not {expected}")
   }
 }
 
@@ -32,4 +40,12 @@ fn main() {
 
   // Linux's pids stop at 2^22, so this thread is missing, as one that has just ended would be.
   Kernel.lower_thread(pid, 1 << 23, 19)
+
+  // This session isn't the test's own, so even a wrong answer must leave its value as it is.
+  if (groups.session_of(pid) catch _ { none }) is some(session) and session.nice is some(nice) {
+    other: Nice = if nice == 0 { 1 } else { 0 }
+    check_answer(Kernel.set_session(pid, session.number + 1, nice, nice), :gone)
+    check_answer(Kernel.set_session(1 << 23, session.number, nice, nice), :gone)
+    check_answer(Kernel.set_session(pid, session.number, other, nice), :differs(nice))
+  }
 }
