@@ -1,4 +1,3 @@
-import io
 import system { FakeDisk }
 import ./fake_kernel { FakeKernel }
 

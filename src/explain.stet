@@ -1,8 +1,10 @@
 // Puts decisions into words. Evidence is given in points, of which a demotion needs 100.
 import printf
 import ./history { Reputation }
+import ./ledger { Lowered, Release }
 import ./policy { Case, Demotion, Exemption }
-import ./process { Process }
+import ./process { Nice, Process }
+import ./sessions { Hold }
 
 // A process chooses its own name, so it could otherwise forge a line of the log.
 fn printable(name: Str) -> Text { printf.replace_control_chars(name) }
@@ -26,7 +28,11 @@ pub fn setback(decided: Demotion, reason: Str) -> Text {
 }
 
 pub fn exemption(case: Case, reason: Exemption) -> Text {
-  words: Text = match reason {
+  "Leaving {title(case.job.process)} alone: {why_exempt(reason)}."
+}
+
+fn why_exempt(reason: Exemption) -> Text {
+  match reason {
     :not_own => "it isn't yours"
     :protected(command) =>
       "it is, starts or was started by {printable(command)}, which is protected"
@@ -38,8 +44,6 @@ pub fn exemption(case: Case, reason: Exemption) -> Text {
     :lowest_priority => "it already has the lowest priority"
     :unknown_group => "there's no telling which scheduling group it's in"
   }
-
-  "Leaving {title(case.job.process)} alone: {words}."
 }
 
 pub fn uncrowded(case: Case) -> Text {
@@ -49,6 +53,39 @@ pub fn uncrowded(case: Case) -> Text {
 pub fn crowded_outside(case: Case) -> Text {
   "Leaving {title(case.job.process)} alone: "
     + "lowering it wouldn't help since those that wait are in another scheduling group."
+}
+
+fn why_held(hold: Hold) -> Text {
+  match hold {
+    :has_watcher => "the watcher is in it"
+    :has_terminal => "it has a controlling terminal"
+    :exempt(member, reason) => "{title(member)} is in it, and {why_exempt(reason)}"
+    :out_of_scope(member) => "{title(member)} is in it, and it's outside --under"
+    :unknown_value => "there's no telling what nice value applies to it"
+    :raised => "it was given a higher priority on purpose"
+  }
+}
+
+pub fn put_back(lowered: Lowered, from: Nice, reason: Release) -> Text {
+  words: Text = match reason {
+    :held(hold) => why_held(hold)
+    :idle => "nothing in it has been busy for three looks"
+    :blind => "a look failed, so there's no telling what's in it"
+    :stopping => "the watcher is stopping"
+    :left_over => "an earlier watcher left it lowered"
+  }
+
+  "Put the session of {lowered.job} back from nice {from} to {lowered.original}: {words}."
+}
+
+pub fn not_put_back(lowered: Lowered, reason: Str) -> Text {
+  "Couldn't put the session of {lowered.job} back to nice {lowered.original} yet: {reason}."
+}
+
+// A watcher that's killed just after putting a session back leaves it at its original value too.
+pub fn given_up(lowered: Lowered, nice: Nice) -> Text {
+  words = if nice == lowered.original { "it's back already" } else { "someone else has changed it" }
+  "Leaving the session of {lowered.job} at nice {nice}: {words}."
 }
 
 fn evidence(case: Case) -> Text {

@@ -5,6 +5,7 @@ import json { Json }
 import settings
 import ./history { History }
 import ./job { SavedMarks }
+import ./ledger { LoweredSessions }
 import ./scan
 
 fn folder() -> Path {
@@ -53,6 +54,25 @@ pub fn load_marks() -> SavedMarks {
 
 pub fn save_marks(processes: SavedMarks) {
   io.save("{folder()}/processes.json", json.encode(Running { boot_id: scan.boot_id(), processes }))
+}
+
+data Sessions { boot_id: Text, lowered: LoweredSessions }
+
+Sessions is Json { is_saved = true }
+
+// Sessions are numbered afresh at each boot too.
+pub fn load_sessions() -> LoweredSessions {
+  path: Path = "{folder()}/sessions.json"
+  saved = load<Sessions>(path) else return Map()
+  if saved.boot_id == scan.boot_id() { return saved.lowered }
+  io.remove(path)
+  Map()
+}
+
+pub fn save_sessions(lowered: LoweredSessions) {
+  path: Path = "{folder()}/sessions.json"
+  if lowered.is_empty() { return io.remove(path) }
+  io.save(path, json.encode(Sessions { boot_id: scan.boot_id(), lowered }))
 }
 
 // Once this returns, the line survives a power cut, unless an earlier line could be neither synced
