@@ -1,10 +1,11 @@
 // Puts decisions into words. Evidence is given in points, of which a demotion needs 100.
 import printf
+import ./contention { Contention }
 import ./history { Reputation }
 import ./ledger { Lowered, Release }
 import ./policy { Case, Demotion, Exemption }
 import ./process { Nice, Process }
-import ./sessions { Hold }
+import ./sessions { Hold, Step }
 
 // A process chooses its own name, so it could otherwise forge a line of the log.
 fn printable(name: Str) -> Text { printf.replace_control_chars(name) }
@@ -15,12 +16,28 @@ pub fn title(subject: Process) -> Text {
 
 pub fn demotion(decided: Demotion, is_dry_run: Bool) -> Text {
   case = decided.case
-  readings = case.job.contention.readings
-  waited = seconds(readings.sum(reading => reading.others_waiting))
-  elapsed = seconds(readings.sum(reading => reading.elapsed))
   verb = if is_dry_run { "Would lower" } else { "Lowering" }
   "{verb} {title(case.job.process)} from nice {case.job.process.nice()} to {decided.to}: "
-    + "other processes waited {waited} for a CPU in the last {elapsed}. {evidence(case)}"
+    + "other processes {waited(case.job.contention)}. {evidence(case)}"
+}
+
+pub fn step(decided: Step, is_dry_run: Bool) -> Text {
+  case = decided.case
+  verb = if is_dry_run { "Would lower" } else { "Lowering" }
+  size = decided.roster.members.size.with_noun("process", "processes")
+  "{verb} the session of {title(case.job.process)}, with {size}, "
+    + "from nice {decided.from} to {decided.to}: "
+    + "processes outside it {waited(case.job.session_contention)}. {evidence(case)}"
+}
+
+fn waited(contention: Contention) -> Text {
+  waiting = seconds(contention.readings.sum(reading => reading.others_waiting))
+  elapsed = seconds(contention.readings.sum(reading => reading.elapsed))
+  "waited {waiting} for a CPU in the last {elapsed}"
+}
+
+pub fn step_setback(decided: Step, reason: Str) -> Text {
+  "Couldn't finish lowering the session of {title(decided.case.job.process)}: {reason}."
 }
 
 pub fn setback(decided: Demotion, reason: Str) -> Text {
@@ -53,6 +70,19 @@ pub fn uncrowded(case: Case) -> Text {
 pub fn crowded_outside(case: Case) -> Text {
   "Leaving {title(case.job.process)} alone: "
     + "lowering it wouldn't help since those that wait are in another scheduling group."
+}
+
+pub fn held(case: Case, hold: Hold) -> Text {
+  "Leaving the session of {title(case.job.process)} alone: {why_held(hold)}."
+}
+
+pub fn lowest_session(case: Case) -> Text {
+  "Leaving the session of {title(case.job.process)} alone: it already has the lowest priority."
+}
+
+pub fn unconvinced_of(case: Case, other: Process) -> Text {
+  "Leaving the session of {title(case.job.process)} alone for now: {title(other)} is busy in it "
+    + "too, and there isn't enough evidence against that yet."
 }
 
 fn why_held(hold: Hold) -> Text {

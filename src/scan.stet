@@ -39,6 +39,12 @@ pub fn find(pid: Pid) -> Process? {
   read_process(pid, Displays.find(), edit groups)
 }
 
+// The file is missing if the kernel has no autogroups.
+pub fn own_session() -> Int? {
+  own = groups.session_of(unix.Process.pid()) catch io.Error { reason: :missing, .. } { none }
+  own?.number
+}
+
 // A living thread of each process in a session, whether autogroups are on or not. It reads little
 // else, so that it works even if a look doesn't.
 pub fn threads_in(session: Int) -> List<Pid> {

@@ -32,6 +32,18 @@ pub type Hold =
   | unknown_value
   | raised
 
+// It leaves out which process is the reason, since those may come and go.
+pub fn Hold.kind(self) -> Text {
+  match self {
+    :has_watcher => "has_watcher"
+    :has_terminal => "has_terminal"
+    :exempt(_, reason) => "{reason}"
+    :out_of_scope(_) => "out_of_scope"
+    :unknown_value => "unknown_value"
+    :raised => "raised"
+  }
+}
+
 pub spec fn Roster.is_held(self) -> Bool {
   @has_watcher
     or (any member in @members {

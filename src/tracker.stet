@@ -354,6 +354,29 @@ pub fn Tracker.note_demotion(edit self, demoted: Identity) {
   @forget_contention()
 }
 
+// The same for a session's step, which spends the bursts of every job in it.
+pub fn Tracker.note_step(edit self, session: Int) {
+  claim have_same_keys(@jobs, old @jobs)
+  claim every identity, job in @jobs {
+    was = (old @jobs)[identity]
+    job.has_marks_of(was)
+      and identical(job.process, was.process)
+      and job.contention.readings.is_empty()
+      and job.session_contention.readings.is_empty()
+      and if job.process.session?.number == session {
+        job.evidence.solid + job.evidence.choppy == 0
+      } else {
+        job.evidence == was.evidence
+      }
+  }
+
+  for _, edit job in @jobs {
+    if job.process.session?.number == session { job.evidence.spend() }
+  }
+
+  @forget_contention()
+}
+
 pub fn Tracker.forget_contention(edit self) {
   claim have_same_keys(@jobs, old @jobs)
   claim every identity, job in @jobs {

@@ -5,13 +5,15 @@ import ./evidence { Patience }
 import ./explain
 import ./family { has_relative_called, has_window_below, is_helper_in }
 import ./history { History }
-import ./job { SavedMarks }
+import ./job { Job, SavedMarks }
 import ./kernel { Kernel }
+import ./ledger { Ledger, Release }
 import ./policy { Case, Demotion, judge }
 import ./priority
 import ./process { Identity, is_name_for }
 import ./protection
 import ./scan
+import ./sessions { Member, Roster, Step }
 import ./state
 import ./tracker { Look, Tracker, has_recalled }
 import ./usage { Elapsed }
@@ -22,6 +24,7 @@ pub data Settings {
   under: Identity?,
   is_dry_run: Bool,
   zone: zone.Zone,
+  lowers_sessions: Bool = false,
 }
 
 type Watcher {
@@ -30,6 +33,8 @@ type Watcher {
   saved_history: History,
   saved_marks: SavedMarks,
   last_look: MonotonicTime,
+  ledger: Ledger,
+  own_session: Int?,
   tracker: Tracker = Tracker.new(),
   last_protected: List<Text> = [],
   explained: Set<(Identity, Text)> = Set(),  // So that a reason for leaving a job is given once.
@@ -52,6 +57,9 @@ pub fn run(settings: Settings) {
   }
 
   _lock = state.lock()
+  var ledger = if settings.is_dry_run { Ledger.new() } else { Ledger.load() }
+  put_all_back(edit ledger, :left_over, settings.zone) catch e { Log.line("sure-enough: {e}") }
+
   history = state.load_history()
   spec loaded = history
   var watcher = Watcher {
@@ -60,6 +68,8 @@ pub fn run(settings: Settings) {
     saved_history: history,
     saved_marks: state.load_marks(),
     last_look: Clock.monotonic(),
+    ledger,
+    own_session: if settings.lowers_sessions { scan.own_session() } else { none },
   }
 
   // A failure now is probably in the setup. A later one, such as a full disk, may well pass.
@@ -80,6 +90,42 @@ pub fn run(settings: Settings) {
 
     last_problem = ""
   }
+
+  put_all_back(edit watcher.ledger, :stopping, settings.zone) catch e {
+    Log.line("sure-enough: {e}")
+  }
+}
+
+// There may be no later look to try again at, or to write the log.
+fn put_all_back(edit ledger: Ledger, reason: Release, local: zone.Zone) {
+  tasks.uncanceled(forever, () => {
+    ledger.release_all(reason)
+    ledger.put_back()
+    for _ in 0..2 {
+      if ledger.due.is_empty() { break }
+      _ = tasks.sleep(200ms)
+      ledger.put_back()
+    }
+
+    lines = ledger.notes.map(note => dated(note.words, note.time, local))
+    ledger.clear_notes()
+    ledger.save() catch e {
+      log_and_print(lines)
+      fail e
+    }
+
+    log_and_print(lines)
+  })
+}
+
+fn log_and_print(lines: [Text]) {
+  if lines.is_empty() { return }
+  state.log_decision(lines.join("\n")) catch e {
+    for line in lines { Console.print(line) }
+    fail e
+  }
+
+  for line in lines { Console.print(line) }
 }
 
 // Whether the job's command is known to start one that's protected.
@@ -112,7 +158,11 @@ fn Watcher.take_turn(edit self) {
 
   // A turn that succeeds has acted on the review's choice, and saved what was learned.
   claim if succeeds {
-    last Watcher.review(_, _) returned review and (review.chosen is none or Watcher.demote called)
+    last Watcher.review(_, _) returned review and match review.chosen {
+      none => true
+      some(:process(_)) => Watcher.demote called
+      some(:session(_)) => Watcher.lower_session called
+    }
   }
 
   claim if succeeds {
@@ -168,13 +218,16 @@ fn Watcher.take_turn(edit self) {
   @look(protected)
 
   // Nothing slow comes between the look and the demotion.
-  Review { chosen, refusals } = @review(protected)
-  var lines = List<Text>()
-  if chosen is some(demotion) {
-    lines = @demote(demotion) catch e {
-      @save()  // The log may stay unwritable until the watcher is stopped.
-      fail e
+  Review { chosen, refusals } = @review(protected, @judge_sessions(@rosters(protected)))
+  lines = {
+    match chosen {
+      none => List<Text>()
+      some(:process(demotion)) => @demote(demotion)
+      some(:session(step)) => @lower_session(step)
     }
+  } catch e {
+    @save()  // The log may stay unwritable until the watcher is stopped.
+    fail e
   }
 
   protection.unlock(lock)
@@ -203,7 +256,7 @@ fn Watcher.look(edit self, protected: [Text]) {
   @explained.retain(((identity, _)) => @tracker.jobs.has(identity))
 }
 
-// If one file can't be written, the other still is.
+// If one file can't be written, the others still are.
 fn Watcher.save(edit self) {
   claim if succeeds {
     @saved_history == @history and @saved_marks == @tracker.marks()
@@ -213,8 +266,18 @@ fn Watcher.save(edit self) {
     ..old self,
     saved_history: @saved_history,
     saved_marks: @saved_marks,
+    ledger: @ledger,
   })
 
+  @ledger.save() catch e {
+    @save_learned()
+    fail e
+  }
+
+  @save_learned()
+}
+
+fn Watcher.save_learned(edit self) {
   @save_marks() catch e {
     @save_history()
     fail e
@@ -243,8 +306,65 @@ fn Watcher.save_history(edit self) {
 }
 
 // The most convincing of the demotions that are allowed, and why other convincing jobs are spared.
-data Review { chosen: Demotion?, refusals: List<Refusal> }
+data Review { chosen: Choice?, refusals: List<Refusal> }
 data Refusal { identity: Identity, reason: Text, words: Text }
+type Choice = process(Demotion) | session(Step)
+
+fn Choice.case(self) -> read Case {
+  match self {
+    :process(demotion) => demotion.case
+    :session(step) => step.case
+  }
+}
+
+fn Watcher.is_in_scope(self, job: Job) -> Bool {
+  @settings.under is not some(top) or job.process.identity == top or job.ancestors.has(top)
+}
+
+fn Watcher.is_candidate(self, job: Job) -> Bool {
+  job.process.is_own and job.evidence.is_in_burst and @is_in_scope(job)
+}
+
+fn Watcher.case_for(self, job: Job, protected: [Text]) -> Case {
+  reputation = @history.of(job.process.command())
+  Case { job, reputation, protected: copy protected, patience: @settings.patience }
+}
+
+// The sessions that might be lowered, by their numbers.
+fn Watcher.rosters(self, protected: [Text]) -> Map<Int, Roster> {
+  var rosters = Map<Int, Roster>()
+  if not @settings.lowers_sessions { return rosters }
+  for _, job in @tracker.jobs {
+    if @is_candidate(job) and job.process.session?.number is some(number) {
+      rosters[number] = Roster { number, members: [], has_watcher: number == @own_session }
+    }
+  }
+
+  for _, job in @tracker.jobs {
+    edit roster = rosters.get(job.process.session?.number else continue) else continue
+    roster.members.push(Member { case: @case_for(job, protected), is_in_scope: @is_in_scope(job) })
+  }
+
+  rosters
+}
+
+type Verdicts = Map<Int, sessions.Verdict>
+
+fn Watcher.judge_sessions(self, rosters: Map<Int, Roster>) -> Verdicts {
+  var verdicts = Verdicts()
+  if not @settings.lowers_sessions { return verdicts }
+  for number, roster in rosters { verdicts[number] = sessions.judge(roster) }
+  verdicts
+}
+
+fn verdict_on_session_of(job: Job, verdicts: Verdicts) -> read sessions.Verdict? {
+  verdicts.get(try job.process.session?.number)
+}
+
+// A session's step can be undone, so a job takes none of its own while that's on the way.
+fn waits_for_session(job: Job, verdicts: Verdicts) -> Bool {
+  verdict_on_session_of(job, verdicts) is some(:lower(_) | :unconvinced_of(_))
+}
 
 // Whether this is all that's known of a job that the watcher was asked to watch.
 spec fn Watcher.is_case_for_job(self, case: Case, protected: [Text]) -> Bool {
@@ -257,47 +377,97 @@ spec fn Watcher.is_case_for_job(self, case: Case, protected: [Text]) -> Bool {
     and (@settings.under is not some(top) or identity == top or job.ancestors.has(top))
 }
 
-fn Watcher.review(self, protected: [Text]) -> Review {
-  claim if result.chosen is some(demotion) { @is_case_for_job(demotion.case, protected) }
+fn Watcher.review(self, protected: [Text], verdicts: Verdicts) -> Review {
+  claim if result.chosen is some(:process(demotion)) {
+    @is_case_for_job(demotion.case, protected)
+      and not waits_for_session(demotion.case.job, verdicts)
+  }
 
   // If any job meets every condition, one is chosen, and none of them is more convincing.
   claim every case: Case {
-    if @is_case_for_job(case, protected) and case.meets_every_condition() {
-      result.chosen is some(demotion) and demotion.case.worth() >= case.worth()
+    if @is_case_for_job(case, protected)
+        and case.meets_every_condition()
+        and not waits_for_session(case.job, verdicts) {
+      result.chosen is some(choice) and choice.case().worth() >= case.worth()
     }
   }
 
   var allowed = List<Demotion>(), refusals = List<Refusal>()
-  for identity, job in @tracker.jobs {
-    invariant every demotion in allowed { @is_case_for_job(demotion.case, protected) }
+  for _, job in @tracker.jobs {
+    invariant every demotion in allowed {
+      @is_case_for_job(demotion.case, protected)
+        and not waits_for_session(demotion.case.job, verdicts)
+    }
+
     invariant every case: Case {
       if @is_case_for_job(case, protected)
           and case.meets_every_condition()
+          and not waits_for_session(case.job, verdicts)
           and not _rest.has(case.job.process.identity) {
         any demotion in allowed { identical(demotion.case, case) }
       }
     }
 
-    is_in_scope = @settings.under is not some(top) or identity == top or job.ancestors.has(top)
-    if not is_in_scope or not job.process.is_own or not job.evidence.is_in_burst { continue }
-    reputation = @history.of(job.process.command())
-    case = Case { job, reputation, protected: copy protected, patience: @settings.patience }
-    match judge(case) {
-      :demote(demotion) => allowed.push(demotion)
-      :exempt(why) => {
-        refusals.push(Refusal { identity, reason: "{why}", words: explain.exemption(case, why) })
-      }
-      :uncrowded => {
-        refusals.push(Refusal { identity, reason: "uncrowded", words: explain.uncrowded(case) })
-      }
-      :crowded_outside => {
-        refusals.push(Refusal { identity, reason: "outside", words: explain.crowded_outside(case) })
-      }
-      :unconvinced | :measuring => {}
+    if not @is_candidate(job) { continue }
+    case = @case_for(job, protected)
+    verdict = judge(case)
+    if verdict is :demote(demotion) and not waits_for_session(job, verdicts) {
+      allowed.push(demotion)
+    } else if verdict is not :unconvinced {
+      refusals.append(refusals_for(case, verdict, verdict_on_session_of(job, verdicts)))
     }
   }
 
-  Review { chosen: allowed.max_by(demotion => demotion.case.weight()), refusals }
+  chosen = choose(allowed.max_by(demotion => demotion.case.weight()), @best_step(verdicts))
+  Review { chosen, refusals }
+}
+
+fn Watcher.best_step(self, verdicts: Verdicts) -> Step? {
+  var best: Step? = none
+  for number, verdict in verdicts {
+    :lower(step) = verdict else continue
+    if @ledger.due.has(number) { continue }
+    if best is not some(other) or step.case.weight() > other.case.weight() { best = step }
+  }
+
+  best
+}
+
+fn choose(demotion: Demotion?, step: Step?) -> Choice? {
+  for_session = step else return :process(try demotion)
+  if demotion is some(own) and own.case.weight() > for_session.case.weight() {
+    :process(own)
+  } else {
+    :session(for_session)
+  }
+}
+
+// Why a convincing job takes no step of its own, and why its session takes none.
+fn refusals_for(case: Case, own: policy.Verdict, session: sessions.Verdict?) -> List<Refusal> {
+  var reasons = List<(Text, Text)>()
+  match session {
+    some(:lower(_)) => return []
+    some(:unconvinced_of(other)) => reasons.push(("others", explain.unconvinced_of(case, other)))
+    some(:held(hold)) => if case.session_exemption() is none {
+      reasons.push(("session: {hold.kind()}", explain.held(case, hold)))
+    }
+    some(:lowest_priority) => reasons.push(("session: lowest", explain.lowest_session(case)))
+
+    // If it has any readings, the session may well be lowered in a look or two.
+    some(:uncrowded) => if not case.job.session_contention.readings.is_empty() { return [] }
+    none => {}
+  }
+
+  if session is not some(:unconvinced_of(_)) {
+    match own {
+      :exempt(why) => reasons.push(("{why}", explain.exemption(case, why)))
+      :uncrowded => reasons.push(("uncrowded", explain.uncrowded(case)))
+      :crowded_outside => reasons.push(("outside", explain.crowded_outside(case)))
+      :demote(_) | :unconvinced | :measuring => {}
+    }
+  }
+
+  reasons.map(((reason, words)) => Refusal { identity: case.job.process.identity, reason, words })
 }
 
 // Returns the lines that it logged, for printing.
@@ -328,6 +498,20 @@ fn Watcher.demote(edit self, demotion: Demotion) -> List<Text> {
   [line]
 }
 
+// Returns the lines that it logged, for printing.
+fn Watcher.lower_session(edit self, step: Step) -> List<Text> {
+  line = @log(explain.step(step, @settings.is_dry_run))
+  @tracker.note_step(step.roster.number)
+  members = Set.of(step.roster.members.map(member => member.case.job.process.identity))
+  @explained.retain(((identity, _)) => not members.has(identity))
+
+  if not @settings.is_dry_run {
+    @ledger.lower(step) catch e { return [line, @log(explain.step_setback(step, "{e}"))] }
+  }
+
+  [line]
+}
+
 fn Watcher.explain_once(edit self, refusal: Refusal) {
   key = (refusal.identity, refusal.reason)
   if @explained.has(key) { return }
@@ -337,7 +521,11 @@ fn Watcher.explain_once(edit self, refusal: Refusal) {
 
 // Returns the line that it logged.
 fn Watcher.log(self, words: Str) -> Text {
-  line = "{@settings.zone.format("%Y-%m-%d %H:%M:%S", Clock.now())} {words}"
+  line = dated(words, Clock.now(), @settings.zone)
   state.log_decision(line)
   line
+}
+
+fn dated(words: Str, time: Moment, local: zone.Zone) -> Text {
+  "{local.format("%Y-%m-%d %H:%M:%S", time)} {words}"
 }

@@ -34,6 +34,7 @@ data Program {
   has_window: Bool = false,
   user: Int = 1000,
   session: Int = 1,
+  has_terminal: Bool = false,  // It's in the background there.
   cgroups: Text = "0::/",
   running_ms: Int = 0,
   waiting_ms: Int = 0,
@@ -43,8 +44,9 @@ fn publish(program: Program) {
   Program { pid, name, start_time, parent, user, running_ms, waiting_ms, .. } = program
   state = if program.is_busy { "R" } else { "S" }
   nice = Kernel.nice.get(pid) else 0
-  stat = "{pid} ({name}) {state} {parent} 0 0 0 -1 {"0 ".repeat(10)}{nice} 1 0 {start_time} "
-    + "0 ".repeat(23)
+  terminal = if program.has_terminal { 34816 } else { 0 }
+  stat = "{pid} ({name}) {state} {parent} 0 {program.session} {terminal} -1 {"0 ".repeat(10)}"
+    + "{nice} 1 0 {start_time} {"0 ".repeat(23)}"
   for folder in ["/proc/{pid}", "/proc/{pid}/task/{pid}"] {
     Fs.files["{folder}/stat"] = stat.bytes
     Fs.files["{folder}/status"] = "\nUid:\t{user}\t{user}\nvoluntary_ctxt_switches:\t0\n".bytes
@@ -53,7 +55,9 @@ fn publish(program: Program) {
   }
 
   Fs.files["/proc/{pid}/cmdline"] = "{name}\0{program.script else ""}".bytes
-  Fs.files["/proc/{pid}/autogroup"] = "/autogroup-{program.session} nice 0\n".bytes
+  Kernel.session_of[pid] = program.session
+  session_nice = Kernel.session_nice.get_or_insert(program.session, 0)
+  Fs.files["/proc/{pid}/autogroup"] = "/autogroup-{program.session} nice {session_nice}\n".bytes
   Fs.files["/proc/{pid}/fd/3"] = []
   Kernel.links["{pid}/exe"] = link_to("/usr/bin/{name}")
   Kernel.links["{pid}/fd/3"] = link_to(if program.has_window { "socket:[11]" } else { "/dev/null" })
@@ -720,4 +724,171 @@ test "whenever it's killed, and whatever the disk does, a job that it has spared
   )
 
   expect Kernel.nice.is_empty()
+}
+
+const tiles = Program { pid: 40, name: "sh", script: "tiles.sh", is_busy: false, session: 2 }
+const lone_work = Program { ..work, session: 2 }
+const tiles_work = Program { ..lone_work, parent: 40 }
+const second_job = Program { ..lone_work, pid: 42, script: "second.py" }
+
+fn with_sessions() -> Settings {
+  protection.protect(["rival.py"])
+  set_autogroups(true)
+  Settings { ..usual(), lowers_sessions: true }
+}
+
+fn watch_sessions(story: concurrent fn()) { watch_with(with_sessions(), story) }
+
+// The changes that were made, as each session's number and its new value.
+fn changes() -> List<(Int, Int)> {
+  Kernel.set_session.calls.filter_map(call => {
+    if call.result == :done { (call.args.session, Int(call.args.to)) } else { none }
+  })
+}
+
+fn times_logged(words: Str) -> Int { (Fs.files.get(log_file) else []).utf8_lossy().count(words) }
+
+test "a job's session goes down in steps, each on new evidence, and goes back at the end" {
+  sim.set_max_delay(0ms)  // The times in the log are exact.
+  watch_sessions(() => {
+    var programs: List<Program> = [lone_work, rival]
+    for nice in [0, 5, 10, 15, 19, 19, 19] {
+      continue_programs(edit programs, 40s)
+      expect Kernel.session_nice[2] == nice
+    }
+  })
+
+  expect changes() == [(2, 5), (2, 10), (2, 15), (2, 19), (2, 0)] and Kernel.nice.is_empty()
+  expect has_logged(
+    "Lowering the session of python3 work.py (pid 41), with 1 process, from nice 0 to 5: processes "
+      + "outside it waited 7.5s for a CPU in the last 15s. Evidence 100 of 100: 66 for 40s in"
+  )
+  expect times_logged("(pid 41) alone: it already has the lowest priority") == 1
+  expect Console.print.calls.size == decisions().size
+}
+
+test "a dry run keeps proposing the first of them" {
+  settings = Settings { ..with_sessions(), is_dry_run: true }
+  watch_with(settings, () => run_programs([lone_work, rival], 100s))
+  proposal = "Would lower the session of python3 work.py (pid 41), with 1 process, from nice 0 to 5"
+  expect lines_about_work() == [proposal, proposal] and Kernel.set_session never called
+}
+
+test "a shell that's running a script goes along with its job, even one at nice 19" {
+  Kernel.nice[41] = 19
+  watch_sessions(() => run_programs([tiles, tiles_work, rival], 1m))
+  expect lines_about_work()[0]
+    == "Lowering the session of python3 work.py (pid 41), with 2 processes, from nice 0 to 5"
+  expect changes() == [(2, 5), (2, 0)]
+}
+
+table Obstacle   | words: Str {
+  known_launcher | "sh tiles.sh (pid 40) is in it, and it's known to launch interactive programs"
+  inline_code    | "sh (pid 40) is in it, and it's known to launch interactive programs"
+  protected      | "python3 backup.py (pid 43) is in it, and it is, starts or was started by backup"
+  other_user     | "cat (pid 43) is in it, and it isn't yours"
+  terminal       | "it has a controlling terminal"
+  out_of_scope   | "cat (pid 43) is in it, and it's outside --under"
+  raised         | "it was given a higher priority on purpose"
+  unreadable     | "cat (pid 43) is in it, and there's no telling which scheduling group"
+  watcher        | "the watcher is in it"
+}
+
+test "whatever holds a session back, it stays as it is, and the log says why once" {
+  obstacle = each(Obstacle.all)
+  var settings = with_sessions(), programs: List<Program> = [tiles, tiles_work, rival]
+  cat = Program { pid: 43, name: "cat", is_busy: false, session: 2 }
+  protection.protect(["backup.py"])
+  match obstacle {
+    :known_launcher =>
+      Fs.files[history_file] = `{"commands":{"sh tiles.sh":{"launches_interactive":true}}}`.bytes
+    :inline_code => programs[0].script = "-c\0python3 work.py; true"
+    :protected => programs.push(Program { ..cat, name: "python3", script: "backup.py" })
+    :other_user => programs.push(Program { ..cat, user: 1001 })
+    :terminal => for at in 0..2 { programs[at].has_terminal = true }
+    :out_of_scope => {
+      programs.push(cat)
+      settings.under = Identity { pid: 40, start_time: 0 }
+    }
+    :raised => Kernel.session_nice[2] = -1
+    :unreadable => {
+      programs.push(cat)
+      Fs.denied = ["/proc/43/autogroup"]
+    }
+    :watcher => programs.push(Program { ..cat, pid: unix.Process.pid() })
+  }
+
+  watch_with(settings, () => run_programs(programs, 3m))
+  expect Kernel.set_session never called and Kernel.nice.is_empty()
+  expect times_logged("the session of") == 1
+  expect has_logged("Leaving the session of python3 work.py (pid 41) alone: {obstacle.words}")
+}
+
+test "it also stays if those that wait are lower, or its value doesn't apply to the job" {
+  var settings = with_sessions(), programs: List<Program> = [tiles, tiles_work, rival]
+  match each(0..3) {
+    0 => Kernel.session_nice[1] = 10
+    1 => {
+      make_cgroup("/tiles", has_cpu: true)
+      programs[1].cgroups = "0::/tiles"
+    }
+    else => {
+      set_autogroups(false)
+      settings.is_dry_run = true
+    }
+  }
+
+  watch_with(settings, () => run_programs(programs, 3m))
+  expect Kernel.set_session never called and Kernel.nice.is_empty()
+  expect not has_logged("the session of")
+}
+
+test "jobs that share a session wait for each other's evidence, and all have to gather it again" {
+  watch_sessions(() => {
+    var programs: List<Program> = [lone_work, rival]
+    continue_programs(edit programs, 25s)
+    programs.push(second_job)
+    continue_programs(edit programs, 45s)
+    expect changes().is_empty() and times_logged("second.py (pid 42) is busy in it too") == 1
+    continue_programs(edit programs, 5s)
+    expect changes() == [(2, 5)]
+    continue_programs(edit programs, 35s)
+    expect changes() == [(2, 5)]
+    continue_programs(edit programs, 5s)
+    expect changes() == [(2, 5), (2, 10)]
+  })
+
+  expect Kernel.nice.is_empty()
+}
+
+test "a job takes a step of its own if its session is in nobody's way, or can take none" {
+  (is_crowded, has_terminal, nice) = each((false, false, 0), (true, true, 0), (true, false, 19))
+  Kernel.session_nice[2] = nice
+  watch_sessions(() => {
+    var programs: List<Program> = [
+      Program { ..lone_work, has_terminal },
+      Program { ..rival, is_busy: is_crowded },
+    ]
+    continue_programs(edit programs, 25s)
+    programs.push(second_job)
+    continue_programs(edit programs, 25s)
+  })
+
+  expect Kernel.nice == Map.of_pairs([(41, 5)]) and Kernel.set_session never called
+}
+
+test "there's one demotion at a look, for the most convincing job, whichever kind it is" {
+  favored = each("python3 work.py", "ffmpeg")
+  Fs.files[history_file] = (`{"commands":{"` + favored + `":{"runs":["background"]}}}`).bytes
+  watch_sessions(() => run_programs([lone_work, encoder, rival], 55s))
+  expect (changes().is_empty(), Kernel.nice.is_empty())
+    == (favored == "ffmpeg", favored != "ffmpeg")
+}
+
+test "no session is lowered while the log can't be written, and a refusal is logged" {
+  is_refused = each(false, true)
+  Fs.files[log_file] = []
+  if is_refused { Kernel.refuses = true } else { Fs.denied = [log_file] }
+  watch_sessions(() => run_programs([lone_work, rival], 1m))
+  expect changes().is_empty() and has_logged("Couldn't finish lowering the session") == is_refused
 }
