@@ -31,7 +31,7 @@ The spec is a short brief. Where it's silent, the program takes the side that de
 - A shell's script is a file if it's named on the command line, and isn't in /dev/fd, /proc or standard input. With fish and nu, no option may come before it. Launchers that aren't shells, such as sudo and tmux, always hold a session back.
 - A session's step spends the evidence and the readings even if the system refuses it. It isn't made unless it could first be saved in sessions.json.
 - A session that's due to be put back stays due until the system allows it, and takes no step meanwhile. That's tried at each look. If the system still refuses when the watcher stops, it's left to the next one.
-- A session is put back before the log says so. A line that can't be written then is written at a later look, or only printed if the watcher is starting or stopping.
+- A session is put back before the log says so. A line that can't be written then is written at a later look, or only printed if the watcher is starting or stopping, or its look has failed.
 - A session's value counts as someone else's if it isn't the one that the watcher gave it. A change that's undone before the watcher sees it doesn't count.
 - Cgroups that the CPU controller doesn't reach don't divide processes, and autogroups only apply in the root CPU cgroup. A process's group is unknown if its threads are in different ones. Its waiting counts for nobody while its group is unknown, or at the look after it has moved.
 - A job is said to crowd other groups if their waiting, at any priority, would make a reading crowded, and its own group's doesn't.

@@ -31,7 +31,8 @@ pub type Ledger {
   pub readonly lowered: LoweredSessions = Map(),
   pub readonly due: Map<Int, Release> = Map(),  // To be put back, as soon as the system allows.
   pub readonly notes: List<Note> = [],
-  refused: Set<Int> = Set(),  // So that a refusal is noted once.
+  idle_looks: Map<Int, Size> = Map(),  // In a row, up to the latest.
+  refused: Set<Int> = Set(),           // So that a refusal is noted once.
   is_saved: Bool = true,
 }
 
@@ -101,8 +102,42 @@ fn Ledger.record(edit self, number: Int, take lowered: Lowered) {
 fn Ledger.forget(edit self, number: Int) {
   _ = @lowered.swap_remove(number)
   _ = @due.swap_remove(number)
+  _ = @idle_looks.swap_remove(number)
   _ = @refused.swap_remove(number)
   @is_saved = false
+}
+
+const idle_looks_needed = 3
+
+// Finds those that are due to be put back, and lets go of those that someone else has changed.
+pub fn Ledger.observe(edit self, rosters: Map<Int, Roster>) {
+  require every number, _ in @lowered { rosters.has(number) }
+  claim every number, _ in @lowered {
+    rosters.get(number) is some(roster) and (@due.has(number) or not roster.is_held())
+  }
+
+  for number in @lowered.keys() { @observe_one(number, rosters[number]) }
+}
+
+fn Ledger.observe_one(edit self, number: Int, roster: Roster) {
+  lowered = @lowered[number]
+  if roster.nice() is some(nice) and lowered.values != [nice] {
+    if not lowered.values.has(nice) {
+      @note(explain.given_up(lowered, nice))
+      return @forget(number)
+    }
+
+    // A step was cut short, and now it's known how that turned out.
+    @record(number, Lowered { ..lowered, values: [nice] })
+    if not @lowered.has(number) { return }
+  }
+
+  @idle_looks[number] = if roster.is_busy() { 0 } else { (@idle_looks.get(number) else 0) + 1 }
+  if roster.hold() is some(hold) {
+    _ = @due.get_or_insert(number, :held(hold))
+  } else if @idle_looks[number] >= idle_looks_needed {
+    _ = @due.get_or_insert(number, :idle)
+  }
 }
 
 pub fn Ledger.release_all(edit self, reason: Release) {
@@ -123,6 +158,7 @@ pub fn Ledger.put_back(edit self) {
 fn Ledger.put_back_one(edit self, number: Int) {
   lowered = @lowered[number]
   match autogroup.change_any_way(number, lowered.values, lowered.original) {
+    :changed_from(nice) if nice == lowered.original => {}  // Its first step was never made.
     :changed_from(nice) => @note(explain.put_back(lowered, nice, @due[number]))
     :differs(nice) => @note(explain.given_up(lowered, nice))
     :gone => {}

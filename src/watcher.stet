@@ -36,6 +36,7 @@ type Watcher {
   ledger: Ledger,
   own_session: Int?,
   tracker: Tracker = Tracker.new(),
+  has_looked: Bool = false,  // In this turn.
   last_protected: List<Text> = [],
   explained: Set<(Identity, Text)> = Set(),  // So that a reason for leaving a job is given once.
 }
@@ -141,7 +142,15 @@ spec fn is_starter_in(history: History, case: Case) -> Bool {
 fn Watcher.take_whole_turn(edit self) {
   claim before priority.lower(demotion) { not is_starter_in(old @history, demotion.case) }
 
-  tasks.uncanceled(forever, () => @take_turn())
+  @has_looked = false
+  tasks.uncanceled(forever, () => @take_turn()) catch e {
+    // Anything might have come into a lowered session. `e` is the failure to report.
+    if not @has_looked {
+      put_all_back(edit @ledger, :blind, @settings.zone) catch _ {}
+    }
+
+    fail e
+  }
 }
 
 fn Watcher.take_turn(edit self) {
@@ -217,15 +226,13 @@ fn Watcher.take_turn(edit self) {
   protected = protection.load()
   @look(protected)
 
-  // Nothing slow comes between the look and the demotion.
-  Review { chosen, refusals } = @review(protected, @judge_sessions(@rosters(protected)))
-  lines = {
-    match chosen {
-      none => List<Text>()
-      some(:process(demotion)) => @demote(demotion)
-      some(:session(step)) => @lower_session(step)
-    }
-  } catch e {
+  rosters = @rosters(protected)
+  @ledger.observe(rosters)
+  Review { chosen, refusals } = @review(protected, @judge_sessions(rosters))
+
+  // Only this comes between the look and the demotion, since it mustn't depend on the log.
+  @ledger.put_back()
+  lines = (@log_notes() + @act_on(chosen)) catch e {
     @save()  // The log may stay unwritable until the watcher is stopped.
     fail e
   }
@@ -251,6 +258,7 @@ fn Watcher.look(edit self, protected: [Text]) {
   processes = scan.all()
   elapsed: Elapsed = max((now - @last_look).ms(), 1)  // Only the first look can take no time.
   @last_look = now
+  @has_looked = true
   look = Look { processes, elapsed, protected }
   @tracker.observe(look, @saved_marks, @settings.patience, edit @history)
   @explained.retain(((identity, _)) => @tracker.jobs.has(identity))
@@ -330,14 +338,18 @@ fn Watcher.case_for(self, job: Job, protected: [Text]) -> Case {
   Case { job, reputation, protected: copy protected, patience: @settings.patience }
 }
 
-// The sessions that might be lowered, by their numbers.
+// The sessions that have been lowered or might be, by their numbers.
 fn Watcher.rosters(self, protected: [Text]) -> Map<Int, Roster> {
-  var rosters = Map<Int, Roster>()
-  if not @settings.lowers_sessions { return rosters }
-  for _, job in @tracker.jobs {
-    if @is_candidate(job) and job.process.session?.number is some(number) {
-      rosters[number] = Roster { number, members: [], has_watcher: number == @own_session }
+  var numbers = @ledger.lowered.keys()
+  if @settings.lowers_sessions {
+    for _, job in @tracker.jobs {
+      if @is_candidate(job) and job.process.session is some(its) { numbers.push(its.number) }
     }
+  }
+
+  var rosters = Map<Int, Roster>()
+  for number in numbers {
+    rosters[number] = Roster { number, members: [], has_watcher: number == @own_session }
   }
 
   for _, job in @tracker.jobs {
@@ -470,7 +482,15 @@ fn refusals_for(case: Case, own: policy.Verdict, session: sessions.Verdict?) -> 
   reasons.map(((reason, words)) => Refusal { identity: case.job.process.identity, reason, words })
 }
 
-// Returns the lines that it logged, for printing.
+// This and those that it calls return the lines that they logged, for printing.
+fn Watcher.act_on(edit self, chosen: Choice?) -> List<Text> {
+  match chosen {
+    none => []
+    some(:process(demotion)) => @demote(demotion)
+    some(:session(step)) => @lower_session(step)
+  }
+}
+
 fn Watcher.demote(edit self, demotion: Demotion) -> List<Text> {
   // The last line to be logged is this demotion's explanation.
   claim before priority.lower(lowered) {
@@ -498,7 +518,6 @@ fn Watcher.demote(edit self, demotion: Demotion) -> List<Text> {
   [line]
 }
 
-// Returns the lines that it logged, for printing.
 fn Watcher.lower_session(edit self, step: Step) -> List<Text> {
   line = @log(explain.step(step, @settings.is_dry_run))
   @tracker.note_step(step.roster.number)
@@ -510,6 +529,14 @@ fn Watcher.lower_session(edit self, step: Step) -> List<Text> {
   }
 
   [line]
+}
+
+// Returns the lines that it logged. If they can't be written, they're kept for the next look.
+fn Watcher.log_notes(edit self) -> List<Text> {
+  lines = @ledger.notes.map(note => dated(note.words, note.time, @settings.zone))
+  if not lines.is_empty() { state.log_decision(lines.join("\n")) }
+  @ledger.clear_notes()
+  lines
 }
 
 fn Watcher.explain_once(edit self, refusal: Refusal) {

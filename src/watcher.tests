@@ -892,3 +892,147 @@ test "no session is lowered while the log can't be written, and a refusal is log
   watch_sessions(() => run_programs([lone_work, rival], 1m))
   expect changes().is_empty() and has_logged("Couldn't finish lowering the session") == is_refused
 }
+
+// Runs tiles.sh, its job and a rival until their session has been lowered by this many steps.
+fn lower_tiles(steps: Int) -> List<Program> {
+  var programs: List<Program> = [tiles, tiles_work, rival]
+  while changes().size < steps { continue_programs(edit programs, 1s) }
+  programs
+}
+
+// Goes on until the watcher has finished its next look.
+fn continue_for_a_look(edit programs: List<Program>) {
+  looks = Kernel.unix_sockets.calls.size
+  while Kernel.unix_sockets.calls.size == looks { continue_programs(edit programs, 1s) }
+  continue_programs(edit programs, 1s)
+}
+
+fn end(pid: Int, edit programs: List<Program>) {
+  programs.retain(program => program.pid != pid)
+  io.remove_tree("/proc/{pid}")
+  _ = Kernel.session_of.swap_remove(pid)
+}
+
+table Arrival | words: Str {
+  window      | "sh tiles.sh (pid 40) is in it, and it's known to launch interactive programs"
+  protection  | "sh tiles.sh (pid 40) is in it, and it is, starts or was started by work.py"
+  other_user  | "gnucash (pid 43) is in it, and it isn't yours"
+  terminal    | "it has a controlling terminal"
+}
+
+test "a session is put back at the first look that finds it held back, even with no log" {
+  (arrival, is_log_stuck) = (each(Arrival.all), each(false, true))
+  Kernel.session_nice[2] = 3
+  watch_sessions(() => {
+    var programs = lower_tiles(2)
+    if is_log_stuck { Fs.denied = [log_file] }
+    viewer = Program { ..accounts, pid: 43, parent: 40, session: 2, is_busy: false }
+    match arrival {
+      :window => programs.push(viewer)
+      :protection => protection.protect(["work.py"])
+      :other_user => programs.push(Program { ..viewer, user: 1001 })
+      :terminal => programs[0].has_terminal = true
+    }
+
+    continue_for_a_look(edit programs)
+    expect Kernel.session_nice[2] == 3 and Log.lines.size == if is_log_stuck { 1 } else { 0 }
+    Fs.denied = []
+    continue_programs(edit programs, 2m)
+  })
+
+  expect changes() == [(2, 8), (2, 13), (2, 3)]
+  expect times_logged("work.py (pid 41) back from nice 13 to 3: {arrival.words}") == 1
+  expect Console.print.calls.size == decisions().size
+}
+
+test "or once nothing in it has been busy for three looks in a row" {
+  watch_sessions(() => {
+    var programs = lower_tiles(1)
+    for is_busy in [false, false, true] {
+      programs[1].is_busy = is_busy
+      continue_for_a_look(edit programs)
+    }
+
+    end(41, edit programs)
+    for nice in [5, 5, 0] {
+      continue_for_a_look(edit programs)
+      expect Kernel.session_nice[2] == nice
+    }
+  })
+
+  expect has_logged("back from nice 5 to 0: nothing in it has been busy for three looks.")
+}
+
+test "or if a look fails, since there's no telling what it would have found" {
+  watch_sessions(() => {
+    var programs = lower_tiles(1)
+    if each(false, true) { Fs.denied = [list_file] } else { Kernel.sockets = none }
+    continue_programs(edit programs, 6s)
+    expect Kernel.session_nice[2] == 0 and has_logged("back from nice 5 to 0: a look failed")
+  })
+}
+
+test "or if autogroups are turned off" {
+  watch_sessions(() => {
+    var programs = lower_tiles(1)
+    set_autogroups(false)
+    continue_for_a_look(edit programs)
+    expect Kernel.session_nice[2] == 0
+  })
+}
+
+test "if the system refuses, it's tried at each look, even once the reason has gone" {
+  watch_sessions(() => {
+    var programs = lower_tiles(1)
+    Kernel.refuses = true
+    programs[0].has_terminal = true
+    continue_for_a_look(edit programs)
+    programs[0].has_terminal = false
+    continue_programs(edit programs, 1m)
+    expect times_logged("Couldn't put the session") == 1 and times_logged("Lowering") == 1
+    Kernel.refuses = false
+    continue_for_a_look(edit programs)
+    expect changes() == [(2, 5), (2, 0)]
+  })
+}
+
+test "a value that someone else has set is theirs, and is what a later step goes back to" {
+  theirs = each(0, 12)
+  watch_sessions(() => {
+    var programs = lower_tiles(1)
+    Kernel.session_nice[2] = theirs
+    continue_programs(edit programs, 50s)
+  })
+
+  expect changes() == [(2, 5), (2, theirs + 5), (2, theirs)]
+  expect times_logged("Leaving the session of python3 work.py (pid 41) at nice {theirs}") == 1
+}
+
+test "and stays theirs if they then set it to the watcher's value" {
+  watch_sessions(() => {
+    var programs = lower_tiles(1)
+    for nice in [12, 5] {
+      Kernel.session_nice[2] = nice
+      continue_for_a_look(edit programs)
+    }
+  })
+
+  expect Kernel.session_nice[2] == 5
+}
+
+const sessions_file = "/home/clerk/.local/state/sure-enough/sessions.json"
+
+test "a session that has ended is forgotten, and nothing passes to one that has its pids" {
+  watch_sessions(() => {
+    var programs = lower_tiles(1)
+    Kernel.session_nice[3] = 5
+    for at in 0..2 {
+      programs[at] = Program { ..programs[at], session: 3, start_time: 900 }
+    }
+
+    continue_for_a_look(edit programs)
+    expect not Fs.files.has(sessions_file)
+  })
+
+  expect changes() == [(2, 5)]
+}
