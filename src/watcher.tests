@@ -1036,3 +1036,118 @@ test "a session that has ended is forgotten, and nothing passes to one that has 
 
   expect changes() == [(2, 5)]
 }
+
+fn four_sessions() -> List<Program> {
+  [2, 3, 4, 5].map(session => Program { ..work, pid: 40 + session, session }) + [rival]
+}
+
+fn four_values() -> List<Int> {
+  [2, 3, 4, 5].map(session => Int(Kernel.session_nice[session]))
+}
+
+// Stops the watcher once all four are at 5, and returns what it had saved by then.
+fn lower_four_sessions() -> List<u8> {
+  watch_sessions(() => {
+    var programs = four_sessions()
+    while changes().size < 4 { continue_programs(edit programs, 1s) }
+    continue_programs(edit programs, 1s)
+    Fs.files["/kept"] = Fs.files[sessions_file]
+    expect four_values() == [5, 5, 5, 5]
+  })
+
+  Fs.files["/kept"]
+}
+
+test "all of the sessions are put back before it stops, though they have to take turns" {
+  _ = lower_four_sessions()
+  expect four_values() == [0, 0, 0, 0] and not Fs.files.has(sessions_file)
+  expect Kernel.set_session.calls.any(call => call.result == :too_soon)
+}
+
+// Leaves the machine as if the watcher had been killed, and one session then changed by hand.
+fn leave_four_lowered() {
+  Fs.files[sessions_file] = lower_four_sessions()
+  for session, nice in [5, 5, 5, 12] { Kernel.session_nice[2 + session] = nice }
+}
+
+test "after a kill, the next watcher puts back what's still its own, unless it's a dry run" {
+  leave_four_lowered()
+  settings = Settings { ..usual(), lowers_sessions: each(false, true) }
+  watch_with(Settings { ..settings, is_dry_run: true }, () => run_programs(four_sessions(), 10s))
+  expect four_values() == [5, 5, 5, 12]
+  watch_with(settings, () => {
+    run_programs(four_sessions(), 2s)
+    expect four_values() == [0, 0, 0, 12] and times_logged("an earlier watcher left it") == 3
+  })
+}
+
+test "even if it can't write the log, or can't go on" {
+  leave_four_lowered()
+  if each(false, true) {
+    Fs.denied = [log_file]
+    watch_during(() => run_programs(four_sessions(), 2s))
+  } else {
+    Fs.files[each(history_file, marks_file)] = "\{".bytes
+    expect run(usual()) fails error.Error { .. }
+  }
+
+  expect four_values() == [0, 0, 0, 12]
+}
+
+test "or has to keep trying, with or without autogroups" {
+  leave_four_lowered()
+  set_autogroups(each(true, false))
+  Kernel.refuses = true
+  watch_during(() => run_programs(four_sessions(), 10s))
+  watch_during(() => {
+    var programs = four_sessions()
+    continue_programs(edit programs, 10s)
+    Kernel.refuses = false
+    continue_for_a_look(edit programs)
+    expect four_values() == [0, 0, 0, 12]
+  })
+}
+
+test "but not after a reboot, when other sessions have those numbers" {
+  leave_four_lowered()
+  Fs.files[boot_file] = "e40066bf\n".bytes
+  watch_sessions(() => run_programs(four_sessions(), 10s))
+  expect four_values() == [5, 5, 5, 12]
+}
+
+test "a damaged record of sessions stops it, and is kept" {
+  Fs.files[sessions_file] = "\{".bytes
+  expect run(usual()) fails error.Error { .. }
+  watch_with(Settings { ..usual(), is_dry_run: true }, () => run_programs([encoder], 2s))
+  expect Fs.files[sessions_file] == "\{"
+}
+
+test "whenever it's killed, and whatever fails, every session goes back to just what it was" {
+  settings = Settings { ..with_sessions(), interval: 1s, patience: 1000 }
+  programs = [lone_work, Program { ..work, pid: 42, session: 3 }, rival]
+  Kernel.session_nice[2] = 3
+  boot_if_off()
+  simulate(
+    () => tasks.cancel_when(
+      () => sim.with_crashes(() => {
+        run(settings) catch _ {}
+      }),
+      () => for tick in 0..50 {
+        for program in programs {
+          publish(Program {
+            ..program,
+            has_terminal: program.pid == 42 and tick >= 40,
+            running_ms: 83 * tick,
+            waiting_ms: 167 * tick,
+          })
+        }
+
+        _ = tasks.sleep(250ms)
+      },
+    )
+  )
+
+  watch_during(() => { _ = tasks.sleep(3s) })
+  expect [1, 2, 3].map(session => Kernel.session_nice[session]) == [0, 3, 0]
+  expect Kernel.nice.is_empty()
+}
