@@ -6,6 +6,7 @@ import system
 import zone
 import ./explain
 import ./kernel { Kernel }
+import ./printer
 import ./priority
 import ./process { Identity, Pid }
 import ./protection
@@ -32,6 +33,7 @@ data Watch {
   interval: Interval = 5s,  // the time between looks
   patience: Patience = 3m,  // how much evidence each step needs, in time spent in long bursts
   under: Pid?,              // only demote this process and its descendants
+  sessions: Bool,           // also lower a background job's whole session, and put it back
   dry_run: Bool,            // say what would be demoted, and change no priority
 }
 
@@ -62,10 +64,27 @@ fn watch(options: Watch) {
     under: if options.under is some(pid) { identify(pid) } else { none },
     is_dry_run: options.dry_run,
     zone: zone.local(system.time_zone()),
+    lowers_sessions: options.sessions,
   }
 
+  if options.sessions { return watch_sessions(settings) }
   (_, received) = sockets.until_signal([:int, :term, :hup], 5s, () => watcher.run(settings))
   if received is some(signal) { Signals.exit_with_signal(signal) }
+}
+
+// It has to get as far as putting the sessions back, which takes 100 ms for each.
+fn watch_sessions(settings: watcher.Settings) {
+  (is_output_open, received) = sockets.until_signal(
+    [:int, :term, :hup, :quit, :xcpu],
+    forever,
+    () => { printer.run_watcher(settings) },
+  )
+
+  if received is some(signal) {
+    Signals.exit_with_signal(signal)
+  } else if not is_output_open {
+    Signals.exit_with_signal(:pipe)
+  }
 }
 
 fn show_history() {
