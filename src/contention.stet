@@ -153,9 +153,33 @@ pub fn Waits.session_reading_for(self, identity: Identity) -> Reading {
   if group is some(:autogroup(_)) and session is some(known) and known.nice is some(nice) {
     inside = if @in_session.get(known.number) is some(up_to) { up_to[nice + 20] } else { 0 }
     others_waiting = @in_all_sessions[nice + 20] - inside
+    prove @in_all_sessions[nice + 20]
+      == @loads.entry_list().sum(entry => entry.value.waited_in_sessions_up_to(nice))
+    prove inside == @loads.entry_list().sum(entry => {
+      is_in_it = entry.value.session?.number == known.number
+      if is_in_it { entry.value.waited_in_sessions_up_to(nice) } else { 0 }
+    })
+
+    proof waiting_is_inside_or_outside(@loads.entry_list(), known.number, nice)
   }
 
   Reading { elapsed: usage.elapsed, own_waiting: usage.waiting_up_to(19), others_waiting }
+}
+
+proof fn waiting_is_inside_or_outside(entries: [MapEntry<Identity, Load>], number: Int, nice: Int) {
+  claim entries.sum(entry => entry.value.waited_in_sessions_up_to(nice))
+    == entries.sum(entry => {
+      is_in_it = entry.value.session?.number == number
+      if is_in_it { entry.value.waited_in_sessions_up_to(nice) } else { 0 }
+    })
+      + entries.sum(entry => {
+        is_in_it = entry.value.session?.number == number
+        if is_in_it { 0 } else { entry.value.waited_in_sessions_up_to(nice) }
+      })
+
+  if not entries.is_empty() {
+    waiting_is_inside_or_outside(entries[..entries.size - 1], number, nice)
+  }
 }
 
 pub data Reading {

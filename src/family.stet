@@ -182,6 +182,18 @@ pub fn mark(edit jobs: Jobs, processes: Processes, protected: [Text]) {
     lineage_is_handed_down(inherited[identity], identity, old jobs, marked, processes)
   }
 
+  prove every identity, job in inherited {
+    has_protection(job, identity, old jobs, processes, protected)
+  } by {
+    protection_is_handed_down(job, identity, old jobs, marked, processes, protected)
+  }
+
+  prove every identity, job in inherited {
+    jobs.has(identity)
+      and identical(jobs[identity].protected_above, job.protected_above)
+      and identical(jobs[identity].ancestors, job.ancestors)
+  }
+
   prove every identity, job in marked { is_protected_by_lineage(job, protected) } by {
     marking_covers_lineage(job, (old jobs)[identity], identity.pid, processes, protected)
   }

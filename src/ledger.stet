@@ -61,9 +61,9 @@ pub fn Ledger.lower(edit self, step: Step) {
 
   claim if succeeds {
     last Kernel.set_session returned :done
-      and @lowered.get(step.roster.number) is some(lowered)
-      and lowered.values == [step.to]
-      and lowered.original == (old self).start_of(step.roster.number, step.from)
+      and @start_of(step.roster.number, step.to)
+        == (old self).start_of(step.roster.number, step.from)
+      and (@lowered.get(step.roster.number) is not some(lowered) or lowered.values == [step.to])
   }
 
   (number, job) = (step.roster.number, step.case.job.process)
@@ -116,10 +116,33 @@ pub fn Ledger.observe(edit self, rosters: Map<Int, Roster>) {
     rosters.get(number) is some(roster) and (@due.has(number) or not roster.is_held())
   }
 
-  for number in @lowered.keys() { @observe_one(number, rosters[number]) }
+  numbers = @lowered.keys()
+  for at, number in numbers {
+    invariant every other, _ in @lowered {
+      (old @lowered).has(other)
+        and (numbers[at..].has(other) or @due.has(other) or not rosters[other].is_held())
+    }
+
+    @observe_one(number, rosters[number])
+  }
 }
 
 fn Ledger.observe_one(edit self, number: Int, roster: Roster) {
+  claim not @lowered.has(number) or @due.has(number) or not roster.is_held()
+  claim every other: Int {
+    other == number
+      or (@lowered.get(other) == (old @lowered).get(other)
+        and @due.has(other) == (old @due).has(other))
+  }
+
+  // It's only dropped if it was found at its original value, or at one that's someone else's.
+  claim if @lowered.get(number) is some(kept) {
+    kept.original == (old @lowered)[number].original
+  } else {
+    roster.nice() is some(nice)
+      and (nice == (old @lowered)[number].original or not (old @lowered)[number].values.has(nice))
+  }
+
   lowered = @lowered[number]
   if roster.nice() is some(nice) and lowered.values != [nice] {
     if not lowered.values.has(nice) {
@@ -148,6 +171,21 @@ pub fn Ledger.release_all(edit self, reason: Release) {
 
 // Puts back those that are due. One that the system refuses stays due.
 pub fn Ledger.put_back(edit self) {
+  // Each goes from a value that the watcher gave it to just what it was.
+  claim before Kernel.set_session(_, number, from, to) {
+    (old @due).has(number)
+      and (old @lowered).get(number) is some(lowered)
+      and lowered.values.has(from)
+      and to == lowered.original
+  }
+
+  // Every one is tried. It's only dropped once it's back, has ended or is someone else's.
+  claim every number, _ in old @due { autogroup.change_any_way(number: number) called }
+  claim every number, lowered in old @lowered {
+    autogroup.change_any_way(number: number) returned _
+      or (@lowered.get(number) == lowered and @due.has(number) == (old @due).has(number))
+  }
+
   for number in @due.keys() {
     @put_back_one(number) catch e {
       if @refused.add(number) { @note(explain.not_put_back(@lowered[number], "{e}")) }

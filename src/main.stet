@@ -6,6 +6,7 @@ import system
 import zone
 import ./explain
 import ./kernel { Kernel }
+import ./ledger
 import ./printer
 import ./priority
 import ./process { Identity, Pid }
@@ -17,6 +18,9 @@ import ./watcher
 
 // No priority is ever changed without a Demotion, whose claims are the program's rules.
 claim never uses Kernel.lower_thread except [priority.lower]
+
+// Nor is a session's, except by a Step or to put it back.
+claim never uses Kernel.set_session except [ledger.Ledger.lower, ledger.Ledger.put_back]
 
 // Learns which of your processes are background work, and lowers their priority when the machine is
 // crowded.
@@ -51,7 +55,11 @@ fn identify(pid: Pid) -> Identity {
 }
 
 fn watch(options: Watch) {
-  claim if options.dry_run { Kernel.lower_thread never called }
+  claim if options.dry_run {
+    Kernel.lower_thread never called and Kernel.set_session never called
+  }
+
+  claim if not options.sessions { ledger.Ledger.lower never called }
   claim before watcher.run(given) {
     given.patience == options.patience.ms()
       and given.interval == options.interval

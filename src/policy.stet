@@ -109,7 +109,30 @@ pub spec fn Case.holds_session_for(self, reason: Exemption) -> Bool {
     and not (reason is :launcher and is_mere_shell)
 }
 
+// What must never be slowed down, whatever the exemptions are.
+pub spec fn is_protected_or_in_use(job: Job, protected: [Text]) -> Bool {
+  job.process.contact is :window | :terminal
+    or job.was_interactive
+    or job.has_launched_interactive
+    or any command in protected {
+      job.process.answers_to(command)
+        or job.protected_above.has(command)
+        or job.protected_below.has(command)
+    }
+}
+
 pub spec fn Case.holds_session(self) -> Bool {
+  claim if is_protected_or_in_use(@job, @protected) or not @job.process.is_own { result }
+
+  prove @job.process.is_own or @holds_session_for(:not_own)
+  prove not (@job.was_interactive or @job.process.contact is :window)
+    or @holds_session_for(:interactive)
+  prove @job.process.contact is not :terminal or @holds_session_for(:foreground)
+  prove not @job.has_launched_interactive or @holds_session_for(:launcher)
+  prove every command in @protected {
+    @holds_session_for(:protected(command)) == @bears_out(:protected(command))
+  }
+
   any reason: Exemption { @holds_session_for(reason) }
 }
 

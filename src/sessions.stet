@@ -1,6 +1,6 @@
 // Decides whether a whole session may be lowered. Only this module can make a Step, and no session
 // is lowered without one.
-import ./policy { Case, Exemption, lowest, step_below }
+import ./policy { Case, Exemption, is_protected_or_in_use, lowest, step_below }
 import ./process { Nice, Process }
 
 pub data Member { case: Case, is_in_scope: Bool }
@@ -97,6 +97,12 @@ pub type Step {
   // enough evidence.
   claim is_in_the_way(@case) and any member in @roster.members { identical(member.case, @case) }
   claim @roster.is_convincing() and not @roster.is_held()
+
+  // All that it slows down is the user's own, and none of it is protected or in use.
+  claim every member in @roster.members {
+    member.case.job.process.is_own
+      and not is_protected_or_in_use(member.case.job, member.case.protected)
+  }
 
   // Whatever its history, that very run has been seen at work for a good while.
   claim 2 * (@case.job.evidence.solid + @case.job.evidence.choppy) >= @case.patience

@@ -354,23 +354,38 @@ pub fn Tracker.note_demotion(edit self, demoted: Identity) {
   @forget_contention()
 }
 
+pub spec fn Tracker.has_spent_session(self, session: Int) -> Bool {
+  every _, job in @jobs {
+    job.contention.readings.is_empty()
+      and job.session_contention.readings.is_empty()
+      and (job.process.session?.number != session or job.evidence.solid + job.evidence.choppy == 0)
+  }
+}
+
 // The same for a session's step, which spends the bursts of every job in it.
 pub fn Tracker.note_step(edit self, session: Int) {
+  claim @has_spent_session(session)
+
   claim have_same_keys(@jobs, old @jobs)
   claim every identity, job in @jobs {
     was = (old @jobs)[identity]
     job.has_marks_of(was)
       and identical(job.process, was.process)
-      and job.contention.readings.is_empty()
-      and job.session_contention.readings.is_empty()
-      and if job.process.session?.number == session {
-        job.evidence.solid + job.evidence.choppy == 0
-      } else {
-        job.evidence == was.evidence
-      }
+      and (job.process.session?.number == session or job.evidence == was.evidence)
   }
 
   for _, edit job in @jobs {
+    invariant have_same_keys(@jobs, old @jobs)
+    invariant every key, value in @jobs {
+      was = (old @jobs)[key]
+      identical(value, Job { ..was, evidence: value.evidence })
+        and if _rest.has(key) or was.process.session?.number != session {
+          value.evidence == was.evidence
+        } else {
+          value.evidence.solid + value.evidence.choppy == 0
+        }
+    }
+
     if job.process.session?.number == session { job.evidence.spend() }
   }
 

@@ -8,7 +8,7 @@ import ./history { History }
 import ./job { Job, SavedMarks }
 import ./kernel { Kernel }
 import ./ledger { Ledger, Release }
-import ./policy { Case, Demotion, judge }
+import ./policy { Case, Demotion, is_protected_or_in_use, judge }
 import ./priority
 import ./process { Identity, is_name_for }
 import ./protection
@@ -44,8 +44,15 @@ type Watcher {
 // Runs until it's canceled.
 pub fn run(settings: Settings) {
   claim if settings.is_dry_run { Kernel.lower_thread never called }
+  claim if settings.is_dry_run { Kernel.set_session never called }
+  claim if not settings.lowers_sessions { Ledger.lower never called }
+  claim never uses Ledger.lower except [Watcher.lower_session]
+  claim never uses Watcher.lower_session except [Watcher.take_turn]
   claim never uses priority.lower except [Watcher.demote]
   claim never uses Watcher.demote except [Watcher.take_turn]
+
+  // What an earlier watcher left lowered is put back even if the history is damaged.
+  claim before state.load_history() { put_all_back called }
 
   // A launcher that an earlier watcher saved is never demoted, however long this one runs.
   claim before priority.lower(demotion) {
@@ -59,7 +66,7 @@ pub fn run(settings: Settings) {
 
   _lock = state.lock()
   var ledger = if settings.is_dry_run { Ledger.new() } else { Ledger.load() }
-  put_all_back(edit ledger, :left_over, settings.zone) catch e { Log.line("sure-enough: {e}") }
+  put_all_back(edit ledger, :left_over, settings) catch e { Log.line("sure-enough: {e}") }
 
   history = state.load_history()
   spec loaded = history
@@ -92,13 +99,14 @@ pub fn run(settings: Settings) {
     last_problem = ""
   }
 
-  put_all_back(edit watcher.ledger, :stopping, settings.zone) catch e {
-    Log.line("sure-enough: {e}")
-  }
+  put_all_back(edit watcher.ledger, :stopping, settings) catch e { Log.line("sure-enough: {e}") }
 }
 
 // There may be no later look to try again at, or to write the log.
-fn put_all_back(edit ledger: Ledger, reason: Release, local: zone.Zone) {
+fn put_all_back(edit ledger: Ledger, reason: Release, settings: Settings) {
+  claim if settings.is_dry_run { Kernel.set_session never called }
+
+  if settings.is_dry_run { return }
   tasks.uncanceled(forever, () => {
     ledger.release_all(reason)
     ledger.put_back()
@@ -108,7 +116,7 @@ fn put_all_back(edit ledger: Ledger, reason: Release, local: zone.Zone) {
       ledger.put_back()
     }
 
-    lines = ledger.notes.map(note => dated(note.words, note.time, local))
+    lines = ledger.notes.map(note => dated(note.words, note.time, settings.zone))
     ledger.clear_notes()
     ledger.save() catch e {
       log_and_print(lines)
@@ -141,12 +149,13 @@ spec fn is_starter_in(history: History, case: Case) -> Bool {
 // Stopping partway could lose what was learned, or leave a demotion in the log that wasn't made.
 fn Watcher.take_whole_turn(edit self) {
   claim before priority.lower(demotion) { not is_starter_in(old @history, demotion.case) }
+  claim if old @settings.is_dry_run { Kernel.set_session never called }
 
   @has_looked = false
   tasks.uncanceled(forever, () => @take_turn()) catch e {
     // Anything might have come into a lowered session. `e` is the failure to report.
     if not @has_looked {
-      put_all_back(edit @ledger, :blind, @settings.zone) catch _ {}
+      put_all_back(edit @ledger, :blind, @settings) catch _ {}
     }
 
     fail e
@@ -155,6 +164,10 @@ fn Watcher.take_whole_turn(edit self) {
 
 fn Watcher.take_turn(edit self) {
   claim priority.lower.calls.size <= 1
+  claim Ledger.lower.calls.size <= 1
+  claim priority.lower never called or Ledger.lower never called
+  claim if old @settings.is_dry_run { Kernel.set_session never called }
+  claim if not old @settings.lowers_sessions { Ledger.lower never called }
   claim identical(@settings, old @settings)
 
   // However a turn ends, no launcher is forgotten, and no job loses a mark.
@@ -185,6 +198,7 @@ fn Watcher.take_turn(edit self) {
 
   // It's held until the demotion is made, but not while printing, which can block for ever.
   claim before priority.lower(_) { protection.unlock never called }
+  claim before Ledger.lower(_, _) { protection.unlock never called }
   claim before Console.print(_) { protection.unlock called }
 
   // Nor does saving wait for that.
@@ -222,16 +236,28 @@ fn Watcher.take_turn(edit self) {
     }
   }
 
+  // A session's step is judged on every process that the look found in the session.
+  claim before Watcher.lower_session(watcher, step) {
+    last protection.load returned protected and watcher.is_roster(step.roster, protected)
+  }
+
+  // Every look is followed by putting back what it found to be due, before the log can fail.
+  claim before Ledger.put_back(_) { Watcher.check_sessions returned _ }
+  claim if not old @settings.is_dry_run {
+    after scan.all() returned _ { Ledger.put_back called }
+  }
+
+  claim before state.log_decision(_) { old @settings.is_dry_run or Ledger.put_back called }
+
   lock = protection.lock()
   protected = protection.load()
   @look(protected)
 
-  rosters = @rosters(protected)
-  @ledger.observe(rosters)
+  rosters = @check_sessions(protected)
   Review { chosen, refusals } = @review(protected, @judge_sessions(rosters))
 
   // Only this comes between the look and the demotion, since it mustn't depend on the log.
-  @ledger.put_back()
+  if not @settings.is_dry_run { @ledger.put_back() }
   lines = (@log_notes() + @act_on(chosen)) catch e {
     @save()  // The log may stay unwritable until the watcher is stopped.
     fail e
@@ -338,8 +364,34 @@ fn Watcher.case_for(self, job: Job, protected: [Text]) -> Case {
   Case { job, reputation, protected: copy protected, patience: @settings.patience }
 }
 
+// Whether it has all that's known of every job in its session, and of no others.
+spec fn Watcher.is_roster(self, roster: Roster, protected: [Text]) -> Bool {
+  roster.has_watcher == (roster.number == @own_session)
+    and (every member in roster.members { @is_member(member, roster.number, protected) })
+    and every identity, job in @tracker.jobs {
+      job.process.session?.number != roster.number
+        or any member in roster.members { member.case.job.process.identity == identity }
+    }
+}
+
+spec fn Watcher.is_member(self, member: Member, number: Int, protected: [Text]) -> Bool {
+  case = member.case
+  identity = case.job.process.identity
+  @tracker.jobs.get(identity) is some(job)
+    and identical(case.job, job)
+    and job.process.session?.number == number
+    and case.reputation == @history.of(job.process.command())
+    and case.protected == protected
+    and case.patience == @settings.patience
+    and member.is_in_scope
+      == (@settings.under is not some(top) or identity == top or job.ancestors.has(top))
+}
+
 // The sessions that have been lowered or might be, by their numbers.
 fn Watcher.rosters(self, protected: [Text]) -> Map<Int, Roster> {
+  claim every number, roster in result { roster.number == number and @is_roster(roster, protected) }
+  claim every number, _ in @ledger.lowered { result.has(number) }
+
   var numbers = @ledger.lowered.keys()
   if @settings.lowers_sessions {
     for _, job in @tracker.jobs {
@@ -348,11 +400,31 @@ fn Watcher.rosters(self, protected: [Text]) -> Map<Int, Roster> {
   }
 
   var rosters = Map<Int, Roster>()
-  for number in numbers {
+  for at, number in numbers {
+    invariant every done in numbers[..at] { rosters.has(done) }
+    invariant every key, roster in rosters {
+      roster.number == key
+        and roster.members.is_empty()
+        and roster.has_watcher == (key == @own_session)
+    }
+
     rosters[number] = Roster { number, members: [], has_watcher: number == @own_session }
   }
 
   for _, job in @tracker.jobs {
+    invariant every number, _ in @ledger.lowered { rosters.has(number) }
+    invariant every number, roster in rosters {
+      roster.number == number
+        and roster.has_watcher == (number == @own_session)
+        and every member in roster.members { @is_member(member, number, protected) }
+    }
+
+    invariant every identity, done in @tracker.jobs {
+      if not _rest.has(identity) and done.process.session is some(its) and rosters.has(its.number) {
+        any member in rosters[its.number].members { member.case.job.process.identity == identity }
+      }
+    }
+
     edit roster = rosters.get(job.process.session?.number else continue) else continue
     roster.members.push(Member { case: @case_for(job, protected), is_in_scope: @is_in_scope(job) })
   }
@@ -360,9 +432,32 @@ fn Watcher.rosters(self, protected: [Text]) -> Map<Int, Roster> {
   rosters
 }
 
+// Finds out which of the lowered sessions are due to be put back, and returns the rosters.
+fn Watcher.check_sessions(edit self, protected: [Text]) -> Map<Int, Roster> {
+  claim identical(self, Watcher { ..old self, ledger: @ledger })
+  claim every number, roster in result { roster.number == number and @is_roster(roster, protected) }
+
+  // A lowered session is due if anything in it is protected or in use.
+  claim every _, job in @tracker.jobs {
+    if job.process.session is some(its) and @ledger.lowered.has(its.number) {
+      @ledger.due.has(its.number) or not is_protected_or_in_use(job, protected)
+    }
+  }
+
+  rosters = @rosters(protected)
+  @ledger.observe(rosters)
+  rosters
+}
+
 type Verdicts = Map<Int, sessions.Verdict>
 
 fn Watcher.judge_sessions(self, rosters: Map<Int, Roster>) -> Verdicts {
+  claim every number, verdict in result {
+    @settings.lowers_sessions
+      and rosters.get(number) is some(roster)
+      and (verdict is not :lower(step) or identical(step.roster, roster))
+  }
+
   var verdicts = Verdicts()
   if not @settings.lowers_sessions { return verdicts }
   for number, roster in rosters { verdicts[number] = sessions.judge(roster) }
@@ -393,6 +488,13 @@ fn Watcher.review(self, protected: [Text], verdicts: Verdicts) -> Review {
   claim if result.chosen is some(:process(demotion)) {
     @is_case_for_job(demotion.case, protected)
       and not waits_for_session(demotion.case.job, verdicts)
+  }
+
+  claim if result.chosen is some(:session(step)) { is_step_in(step, verdicts) }
+  claim every number, verdict in verdicts {
+    if verdict is :lower(step) and not @ledger.due.has(number) {
+      result.chosen is some(choice) and choice.case().worth() >= step.case.worth()
+    }
   }
 
   // If any job meets every condition, one is chosen, and none of them is more convincing.
@@ -434,9 +536,27 @@ fn Watcher.review(self, protected: [Text], verdicts: Verdicts) -> Review {
   Review { chosen, refusals }
 }
 
+spec fn is_step_in(step: Step, verdicts: Verdicts) -> Bool {
+  any _, verdict in verdicts { verdict is :lower(allowed) and identical(allowed, step) }
+}
+
 fn Watcher.best_step(self, verdicts: Verdicts) -> Step? {
+  claim if result is some(best) { is_step_in(best, verdicts) }
+  claim every number, verdict in verdicts {
+    if verdict is :lower(step) and not @ledger.due.has(number) {
+      result is some(best) and best.case.worth() >= step.case.worth()
+    }
+  }
+
   var best: Step? = none
   for number, verdict in verdicts {
+    invariant if best is some(step) { is_step_in(step, verdicts) }
+    invariant every key, done in verdicts {
+      if not _rest.has(key) and done is :lower(step) and not @ledger.due.has(key) {
+        best is some(other) and other.case.worth() >= step.case.worth()
+      }
+    }
+
     :lower(step) = verdict else continue
     if @ledger.due.has(number) { continue }
     if best is not some(other) or step.case.weight() > other.case.weight() { best = step }
@@ -492,6 +612,8 @@ fn Watcher.act_on(edit self, chosen: Choice?) -> List<Text> {
 }
 
 fn Watcher.demote(edit self, demotion: Demotion) -> List<Text> {
+  claim priority.lower.calls.size <= 1
+
   // The last line to be logged is this demotion's explanation.
   claim before priority.lower(lowered) {
     identical(lowered, demotion)
@@ -519,6 +641,16 @@ fn Watcher.demote(edit self, demotion: Demotion) -> List<Text> {
 }
 
 fn Watcher.lower_session(edit self, step: Step) -> List<Text> {
+  claim Ledger.lower.calls.size <= 1
+  claim before Ledger.lower(_, lowered) {
+    identical(lowered, step)
+      and last state.log_decision(line) returned _
+      and line.ends_with(explain.step(step, is_dry_run: false))
+  }
+
+  claim if succeeds and not @settings.is_dry_run { Ledger.lower called }
+  claim if succeeds or Ledger.lower called { @tracker.has_spent_session(step.roster.number) }
+
   line = @log(explain.step(step, @settings.is_dry_run))
   @tracker.note_step(step.roster.number)
   members = Set.of(step.roster.members.map(member => member.case.job.process.identity))

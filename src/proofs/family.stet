@@ -125,3 +125,41 @@ proof fn inheriting_covers_lineage(
   require every _, above in marked { is_protected_by_lineage(above, protected) }
   claim is_protected_by_lineage(job, protected)
 }
+
+spec fn has_protection(
+  job: Job,
+  identity: Identity,
+  earlier: Jobs,
+  processes: Processes,
+  protected: [Text],
+) -> Bool {
+  earlier.has(identity) and every command: Text {
+    job.protected_above.has(command)
+      == (passes_on(earlier[identity], processes, protected, command)
+        or any pid, above in processes {
+          is_above(processes, pid, identity.pid)
+            and earlier.has(above.identity)
+            and passes_on(earlier[above.identity], processes, protected, command)
+        })
+  }
+}
+
+proof fn protection_is_handed_down(
+  job: Job,
+  identity: Identity,
+  earlier: Jobs,
+  marked: Jobs,
+  processes: Processes,
+  protected: [Text],
+) {
+  require marked.has(identity) and marked[identity].process.identity == identity
+  require has_inherited(job, marked[identity], marked, processes)
+  require have_same_keys(marked, earlier)
+  require every key, value in marked {
+    every command: Text {
+      value.protected_above.has(command) == passes_on(earlier[key], processes, protected, command)
+    }
+  }
+
+  claim has_protection(job, identity, earlier, processes, protected)
+}
