@@ -97,6 +97,17 @@ test "a step that can't be saved or is refused leaves things as they were" {
   expect Kernel.session_nice[7] == 5 * steps and ledger.lowered == before
 }
 
+test "if there's no telling whether a step was made, it's put back either way" {
+  var ledger = start(0)
+  Kernel.set_session.answer_next(:gone)
+  expect ledger.lower(next_step()) fails _
+  was_made = each(false, true)
+  if was_made { Kernel.session_nice[7] = 5 }
+  if each(false, true) { ledger.observe(Map.of_pairs([(7, roster())])) }
+  ledger.stop()
+  expect Kernel.session_nice[7] == 0 and ledger.notes.size == if was_made { 1 } else { 0 }
+}
+
 test "a session stays due for as long as the system refuses, which is noted once" {
   var ledger = start(0)
   ledger.lower(next_step())

@@ -167,7 +167,7 @@ def protect_what_has_ended():
     os.kill(int(read("batch.pid")), signal.SIGKILL)
     assert warnings_of("a-wrapper", "export.py", "menu.py") == ["a-wrapper"]
     subprocess.run([PROGRAM, "unprotect", "export.py"], check=True)
-    subprocess.run([PROGRAM, "protect", "batch.py"], check=True)
+    assert warnings_of("batch.py") == []  # It has ended, but export.py is known to come from it.
 
     expected = [r"export\.py .* alone: .* batch\.py, which is protected", r"Lowering \S+ sibling\.py"]
     if do_autogroups_apply():
@@ -176,6 +176,7 @@ def protect_what_has_ended():
     assert nice_values("export") == {START}, read(LOG)
     assert nice_values("loner") == {START} or not do_autogroups_apply(), read(LOG)
     branch.communicate(timeout=30)
+    wait_for("export.py's end to bring the warning back", lambda: warnings_of("batch.py") == ["batch.py"])
 
 
 for role in ROLES + BRANCH_ROLES:
