@@ -52,4 +52,5 @@ The spec is a short brief. Where it's silent, the program takes the side that de
 - A dry run writes the history, processes.json and the log as usual. Since nothing changes, it keeps proposing the same step.
 - Only one watcher runs for each state folder. A damaged history or processes.json keeps it from starting, though it first puts back what the last one left lowered. A damaged sessions.json keeps all but a dry run from starting.
 - If the protected list can't be read or the log can't be written, nothing is demoted. A watcher that's already running says so once, and keeps trying.
+- With `--sessions`, a line that can't be printed is dropped, since it's in the log. Stopped output delays the exit by at most 5 seconds.
 - The exit code is 2 for a wrong command line, and 1 for any other failure. A signal stops the watcher once it has finished its look and put its sessions back.

@@ -1,5 +1,5 @@
 # Sure Enough to Demote
-Learns which of your processes are background work, and lowers their priority when the machine is crowded. An ordinary user can't raise a priority again, so it waits until it's sure, goes down in small steps, and explains each decision. It's for Linux, and doesn't need root.
+Learns which of your processes are background work, and lowers their priority when the machine is crowded. An ordinary user can't raise a process's priority again, so it waits until it's sure, goes down in small steps, and explains each decision. It's for Linux, and doesn't need root.
 
     stet release -o out/sure-enough       # needs a C compiler. Ship the whole of out/
 
@@ -8,6 +8,7 @@ Learns which of your processes are background work, and lowers their priority wh
     out/sure-enough unprotect payroll.py
     out/sure-enough watch --dry-run       # learns and explains, but changes no priority
     out/sure-enough watch                 # runs until you stop it
+    out/sure-enough watch --sessions      # may also lower a job's whole session, and puts it back
     out/sure-enough history               # what it has learned about each command
 
 `watch --help` lists the other options. Decisions look like this:
@@ -15,7 +16,7 @@ Learns which of your processes are background work, and lowers their priority wh
     2027-01-09 10:14:05 Lowering ffmpeg (pid 4569) from nice 0 to 5: other processes waited 7.5s for a CPU in the last 15s. Evidence 101 of 100: 61 for 110s in long bursts, 30 for seldom sleeping, 10 for background work in 2 of 2 recent runs.
     2027-01-09 10:16:40 Leaving qgis (pid 3120) alone: it's an interactive program, or part of one.
 
-They're also kept in ~/.local/state/sure-enough/decisions.log, beside history.json and processes.json. That one has why each running process is left alone and which commands started it, so that a restart forgets neither. The protected commands are the lines of ~/.config/sure-enough/protected, and a running watcher follows changes to it. XDG_STATE_HOME and XDG_CONFIG_HOME move these.
+They're also kept in ~/.local/state/sure-enough/decisions.log, beside history.json and processes.json. That one has why each running process is left alone and which commands started it, so that a restart forgets neither. While a session is lowered, sessions.json has what it goes back to. The protected commands are the lines of ~/.config/sure-enough/protected, and a running watcher follows changes to it. XDG_STATE_HOME and XDG_CONFIG_HOME move these.
 
 ## How it decides
 It looks every 5 seconds. Each step of 5 in the nice value, down to 19, needs all three of these afresh.
@@ -36,6 +37,33 @@ It looks every 5 seconds. Each step of 5 in the nice value, down to 19, needs al
 - a shell or a similar launcher, or any command that has ever been seen to launch an interactive program
 - another user's process, one that it can't inspect, or one with a raised or real-time priority
 
+## Whole sessions
+If `kernel.sched_autogroup_enabled` is 1, Linux shares the CPU out between sessions first, so a job's own nice value does nothing for the programs in other sessions. `watch --sessions` can lower the session itself, which an ordinary user may also undo. It never changes a cgroup.
+
+The job needs a session of its own, with no terminal. Start it with `setsid`, and put several commands in a script file and not in `sh -c`:
+
+    setsid -f sh tiles.sh </dev/null >tiles.log 2>&1
+
+`cat /proc/PID/autogroup` shows its session and that session's nice value. The log has lines like these:
+
+    2027-01-09 10:14:05 Lowering the session of python3.11 work.py (pid 4570), with 2 processes, from nice 0 to 5: processes outside it waited 7.5s for a CPU in the last 15s. Evidence 104 of 100: 69 for 125s in long bursts, 34 for seldom sleeping, 0 for no earlier runs.
+    2027-01-09 10:31:20 Put the session of python3.11 work.py (pid 4570) back from nice 5 to 0: nothing in it has been busy for three looks.
+
+**A step** adds 5 to the session's value, up to 19, and leaves its processes' own values alone. It needs all three of these afresh.
+- At three looks in a row, threads outside the session waited for a tenth of the time, and a convincing job in it had to wait too. Those in a session with a higher nice value don't count, and those in no autogroup count as at 0.
+- Every process in it that's busy has 100 points. Resting and newly seen ones go along with them.
+- Nothing holds it back. Any process in it does that has one of the reasons above to be left alone, or is outside `--under`, though being at nice 19 or merely being a shell that's running a script file doesn't count. So does a controlling terminal, a negative or unreadable value, or the watcher being in it.
+
+A job takes no step of its own while its session could take one, or lacks only the others' evidence.
+
+**It's put back** in one move, to its value before the first step:
+- at the first look that finds it held back, or that fails. **Until then, a newcomer to a lowered session shares its priority,** even if it's protected or has a window
+- once nothing in it has been busy for three looks in a row
+- when SIGINT, SIGTERM, SIGHUP, SIGQUIT, SIGXCPU or a closed output stops the watcher. That takes 100 ms for each session, since Linux allows no more
+- after any other end, such as `kill -9` or a second Ctrl-C, when the next watcher starts, with or without `--sessions`. A dry run leaves that to the next real one
+
+If someone else has changed the value, it's left as it is, and any later step starts from there.
+
 ## Limits
 - It never sees a wrapper script that goes straight to `exec`, so protecting that name does nothing. Protect the name that `watch --dry-run` or `history` shows, or just the script in it, which outlasts an upgrade of the interpreter.
 - `protect` warns of a command that matches none of your running processes, nothing that one of them is known to come from, and no name in the history, and protects it all the same. To check a name, run `protect` with it again while the job is running. It doesn't read your scripts, so it also warns of a good name that it hasn't seen yet, and it's silent if something else goes by the name, such as an editor that has the wrapper open.
@@ -43,16 +71,17 @@ It looks every 5 seconds. Each step of 5 in the nice value, down to 19, needs al
 - A command's first run can be demoted before it starts an interactive or a protected program, which then inherits that.
 - A restart keeps what finished looks had found, apart from the evidence and the readings. It can't know what happened while it was stopped.
 - On a text console, a foreground job only counts as one if it has the terminal open.
-- If `kernel.sched_autogroup_enabled` is 1, or the desktop gives each app its own CPU cgroup, a job that only crowds other sessions or apps is left alone, and the log says that lowering it wouldn't help. For the full effect, have an administrator turn those off.
+- If `kernel.sched_autogroup_enabled` is 1, or the desktop gives each app its own CPU cgroup, a job that only crowds other sessions or apps is left alone, and the log says that lowering it wouldn't help. `--sessions` helps with a job in a session of its own, but not with one in a CPU cgroup. For the full effect, have an administrator turn those off.
+- With `--sessions`, the watcher keeps looking while its output is stopped, as by Ctrl-S. But it puts nothing back while it's suspended itself, waiting for a lock that another program keeps, or reporting a failure to a stopped terminal. A process that /proc hides can't hold its session back.
 - A job whose scheduling group can't be found out is left alone. Finding it takes CONFIG_CGROUPS, and version 2 of cgroups has to be mounted at /sys/fs/cgroup or /sys/fs/cgroup/unified, if it's in use.
 - It only knows what it sees at a look. It misses a launcher whose child detaches at once, and work that's split into very short processes. Protect any command that you're unsure of.
 - The kernel needs CONFIG_SCHED_INFO and CONFIG_UNIX_DIAG. Without them, `watch` stops with an error.
 
 ## What's proved
-The proofs start from what a look returned, and from the protected list, the history and processes.json as they were loaded. They end at the calls that write the log and set a priority. They don't rule out a panic, which stops the watcher. `stet prove --list-claims` prints the claims.
+The proofs start from what a look returned, and from the protected list, the history, processes.json and sessions.json as they were loaded. They end at the calls that write the log and set a priority. They don't rule out a panic, which stops the watcher. `stet prove --list-claims` prints the claims.
 
 **Contention and evidence** (src/policy.stet, contention.stet, evidence.stet and tracker.stet)
-- No priority is changed without three crowded readings in a row and 100 points, counted as in the table above.
+- No process's own priority is changed without three crowded readings in a row and 100 points, counted as in the table above.
 - A reading adds up the waiting of just those threads of other processes that have the same or a higher priority, and were in the job's scheduling group at both looks. It's crowded if that's a tenth of the time, and the job itself waited for a fiftieth.
 - A job whose group isn't known is never demoted.
 - Whatever its history, the job is still in a burst, and has bursts of its own for half of the patience.
@@ -74,22 +103,33 @@ The proofs start from what a look returned, and from the protected list, the his
 - The protected list's lock is held from reading the list until the demotion is made, and never while printing.
 - The process is first read again. It has to be the same one, the user's own, running the same program in the same group, and still not protected, in use or at a special priority.
 - Each thread that's lowered is one of that process's, and its nice value goes up by 1 to 5 from what was just read. If the demotion succeeds, no thread that was found has been left out.
-- If any job within `--under` meets every condition, a look that doesn't fail acts on the most convincing one. An exemption that's given is true of the job's record.
+- If any job within `--under` meets every condition and isn't waiting for its session's step, a look that doesn't fail acts on it or on one that's at least as convincing. An exemption that's given is true of the job's record.
+
+**Sessions** (src/sessions.stet, ledger.stet, autogroup.stet, contention.stet and watcher.stet)
+- No session is lowered without `--sessions`, and a dry run changes none. A look lowers at most one session or one process, and not both.
+- A step is judged on every process that the look found in the session. It needs the three things above, and adds 5, up to 19. All of those processes are the user's own, and none is protected, has a window or is marked as interactive or as a launcher of what is.
+- A session's reading adds up the waiting of just the threads outside it whose session has the same or a higher priority.
+- A step is explained in the log first, is made while the protected list's lock is held, and spends the bursts of every job in the session and everyone's readings.
+- Before the system is asked for a step, the session's original value has been saved, with both of the values that it could be left at.
+- A look marks a lowered session to be put back if anything in it is protected or in use, or if anything else holds it back. Putting back each one that's marked is tried before that look writes to the log, and it stays marked if that fails.
+- Putting a session back only asks for its original value, and only from a value that's recorded as the watcher's.
 
 ## What's only tested
-- Reading /proc and the clock, and finding windows, terminals and scheduling groups. Cgroups that divide processes are only tried on the simulated machine.
+- Reading /proc and the clock, and finding windows, terminals, sessions and scheduling groups. Cgroups that divide processes are only tried on the simulated machine.
 - Turning threads' counters into time spent working, and waiting at each priority. Only some limits on that are proved, such as that a process that slept throughout did neither.
 - Working out a process's command from its arguments. The claims about the history and about running another program use that same code.
 - That a protected command of several words matches an argument that has spaces.
 - Matching the name of a command that has ended, which the claims take as the code does, and the warning that `protect` gives.
 - That a restart loads the marks that were saved, and drops them after a reboot, and that an uneventful look writes nothing.
+- That a session is put back when it's idle, when a look fails, when the watcher stops and after a kill, but not after a reboot. So are finding a process to change it through, and trying again when the system refuses.
+- Telling whether a shell is running a script file, which the claims take as the code does. That every session with a convincing job is judged, so that it gets its step and its jobs wait for that.
 - Reading and writing the files, that a finished run reaches the history, and that a command stays protected while an editor saves the list.
 - The words of each explanation, whether other groups were crowded, and how often a job that's left alone is mentioned.
 - That the locks keep others out, so that `protect` takes effect at once and only one watcher runs.
 - That a logged line survives a power cut. It may not if an earlier line could be neither synced nor cut off again.
 
-The tests in src/ use a simulated machine, whose disk also fails. test/real_processes.py uses real processes on one crowded CPU, and test/kernel_calls.stet checks that src/kernel.c refuses to raise a thread, or to lower another process's.
+The tests in src/ use a simulated machine, whose disk also fails. test/real_processes.py and test/real_sessions.py use real processes on one crowded CPU. test/kernel_calls.stet checks that src/kernel.c refuses to raise a thread, to lower another process's, or to change a session that isn't as expected.
 
 src/kernel.c makes the few system calls that Stet's library doesn't have. It runs outside the limits in package.stet, and the proofs assume that it behaves.
 
-Linux can't read a process again and change its priority in one step, so one that runs another program in the instant between them would still be lowered. Its relatives aren't read again, so one that appears after the look is missed.
+Linux can't read a process again and change its priority in one step, so one that runs another program in the instant between them would still be lowered. Its relatives aren't read again, so one that appears after the look is missed. In the same way, a change that someone else makes to a session in the instant before the watcher's is lost, and a process that begins a new session in that instant takes the change with it.
