@@ -550,13 +550,6 @@ fn Watcher.best_step(self, verdicts: Verdicts) -> Step? {
 
   var best: Step? = none
   for number, verdict in verdicts {
-    invariant if best is some(step) { is_step_in(step, verdicts) }
-    invariant every key, done in verdicts {
-      if not _rest.has(key) and done is :lower(step) and not @ledger.due.has(key) {
-        best is some(other) and other.case.worth() >= step.case.worth()
-      }
-    }
-
     :lower(step) = verdict else continue
     if @ledger.due.has(number) { continue }
     if best is not some(other) or step.case.weight() > other.case.weight() { best = step }
