@@ -2,8 +2,7 @@
 
 ## Open questions
 The spec is a short brief. Where it's silent, the program takes the side that demotes less, since a process's demotion can't be undone.
-- **Should a look that fails put the lowered sessions back?** Taken as yes. If the protected list or /proc can't be read, the watcher can't tell that nothing holds them back. The alternative is to leave them lowered until a look succeeds.
-- **Is a process in a CPU cgroup still in its session?** Taken as yes, though the session's value doesn't apply to it there. So it can hold the session back, and has to be convincing if it's busy, but its own waiting never gets the session lowered. The alternative is to treat it as an outsider.
+- **Should a run that's still going when its command is forgotten count for anything afterwards?** Taken as only for what it's first seen to do later. It never goes into the history as a run, and what it had launched by then doesn't bring the line back. But if it goes on to launch another interactive or protected program, that's learned, as rule 4 asks. The alternative is to ignore that too.
 
 ## Rules that must always hold
 1. Nothing is demoted unless the machine was measured to be crowded, and there's enough evidence that it's background work.
@@ -17,6 +16,8 @@ The spec is a short brief. Where it's silent, the program takes the side that de
 9. No process's own priority is lowered for waiting outside its own scheduling group.
 10. While the watcher runs, no session that it lowered stays lowered past a look that finds something protected or in use in it.
 11. Every session that it lowers is put back to just what it was, even after `kill -9`, unless someone else has changed it.
+12. Once `forget` has succeeded, a new run of that command isn't judged by what was forgotten.
+13. Forgetting one command changes nothing that `history` shows of another.
 
 ## Other rules
 - A long job in a terminal's foreground isn't background work, since someone may be waiting for it. It can be demoted once it's in the background.
@@ -27,6 +28,7 @@ The spec is a short brief. Where it's silent, the program takes the side that de
 - There's only one demotion at a look, of the most convincing job or of its session, and contention is then measured again for all jobs and sessions.
 - A demotion covers all of a process's threads, but not the children that it already has. They're judged by themselves.
 - A cgroup is never changed, and a session is only lowered with `--sessions`.
+- A process in a CPU cgroup is still in its session, though the session's value doesn't apply to it there. So it can hold the session back, and has to be convincing if it's busy, but its own waiting never gets the session lowered.
 - A session's contention is measured for each job in it, before it's convincing too. So one job has to have waited at all three looks, and be convincing at the last. A step is made for the most convincing such job. Threads' own nice values make no difference to it, and those in a CPU cgroup count as being in a session at 0. Waiting in a session whose value can't be read counts for nobody.
 - A shell's script is a file if it's named on the command line, and isn't in /dev/fd, /proc or standard input. With fish and nu, no option may come before it. Launchers that aren't shells, such as sudo and tmux, always hold a session back.
 - A session's step spends the evidence and the readings even if the system refuses it. It isn't made unless it could first be saved in sessions.json.
@@ -43,10 +45,14 @@ The spec is a short brief. Where it's silent, the program takes the side that de
 - Any TCP connection to a port from 6000 to 6063 counts as a window, since those are X11's.
 - A process is interactive for life once it has had a window, or has slept in a terminal's foreground with no child to wait for. So is a descendant of a windowed program that runs the same executable, such as a browser's tab. Every process that one of those has been seen below is a launcher for life, even if those in between have ended. So are the commands that started a launcher, and those that an interactive process or a launcher was seen to run before an exec.
 - A protected command's descendants stay protected after it has ended or run another program, and so does what they start later. So does every process that one of those has been seen below, but not that one's other children. That holds even if the command is only protected afterwards.
-- A command that was seen to start one that was protected at the time is left alone on its later runs too, for as long as that one is protected.
+- A command that was seen to start one that was protected at the time is left alone on its later runs too, for as long as that one is protected, unless the starter is forgotten.
 - A process that runs another program starts with no evidence, even if the two have the same file name.
 - A process is busy at a look if its work, plus the waiting of the thread that waited longest, fills three quarters of the time. It also is if one thread never slept.
 - A run goes into the history when it's seen to end, if it was watched for half of the patience. It was background work if it was busy for three quarters of that time and never interactive.
+- `forget` takes away a command's runs, that it launches interactive programs and which protected commands it has started. A running process keeps its own reasons to be left alone, and what it comes from. One that only the history spared can be demoted from the next look.
+- A process that a watcher had seen before `forget` belongs to an earlier run, even if its end is only seen afterwards. One that no watcher had seen is learned from as usual.
+- If control characters make two names look alike in `history`, `forget` refuses that spelling unless it's really one of them. It also takes a name with its real characters.
+- A look fails if forgotten.json can't be read, or if what it lists can't be taken out of history.json and processes.json. A damaged one also stops `history` and `forget`.
 - Leaving a process alone is only explained if the evidence against it is enough, and once for each reason between steps. So is leaving its session alone, crowded or not, unless the process itself is the reason.
 - processes.json covers every process that the watcher sees, whatever `--under` says, apart from the kernel's threads. What it has never passes to another process with the same pid, before or after a reboot. A process leaves it at the first look after its end, and a look that finds nothing new doesn't write it. It has no arguments beyond those in a command's name or on the protected list.
 - A dry run writes the history, processes.json and the log as usual. Since nothing changes, it keeps proposing the same step.
