@@ -8,7 +8,7 @@ import ./process { Nice, Process }
 import ./sessions { Hold, Step }
 
 // A process chooses its own name, so it could otherwise forge a line of the log.
-fn printable(name: Str) -> Text { printf.replace_control_chars(name) }
+pub fn printable(name: Str) -> Text { printf.replace_control_chars(name) }
 
 pub fn title(subject: Process) -> Text {
   "{printable(subject.command())} (pid {subject.identity.pid})"

@@ -15,7 +15,7 @@ pub data Reputation {
 }
 
 pub type History { pub readonly commands: Map<Text, Reputation> = Map() }
-  // A launcher is never forgotten, whether it launched an interactive or a protected command.
+  // Learning never loses a launcher, whether it launched an interactive or a protected command.
   claim every method { @keeps_launchers_of(old self) }
 
 pub spec fn History.keeps_launchers_of(self, earlier: History) -> Bool {
@@ -44,6 +44,10 @@ pub fn History.of(self, command: Str) -> Reputation {
   }
 
   @commands.get(command) else Reputation {}
+}
+
+pub fn History.without(self, forgotten: [Text]) -> History {
+  History { commands: @commands.filter((command, _) => not forgotten.has(command)) }
 }
 
 pub fn History.add_run(edit self, command: Str, run: Run) {

@@ -5,6 +5,7 @@ import sockets
 import system
 import zone
 import ./explain
+import ./forgetting
 import ./kernel { Kernel }
 import ./ledger
 import ./printer
@@ -12,7 +13,6 @@ import ./priority
 import ./process { Identity, Pid }
 import ./protection
 import ./scan
-import ./state
 import ./unseen
 import ./watcher
 
@@ -27,6 +27,7 @@ claim never uses Kernel.set_session except [ledger.Ledger.lower, ledger.Ledger.p
 type Action =
   | watch(Watch)                 // watch until stopped
   | history                      // show what has been learned about each command
+  | forget(command: Text)        // learn about a command afresh, by its name in the history
   | protect(commands: Commands)  // never demote these commands, or what they start
   | unprotect(command: Text)     // take a command off that list
   | protected                    // list the protected commands
@@ -96,7 +97,7 @@ fn watch_sessions(settings: watcher.Settings) {
 }
 
 fn show_history() {
-  learned = state.load_history()
+  learned = forgetting.load_history()
   for command in learned.commands.keys().sorted() {
     Console.print(explain.reputation(command, learned.of(command)))
   }
@@ -106,6 +107,7 @@ fn run(action: Action) {
   match action {
     :watch(options) => watch(options)
     :history => show_history()
+    :forget(command) => forgetting.forget(command)
     :protect(commands) => {
       protection.protect(commands)
       unseen.warn_of(commands)

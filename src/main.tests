@@ -1,6 +1,7 @@
 // These tests run the commands on a simulated machine.
 import server/scenarios {
-  CommandResult, check_all_or_nothing, check_concurrent, read_file, run_command, write_file,
+  CommandResult, check_all_or_nothing, check_concurrent, main_host, read_file, run_command,
+  write_file,
 }
 import ./fake_kernel { FakeKernel, link_to }
 import ./kernel { Kernel }
@@ -214,6 +215,104 @@ test "history shows what has been learned" with scenarios {
     expect run_command("history").stdout
       == "git: launches interactive programs\nmelt: background work in 1 of 2 recent runs\n"
   })
+}
+
+const forgotten_file = "/home/clerk/.local/state/sure-enough/forgotten.json"
+const forget_encoder = "forget 'python3.11 encode.py'"
+const encoder_line = "python3.11 encode.py: launches interactive programs\n"
+const tiles_line = "python3.11 tiles.py: background work in 2 of 2 recent runs\n"
+
+const two_commands = `{"commands":{"python3.11 encode.py":{"launches_interactive":true},`
+  + `"python3.11 tiles.py":{"runs":["background","background"]}}}`
+
+fn with_history(saved: Str, scene: fn()) {
+  files: [(Str, [u8])] = [(list_file, "gnucash\n"), (history_file, saved)]
+  scenarios.run(main, autostart: false, settings: ["HOME=/home/clerk"], files: files, scene)
+}
+
+fn not_in_history(name: Str) -> CommandResult {
+  CommandResult { exit_code: 1, stderr: "sure-enough: \"{name}\" isn't in the history\n" }
+}
+
+test "a forgotten command's line leaves the history, and nothing else changes" with scenarios {
+  with_history(two_commands, () => {
+    log_file = "/home/clerk/.local/state/sure-enough/decisions.log"
+    write_file(log_file, "Leaving python3.11 encode.py (pid 20) alone\n")
+    expect run_command(forget_encoder) == CommandResult {}
+    expect run_command("history") == CommandResult { stdout: tiles_line }
+    expect run_command(forget_encoder) == not_in_history("python3.11 encode.py")
+    expect read_file(list_file) == "gnucash\n"
+    expect read_file(log_file) == "Leaving python3.11 encode.py (pid 20) alone\n"
+    expect run_command("protect encode.py tiles.py") == warning_of(["encode.py"])
+  })
+}
+
+test "it takes one name, whole" with scenarios {
+  with_history(two_commands, () => {
+    for name in ["encode.py", "python3.11", "python3.11 encode.py ", ""] {
+      expect run_command("forget '{name}'") == not_in_history(name)
+    }
+
+    for words in ["forget", "forget python3.11 encode.py"] {
+      expect run_command(words).exit_code == 2
+    }
+
+    expect run_command("history").stdout == encoder_line + tiles_line
+  })
+}
+
+test "a name is given as it's shown, unless that could mean two commands" with scenarios {
+  with_history(`{"commands":{"-x":{},"a\tb":{},"c\td":{},"c\nd":{}}}`, () => {
+    expect run_command("forget -- -x") == CommandResult {}
+    expect run_command("forget 'a\u{fffd}b'") == CommandResult {}
+    expect run_command("forget 'c\u{fffd}d'").exit_code == 1
+    expect run_command("forget 'c\td'") == CommandResult {}
+    expect run_command("history").stdout == "c\u{fffd}d: no earlier runs\n"
+  })
+}
+
+test "another command is still shown to have started the one that's forgotten" with scenarios {
+  with_history(`{"commands":{"make":{"has_started":["gnucash"]},"gnucash":{}}}`, () => {
+    expect run_command("forget gnucash") == CommandResult {}
+    expect run_command("history").stdout == "make: no earlier runs; has started gnucash\n"
+    expect run_command("protected").stdout == "gnucash\n"
+  })
+}
+
+test "nothing is forgotten if there's no history, or a file is damaged" with scenarios {
+  with_tool(() => {
+    expect run_command("forget ffmpeg") == not_in_history("ffmpeg")
+    write_file(history_file, `{"commands":{"ffmpeg":{}}}`)
+    damaged = each(history_file, forgotten_file)
+    write_file(damaged, "\{")
+    result = run_command("forget ffmpeg")
+    expect result.exit_code == 1 and result.stderr.contains("is damaged")
+    expect read_file(damaged) == "\{"
+  })
+}
+
+test "or if nothing can be written, whichever step finds that out" with scenarios {
+  failing = each(0..12)
+  with_history(two_commands, () => {
+    main_host().edit_disk(disk => { disk.failing_changes = [failing] })
+    result = run_command(forget_encoder)
+    if failing == 0 {
+      expect result.exit_code == 1 and not result.stderr.is_empty()
+    }
+
+    if failing == 11 { expect result.exit_code == 0 }  // So no step was left out.
+    kept = if result.exit_code == 0 { "" } else { encoder_line }
+    expect run_command("history").stdout == kept + tiles_line
+  })
+}
+
+test "whatever fails, a command is forgotten wholly or not at all" with scenarios {
+  with_history(two_commands, () => check_all_or_nothing(forget_encoder, reads: ["history"]))
+}
+
+test "forgetting takes turns with other commands" with scenarios {
+  other = each(forget_encoder, "forget 'python3.11 tiles.py'", "history", "protect qgis")
+  with_history(two_commands, () => check_concurrent(forget_encoder, other))
 }
 
 test "times and pids that are out of range are refused" with scenarios {

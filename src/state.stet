@@ -30,9 +30,25 @@ fn load<T: Json + Owned>(path: Path) -> T? {
   }
 }
 
+// This may still have commands that have been forgotten.
 pub fn load_history() -> History { load<History>("{folder()}/history.json") else History.new() }
 
 pub fn save_history(learned: History) { io.save("{folder()}/history.json", json.encode(learned)) }
+
+data Forgotten { commands: List<Text> }
+
+Forgotten is Json { is_saved = true }
+
+// The commands that have been forgotten, and that no watcher has taken out of its files yet.
+pub fn load_forgotten() -> List<Text> {
+  load<Forgotten>("{folder()}/forgotten.json")?.commands else []
+}
+
+pub fn save_forgotten(commands: List<Text>) {
+  path: Path = "{folder()}/forgotten.json"
+  if commands.is_empty() { return io.remove(path) }
+  io.save(path, json.encode(Forgotten { commands }))
+}
 
 data Running { boot_id: Text, processes: SavedMarks }
 

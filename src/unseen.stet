@@ -4,6 +4,7 @@ import io
 import printf
 import unix
 import ./ancestry { ancestors_of }
+import ./forgetting
 import ./job { SavedMarks }
 import ./process { Pid, Process, Processes, is_name_for }
 import ./protection { Command }
@@ -15,7 +16,7 @@ pub fn warn_of(commands: [Command]) {
   processes = scan.all() catch _ { Map<Pid, Process>() }
   own = processes.values().filter(found => found.is_own)
   running = other_processes(processes) catch _ { List<Process>() }
-  names = state.load_history().commands.keys() catch _ { List<Text>() }
+  names = forgetting.load_history().commands.keys() catch _ { List<Text>() }
   marks = (state.read_marks() catch _ { none }) else SavedMarks()
 
   for command in Set.of(commands) {
