@@ -19,10 +19,12 @@ pub type History { pub readonly commands: Map<Text, Reputation> = Map() }
   claim every method { @keeps_launchers_of(old self) }
 
 pub spec fn History.keeps_launchers_of(self, earlier: History) -> Bool {
-  every command: Text {
-    (@of(command).launches_interactive or not earlier.of(command).launches_interactive)
-      and every started in earlier.of(command).has_started { @of(command).has_started.has(started) }
-  }
+  every command: Text { @keeps_launcher_of(earlier, command) }
+}
+
+pub spec fn History.keeps_launcher_of(self, earlier: History, command: Text) -> Bool {
+  (@of(command).launches_interactive or not earlier.of(command).launches_interactive)
+    and every started in earlier.of(command).has_started { @of(command).has_started.has(started) }
 }
 
 pub spec fn History.has_launchers_of(self, other: History) -> Bool {

@@ -17,7 +17,7 @@ fn folder() -> Path {
 }
 
 // The watcher holds this from reading the list until it has acted on it. So once `protect` has
-// returned, no demotion that's based on an older list can follow.
+// returned, no demotion that's based on an older list can follow. `forget` takes it too.
 pub fn lock() -> io.Lock {
   io.make_folders(folder())
   io.lock("{folder()}/")

@@ -54,14 +54,18 @@ pub fn run(settings: Settings) {
   // What an earlier watcher left lowered is put back even if the history is damaged.
   claim before state.load_history() { put_all_back called }
 
-  // A launcher that an earlier watcher saved is never demoted, however long this one runs.
+  // A launcher that an earlier watcher saved is never demoted, however long this one runs, unless
+  // it has been forgotten.
   claim before priority.lower(demotion) {
-    last state.load_history returned saved
-      and not saved.of(demotion.case.job.process.command()).launches_interactive
+    command = demotion.case.job.process.command()
+    (last state.load_history returned saved and not saved.of(command).launches_interactive)
+      or any state.load_forgotten() returned forgotten { forgotten.has(command) }
   }
 
   claim before priority.lower(demotion) {
-    last state.load_history returned saved and not is_starter_in(saved, demotion.case)
+    command = demotion.case.job.process.command()
+    (last state.load_history returned saved and not is_starter_in(saved, demotion.case))
+      or any state.load_forgotten() returned forgotten { forgotten.has(command) }
   }
 
   _lock = state.lock()
@@ -84,10 +88,9 @@ pub fn run(settings: Settings) {
   watcher.take_whole_turn()
   var last_problem = ""
   while tasks.sleep(settings.interval) is :woke {
-    invariant watcher.history.keeps_launchers_of(loaded)
-
-    prove every case: Case {
-      is_starter_in(watcher.history, case) or not is_starter_in(loaded, case)
+    invariant every command: Text {
+      watcher.history.keeps_launcher_of(loaded, command)
+        or any state.load_forgotten() returned forgotten { forgotten.has(command) }
     }
 
     watcher.take_whole_turn() catch e {
@@ -148,7 +151,12 @@ spec fn is_starter_in(history: History, case: Case) -> Bool {
 
 // Stopping partway could lose what was learned, or leave a demotion in the log that wasn't made.
 fn Watcher.take_whole_turn(edit self) {
-  claim before priority.lower(demotion) { not is_starter_in(old @history, demotion.case) }
+  claim before priority.lower(demotion) {
+    command = demotion.case.job.process.command()
+    not is_starter_in(old @history, demotion.case)
+      or any state.load_forgotten() returned forgotten { forgotten.has(command) }
+  }
+
   claim if old @settings.is_dry_run { Kernel.set_session never called }
 
   @has_looked = false
@@ -170,8 +178,12 @@ fn Watcher.take_turn(edit self) {
   claim if not old @settings.lowers_sessions { Ledger.lower never called }
   claim identical(@settings, old @settings)
 
-  // However a turn ends, no launcher is forgotten, and no job loses a mark.
-  claim @history.keeps_launchers_of(old @history)
+  // However a turn ends, no launcher is lost unless it was forgotten, and no job loses a mark.
+  claim every command: Text {
+    @history.keeps_launcher_of(old @history, command)
+      or any state.load_forgotten() returned forgotten { forgotten.has(command) }
+  }
+
   claim every identity, job in @tracker.jobs {
     (old @tracker.jobs).get(identity) is not some(was) or job.keeps_marks_of(was)
   }
@@ -210,9 +222,11 @@ fn Watcher.take_turn(edit self) {
   }
 
   claim before priority.lower(demotion) {
-    known = (old @history).of(demotion.case.job.process.command())
-    not known.launches_interactive
-      and every command in demotion.case.protected { not known.has_started.has(command) }
+    command = demotion.case.job.process.command()
+    known = (old @history).of(command)
+    (not known.launches_interactive
+        and every started in demotion.case.protected { not known.has_started.has(started) })
+      or any state.load_forgotten() returned forgotten { forgotten.has(command) }
   }
 
   // So that look showed no window below it, and nothing protected in it, above it or below it.
@@ -251,6 +265,7 @@ fn Watcher.take_turn(edit self) {
 
   lock = protection.lock()
   protected = protection.load()
+  @forget(state.load_forgotten())
   @look(protected)
 
   rosters = @check_sessions(protected)
@@ -272,6 +287,18 @@ fn Watcher.take_turn(edit self) {
 
   for line in lines { Console.print(line) }
   for refusal in refusals { @explain_once(refusal) }
+}
+
+// This is finished before anything more is learned, so it does no harm to repeat it after a failure
+// or a kill.
+fn Watcher.forget(edit self, commands: [Text]) {
+  if commands.is_empty() { return }
+  @history = @history.without(commands)
+
+  // This is saved even if it seems unchanged, since a save that failed may have replaced the file.
+  state.save_history(@history)
+  @saved_history = @history
+  state.save_forgotten([])
 }
 
 fn Watcher.look(edit self, protected: [Text]) {

@@ -6,6 +6,7 @@ import sim
 import system { Disks, FakeDisk, FakeEnv, FakeLog }
 import unix { FakeProcess }
 import ./fake_kernel { FakeKernel, link_to }
+import ./forgetting
 import ./kernel { Kernel, UnixSocket }
 
 const display = UnixSocket { inode: 10, peer_inode: 11, address: "/tmp/.X11-unix/X0".bytes }
@@ -1150,4 +1151,136 @@ test "whenever it's killed, and whatever fails, every session goes back to just 
   watch_during(() => { _ = tasks.sleep(3s) })
   expect [1, 2, 3].map(session => Kernel.session_nice[session]) == [0, 3, 0]
   expect Kernel.nice.is_empty()
+}
+
+const forgotten_file = "/home/clerk/.local/state/sure-enough/forgotten.json"
+const encode = Program { pid: 70, name: "python3.11", script: "encode.py" }
+const next_encode = Program { ..encode, pid: 71 }
+const tiler = Program { pid: 80, name: "python3.11", script: "tiles.py" }
+const encode_name = "python3.11 encode.py"
+const encode_launches = "python3.11 encode.py: launches interactive programs"
+
+fn tiles_line(background: Int, runs: Int) -> Text {
+  "python3.11 tiles.py: background work in {background} of "
+    + runs.with_noun("recent run", "recent runs")
+}
+
+// What `history` shows.
+fn history_lines() -> List<Text> {
+  learned = forgetting.load_history()
+  learned.commands.keys().sorted().map(command => explain.reputation(command, learned.of(command)))
+}
+
+fn learn_of_encode_and_tiles() {
+  protection.protect(["rival.py"])
+  Fs.files[history_file] = (
+    `{"commands":{"python3.11 encode.py":{"launches_interactive":true},`
+      + `"python3.11 tiles.py":{"runs":["background","background"]}}}`
+  ).bytes
+}
+
+test "a running watcher judges a forgotten command's next run like a first one" {
+  learn_of_encode_and_tiles()
+  watch_during(() => {
+    run_programs([encode, rival], 2m)
+    run_programs([rival], 10s)
+    expect Kernel.nice.is_empty()
+    forgetting.forget(encode_name)
+    run_programs([next_encode, rival], 1m)
+  })
+
+  expect Kernel.nice == Map.of_pairs([(71, 5)]) and has_logged(" 0 for no earlier runs.")
+}
+
+test "its earlier runs count neither for it nor against it, and the next is learned as usual" {
+  run = each(`"background"`, `"other"`)
+  runs = List.filled(5, run).join(",")
+  Fs.files[history_file] = (`{"commands":{"python3.11 tiles.py":{"runs":[` + runs + "]}}}").bytes
+  protection.protect(["rival.py"])
+  is_watching = each(true, false)
+  if not is_watching { forgetting.forget("python3.11 tiles.py") }
+  watch_during(() => {
+    run_programs([rival], 7s)
+    if is_watching { forgetting.forget("python3.11 tiles.py") }
+    run_programs([tiler, rival], 1m)
+    run_programs([rival], 10s)
+  })
+
+  expect Kernel.nice.get(80) == 5 and has_logged(" 0 for no earlier runs.")
+  expect history_lines() == [tiles_line(1, 1)]
+}
+
+test "what's forgotten doesn't come back when the watcher saves, or is stopped at once" {
+  learn_of_encode_and_tiles()
+  is_stopped = each(false, true)
+  watch_during(() => {
+    run_programs([tiler], 42s)
+    forgetting.forget(encode_name)
+    expect history_lines() == [tiles_line(2, 2)]
+    if not is_stopped { run_programs([], 10s) }
+  })
+
+  watch_during(() => run_programs([], 10s))
+  expect history_lines() == [if is_stopped { tiles_line(2, 2) } else { tiles_line(3, 3) }]
+  expect not Fs.files[history_file].contains("encode.py") and not Fs.files.has(forgotten_file)
+}
+
+const encode_viewer = Program { ..accounts, pid: 75, parent: 70, is_busy: false }
+
+test "a forgotten command can be found to be a launcher again, even by the very next look" {
+  learn_of_encode_and_tiles()
+  watch_during(() => {
+    run_programs([rival], 7s)
+    forgetting.forget(encode_name)
+    run_programs([encode, encode_viewer, rival], 5s)
+    run_programs([encode, rival], 2m)
+  })
+
+  expect history_lines() == [encode_launches, tiles_line(2, 2)]
+  watch_during(() => run_programs([next_encode, rival], 2m))
+  expect history_lines() == [encode_launches, tiles_line(2, 2)] and Kernel.nice.is_empty()
+}
+
+test "nothing is demoted until the watcher has been able to follow, and then it's as usual" {
+  learn_of_encode_and_tiles()
+  watch_during(() => {
+    run_programs([rival], 7s)
+    forgetting.forget("python3.11 tiles.py")
+    Fs.denied = [each(forgotten_file, history_file)]
+    var programs: List<Program> = [tiler, rival]
+    continue_programs(edit programs, 2m)
+    expect Kernel.nice.is_empty() and Log.lines.size == 1
+    Fs.denied = []
+    continue_programs(edit programs, 1m)
+  })
+
+  expect Kernel.nice.get(80) == 5 and has_logged(" 0 for no earlier runs.")
+  expect history_lines() == [encode_launches]
+}
+
+test "whenever it's killed, and whatever the disk does, just what was forgotten stays forgotten" {
+  Fs.files[history_file] = `{"commands":{"a":{},"b":{},"c":{}}}`.bytes
+  boot_if_off()
+  var forgotten = List<Text>()
+  simulate(
+    () => tasks.cancel_when_with(
+      edit forgotten,
+      () => sim.with_crashes(() => {
+        run(Settings { ..usual(), interval: 1s }) catch _ {}
+      }),
+      done => for at, command in ["a", "b"] {
+        // This gives the watcher something to save meanwhile.
+        publish(Program { pid: 40 + at, name: "menu{at}" })
+        publish(Program { ..accounts, pid: 50 + at, parent: 40 + at })
+        _ = tasks.sleep(1s)
+        forgetting.forget(command) catch _ { continue }
+        done.push(command)
+        _ = tasks.sleep(1s)
+      },
+    )
+  )
+
+  watch_during(() => { _ = tasks.sleep(3s) })
+  commands = forgetting.load_history().commands
+  expect commands.has("c") and forgotten.all(command => not commands.has(command))
 }
