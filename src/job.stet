@@ -28,6 +28,10 @@ pub data Job {
   // Protected commands. Only the first kind is passed down, so that siblings aren't covered.
   protected_above: Set<Text> = Set(),  // Seen in it or above it.
   protected_below: Set<Text> = Set(),
+
+  // Commands that were forgotten while it ran, and that it mustn't bring back into the history.
+  forgotten_runs: Set<Text> = Set(),      // By ending. These only last until it runs another.
+  forgotten_starters: Set<Text> = Set(),  // By having been started by them.
 }
 
 // What a restart keeps of a job.
@@ -39,9 +43,21 @@ pub data Marks {
   lineage: Set<Text> = Set(),
   protected_above: Set<Text>,
   protected_below: Set<Text>,
+  forgotten_runs: Set<Text> = Set(),
+  forgotten_starters: Set<Text> = Set(),
 }
 
 pub type SavedMarks = Map<Identity, Marks>
+
+// Its own reasons to be left alone all stay. If it's only found to be interactive or protected
+// later, that's news about its starters, and isn't covered.
+pub fn Marks.forget(edit self, commands: [Text]) {
+  related = commands.filter(command => @lineage.has(command) or @started_by.has(command))
+  @forgotten_runs.extend(related)
+  if @was_interactive or @has_launched_interactive or not @protected_above.is_empty() {
+    @forgotten_starters.extend(related)
+  }
+}
 
 // The job for a process that this watcher hasn't seen before, though an earlier one may have.
 pub fn Job.new(process: Process, saved: Marks?) -> Job {
@@ -57,6 +73,8 @@ pub fn Job.new(process: Process, saved: Marks?) -> Job {
     lineage: marks.lineage,
     protected_above: marks.protected_above,
     protected_below: marks.protected_below,
+    forgotten_runs: marks.forgotten_runs,
+    forgotten_starters: marks.forgotten_starters,
   }
 }
 
@@ -72,7 +90,20 @@ pub fn Job.marks(self, jobs: Map<Identity, Job>) -> Marks {
     lineage: @lineage,
     protected_above: @protected_above,
     protected_below: @protected_below,
+    forgotten_runs: @forgotten_runs,
+    forgotten_starters: @forgotten_starters,
   }
+}
+
+// The commands that the history is told of if it's interactive, a launcher or protected.
+pub fn Job.starters(self) -> Set<Text> {
+  claim every command: Text { result.has(command) == @has_starter(command) }
+
+  @started_by.difference(@forgotten_starters)
+}
+
+pub spec fn Job.has_starter(self, command: Text) -> Bool {
+  @started_by.has(command) and not @forgotten_starters.has(command)
 }
 
 // They would bring back every mark of the job, including any kind that's added later.
@@ -126,11 +157,13 @@ pub spec fn Job.has_marks_of(self, other: Job) -> Bool {
 
 // Its marks are as they were, apart from a command that it has just left for another.
 pub spec fn Job.carries_marks_of(self, was: Job) -> Bool {
-  @has_marks_of(Job { ..was, started_by: @started_by }) and every command: Text {
-    @started_by.has(command)
-      == (was.started_by.has(command)
-        or (@process.has_replaced(was.process) and command == was.process.command()))
-  }
+  is_replaced = @process.has_replaced(was.process)
+  @has_marks_of(Job { ..was, started_by: @started_by, forgotten_runs: @forgotten_runs })
+    and every command: Text {
+      @started_by.has(command)
+          == (was.started_by.has(command) or (is_replaced and command == was.process.command()))
+        and @forgotten_runs.has(command) == (was.forgotten_runs.has(command) and not is_replaced)
+    }
 }
 
 pub spec fn Job.is_run_of(self, other: Job) -> Bool {
@@ -149,6 +182,7 @@ pub spec fn Job.keeps_marks_of(self, was: Job) -> Bool {
     and @lineage.has_all(was.lineage)
     and @protected_above.has_all(was.protected_above)
     and @protected_below.has_all(was.protected_below)
+    and @forgotten_starters.has_all(was.forgotten_starters)
 }
 
 // Moves on to the next look, which shows the process as `current`.
@@ -178,7 +212,11 @@ pub fn Job.follow(
     @session_contention = Contention.new()
   }
 
-  if current.has_replaced(@process) { _ = @started_by.add(@process.command()) }
+  if current.has_replaced(@process) {
+    _ = @started_by.add(@process.command())
+    @forgotten_runs = Set()
+  }
+
   @process = current
 }
 
@@ -186,7 +224,9 @@ pub fn Job.record_run(self, patience: Patience, edit history: History) {
   claim history.has_launchers_of(old history)
 
   // Only the user's own runs are remembered, and one that was interactive wasn't background work.
-  claim if not @process.is_own or 2 * @evidence.watched < patience {
+  claim if not @process.is_own
+      or 2 * @evidence.watched < patience
+      or @forgotten_runs.has(@process.command()) {
     identical(history, old history)
   } else {
     is_background = not @was_interactive and 4 * @evidence.busy >= 3 * @evidence.watched
@@ -194,6 +234,7 @@ pub fn Job.record_run(self, patience: Patience, edit history: History) {
       == if is_background { Run.background } else { :other }
   }
 
+  if @forgotten_runs.has(@process.command()) { return }
   if @process.is_own and classify(@evidence, @was_interactive, patience) is some(run) {
     history.add_run(@process.command(), run)
   }

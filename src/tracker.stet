@@ -64,7 +64,7 @@ pub fn Tracker.observe(
   claim every command: Text {
     history.of(command).launches_interactive
       == ((old history).of(command).launches_interactive or any _, job in @jobs {
-        (job.was_interactive or job.has_launched_interactive) and job.started_by.has(command)
+        (job.was_interactive or job.has_launched_interactive) and job.has_starter(command)
       })
   }
 
@@ -94,7 +94,11 @@ pub fn Tracker.observe(
 
   claim every pid, above in look.processes {
     if above.is_own and has_window_below(look.processes, pid) {
-      history.of(above.command()).launches_interactive
+      history.of(above.command()).launches_interactive or every other, below in look.processes {
+        if below.contact is :window and is_above(look.processes, pid, other) {
+          @jobs[below.identity].forgotten_starters.has(above.command())
+        }
+      }
     }
   }
 
@@ -271,7 +275,7 @@ fn record_launchers(jobs: Jobs, edit history: History) {
   claim every command: Text {
     history.of(command).launches_interactive
       == ((old history).of(command).launches_interactive or any _, job in jobs {
-        (job.was_interactive or job.has_launched_interactive) and job.started_by.has(command)
+        (job.was_interactive or job.has_launched_interactive) and job.has_starter(command)
       })
   }
 
@@ -282,11 +286,11 @@ fn record_launchers(jobs: Jobs, edit history: History) {
         == ((old history).of(command).launches_interactive or any key, done in jobs {
           not _rest.has(key)
             and (done.was_interactive or done.has_launched_interactive)
-            and done.started_by.has(command)
+            and done.has_starter(command)
         })
     }
 
-    if job.was_interactive or job.has_launched_interactive { history.add_launchers(job.started_by) }
+    if job.was_interactive or job.has_launched_interactive { history.add_launchers(job.starters()) }
   }
 }
 
@@ -294,7 +298,9 @@ spec fn has_starters(history: History, jobs: Jobs, protected: [Text]) -> Bool {
   every _, job in jobs {
     every command in protected {
       if job.process.answers_to(command) {
-        every starter in job.started_by { history.of(starter).has_started.has(command) }
+        every starter in job.started_by {
+          history.of(starter).has_started.has(command) or job.forgotten_starters.has(starter)
+        }
       }
     }
   }
@@ -310,7 +316,7 @@ fn record_starters(jobs: Jobs, protected: [Text], edit history: History) {
 
   for _, job in jobs {
     for command in protected {
-      if job.process.answers_to(command) { history.add_starters(job.started_by, command) }
+      if job.process.answers_to(command) { history.add_starters(job.starters(), command) }
     }
   }
 }
@@ -328,6 +334,15 @@ pub fn Tracker.marks(self) -> SavedMarks {
   }
 
   marks
+}
+
+// Takes over what has been forgotten of each job's commands.
+pub fn Tracker.note_forgotten(edit self, marks: SavedMarks) {
+  for identity, edit job in @jobs {
+    known = marks.get(identity) else continue
+    job.forgotten_runs.add_all(known.forgotten_runs)
+    job.forgotten_starters.add_all(known.forgotten_starters)
+  }
 }
 
 pub spec fn Tracker.has_spent(self, demoted: Identity) -> Bool {

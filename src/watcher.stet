@@ -295,7 +295,15 @@ fn Watcher.forget(edit self, commands: [Text]) {
   if commands.is_empty() { return }
   @history = @history.without(commands)
 
-  // This is saved even if it seems unchanged, since a save that failed may have replaced the file.
+  // Before the first look there are only the saved marks, and after it those may be out of date.
+  var marks = @saved_marks
+  for identity, latest in @tracker.marks() { marks[identity] = latest }
+  for _, edit known in marks { known.forget(commands) }
+  @tracker.note_forgotten(marks)
+
+  // Both are saved even if they seem unchanged, since a save that failed may have replaced a file.
+  state.save_marks(marks)
+  @saved_marks = marks
   state.save_history(@history)
   @saved_history = @history
   state.save_forgotten([])

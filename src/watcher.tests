@@ -1246,7 +1246,7 @@ test "nothing is demoted until the watcher has been able to follow, and then it'
   watch_during(() => {
     run_programs([rival], 7s)
     forgetting.forget("python3.11 tiles.py")
-    Fs.denied = [each(forgotten_file, history_file)]
+    Fs.denied = [each(forgotten_file, history_file, marks_file)]
     var programs: List<Program> = [tiler, rival]
     continue_programs(edit programs, 2m)
     expect Kernel.nice.is_empty() and Log.lines.size == 1
@@ -1283,4 +1283,161 @@ test "whenever it's killed, and whatever the disk does, just what was forgotten 
   watch_during(() => { _ = tasks.sleep(3s) })
   commands = forgetting.load_history().commands
   expect commands.has("c") and forgotten.all(command => not commands.has(command))
+}
+
+type Timing = while_watching | before_a_restart | while_stopped
+
+// Forgets encode.py between two parts of a story.
+fn forget_between(timing: Timing, before: concurrent fn(), after: concurrent fn()) {
+  watch_during(() => {
+    before()
+    if timing is not :while_stopped { forgetting.forget(encode_name) }
+    if timing is :while_watching {
+      after()
+    } else if timing is :before_a_restart {
+      _ = tasks.sleep(5s)
+    }
+  })
+
+  if timing is :while_stopped { forgetting.forget(encode_name) }
+  if timing is not :while_watching { watch_during(after) }
+}
+
+test "a run from before it was forgotten isn't learned, however soon or late it ends" {
+  learn_of_encode_and_tiles()
+  remaining = each(0s, 1m)
+  forget_between(
+    each(Timing.all),
+    () => run_programs([encode], 42s),
+    () => {
+      run_programs([encode], remaining)
+      run_programs([], 10s)
+      expect history_lines() == [tiles_line(2, 2)]
+      run_programs([next_encode], 40s)
+      run_programs([], 10s)
+    },
+  )
+
+  expect history_lines()[0] == "{encode_name}: background work in 1 of 1 recent run"
+}
+
+test "nor does what it launched bring it back, though all of those stay spared" {
+  protection.protect(["rival.py", "payroll"])
+  shell = Program { pid: 74, name: "sh", parent: 70, is_busy: false }
+  child = Program { ..each(accounts, payroll), pid: 75, parent: 74, is_busy: true }
+  earlier: List<Program> = [encode, shell, child]
+  left = earlier[each(0, 1, 2)..]
+  forget_between(
+    each(Timing.all),
+    () => run_programs(earlier, 7s),
+    () => { run_programs(left + [next_encode, rival], 1m) },
+  )
+
+  expect Kernel.nice == Map.of_pairs([(71, 5)]) and has_logged(" 0 for no earlier runs.")
+  expect history_lines() == [
+    "sh: "
+      + if child.has_window {
+        "launches interactive programs"
+      } else {
+        "no earlier runs; has started payroll"
+      },
+  ]
+}
+
+test "nor does the program that it turned into, before it was forgotten or after" {
+  (before, after) = each(
+    (Program { ..accounts, pid: 70 }, Program { ..accounts, pid: 70 }),
+    (encode, Program { ..encoder, pid: 70 }),
+  )
+  forget_between(
+    each(Timing.all),
+    () => {
+      run_programs([encode, encode_viewer], 5s)
+      run_programs([before], 7s)
+    },
+    () => run_programs([after], 10s),
+  )
+  expect history_lines().is_empty()
+}
+
+test "but a window that an earlier run only opens afterwards is learned" {
+  learn_of_encode_and_tiles()
+  helper = Program { ..encode_viewer, has_window: false }
+  viewer = Program { ..encode_viewer, pid: each(75, 76) }
+  forget_between(
+    each(Timing.all),
+    () => run_programs([encode, helper], 7s),
+    () => { run_programs([encode, viewer], 10s) },
+  )
+
+  expect history_lines()[0] == encode_launches
+}
+
+test "and so is a run that an older process begins afterwards, by an exec" {
+  learn_of_encode_and_tiles()
+  child = Program { pid: 71, name: "nice", parent: 70, is_busy: false }
+  forget_between(
+    :while_watching,
+    () => run_programs([encode, child], 7s),
+    () => {
+      run_programs([next_encode], 45s)
+      run_programs([], 10s)
+    },
+  )
+
+  expect history_lines()[0] == "{encode_name}: background work in 1 of 1 recent run"
+}
+
+test "what a forgotten command left running is still covered if the command is then protected" {
+  learn_of_encode_and_tiles()
+  forget_between(
+    each(Timing.all),
+    () => run_programs([encode, Program { ..work, parent: 70 }], 7s),
+    () => {
+      protection.protect(["encode.py"])
+      run_programs([work, rival], 2m)
+    },
+  )
+  expect Kernel.nice.is_empty() and has_logged("was started by encode.py")
+}
+
+// The history's other lines, and the reasons for which processes were spared, after these looks.
+fn outcome_of(earlier: Glimpses, later: Glimpses, forgets: Bool) -> List<Text> {
+  io.remove_tree("/home/clerk/.local")
+  Fs.files[history_file] = `{"commands":{"make":{}}}`.bytes
+  watch_hastily(() => {
+    show(earlier)
+    if forgets { forgetting.forget("make") }
+    show(later)
+    set_to_work(later.last() else [])
+  })
+
+  history_lines().filter(line => not line.starts_with("make:"))
+    + reasons_to_spare().filter(line => not line.starts_with("Leaving make "))
+}
+
+test "whatever it sees, forgetting one command changes nothing for the others" (
+  earlier: Glimpses,
+  later: Glimpses,
+) {
+  sim.set_max_delay(0ms)  // Whether a run was long enough to count depends on the exact times.
+  protection.protect(["payroll"])
+  expect outcome_of(earlier, later, forgets: true) == outcome_of(earlier, later, forgets: false)
+}
+
+test "whatever it has seen, a command stays forgotten while nothing new happens" (
+  earlier: Glimpses,
+  latest: Glimpse,
+  is_restarted: Bool,
+) {
+  protection.protect(["payroll"])
+  Fs.files[history_file] = `{"commands":{"make":{}}}`.bytes
+  watch_hastily(() => {
+    show(earlier + [latest])
+    forgetting.forget("make")
+    if not is_restarted { show([latest, latest, []]) }
+  })
+
+  if is_restarted { watch_hastily(() => show([latest, latest, []])) }
+  expect not forgetting.load_history().commands.has("make")
 }
