@@ -1,6 +1,7 @@
 // Forgets what has been learned about a command. Only the watcher writes history.json, so the
 // command goes on a list, which hides its line until a watcher has taken that out.
 import error
+import io
 import ./explain { printable }
 import ./history { History }
 import ./protection
@@ -14,6 +15,16 @@ pub fn load_history() -> History {
 }
 
 pub fn forget(name: Text) {
+  // It only writes that list, under the lock, and only succeeds once the command is on it.
+  claim never uses io.save except [state.save_forgotten]
+  claim before state.save_forgotten(_) { protection.lock returned _ }
+  claim if succeeds {
+    last state.load_forgotten returned earlier
+      and last command_shown_as returned command
+      and last state.save_forgotten(saved) returned _
+      and saved == earlier + [command]
+  }
+
   _ = command_shown_as(name, load_history())  // Taking the lock may make a folder.
 
   // The watcher holds this from reading the list until it has looked at the processes.
@@ -27,6 +38,11 @@ pub fn forget(name: Text) {
 }
 
 fn command_shown_as(name: Text, learned: History) -> Text {
+  claim if learned.commands.has(name) { succeeds and result == name }
+  claim if succeeds {
+    learned.commands.has(result) and (result == name or printable(result) == name)
+  }
+
   if learned.commands.has(name) { return name }
   match learned.commands.keys().filter(command => printable(command) == name) {
     [command] => command

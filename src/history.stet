@@ -49,6 +49,11 @@ pub fn History.of(self, command: Str) -> Reputation {
 }
 
 pub fn History.without(self, forgotten: [Text]) -> History {
+  claim every command in forgotten { not result.commands.has(command) }
+  claim every other: Text {
+    forgotten.has(other) or identical(result.commands.get(other), @commands.get(other))
+  }
+
   History { commands: @commands.filter((command, _) => not forgotten.has(command)) }
 }
 

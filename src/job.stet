@@ -52,10 +52,31 @@ pub type SavedMarks = Map<Identity, Marks>
 // Its own reasons to be left alone all stay. If it's only found to be interactive or protected
 // later, that's news about its starters, and isn't covered.
 pub fn Marks.forget(edit self, commands: [Text]) {
+  claim @has_forgotten(old self, commands)
+
   related = commands.filter(command => @lineage.has(command) or @started_by.has(command))
   @forgotten_runs.extend(related)
   if @was_interactive or @has_launched_interactive or not @protected_above.is_empty() {
     @forgotten_starters.extend(related)
+  }
+}
+
+pub spec fn Marks.keeps(self, was: Marks) -> Bool {
+  identical(self, Marks {
+    ..was,
+    forgotten_runs: @forgotten_runs,
+    forgotten_starters: @forgotten_starters,
+  }) and @forgotten_starters.has_all(was.forgotten_starters)
+}
+
+pub spec fn Marks.has_forgotten(self, was: Marks, commands: [Text]) -> Bool {
+  has_told =
+    was.was_interactive or was.has_launched_interactive or not was.protected_above.is_empty()
+  @keeps(was) and every command: Text {
+    is_new = commands.has(command) and (was.lineage.has(command) or was.started_by.has(command))
+    @forgotten_runs.has(command) == (was.forgotten_runs.has(command) or is_new)
+      and @forgotten_starters.has(command)
+        == (was.forgotten_starters.has(command) or (is_new and has_told))
   }
 }
 
@@ -104,6 +125,15 @@ pub fn Job.starters(self) -> Set<Text> {
 
 pub spec fn Job.has_starter(self, command: Text) -> Bool {
   @started_by.has(command) and not @forgotten_starters.has(command)
+}
+
+// Nothing that's known of it so far can put one of these commands in the history.
+pub spec fn Job.is_silent_on(self, commands: [Text]) -> Bool {
+  every command in commands {
+    (@forgotten_runs.has(command) or not @lineage.has(command))
+      and (not @has_starter(command)
+        or not (@was_interactive or @has_launched_interactive or not @protected_above.is_empty()))
+  }
 }
 
 // They would bring back every mark of the job, including any kind that's added later.

@@ -336,13 +336,100 @@ pub fn Tracker.marks(self) -> SavedMarks {
   marks
 }
 
-// Takes over what has been forgotten of each job's commands.
-pub fn Tracker.note_forgotten(edit self, marks: SavedMarks) {
+// Keeps the processes that have been seen so far from bringing these commands back into the
+// history. Returns the marks to save.
+pub fn Tracker.forget(edit self, commands: [Text], saved: SavedMarks) -> SavedMarks {
+  // No process loses a reason to be left alone, whether it has a job yet or not.
+  claim have_same_keys(@jobs, old @jobs)
+  claim every identity, job in @jobs { job.keeps_marks_of((old @jobs)[identity]) }
+  claim has_saved_marks_of(result, saved, @jobs)
+
+  claim every _, job in @jobs { job.process.is_kernel or job.is_silent_on(commands) }
+
+  // Before the first look there are only the saved marks, and after it those may be out of date.
+  var marks = saved
+  latest = @marks()
+  for identity, known in latest {
+    invariant every key: Identity {
+      identical(
+        marks.get(key),
+        if latest.has(key) and not _rest.has(key) { latest.get(key) } else { saved.get(key) },
+      )
+    }
+
+    marks[identity] = known
+  }
+
+  spec before = marks
+  for _, edit known in marks {
+    invariant every key: Identity { marks.has(key) == before.has(key) }
+    invariant every key, value in marks {
+      if _rest.has(key) {
+        identical(value, before[key])
+      } else {
+        value.has_forgotten(before[key], commands)
+      }
+    }
+
+    known.forget(commands)
+  }
+
+  prove every key, job in @jobs {
+    job.process.is_kernel
+      or (marks.get(key) is some(known)
+        and Job {
+          ..job,
+          forgotten_runs: known.forgotten_runs,
+          forgotten_starters: known.forgotten_starters,
+        }.is_silent_on(commands))
+  }
+
   for identity, edit job in @jobs {
+    invariant have_same_keys(@jobs, old @jobs)
+    invariant every key, value in @jobs {
+      if _rest.has(key) {
+        identical(value, (old @jobs)[key])
+      } else {
+        value.keeps_marks_of((old @jobs)[key])
+          and (value.process.is_kernel or value.is_silent_on(commands))
+      }
+    }
+
     known = marks.get(identity) else continue
     job.forgotten_runs.add_all(known.forgotten_runs)
     job.forgotten_starters.add_all(known.forgotten_starters)
   }
+
+  marks
+}
+
+// It has all the marks that were saved, for each process that has no job.
+pub spec fn has_saved_marks_of(marks: SavedMarks, saved: SavedMarks, jobs: Jobs) -> Bool {
+  every identity, was in saved {
+    jobs.has(identity) or (marks.get(identity) is some(known) and known.keeps(was))
+  }
+}
+
+// Marks that outlast a forget, and then a look, have outlasted both.
+pub proof fn marks_carry_on(
+  jobs: Jobs,
+  between: Jobs,
+  earlier: Jobs,
+  marks: SavedMarks,
+  saved: SavedMarks,
+) {
+  require have_same_keys(between, earlier) and has_saved_marks_of(marks, saved, between)
+  require every identity, job in between { job.keeps_marks_of(earlier[identity]) }
+  require every identity, job in jobs {
+    between.get(identity) is not some(was) or job.keeps_marks_of(was)
+  }
+
+  require has_recalled(jobs, between, marks)
+  claim every identity, job in jobs {
+    earlier.get(identity) is not some(was) or job.keeps_marks_of(was)
+  }
+
+  claim has_recalled(jobs, earlier, saved)
 }
 
 pub spec fn Tracker.has_spent(self, demoted: Identity) -> Bool {

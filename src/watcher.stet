@@ -3,7 +3,7 @@ import tasks
 import zone
 import ./evidence { Patience }
 import ./explain
-import ./family { has_relative_called, has_window_below, is_helper_in }
+import ./family { have_same_keys, has_relative_called, has_window_below, is_helper_in }
 import ./history { History }
 import ./job { Job, SavedMarks }
 import ./kernel { Kernel }
@@ -15,7 +15,7 @@ import ./protection
 import ./scan
 import ./sessions { Member, Roster, Step }
 import ./state
-import ./tracker { Look, Tracker, has_recalled }
+import ./tracker { Look, Tracker, has_recalled, has_saved_marks_of, marks_carry_on }
 import ./usage { Elapsed }
 
 pub data Settings {
@@ -208,6 +208,13 @@ fn Watcher.take_turn(edit self) {
   claim before protection.load() { protection.lock returned _ }
   claim before scan.all() { protection.load returned _ }
 
+  // Before that look, whatever has been forgotten has left the history.
+  claim before state.load_forgotten() { protection.lock returned _ }
+  claim before Watcher.look(watcher, _) {
+    last state.load_forgotten returned forgotten
+      and every command in forgotten { not watcher.history.commands.has(command) }
+  }
+
   // It's held until the demotion is made, but not while printing, which can block for ever.
   claim before priority.lower(_) { protection.unlock never called }
   claim before Ledger.lower(_, _) { protection.unlock never called }
@@ -266,10 +273,30 @@ fn Watcher.take_turn(edit self) {
   lock = protection.lock()
   protected = protection.load()
   @forget(state.load_forgotten())
+  spec before = self
+  prove every command: Text {
+    @history.keeps_launcher_of(old @history, command)
+      or any state.load_forgotten() returned forgotten { forgotten.has(command) }
+  }
+
   @look(protected)
+  proof marks_carry_on(
+    @tracker.jobs,
+    before.tracker.jobs,
+    old @tracker.jobs,
+    before.saved_marks,
+    old @saved_marks,
+  )
 
   rosters = @check_sessions(protected)
   Review { chosen, refusals } = @review(protected, @judge_sessions(rosters))
+  prove if chosen is some(:session(step)) { @is_roster(step.roster, protected) }
+  prove if chosen is some(:process(demotion)) {
+    command = demotion.case.job.process.command()
+    not @history.of(command).launches_interactive and every started in demotion.case.protected {
+      not @history.of(command).has_started.has(started)
+    }
+  }
 
   // Only this comes between the look and the demotion, since it mustn't depend on the log.
   if not @settings.is_dry_run { @ledger.put_back() }
@@ -285,21 +312,51 @@ fn Watcher.take_turn(edit self) {
     fail e
   }
 
+  spec saved = self
   for line in lines { Console.print(line) }
   for refusal in refusals { @explain_once(refusal) }
+  prove identical(@tracker, saved.tracker) and identical(@saved_marks, saved.saved_marks)
+  prove identical(@tracker.marks(), saved.tracker.marks())
 }
 
 // This is finished before anything more is learned, so it does no harm to repeat it after a failure
 // or a kill.
 fn Watcher.forget(edit self, commands: [Text]) {
+  claim identical(self, Watcher {
+    ..old self,
+    history: @history,
+    saved_history: @saved_history,
+    saved_marks: @saved_marks,
+    tracker: @tracker,
+  })
+
+  // Just those commands leave the history.
+  claim every command in commands { not @history.commands.has(command) }
+  claim every other: Text {
+    commands.has(other)
+      or identical(@history.commands.get(other), (old @history).commands.get(other))
+  }
+
+  // No process loses a reason to be left alone.
+  claim have_same_keys(@tracker.jobs, old @tracker.jobs)
+  claim every identity, job in @tracker.jobs { job.keeps_marks_of((old @tracker.jobs)[identity]) }
+  claim has_saved_marks_of(@saved_marks, old @saved_marks, @tracker.jobs)
+
+  // None of them can bring those commands back by what's known of it so far.
+  claim every _, job in @tracker.jobs { job.process.is_kernel or job.is_silent_on(commands) }
+
+  // The list is only cleared once both files are saved.
+  claim before state.save_forgotten(_) {
+    state.save_marks returned _
+      and last state.save_history(saved) returned _
+      and every command in commands { not saved.commands.has(command) }
+  }
+
+  claim if succeeds and not commands.is_empty() { state.save_forgotten returned _ }
+
   if commands.is_empty() { return }
   @history = @history.without(commands)
-
-  // Before the first look there are only the saved marks, and after it those may be out of date.
-  var marks = @saved_marks
-  for identity, latest in @tracker.marks() { marks[identity] = latest }
-  for _, edit known in marks { known.forget(commands) }
-  @tracker.note_forgotten(marks)
+  marks = @tracker.forget(commands, @saved_marks)
 
   // Both are saved even if they seem unchanged, since a save that failed may have replaced a file.
   state.save_marks(marks)
@@ -356,6 +413,7 @@ fn Watcher.save_learned(edit self) {
 }
 
 fn Watcher.save_marks(edit self) {
+  claim if succeeds { @saved_marks == @tracker.marks() }
   claim @saved_marks == old @saved_marks
     or (any state.save_marks(saved) returned _ { saved == @saved_marks })
 
@@ -366,6 +424,7 @@ fn Watcher.save_marks(edit self) {
 }
 
 fn Watcher.save_history(edit self) {
+  claim if succeeds { @saved_history == @history }
   claim @saved_history == old @saved_history
     or (any state.save_history(saved) returned _ { saved == @saved_history })
 
@@ -632,6 +691,12 @@ fn refusals_for(case: Case, own: policy.Verdict, session: sessions.Verdict?) -> 
 
 // This and those that it calls return the lines that they logged, for printing.
 fn Watcher.act_on(edit self, chosen: Choice?) -> List<Text> {
+  claim every identity, job in @tracker.jobs {
+    (old @tracker.jobs).get(identity) is some(was)
+      and job.has_marks_of(was)
+      and identical(job.process, was.process)
+  }
+
   match chosen {
     none => []
     some(:process(demotion)) => @demote(demotion)
