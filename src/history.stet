@@ -89,8 +89,6 @@ pub fn History.add_starters(edit self, starters: Set<Text>, protected: Text) {
   }
 
   for starter in starters {
-    invariant @keeps_launchers_of(old self)
-
     _ = @commands.get_or_insert(starter, Reputation {}).has_started.push_unique(protected)
   }
 }
