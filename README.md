@@ -10,13 +10,14 @@ Learns which of your processes are background work, and lowers their priority wh
     out/sure-enough watch                 # runs until you stop it
     out/sure-enough watch --sessions      # may also lower a job's whole session, and puts it back
     out/sure-enough history               # what it has learned about each command
+    out/sure-enough forget "python3.11 encode.py"   # learns about that command afresh
 
 `watch --help` lists the other options. Decisions look like this:
 
     2027-01-09 10:14:05 Lowering ffmpeg (pid 4569) from nice 0 to 5: other processes waited 7.5s for a CPU in the last 15s. Evidence 101 of 100: 61 for 110s in long bursts, 30 for seldom sleeping, 10 for background work in 2 of 2 recent runs.
     2027-01-09 10:16:40 Leaving qgis (pid 3120) alone: it's an interactive program, or part of one.
 
-They're also kept in ~/.local/state/sure-enough/decisions.log, beside history.json and processes.json. That one has why each running process is left alone and which commands started it, so that a restart forgets neither. While a session is lowered, sessions.json has what it goes back to. The protected commands are the lines of ~/.config/sure-enough/protected, and a running watcher follows changes to it. XDG_STATE_HOME and XDG_CONFIG_HOME move these.
+They're also kept in ~/.local/state/sure-enough/decisions.log, beside history.json and processes.json. That one has why each running process is left alone and which commands started it, so that a restart forgets neither. While a session is lowered, sessions.json has what it goes back to, and forgotten.json has any forgotten commands that a watcher has yet to take out of the history. The protected commands are the lines of ~/.config/sure-enough/protected, and a running watcher follows changes to it. XDG_STATE_HOME and XDG_CONFIG_HOME move these.
 
 ## How it decides
 It looks every 5 seconds. Each step of 5 in the nice value, down to 19, needs all three of these afresh.
@@ -34,8 +35,13 @@ It looks every 5 seconds. Each step of 5 in the nice value, down to 19, needs al
 **No reason to leave it alone.** It never demotes:
 - a protected command, what it starts, or any command that it has seen start one
 - a program that has a window (a connection to X11 or Wayland), or is in the foreground of a terminal
-- a shell or a similar launcher, or any command that has ever been seen to launch an interactive program
+- a shell or a similar launcher, or any command that has been seen to launch an interactive program, unless you've since had it forgotten
 - another user's process, one that it can't inspect, or one with a raised or real-time priority
+
+## Forgetting a command
+`forget` takes one name, whole and exactly as `history` shows it. Put `--` before one that begins with a dash. Its line leaves the history at once, and its next run is judged and learned like a new command's first. A running watcher follows at its next look. The protected list and the log stay as they are.
+
+A run that's still going keeps its own reasons to be left alone, and isn't counted when it ends. What it had already been seen to launch doesn't bring the line back, but another interactive or protected program that it's seen to launch afterwards does.
 
 ## Whole sessions
 If `kernel.sched_autogroup_enabled` is 1, Linux shares the CPU out between sessions first, so a job's own nice value does nothing for the programs in other sessions. `watch --sessions` can lower the session itself, which an ordinary user may also undo. It never changes a cgroup.
@@ -78,7 +84,7 @@ If someone else has changed the value, it's left as it is, and any later step st
 - The kernel needs CONFIG_SCHED_INFO and CONFIG_UNIX_DIAG. Without them, `watch` stops with an error.
 
 ## What's proved
-The proofs start from what a look returned, and from the protected list, the history, processes.json and sessions.json as they were loaded. They end at the calls that write the log and set a priority. They don't rule out a panic, which stops the watcher. `stet prove --list-claims` prints the claims.
+The proofs start from what a look returned, and from the protected list, the history, forgotten.json, processes.json and sessions.json as they were loaded. They end at the calls that write the log and set a priority. They don't rule out a panic, which stops the watcher. `stet prove --list-claims` prints the claims.
 
 **Contention and evidence** (src/policy.stet, contention.stet, evidence.stet and tracker.stet)
 - No process's own priority is changed without three crowded readings in a row and 100 points, counted as in the table above.
@@ -95,8 +101,14 @@ The proofs start from what a look returned, and from the protected list, the his
 - Nor is it if it has a window, is in a terminal's foreground, has a descendant with a window, is a helper of a program with one, or is on the built-in list of shells and launchers.
 - The step that marks interactive programs, launchers and relatives of a protected command reaches exactly the processes that NOTES.md says. Marks last for as long as each look finds the process, and a marked job isn't demoted, unless its command has since been unprotected.
 - A look that doesn't fail leaves every job's marks saved, apart from those of the kernel's threads, and no record of a process that has ended. Saving is tried before anything is printed. A process that's new to the watcher gets back all the marks that were loaded for it, and no evidence or readings.
-- The command that a launcher was seen to run goes into the history, stays there, and is never demoted after that. Nor is one that was in the history at the start. That includes a command that was seen to exec an interactive program.
+- The command that a launcher was seen to run goes into the history, stays there, and is never demoted after that. Nor is one that was in the history at the start. That includes a command that was seen to exec an interactive program. None of this is promised of a command that has been forgotten.
 - The same goes for a command that was seen to start a protected one, for as long as that one is protected.
+
+**Forgetting** (src/forgetting.stet, history.stet, job.stet, tracker.stet and watcher.stet)
+- `forget` only succeeds once it has added one command to forgotten.json, and kept those that were there. That's a command in the history with the name that was given, or one that's shown by that name.
+- Before each look, the commands in that file leave the watcher's history, and that changes no other command's entry. The file is only cleared once processes.json has been saved, and the history without them.
+- No process loses a reason of its own to be left alone, or what it comes from.
+- Each process that the watcher is following is marked if it ran one of those commands, or was started by one and is already interactive, a launcher or protected. A run with that mark isn't counted, and a process with that mark doesn't make the command a launcher again.
 
 **The demotion** (src/watcher.stet and priority.stet)
 - The line that's logged just before it is that demotion's explanation, and a dry run changes no priority.
@@ -123,12 +135,13 @@ The proofs start from what a look returned, and from the protected list, the his
 - That a restart loads the marks that were saved, and drops them after a reboot, and that an uneventful look writes nothing.
 - That a session is put back when it's idle, when a look fails, when the watcher stops and after a kill, but not after a reboot. So are finding a process to change it through, and trying again when the system refuses.
 - Telling whether a shell is running a script file, which the claims take as the code does. That every session with a convincing job is judged, so that it gets its step and its jobs wait for that.
+- That what's forgotten stays forgotten through a restart or a kill, that a protected program from an earlier run doesn't bring it back, and that later runs and other commands are learned as usual. So are what `history` shows meanwhile, and that a `forget` that fails changes nothing.
 - Reading and writing the files, that a finished run reaches the history, and that a command stays protected while an editor saves the list.
 - The words of each explanation, whether other groups were crowded, and how often a job that's left alone is mentioned.
-- That the locks keep others out, so that `protect` takes effect at once and only one watcher runs.
+- That the locks keep others out, so that `protect` takes effect at once, no `forget` is lost and only one watcher runs.
 - That a logged line survives a power cut. It may not if an earlier line could be neither synced nor cut off again.
 
-The tests in src/ use a simulated machine, whose disk also fails. test/real_processes.py and test/real_sessions.py use real processes on one crowded CPU. test/kernel_calls.stet checks that src/kernel.c refuses to raise a thread, to lower another process's, or to change a session that isn't as expected.
+The tests in src/ use a simulated machine, whose disk also fails. test/real_processes.py, test/real_sessions.py and test/real_forget.py use real processes on one crowded CPU. test/kernel_calls.stet checks that src/kernel.c refuses to raise a thread, to lower another process's, or to change a session that isn't as expected.
 
 src/kernel.c makes the few system calls that Stet's library doesn't have. It runs outside the limits in package.stet, and the proofs assume that it behaves.
 
