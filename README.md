@@ -105,10 +105,10 @@ The proofs start from what a look returned, and from the protected list, the his
 - The same goes for a command that was seen to start a protected one, for as long as that one is protected.
 
 **Forgetting** (src/forgetting.stet, history.stet, job.stet, tracker.stet and watcher.stet)
-- `forget` only succeeds once it has added one command to forgotten.json, and kept those that were there. That's a command in the history with the name that was given, or one that's shown by that name.
+- `forget` only succeeds once it has added one command to forgotten.json, and kept those that were there. That command has the name that was given, or is shown by it.
 - Before each look, the commands in that file leave the watcher's history, and that changes no other command's entry. The file is only cleared once processes.json has been saved, and the history without them.
 - No process loses a reason of its own to be left alone, or what it comes from.
-- Each process that the watcher is following is marked if it ran one of those commands, or was started by one and is already interactive, a launcher or protected. A run with that mark isn't counted, and a process with that mark doesn't make the command a launcher again.
+- Each process that the watcher is following, apart from the kernel's threads, is marked if it ran one of those commands, or was started by one and is already interactive, a launcher or protected. A run with that mark isn't counted, and a process with that mark doesn't make the command a launcher again.
 
 **The demotion** (src/watcher.stet and priority.stet)
 - The line that's logged just before it is that demotion's explanation, and a dry run changes no priority.

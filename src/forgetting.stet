@@ -21,6 +21,7 @@ pub fn forget(name: Text) {
   claim if succeeds {
     last state.load_forgotten returned earlier
       and last command_shown_as returned command
+      and (command == name or printable(command) == name)
       and last state.save_forgotten(saved) returned _
       and saved == earlier + [command]
   }
