@@ -86,6 +86,8 @@ If someone else has changed the value, it's left as it is, and any later step st
 ## What's proved
 The proofs start from what a look returned, and from the protected list, the history, forgotten.json, processes.json and sessions.json as they were loaded. They end at the calls that write the log and set a priority. They don't rule out a panic, which stops the watcher. `stet prove --list-claims` prints the claims.
 
+**The proofs know a command only by the names that a look finds for it.** Those aren't always what you typed. A program that sets its own title, as npm does, or a script that's run as `payroll/`, may not match the name that you protected. A running program whose file is renamed counts as another command, so its history no longer spares it. Each process counts as a run, even if it's only a worker. REVIEWS.md has examples.
+
 **Contention and evidence** (src/policy.stet, contention.stet, evidence.stet and tracker.stet)
 - No process's own priority is changed without three crowded readings in a row and 100 points, counted as in the table above.
 - A reading adds up the waiting of just those threads of other processes that have the same or a higher priority, and were in the job's scheduling group at both looks. It's crowded if that's a tenth of the time, and the job itself waited for a fiftieth.
@@ -99,27 +101,31 @@ The proofs start from what a look returned, and from the protected list, the his
 - It isn't demoted if it, or any of its ancestors or descendants in that look, matches a protected command. That covers a command of several words, and a name that the kernel cut short.
 - Nor is it if it comes from a command whose name matches a protected one, even one that ended before it was protected. A job has the names of all that it was seen to run or to be below, and all that those had.
 - Nor is it if it has a window, is in a terminal's foreground, has a descendant with a window, is a helper of a program with one, or is on the built-in list of shells and launchers.
-- The step that marks interactive programs, launchers and relatives of a protected command reaches exactly the processes that NOTES.md says. Marks last for as long as each look finds the process, and a marked job isn't demoted, unless its command has since been unprotected.
+- A process is *marked* as interactive, as a launcher or as a relative of a protected command exactly when NOTES.md says so. It keeps a mark for as long as each look finds it. A marked job isn't demoted, unless the mark is for a command that has since been unprotected.
 - A look that doesn't fail leaves every job's marks saved, apart from those of the kernel's threads, and no record of a process that has ended. Saving is tried before anything is printed. A process that's new to the watcher gets back all the marks that were loaded for it, and no evidence or readings.
-- The command that a launcher was seen to run goes into the history, stays there, and is never demoted after that. Nor is one that was in the history at the start. That includes a command that was seen to exec an interactive program. None of this is promised of a command that has been forgotten.
-- The same goes for a command that was seen to start a protected one, for as long as that one is protected.
+- A command that was seen to start or exec an interactive program, or a launcher of one, goes into the history as a launcher.
+- A command goes into the history as having started a protected one if it was seen above that very process, or to exec it. **Reaching it in another way isn't covered,** such as by an exec of a script that then starts it, or through a helper that starts it after the command has ended. The command's next run can then be demoted, and the protected one inherits that.
+- Both kinds of entry stay until the command is forgotten. A command that has one isn't demoted, though the second kind only counts while the other command is protected.
 
 **Forgetting** (src/forgetting.stet, history.stet, job.stet, tracker.stet and watcher.stet)
 - `forget` only succeeds once it has added one command to forgotten.json, and kept those that were there. That command has the name that was given, or is shown by it.
-- Before each look, the commands in that file leave the watcher's history, and that changes no other command's entry. The file is only cleared once processes.json has been saved, and the history without them.
+- Before each look, the commands in that file leave the history that the watcher judges by, and that changes no other command's entry there. The file is only cleared once processes.json has been saved, and a history without those commands. The rest of what's saved then is only tested.
 - No process loses a reason of its own to be left alone, or what it comes from.
-- Each process that the watcher is following, apart from the kernel's threads, is marked if it ran one of those commands, or was started by one and is already interactive, a launcher or protected. A run with that mark isn't counted, and a process with that mark doesn't make the command a launcher again.
+- If a running watcher had seen a process run the command, it notes that this run isn't to be counted. That it still isn't when it ends is only tested.
+- A process that a running watcher already knew to be interactive, a launcher or protected doesn't make the forgotten command that started it a launcher again.
+
+**It isn't proved that a new run is free of the earlier ones.** Workers that an earlier run starts after `forget` count as new runs. And a helper that it left behind brings the line back if that later opens a window, or is protected.
 
 **The demotion** (src/watcher.stet and priority.stet)
 - The line that's logged just before it is that demotion's explanation, and a dry run changes no priority.
 - The protected list's lock is held from reading the list until the demotion is made, and never while printing.
 - The process is first read again. It has to be the same one, the user's own, running the same program in the same group, and still not protected, in use or at a special priority.
 - Each thread that's lowered is one of that process's, and its nice value goes up by 1 to 5 from what was just read. If the demotion succeeds, no thread that was found has been left out.
-- If any job within `--under` meets every condition and isn't waiting for its session's step, a look that doesn't fail acts on it or on one that's at least as convincing. An exemption that's given is true of the job's record.
+- If any job within `--under` meets every condition and isn't waiting for its session's step, a look that doesn't fail acts on it or on one that's at least as convincing. A reason that's found for leaving a job alone agrees with what's known of that job.
 
 **Sessions** (src/sessions.stet, ledger.stet, autogroup.stet, contention.stet and watcher.stet)
 - No session is lowered without `--sessions`, and a dry run changes none. A look lowers at most one session or one process, and not both.
-- A step is judged on every process that the look found in the session. It needs the three things above, and adds 5, up to 19. All of those processes are the user's own, and none is protected, has a window or is marked as interactive or as a launcher of what is.
+- A step is judged on every process that the look found in the session. It needs the three things under "Whole sessions", and adds 5, up to 19. All of those processes are the user's own, and none is protected, has a window or is marked as interactive or as a launcher of what is.
 - A session's reading adds up the waiting of just the threads outside it whose session has the same or a higher priority.
 - A step is explained in the log first, is made while the protected list's lock is held, and spends the bursts of every job in the session and everyone's readings.
 - Before the system is asked for a step, the session's original value has been saved, with both of the values that it could be left at.
@@ -135,7 +141,7 @@ The proofs start from what a look returned, and from the protected list, the his
 - That a restart loads the marks that were saved, and drops them after a reboot, and that an uneventful look writes nothing.
 - That a session is put back when it's idle, when a look fails, when the watcher stops and after a kill, but not after a reboot. So are finding a process to change it through, and trying again when the system refuses.
 - Telling whether a shell is running a script file, which the claims take as the code does. That every session with a convincing job is judged, so that it gets its step and its jobs wait for that.
-- That what's forgotten stays forgotten through a restart or a kill, that a protected program from an earlier run doesn't bring it back, and that later runs and other commands are learned as usual. So are what `history` shows meanwhile, and that a `forget` that fails changes nothing.
+- That what's forgotten stays forgotten through a restart or a kill, that `forget` works with no watcher running, that a protected process that was already seen doesn't bring the line back, and that later runs and other commands are learned as usual. So are what `history` shows meanwhile, and that a `forget` that fails changes nothing.
 - Reading and writing the files, that a finished run reaches the history, and that a command stays protected while an editor saves the list.
 - The words of each explanation, whether other groups were crowded, and how often a job that's left alone is mentioned.
 - That the locks keep others out, so that `protect` takes effect at once, no `forget` is lost and only one watcher runs.
