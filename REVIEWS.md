@@ -60,3 +60,69 @@ README.md or NOTES.md names each of these, and I saw each happen.
 Neither names these two.
 - If the protected list is a link to another folder, as with managed dotfiles, `watch`, `protect` and `protected` all fail with "access is denied". Linking its whole folder works.
 - If the state folder is removed under a running watcher, a second one can start, and the first keeps going. One job then took two steps in the same second, on the same evidence.
+
+## 2027-01-09, second review, at 547a661
+I looked where the first review hadn't. The setup was the same, with `--interval 300ms --patience 2s` unless it says otherwise, but every process had its capabilities dropped, so that Linux refused it much of what it refuses an ordinary user. There was still no real desktop, second user, CPU cgroup or reboot. The code is as it was, so I didn't retry the seven bugs above.
+
+These behaved as described:
+- sessions: one that began at nice 3, a leader that ends, a closed terminal, a full standard output, a state folder and a log that stop being writable, and `kill -9` partway through putting twelve back
+- 60 `protect`s at once, `protected` piped into `unprotect`, CRLF and UTF-8 in the list, empty XDG variables, dangling links for its folder, and bad options
+- 2,000 processes, 18,000 sockets, 80,000 arguments against 50 protected commands, and 100,000 commands in the history. None cost over half a second of CPU a look, and memory was steady for 80 s at `--interval 100ms`
+
+### Bugs, worst first
+
+**8. A program that computes and then opens its own window is demoted on every run, though the watcher has seen that window.**
+- Input: plot.py computes, and then connects to X11, as a script that ends in `plt.show()` does. Run it with no work to do, so that the watcher sees the window. Then run it with 190 s of work. This was at the default interval and patience.
+- Right answer: the second run is left alone. SPEC.md spares one that's known to launch interactive programs, and README.md only warns of a command's *first* run. The same script is left alone if a child opens the window.
+- What it did: it logged "Lowering python3.11 plot.py", and **the window opened at nice 5**. At the short settings it opened at nice 10, on the second run and again on the third. `history` only said "background work in 0 of 3 recent runs".
+
+**9. Respelling a protected command exposes the commands that are known to start it.**
+- Input: `protect "python3.11 payroll.py"`. month.py computes and then runs payroll.py. After one run, `history` says "has started python3.11 payroll.py", and a long run is left alone. Now change to the spelling that README.md says outlasts an upgrade: `protect payroll.py`, and then `unprotect "python3.11 payroll.py"`. Run month.py again.
+- Right answer: it's still left alone. payroll.py was protected throughout, and NOTES.md spares the starter "for as long as that one is protected".
+- What it did: month.py went to 10, and **payroll.py ran at nice 10**. `history` still said "has started python3.11 payroll.py".
+
+**10. A running job that was seen to start a command isn't spared when that command is protected afterwards.**
+- Input: loop.py runs wages.py, which runs `sleep 1.5`. It then rests for 2 s, computes for 6 s and runs wages.py again. Run `protect wages.py` during the rest.
+- Right answer: loop.py is left alone, as it is if `protect` comes while wages.py is running. NOTES.md spares every process that a protected command's descendant "has been seen below", "even if the command is only protected afterwards".
+- What it did: loop.py went to 10 after `protect` had returned, and **the second wages.py ran at nice 10**. `protect` warned that nothing had been seen to go by that name, though the watcher had seen it.
+
+**11. A command that was seen to start a known launcher isn't learned as one.**
+- Input: menu.py opens viewer.py only if asked to. Ask once, so that `history` says that it launches interactive programs. prep.py computes and then runs menu.py. Run prep.py briefly, and let menu.py stay for 1.2 s and open nothing. Then run prep.py with 6 s of work, and ask for the viewer.
+- Right answer: it's left alone. README.md lists as proved that a command seen to start "an interactive program, or a launcher of one, goes into the history as a launcher".
+- What it did: `history` had no line for prep.py. Its second run went to 10, and **the window opened at nice 10**.
+
+**12. A protected command whose file name isn't UTF-8 is demoted.**
+- Input: a busy löhne.py whose name is in Latin-1, as on an old disk. Start it, and run `protect $'l\xf6hne.py'`.
+- Right answer: it's never touched, as with the same name in UTF-8, or else `protect` refuses the name.
+- What it did: `protect` exited with 0 and said that it "is protected", with the warning that nothing goes by it, though it was running. **It then went to 10.** So did a compiled program with such a name. The list had other bytes than those given.
+
+**13. A Java program's first argument is saved and printed as its name, and then a known launcher is demoted.**
+- Input: Maps computes and then starts viewer.py. Run `java -cp "" Maps s3cret-north`, which is what `-cp "$CLASSPATH"` gives when that's unset. Then run it for longer with `s3cret-south`.
+- Right answer: both are `java Maps`, and the second is left alone, as with `-cp .`. NOTES.md says that other arguments "aren't saved or printed". Its exception is for an unlisted option's value, and this isn't one.
+- What it did: `history` had "java s3cret-north: launches interactive programs". It logged "Lowering java s3cret-south", and the window opened at nice 5. The same happened with `java @opts s3cret-east`, where the file opts has `-cp . Maps`.
+
+**14. A script inherits the evidence of another with the same file name.**
+- Input: a/run.py computes for 4 s on a CPU of its own, and then calls `os.execv` to run `python3 b/run.py`. That computes for 1.35 s beside rival.py.
+- Right answer: it stays at 0, as it does if it's called b/other.py. NOTES.md says that a process that runs another program "starts with no evidence, even if the two have the same file name".
+- What it did: b/run.py went to 5, on "224 for 4.4s in long bursts", which is longer than it ever ran.
+
+**15. A job that does its work in short-lived threads is never busy.**
+- Input: thr.py computes for 200 s without a pause, in one thread after another that each last 1 s. This was at the default interval and patience.
+- Right answer: it's demoted, like the same work in one thread beside it. NOTES.md counts a process as busy by its work and waiting. README.md's limits only name very short *processes*.
+- What it did: it used more CPU than the one-thread job, stayed at 0, and was never mentioned in the log. `history` said "background work in 0 of 1", which counts against its next run. With threads of 80 ms at the short settings, `--sessions` didn't lower its session either.
+
+### For the owner to decide
+README.md or NOTES.md names each of these, or gives the rule that leads to it. I saw each happen.
+- If payroll.py is only protected after a run of month.py was seen to start it, month.py's next run is demoted, and payroll.py ran at nice 10.
+- `protect "python3 batch.py"` succeeded with no warning while batch.py ran. It ended before the next look (`--interval 1s`), and the child that it had been seen to start went to 10, in spite of rule 8. The spelling `python3.11 batch.py` spared it.
+- A new version of the interpreter makes a known launcher a new command. `python3.12 menu.py` went to 15, and so did its window.
+- A launcher isn't learned if its window's program can't be inspected, as when that turns off core dumps with `prctl` to guard passwords. Its second run's window was at nice 10.
+- A windowed program's busy helper is demoted if it's another executable, as some browsers' renderers are. One went to 10.
+- A command that execs its windowed program while the watcher is being restarted isn't learned, though both stages were seen. Its next window was at nice 10.
+- A job with two busy threads, alone on its CPU, went to 15 because two other processes crowded a different CPU. Each step helped nobody.
+
+Neither names these.
+- `timeout 600 python3 enc.py`, in a script in a terminal's foreground, went to 19 while the script waited for it. `timeout` gives it a process group of its own. Without `timeout` it's left alone.
+- A Wayland connection only counts if its socket's name begins with `wayland-`. A stand-in with `WAYLAND_DISPLAY` set to a socket called kiosk-0 went to 10 while it was connected.
+- `protect payroll.py` doesn't cover that same file when it's run through a link called pay, or as `python3 -m payroll`. Both went to 10.
+- `history >/dev/full` and `protected >/dev/full` exit with 101, where NOTES.md gives 1 for any other failure.
