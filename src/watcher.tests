@@ -1441,3 +1441,26 @@ test "whatever it has seen, a command stays forgotten while nothing new happens"
   if is_restarted { watch_hastily(() => show([latest, latest, []])) }
   expect not forgetting.load_history().commands.has("make")
 }
+
+const plot = Program { pid: 90, name: "python3.11", script: "plot.py" }
+const next_plot = Program { ..plot, pid: 91 }
+const plot_window = Program { ..plot, is_busy: false, has_window: true }
+const plot_name = "python3.11 plot.py"
+const plot_launches = "python3.11 plot.py: launches interactive programs"
+
+test "a command that has been seen with a window isn't demoted on its next run, nor is its session" {
+  (is_restarted, has_own_session) = (each(false, true), each(false, true))
+  protection.protect(["rival.py"])
+  settings = if has_own_session { with_sessions() } else { usual() }
+  long_run = [Program { ..next_plot, session: if has_own_session { 2 } else { 1 } }, rival]
+  watch_with(settings, () => {
+    run_programs([plot], 5s)
+    run_programs([plot_window], 5s)
+    if not is_restarted { run_programs(long_run, 2m) }
+  })
+
+  if is_restarted { watch_with(settings, () => run_programs(long_run, 2m)) }
+  expect Kernel.nice.is_empty() and changes().is_empty()
+  expect has_logged("plot.py (pid 91) alone: it's known to launch interactive programs")
+  expect history_lines() == [plot_launches]
+}
