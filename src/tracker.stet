@@ -68,6 +68,14 @@ pub fn Tracker.observe(
       })
   }
 
+  // So a command that's seen with a window is one, unless it was forgotten during that run.
+  claim every _, job in @jobs {
+    command = job.process.command()
+    if job.process.is_own and job.process.contact is :window {
+      history.of(command).launches_interactive or job.forgotten_runs.has(command)
+    }
+  }
+
   // It also has the commands that started a protected one.
   claim has_starters(history, @jobs, look.protected)
 
