@@ -1,8 +1,7 @@
 # Notes
 
 ## Open questions
-The spec is a short brief. Where it's silent, the program takes the side that demotes less, since a process's demotion can't be undone.
-- **Should a run that's still going when its command is forgotten count for anything afterwards?** Taken as only for what it's first seen to do later. It never goes into the history as a run, and what it had launched by then doesn't bring the line back. But if it goes on to launch another interactive or protected program, that's learned, as rule 4 asks. The alternative is to ignore that too.
+The spec is a short brief. Where it's silent, the program takes the side that demotes less, since a process's demotion can't be undone. No question is open.
 
 ## Rules that must always hold
 1. Nothing is demoted unless the machine was measured to be crowded, and there's enough evidence that it's background work.
@@ -18,6 +17,7 @@ The spec is a short brief. Where it's silent, the program takes the side that de
 11. Every session that it lowers is put back to just what it was, even after `kill -9`, unless someone else has changed it.
 12. Once `forget` has succeeded, a new run of that command isn't judged by what was forgotten.
 13. Forgetting one command changes nothing that `history` shows of another.
+14. A command that has been seen with a window isn't demoted on a later run, unless I've had it forgotten.
 
 ## Other rules
 - A long job in a terminal's foreground isn't background work, since someone may be waiting for it. It can be demoted once it's in the background.
@@ -44,12 +44,14 @@ The spec is a short brief. Where it's silent, the program takes the side that de
 - A well-known shell's own priority is never lowered, even while it runs a script. It's known by its file's name, the kernel's name for it, or the name that it was started by.
 - Any TCP connection to a port from 6000 to 6063 counts as a window, since those are X11's.
 - A process is interactive for life once it has had a window, or has slept in a terminal's foreground with no child to wait for. So is a descendant of a windowed program that runs the same executable, such as a browser's tab. Every process that one of those has been seen below is a launcher for life, even if those in between have ended. So are the commands that started a launcher, and those that an interactive process or a launcher was seen to run before an exec.
+- A command is a launcher once it has been seen with a window itself. Having only waited in a terminal's foreground, or been a windowed program's helper, doesn't make it one.
 - A protected command's descendants stay protected after it has ended or run another program, and so does what they start later. So does every process that one of those has been seen below, but not that one's other children. That holds even if the command is only protected afterwards.
 - A command that was seen to start one that was protected at the time is left alone on its later runs too, for as long as that one is protected, unless the starter is forgotten.
 - A process that runs another program starts with no evidence, even if the two have the same file name.
 - A process is busy at a look if its work, plus the waiting of the thread that waited longest, fills three quarters of the time. It also is if one thread never slept.
 - A run goes into the history when it's seen to end, if it was watched for half of the patience. It was background work if it was busy for three quarters of that time and never interactive.
 - `forget` takes away a command's runs, that it launches interactive programs and which protected commands it has started. A running process keeps its own reasons to be left alone, and what it comes from. One that only the history spared can be demoted from the next look.
+- A run that's still going when its command is forgotten only counts for what it's first seen to do later. It never goes into the history as a run, and neither what it had launched nor the window that it had open brings the line back. But if it goes on to launch another interactive or protected program, or to open a window after a look that found it with none, that's learned.
 - A process that a watcher had seen before `forget` belongs to an earlier run, even if its end is only seen afterwards. One that no watcher had seen is learned from as usual.
 - If control characters make two names look alike in `history`, `forget` refuses that spelling unless it's really one of them. It also takes a name with its real characters.
 - A look fails if forgotten.json can't be read, or if what it lists can't be taken out of history.json and processes.json. A damaged one also stops `history` and `forget`.

@@ -35,13 +35,13 @@ It looks every 5 seconds. Each step of 5 in the nice value, down to 19, needs al
 **No reason to leave it alone.** It never demotes:
 - a protected command, what it starts, or any command that it has seen start one
 - a program that has a window (a connection to X11 or Wayland), or is in the foreground of a terminal
-- a shell or a similar launcher, or any command that has been seen to launch an interactive program, unless you've since had it forgotten
+- a shell or a similar launcher, or any command that has been seen with a window or to launch an interactive program, unless you've since had it forgotten
 - another user's process, one that it can't inspect, or one with a raised or real-time priority
 
 ## Forgetting a command
 `forget` takes one name, whole and exactly as `history` shows it. Put `--` before one that begins with a dash. Its line leaves the history at once, and its next run is judged and learned like a new command's first. A running watcher follows at its next look. The protected list and the log stay as they are.
 
-A run that's still going keeps its own reasons to be left alone, and isn't counted when it ends. What it had already been seen to launch doesn't bring the line back, but another interactive or protected program that it's seen to launch afterwards does.
+A run that's still going keeps its own reasons to be left alone, and isn't counted when it ends. What it had already been seen to launch doesn't bring the line back, and nor does a window that it has open. But a window that it's seen to open afterwards does, and so does another interactive or protected program that it launches.
 
 ## Whole sessions
 If `kernel.sched_autogroup_enabled` is 1, Linux shares the CPU out between sessions first, so a job's own nice value does nothing for the programs in other sessions. `watch --sessions` can lower the session itself, which an ordinary user may also undo. It never changes a cgroup.
@@ -74,7 +74,7 @@ If someone else has changed the value, it's left as it is, and any later step st
 - It never sees a wrapper script that goes straight to `exec`, so protecting that name does nothing. Protect the name that `watch --dry-run` or `history` shows, or just the script in it, which outlasts an upgrade of the interpreter.
 - `protect` warns of a command that matches none of your running processes, nothing that one of them is known to come from, and no name in the history, and protects it all the same. To check a name, run `protect` with it again while the job is running. It doesn't read your scripts, so it also warns of a good name that it hasn't seen yet, and it's silent if something else goes by the name, such as an editor that has the wrapper open.
 - Protecting a command also covers what it was seen to leave running. But a command that has ended is only matched by the name that the log would give it: the whole of `python3.11 payroll.py`, its program or its script. So are the names in the history. Other arguments aren't kept, so they can't be matched there.
-- A command's first run can be demoted before it starts an interactive or a protected program, which then inherits that.
+- A command's first run can be demoted before it opens a window or starts an interactive or a protected program, which then inherits that.
 - A restart keeps what finished looks had found, apart from the evidence and the readings. It can't know what happened while it was stopped.
 - On a text console, a foreground job only counts as one if it has the terminal open.
 - If `kernel.sched_autogroup_enabled` is 1, or the desktop gives each app its own CPU cgroup, a job that only crowds other sessions or apps is left alone, and the log says that lowering it wouldn't help. `--sessions` helps with a job in a session of its own, but not with one in a CPU cgroup. For the full effect, have an administrator turn those off.
@@ -103,7 +103,7 @@ The proofs start from what a look returned, and from the protected list, the his
 - Nor is it if it has a window, is in a terminal's foreground, has a descendant with a window, is a helper of a program with one, or is on the built-in list of shells and launchers.
 - A process is *marked* as interactive, as a launcher or as a relative of a protected command exactly when NOTES.md says so. It keeps a mark for as long as each look finds it. A marked job isn't demoted, unless the mark is for a command that has since been unprotected.
 - A look that doesn't fail leaves every job's marks saved, apart from those of the kernel's threads, and no record of a process that has ended. Saving is tried before anything is printed. A process that's new to the watcher gets back all the marks that were loaded for it, and no evidence or readings.
-- A command that was seen to start or exec an interactive program, or a launcher of one, goes into the history as a launcher.
+- A command goes into the history as a launcher if it's seen with a window, or was seen to start or exec a process that's marked as interactive or as a launcher. Nothing else puts it there.
 - A command goes into the history as having started a protected one if it was seen above that very process, or to exec it. **Reaching it in another way isn't covered,** such as by an exec of a script that then starts it, or through a helper that starts it after the command has ended. The command's next run can then be demoted, and the protected one inherits that.
 - Both kinds of entry stay until the command is forgotten. A command that has one isn't demoted, though the second kind only counts while the other command is protected.
 
@@ -112,7 +112,7 @@ The proofs start from what a look returned, and from the protected list, the his
 - Before each look, the commands in that file leave the history that the watcher judges by, and that changes no other command's entry there. The file is only cleared once processes.json has been saved, and a history without those commands. The rest of what's saved then is only tested.
 - No process loses a reason of its own to be left alone, or what it comes from.
 - If a running watcher had seen a process run the command, it notes that this run isn't to be counted. That it still isn't when it ends is only tested.
-- A process that a running watcher already knew to be interactive, a launcher or protected doesn't make the forgotten command that started it a launcher again.
+- A process that a running watcher already knew to be interactive, a launcher or protected doesn't make the forgotten command that started it a launcher again. Nor does a window that the command had at the latest look, while that stays open.
 
 **It isn't proved that a new run is free of the earlier ones.** Workers that an earlier run starts after `forget` count as new runs. And a helper that it left behind brings the line back if that later opens a window, or is protected.
 

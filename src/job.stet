@@ -30,8 +30,9 @@ pub data Job {
   protected_below: Set<Text> = Set(),
 
   // Commands that were forgotten while it ran, and that it mustn't bring back into the history.
-  forgotten_runs: Set<Text> = Set(),      // By ending. These only last until it runs another.
+  forgotten_runs: Set<Text> = Set(),  // By ending. These only last until it runs another.
   forgotten_starters: Set<Text> = Set(),  // By having been started by them.
+  forgotten_window: Text? = none,  // By the window that it had. This lasts until that closes.
 }
 
 // What a restart keeps of a job.
@@ -45,6 +46,11 @@ pub data Marks {
   protected_below: Set<Text>,
   forgotten_runs: Set<Text> = Set(),
   forgotten_starters: Set<Text> = Set(),
+  forgotten_window: Text? = none,
+
+  // What the latest look showed of it.
+  command: Text? = none,  // If it's the user's own.
+  has_window: Bool = false,
 }
 
 pub type SavedMarks = Map<Identity, Marks>
@@ -59,6 +65,8 @@ pub fn Marks.forget(edit self, commands: [Text]) {
   if @was_interactive or @has_launched_interactive or not @protected_above.is_empty() {
     @forgotten_starters.extend(related)
   }
+
+  if @has_window and @command is some(its) and commands.has(its) { @forgotten_window = its }
 }
 
 pub spec fn Marks.keeps(self, was: Marks) -> Bool {
@@ -66,13 +74,16 @@ pub spec fn Marks.keeps(self, was: Marks) -> Bool {
     ..was,
     forgotten_runs: @forgotten_runs,
     forgotten_starters: @forgotten_starters,
+    forgotten_window: @forgotten_window,
   }) and @forgotten_starters.has_all(was.forgotten_starters)
 }
 
 pub spec fn Marks.has_forgotten(self, was: Marks, commands: [Text]) -> Bool {
   has_told =
     was.was_interactive or was.has_launched_interactive or not was.protected_above.is_empty()
-  @keeps(was) and every command: Text {
+  is_window_new = was.has_window and was.command is some(its) and commands.has(its)
+  window = if is_window_new { was.command } else { was.forgotten_window }
+  @keeps(was) and @forgotten_window == window and every command: Text {
     is_new = commands.has(command) and (was.lineage.has(command) or was.started_by.has(command))
     @forgotten_runs.has(command) == (was.forgotten_runs.has(command) or is_new)
       and @forgotten_starters.has(command)
@@ -96,6 +107,7 @@ pub fn Job.new(process: Process, saved: Marks?) -> Job {
     protected_below: marks.protected_below,
     forgotten_runs: marks.forgotten_runs,
     forgotten_starters: marks.forgotten_starters,
+    forgotten_window: marks.forgotten_window,
   }
 }
 
@@ -113,7 +125,21 @@ pub fn Job.marks(self, jobs: Map<Identity, Job>) -> Marks {
     protected_below: @protected_below,
     forgotten_runs: @forgotten_runs,
     forgotten_starters: @forgotten_starters,
+    forgotten_window: @forgotten_window,
+    command: if @process.is_own { @process.command() } else { none },
+    has_window: @process.contact is :window,
   }
+}
+
+// Whether the history is told that its own command has a window.
+pub fn Job.shows_window(self) -> Bool {
+  @process.is_own and @process.contact is :window and @forgotten_window != @process.command()
+}
+
+// Whether it makes the command a launcher in the history.
+pub spec fn Job.makes_launcher(self, command: Text) -> Bool {
+  ((@was_interactive or @has_launched_interactive) and @has_starter(command))
+    or (@shows_window() and @process.command() == command)
 }
 
 // The commands that the history is told of if it's interactive, a launcher or protected.
@@ -131,14 +157,16 @@ pub spec fn Job.has_starter(self, command: Text) -> Bool {
 pub spec fn Job.is_silent_on(self, commands: [Text]) -> Bool {
   every command in commands {
     (@forgotten_runs.has(command) or not @lineage.has(command))
-      and (not @has_starter(command)
-        or not (@was_interactive or @has_launched_interactive or not @protected_above.is_empty()))
+      and not @makes_launcher(command)
+      and (not @has_starter(command) or @protected_above.is_empty())
   }
 }
 
 // They would bring back every mark of the job, including any kind that's added later.
 pub spec fn Marks.are_those_of(self, job: Job, jobs: Map<Identity, Job>) -> Bool {
   Job.new(job.process, self).has_marks_of(Job { ..job, ancestors: @ancestors })
+    and @command == (if job.process.is_own { job.process.command() } else { none })
+    and @has_window == (job.process.contact is :window)
     and every other: Identity {
       @ancestors.has(other) == (job.ancestors.has(other) and jobs.has(other))
     }
@@ -185,10 +213,17 @@ pub spec fn Job.has_marks_of(self, other: Job) -> Bool {
   })
 }
 
-// Its marks are as they were, apart from a command that it has just left for another.
+// Its marks are as they were, apart from a command that it has just left for another, and a window
+// that it has closed.
 pub spec fn Job.carries_marks_of(self, was: Job) -> Bool {
   is_replaced = @process.has_replaced(was.process)
-  @has_marks_of(Job { ..was, started_by: @started_by, forgotten_runs: @forgotten_runs })
+  is_closed = @process.contact is :detached | :terminal
+  @has_marks_of(Job {
+    ..was,
+    started_by: @started_by,
+    forgotten_runs: @forgotten_runs,
+    forgotten_window: if is_closed { none } else { was.forgotten_window },
+  })
     and every command: Text {
       @started_by.has(command)
           == (was.started_by.has(command) or (is_replaced and command == was.process.command()))
@@ -247,6 +282,7 @@ pub fn Job.follow(
     @forgotten_runs = Set()
   }
 
+  if current.contact is :detached | :terminal { @forgotten_window = none }
   @process = current
 }
 

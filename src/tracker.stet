@@ -60,19 +60,19 @@ pub fn Tracker.observe(
 
   claim history.keeps_launchers_of(old history)
 
-  // The history's new launchers are the commands that started an interactive job, or its launcher.
+  // The history's new launchers are the commands that have a window, and those that started an
+  // interactive job or its launcher.
   claim every command: Text {
     history.of(command).launches_interactive
-      == ((old history).of(command).launches_interactive or any _, job in @jobs {
-        (job.was_interactive or job.has_launched_interactive) and job.has_starter(command)
-      })
+      == ((old history).of(command).launches_interactive
+        or any _, job in @jobs { job.makes_launcher(command) })
   }
 
-  // So a command that's seen with a window is one, unless it was forgotten during that run.
+  // So a command that's seen with a window is one, unless it was forgotten with that window open.
   claim every _, job in @jobs {
     command = job.process.command()
     if job.process.is_own and job.process.contact is :window {
-      history.of(command).launches_interactive or job.forgotten_runs.has(command)
+      history.of(command).launches_interactive or job.forgotten_window == command
     }
   }
 
@@ -277,28 +277,26 @@ fn measure(jobs: Jobs, look: Look) -> Waits {
   waits
 }
 
-// Whatever started a launcher is one too.
+// Whatever started a launcher is one too. So is a command that opens its own window, since its next
+// run may work for a long time first.
 fn record_launchers(jobs: Jobs, edit history: History) {
   claim history.keeps_launchers_of(old history)
   claim every command: Text {
     history.of(command).launches_interactive
-      == ((old history).of(command).launches_interactive or any _, job in jobs {
-        (job.was_interactive or job.has_launched_interactive) and job.has_starter(command)
-      })
+      == ((old history).of(command).launches_interactive
+        or any _, job in jobs { job.makes_launcher(command) })
   }
 
   for _, job in jobs {
     // The launchers so far are those of the jobs that are done.
     invariant every command: Text {
       history.of(command).launches_interactive
-        == ((old history).of(command).launches_interactive or any key, done in jobs {
-          not _rest.has(key)
-            and (done.was_interactive or done.has_launched_interactive)
-            and done.has_starter(command)
-        })
+        == ((old history).of(command).launches_interactive
+          or any key, done in jobs { not _rest.has(key) and done.makes_launcher(command) })
     }
 
     if job.was_interactive or job.has_launched_interactive { history.add_launchers(job.starters()) }
+    if job.shows_window() { history.add_launcher(job.process.command()) }
   }
 }
 
@@ -389,6 +387,7 @@ pub fn Tracker.forget(edit self, commands: [Text], saved: SavedMarks) -> SavedMa
           ..job,
           forgotten_runs: known.forgotten_runs,
           forgotten_starters: known.forgotten_starters,
+          forgotten_window: known.forgotten_window,
         }.is_silent_on(commands))
   }
 
@@ -406,6 +405,7 @@ pub fn Tracker.forget(edit self, commands: [Text], saved: SavedMarks) -> SavedMa
     known = marks.get(identity) else continue
     job.forgotten_runs.add_all(known.forgotten_runs)
     job.forgotten_starters.add_all(known.forgotten_starters)
+    job.forgotten_window = known.forgotten_window
   }
 
   marks

@@ -128,7 +128,7 @@ test "every ancestor of a window is a launcher, and stays one after it has close
   _ = scene.processes.pop()
   scene.run(1)
   expect [2, 3, 5].map(pid => scene.job(pid).has_launched_interactive) == [true, true, false]
-  expect scene.history.commands.keys().sorted() == ["make", "python3 report.py"]
+  expect scene.history.commands.keys().sorted() == ["evince", "make", "python3 report.py"]
   expect scene.history.of("make").launches_interactive
 }
 
@@ -160,18 +160,29 @@ test "or if it left a helper behind, which opens the window later" {
 test "a command that ends by turning into an interactive program has launched it" {
   var scene = Scene { processes: [sample(2, "render")] }
   scene.run(1)
-  scene.processes = [Process { ..sample(2, "evince"), contact: :window }]
-  scene.run(1)
+  contact = each(Contact.window, :terminal)
+  scene.processes = [Process { ..sample(2, "evince"), contact }]
+  scene.run(if contact is :window { 1 } else { 2 })
   expect scene.history.of("render").launches_interactive
-  expect not scene.history.of("evince").launches_interactive
+  expect scene.history.of("evince").launches_interactive == (contact is :window)
 }
 
 test "but an interactive program that's seen as it ends hasn't launched anything" {
-  var scene = Scene { processes: [Process { ..sample(2, "python3 map.py"), contact: :window }] }
-  scene.run(1)
+  var scene = Scene { processes: [Process { ..sample(2, "python3 map.py"), contact: :terminal }] }
+  scene.run(2)
+  expect scene.job(2).was_interactive
   scene.processes = [Process { ..sample(2, "python3"), executable: none, contact: :unknown }]
   scene.run(1)
   expect scene.history.commands.is_empty()
+}
+
+test "a command is no launcher for having been a window's helper, or waited at a terminal" {
+  menu = Process { ..sample(2, "python3 menu.py"), contact: :window }
+  waiting = Process { ..sample(4, "python3 tiles.py"), contact: :terminal }
+  var scene = Scene { processes: [menu, sample(3, "python3 tiles.py", 2), waiting] }
+  scene.run(2)
+  expect scene.job(3).was_interactive and scene.job(4).was_interactive
+  expect scene.history.commands.keys() == ["python3 menu.py"]
 }
 
 test "a browser's tab is interactive, but an editor's renderer isn't" {

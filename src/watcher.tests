@@ -347,6 +347,7 @@ test "what a protected command left running is still protected after a restart" 
 test "a program that has closed its window is still interactive after a restart" {
   protection.protect(["rival.py"])
   watch_during(() => run_programs([Program { ..work, has_window: true }, rival], 3s))
+  forgetting.forget("python3 work.py")  // So only the process's own mark can spare it.
   watch_during(() => {
     run_programs([work, rival], 2m)
     expect Kernel.nice.is_empty() and has_logged("work.py (pid 41) alone: it's an interactive")
@@ -1158,6 +1159,7 @@ const encode = Program { pid: 70, name: "python3.11", script: "encode.py" }
 const next_encode = Program { ..encode, pid: 71 }
 const tiler = Program { pid: 80, name: "python3.11", script: "tiles.py" }
 const encode_name = "python3.11 encode.py"
+const viewer_line = "gnucash: launches interactive programs"
 const encode_launches = "python3.11 encode.py: launches interactive programs"
 
 fn tiles_line(background: Int, runs: Int) -> Text {
@@ -1236,9 +1238,10 @@ test "a forgotten command can be found to be a launcher again, even by the very 
     run_programs([encode, rival], 2m)
   })
 
-  expect history_lines() == [encode_launches, tiles_line(2, 2)]
+  expect history_lines() == [viewer_line, encode_launches, tiles_line(2, 2)]
   watch_during(() => run_programs([next_encode, rival], 2m))
-  expect history_lines() == [encode_launches, tiles_line(2, 2)] and Kernel.nice.is_empty()
+  expect history_lines() == [viewer_line, encode_launches, tiles_line(2, 2)]
+    and Kernel.nice.is_empty()
 }
 
 test "nothing is demoted until the watcher has been able to follow, and then it's as usual" {
@@ -1334,14 +1337,11 @@ test "nor does what it launched bring it back, though all of those stay spared" 
   )
 
   expect Kernel.nice == Map.of_pairs([(71, 5)]) and has_logged(" 0 for no earlier runs.")
-  expect history_lines() == [
-    "sh: "
-      + if child.has_window {
-        "launches interactive programs"
-      } else {
-        "no earlier runs; has started payroll"
-      },
-  ]
+  if child.has_window {
+    expect history_lines() == [viewer_line, "sh: launches interactive programs"]
+  } else {
+    expect history_lines() == ["sh: no earlier runs; has started payroll"]
+  }
 }
 
 test "nor does the program that it turned into, before it was forgotten or after" {
@@ -1357,7 +1357,7 @@ test "nor does the program that it turned into, before it was forgotten or after
     },
     () => run_programs([after], 10s),
   )
-  expect history_lines().is_empty()
+  expect history_lines() == [viewer_line]
 }
 
 test "but a window that an earlier run only opens afterwards is learned" {
@@ -1370,7 +1370,7 @@ test "but a window that an earlier run only opens afterwards is learned" {
     () => { run_programs([encode, viewer], 10s) },
   )
 
-  expect history_lines()[0] == encode_launches
+  expect history_lines() == [viewer_line, encode_launches, tiles_line(2, 2)]
 }
 
 test "and so is a run that an older process begins afterwards, by an exec" {
@@ -1463,4 +1463,38 @@ test "a command that has been seen with a window isn't demoted on its next run, 
   expect Kernel.nice.is_empty() and changes().is_empty()
   expect has_logged("plot.py (pid 91) alone: it's known to launch interactive programs")
   expect history_lines() == [plot_launches]
+}
+
+test "forgetting it while its window is open lasts, and its next run is demoted" {
+  protection.protect(["rival.py"])
+  forget_between(
+    each(Timing.all),
+    () => run_programs([Program { ..encode, has_window: true }], 42s),
+    () => {
+      run_programs([Program { ..encode, has_window: true }], 20s)
+      run_programs([encode], each(0s, 10s))
+      run_programs([], 10s)
+      expect history_lines().is_empty()
+      run_programs([next_encode, rival], 1m)
+    },
+  )
+
+  expect Kernel.nice == Map.of_pairs([(71, 5)])
+}
+
+test "but a window that the same run opens afterwards is learned, whatever it was known for" {
+  windowed = Program { ..encode, has_window: true }
+  earlier: List<Program> = each([encode], [encode, encode_viewer], [windowed])
+  learn_of_encode_and_tiles()
+  forget_between(
+    each(Timing.all),
+    () => run_programs(earlier, 7s),
+    () => {
+      run_programs([encode], 10s)
+      expect not history_lines().has(encode_launches)
+      run_programs([windowed], 5s)
+    },
+  )
+
+  expect history_lines().has(encode_launches)
 }
