@@ -80,6 +80,14 @@ test "protecting a wrapper that has turned into another program brings a warning
   })
 }
 
+test "a running process's title has been seen, though only its first word" with scenarios {
+  with_tool(() => {
+    start_process(20, "perl")
+    write_file("/proc/20/cmdline", "payroll.pl: March")
+    expect run_command("protect payroll.pl March") == warning_of(["March"])
+  })
+}
+
 test "a name in the history has been seen, and a misspelled one hasn't" with scenarios {
   with_tool(() => {
     write_file(history_file, `{"commands":{"python3.11 year end.py":{},"gnucash":{}}}`)

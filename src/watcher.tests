@@ -29,6 +29,7 @@ data Program {
   pid: Int,
   name: Text,
   script: Text? = none,
+  title: Text? = none,  // This takes the place of its arguments, and of the kernel's name for it.
   start_time: Int = 0,
   parent: Int = 1,
   is_busy: Bool = true,
@@ -46,7 +47,8 @@ fn publish(program: Program) {
   state = if program.is_busy { "R" } else { "S" }
   nice = Kernel.nice.get(pid) else 0
   terminal = if program.has_terminal { 34816 } else { 0 }
-  stat = "{pid} ({name}) {state} {parent} 0 {program.session} {terminal} -1 {"0 ".repeat(10)}"
+  shown = (program.title else name).first_bytes(15)
+  stat = "{pid} ({shown}) {state} {parent} 0 {program.session} {terminal} -1 {"0 ".repeat(10)}"
     + "{nice} 1 0 {start_time} {"0 ".repeat(23)}"
   for folder in ["/proc/{pid}", "/proc/{pid}/task/{pid}"] {
     Fs.files["{folder}/stat"] = stat.bytes
@@ -55,7 +57,7 @@ fn publish(program: Program) {
     Fs.files["{folder}/schedstat"] = "{running_ms * 1_000_000} {waiting_ms * 1_000_000} 0".bytes
   }
 
-  Fs.files["/proc/{pid}/cmdline"] = "{name}\0{program.script else ""}".bytes
+  Fs.files["/proc/{pid}/cmdline"] = (program.title else "{name}\0{program.script else ""}").bytes
   Kernel.session_of[pid] = program.session
   session_nice = Kernel.session_nice.get_or_insert(program.session, 0)
   Fs.files["/proc/{pid}/autogroup"] = "/autogroup-{program.session} nice {session_nice}\n".bytes
@@ -1497,4 +1499,23 @@ test "but a window that the same run opens afterwards is learned, whatever it wa
   )
 
   expect history_lines().has(encode_launches)
+}
+
+test "a protected command that sets its title is left alone, and so is what it starts" {
+  protection.protect(["rival.py", "npm", "payroll.pl"])
+  programs = [
+    Program { pid: 40, name: "node", title: "npm run payroll", is_busy: false },
+    Program { pid: 41, name: "node", script: "pay.js", parent: 40 },
+    Program { pid: 42, name: "perl", title: "payroll.pl: March" },
+    Program { pid: 43, name: "perl", title: "tiles for payroll.pl" },
+    rival,
+  ]
+
+  watch_during(() => {
+    run_programs(programs, 2m)
+    run_programs([], 10s)
+  })
+
+  expect Kernel.nice.keys() == [43] and has_logged("Lowering perl (pid 43)")
+  expect not has_logged("tiles") and not Fs.files[history_file].contains("tiles")
 }
