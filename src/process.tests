@@ -47,11 +47,26 @@ test "whatever its arguments, it answers to what the log and ps call it" (
   drawn: List<List<Piece>>,
 ) {
   program = sample(9, each("python3", "melt"))
-  operands = drawn.map(pieces => pieces.map(piece => piece.spelling).join(""))
+  operands = drawn.map(pieces => spelled(pieces))
   running = Process { ..program, arguments: program.arguments + operands }
   expect running.answers_to(running.command().trim())
   expect running.answers_to(running.arguments.join(" ").trim())
 }
+
+fn spelled(pieces: [Piece]) -> Text { pieces.map(piece => piece.spelling).join("") }
+
+fn titled(title: Str) -> Process {
+  Process { ..sample(9, "perl"), name: title.first_bytes(15), arguments: [title] }
+}
+
+test "it answers to the name that its title begins with, whatever follows" (rest: List<Piece>) {
+  name = each("npm", "payroll.pl", "end-of-year-accounts.pl", "year end.pl")
+  start = each("", "./", "/srv/office/") + name + each("", ":")
+  running = titled(if rest.is_empty() { start } else { "{start} {spelled(rest)}" })
+  expect running.answers_to(each(name, "/opt/{name}", "perl {name}"))
+}
+
+expect not titled(each("tiles for payroll.pl", "payroll.plan: March")).answers_to("payroll.pl")
 
 test "once it has ended, it goes by its whole name, its program and its script" {
   script = each("pay.py", "year end.py", "python3 notes.py")
