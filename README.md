@@ -72,6 +72,7 @@ If someone else has changed the value, it's left as it is, and any later step st
 
 ## Limits
 - It never sees a wrapper script that goes straight to `exec`, so protecting that name does nothing. Protect the name that `watch --dry-run` or `history` shows, or just the script in it, which outlasts an upgrade of the interpreter.
+- A program may replace its arguments with a title of its own, which `ps` shows as its first argument. For protection, a running process also goes by that title's first word, less any folder and a final colon, so `npm` covers "npm run payroll", and `payroll.pl` covers "payroll.pl: March". A title that doesn't begin with the name, as a word of its own, may hide it.
 - `protect` warns of a command that matches none of your running processes, nothing that one of them is known to come from, and no name in the history, and protects it all the same. To check a name, run `protect` with it again while the job is running. It doesn't read your scripts, so it also warns of a good name that it hasn't seen yet, and it's silent if something else goes by the name, such as an editor that has the wrapper open.
 - Protecting a command also covers what it was seen to leave running. But a command that has ended is only matched by the name that the log would give it: the whole of `python3.11 payroll.py`, its program or its script. So are the names in the history. Other arguments aren't kept, so they can't be matched there.
 - A command's first run can be demoted before it opens a window or starts an interactive or a protected program, which then inherits that.
@@ -86,7 +87,7 @@ If someone else has changed the value, it's left as it is, and any later step st
 ## What's proved
 The proofs start from what a look returned, and from the protected list, the history, forgotten.json, processes.json and sessions.json as they were loaded. They end at the calls that write the log and set a priority. They don't rule out a panic, which stops the watcher. `stet prove --list-claims` prints the claims.
 
-**The proofs know a command only by the names that a look finds for it.** Those aren't always what you typed. A program that sets its own title, as npm does, or a script that's run as `payroll/`, may not match the name that you protected. A running program whose file is renamed counts as another command, so its history no longer spares it. Each process counts as a run, even if it's only a worker. REVIEWS.md has examples.
+**The proofs know a command only by the names that a look finds for it.** Those aren't always what you typed. A program whose title doesn't begin with its name, or a script that's run as `payroll/`, may not match the name that you protected. A running program whose file is renamed counts as another command, so its history no longer spares it. Each process counts as a run, even if it's only a worker. REVIEWS.md has examples.
 
 **Contention and evidence** (src/policy.stet, contention.stet, evidence.stet and tracker.stet)
 - No process's own priority is changed without three crowded readings in a row and 100 points, counted as in the table above.
@@ -136,7 +137,7 @@ The proofs start from what a look returned, and from the protected list, the his
 - Reading /proc and the clock, and finding windows, terminals, sessions and scheduling groups. Cgroups that divide processes are only tried on the simulated machine.
 - Turning threads' counters into time spent working, and waiting at each priority. Only some limits on that are proved, such as that a process that slept throughout did neither.
 - Working out a process's command from its arguments. The claims about the history and about running another program use that same code.
-- That a protected command of several words matches an argument that has spaces.
+- That a protected command of several words matches an argument that has spaces, and finding the name in a title, which the claims take as the code does.
 - Matching the name of a command that has ended, which the claims take as the code does, and the warning that `protect` gives.
 - That a restart loads the marks that were saved, and drops them after a reboot, and that an uneventful look writes nothing.
 - That a session is put back when it's idle, when a look fails, when the watcher stops and after a kill, but not after a reboot. So are finding a process to change it through, and trying again when the system refuses.

@@ -131,16 +131,24 @@ fn has_several_words(command: Str) -> Bool { command.words().count() > 1 }
 
 fn Process.has_word(self, word: Str) -> Bool {
   @arguments.any(argument => argument.words().any(piece => unquoted(piece) == unquoted(word)))
+    or @title().words().any(piece => name_in_title(piece) == unquoted(word))
 }
+
+// A program may overwrite its arguments with a title, such as "payroll.pl: March".
+fn Process.title(self) -> Str { @arguments.first() else "" }
+
+fn name_in_title(word: Str) -> Str { file_name(word.trim_suffix(":")) }
 
 // A word's file name, without the marks that a shell would need around a name that has spaces.
 fn unquoted(word: Str) -> Str { file_name(word).trim_chars(ascii_set(`"'\`)) }
 
-// The names of a process: its program's, any of its arguments', and any whose first 15 bytes are
-// the kernel's name for it. If those end inside a character, that one may be missing or garbled.
+// The names of a process: its program's, any of its arguments', the one that its title begins with,
+// and any whose first 15 bytes are the kernel's name for it. If those end inside a character, that
+// one may be missing or garbled.
 spec fn Process.goes_by(self, wanted: Str) -> Bool {
   wanted == @program()
     or (any argument in @arguments { file_name(argument) == wanted })
+    or (@title().words().first() is some(word) and name_in_title(word) == wanted)
     or @name == wanted.first_bytes(15)
     or (wanted.size > 15 and @name.bytes == wanted.first_bytes(15).bytes + "\u{fffd}".bytes)
 }
@@ -154,6 +162,7 @@ fn Process.is_called(self, path: Str) -> Bool {
   wanted == @program()
     or is_kernel_name_for(@name, wanted)
     or @arguments.any(argument => file_name(argument) == wanted)
+    or (@title().words().first() is some(word) and name_in_title(word) == wanted)
 }
 
 // The kernel may cut a name inside a character, and what's left of that is then read as U+FFFD.
