@@ -1519,3 +1519,19 @@ test "a protected command that sets its title is left alone, and so is what it s
   expect Kernel.nice.keys() == [43] and has_logged("Lowering perl (pid 43)")
   expect not has_logged("tiles") and not Fs.files[history_file].contains("tiles")
 }
+
+test "a slash after a script's name makes no difference to the history, or to protection" {
+  protection.protect(["rival.py"])
+  spellings = ["payroll", "payroll/", "./payroll//"]
+  runs =
+    List.filled_by(3, at => Program { pid: 70 + at, name: "python3.11", script: spellings[at] })
+  watch_during(() => {
+    for its_run in runs { run_programs([its_run], 38s) }
+    run_programs([], 10s)
+    expect history_lines() == ["python3.11 payroll: background work in 3 of 3 recent runs"]
+    protection.protect(["payroll"])
+    run_programs(runs + [rival], 2m)
+  })
+
+  expect Kernel.nice.is_empty()
+}
