@@ -68,6 +68,23 @@ test "it answers to the name that its title begins with, whatever follows" (rest
 
 expect not titled(each("tiles for payroll.pl", "payroll.plan: March")).answers_to("payroll.pl")
 
+test "slashes at the end of an argument change neither its name, nor what it answers to" (
+  start: List<Piece>,
+  asked: List<Piece>,
+) {
+  argument = spelled(start) + each("payroll", "year end", "payroll:")
+  (program, before) = each(("python3", []), ("melt", ["melt"]), ("python3", ["python3", "-u"]))
+  plain = Process { ..sample(9, program), arguments: before.map(word => copy word) + [argument] }
+  if argument.starts_with("-") { return }  // In an option, a slash may be a value of its own.
+
+  var slashed = copy plain
+  slashed.arguments[before.size] += each("/", "///")
+  expect slashed.command() == plain.command()
+  for command in [spelled(asked), "payroll", "year end", "{program} payroll/ -u", plain.command()] {
+    expect slashed.answers_to(command) == plain.answers_to(command)
+  }
+}
+
 test "once it has ended, it goes by its whole name, its program and its script" {
   script = each("pay.py", "year end.py", "python3 notes.py")
   name = Process { ..sample(9, "python3.11"), arguments: ["python3", "/srv/{script}"] }.command()
