@@ -18,7 +18,7 @@ The spec is a short brief. Where it's silent, the program takes the side that de
 12. Once `forget` has succeeded, a new run of that command isn't judged by what was forgotten.
 13. Forgetting one command changes nothing that `history` shows of another.
 14. A command that has been seen with a window isn't demoted on a later run, unless I've had it forgotten.
-15. A protected command is never demoted because of a title that begins with its name.
+15. A protected command is never demoted because of a final slash, or a title that begins with its name.
 
 ## Other rules
 - A long job in a terminal's foreground isn't background work, since someone may be waiting for it. It can be demoted once it's in the background.
@@ -39,6 +39,7 @@ The spec is a short brief. Where it's silent, the program takes the side that de
 - Cgroups that the CPU controller doesn't reach don't divide processes, and autogroups only apply in the root CPU cgroup. A process's group is unknown if its threads are in different ones. Its waiting counts for nobody while its group is unknown, or at the look after it has moved.
 - A job is said to crowd other groups if their waiting, at any priority, would make a reading crowded, and its own group's doesn't.
 - A command is its program's file name, plus the script's name for a well-known interpreter. Other arguments aren't saved or printed, though the value of an interpreter's option that src/script.stet doesn't list can be taken for the script.
+- Slashes at the end of a process's argument make no difference to its name, or to protection. `protect` still refuses a command that ends in one.
 - A protected command is matched without its folder, against a process's name, its program, each of its arguments and the first word of its title, less any folder and a final colon. If it has several words, all have to match, and each may then be any word of the title, or of an argument that has spaces, with or without quotes.
 - `protect` warns on standard error, once for each command that it's given, whether that's new or already listed. Its own process and those above it don't count as running, though what those came from does count. If the history, processes.json or /proc can't be read, that counts as having no matches, and the exit code is still 0.
 - When a command leaves the protected list, contention is measured again for all jobs. So it's still safe if an editor takes less than two intervals to save the list.

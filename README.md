@@ -87,7 +87,7 @@ If someone else has changed the value, it's left as it is, and any later step st
 ## What's proved
 The proofs start from what a look returned, and from the protected list, the history, forgotten.json, processes.json and sessions.json as they were loaded. They end at the calls that write the log and set a priority. They don't rule out a panic, which stops the watcher. `stet prove --list-claims` prints the claims.
 
-**The proofs know a command only by the names that a look finds for it.** Those aren't always what you typed. A program whose title doesn't begin with its name, or a script that's run as `payroll/`, may not match the name that you protected. A running program whose file is renamed counts as another command, so its history no longer spares it. Each process counts as a run, even if it's only a worker. REVIEWS.md has examples.
+**The proofs know a command only by the names that a look finds for it.** Those aren't always what you typed. A program whose title doesn't begin with its name may not match the name that you protected. A running program whose file is renamed counts as another command, so its history no longer spares it. Each process counts as a run, even if it's only a worker. REVIEWS.md has examples.
 
 **Contention and evidence** (src/policy.stet, contention.stet, evidence.stet and tracker.stet)
 - No process's own priority is changed without three crowded readings in a row and 100 points, counted as in the table above.
@@ -136,7 +136,7 @@ The proofs start from what a look returned, and from the protected list, the his
 ## What's only tested
 - Reading /proc and the clock, and finding windows, terminals, sessions and scheduling groups. Cgroups that divide processes are only tried on the simulated machine.
 - Turning threads' counters into time spent working, and waiting at each priority. Only some limits on that are proved, such as that a process that slept throughout did neither.
-- Working out a process's command from its arguments. The claims about the history and about running another program use that same code.
+- Working out a process's command from its arguments, and that slashes at the end of one make no difference. The claims about the history and about running another program use that same code.
 - That a protected command of several words matches an argument that has spaces, and finding the name in a title, which the claims take as the code does.
 - Matching the name of a command that has ended, which the claims take as the code does, and the warning that `protect` gives.
 - That a restart loads the marks that were saved, and drops them after a reboot, and that an uneventful look writes nothing.

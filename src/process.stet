@@ -57,13 +57,16 @@ pub data Process {
 pub type Processes = Map<Pid, Process> where every pid, found in it { found.identity.pid == pid }
 
 pub fn file_name(path: Str) -> Str {
-  // It's all that follows the last slash.
-  claim path.ends_with(result) and not result.has('/')
-  claim result.size == path.size or path[path.size - result.size - 1] == '/'
+  // It's all that follows the last slash, not counting those at the end.
+  spec whole = without_final_slashes(path)
+  claim whole.ends_with(result) and not result.has('/')
+  claim result.size == whole.size or whole[whole.size - result.size - 1] == '/'
 
-  (before, after) = path.cut_last('/')
+  (before, after) = without_final_slashes(path).cut_last('/')
   after else before
 }
+
+fn without_final_slashes(path: Str) -> Str { path.trim_end_chars("/") }
 
 // The nice value of its most favored thread.
 pub fn Process.nice(self) -> Nice {
@@ -130,17 +133,21 @@ pub fn Process.answers_to(self, command: Str) -> Bool {
 fn has_several_words(command: Str) -> Bool { command.words().count() > 1 }
 
 fn Process.has_word(self, word: Str) -> Bool {
-  @arguments.any(argument => argument.words().any(piece => unquoted(piece) == unquoted(word)))
-    or @title().words().any(piece => name_in_title(piece) == unquoted(word))
+  // A quote after the last slash may be the name itself, or may close it.
+  names = [unquoted(word), unquoted(word.trim_chars(quotes))]
+  @arguments.any(argument => argument.words().any(piece => names.has(unquoted(piece))))
+    or @title().words().any(piece => names.has(name_in_title(piece)))
 }
 
 // A program may overwrite its arguments with a title, such as "payroll.pl: March".
 fn Process.title(self) -> Str { @arguments.first() else "" }
 
-fn name_in_title(word: Str) -> Str { file_name(word.trim_suffix(":")) }
+fn name_in_title(word: Str) -> Str { file_name(without_final_slashes(word).trim_suffix(":")) }
 
 // A word's file name, without the marks that a shell would need around a name that has spaces.
-fn unquoted(word: Str) -> Str { file_name(word).trim_chars(ascii_set(`"'\`)) }
+fn unquoted(word: Str) -> Str { file_name(word).trim_chars(quotes) }
+
+const quotes = ascii_set(`"'\`)
 
 // The names of a process: its program's, any of its arguments', the one that its title begins with,
 // and any whose first 15 bytes are the kernel's name for it. If those end inside a character, that

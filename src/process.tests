@@ -30,8 +30,11 @@ test "and to a name that has spaces, or that the kernel has cut short" {
 }
 
 test "a script with a space in its name answers to the command that runs it" {
-  script = Process { ..sample(9, "python3"), arguments: ["python3", "year end.py"] }
-  expect script.answers_to(each("python3 year end.py", `python3 "year end.py"`))
+  slash = each("", "/")
+  script = Process { ..sample(9, "python3"), arguments: ["python3", "year end.py{slash}"] }
+  expect script.answers_to(
+    each("python3 year end.py", `python3 "year end.py"`, `python3 "year end.py/"`)
+  )
 }
 
 table Piece | spelling: Str {
@@ -53,6 +56,11 @@ test "whatever its arguments, it answers to what the log and ps call it" (
   expect running.answers_to(running.arguments.join(" ").trim())
 }
 
+test "and so does one whose name is only a quote" {
+  script = Process { ..sample(9, "python3"), arguments: ["python3", "year/' "] }
+  expect script.answers_to("python3 '")
+}
+
 fn spelled(pieces: [Piece]) -> Text { pieces.map(piece => piece.spelling).join("") }
 
 fn titled(title: Str) -> Process {
@@ -61,9 +69,9 @@ fn titled(title: Str) -> Process {
 
 test "it answers to the name that its title begins with, whatever follows" (rest: List<Piece>) {
   name = each("npm", "payroll.pl", "end-of-year-accounts.pl", "year end.pl")
-  start = each("", "./", "/srv/office/") + name + each("", ":")
+  start = each("", "./", "/srv/office/") + name + each("", ":", "/:")
   running = titled(if rest.is_empty() { start } else { "{start} {spelled(rest)}" })
-  expect running.answers_to(each(name, "/opt/{name}", "perl {name}"))
+  for command in [name, "/opt/{name}", "perl {name}"] { expect running.answers_to(command) }
 }
 
 expect not titled(each("tiles for payroll.pl", "payroll.plan: March")).answers_to("payroll.pl")
