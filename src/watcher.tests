@@ -1535,3 +1535,29 @@ test "a slash after a script's name makes no difference to the history, or to pr
 
   expect Kernel.nice.is_empty()
 }
+
+const month = Program { pid: 70, name: "python3.11", script: "month.py" }
+const next_month = Program { ..month, pid: 71 }
+const month_name = "python3.11 month.py"
+
+test "a command that reaches a protected one through a script is spared, until that's unprotected" {
+  protection.protect(["rival.py", "payroll.py"])
+  is_exec = each(true, false)
+  finish = Program { pid: if is_exec { 70 } else { 74 }, name: "dash", script: "finish.sh" }
+  watch_during(() => {
+    run_programs([month], 5s)
+    if not is_exec { run_programs([month, Program { ..finish, parent: 70 }], 5s) }
+    run_programs([finish], 5s)
+    run_programs([finish, Program { ..payroll_script, parent: finish.pid }], 5s)
+    expect history_lines() == ["dash finish.sh", month_name].map(name => {
+      "{name}: no earlier runs; has started payroll.py"
+    })
+
+    run_programs([next_month, rival], 2m)
+    expect Kernel.nice.is_empty()
+    protection.unprotect("payroll.py")
+    run_programs([Program { ..month, pid: 72 }, rival], 70s)
+  })
+
+  expect Kernel.nice == Map.of_pairs([(72, 5)])
+}
