@@ -416,13 +416,15 @@ fn programs_in(glimpse: Glimpse) -> List<Program> {
 
 // Shows each of these to one look of the watcher.
 fn show(glimpses: [Glimpse]) {
-  for glimpse in glimpses {
-    looks = Kernel.unix_sockets.calls.size
-    run_programs(programs_in(glimpse), 0s)
-    for program in programs_in(glimpse) { publish(program) }
-    while Kernel.unix_sockets.calls.size == looks { _ = tasks.sleep(250ms) }
-    _ = tasks.sleep(250ms)
-  }
+  for glimpse in glimpses { show_programs(programs_in(glimpse)) }
+}
+
+fn show_programs(programs: List<Program>) {
+  looks = Kernel.unix_sockets.calls.size
+  run_programs(programs, 0s)
+  for program in programs { publish(program) }
+  while Kernel.unix_sockets.calls.size == looks { _ = tasks.sleep(250ms) }
+  _ = tasks.sleep(250ms)
 }
 
 // Closes their windows and makes them all busy, for long enough to be judged.
@@ -1560,4 +1562,52 @@ test "a command that reaches a protected one through a script is spared, until t
   })
 
   expect Kernel.nice == Map.of_pairs([(72, 5)])
+}
+
+// How one stage of a chain leads to the next.
+type Handover = execs | starts | starts_and_ends
+type Chain = List<Handover> where 1 <= it.size <= 4
+
+// What each look finds as stage0 leads to payroll. It begins below another user's process, and a
+// stage that starts the next also starts a bystander.
+fn looks_at(chain: Chain) -> List<List<Program>> {
+  var current = Program { pid: 10, name: "stage0", parent: 9, is_busy: false }
+  var others: List<Program> = [Program { pid: 9, name: "cron", is_busy: false, user: 0 }]
+  var looks: List<List<Program>> = [others + [current]]
+  for at, handover in chain {
+    name: Text = if at + 1 == chain.size { "payroll" } else { "stage{at + 1}" }
+    if handover is :execs {
+      current.name = name
+    } else {
+      child = Program { ..current, pid: 11 + at, name, parent: current.pid }
+      others.push(Program { ..child, pid: 21 + at, name: "bystander" })
+      looks.push(others + [current, child])
+      if handover is :starts { others.push(current) }
+      current = child
+    }
+
+    looks.push(others + [current])
+  }
+
+  looks
+}
+
+fn starters_of_payroll() -> List<Text> {
+  learned = forgetting.load_history()
+  learned.commands.keys().filter(name => learned.of(name).has_started.has("payroll")).sorted()
+}
+
+test "by any chain of starts and execs, just its stages have started the protected command" (
+  chain: Chain,
+  restart: u8,
+) {
+  protection.protect(["payroll"])
+  looks = looks_at(chain)
+  at = 1 + Int(restart) % looks.size
+  for part in [looks[..at], looks[at..]] {
+    if part.is_empty() { continue }
+    watch_hastily(() => for programs in part { show_programs(programs) })
+  }
+
+  expect starters_of_payroll() == List.filled_by(chain.size, stage => "stage{stage}")
 }
