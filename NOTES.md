@@ -48,7 +48,7 @@ The spec is a short brief. Where it's silent, the program takes the side that de
 - A process is interactive for life once it has had a window, or has slept in a terminal's foreground with no child to wait for. So is a descendant of a windowed program that runs the same executable, such as a browser's tab. Every process that one of those has been seen below is a launcher for life, even if those in between have ended. So are the commands that started a launcher, and those that an interactive process or a launcher was seen to run before an exec.
 - A command is a launcher once it has been seen with a window itself. Having only waited in a terminal's foreground, or been a windowed program's helper, doesn't make it one.
 - A protected command's descendants stay protected after it has ended or run another program, and so does what they start later. So does every process that one of those has been seen below, but not that one's other children. That holds even if the command is only protected afterwards.
-- A command that was seen to start one that was protected at the time is left alone on its later runs too, for as long as that one is protected, unless the starter is forgotten.
+- A command that was seen to start one that was protected at the time is left alone on its later runs too, for as long as that one is protected, unless the starter is forgotten. It has started whatever comes from it by any chain of starts and execs that was seen, even if it had ended by then. An exec also counts if one watcher saw the process before it, and the next one after.
 - A process that runs another program starts with no evidence, even if the two have the same file name.
 - A process is busy at a look if its work, plus the waiting of the thread that waited longest, fills three quarters of the time. It also is if one thread never slept.
 - A run goes into the history when it's seen to end, if it was watched for half of the patience. It was background work if it was busy for three quarters of that time and never interactive.

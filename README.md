@@ -33,7 +33,7 @@ It looks every 5 seconds. Each step of 5 in the nice value, down to 19, needs al
 | The command's last five runs | 5 for each that was background work, and -10 for each that wasn't |
 
 **No reason to leave it alone.** It never demotes:
-- a protected command, what it starts, or any command that it has seen start one
+- a protected command, what it starts, or any command that it has seen lead to one, by any chain of starts and execs
 - a program that has a window (a connection to X11 or Wayland), or is in the foreground of a terminal
 - a shell or a similar launcher, or any command that has been seen with a window or to launch an interactive program, unless you've since had it forgotten
 - another user's process, one that it can't inspect, or one with a raised or real-time priority
@@ -105,7 +105,7 @@ The proofs start from what a look returned, and from the protected list, the his
 - A process is *marked* as interactive, as a launcher or as a relative of a protected command exactly when NOTES.md says so. It keeps a mark for as long as each look finds it. A marked job isn't demoted, unless the mark is for a command that has since been unprotected.
 - A look that doesn't fail leaves every job's marks saved, apart from those of the kernel's threads, and no record of a process that has ended. Saving is tried before anything is printed. A process that's new to the watcher gets back all the marks that were loaded for it, and no evidence or readings.
 - A command goes into the history as a launcher if it's seen with a window, or was seen to start or exec a process that's marked as interactive or as a launcher. Nothing else puts it there.
-- A command goes into the history as having started a protected one if it was seen above that very process, or to exec it. **Reaching it in another way isn't covered,** such as by an exec of a script that then starts it, or through a helper that starts it after the command has ended. The command's next run can then be demoted, and the protected one inherits that.
+- At each look, a process comes from the user's commands that are above it, from all that those came from, and from the command that it has just left by an exec. When one matches a protected command, all that it comes from go into the history as having started that. That these steps add up to a whole chain, and through a restart, is only tested.
 - Both kinds of entry stay until the command is forgotten. A command that has one isn't demoted, though the second kind only counts while the other command is protected.
 
 **Forgetting** (src/forgetting.stet, history.stet, job.stet, tracker.stet and watcher.stet)

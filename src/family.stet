@@ -82,6 +82,22 @@ pub spec fn has_lineage(job: Job, identity: Identity, earlier: Jobs, processes: 
   }
 }
 
+pub spec fn has_origins(job: Job, identity: Identity, earlier: Jobs, processes: Processes) -> Bool {
+  opaque
+
+  every command: Text {
+    job.started_through.has(command)
+      == (earlier.get(identity)?.started_through.has(command) == true
+        or any pid, above in processes {
+          is_above(processes, pid, identity.pid) and had_origin(earlier, above.identity, command)
+        })
+  }
+}
+
+pub spec fn had_origin(jobs: Jobs, identity: Identity, command: Text) -> Bool {
+  jobs.get(identity) is some(job) and job.has_origin(command)
+}
+
 pub spec fn had_name(jobs: Jobs, identity: Identity, name: Text) -> Bool {
   jobs.get(identity) is some(job) and hands_down(job, name)
 }
@@ -119,6 +135,9 @@ pub fn mark(edit jobs: Jobs, processes: Processes, protected: [Text]) {
         })
     }
   }
+
+  // So it comes from whatever those came from, however long the chain gets.
+  claim every identity, job in jobs { has_origins(job, identity, old jobs, processes) }
 
   // Its lineage has its own command, and all that's in the lineage of those above it.
   claim every identity, job in jobs { has_lineage(job, identity, old jobs, processes) }
@@ -302,7 +321,7 @@ fn is_interactive(job: Job, has_child: Bool) -> Bool {
 }
 
 // What a process hands down to its descendants.
-data Legacy { command: Text, lineage: Set<Text>, protected: Set<Text> }
+data Legacy { command: Text, origins: Set<Text>, lineage: Set<Text>, protected: Set<Text> }
 
 fn pass_down(edit jobs: Jobs, processes: Processes) {
   proved require are_jobs_for(jobs, processes)
@@ -317,6 +336,7 @@ fn pass_down(edit jobs: Jobs, processes: Processes) {
 
     legacies[identity] = Legacy {
       command: job.process.command(),
+      origins: job.origins(),
       lineage: job.lineage,
       protected: job.protected_above,
     }
@@ -364,6 +384,13 @@ fn inherit(
     }
 
     invariant every command: Text {
+      job.started_through.has(command)
+        == ((old job).started_through.has(command) or any key, above in processes {
+          pids.has(key) and not _rest.has(key) and jobs[above.identity].has_origin(command)
+        })
+    }
+
+    invariant every command: Text {
       job.protected_above.has(command)
         == ((old job).protected_above.has(command) or any key, above in processes {
           pids.has(key) and not _rest.has(key) and jobs[above.identity].protected_above.has(command)
@@ -386,6 +413,7 @@ fn inherit(
     legacy = legacies[ancestor.identity]
     _ = job.ancestors.add(ancestor.identity)
     if ancestor.is_own { _ = job.started_by.add(legacy.command) }
+    job.started_through.add_all(legacy.origins)
     job.lineage.add_all(legacy.lineage)
     job.protected_above.add_all(legacy.protected)
     if is_helper(job.process, ancestor) { job.was_interactive = true }

@@ -19,7 +19,8 @@ pub data Job {
   was_interactive: Bool = false,
   has_launched_interactive: Bool = false,
   ancestors: Set<Identity> = Set(),
-  started_by: Set<Text> = Set(),  // The user's commands that they ran, or that it ran earlier.
+  started_by: Set<Text> = Set(),       // The user's commands that they ran, or that it ran earlier.
+  started_through: Set<Text> = Set(),  // Those that had led to its ancestors, by starts or execs.
 
   // Every command seen in it or above it, or that was handed down to it. Any of them may be
   // protected later.
@@ -41,6 +42,7 @@ pub data Marks {
   has_launched_interactive: Bool,
   ancestors: Set<Identity>,
   started_by: Set<Text>,
+  started_through: Set<Text> = Set(),
   lineage: Set<Text> = Set(),
   protected_above: Set<Text>,
   protected_below: Set<Text>,
@@ -96,12 +98,13 @@ pub fn Job.new(process: Process, saved: Marks?) -> Job {
   claim identical(result.process, process) and result.is_fresh()
 
   marks = saved else return Job { process }
-  Job {
+  var job = Job {
     process,
     was_interactive: marks.was_interactive,
     has_launched_interactive: marks.has_launched_interactive,
     ancestors: marks.ancestors,
     started_by: marks.started_by,
+    started_through: marks.started_through,
     lineage: marks.lineage,
     protected_above: marks.protected_above,
     protected_below: marks.protected_below,
@@ -109,6 +112,14 @@ pub fn Job.new(process: Process, saved: Marks?) -> Job {
     forgotten_starters: marks.forgotten_starters,
     forgotten_window: marks.forgotten_window,
   }
+
+  if marks.command is some(earlier) and process.has_left(earlier) { job.note_exec_from(earlier) }
+  job
+}
+
+fn Job.note_exec_from(edit self, command: Text) {
+  _ = @started_by.add(command)
+  @forgotten_runs = Set()
 }
 
 // Nothing is kept about a process that has ended, so the ancestors are those still among `jobs`.
@@ -120,6 +131,7 @@ pub fn Job.marks(self, jobs: Map<Identity, Job>) -> Marks {
     has_launched_interactive: @has_launched_interactive,
     ancestors: @ancestors.filter(ancestor => jobs.has(ancestor)),
     started_by: @started_by,
+    started_through: @started_through,
     lineage: @lineage,
     protected_above: @protected_above,
     protected_below: @protected_below,
@@ -142,7 +154,18 @@ pub spec fn Job.makes_launcher(self, command: Text) -> Bool {
     or (@shows_window() and @process.command() == command)
 }
 
-// The commands that the history is told of if it's interactive, a launcher or protected.
+// The user's commands that it comes from, by any chain of starts and execs that was seen.
+pub fn Job.origins(self) -> Set<Text> {
+  claim every command: Text { result.has(command) == @has_origin(command) }
+
+  @started_by.union(@started_through)
+}
+
+pub spec fn Job.has_origin(self, command: Text) -> Bool {
+  @started_by.has(command) or @started_through.has(command)
+}
+
+// The commands that the history is told of if it's interactive or a launcher.
 pub fn Job.starters(self) -> Set<Text> {
   claim every command: Text { result.has(command) == @has_starter(command) }
 
@@ -244,6 +267,7 @@ pub spec fn Job.keeps_marks_of(self, was: Job) -> Bool {
     and (@has_launched_interactive or not was.has_launched_interactive)
     and @ancestors.has_all(was.ancestors)
     and @started_by.has_all(was.started_by)
+    and @started_through.has_all(was.started_through)
     and @lineage.has_all(was.lineage)
     and @protected_above.has_all(was.protected_above)
     and @protected_below.has_all(was.protected_below)
@@ -277,11 +301,7 @@ pub fn Job.follow(
     @session_contention = Contention.new()
   }
 
-  if current.has_replaced(@process) {
-    _ = @started_by.add(@process.command())
-    @forgotten_runs = Set()
-  }
-
+  if current.has_replaced(@process) { @note_exec_from(@process.command()) }
   if current.contact is :detached | :terminal { @forgotten_window = none }
   @process = current
 }

@@ -110,10 +110,14 @@ pub fn Process.runs_same_as(self, earlier: Process) -> Bool {
     and @is_own == earlier.is_own
 }
 
-// Whether it has gone from one of the user's commands to another. A process that's ending has no
-// executable, and only seems to.
+// Whether it has gone from one of the user's commands to another.
 pub fn Process.has_replaced(self, earlier: Process) -> Bool {
-  earlier.is_own and @executable is not none and @command() != earlier.command()
+  earlier.is_own and @has_left(earlier.command())
+}
+
+// A process that's ending has no executable, and only seems to have gone on to another command.
+pub fn Process.has_left(self, command: Str) -> Bool {
+  @executable is not none and @command() != command
 }
 
 // Whether a user who wrote `command` might mean this process. It errs on the side of yes. Folders

@@ -76,7 +76,7 @@ pub fn Tracker.observe(
     }
   }
 
-  // It also has the commands that started a protected one.
+  // It also has the commands that led to a protected one.
   claim has_starters(history, @jobs, look.protected)
 
   // Whatever came before, this look marks all that's above a window, a window's helpers, and the
@@ -304,8 +304,10 @@ spec fn has_starters(history: History, jobs: Jobs, protected: [Text]) -> Bool {
   every _, job in jobs {
     every command in protected {
       if job.process.answers_to(command) {
-        every starter in job.started_by {
-          history.of(starter).has_started.has(command) or job.forgotten_starters.has(starter)
+        every starter: Text {
+          if job.has_origin(starter) {
+            history.of(starter).has_started.has(command) or job.forgotten_starters.has(starter)
+          }
         }
       }
     }
@@ -322,7 +324,8 @@ fn record_starters(jobs: Jobs, protected: [Text], edit history: History) {
 
   for _, job in jobs {
     for command in protected {
-      if job.process.answers_to(command) { history.add_starters(job.starters(), command) }
+      if not job.process.answers_to(command) { continue }
+      history.add_starters(job.origins().difference(job.forgotten_starters), command)
     }
   }
 }

@@ -24,6 +24,7 @@ spec fn are_runs_of(runs: Set<Identity>, command: Text, processes: Processes) ->
 spec fn is_legacy_of(legacy: Legacy?, job: Job) -> Bool {
   legacy is some(left)
     and left.command == job.process.command()
+    and (every command: Text { left.origins.has(command) == job.has_origin(command) })
     and identical(left.lineage, job.lineage)
     and identical(left.protected, job.protected_above)
 }
@@ -34,6 +35,7 @@ spec fn has_inherited(job: Job, was: Job, jobs: Jobs, processes: Processes) -> B
     ..was,
     ancestors: job.ancestors,
     started_by: job.started_by,
+    started_through: job.started_through,
     lineage: job.lineage,
     was_interactive: job.was_interactive,
     protected_above: job.protected_above,
@@ -55,6 +57,12 @@ spec fn has_inherited(job: Job, was: Job, jobs: Jobs, processes: Processes) -> B
         == (was.protected_above.has(command) or any key, above in processes {
           is_above(processes, key, pid)
             and jobs.get(above.identity)?.protected_above.has(command) == true
+        })
+    })
+    and (every command: Text {
+      job.started_through.has(command)
+        == (was.started_through.has(command) or any key, above in processes {
+          is_above(processes, key, pid) and had_origin(jobs, above.identity, command)
         })
     })
     and (every name: Text {
