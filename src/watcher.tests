@@ -1611,3 +1611,19 @@ test "by any chain of starts and execs, just its stages have started the protect
 
   expect starters_of_payroll() == List.filled_by(chain.size, stage => "stage{stage}")
 }
+
+test "forgetting a command doesn't expose a protected one that it has started" {
+  protection.protect(["rival.py", "payroll.py"])
+  Fs.files[history_file] = (
+    `{"commands":{"python3.11 encode.py":`
+      + `{"runs":["background"],"launches_interactive":true,"has_started":["payroll.py"]}}}`
+  ).bytes
+  forget_between(
+    each(Timing.all),
+    () => run_programs([encode, rival], 7s),
+    () => run_programs([encode, next_encode, rival], 2m),
+  )
+
+  expect Kernel.nice.is_empty()
+  expect history_lines() == ["{encode_name}: no earlier runs; has started payroll.py"]
+}
