@@ -1627,3 +1627,34 @@ test "forgetting a command doesn't expose a protected one that it has started" {
   expect Kernel.nice.is_empty()
   expect history_lines() == ["{encode_name}: no earlier runs; has started payroll.py"]
 }
+
+test "whichever stage is forgotten, and whenever, each has still started the protected command" (
+  chain: Chain,
+  stage: u8,
+  moment: u8,
+  have_windows: Bool,
+  is_restarted: Bool,
+) {
+  protection.protect(["payroll"])
+  forgotten = "stage{Int(stage) % chain.size}"
+  Fs.files[history_file] = (`{"commands":{"` + forgotten + `":{}}}`).bytes
+  looks = looks_at(chain).map(programs => {
+    programs.map(program => Program { ..program, has_window: have_windows })
+  })
+
+  at = 1 + Int(moment) % looks.size
+  rest = looks[at..] + [[]]
+  watch_hastily(() => {
+    for programs in looks[..at] { show_programs(programs) }
+    forgetting.forget(forgotten)
+    if not is_restarted {
+      for programs in rest { show_programs(programs) }
+    }
+  })
+
+  if is_restarted {
+    watch_hastily(() => for programs in rest { show_programs(programs) })
+  }
+
+  expect starters_of_payroll() == List.filled_by(chain.size, number => "stage{number}")
+}
