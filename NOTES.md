@@ -19,6 +19,7 @@ The spec is a short brief. Where it's silent, the program takes the side that de
 13. Forgetting one command changes nothing that `history` shows of another.
 14. A command that has been seen with a window isn't demoted on a later run, unless I've had it forgotten.
 15. A protected command is never demoted because of a final slash, or a title that begins with its name.
+16. A command that was seen to lead to a protected one isn't demoted while that one stays on my list, whatever I forget.
 
 ## Other rules
 - A long job in a terminal's foreground isn't background work, since someone may be waiting for it. It can be demoted once it's in the background.
@@ -48,12 +49,12 @@ The spec is a short brief. Where it's silent, the program takes the side that de
 - A process is interactive for life once it has had a window, or has slept in a terminal's foreground with no child to wait for. So is a descendant of a windowed program that runs the same executable, such as a browser's tab. Every process that one of those has been seen below is a launcher for life, even if those in between have ended. So are the commands that started a launcher, and those that an interactive process or a launcher was seen to run before an exec.
 - A command is a launcher once it has been seen with a window itself. Having only waited in a terminal's foreground, or been a windowed program's helper, doesn't make it one.
 - A protected command's descendants stay protected after it has ended or run another program, and so does what they start later. So does every process that one of those has been seen below, but not that one's other children. That holds even if the command is only protected afterwards.
-- A command that was seen to start one that was protected at the time is left alone on its later runs too, for as long as that one is protected, unless the starter is forgotten. It has started whatever comes from it by any chain of starts and execs that was seen, even if it had ended by then. An exec also counts if one watcher saw the process before it, and the next one after.
+- A command that was seen to start one that was protected at the time is left alone on its later runs too, for as long as that one is protected. It has started whatever comes from it by any chain of starts and execs that was seen, even if it had ended by then. An exec also counts if one watcher saw the process before it, and the next one after.
 - A process that runs another program starts with no evidence, even if the two have the same file name.
 - A process is busy at a look if its work, plus the waiting of the thread that waited longest, fills three quarters of the time. It also is if one thread never slept.
 - A run goes into the history when it's seen to end, if it was watched for half of the patience. It was background work if it was busy for three quarters of that time and never interactive.
-- `forget` takes away a command's runs, that it launches interactive programs and which protected commands it has started. A running process keeps its own reasons to be left alone, and what it comes from. One that only the history spared can be demoted from the next look.
-- A run that's still going when its command is forgotten only counts for what it's first seen to do later. It never goes into the history as a run, and neither what it had launched nor the window that it had open brings the line back. But if it goes on to launch another interactive or protected program, or to open a window after a look that found it with none, that's learned.
+- `forget` takes away a command's runs, that it launches interactive programs, and that it has started any command that isn't on the protected list at that moment, spelled as `history` has it. Later changes to the list neither bring those back nor take away the ones that it kept. A running process keeps its own reasons to be left alone, and what it comes from. One that only the history spared can be demoted from the next look.
+- A run that's still going when its command is forgotten only counts for what it's first seen to do later. It never goes into the history as a run, and neither the interactive programs that it had launched nor the window that it had open brings the line back. Nor does a running process whose start `forget` took away, if that's protected again. But it's learned if the run goes on to launch another interactive or protected program, or to open a window after a look that found it with none. So it is if something that it left running is only protected afterwards.
 - A process that a watcher had seen before `forget` belongs to an earlier run, even if its end is only seen afterwards. One that no watcher had seen is learned from as usual.
 - If control characters make two names look alike in `history`, `forget` refuses that spelling unless it's really one of them. It also takes a name with its real characters.
 - A look fails if forgotten.json can't be read, or if what it lists can't be taken out of history.json and processes.json. A damaged one also stops `history` and `forget`.

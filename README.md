@@ -17,7 +17,7 @@ Learns which of your processes are background work, and lowers their priority wh
     2027-01-09 10:14:05 Lowering ffmpeg (pid 4569) from nice 0 to 5: other processes waited 7.5s for a CPU in the last 15s. Evidence 101 of 100: 61 for 110s in long bursts, 30 for seldom sleeping, 10 for background work in 2 of 2 recent runs.
     2027-01-09 10:16:40 Leaving qgis (pid 3120) alone: it's an interactive program, or part of one.
 
-They're also kept in ~/.local/state/sure-enough/decisions.log, beside history.json and processes.json. That one has why each running process is left alone and which commands started it, so that a restart forgets neither. While a session is lowered, sessions.json has what it goes back to, and forgotten.json has any forgotten commands that a watcher has yet to take out of the history. The protected commands are the lines of ~/.config/sure-enough/protected, and a running watcher follows changes to it. XDG_STATE_HOME and XDG_CONFIG_HOME move these.
+They're also kept in ~/.local/state/sure-enough/decisions.log, beside history.json and processes.json. That one has why each running process is left alone and which commands started it, so that a restart forgets neither. While a session is lowered, sessions.json has what it goes back to, and forgotten.json has what a watcher has yet to take out of the history after a `forget`. The protected commands are the lines of ~/.config/sure-enough/protected, and a running watcher follows changes to it. XDG_STATE_HOME and XDG_CONFIG_HOME move these.
 
 ## How it decides
 It looks every 5 seconds. Each step of 5 in the nice value, down to 19, needs all three of these afresh.
@@ -33,13 +33,15 @@ It looks every 5 seconds. Each step of 5 in the nice value, down to 19, needs al
 | The command's last five runs | 5 for each that was background work, and -10 for each that wasn't |
 
 **No reason to leave it alone.** It never demotes:
-- a protected command, what it starts, or any command that it has seen lead to one, by any chain of starts and execs
+- a protected command, what it starts, or any command that it has seen lead to one, by any chain of starts and execs, whatever you've had forgotten while that one was protected
 - a program that has a window (a connection to X11 or Wayland), or is in the foreground of a terminal
 - a shell or a similar launcher, or any command that has been seen with a window or to launch an interactive program, unless you've since had it forgotten
 - another user's process, one that it can't inspect, or one with a raised or real-time priority
 
 ## Forgetting a command
 `forget` takes one name, whole and exactly as `history` shows it. Put `--` before one that begins with a dash. Its line leaves the history at once, and its next run is judged and learned like a new command's first. A running watcher follows at its next look. The protected list and the log stay as they are.
+
+It keeps that the command has started any command that's on the protected list at that moment, or that one would inherit the next run's demotion. It names those on standard error and still exits with 0, and the line stays, with no earlier runs. To forget that too, unprotect the other command first. If the list can't be read, it exits with 1 and changes nothing.
 
 A run that's still going keeps its own reasons to be left alone, and isn't counted when it ends. What it had already been seen to launch doesn't bring the line back, and nor does a window that it has open. But a window that it's seen to open afterwards does, and so does another interactive or protected program that it launches.
 
@@ -106,12 +108,12 @@ The proofs start from what a look returned, and from the protected list, the his
 - A look that doesn't fail leaves every job's marks saved, apart from those of the kernel's threads, and no record of a process that has ended. Saving is tried before anything is printed. A process that's new to the watcher gets back all the marks that were loaded for it, and no evidence or readings.
 - A command goes into the history as a launcher if it's seen with a window, or was seen to start or exec a process that's marked as interactive or as a launcher. Nothing else puts it there.
 - At each look, a process comes from the user's commands that are above it, from all that those came from, and from the command that it has just left by an exec. When one matches a protected command, all that it comes from go into the history as having started that. That these steps add up to a whole chain, and through a restart, is only tested.
-- Both kinds of entry stay until the command is forgotten. A command that has one isn't demoted, though the second kind only counts while the other command is protected.
+- A launcher's entry stays until the command is forgotten. A starter's stays whatever is forgotten, unless the other command is off the protected list at that `forget`. A command that has either isn't demoted, though the second kind only counts while the other command is protected.
 
 **Forgetting** (src/forgetting.stet, history.stet, job.stet, tracker.stet and watcher.stet)
-- `forget` only succeeds once it has added one command to forgotten.json, and kept those that were there. That command has the name that was given, or is shown by it.
-- Before each look, the commands in that file leave the history that the watcher judges by, and that changes no other command's entry there. The file is only cleared once processes.json has been saved, and a history without those commands. The rest of what's saved then is only tested.
-- No process loses a reason of its own to be left alone, or what it comes from.
+- `forget` only succeeds once it has added one command to forgotten.json, and kept those that were there. That command has the name that was given, or is shown by it. The starts that it adds to be taken away are just those of commands that the protected list lacked, as read under its lock.
+- Before each look, the commands in that file leave the history that the watcher judges by, apart from their having started what was protected, which is all kept. That changes no other command's entry there. The file is only cleared once processes.json has been saved, and a history without what was forgotten. The rest of what's saved then is only tested.
+- No process loses a reason of its own to be left alone, or what it comes from. A running watcher only has one keep quiet about a start that the `forget` takes away.
 - If a running watcher had seen a process run the command, it notes that this run isn't to be counted. That it still isn't when it ends is only tested.
 - A process that a running watcher already knew to be interactive, a launcher or protected doesn't make the forgotten command that started it a launcher again. Nor does a window that the command had at the latest look, while that stays open.
 
@@ -142,7 +144,7 @@ The proofs start from what a look returned, and from the protected list, the his
 - That a restart loads the marks that were saved, and drops them after a reboot, and that an uneventful look writes nothing.
 - That a session is put back when it's idle, when a look fails, when the watcher stops and after a kill, but not after a reboot. So are finding a process to change it through, and trying again when the system refuses.
 - Telling whether a shell is running a script file, which the claims take as the code does. That every session with a convincing job is judged, so that it gets its step and its jobs wait for that.
-- That what's forgotten stays forgotten through a restart or a kill, that `forget` works with no watcher running, that a protected process that was already seen doesn't bring the line back, and that later runs and other commands are learned as usual. So are what `history` shows meanwhile, and that a `forget` that fails changes nothing.
+- That what's forgotten stays forgotten through a restart or a kill, that `forget` works with no watcher running, that a process that was already seen doesn't bring back a start that was taken away, and that later runs and other commands are learned as usual. So are what `history` shows meanwhile, what `forget` says that it kept, and that a `forget` that fails changes nothing.
 - Reading and writing the files, that a finished run reaches the history, and that a command stays protected while an editor saves the list.
 - The words of each explanation, whether other groups were crowded, and how often a job that's left alone is mentioned.
 - That the locks keep others out, so that `protect` takes effect at once, no `forget` is lost and only one watcher runs.

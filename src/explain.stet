@@ -149,3 +149,7 @@ pub fn reputation(command: Str, learned: Reputation) -> Text {
   started = learned.has_started.sorted().map(name => "; has started {printable(name)}")
   "{printable(command)}: {summary}{started.join("")}"
 }
+
+pub fn kept_start(starter: Str, started: Str) -> Text {
+  "kept that {printable(starter)} has started {printable(started)}, which is protected"
+}

@@ -1,20 +1,21 @@
 // Forgets what has been learned about a command. Only the watcher writes history.json, so the
-// command goes on a list, which hides its line until a watcher has taken that out.
+// command goes on a list, which hides what was forgotten until a watcher has taken that out.
 import error
 import io
 import ./explain { printable }
-import ./history { History }
+import ./history { History, drops_start }
 import ./protection
 import ./state
 
-// The history, less the commands that have been forgotten.
+// The history, less what has been forgotten.
 pub fn load_history() -> History {
   // This comes first, since the watcher only clears the list once it has saved the history.
   forgotten = state.load_forgotten()
   state.load_history().without(forgotten)
 }
 
-pub fn forget(name: Text) {
+// Returns the protected commands that it has started, which aren't forgotten.
+pub fn forget(name: Text) -> List<Text> {
   // It only writes that list, under the lock, and only succeeds once the command is on it.
   claim never uses io.save except [state.save_forgotten]
   claim before state.save_forgotten(_) { protection.lock returned _ }
@@ -23,19 +24,43 @@ pub fn forget(name: Text) {
       and last command_shown_as returned command
       and (command == name or printable(command) == name)
       and last state.save_forgotten(saved) returned _
-      and saved == earlier + [command]
+      and saved.has(command)
+      and every other: Text {
+        other == command or identical(saved.get(other), earlier.get(other))
+      }
+  }
+
+  // It takes away a start just if the protected list, read under that lock, lacks what was started.
+  claim before protection.load() { protection.lock returned _ }
+  claim if succeeds {
+    last state.load_forgotten returned earlier
+      and last command_shown_as returned command
+      and last protection.load returned protected
+      and last state.save_forgotten(saved) returned _
+      and every started: Text {
+        drops_start(saved, command, started)
+          == (drops_start(earlier, command, started) or not protected.has(started))
+      }
   }
 
   _ = command_shown_as(name, load_history())  // Taking the lock may make a folder.
 
   // The watcher holds this from reading the list until it has looked at the processes.
   _lock = protection.lock()
-  command = command_shown_as(name, load_history())
+  learned = load_history()
+  command = command_shown_as(name, learned)
+  protected = protection.load() catch e { fail error.other("can't read the protected list: {e}") }
+
+  // What an earlier `forget` took away stays away, even if no watcher has followed that yet.
   earlier = state.load_forgotten()
-  state.save_forgotten(earlier + [command]) catch e {
+  var forgets = copy earlier
+  forgets[command] = protected.filter(started => earlier.get(command)?.has(started) else true)
+  state.save_forgotten(forgets) catch e {
     state.save_forgotten(earlier) catch _ {}  // It may have failed after replacing the file.
     fail e
   }
+
+  learned.of(command).has_started.filter(started => protected.has(started))
 }
 
 fn command_shown_as(name: Text, learned: History) -> Text {

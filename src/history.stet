@@ -19,12 +19,10 @@ pub type History { pub readonly commands: Map<Text, Reputation> = Map() }
   claim every method { @keeps_launchers_of(old self) }
 
 pub spec fn History.keeps_launchers_of(self, earlier: History) -> Bool {
-  every command: Text { @keeps_launcher_of(earlier, command) }
-}
-
-pub spec fn History.keeps_launcher_of(self, earlier: History, command: Text) -> Bool {
-  (@of(command).launches_interactive or not earlier.of(command).launches_interactive)
-    and every started in earlier.of(command).has_started { @of(command).has_started.has(started) }
+  every command: Text {
+    (@of(command).launches_interactive or not earlier.of(command).launches_interactive)
+      and every started in earlier.of(command).has_started { @of(command).has_started.has(started) }
+  }
 }
 
 pub spec fn History.has_launchers_of(self, other: History) -> Bool {
@@ -48,13 +46,49 @@ pub fn History.of(self, command: Str) -> Reputation {
   @commands.get(command) else Reputation {}
 }
 
-pub fn History.without(self, forgotten: [Text]) -> History {
-  claim every command in forgotten { not result.commands.has(command) }
+// The commands to forget, each with the protected list as it was at its `forget`.
+pub type Forgets = Map<Text, List<Text>>
+
+// Whether it's to be forgotten that one command has started another.
+pub spec fn drops_start(forgets: Forgets, starter: Text, started: Text) -> Bool {
+  forgets.get(starter) is some(protected) and not protected.has(started)
+}
+
+// All that it may have left of those commands is which protected ones they've started.
+pub spec fn History.has_forgotten(self, forgets: Forgets) -> Bool {
+  every command, protected in forgets {
+    @commands.get(command) is not some(left) or left.is_only_starter_of(protected)
+  }
+}
+
+spec fn Reputation.is_only_starter_of(self, protected: [Text]) -> Bool {
+  @runs.is_empty()
+    and not @launches_interactive
+    and not @has_started.is_empty()
+    and every started in @has_started { protected.has(started) }
+}
+
+pub spec fn History.keeps_starts_of(self, earlier: History, forgets: Forgets) -> Bool {
+  every command: Text {
+    every started in earlier.of(command).has_started {
+      @of(command).has_started.has(started) or drops_start(forgets, command, started)
+    }
+  }
+}
+
+pub fn History.without(self, forgets: Forgets) -> History {
+  claim result.has_forgotten(forgets) and result.keeps_starts_of(self, forgets)
   claim every other: Text {
-    forgotten.has(other) or identical(result.commands.get(other), @commands.get(other))
+    forgets.has(other) or identical(result.commands.get(other), @commands.get(other))
   }
 
-  History { commands: @commands.filter((command, _) => not forgotten.has(command)) }
+  var commands = @commands.filter((command, _) => not forgets.has(command))
+  for command, protected in forgets {
+    has_started = @of(command).has_started.filter(started => protected.has(started))
+    if not has_started.is_empty() { commands[command] = Reputation { has_started } }
+  }
+
+  History { commands }
 }
 
 pub fn History.add_run(edit self, command: Str, run: Run) {

@@ -1,7 +1,7 @@
 // A process, and all that has been found out about it.
 import ./contention { Contention, Reading }
 import ./evidence { Evidence, Patience }
-import ./history { History, Run, classify }
+import ./history { Forgets, History, Run, classify, drops_start }
 import ./process { Identity, Process }
 import ./usage { Activity, Usage }
 
@@ -30,11 +30,15 @@ pub data Job {
   protected_above: Set<Text> = Set(),  // Seen in it or above it.
   protected_below: Set<Text> = Set(),
 
-  // Commands that were forgotten while it ran, and that it mustn't bring back into the history.
-  forgotten_runs: Set<Text> = Set(),  // By ending. These only last until it runs another.
-  forgotten_starters: Set<Text> = Set(),  // By having been started by them.
-  forgotten_window: Text? = none,  // By the window that it had. This lasts until that closes.
+  // What was forgotten while it ran, and that it mustn't bring back into the history.
+  forgotten_runs: Set<Text> = Set(),      // These commands' runs, until it runs another.
+  forgotten_starts: Set<Start> = Set(),   // These too only last until then.
+  forgotten_starters: Set<Text> = Set(),  // That these launch interactive programs.
+  forgotten_window: Text? = none,         // That this one has a window, until that closes.
 }
+
+// That one command has led to another, which was protected.
+pub data Start { starter: Text, started: Text }
 
 // What a restart keeps of a job.
 pub data Marks {
@@ -47,6 +51,7 @@ pub data Marks {
   protected_above: Set<Text>,
   protected_below: Set<Text>,
   forgotten_runs: Set<Text> = Set(),
+  forgotten_starts: Set<Start> = Set(),
   forgotten_starters: Set<Text> = Set(),
   forgotten_window: Text? = none,
 
@@ -59,38 +64,66 @@ pub type SavedMarks = Map<Identity, Marks>
 
 // Its own reasons to be left alone all stay. If it's only found to be interactive or protected
 // later, that's news about its starters, and isn't covered.
-pub fn Marks.forget(edit self, commands: [Text]) {
-  claim @has_forgotten(old self, commands)
+pub fn Marks.forget(edit self, forgets: Forgets) {
+  claim @has_forgotten(old self, forgets)
 
-  related = commands.filter(command => @lineage.has(command) or @started_by.has(command))
+  @forgotten_starts.add_all(@starts_dropped_by(forgets))
+  related = forgets.keys().filter(command => @lineage.has(command) or @started_by.has(command))
   @forgotten_runs.extend(related)
   if @was_interactive or @has_launched_interactive or not @protected_above.is_empty() {
     @forgotten_starters.extend(related)
   }
 
-  if @has_window and @command is some(its) and commands.has(its) { @forgotten_window = its }
+  if @has_window and @command is some(its) and forgets.has(its) { @forgotten_window = its }
+}
+
+fn Marks.starts_dropped_by(self, forgets: Forgets) -> Set<Start> {
+  claim every start: Start { result.has(start) == @is_dropped(start, forgets) }
+
+  var dropped = Set<Start>()
+  for starter, protected in forgets {
+    if not @started_by.has(starter) and not @started_through.has(starter) { continue }
+    for started in @protected_above {
+      if not protected.has(started) { _ = dropped.add(Start { starter, started }) }
+    }
+  }
+
+  dropped
+}
+
+spec fn Marks.is_dropped(self, start: Start, forgets: Forgets) -> Bool {
+  (@started_by.has(start.starter) or @started_through.has(start.starter))
+    and @protected_above.has(start.started)
+    and drops_start(forgets, start.starter, start.started)
 }
 
 pub spec fn Marks.keeps(self, was: Marks) -> Bool {
   identical(self, Marks {
     ..was,
     forgotten_runs: @forgotten_runs,
+    forgotten_starts: @forgotten_starts,
     forgotten_starters: @forgotten_starters,
     forgotten_window: @forgotten_window,
   }) and @forgotten_starters.has_all(was.forgotten_starters)
 }
 
-pub spec fn Marks.has_forgotten(self, was: Marks, commands: [Text]) -> Bool {
+pub spec fn Marks.has_forgotten(self, was: Marks, forgets: Forgets) -> Bool {
   has_told =
     was.was_interactive or was.has_launched_interactive or not was.protected_above.is_empty()
-  is_window_new = was.has_window and was.command is some(its) and commands.has(its)
+  is_window_new = was.has_window and was.command is some(its) and forgets.has(its)
   window = if is_window_new { was.command } else { was.forgotten_window }
-  @keeps(was) and @forgotten_window == window and every command: Text {
-    is_new = commands.has(command) and (was.lineage.has(command) or was.started_by.has(command))
-    @forgotten_runs.has(command) == (was.forgotten_runs.has(command) or is_new)
-      and @forgotten_starters.has(command)
-        == (was.forgotten_starters.has(command) or (is_new and has_told))
-  }
+  @keeps(was)
+    and @forgotten_window == window
+    and (every start: Start {
+      @forgotten_starts.has(start)
+        == (was.forgotten_starts.has(start) or was.is_dropped(start, forgets))
+    })
+    and every command: Text {
+      is_new = forgets.has(command) and (was.lineage.has(command) or was.started_by.has(command))
+      @forgotten_runs.has(command) == (was.forgotten_runs.has(command) or is_new)
+        and @forgotten_starters.has(command)
+          == (was.forgotten_starters.has(command) or (is_new and has_told))
+    }
 }
 
 // The job for a process that this watcher hasn't seen before, though an earlier one may have.
@@ -109,6 +142,7 @@ pub fn Job.new(process: Process, saved: Marks?) -> Job {
     protected_above: marks.protected_above,
     protected_below: marks.protected_below,
     forgotten_runs: marks.forgotten_runs,
+    forgotten_starts: marks.forgotten_starts,
     forgotten_starters: marks.forgotten_starters,
     forgotten_window: marks.forgotten_window,
   }
@@ -120,6 +154,7 @@ pub fn Job.new(process: Process, saved: Marks?) -> Job {
 fn Job.note_exec_from(edit self, command: Text) {
   _ = @started_by.add(command)
   @forgotten_runs = Set()
+  @forgotten_starts = Set()
 }
 
 // Nothing is kept about a process that has ended, so the ancestors are those still among `jobs`.
@@ -136,6 +171,7 @@ pub fn Job.marks(self, jobs: Map<Identity, Job>) -> Marks {
     protected_above: @protected_above,
     protected_below: @protected_below,
     forgotten_runs: @forgotten_runs,
+    forgotten_starts: @forgotten_starts,
     forgotten_starters: @forgotten_starters,
     forgotten_window: @forgotten_window,
     command: if @process.is_own { @process.command() } else { none },
@@ -176,12 +212,14 @@ pub spec fn Job.has_starter(self, command: Text) -> Bool {
   @started_by.has(command) and not @forgotten_starters.has(command)
 }
 
-// Nothing that's known of it so far can put one of these commands in the history.
-pub spec fn Job.is_silent_on(self, commands: [Text]) -> Bool {
-  every command in commands {
+// Nothing that's known of it so far can put what's forgotten back in the history.
+pub spec fn Job.is_silent_on(self, forgets: Forgets) -> Bool {
+  every command, protected in forgets {
     (@forgotten_runs.has(command) or not @lineage.has(command))
       and not @makes_launcher(command)
-      and (not @has_starter(command) or @protected_above.is_empty())
+      and (not @has_origin(command) or every started in @protected_above {
+        protected.has(started) or @forgotten_starts.has(Start { starter: command, started })
+      })
   }
 }
 
@@ -245,8 +283,12 @@ pub spec fn Job.carries_marks_of(self, was: Job) -> Bool {
     ..was,
     started_by: @started_by,
     forgotten_runs: @forgotten_runs,
+    forgotten_starts: @forgotten_starts,
     forgotten_window: if is_closed { none } else { was.forgotten_window },
   })
+    and (every start: Start {
+      @forgotten_starts.has(start) == (was.forgotten_starts.has(start) and not is_replaced)
+    })
     and every command: Text {
       @started_by.has(command)
           == (was.started_by.has(command) or (is_replaced and command == was.process.command()))

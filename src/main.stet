@@ -103,11 +103,17 @@ fn show_history() {
   }
 }
 
+fn forget(name: Text) {
+  for started in forgetting.forget(name).sorted() {
+    io.print_error("sure-enough: {explain.kept_start(name, started)}")
+  }
+}
+
 fn run(action: Action) {
   match action {
     :watch(options) => watch(options)
     :history => show_history()
-    :forget(command) => forgetting.forget(command)
+    :forget(command) => forget(command)
     :protect(commands) => {
       protection.protect(commands)
       unseen.warn_of(commands)

@@ -287,6 +287,61 @@ test "another command is still shown to have started the one that's forgotten" w
   })
 }
 
+const forget_month = "forget month.py"
+
+const month_history = `{"commands":{"month.py":{"runs":["other"],"launches_interactive":true,`
+  + `"has_started":["qgis","melt","gnucash"]}}}`
+
+fn kept(commands: [Str]) -> CommandResult {
+  lines = commands.map(command => {
+    "sure-enough: kept that month.py has started {command}, which is protected\n"
+  })
+
+  CommandResult { stderr: lines.join("") }
+}
+
+test "that it has started a protected command is kept, until that's unprotected" with scenarios {
+  with_history(month_history, () => {
+    write_file(list_file, "qgis\ngnucash\nffmpeg\n")
+    for _ in 0..2 {
+      expect run_command(forget_month) == kept(["gnucash", "qgis"])
+      expect run_command("history").stdout
+        == "month.py: no earlier runs; has started gnucash; has started qgis\n"
+    }
+
+    // It's the list at each `forget` that counts, so melt doesn't come back.
+    write_file(list_file, "qgis\nmelt\n")
+    expect run_command("history").stdout.contains("gnucash")
+    expect run_command(forget_month) == kept(["qgis"])
+    expect run_command("history").stdout == "month.py: no earlier runs; has started qgis\n"
+    expect run_command("unprotect qgis") == CommandResult {}
+    expect run_command(forget_month) == CommandResult {}
+    expect run_command("history") == CommandResult {}
+  })
+}
+
+test "nothing is forgotten while the protected list can't be read" with scenarios {
+  with_history(month_history, () => {
+    before = run_command("history")
+    write_file(list_file, [0xff])
+    result = run_command(forget_month)
+    expect result.exit_code == 1 and result.stderr.contains("can't read the protected list")
+    expect run_command("history") == before and read_file(forgotten_file) is none
+  })
+}
+
+test "what an earlier release listed as forgotten is still gone" with scenarios {
+  with_history(month_history, () => {
+    write_file(forgotten_file, `{"commands":["month.py"]}`)
+    expect run_command("history") == CommandResult {}
+  })
+}
+
+test "what's kept doesn't depend on how it overlaps a change to the list" with scenarios {
+  other = each(forget_month, "unprotect gnucash", "protect qgis")
+  with_history(month_history, () => check_concurrent(forget_month, other))
+}
+
 test "nothing is forgotten if there's no history, or a file is damaged" with scenarios {
   with_tool(() => {
     expect run_command("forget ffmpeg") == not_in_history("ffmpeg")

@@ -3,7 +3,7 @@ import error
 import io
 import json { Json }
 import settings
-import ./history { History }
+import ./history { Forgets, History }
 import ./job { SavedMarks }
 import ./ledger { LoweredSessions }
 import ./scan
@@ -35,19 +35,21 @@ pub fn load_history() -> History { load<History>("{folder()}/history.json") else
 
 pub fn save_history(learned: History) { io.save("{folder()}/history.json", json.encode(learned)) }
 
-data Forgotten { commands: List<Text> }
+// An earlier release only listed the commands, and kept nothing of them.
+data Forgotten { commands: List<Text>, protected: Forgets = Map() }
 
 Forgotten is Json { is_saved = true }
 
 // The commands that have been forgotten, and that no watcher has taken out of its files yet.
-pub fn load_forgotten() -> List<Text> {
-  load<Forgotten>("{folder()}/forgotten.json")?.commands else []
+pub fn load_forgotten() -> Forgets {
+  saved = load<Forgotten>("{folder()}/forgotten.json") else return Map()
+  Map.of(saved.commands, command => (command, saved.protected.get(command) else []))
 }
 
-pub fn save_forgotten(commands: List<Text>) {
+pub fn save_forgotten(forgets: Forgets) {
   path: Path = "{folder()}/forgotten.json"
-  if commands.is_empty() { return io.remove(path) }
-  io.save(path, json.encode(Forgotten { commands }))
+  if forgets.is_empty() { return io.remove(path) }
+  io.save(path, json.encode(Forgotten { commands: forgets.keys(), protected: forgets }))
 }
 
 data Running { boot_id: Text, processes: SavedMarks }

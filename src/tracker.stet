@@ -5,8 +5,8 @@ import ./evidence { Patience }
 import ./family {
   Jobs, are_jobs_for, have_same_keys, has_relative_called, has_window_below, is_helper_in,
 }
-import ./history { History }
-import ./job { Job, SavedMarks }
+import ./history { Forgets, History, drops_start }
+import ./job { Job, SavedMarks, Start }
 import ./process { Identity, Processes }
 import ./usage { Elapsed, Usage }
 
@@ -306,7 +306,8 @@ spec fn has_starters(history: History, jobs: Jobs, protected: [Text]) -> Bool {
       if job.process.answers_to(command) {
         every starter: Text {
           if job.has_origin(starter) {
-            history.of(starter).has_started.has(command) or job.forgotten_starters.has(starter)
+            history.of(starter).has_started.has(command)
+              or job.forgotten_starts.has(Start { starter, started: command })
           }
         }
       }
@@ -325,7 +326,11 @@ fn record_starters(jobs: Jobs, protected: [Text], edit history: History) {
   for _, job in jobs {
     for command in protected {
       if not job.process.answers_to(command) { continue }
-      history.add_starters(job.origins().difference(job.forgotten_starters), command)
+      starters = job.origins().filter(starter => {
+        not job.forgotten_starts.has(Start { starter, started: command })
+      })
+
+      history.add_starters(starters, command)
     }
   }
 }
@@ -345,15 +350,20 @@ pub fn Tracker.marks(self) -> SavedMarks {
   marks
 }
 
-// Keeps the processes that have been seen so far from bringing these commands back into the
+// Keeps the processes that have been seen so far from bringing what's forgotten back into the
 // history. Returns the marks to save.
-pub fn Tracker.forget(edit self, commands: [Text], saved: SavedMarks) -> SavedMarks {
+pub fn Tracker.forget(edit self, forgets: Forgets, saved: SavedMarks) -> SavedMarks {
   // No process loses a reason to be left alone, whether it has a job yet or not.
   claim have_same_keys(@jobs, old @jobs)
   claim every identity, job in @jobs { job.keeps_marks_of((old @jobs)[identity]) }
   claim has_saved_marks_of(result, saved, @jobs)
 
-  claim every _, job in @jobs { job.process.is_kernel or job.is_silent_on(commands) }
+  claim every _, job in @jobs { job.process.is_kernel or job.is_silent_on(forgets) }
+
+  // But each still tells of having led to a command that was protected at the `forget`.
+  claim every identity, job in @jobs {
+    job.process.is_kernel or drops_only(job, (old @jobs)[identity], forgets)
+  }
 
   // Before the first look there are only the saved marks, and after it those may be out of date.
   var marks = saved
@@ -376,11 +386,11 @@ pub fn Tracker.forget(edit self, commands: [Text], saved: SavedMarks) -> SavedMa
       if _rest.has(key) {
         identical(value, before[key])
       } else {
-        value.has_forgotten(before[key], commands)
+        value.has_forgotten(before[key], forgets)
       }
     }
 
-    known.forget(commands)
+    known.forget(forgets)
   }
 
   prove every key, job in @jobs {
@@ -389,9 +399,10 @@ pub fn Tracker.forget(edit self, commands: [Text], saved: SavedMarks) -> SavedMa
         and Job {
           ..job,
           forgotten_runs: known.forgotten_runs,
+          forgotten_starts: known.forgotten_starts,
           forgotten_starters: known.forgotten_starters,
           forgotten_window: known.forgotten_window,
-        }.is_silent_on(commands))
+        }.is_silent_on(forgets))
   }
 
   for identity, edit job in @jobs {
@@ -401,17 +412,25 @@ pub fn Tracker.forget(edit self, commands: [Text], saved: SavedMarks) -> SavedMa
         identical(value, (old @jobs)[key])
       } else {
         value.keeps_marks_of((old @jobs)[key])
-          and (value.process.is_kernel or value.is_silent_on(commands))
+          and (value.process.is_kernel
+            or (value.is_silent_on(forgets) and drops_only(value, (old @jobs)[key], forgets)))
       }
     }
 
     known = marks.get(identity) else continue
     job.forgotten_runs.add_all(known.forgotten_runs)
+    job.forgotten_starts.add_all(known.forgotten_starts)
     job.forgotten_starters.add_all(known.forgotten_starters)
     job.forgotten_window = known.forgotten_window
   }
 
   marks
+}
+
+spec fn drops_only(job: Job, was: Job, forgets: Forgets) -> Bool {
+  every start in job.forgotten_starts {
+    was.forgotten_starts.has(start) or drops_start(forgets, start.starter, start.started)
+  }
 }
 
 // It has all the marks that were saved, for each process that has no job.

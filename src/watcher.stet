@@ -4,7 +4,7 @@ import zone
 import ./evidence { Patience }
 import ./explain
 import ./family { have_same_keys, has_relative_called, has_window_below, is_helper_in }
-import ./history { History }
+import ./history { Forgets, History, drops_start }
 import ./job { Job, SavedMarks }
 import ./kernel { Kernel }
 import ./ledger { Ledger, Release }
@@ -62,10 +62,13 @@ pub fn run(settings: Settings) {
       or any state.load_forgotten() returned forgotten { forgotten.has(command) }
   }
 
+  // Nor is one that has started a protected command, whatever is forgotten while that's protected.
   claim before priority.lower(demotion) {
     command = demotion.case.job.process.command()
-    (last state.load_history returned saved and not is_starter_in(saved, demotion.case))
-      or any state.load_forgotten() returned forgotten { forgotten.has(command) }
+    last state.load_history returned saved and every started in demotion.case.protected {
+      not saved.of(command).has_started.has(started)
+        or any state.load_forgotten() returned forgets { drops_start(forgets, command, started) }
+    }
   }
 
   _lock = state.lock()
@@ -89,8 +92,16 @@ pub fn run(settings: Settings) {
   var last_problem = ""
   while tasks.sleep(settings.interval) is :woke {
     invariant every command: Text {
-      watcher.history.keeps_launcher_of(loaded, command)
+      watcher.history.of(command).launches_interactive
+        or not loaded.of(command).launches_interactive
         or any state.load_forgotten() returned forgotten { forgotten.has(command) }
+    }
+
+    invariant every command: Text {
+      every started in loaded.of(command).has_started {
+        watcher.history.of(command).has_started.has(started)
+          or any state.load_forgotten() returned forgets { drops_start(forgets, command, started) }
+      }
     }
 
     watcher.take_whole_turn() catch e {
@@ -140,21 +151,14 @@ fn log_and_print(lines: [Text]) {
   for line in lines { Console.print(line) }
 }
 
-// Whether the job's command is known to start one that's protected.
-spec fn is_starter_in(history: History, case: Case) -> Bool {
-  opaque
-
-  any command in case.protected {
-    history.of(case.job.process.command()).has_started.has(command)
-  }
-}
-
 // Stopping partway could lose what was learned, or leave a demotion in the log that wasn't made.
 fn Watcher.take_whole_turn(edit self) {
   claim before priority.lower(demotion) {
     command = demotion.case.job.process.command()
-    not is_starter_in(old @history, demotion.case)
-      or any state.load_forgotten() returned forgotten { forgotten.has(command) }
+    every started in demotion.case.protected {
+      not (old @history).of(command).has_started.has(started)
+        or any state.load_forgotten() returned forgets { drops_start(forgets, command, started) }
+    }
   }
 
   claim if old @settings.is_dry_run { Kernel.set_session never called }
@@ -180,8 +184,16 @@ fn Watcher.take_turn(edit self) {
 
   // However a turn ends, no launcher is lost unless it was forgotten, and no job loses a mark.
   claim every command: Text {
-    @history.keeps_launcher_of(old @history, command)
+    @history.of(command).launches_interactive
+      or not (old @history).of(command).launches_interactive
       or any state.load_forgotten() returned forgotten { forgotten.has(command) }
+  }
+
+  claim every command: Text {
+    every started in (old @history).of(command).has_started {
+      @history.of(command).has_started.has(started)
+        or any state.load_forgotten() returned forgets { drops_start(forgets, command, started) }
+    }
   }
 
   claim every identity, job in @tracker.jobs {
@@ -211,8 +223,7 @@ fn Watcher.take_turn(edit self) {
   // Before that look, whatever has been forgotten has left the history.
   claim before state.load_forgotten() { protection.lock returned _ }
   claim before Watcher.look(watcher, _) {
-    last state.load_forgotten returned forgotten
-      and every command in forgotten { not watcher.history.commands.has(command) }
+    last state.load_forgotten returned forgets and watcher.history.has_forgotten(forgets)
   }
 
   // It's held until the demotion is made, but not while printing, which can block for ever.
@@ -230,10 +241,16 @@ fn Watcher.take_turn(edit self) {
 
   claim before priority.lower(demotion) {
     command = demotion.case.job.process.command()
-    known = (old @history).of(command)
-    (not known.launches_interactive
-        and every started in demotion.case.protected { not known.has_started.has(started) })
+    not (old @history).of(command).launches_interactive
       or any state.load_forgotten() returned forgotten { forgotten.has(command) }
+  }
+
+  claim before priority.lower(demotion) {
+    command = demotion.case.job.process.command()
+    every started in demotion.case.protected {
+      not (old @history).of(command).has_started.has(started)
+        or any state.load_forgotten() returned forgets { drops_start(forgets, command, started) }
+    }
   }
 
   // So that look showed no window below it, and nothing protected in it, above it or below it.
@@ -274,11 +291,6 @@ fn Watcher.take_turn(edit self) {
   protected = protection.load()
   @forget(state.load_forgotten())
   spec before = self
-  prove every command: Text {
-    @history.keeps_launcher_of(old @history, command)
-      or any state.load_forgotten() returned forgotten { forgotten.has(command) }
-  }
-
   @look(protected)
   proof marks_carry_on(
     @tracker.jobs,
@@ -321,7 +333,7 @@ fn Watcher.take_turn(edit self) {
 
 // This is finished before anything more is learned, so it does no harm to repeat it after a failure
 // or a kill.
-fn Watcher.forget(edit self, commands: [Text]) {
+fn Watcher.forget(edit self, forgets: Forgets) {
   claim identical(self, Watcher {
     ..old self,
     history: @history,
@@ -330,10 +342,10 @@ fn Watcher.forget(edit self, commands: [Text]) {
     tracker: @tracker,
   })
 
-  // Just those commands leave the history.
-  claim every command in commands { not @history.commands.has(command) }
+  // Just those commands leave the history, apart from their having started what was protected.
+  claim @history.has_forgotten(forgets) and @history.keeps_starts_of(old @history, forgets)
   claim every other: Text {
-    commands.has(other)
+    forgets.has(other)
       or identical(@history.commands.get(other), (old @history).commands.get(other))
   }
 
@@ -342,28 +354,28 @@ fn Watcher.forget(edit self, commands: [Text]) {
   claim every identity, job in @tracker.jobs { job.keeps_marks_of((old @tracker.jobs)[identity]) }
   claim has_saved_marks_of(@saved_marks, old @saved_marks, @tracker.jobs)
 
-  // None of them can bring those commands back by what's known of it so far.
-  claim every _, job in @tracker.jobs { job.process.is_kernel or job.is_silent_on(commands) }
+  // None of them can bring that back by what's known of it so far.
+  claim every _, job in @tracker.jobs { job.process.is_kernel or job.is_silent_on(forgets) }
 
   // The list is only cleared once both files are saved.
   claim before state.save_forgotten(_) {
     state.save_marks returned _
       and last state.save_history(saved) returned _
-      and every command in commands { not saved.commands.has(command) }
+      and saved.has_forgotten(forgets)
   }
 
-  claim if succeeds and not commands.is_empty() { state.save_forgotten returned _ }
+  claim if succeeds and not forgets.is_empty() { state.save_forgotten returned _ }
 
-  if commands.is_empty() { return }
-  @history = @history.without(commands)
-  marks = @tracker.forget(commands, @saved_marks)
+  if forgets.is_empty() { return }
+  @history = @history.without(forgets)
+  marks = @tracker.forget(forgets, @saved_marks)
 
   // Both are saved even if they seem unchanged, since a save that failed may have replaced a file.
   state.save_marks(marks)
   @saved_marks = marks
   state.save_history(@history)
   @saved_history = @history
-  state.save_forgotten([])
+  state.save_forgotten(Map())
 }
 
 fn Watcher.look(edit self, protected: [Text]) {

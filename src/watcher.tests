@@ -349,7 +349,7 @@ test "what a protected command left running is still protected after a restart" 
 test "a program that has closed its window is still interactive after a restart" {
   protection.protect(["rival.py"])
   watch_during(() => run_programs([Program { ..work, has_window: true }, rival], 3s))
-  forgetting.forget("python3 work.py")  // So only the process's own mark can spare it.
+  _ = forgetting.forget("python3 work.py")  // So only the process's own mark can spare it.
   watch_during(() => {
     run_programs([work, rival], 2m)
     expect Kernel.nice.is_empty() and has_logged("work.py (pid 41) alone: it's an interactive")
@@ -1191,7 +1191,7 @@ test "a running watcher judges a forgotten command's next run like a first one" 
     run_programs([encode, rival], 2m)
     run_programs([rival], 10s)
     expect Kernel.nice.is_empty()
-    forgetting.forget(encode_name)
+    _ = forgetting.forget(encode_name)
     run_programs([next_encode, rival], 1m)
   })
 
@@ -1204,10 +1204,10 @@ test "its earlier runs count neither for it nor against it, and the next is lear
   Fs.files[history_file] = (`{"commands":{"python3.11 tiles.py":{"runs":[` + runs + "]}}}").bytes
   protection.protect(["rival.py"])
   is_watching = each(true, false)
-  if not is_watching { forgetting.forget("python3.11 tiles.py") }
+  if not is_watching { _ = forgetting.forget("python3.11 tiles.py") }
   watch_during(() => {
     run_programs([rival], 7s)
-    if is_watching { forgetting.forget("python3.11 tiles.py") }
+    if is_watching { _ = forgetting.forget("python3.11 tiles.py") }
     run_programs([tiler, rival], 1m)
     run_programs([rival], 10s)
   })
@@ -1221,7 +1221,7 @@ test "what's forgotten doesn't come back when the watcher saves, or is stopped a
   is_stopped = each(false, true)
   watch_during(() => {
     run_programs([tiler], 42s)
-    forgetting.forget(encode_name)
+    _ = forgetting.forget(encode_name)
     expect history_lines() == [tiles_line(2, 2)]
     if not is_stopped { run_programs([], 10s) }
   })
@@ -1237,7 +1237,7 @@ test "a forgotten command can be found to be a launcher again, even by the very 
   learn_of_encode_and_tiles()
   watch_during(() => {
     run_programs([rival], 7s)
-    forgetting.forget(encode_name)
+    _ = forgetting.forget(encode_name)
     run_programs([encode, encode_viewer, rival], 5s)
     run_programs([encode, rival], 2m)
   })
@@ -1252,7 +1252,7 @@ test "nothing is demoted until the watcher has been able to follow, and then it'
   learn_of_encode_and_tiles()
   watch_during(() => {
     run_programs([rival], 7s)
-    forgetting.forget("python3.11 tiles.py")
+    _ = forgetting.forget("python3.11 tiles.py")
     Fs.denied = [each(forgotten_file, history_file, marks_file)]
     var programs: List<Program> = [tiler, rival]
     continue_programs(edit programs, 2m)
@@ -1280,7 +1280,7 @@ test "whenever it's killed, and whatever the disk does, just what was forgotten 
         publish(Program { pid: 40 + at, name: "menu{at}" })
         publish(Program { ..accounts, pid: 50 + at, parent: 40 + at })
         _ = tasks.sleep(1s)
-        forgetting.forget(command) catch _ { continue }
+        _ = forgetting.forget(command) catch _ { continue }
         done.push(command)
         _ = tasks.sleep(1s)
       },
@@ -1298,7 +1298,7 @@ type Timing = while_watching | before_a_restart | while_stopped
 fn forget_between(timing: Timing, before: concurrent fn(), after: concurrent fn()) {
   watch_during(() => {
     before()
-    if timing is not :while_stopped { forgetting.forget(encode_name) }
+    if timing is not :while_stopped { _ = forgetting.forget(encode_name) }
     if timing is :while_watching {
       after()
     } else if timing is :before_a_restart {
@@ -1306,7 +1306,7 @@ fn forget_between(timing: Timing, before: concurrent fn(), after: concurrent fn(
     }
   })
 
-  if timing is :while_stopped { forgetting.forget(encode_name) }
+  if timing is :while_stopped { _ = forgetting.forget(encode_name) }
   if timing is not :while_watching { watch_during(after) }
 }
 
@@ -1328,7 +1328,7 @@ test "a run from before it was forgotten isn't learned, however soon or late it 
   expect history_lines()[0] == "{encode_name}: background work in 1 of 1 recent run"
 }
 
-test "nor does what it launched bring it back, though all of those stay spared" {
+test "nor does an interactive program that it launched bring it back, and all of those stay spared" {
   protection.protect(["rival.py", "payroll"])
   shell = Program { pid: 74, name: "sh", parent: 70, is_busy: false }
   child = Program { ..each(accounts, payroll), pid: 75, parent: 74, is_busy: true }
@@ -1340,11 +1340,13 @@ test "nor does what it launched bring it back, though all of those stay spared" 
     () => { run_programs(left + [next_encode, rival], 1m) },
   )
 
-  expect Kernel.nice == Map.of_pairs([(71, 5)]) and has_logged(" 0 for no earlier runs.")
   if child.has_window {
+    expect Kernel.nice == Map.of_pairs([(71, 5)]) and has_logged(" 0 for no earlier runs.")
     expect history_lines() == [viewer_line, "sh: launches interactive programs"]
   } else {
-    expect history_lines() == ["sh: no earlier runs; has started payroll"]
+    expect Kernel.nice.is_empty()
+    expect history_lines()
+      == [encode_name, "sh"].map(name => "{name}: no earlier runs; has started payroll")
   }
 }
 
@@ -1411,7 +1413,7 @@ fn outcome_of(earlier: Glimpses, later: Glimpses, forgets: Bool) -> List<Text> {
   Fs.files[history_file] = `{"commands":{"make":{}}}`.bytes
   watch_hastily(() => {
     show(earlier)
-    if forgets { forgetting.forget("make") }
+    if forgets { _ = forgetting.forget("make") }
     show(later)
     set_to_work(later.last() else [])
   })
@@ -1433,17 +1435,25 @@ test "whatever it has seen, a command stays forgotten while nothing new happens"
   earlier: Glimpses,
   latest: Glimpse,
   is_restarted: Bool,
+  is_listed: Bool,
 ) {
   protection.protect(["payroll"])
   Fs.files[history_file] = `{"commands":{"make":{}}}`.bytes
   watch_hastily(() => {
     show(earlier + [latest])
-    forgetting.forget("make")
+    if not is_listed { protection.unprotect("payroll") }
+    Fs.files["/kept"] = forgetting.forget("make").join("").bytes
+    protection.protect(["payroll"])
     if not is_restarted { show([latest, latest, []]) }
   })
 
   if is_restarted { watch_hastily(() => show([latest, latest, []])) }
-  expect not forgetting.load_history().commands.has("make")
+  line = history_lines().first_where(line => line.starts_with("make:"))
+  if Fs.files["/kept"].is_empty() {
+    expect line is none
+  } else {
+    expect is_listed and line == "make: no earlier runs; has started payroll"
+  }
 }
 
 const plot = Program { pid: 90, name: "python3.11", script: "plot.py" }
@@ -1646,7 +1656,7 @@ test "whichever stage is forgotten, and whenever, each has still started the pro
   rest = looks[at..] + [[]]
   watch_hastily(() => {
     for programs in looks[..at] { show_programs(programs) }
-    forgetting.forget(forgotten)
+    _ = forgetting.forget(forgotten)
     if not is_restarted {
       for programs in rest { show_programs(programs) }
     }
