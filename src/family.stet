@@ -117,6 +117,8 @@ pub fn mark(edit jobs: Jobs, processes: Processes, protected: [Text]) {
     job.is_run_of((old jobs)[identity]) and job.keeps_marks_of((old jobs)[identity])
   }
 
+  claim every identity, job in jobs { job.hides_no_more_than((old jobs)[identity]) }
+
   // A job remembers just the processes that it has been seen below, and their commands.
   claim every identity, job in jobs {
     every other: Identity {
@@ -199,6 +201,10 @@ pub fn mark(edit jobs: Jobs, processes: Processes, protected: [Text]) {
 
   prove every identity, job in jobs { has_lineage(job, identity, old jobs, processes) } by {
     lineage_is_handed_down(inherited[identity], identity, old jobs, marked, processes)
+  }
+
+  prove every identity, job in jobs { has_origins(job, identity, old jobs, processes) } by {
+    origins_are_handed_down(inherited[identity], identity, old jobs, marked, processes)
   }
 
   prove every identity, job in inherited {
@@ -386,7 +392,7 @@ fn inherit(
     invariant every command: Text {
       job.started_through.has(command)
         == ((old job).started_through.has(command) or any key, above in processes {
-          pids.has(key) and not _rest.has(key) and jobs[above.identity].has_origin(command)
+          pids.has(key) and not _rest.has(key) and legacies[above.identity].origins.has(command)
         })
     }
 

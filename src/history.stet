@@ -84,11 +84,28 @@ pub fn History.without(self, forgets: Forgets) -> History {
 
   var commands = @commands.filter((command, _) => not forgets.has(command))
   for command, protected in forgets {
+    invariant every other: Text {
+      if not forgets.has(other) {
+        identical(commands.get(other), @commands.get(other))
+      } else if _rest.has(other) {
+        not commands.has(other)
+      } else {
+        is_left_of(commands.get(other), @of(other), forgets[other])
+      }
+    }
+
     has_started = @of(command).has_started.filter(started => protected.has(started))
     if not has_started.is_empty() { commands[command] = Reputation { has_started } }
   }
 
   History { commands }
+}
+
+spec fn is_left_of(entry: Reputation?, was: Reputation, protected: [Text]) -> Bool {
+  (entry is not some(left) or left.is_only_starter_of(protected))
+    and every started in was.has_started {
+      not protected.has(started) or (entry is some(left) and left.has_started.has(started))
+    }
 }
 
 pub fn History.add_run(edit self, command: Str, run: Run) {

@@ -82,8 +82,19 @@ fn Marks.starts_dropped_by(self, forgets: Forgets) -> Set<Start> {
 
   var dropped = Set<Start>()
   for starter, protected in forgets {
+    invariant every start: Start {
+      dropped.has(start) == (@is_dropped(start, forgets) and not _rest.has(start.starter))
+    }
+
     if not @started_by.has(starter) and not @started_through.has(starter) { continue }
+    spec before = dropped
     for started in @protected_above {
+      invariant every start: Start {
+        is_new =
+          start.starter == starter and @is_dropped(start, forgets) and not _rest.has(start.started)
+        dropped.has(start) == (before.has(start) or is_new)
+      }
+
       if not protected.has(started) { _ = dropped.add(Start { starter, started }) }
     }
   }
@@ -126,12 +137,12 @@ pub spec fn Marks.has_forgotten(self, was: Marks, forgets: Forgets) -> Bool {
     }
 }
 
-// The job for a process that this watcher hasn't seen before, though an earlier one may have.
+// The job that has just these marks.
 pub fn Job.new(process: Process, saved: Marks?) -> Job {
   claim identical(result.process, process) and result.is_fresh()
 
   marks = saved else return Job { process }
-  var job = Job {
+  Job {
     process,
     was_interactive: marks.was_interactive,
     has_launched_interactive: marks.has_launched_interactive,
@@ -146,9 +157,35 @@ pub fn Job.new(process: Process, saved: Marks?) -> Job {
     forgotten_starters: marks.forgotten_starters,
     forgotten_window: marks.forgotten_window,
   }
+}
 
-  if marks.command is some(earlier) and process.has_left(earlier) { job.note_exec_from(earlier) }
+// The job for a process that this watcher hasn't seen before, though an earlier one may have.
+pub fn Job.resume(process: Process, saved: Marks?) -> Job {
+  claim identical(result.process, process) and result.is_fresh() and result.resumes(saved)
+
+  var job = Job.new(process, saved)
+  if saved?.command is some(earlier) and process.has_left(earlier) { job.note_exec_from(earlier) }
   job
+}
+
+// It has those marks, and was started by the command in them if it has left that since.
+pub spec fn Job.resumes(self, saved: Marks?) -> Bool {
+  was = Job.new(@process, saved)
+  if saved?.command is some(earlier) and @process.has_left(earlier) {
+    @has_marks_of(Job {
+      ..was,
+      started_by: @started_by,
+      forgotten_runs: @forgotten_runs,
+      forgotten_starts: @forgotten_starts,
+    })
+      and @forgotten_runs.is_empty()
+      and @forgotten_starts.is_empty()
+      and every command: Text {
+        @started_by.has(command) == (was.started_by.has(command) or command == earlier)
+      }
+  } else {
+    @has_marks_of(was)
+  }
 }
 
 fn Job.note_exec_from(edit self, command: Text) {
@@ -314,6 +351,11 @@ pub spec fn Job.keeps_marks_of(self, was: Job) -> Bool {
     and @protected_above.has_all(was.protected_above)
     and @protected_below.has_all(was.protected_below)
     and @forgotten_starters.has_all(was.forgotten_starters)
+}
+
+pub spec fn Job.hides_no_more_than(self, was: Job) -> Bool {
+  was.forgotten_starts.has_all(@forgotten_starts)
+    and (@forgotten_window is none or @forgotten_window == was.forgotten_window)
 }
 
 // Moves on to the next look, which shows the process as `current`.

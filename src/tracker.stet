@@ -6,7 +6,7 @@ import ./family {
   Jobs, are_jobs_for, have_same_keys, has_relative_called, has_window_below, is_helper_in,
 }
 import ./history { Forgets, History, drops_start }
-import ./job { Job, SavedMarks, Start }
+import ./job { Job, Marks, SavedMarks, Start }
 import ./process { Identity, Processes }
 import ./usage { Elapsed, Usage }
 
@@ -78,6 +78,11 @@ pub fn Tracker.observe(
 
   // It also has the commands that led to a protected one.
   claim has_starters(history, @jobs, look.protected)
+
+  // Only a `forget` makes an exception to those, and never a look.
+  claim every identity, job in @jobs {
+    job.hides_no_more_than((old @jobs).get(identity) else Job.new(job.process, saved.get(identity)))
+  }
 
   // Whatever came before, this look marks all that's above a window, a window's helpers, and the
   // relatives of a protected command.
@@ -202,7 +207,7 @@ fn follow(
 
     identity = current.identity
     var job = earlier.swap_remove(identity) else {
-      jobs[identity] = Job.new(current, saved.get(identity))
+      jobs[identity] = Job.resume(current, saved.get(identity))
       continue
     }
 
@@ -228,8 +233,7 @@ spec fn is_next(
   patience: Patience,
 ) -> Bool {
   identity = job.process.identity
-  was = earlier
-    else return job.is_fresh() and job.has_marks_of(Job.new(job.process, saved.get(identity)))
+  was = earlier else return job.is_fresh() and job.resumes(saved.get(identity))
 
   job.carries_marks_of(was)
     and waits.loads.get(identity) is some(load)
@@ -361,9 +365,7 @@ pub fn Tracker.forget(edit self, forgets: Forgets, saved: SavedMarks) -> SavedMa
   claim every _, job in @jobs { job.process.is_kernel or job.is_silent_on(forgets) }
 
   // But each still tells of having led to a command that was protected at the `forget`.
-  claim every identity, job in @jobs {
-    job.process.is_kernel or drops_only(job, (old @jobs)[identity], forgets)
-  }
+  claim every identity, job in @jobs { drops_only(job, (old @jobs)[identity], forgets) }
 
   // Before the first look there are only the saved marks, and after it those may be out of date.
   var marks = saved
@@ -394,37 +396,51 @@ pub fn Tracker.forget(edit self, forgets: Forgets, saved: SavedMarks) -> SavedMa
   }
 
   prove every key, job in @jobs {
-    job.process.is_kernel
-      or (marks.get(key) is some(known)
-        and Job {
-          ..job,
-          forgotten_runs: known.forgotten_runs,
-          forgotten_starts: known.forgotten_starts,
-          forgotten_starters: known.forgotten_starters,
-          forgotten_window: known.forgotten_window,
-        }.is_silent_on(forgets))
+    if not job.process.is_kernel {
+      marks.has(key) and follows_forget(with_forgotten(job, marks[key]), job, forgets)
+    }
+  } by {
+    if not job.process.is_kernel {
+      marks_follow_forget(job, @jobs, before[key], marks[key], forgets)
+    }
   }
 
   for identity, edit job in @jobs {
     invariant have_same_keys(@jobs, old @jobs)
     invariant every key, value in @jobs {
-      if _rest.has(key) {
-        identical(value, (old @jobs)[key])
+      was = (old @jobs)[key]
+      if _rest.has(key) or was.process.is_kernel {
+        identical(value, was)
       } else {
-        value.keeps_marks_of((old @jobs)[key])
-          and (value.process.is_kernel
-            or (value.is_silent_on(forgets) and drops_only(value, (old @jobs)[key], forgets)))
+        follows_forget(value, was, forgets)
       }
     }
 
-    known = marks.get(identity) else continue
-    job.forgotten_runs.add_all(known.forgotten_runs)
-    job.forgotten_starts.add_all(known.forgotten_starts)
-    job.forgotten_starters.add_all(known.forgotten_starters)
-    job.forgotten_window = known.forgotten_window
+    if not job.process.is_kernel { job = with_forgotten(job, marks[identity]) }
   }
 
   marks
+}
+
+fn with_forgotten(job: Job, marks: Marks) -> Job {
+  Job {
+    ..job,
+    forgotten_runs: marks.forgotten_runs,
+    forgotten_starts: marks.forgotten_starts,
+    forgotten_starters: marks.forgotten_starters,
+    forgotten_window: marks.forgotten_window,
+  }
+}
+
+spec fn follows_forget(job: Job, was: Job, forgets: Forgets) -> Bool {
+  opaque
+
+  job.keeps_marks_of(was) and job.is_silent_on(forgets) and drops_only(job, was, forgets)
+}
+
+proof fn marks_follow_forget(job: Job, jobs: Jobs, was: Marks, marks: Marks, forgets: Forgets) {
+  require was.are_those_of(job, jobs) and marks.has_forgotten(was, forgets)
+  claim follows_forget(with_forgotten(job, marks), job, forgets)
 }
 
 spec fn drops_only(job: Job, was: Job, forgets: Forgets) -> Bool {

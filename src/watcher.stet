@@ -212,7 +212,7 @@ fn Watcher.take_turn(edit self) {
   }
 
   claim if succeeds {
-    @saved_history == @history and @saved_marks == @tracker.marks()
+    @saved_history == @history and are_marks_of(@saved_marks, @tracker)
   }
 
   // The lock is taken once, and then the list is read, and then the processes.
@@ -289,8 +289,15 @@ fn Watcher.take_turn(edit self) {
 
   lock = protection.lock()
   protected = protection.load()
-  @forget(state.load_forgotten())
+  forgets = state.load_forgotten()
+  @forget(forgets)
   spec before = self
+  prove every command: Text {
+    every started in (old @history).of(command).has_started {
+      @history.of(command).has_started.has(started) or drops_start(forgets, command, started)
+    }
+  }
+
   @look(protected)
   proof marks_carry_on(
     @tracker.jobs,
@@ -307,6 +314,27 @@ fn Watcher.take_turn(edit self) {
     command = demotion.case.job.process.command()
     not @history.of(command).launches_interactive and every started in demotion.case.protected {
       not @history.of(command).has_started.has(started)
+    }
+  }
+
+  prove if chosen is some(:process(demotion)) {
+    command = demotion.case.job.process.command()
+    every started in demotion.case.protected {
+      not before.history.of(command).has_started.has(started)
+    }
+  }
+
+  prove if chosen is some(:process(demotion)) {
+    command = demotion.case.job.process.command()
+    every started in demotion.case.protected {
+      not (old @history).of(command).has_started.has(started)
+        or drops_start(forgets, command, started)
+    }
+  }
+
+  prove if chosen is some(:process(demotion)) {
+    every name in demotion.case.job.lineage {
+      every command in protected { not is_name_for(name, command) }
     }
   }
 
@@ -328,7 +356,12 @@ fn Watcher.take_turn(edit self) {
   for line in lines { Console.print(line) }
   for refusal in refusals { @explain_once(refusal) }
   prove identical(@tracker, saved.tracker) and identical(@saved_marks, saved.saved_marks)
-  prove identical(@tracker.marks(), saved.tracker.marks())
+}
+
+spec fn are_marks_of(marks: SavedMarks, followed: Tracker) -> Bool {
+  opaque
+
+  marks == followed.marks()
 }
 
 // This is finished before anything more is learned, so it does no harm to repeat it after a failure
@@ -397,7 +430,7 @@ fn Watcher.look(edit self, protected: [Text]) {
 // If one file can't be written, the others still are.
 fn Watcher.save(edit self) {
   claim if succeeds {
-    @saved_history == @history and @saved_marks == @tracker.marks()
+    @saved_history == @history and are_marks_of(@saved_marks, @tracker)
   }
 
   claim identical(self, Watcher {
@@ -425,7 +458,7 @@ fn Watcher.save_learned(edit self) {
 }
 
 fn Watcher.save_marks(edit self) {
-  claim if succeeds { @saved_marks == @tracker.marks() }
+  claim if succeeds { are_marks_of(@saved_marks, @tracker) }
   claim @saved_marks == old @saved_marks
     or (any state.save_marks(saved) returned _ { saved == @saved_marks })
 

@@ -111,6 +111,24 @@ proof fn lineage_is_handed_down(
   claim has_lineage(job, identity, earlier, processes)
 }
 
+proof fn origins_are_handed_down(
+  job: Job,
+  identity: Identity,
+  earlier: Jobs,
+  marked: Jobs,
+  processes: Processes,
+) {
+  require marked.has(identity) and marked[identity].process.identity == identity
+  require has_inherited(job, marked[identity], marked, processes)
+  require have_same_keys(marked, earlier)
+  require every key, value in marked {
+    identical(value.started_by, earlier[key].started_by)
+      and identical(value.started_through, earlier[key].started_through)
+  }
+
+  claim has_origins(job, identity, earlier, processes)
+}
+
 proof fn marking_covers_lineage(
   job: Job,
   was: Job,
