@@ -150,7 +150,7 @@ The proofs start from what a look returned, and from the protected list, the his
 - That the locks keep others out, so that `protect` takes effect at once, no `forget` is lost and only one watcher runs.
 - That a logged line survives a power cut. It may not if an earlier line could be neither synced nor cut off again.
 
-The tests in src/ use a simulated machine, whose disk also fails. test/real_processes.py, test/real_sessions.py and test/real_forget.py use real processes on one crowded CPU. test/kernel_calls.stet checks that src/kernel.c refuses to raise a thread, to lower another process's, or to change a session that isn't as expected.
+The tests in src/ use a simulated machine, whose disk also fails. test/real_processes.py, test/real_sessions.py, test/real_forget.py and test/real_spared.py use real processes on one crowded CPU. test/kernel_calls.stet checks that src/kernel.c refuses to raise a thread, to lower another process's, or to change a session that isn't as expected.
 
 src/kernel.c makes the few system calls that Stet's library doesn't have. It runs outside the limits in package.stet, and the proofs assume that it behaves.
 
