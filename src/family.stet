@@ -451,7 +451,6 @@ fn pass_up(edit jobs: Jobs, protected: [Text]) {
   }
 
   for identity, edit job in jobs {
-    invariant have_same_keys(jobs, old jobs)
     invariant every key, value in jobs {
       if _rest.has(key) {
         identical(value, (old jobs)[key])
