@@ -54,7 +54,8 @@ The spec is a short brief. Where it's silent, the program takes the side that de
 - A process is busy at a look if its work, plus the waiting of the thread that waited longest, fills three quarters of the time. It also is if one thread never slept.
 - A run goes into the history when it's seen to end, if it was watched for half of the patience. It was background work if it was busy for three quarters of that time and never interactive.
 - `forget` takes away a command's runs, that it launches interactive programs, and that it has started any command that isn't on the protected list at that moment, spelled as `history` has it. Later changes to the list neither bring those back nor take away the ones that it kept. A running process keeps its own reasons to be left alone, and what it comes from. One that only the history spared can be demoted from the next look.
-- A run that's still going when its command is forgotten only counts for what it's first seen to do later. It never goes into the history as a run, and neither the interactive programs that it had launched nor the window that it had open brings the line back. Nor does a running process whose start `forget` took away, if that's protected again. But it's learned if the run goes on to launch another interactive or protected program, or to open a window after a look that found it with none. So it is if something that it left running is only protected afterwards.
+- A run that's still going when its command is forgotten only counts for what it's first seen to do later. It never goes into the history as a run, and neither the interactive programs that it had launched nor the window that it had open brings the line back. But it's learned if it goes on to launch another interactive or protected program, or to open a window after a look that found it with none.
+- If `forget` took away that a command had started another, protecting that one again doesn't bring it back through a process that was already running it. A process that's protected for the first time after `forget` does count against the commands that led to it.
 - A process that a watcher had seen before `forget` belongs to an earlier run, even if its end is only seen afterwards. One that no watcher had seen is learned from as usual.
 - If control characters make two names look alike in `history`, `forget` refuses that spelling unless it's really one of them. It also takes a name with its real characters.
 - A look fails if forgotten.json can't be read, or if what it lists can't be taken out of history.json and processes.json. A damaged one also stops `history` and `forget`.

@@ -41,7 +41,7 @@ It looks every 5 seconds. Each step of 5 in the nice value, down to 19, needs al
 ## Forgetting a command
 `forget` takes one name, whole and exactly as `history` shows it. Put `--` before one that begins with a dash. Its line leaves the history at once, and its next run is judged and learned like a new command's first. A running watcher follows at its next look. The protected list and the log stay as they are.
 
-It keeps that the command has started any command that's on the protected list at that moment, or that one would inherit the next run's demotion. It names those on standard error and still exits with 0, and the line stays, with no earlier runs. To forget that too, unprotect the other command first. If the list can't be read, it exits with 1 and changes nothing.
+But `forget` keeps that the command has started any command that's on the protected list at that moment, since that one would inherit the next run's demotion. It names those on standard error and still exits with 0, and the line stays, with no earlier runs. To forget that too, unprotect the other command first. If the list can't be read, it exits with 1 and changes nothing.
 
 A run that's still going keeps its own reasons to be left alone, and isn't counted when it ends. What it had already been seen to launch doesn't bring the line back, and nor does a window that it has open. But a window that it's seen to open afterwards does, and so does another interactive or protected program that it launches.
 
@@ -78,6 +78,7 @@ If someone else has changed the value, it's left as it is, and any later step st
 - `protect` warns of a command that matches none of your running processes, nothing that one of them is known to come from, and no name in the history, and protects it all the same. To check a name, run `protect` with it again while the job is running. It doesn't read your scripts, so it also warns of a good name that it hasn't seen yet, and it's silent if something else goes by the name, such as an editor that has the wrapper open.
 - Protecting a command also covers what it was seen to leave running. But a command that has ended is only matched by the name that the log would give it: the whole of `python3.11 payroll.py`, its program or its script. So are the names in the history. Other arguments aren't kept, so they can't be matched there.
 - A command's first run can be demoted before it opens a window or starts an interactive or a protected program, which then inherits that.
+- Only protection follows a whole chain of starts. A command isn't learned as a launcher if it, and all that it was seen to start or turn into, have ended before their descendant's window is seen.
 - A restart keeps what finished looks had found, apart from the evidence and the readings. It can't know what happened while it was stopped.
 - On a text console, a foreground job only counts as one if it has the terminal open.
 - If `kernel.sched_autogroup_enabled` is 1, or the desktop gives each app its own CPU cgroup, a job that only crowds other sessions or apps is left alone, and the log says that lowering it wouldn't help. `--sessions` helps with a job in a session of its own, but not with one in a CPU cgroup. For the full effect, have an administrator turn those off.
@@ -106,7 +107,7 @@ The proofs start from what a look returned, and from the protected list, the his
 - Nor is it if it has a window, is in a terminal's foreground, has a descendant with a window, is a helper of a program with one, or is on the built-in list of shells and launchers.
 - A process is *marked* as interactive, as a launcher or as a relative of a protected command exactly when NOTES.md says so. It keeps a mark for as long as each look finds it. A marked job isn't demoted, unless the mark is for a command that has since been unprotected.
 - A look that doesn't fail leaves every job's marks saved, apart from those of the kernel's threads, and no record of a process that has ended. Saving is tried before anything is printed. A process that's new to the watcher gets back all the marks that were loaded for it, and no evidence or readings.
-- A command goes into the history as a launcher if it's seen with a window, or was seen to start or exec a process that's marked as interactive or as a launcher. Nothing else puts it there.
+- A command goes into the history as a launcher if it's seen with a window, or was seen to start or exec a process that's marked as interactive or as a launcher. Nothing else puts it there. "Forgetting" below has the exceptions to this line and the next.
 - At each look, a process comes from the user's commands that are above it, from all that those came from, and from the command that it has just left by an exec. When one matches a protected command, all that it comes from go into the history as having started that. That these steps add up to a whole chain, and through a restart, is only tested.
 - A launcher's entry stays until the command is forgotten. A starter's stays whatever is forgotten, unless the other command is off the protected list at that `forget`. A command that has either isn't demoted, though the second kind only counts while the other command is protected.
 
@@ -115,7 +116,7 @@ The proofs start from what a look returned, and from the protected list, the his
 - Before each look, the commands in that file leave the history that the watcher judges by, apart from their having started what was protected, which is all kept. That changes no other command's entry there. The file is only cleared once processes.json has been saved, and a history without what was forgotten. The rest of what's saved then is only tested.
 - No process loses a reason of its own to be left alone, or what it comes from. A running watcher only has one keep quiet about a start that the `forget` takes away.
 - If a running watcher had seen a process run the command, it notes that this run isn't to be counted. That it still isn't when it ends is only tested.
-- A process that a running watcher already knew to be interactive, a launcher or protected doesn't make the forgotten command that started it a launcher again. Nor does a window that the command had at the latest look, while that stays open.
+- A process that a running watcher already knew to be interactive, a launcher or protected doesn't make the forgotten command that started it a launcher again. A running watcher also notes that a window which the command had at the latest look doesn't count. That this lasts while it's open is only tested.
 
 **It isn't proved that a new run is free of the earlier ones.** Workers that an earlier run starts after `forget` count as new runs. And a helper that it left behind brings the line back if that later opens a window, or is protected.
 

@@ -1,4 +1,5 @@
 # Reviews
+Bugs 1, 3, 4 and 8 have since been mended.
 
 ## 2027-01-09, at 063c5bc
 I read the code and its claims, and ran the built program on real processes with `watch --interval 300ms --patience 2s --under PID`. Jobs shared one CPU with a busy, protected rival.py. viewer.py is a stand-in that connects to an X11 socket. Everything ran as root, with no real desktop, CPU cgroups or reboot.
