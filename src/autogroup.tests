@@ -1,13 +1,12 @@
 import system { FakeDisk }
+import ./fake_files { Task, write_task }
 import ./fake_kernel { FakeKernel }
 
 with Kernel = FakeKernel {}, Fs, Disk, FileInfo, FileControl = FakeDisk.new()
 
 fn start(pid: Int, session: Int, nice: Nice, state: Str = "S") {
   for folder in ["/proc/{pid}", "/proc/{pid}/task/{pid}"] {
-    Fs.files["{folder}/stat"] = "{pid} (melt) {state} 1 0 0 0 -1 {"0 ".repeat(37)}".bytes
-    Fs.files["{folder}/status"] = "\nUid:\t1000\t1000\nvoluntary_ctxt_switches:\t0\n".bytes
-    Fs.files["{folder}/schedstat"] = "0 0 0".bytes
+    write_task(folder, Task { pid, name: "melt", state })
   }
 
   Fs.files["/proc/{pid}/autogroup"] = "/autogroup-{session} nice {nice}\n".bytes

@@ -1,12 +1,11 @@
 import system { FakeDisk }
+import ./fake_files { autogroups_file }
 
 with Fs, Disk, FileInfo, FileControl = FakeDisk.new()
 
-const setting_file = "/proc/sys/kernel/sched_autogroup_enabled"
-
 // Starts process 9 in autogroup 7, with a thread for each listing, on a machine with autogroups on.
 fn start(listings: [Str]) -> List<Thread> {
-  Fs.files[setting_file] = "1\n".bytes
+  Fs.files[autogroups_file] = "1\n".bytes
   Fs.files["/proc/9/autogroup"] = "/autogroup-7 nice -3\n".bytes
   for at, listing in listings { Fs.files["/proc/9/task/{9 + at}/cgroup"] = listing.bytes }
   List.filled_by(listings.size, at => Thread { id: 9 + at })
@@ -36,8 +35,8 @@ test "an autogroup only applies in the root CPU cgroup" {
 test "and only if the kernel has them, they're on, and the process has been given one" {
   threads = start(["0::/\n"])
   match each(0..3) {
-    0 => io.remove(setting_file)
-    1 => Fs.files[setting_file] = "0\n".bytes
+    0 => io.remove(autogroups_file)
+    1 => Fs.files[autogroups_file] = "0\n".bytes
     else => Fs.files["/proc/9/autogroup"] = []
   }
 
@@ -84,7 +83,7 @@ test "no group is assumed for a file that can't be read" {
   expect group_of(threads) == :autogroup(7)
   Fs.denied = [
     each(
-      setting_file,
+      autogroups_file,
       "/proc/9/autogroup",
       "/proc/9/task/10/cgroup",
       "/sys/fs/cgroup/a/cgroup.controllers",

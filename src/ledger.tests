@@ -1,4 +1,5 @@
 import system { FakeDisk, FakeEnv }
+import ./fake_files { Task, boot_file, sessions_file, write_task }
 import ./fake_kernel { FakeKernel }
 import ./history { Reputation }
 import ./policy { Case }
@@ -10,16 +11,11 @@ with Kernel = FakeKernel {},
   Env = FakeEnv { vars: Map.of_pairs([("HOME", "/home/clerk")]), arguments: [] },
   Fs, Disk, FileInfo, FileControl = FakeDisk.new()
 
-const sessions_file = "/home/clerk/.local/state/sure-enough/sessions.json"
-const boot_file = "/proc/sys/kernel/random/boot_id"
-
 // Starts process 9 in session 7, and returns an empty ledger.
 fn start(nice: Nice) -> Ledger {
   _ = state.lock()
   Fs.files[boot_file] = "7a363577\n".bytes
-  Fs.files["/proc/9/task/9/stat"] = "9 (melt) R 1 0 0 0 -1 {"0 ".repeat(37)}".bytes
-  Fs.files["/proc/9/task/9/status"] = "\nvoluntary_ctxt_switches:\t0\n".bytes
-  Fs.files["/proc/9/task/9/schedstat"] = "0 0 0".bytes
+  write_task("/proc/9/task/9", Task { pid: 9, name: "melt", state: "R" })
   Fs.files["/proc/9/autogroup"] = "/autogroup-7 nice {nice}\n".bytes
   Kernel.session_of[9] = 7
   Kernel.session_nice[7] = nice

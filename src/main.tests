@@ -3,13 +3,13 @@ import server/scenarios {
   CommandResult, check_all_or_nothing, check_concurrent, main_host, read_file, run_command,
   write_file,
 }
+import ./fake_files {
+  Task, boot_file, forgotten_file, history_file, list_file, log_file, marks_file,
+}
 import ./fake_kernel { FakeKernel, link_to }
 import ./kernel { Kernel }
 
 with Kernel = FakeKernel {}
-
-const list_file = "/home/clerk/.config/sure-enough/protected"
-const history_file = "/home/clerk/.local/state/sure-enough/history.json"
 
 fn with_tool(scene: fn()) {
   files: [(Str, [u8])] = [(list_file, "gnucash\n")]
@@ -51,15 +51,13 @@ test "a list that can't be read isn't overwritten" with scenarios {
 
 // The simulated machine runs its commands as user 0.
 fn start_process(pid: Int, command_line: Str, parent: Int = 1, user: Int = 0) {
-  program = command_line.cut(' ').0
+  task = Task { pid, name: command_line.cut(' ').0, parent, user }
   for folder in ["/proc/{pid}", "/proc/{pid}/task/{pid}"] {
-    write_file("{folder}/stat", "{pid} ({program}) S {parent} 0 0 0 -1 {"0 ".repeat(37)}")
-    write_file("{folder}/status", "\nUid:\t{user}\t{user}\nvoluntary_ctxt_switches:\t0\n")
-    write_file("{folder}/schedstat", "0 0 0")
+    for (name, contents) in task.files() { write_file("{folder}/{name}", contents) }
   }
 
   write_file("/proc/{pid}/cmdline", command_line.replace(" ", "\0"))
-  Kernel.links["{pid}/exe"] = link_to("/usr/bin/{program}")
+  Kernel.links["{pid}/exe"] = link_to("/usr/bin/{task.name}")
 }
 
 fn warning_of(commands: [Str]) -> CommandResult {
@@ -149,9 +147,6 @@ test "a damaged history doesn't keep a command from being protected" with scenar
   })
 }
 
-const marks_file = "/home/clerk/.local/state/sure-enough/processes.json"
-const boot_file = "/proc/sys/kernel/random/boot_id"
-
 // Leaves the record of a watcher that saw payroll.py start work.py, as process 41.
 fn save_origin(start_time: Int = 0) {
   marks = `{"was_interactive":false,"has_launched_interactive":false,"ancestors":[],`
@@ -225,7 +220,6 @@ test "history shows what has been learned" with scenarios {
   })
 }
 
-const forgotten_file = "/home/clerk/.local/state/sure-enough/forgotten.json"
 const forget_encoder = "forget 'python3.11 encode.py'"
 const encoder_line = "python3.11 encode.py: launches interactive programs\n"
 const tiles_line = "python3.11 tiles.py: background work in 2 of 2 recent runs\n"
@@ -244,7 +238,6 @@ fn not_in_history(name: Str) -> CommandResult {
 
 test "a forgotten command's line leaves the history, and nothing else changes" with scenarios {
   with_history(two_commands, () => {
-    log_file = "/home/clerk/.local/state/sure-enough/decisions.log"
     write_file(log_file, "Leaving python3.11 encode.py (pid 20) alone\n")
     expect run_command(forget_encoder) == CommandResult {}
     expect run_command("history") == CommandResult { stdout: tiles_line }

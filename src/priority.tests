@@ -2,6 +2,7 @@ import glue
 import io
 import system { FakeDisk }
 import unix { FakeProcess }
+import ./fake_files { Task, write_task }
 import ./fake_kernel { FakeKernel, link_to }
 import ./history { Reputation }
 import ./policy { Case, judge }
@@ -11,18 +12,15 @@ with Kernel = FakeKernel {},
   unix.Process = FakeProcess { own_user: 1000 },
   Fs, Disk, FileInfo, FileControl = FakeDisk.new()
 
-fn write_task(folder: Str, nice: Int = 0, start_time: Int = 0) {
-  stat = "9 (ffmpeg) R 1 0 0 0 -1 {"0 ".repeat(10)}{nice} 1 0 {start_time} {"0 ".repeat(23)}"
-  Fs.files["{folder}/stat"] = stat.bytes
-  Fs.files["{folder}/status"] = "\nUid:\t1000\t1000\nvoluntary_ctxt_switches:\t0\n".bytes
-  Fs.files["{folder}/schedstat"] = "0 0 0".bytes
+fn add_task(folder: Str, nice: Int = 0, start_time: Int = 0) {
+  write_task(folder, Task { pid: 9, name: "ffmpeg", state: "R", nice, start_time })
   Fs.files["{folder}/cgroup"] = "0::/\n".bytes
 }
 
 // Starts process 9, whose threads are numbered from 9 and have these nice values, and judges it.
 fn demotion_of(nice_values: [Int]) -> Demotion {
-  write_task("/proc/9")
-  for at, nice in nice_values { write_task("/proc/9/task/{9 + at}", nice) }
+  add_task("/proc/9")
+  for at, nice in nice_values { add_task("/proc/9/task/{9 + at}", nice) }
   Fs.files["/proc/9/cmdline"] = "ffmpeg".bytes
   Fs.files["/proc/9/fd/0"] = []
   Kernel.links["9/exe"] = link_to("/usr/bin/ffmpeg")
@@ -48,8 +46,8 @@ test "nothing is lowered if the process has ended, left its pid to another or be
   change = each(Change.all)
   match change {
     :ended => io.remove_tree("/proc/9")
-    :pid_reused => write_task("/proc/9", start_time: 1)
-    :raised => write_task("/proc/9/task/9", nice: 4)
+    :pid_reused => add_task("/proc/9", start_time: 1)
+    :raised => add_task("/proc/9/task/9", nice: 4)
   }
 
   expect lower(demotion) fails problem and "{problem}".contains(change.message)
@@ -63,7 +61,7 @@ Spawning is Kernel {
   forward process_link, unix_sockets, set_session
 
   fn lower_thread(self, pid: Int, thread: Int, nice: Int) fails glue.LibraryError {
-    if thread < @last { write_task("/proc/9/task/{thread + 1}") }
+    if thread < @last { add_task("/proc/9/task/{thread + 1}") }
     Kernel.lower_thread(pid, thread, nice)
   }
 }

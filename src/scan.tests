@@ -1,5 +1,6 @@
 import system { FakeDisk }
 import unix { FakeProcess }
+import ./fake_files { Task, autogroups_file }
 import ./fake_kernel { FakeKernel, link_to }
 import ./process { Contact }
 import ./usage { Usage }
@@ -8,9 +9,20 @@ with Kernel = FakeKernel {},
   unix.Process = FakeProcess { own_user: 1000, own_pid: 77 },
   Fs, Disk, FileInfo, FileControl = FakeDisk.new()
 
+// It's in the background at a terminal.
+const background_task = Task {
+  pid: 9,
+  name: "ffmpeg",
+  parent: 4,
+  process_group: 9,
+  leader: 4,
+  terminal: 34816,
+  foreground_group: 4,
+  start_time: 3825,
+}
+
 fn stat_text(name: Str, state: Str = "R", flags: Int = 0, nice: Int = 0, policy: Int = 0) -> Text {
-  "9 ({name}) {state} 4 9 4 34816 4 {flags} 105 0 0 0 7 1 0 0 20 {nice} 1 0 3825 3133440 411 "
-    + "18446744073709551615 1 2 3 0 0 0 0 0 0 0 0 0 17 2 0 {policy} 0 0 0 1 2 3 4 5 6 7 0\n"
+  Task { ..background_task, name, state, flags, nice, policy }.stat()
 }
 
 fn add_task(folder: Str, stat: Str, users: Str = "1000\t1000") {
@@ -141,13 +153,13 @@ test "a thread that only asked for spare time doesn't count as kept waiting" {
 
 test "a process is at a terminal if its group is the one in the foreground" {
   (foreground_group, contact) = each((9, Contact.terminal), (4, :detached), (-1, :detached))
-  add_process(9, stat_text("vim").replace("34816 4", "34816 {foreground_group}"))
+  add_process(9, Task { ..background_task, foreground_group }.stat())
   Kernel.links["9/fd/0"] = link_to("/dev/pts/0")
   expect find(9)?.contact == contact
 }
 
 test "even if its input and output all go elsewhere" {
-  add_process(9, stat_text("sums").replace("34816 4", "34816 9"))
+  add_process(9, Task { ..background_task, foreground_group: 9 }.stat())
   Kernel.links["9/fd/0"] = link_to("/dev/null")
   expect find(9)?.contact == :terminal
 }
@@ -159,7 +171,7 @@ type ConsoleNumber = Int where 1 <= it <= 63
 fn contact_at(major: Int, minor: Int, is_foreground: Bool, input: Str) -> Contact? {
   device = i32.wrap((minor & 0xff) | (major << 8) | ((minor >> 8) << 20))  // As in proc_pid_stat(5)
   group = if is_foreground { 9 } else { 4 }
-  add_process(9, stat_text("sums").replace("34816 4", "{device} {group}"))
+  add_process(9, Task { ..background_task, terminal: device, foreground_group: group }.stat())
   Kernel.links["9/fd/0"] = link_to(input)
   find(9)?.contact
 }
@@ -186,9 +198,9 @@ test "a file that isn't in the form expected stops the look, and isn't taken for
 }
 
 test "a process whose autogroup can't be read is put in its leader's session, with no value" {
-  Fs.files["/proc/sys/kernel/sched_autogroup_enabled"] = "1\n".bytes
+  Fs.files[autogroups_file] = "1\n".bytes
   for pid in [8, 9] { add_process(pid, stat_text("tiles")) }
-  add_process(10, stat_text("loner").replace("4 34816", "10 0"))
+  add_process(10, Task { ..background_task, leader: 10, terminal: 0 }.stat())
   Fs.files["/proc/9/autogroup"] = "/autogroup-7 nice 5\n".bytes
   expect [8, 9, 10].map(pid => all()[pid].session)
     == [Session { number: 7, nice: none }, Session { number: 7, nice: 5 }, none]

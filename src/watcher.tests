@@ -5,6 +5,10 @@ import io
 import sim
 import system { Disks, FakeDisk, FakeEnv, FakeLog }
 import unix { FakeProcess }
+import ./fake_files {
+  Task, autogroups_file, boot_file, forgotten_file, history_file, list_file, log_file, marks_file,
+  sessions_file, write_task,
+}
 import ./fake_kernel { FakeKernel, link_to }
 import ./forgetting
 import ./kernel { Kernel, UnixSocket }
@@ -17,13 +21,6 @@ with Kernel = FakeKernel { sockets: [display] },
   Fs, Disk, Disks, FileInfo, FileControl = FakeDisk.new(),
   Random = FakeRandom.new(),
   Log = FakeLog.new()
-
-const log_file = "/home/clerk/.local/state/sure-enough/decisions.log"
-const list_file = "/home/clerk/.config/sure-enough/protected"
-const history_file = "/home/clerk/.local/state/sure-enough/history.json"
-const marks_file = "/home/clerk/.local/state/sure-enough/processes.json"
-const boot_file = "/proc/sys/kernel/random/boot_id"
-const autogroups_file = "/proc/sys/kernel/sched_autogroup_enabled"
 
 data Program {
   pid: Int,
@@ -43,18 +40,24 @@ data Program {
 }
 
 fn publish(program: Program) {
-  Program { pid, name, start_time, parent, user, running_ms, waiting_ms, .. } = program
-  state = if program.is_busy { "R" } else { "S" }
-  nice = Kernel.nice.get(pid) else 0
-  terminal = if program.has_terminal { 34816 } else { 0 }
-  shown = (program.title else name).first_bytes(15)
-  stat = "{pid} ({shown}) {state} {parent} 0 {program.session} {terminal} -1 {"0 ".repeat(10)}"
-    + "{nice} 1 0 {start_time} {"0 ".repeat(23)}"
+  Program { pid, name, .. } = program
+  task = Task {
+    pid,
+    name: (program.title else name).first_bytes(15),
+    state: if program.is_busy { "R" } else { "S" },
+    parent: program.parent,
+    leader: program.session,
+    terminal: if program.has_terminal { 34816 } else { 0 },
+    nice: Kernel.nice.get(pid) else 0,
+    start_time: program.start_time,
+    user: program.user,
+    running_ms: program.running_ms,
+    waiting_ms: program.waiting_ms,
+  }
+
   for folder in ["/proc/{pid}", "/proc/{pid}/task/{pid}"] {
-    Fs.files["{folder}/stat"] = stat.bytes
-    Fs.files["{folder}/status"] = "\nUid:\t{user}\t{user}\nvoluntary_ctxt_switches:\t0\n".bytes
+    write_task(folder, task)
     Fs.files["{folder}/cgroup"] = "{program.cgroups}\n".bytes
-    Fs.files["{folder}/schedstat"] = "{running_ms * 1_000_000} {waiting_ms * 1_000_000} 0".bytes
   }
 
   Fs.files["/proc/{pid}/cmdline"] = (program.title else "{name}\0{program.script else ""}").bytes
@@ -1026,8 +1029,6 @@ test "and stays theirs if they then set it to the watcher's value" {
   expect Kernel.session_nice[2] == 5
 }
 
-const sessions_file = "/home/clerk/.local/state/sure-enough/sessions.json"
-
 test "a session that has ended is forgotten, and nothing passes to one that has its pids" {
   watch_sessions(() => {
     var programs = lower_tiles(1)
@@ -1158,7 +1159,6 @@ test "whenever it's killed, and whatever fails, every session goes back to just 
   expect Kernel.nice.is_empty()
 }
 
-const forgotten_file = "/home/clerk/.local/state/sure-enough/forgotten.json"
 const encode = Program { pid: 70, name: "python3.11", script: "encode.py" }
 const next_encode = Program { ..encode, pid: 71 }
 const tiler = Program { pid: 80, name: "python3.11", script: "tiles.py" }
