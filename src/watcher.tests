@@ -124,25 +124,25 @@ fn decisions() -> List<Text> {
   log.lines().map(line => copy line["2027-03-01 09:00:00 ".size..].cut(':').0)
 }
 
-const encoder = Program { pid: 20, name: "ffmpeg" }
-const accounts = Program { pid: 30, name: "gnucash", has_window: true }
+const ffmpeg = Program { pid: 20, name: "ffmpeg" }
+const gnucash = Program { pid: 30, name: "gnucash", has_window: true }
 
 test "a job that crowds the accounts is demoted, and the accounts aren't" {
-  watch_during(() => run_programs([encoder, accounts], 1m))
+  watch_during(() => run_programs([ffmpeg, gnucash], 1m))
   expect decisions()
     == ["Lowering ffmpeg (pid 20) from nice 0 to 5", "Leaving gnucash (pid 30) alone"]
   expect Console.print.calls.size == 2
 }
 
 test "it goes down in steps, and stops at the bottom" {
-  watch_during(() => run_programs([encoder, accounts], 10m))
+  watch_during(() => run_programs([ffmpeg, gnucash], 10m))
   expect Kernel.lower_thread.calls.map(call => (call.args.thread, call.args.nice))
     == [(20, 5), (20, 10), (20, 15), (20, 19)]
   expect decisions().last() == "Leaving ffmpeg (pid 20) alone"
 }
 
 test "a dry run only says what it would do" {
-  watch_with(Settings { ..usual(), is_dry_run: true }, () => run_programs([encoder, accounts], 1m))
+  watch_with(Settings { ..usual(), is_dry_run: true }, () => run_programs([ffmpeg, gnucash], 1m))
   expect decisions()[0] == "Would lower ffmpeg (pid 20) from nice 0 to 5" and Kernel.nice.is_empty()
 }
 
@@ -156,7 +156,7 @@ test "a command that's protected while the watcher runs is never touched after t
       protection.protect(["ffmpeg"])
       steps_before = Kernel.lower_thread.calls.size
     },
-    () => watch_during(() => run_programs([encoder, accounts], 3m)),
+    () => watch_during(() => run_programs([ffmpeg, gnucash], 3m)),
   )
   expect Kernel.lower_thread.calls.size == steps_before
 }
@@ -172,7 +172,7 @@ fn watch_during_edit(start: Duration, length: Duration, meanwhile: Str?) {
       _ = tasks.sleep(length)
       Fs.files[list_file] = "qgis\nffmpeg\nmelt\n".bytes
     },
-    () => watch_during(() => run_programs([encoder, accounts], 80s)),
+    () => watch_during(() => run_programs([ffmpeg, gnucash], 80s)),
   )
 }
 
@@ -204,12 +204,12 @@ test "nothing is demoted while the protected list can't be read, or the log can'
   path = each(list_file, log_file)
   Fs.files[path] = []
   watch_during(() => {
-    run_programs([accounts], 10s)
+    run_programs([gnucash], 10s)
     Fs.denied = [path]
-    run_programs([encoder, Program { ..accounts, pid: 31 }], 5m)
+    run_programs([ffmpeg, Program { ..gnucash, pid: 31 }], 5m)
     expect Kernel.nice.is_empty() and Log.lines.size == 1
     Fs.denied = []
-    run_programs([Program { ..encoder, pid: 21 }, accounts], 1m)
+    run_programs([Program { ..ffmpeg, pid: 21 }, gnucash], 1m)
   })
 
   expect Kernel.nice == Map.of_pairs([(21, 5)])
@@ -222,7 +222,7 @@ test "a process that runs another program just after it's judged isn't lowered" 
       while not Fs.files.has(log_file) { _ = tasks.sleep(100us) }
       Kernel.links["20/exe"] = link_to("/usr/bin/vlc")
     },
-    () => watch_during(() => run_programs([encoder, accounts], 1m)),
+    () => watch_during(() => run_programs([ffmpeg, gnucash], 1m)),
   )
   expect decisions()[1] == "Couldn't finish lowering ffmpeg (pid 20)" and Kernel.nice.is_empty()
 }
@@ -230,7 +230,7 @@ test "a process that runs another program just after it's judged isn't lowered" 
 test "a demotion that has been logged is made, even if the watcher is stopped just then" {
   watch_during(() => {
     tasks.cancel_when(
-      () => run_programs([encoder, accounts], 1m),
+      () => run_programs([ffmpeg, gnucash], 1m),
       () => {
         _ = tasks.sleep(40s)
         while not Fs.files.has(log_file) { _ = tasks.sleep(100us) }
@@ -243,19 +243,19 @@ test "a demotion that has been logged is made, even if the watcher is stopped ju
 
 test "if the system refuses, the log says so" {
   Kernel.refuses = true
-  watch_during(() => run_programs([encoder, accounts], 1m))
+  watch_during(() => run_programs([ffmpeg, gnucash], 1m))
   expect decisions()[1] == "Couldn't finish lowering ffmpeg (pid 20)"
   expect Console.print.calls.size == decisions().size
 }
 
 test "a job that has the machine to itself is left alone, and that's said once" {
-  watch_during(() => run_programs([encoder], 10m))
+  watch_during(() => run_programs([ffmpeg], 10m))
   expect decisions() == ["Leaving ffmpeg (pid 20) alone for now"]
 }
 
 test "after a step, it's said again" {
   watch_during(() => {
-    var programs: List<Program> = [encoder, Program { pid: 40, name: "qgis", user: 1001 }]
+    var programs: List<Program> = [ffmpeg, Program { pid: 40, name: "qgis", user: 1001 }]
     for (is_crowded, time) in [(false, 1m), (true, 25s), (false, 2m)] {
       programs[1].is_busy = is_crowded
       continue_programs(edit programs, time)
@@ -267,22 +267,22 @@ test "after a step, it's said again" {
 }
 
 test "another user's work counts as contention, and is never judged" {
-  watch_during(() => run_programs([encoder, Program { pid: 40, name: "qgis", user: 1001 }], 1m))
+  watch_during(() => run_programs([ffmpeg, Program { pid: 40, name: "qgis", user: 1001 }], 1m))
   expect decisions() == ["Lowering ffmpeg (pid 20) from nice 0 to 5"]
 }
 
 test "only one family is judged if that's asked for" {
   script = Program { pid: 40, name: "bash", is_busy: false }
-  programs = [encoder, script, Program { pid: 41, name: "gdalwarp", parent: 40 }]
+  programs = [ffmpeg, script, Program { pid: 41, name: "gdalwarp", parent: 40 }]
   settings = Settings { ..usual(), under: Identity { pid: 40, start_time: 0 } }
   watch_with(settings, () => run_programs(programs, 1m))
   expect decisions() == ["Lowering gdalwarp (pid 41) from nice 0 to 5"]
 }
 
 test "a launcher is remembered by the next watcher" {
-  viewer = Program { ..accounts, parent: 20, is_busy: false }
-  watch_during(() => run_programs([encoder, viewer], 10s))
-  watch_during(() => run_programs([Program { ..encoder, pid: 21 }, accounts], 5m))
+  viewer = Program { ..gnucash, parent: 20, is_busy: false }
+  watch_during(() => run_programs([ffmpeg, viewer], 10s))
+  watch_during(() => run_programs([Program { ..ffmpeg, pid: 21 }, gnucash], 5m))
   expect decisions() == ["Leaving ffmpeg (pid 21) alone", "Leaving gnucash (pid 30) alone"]
 }
 
@@ -291,31 +291,31 @@ const payroll = Program { pid: 40, name: "payroll", is_busy: false }
 test "a command that was seen to start a protected one isn't demoted on its next run" {
   protection.protect(["payroll"])
   watch_during(() => {
-    run_programs([encoder, Program { ..payroll, parent: 20 }], 10s)
-    run_programs([Program { ..encoder, pid: 21 }, accounts], 1m)
+    run_programs([ffmpeg, Program { ..payroll, parent: 20 }], 10s)
+    run_programs([Program { ..ffmpeg, pid: 21 }, gnucash], 1m)
   })
 
   expect Kernel.nice.is_empty()
 }
 
-type Start = directly | through_a_shell | by_exec
+type Route = directly | through_a_shell | by_exec
 
 test "however it started it, the next watcher spares just that command, until it's unprotected" {
   shell = Program { pid: 25, name: "sh", parent: 20, is_busy: false }
-  family: List<Program> = match each(Start.all) {
-    :directly => [encoder, Program { ..payroll, parent: 20 }]
-    :through_a_shell => [encoder, shell, Program { ..payroll, parent: 25 }]
+  family: List<Program> = match each(Route.all) {
+    :directly => [ffmpeg, Program { ..payroll, parent: 20 }]
+    :through_a_shell => [ffmpeg, shell, Program { ..payroll, parent: 25 }]
     :by_exec => [Program { ..payroll, pid: 20 }]
   }
 
   sibling = Program { pid: 50, name: "melt", parent: 20 }
   protection.protect(["payroll"])
   watch_during(() => {
-    run_programs([encoder], 10s)
+    run_programs([ffmpeg], 10s)
     run_programs(family + [sibling], 10s)
   })
 
-  next_runs = [Program { ..encoder, pid: 21 }, Program { pid: 51, name: "melt" }, accounts]
+  next_runs = [Program { ..ffmpeg, pid: 21 }, Program { pid: 51, name: "melt" }, gnucash]
   watch_during(() => run_programs(next_runs, 80s))
   expect Kernel.nice.keys() == [51]
 
@@ -324,39 +324,39 @@ test "however it started it, the next watcher spares just that command, until it
   expect Kernel.nice.has(21)
 }
 
-const payroll_script = Program { ..payroll, name: "python3", script: "payroll.py" }
-const work = Program { pid: 41, name: "python3", script: "work.py" }
-const rival = Program { pid: 60, name: "python3", script: "rival.py" }
+const payroll_py = Program { ..payroll, name: "python3", script: "payroll.py" }
+const work_py = Program { pid: 41, name: "python3", script: "work.py" }
+const rival_py = Program { pid: 60, name: "python3", script: "rival.py" }
 
 fn has_logged(words: Str) -> Bool { (Fs.files.get(log_file) else []).contains(words) }
 
 fn watch_payroll_start_work() {
   watch_during(() => {
-    run_programs([payroll_script, Program { ..work, parent: 40 }, rival], 3s)
-    run_programs([work, rival], 5s)
+    run_programs([payroll_py, Program { ..work_py, parent: 40 }, rival_py], 3s)
+    run_programs([work_py, rival_py], 5s)
   })
 }
 
 test "what a protected command left running is still protected after a restart" {
   protection.protect(["rival.py", "payroll.py"])
   watch_payroll_start_work()
-  watch_during(() => run_programs([work, rival], 2m))
+  watch_during(() => run_programs([work_py, rival_py], 2m))
   expect Kernel.nice.is_empty()
   expect has_logged("work.py (pid 41) alone: it is, starts or was started by payroll.py")
 
   protection.unprotect("payroll.py")
-  watch_during(() => run_programs([work, rival], 1m))
+  watch_during(() => run_programs([work_py, rival_py], 1m))
   expect Kernel.nice == Map.of_pairs([(41, 5)])
 }
 
 test "a program that has closed its window is still interactive after a restart" {
   protection.protect(["rival.py"])
-  watch_during(() => run_programs([Program { ..work, has_window: true }, rival], 3s))
+  watch_during(() => run_programs([Program { ..work_py, has_window: true }, rival_py], 3s))
   _ = forgetting.forget("python3 work.py")  // So only the process's own mark can spare it.
   watch_during(() => {
-    run_programs([work, rival], 2m)
+    run_programs([work_py, rival_py], 2m)
     expect Kernel.nice.is_empty() and has_logged("work.py (pid 41) alone: it's an interactive")
-    run_programs([Program { ..work, pid: 42 }, rival], 70s)
+    run_programs([Program { ..work_py, pid: 42 }, rival_py], 70s)
   })
 
   expect Kernel.nice == Map.of_pairs([(42, 5)])
@@ -367,8 +367,8 @@ test "but none of that passes to another process with the same pid, even after a
   watch_payroll_start_work()
   has_rebooted = each(false, true)
   if has_rebooted { Fs.files[boot_file] = "e40066bf\n".bytes }
-  unrelated = Program { ..work, start_time: if has_rebooted { 0 } else { 900 } }
-  watch_during(() => run_programs([unrelated, rival], 1m))
+  unrelated = Program { ..work_py, start_time: if has_rebooted { 0 } else { 900 } }
+  watch_during(() => run_programs([unrelated, rival_py], 1m))
   expect Kernel.nice == Map.of_pairs([(41, 5)])
 }
 
@@ -377,15 +377,18 @@ test "protecting a command covers what it has already left running, and not its 
   office = Program { pid: 30, name: "office", is_busy: false }
   sibling = Program { pid: 50, name: "melt", parent: 30 }
   watch_during(() => {
-    family = [office, Program { ..payroll_script, parent: 30 }, Program { ..work, parent: 40 }]
-    run_programs(family + [sibling, rival], 3s)
-    run_programs([office, work, sibling, rival], 5s)
+    family = [office, Program { ..payroll_py, parent: 30 }, Program { ..work_py, parent: 40 }]
+    run_programs(family + [sibling, rival_py], 3s)
+    run_programs([office, work_py, sibling, rival_py], 5s)
   })
 
   watch_during(() => {
-    run_programs([office, work, sibling, rival], 10s)
+    run_programs([office, work_py, sibling, rival_py], 10s)
     protection.protect(["payroll.py"])
-    run_programs([office, work, Program { pid: 42, name: "gzip", parent: 41 }, sibling, rival], 3m)
+    run_programs(
+      [office, work_py, Program { pid: 42, name: "gzip", parent: 41 }, sibling, rival_py],
+      3m,
+    )
   })
 
   expect Kernel.nice.keys() == [50]
@@ -491,7 +494,7 @@ fn lines_about_work() -> List<Text> { decisions().filter(line => line.contains("
 test "a job in a session of its own is left alone while autogroups are on, and that's said once" {
   protection.protect(["rival.py"])
   set_autogroups(true)
-  programs: List<Program> = [Program { ..work, session: 2 }, rival]
+  programs: List<Program> = [Program { ..work_py, session: 2 }, rival_py]
   watch_during(() => run_programs(programs, 10m))
   expect Kernel.nice.is_empty()
   expect lines_about_work().size == 1 and has_logged(would_not_help)
@@ -508,8 +511,8 @@ test "sibling cgroups only divide processes if the CPU controller reaches them" 
   make_cgroup("/office", has_cpu: true)
   for path in ["/office/a", "/office/b"] { make_cgroup(path, has_cpu: is_divided) }
   programs = [
-    Program { ..work, session: 2, cgroups: "0::/office/a" },
-    Program { ..rival, cgroups: "0::/office/b" },
+    Program { ..work_py, session: 2, cgroups: "0::/office/a" },
+    Program { ..rival_py, cgroups: "0::/office/b" },
   ]
 
   watch_during(() => run_programs(programs, 1m))
@@ -518,7 +521,7 @@ test "sibling cgroups only divide processes if the CPU controller reaches them" 
 }
 
 test "a job whose group can't be found out isn't demoted" {
-  lost = [work, rival].map(program => Program { ..program, cgroups: "0::/gone" })
+  lost = [work_py, rival_py].map(program => Program { ..program, cgroups: "0::/gone" })
   watch_during(() => run_programs([lost[0], lost[1]], 2m))
   expect Kernel.nice.is_empty() and has_logged("no telling which scheduling group")
 }
@@ -526,8 +529,8 @@ test "a job whose group can't be found out isn't demoted" {
 test "a job is lowered while its own group waits, and is explained again when only others do" {
   set_autogroups(true)
   watch_during(() => {
-    neighbor = Program { ..rival, user: 1001 }
-    var programs: List<Program> = [work, neighbor, Program { ..neighbor, pid: 61, session: 2 }]
+    neighbor = Program { ..rival_py, user: 1001 }
+    var programs: List<Program> = [work_py, neighbor, Program { ..neighbor, pid: 61, session: 2 }]
     for (is_crowded, time) in [(false, 1m), (true, 25s), (false, 2m)] {
       programs[1].is_busy = is_crowded
       continue_programs(edit programs, time)
@@ -569,8 +572,11 @@ test "on any machine, a job is lowered just if Linux compares it with the one th
   are_autogroups_on: Bool,
 ) {
   set_autogroups(are_autogroups_on)
-  waiting = Program { ..rival, user: 1001 }
-  programs = [seated(work, job, reach, is_version_1), seated(waiting, other, reach, is_version_1)]
+  waiting = Program { ..rival_py, user: 1001 }
+  programs = [
+    seated(work_py, job, reach, is_version_1),
+    seated(waiting, other, reach, is_version_1),
+  ]
   watch_with(Settings { ..usual(), interval: 1s, patience: 1000 }, () => run_programs(programs, 5s))
 
   cpu_cgroup = job.cgroup.first_items(reach)
@@ -582,25 +588,25 @@ test "on any machine, a job is lowered just if Linux compares it with the one th
   expect has_logged(would_not_help) == are_apart
 }
 
-fn run_encoder_five_times() {
-  for pid in 100..105 { run_programs([Program { ..encoder, pid }], 38s) }
+fn run_ffmpeg_five_times() {
+  for pid in 100..105 { run_programs([Program { ..ffmpeg, pid }], 38s) }
 }
 
 test "earlier runs hasten a demotion" {
   watch_during(() => {
-    run_encoder_five_times()
-    run_programs([Program { pid: 19, name: "melt" }, encoder], 44s)
+    run_ffmpeg_five_times()
+    run_programs([Program { pid: 19, name: "melt" }, ffmpeg], 44s)
   })
 
   expect decisions() == ["Lowering ffmpeg (pid 20) from nice 0 to 5"]
 }
 
 test "but they never bring one about, however crowded it is" {
-  crowd = [31, 32].map(pid => Program { ..accounts, pid, user: 0 })
+  crowd = [31, 32].map(pid => Program { ..gnucash, pid, user: 0 })
   watch_during(() => {
-    run_encoder_five_times()
-    run_programs(crowd + [Program { ..encoder, is_busy: false }], 5m)
-    run_programs(crowd + [Program { ..encoder, pid: 21 }], 29s)
+    run_ffmpeg_five_times()
+    run_programs(crowd + [Program { ..ffmpeg, is_busy: false }], 5m)
+    run_programs(crowd + [Program { ..ffmpeg, pid: 21 }], 29s)
   })
 
   expect decisions().is_empty()
@@ -619,8 +625,8 @@ test "a damaged history or record of processes stops it, and is kept" {
 }
 
 test "what's kept about a process goes when it ends, and an uneventful look writes nothing" {
-  parent = Program { ..payroll_script, pid: 4040, is_busy: false }
-  child = Program { ..work, pid: 4141, parent: 4040, is_busy: false }
+  parent = Program { ..payroll_py, pid: 4040, is_busy: false }
+  child = Program { ..work_py, pid: 4141, parent: 4040, is_busy: false }
   watch_during(() => {
     run_programs([parent, child], 3s)
     expect Fs.files[marks_file].contains("4040")
@@ -636,12 +642,12 @@ test "what's kept about a process goes when it ends, and an uneventful look writ
 test "if one of those files can't be written, the other is, and decisions are still printed" {
   (stuck, other) = each((history_file, marks_file), (marks_file, history_file))
   watch_during(() => {
-    var programs: List<Program> = [encoder, accounts]
+    var programs: List<Program> = [ffmpeg, gnucash]
     continue_programs(edit programs, 3s)
     Fs.files[other] = []
     _ = Fs.files.swap_remove(stuck)
     Fs.files["{stuck}/in the way"] = []
-    programs.extend([Program { ..payroll, pid: 70 }, Program { ..accounts, pid: 71, parent: 70 }])
+    programs.extend([Program { ..payroll, pid: 70 }, Program { ..gnucash, pid: 71, parent: 70 }])
     continue_programs(edit programs, 1m)
   })
 
@@ -653,10 +659,10 @@ test "a launcher is saved even while a demotion is stuck at a log that can't be 
   Fs.files[log_file] = []
   Fs.denied = [log_file]
   menu = Program { pid: 40, name: "menu", is_busy: false }
-  viewer = Program { ..accounts, pid: 41, parent: 40, is_busy: false }
+  viewer = Program { ..gnucash, pid: 41, parent: 40, is_busy: false }
   watch_during(() => {
     _ = tasks.all(
-      () => run_programs([encoder, accounts], 2m),
+      () => run_programs([ffmpeg, gnucash], 2m),
       () => {
         _ = tasks.sleep(90s)
         for program in [menu, viewer] { publish(program) }
@@ -670,7 +676,7 @@ test "a launcher is saved even while a demotion is stuck at a log that can't be 
 // Eight seconds of three busy programs, one of them protected, under a watcher with little
 // patience. Unlike `run_programs`, it makes no file calls that a simulation could fail.
 fn watch_short_crowd() {
-  programs = [encoder, accounts, Program { pid: 40, name: "payroll" }]
+  programs = [ffmpeg, gnucash, Program { pid: 40, name: "payroll" }]
   boot_if_off()
   tasks.cancel_when(
     () => {
@@ -714,7 +720,7 @@ test "whatever the disk does, only that job is lowered, and each step's line out
 test "whenever it's killed, and whatever the disk does, a job that it has spared stays spared" {
   protection.protect(["rival.py", "payroll.py"])
   boot_if_off()
-  publish(payroll_script)
+  publish(payroll_py)
   simulate(
     () => tasks.cancel_when(
       () => sim.with_crashes(() => {
@@ -723,7 +729,7 @@ test "whenever it's killed, and whatever the disk does, a job that it has spared
       () => for second in 0..12 {
         _ = tasks.sleep(500ms)
         is_orphan = has_logged("work.py (pid 41) alone")
-        for program in [Program { ..work, parent: if is_orphan { 1 } else { 40 } }, rival] {
+        for program in [Program { ..work_py, parent: if is_orphan { 1 } else { 40 } }, rival_py] {
           publish(Program { ..program, running_ms: 500 * second, waiting_ms: 500 * second })
         }
 
@@ -735,10 +741,10 @@ test "whenever it's killed, and whatever the disk does, a job that it has spared
   expect Kernel.nice.is_empty()
 }
 
-const tiles = Program { pid: 40, name: "sh", script: "tiles.sh", is_busy: false, session: 2 }
-const lone_work = Program { ..work, session: 2 }
-const tiles_work = Program { ..lone_work, parent: 40 }
-const second_job = Program { ..lone_work, pid: 42, script: "second.py" }
+const tiles_sh = Program { pid: 40, name: "sh", script: "tiles.sh", is_busy: false, session: 2 }
+const work_in_own_session = Program { ..work_py, session: 2 }
+const work_under_tiles_sh = Program { ..work_in_own_session, parent: 40 }
+const second_py = Program { ..work_in_own_session, pid: 42, script: "second.py" }
 
 fn with_sessions() -> Settings {
   protection.protect(["rival.py"])
@@ -760,7 +766,7 @@ fn times_logged(words: Str) -> Int { (Fs.files.get(log_file) else []).utf8_lossy
 test "a job's session goes down in steps, each on new evidence, and goes back at the end" {
   sim.set_max_delay(0ms)  // The times in the log are exact.
   watch_sessions(() => {
-    var programs: List<Program> = [lone_work, rival]
+    var programs: List<Program> = [work_in_own_session, rival_py]
     for nice in [0, 5, 10, 15, 19, 19, 19] {
       continue_programs(edit programs, 40s)
       expect Kernel.session_nice[2] == nice
@@ -778,14 +784,14 @@ test "a job's session goes down in steps, each on new evidence, and goes back at
 
 test "a dry run keeps proposing the first of them" {
   settings = Settings { ..with_sessions(), is_dry_run: true }
-  watch_with(settings, () => run_programs([lone_work, rival], 100s))
+  watch_with(settings, () => run_programs([work_in_own_session, rival_py], 100s))
   proposal = "Would lower the session of python3 work.py (pid 41), with 1 process, from nice 0 to 5"
   expect lines_about_work() == [proposal, proposal] and Kernel.set_session never called
 }
 
 test "a shell that's running a script goes along with its job, even one at nice 19" {
   Kernel.nice[41] = 19
-  watch_sessions(() => run_programs([tiles, tiles_work, rival], 1m))
+  watch_sessions(() => run_programs([tiles_sh, work_under_tiles_sh, rival_py], 1m))
   expect lines_about_work()[0]
     == "Lowering the session of python3 work.py (pid 41), with 2 processes, from nice 0 to 5"
   expect changes() == [(2, 5), (2, 0)]
@@ -805,7 +811,8 @@ table Obstacle   | words: Str {
 
 test "whatever holds a session back, it stays as it is, and the log says why once" {
   obstacle = each(Obstacle.all)
-  var settings = with_sessions(), programs: List<Program> = [tiles, tiles_work, rival]
+  var settings = with_sessions()
+  var programs: List<Program> = [tiles_sh, work_under_tiles_sh, rival_py]
   cat = Program { pid: 43, name: "cat", is_busy: false, session: 2 }
   protection.protect(["backup.py"])
   match obstacle {
@@ -834,7 +841,8 @@ test "whatever holds a session back, it stays as it is, and the log says why onc
 }
 
 test "it also stays if those that wait are lower, or its value doesn't apply to the job" {
-  var settings = with_sessions(), programs: List<Program> = [tiles, tiles_work, rival]
+  var settings = with_sessions()
+  var programs: List<Program> = [tiles_sh, work_under_tiles_sh, rival_py]
   match each(0..3) {
     0 => Kernel.session_nice[1] = 10
     1 => {
@@ -854,9 +862,9 @@ test "it also stays if those that wait are lower, or its value doesn't apply to 
 
 test "jobs that share a session wait for each other's evidence, and all have to gather it again" {
   watch_sessions(() => {
-    var programs: List<Program> = [lone_work, rival]
+    var programs: List<Program> = [work_in_own_session, rival_py]
     continue_programs(edit programs, 25s)
-    programs.push(second_job)
+    programs.push(second_py)
     continue_programs(edit programs, 45s)
     expect changes().is_empty() and times_logged("second.py (pid 42) is busy in it too") == 1
     continue_programs(edit programs, 5s)
@@ -875,11 +883,11 @@ test "a job takes a step of its own if its session is in nobody's way, or can ta
   Kernel.session_nice[2] = nice
   watch_sessions(() => {
     var programs: List<Program> = [
-      Program { ..lone_work, has_terminal },
-      Program { ..rival, is_busy: is_crowded },
+      Program { ..work_in_own_session, has_terminal },
+      Program { ..rival_py, is_busy: is_crowded },
     ]
     continue_programs(edit programs, 25s)
-    programs.push(second_job)
+    programs.push(second_py)
     continue_programs(edit programs, 25s)
   })
 
@@ -889,7 +897,7 @@ test "a job takes a step of its own if its session is in nobody's way, or can ta
 test "there's one demotion at a look, for the most convincing job, whichever kind it is" {
   favored = each("python3 work.py", "ffmpeg")
   Fs.files[history_file] = (`{"commands":{"` + favored + `":{"runs":["background"]}}}`).bytes
-  watch_sessions(() => run_programs([lone_work, encoder, rival], 55s))
+  watch_sessions(() => run_programs([work_in_own_session, ffmpeg, rival_py], 55s))
   expect (changes().is_empty(), Kernel.nice.is_empty())
     == (favored == "ffmpeg", favored != "ffmpeg")
 }
@@ -898,13 +906,13 @@ test "no session is lowered while the log can't be written, and a refusal is log
   is_refused = each(false, true)
   Fs.files[log_file] = []
   if is_refused { Kernel.refuses = true } else { Fs.denied = [log_file] }
-  watch_sessions(() => run_programs([lone_work, rival], 1m))
+  watch_sessions(() => run_programs([work_in_own_session, rival_py], 1m))
   expect changes().is_empty() and has_logged("Couldn't finish lowering the session") == is_refused
 }
 
 // Runs tiles.sh, its job and a rival until their session has been lowered by this many steps.
-fn lower_tiles(steps: Int) -> List<Program> {
-  var programs: List<Program> = [tiles, tiles_work, rival]
+fn lower_session_of_tiles_sh(steps: Int) -> List<Program> {
+  var programs: List<Program> = [tiles_sh, work_under_tiles_sh, rival_py]
   while changes().size < steps { continue_programs(edit programs, 1s) }
   programs
 }
@@ -933,9 +941,9 @@ test "a session is put back at the first look that finds it held back, even with
   (arrival, is_log_stuck) = (each(Arrival.all), each(false, true))
   Kernel.session_nice[2] = 3
   watch_sessions(() => {
-    var programs = lower_tiles(2)
+    var programs = lower_session_of_tiles_sh(2)
     if is_log_stuck { Fs.denied = [log_file] }
-    viewer = Program { ..accounts, pid: 43, parent: 40, session: 2, is_busy: false }
+    viewer = Program { ..gnucash, pid: 43, parent: 40, session: 2, is_busy: false }
     match arrival {
       :window => programs.push(viewer)
       :protection => protection.protect(["work.py"])
@@ -956,7 +964,7 @@ test "a session is put back at the first look that finds it held back, even with
 
 test "or once nothing in it has been busy for three looks in a row" {
   watch_sessions(() => {
-    var programs = lower_tiles(1)
+    var programs = lower_session_of_tiles_sh(1)
     for is_busy in [false, false, true] {
       programs[1].is_busy = is_busy
       continue_for_a_look(edit programs)
@@ -974,7 +982,7 @@ test "or once nothing in it has been busy for three looks in a row" {
 
 test "or if a look fails, since there's no telling what it would have found" {
   watch_sessions(() => {
-    var programs = lower_tiles(1)
+    var programs = lower_session_of_tiles_sh(1)
     if each(false, true) { Fs.denied = [list_file] } else { Kernel.sockets = none }
     continue_programs(edit programs, 6s)
     expect Kernel.session_nice[2] == 0 and has_logged("back from nice 5 to 0: a look failed")
@@ -983,7 +991,7 @@ test "or if a look fails, since there's no telling what it would have found" {
 
 test "or if autogroups are turned off" {
   watch_sessions(() => {
-    var programs = lower_tiles(1)
+    var programs = lower_session_of_tiles_sh(1)
     set_autogroups(false)
     continue_for_a_look(edit programs)
     expect Kernel.session_nice[2] == 0
@@ -992,7 +1000,7 @@ test "or if autogroups are turned off" {
 
 test "if the system refuses, it's tried at each look, even once the reason has gone" {
   watch_sessions(() => {
-    var programs = lower_tiles(1)
+    var programs = lower_session_of_tiles_sh(1)
     Kernel.refuses = true
     programs[0].has_terminal = true
     continue_for_a_look(edit programs)
@@ -1008,7 +1016,7 @@ test "if the system refuses, it's tried at each look, even once the reason has g
 test "a value that someone else has set is theirs, and is what a later step goes back to" {
   theirs = each(0, 12)
   watch_sessions(() => {
-    var programs = lower_tiles(1)
+    var programs = lower_session_of_tiles_sh(1)
     Kernel.session_nice[2] = theirs
     continue_programs(edit programs, 50s)
   })
@@ -1019,7 +1027,7 @@ test "a value that someone else has set is theirs, and is what a later step goes
 
 test "and stays theirs if they then set it to the watcher's value" {
   watch_sessions(() => {
-    var programs = lower_tiles(1)
+    var programs = lower_session_of_tiles_sh(1)
     for nice in [12, 5] {
       Kernel.session_nice[2] = nice
       continue_for_a_look(edit programs)
@@ -1031,7 +1039,7 @@ test "and stays theirs if they then set it to the watcher's value" {
 
 test "a session that has ended is forgotten, and nothing passes to one that has its pids" {
   watch_sessions(() => {
-    var programs = lower_tiles(1)
+    var programs = lower_session_of_tiles_sh(1)
     Kernel.session_nice[3] = 5
     for at in 0..2 {
       programs[at] = Program { ..programs[at], session: 3, start_time: 900 }
@@ -1045,7 +1053,7 @@ test "a session that has ended is forgotten, and nothing passes to one that has 
 }
 
 fn four_sessions() -> List<Program> {
-  [2, 3, 4, 5].map(session => Program { ..work, pid: 40 + session, session }) + [rival]
+  [2, 3, 4, 5].map(session => Program { ..work_py, pid: 40 + session, session }) + [rival_py]
 }
 
 fn four_values() -> List<Int> {
@@ -1125,13 +1133,13 @@ test "but not after a reboot, when other sessions have those numbers" {
 test "a damaged record of sessions stops it, and is kept" {
   Fs.files[sessions_file] = "\{".bytes
   expect run(usual()) fails error.Error { .. }
-  watch_with(Settings { ..usual(), is_dry_run: true }, () => run_programs([encoder], 2s))
+  watch_with(Settings { ..usual(), is_dry_run: true }, () => run_programs([ffmpeg], 2s))
   expect Fs.files[sessions_file] == "\{"
 }
 
 test "whenever it's killed, and whatever fails, every session goes back to just what it was" {
   settings = Settings { ..with_sessions(), interval: 1s, patience: 1000 }
-  programs = [lone_work, Program { ..work, pid: 42, session: 3 }, rival]
+  programs = [work_in_own_session, Program { ..work_py, pid: 42, session: 3 }, rival_py]
   Kernel.session_nice[2] = 3
   boot_if_off()
   simulate(
@@ -1159,14 +1167,14 @@ test "whenever it's killed, and whatever fails, every session goes back to just 
   expect Kernel.nice.is_empty()
 }
 
-const encode = Program { pid: 70, name: "python3.11", script: "encode.py" }
-const next_encode = Program { ..encode, pid: 71 }
-const tiler = Program { pid: 80, name: "python3.11", script: "tiles.py" }
+const encode_py = Program { pid: 70, name: "python3.11", script: "encode.py" }
+const next_encode_py = Program { ..encode_py, pid: 71 }
+const tiles_py = Program { pid: 80, name: "python3.11", script: "tiles.py" }
 const encode_name = "python3.11 encode.py"
 const viewer_line = "gnucash: launches interactive programs"
 const encode_launches = "python3.11 encode.py: launches interactive programs"
 
-fn tiles_line(background: Int, runs: Int) -> Text {
+fn tiles_py_line(background: Int, runs: Int) -> Text {
   "python3.11 tiles.py: background work in {background} of "
     + runs.with_noun("recent run", "recent runs")
 }
@@ -1188,11 +1196,11 @@ fn learn_of_encode_and_tiles() {
 test "a running watcher judges a forgotten command's next run like a first one" {
   learn_of_encode_and_tiles()
   watch_during(() => {
-    run_programs([encode, rival], 2m)
-    run_programs([rival], 10s)
+    run_programs([encode_py, rival_py], 2m)
+    run_programs([rival_py], 10s)
     expect Kernel.nice.is_empty()
     _ = forgetting.forget(encode_name)
-    run_programs([next_encode, rival], 1m)
+    run_programs([next_encode_py, rival_py], 1m)
   })
 
   expect Kernel.nice == Map.of_pairs([(71, 5)]) and has_logged(" 0 for no earlier runs.")
@@ -1206,55 +1214,55 @@ test "its earlier runs count neither for it nor against it, and the next is lear
   is_watching = each(true, false)
   if not is_watching { _ = forgetting.forget("python3.11 tiles.py") }
   watch_during(() => {
-    run_programs([rival], 7s)
+    run_programs([rival_py], 7s)
     if is_watching { _ = forgetting.forget("python3.11 tiles.py") }
-    run_programs([tiler, rival], 1m)
-    run_programs([rival], 10s)
+    run_programs([tiles_py, rival_py], 1m)
+    run_programs([rival_py], 10s)
   })
 
   expect Kernel.nice.get(80) == 5 and has_logged(" 0 for no earlier runs.")
-  expect history_lines() == [tiles_line(1, 1)]
+  expect history_lines() == [tiles_py_line(1, 1)]
 }
 
 test "what's forgotten doesn't come back when the watcher saves, or is stopped at once" {
   learn_of_encode_and_tiles()
   is_stopped = each(false, true)
   watch_during(() => {
-    run_programs([tiler], 42s)
+    run_programs([tiles_py], 42s)
     _ = forgetting.forget(encode_name)
-    expect history_lines() == [tiles_line(2, 2)]
+    expect history_lines() == [tiles_py_line(2, 2)]
     if not is_stopped { run_programs([], 10s) }
   })
 
   watch_during(() => run_programs([], 10s))
-  expect history_lines() == [if is_stopped { tiles_line(2, 2) } else { tiles_line(3, 3) }]
+  expect history_lines() == [if is_stopped { tiles_py_line(2, 2) } else { tiles_py_line(3, 3) }]
   expect not Fs.files[history_file].contains("encode.py") and not Fs.files.has(forgotten_file)
 }
 
-const encode_viewer = Program { ..accounts, pid: 75, parent: 70, is_busy: false }
+const encode_viewer = Program { ..gnucash, pid: 75, parent: 70, is_busy: false }
 
 test "a forgotten command can be found to be a launcher again, even by the very next look" {
   learn_of_encode_and_tiles()
   watch_during(() => {
-    run_programs([rival], 7s)
+    run_programs([rival_py], 7s)
     _ = forgetting.forget(encode_name)
-    run_programs([encode, encode_viewer, rival], 5s)
-    run_programs([encode, rival], 2m)
+    run_programs([encode_py, encode_viewer, rival_py], 5s)
+    run_programs([encode_py, rival_py], 2m)
   })
 
-  expect history_lines() == [viewer_line, encode_launches, tiles_line(2, 2)]
-  watch_during(() => run_programs([next_encode, rival], 2m))
-  expect history_lines() == [viewer_line, encode_launches, tiles_line(2, 2)]
+  expect history_lines() == [viewer_line, encode_launches, tiles_py_line(2, 2)]
+  watch_during(() => run_programs([next_encode_py, rival_py], 2m))
+  expect history_lines() == [viewer_line, encode_launches, tiles_py_line(2, 2)]
     and Kernel.nice.is_empty()
 }
 
 test "nothing is demoted until the watcher has been able to follow, and then it's as usual" {
   learn_of_encode_and_tiles()
   watch_during(() => {
-    run_programs([rival], 7s)
+    run_programs([rival_py], 7s)
     _ = forgetting.forget("python3.11 tiles.py")
     Fs.denied = [each(forgotten_file, history_file, marks_file)]
-    var programs: List<Program> = [tiler, rival]
+    var programs: List<Program> = [tiles_py, rival_py]
     continue_programs(edit programs, 2m)
     expect Kernel.nice.is_empty() and Log.lines.size == 1
     Fs.denied = []
@@ -1278,7 +1286,7 @@ test "whenever it's killed, and whatever the disk does, just what was forgotten 
       done => for at, command in ["a", "b"] {
         // This gives the watcher something to save meanwhile.
         publish(Program { pid: 40 + at, name: "menu{at}" })
-        publish(Program { ..accounts, pid: 50 + at, parent: 40 + at })
+        publish(Program { ..gnucash, pid: 50 + at, parent: 40 + at })
         _ = tasks.sleep(1s)
         _ = forgetting.forget(command) catch _ { continue }
         done.push(command)
@@ -1315,12 +1323,12 @@ test "a run from before it was forgotten isn't learned, however soon or late it 
   remaining = each(0s, 1m)
   forget_between(
     each(Timing.all),
-    () => run_programs([encode], 42s),
+    () => run_programs([encode_py], 42s),
     () => {
-      run_programs([encode], remaining)
+      run_programs([encode_py], remaining)
       run_programs([], 10s)
-      expect history_lines() == [tiles_line(2, 2)]
-      run_programs([next_encode], 40s)
+      expect history_lines() == [tiles_py_line(2, 2)]
+      run_programs([next_encode_py], 40s)
       run_programs([], 10s)
     },
   )
@@ -1331,13 +1339,13 @@ test "a run from before it was forgotten isn't learned, however soon or late it 
 test "nor does an interactive program that it launched bring it back, and all of those stay spared" {
   protection.protect(["rival.py", "payroll"])
   shell = Program { pid: 74, name: "sh", parent: 70, is_busy: false }
-  child = Program { ..each(accounts, payroll), pid: 75, parent: 74, is_busy: true }
-  earlier: List<Program> = [encode, shell, child]
+  child = Program { ..each(gnucash, payroll), pid: 75, parent: 74, is_busy: true }
+  earlier: List<Program> = [encode_py, shell, child]
   left = earlier[each(0, 1, 2)..]
   forget_between(
     each(Timing.all),
     () => run_programs(earlier, 7s),
-    () => { run_programs(left + [next_encode, rival], 1m) },
+    () => { run_programs(left + [next_encode_py, rival_py], 1m) },
   )
 
   if child.has_window {
@@ -1352,13 +1360,13 @@ test "nor does an interactive program that it launched bring it back, and all of
 
 test "nor does the program that it turned into, before it was forgotten or after" {
   (before, after) = each(
-    (Program { ..accounts, pid: 70 }, Program { ..accounts, pid: 70 }),
-    (encode, Program { ..encoder, pid: 70 }),
+    (Program { ..gnucash, pid: 70 }, Program { ..gnucash, pid: 70 }),
+    (encode_py, Program { ..ffmpeg, pid: 70 }),
   )
   forget_between(
     each(Timing.all),
     () => {
-      run_programs([encode, encode_viewer], 5s)
+      run_programs([encode_py, encode_viewer], 5s)
       run_programs([before], 7s)
     },
     () => run_programs([after], 10s),
@@ -1372,11 +1380,11 @@ test "but a window that an earlier run only opens afterwards is learned" {
   viewer = Program { ..encode_viewer, pid: each(75, 76) }
   forget_between(
     each(Timing.all),
-    () => run_programs([encode, helper], 7s),
-    () => { run_programs([encode, viewer], 10s) },
+    () => run_programs([encode_py, helper], 7s),
+    () => { run_programs([encode_py, viewer], 10s) },
   )
 
-  expect history_lines() == [viewer_line, encode_launches, tiles_line(2, 2)]
+  expect history_lines() == [viewer_line, encode_launches, tiles_py_line(2, 2)]
 }
 
 test "and so is a run that an older process begins afterwards, by an exec" {
@@ -1384,9 +1392,9 @@ test "and so is a run that an older process begins afterwards, by an exec" {
   child = Program { pid: 71, name: "nice", parent: 70, is_busy: false }
   forget_between(
     :while_watching,
-    () => run_programs([encode, child], 7s),
+    () => run_programs([encode_py, child], 7s),
     () => {
-      run_programs([next_encode], 45s)
+      run_programs([next_encode_py], 45s)
       run_programs([], 10s)
     },
   )
@@ -1398,10 +1406,10 @@ test "what a forgotten command left running is still covered if the command is t
   learn_of_encode_and_tiles()
   forget_between(
     each(Timing.all),
-    () => run_programs([encode, Program { ..work, parent: 70 }], 7s),
+    () => run_programs([encode_py, Program { ..work_py, parent: 70 }], 7s),
     () => {
       protection.protect(["encode.py"])
-      run_programs([work, rival], 2m)
+      run_programs([work_py, rival_py], 2m)
     },
   )
   expect Kernel.nice.is_empty() and has_logged("was started by encode.py")
@@ -1456,9 +1464,9 @@ test "whatever it has seen, a command stays forgotten while nothing new happens"
   }
 }
 
-const plot = Program { pid: 90, name: "python3.11", script: "plot.py" }
-const next_plot = Program { ..plot, pid: 91 }
-const plot_window = Program { ..plot, is_busy: false, has_window: true }
+const plot_py = Program { pid: 90, name: "python3.11", script: "plot.py" }
+const next_plot_py = Program { ..plot_py, pid: 91 }
+const plot_window = Program { ..plot_py, is_busy: false, has_window: true }
 const plot_name = "python3.11 plot.py"
 const plot_launches = "python3.11 plot.py: launches interactive programs"
 
@@ -1466,9 +1474,9 @@ test "a command that has been seen with a window isn't demoted on its next run, 
   (is_restarted, has_own_session) = (each(false, true), each(false, true))
   protection.protect(["rival.py"])
   settings = if has_own_session { with_sessions() } else { usual() }
-  long_run = [Program { ..next_plot, session: if has_own_session { 2 } else { 1 } }, rival]
+  long_run = [Program { ..next_plot_py, session: if has_own_session { 2 } else { 1 } }, rival_py]
   watch_with(settings, () => {
-    run_programs([plot], 5s)
+    run_programs([plot_py], 5s)
     run_programs([plot_window], 5s)
     if not is_restarted { run_programs(long_run, 2m) }
   })
@@ -1483,13 +1491,13 @@ test "forgetting it while its window is open lasts, and its next run is demoted"
   protection.protect(["rival.py"])
   forget_between(
     each(Timing.all),
-    () => run_programs([Program { ..encode, has_window: true }], 42s),
+    () => run_programs([Program { ..encode_py, has_window: true }], 42s),
     () => {
-      run_programs([Program { ..encode, has_window: true }], 20s)
-      run_programs([encode], each(0s, 10s))
+      run_programs([Program { ..encode_py, has_window: true }], 20s)
+      run_programs([encode_py], each(0s, 10s))
       run_programs([], 10s)
       expect history_lines().is_empty()
-      run_programs([next_encode, rival], 1m)
+      run_programs([next_encode_py, rival_py], 1m)
     },
   )
 
@@ -1497,14 +1505,14 @@ test "forgetting it while its window is open lasts, and its next run is demoted"
 }
 
 test "but a window that the same run opens afterwards is learned, whatever it was known for" {
-  windowed = Program { ..encode, has_window: true }
-  earlier: List<Program> = each([encode], [encode, encode_viewer], [windowed])
+  windowed = Program { ..encode_py, has_window: true }
+  earlier: List<Program> = each([encode_py], [encode_py, encode_viewer], [windowed])
   learn_of_encode_and_tiles()
   forget_between(
     each(Timing.all),
     () => run_programs(earlier, 7s),
     () => {
-      run_programs([encode], 10s)
+      run_programs([encode_py], 10s)
       expect not history_lines().has(encode_launches)
       run_programs([windowed], 5s)
     },
@@ -1520,7 +1528,7 @@ test "a protected command that sets its title is left alone, and so is what it s
     Program { pid: 41, name: "node", script: "pay.js", parent: 40 },
     Program { pid: 42, name: "perl", title: "payroll.pl: March" },
     Program { pid: 43, name: "perl", title: "tiles for payroll.pl" },
-    rival,
+    rival_py,
   ]
 
   watch_during(() => {
@@ -1542,14 +1550,14 @@ test "a slash after a script's name makes no difference to the history, or to pr
     run_programs([], 10s)
     expect history_lines() == ["python3.11 payroll: background work in 3 of 3 recent runs"]
     protection.protect(["payroll"])
-    run_programs(runs + [rival], 2m)
+    run_programs(runs + [rival_py], 2m)
   })
 
   expect Kernel.nice.is_empty()
 }
 
-const month = Program { pid: 70, name: "python3.11", script: "month.py" }
-const next_month = Program { ..month, pid: 71 }
+const month_py = Program { pid: 70, name: "python3.11", script: "month.py" }
+const next_month_py = Program { ..month_py, pid: 71 }
 const month_name = "python3.11 month.py"
 
 test "a command that reaches a protected one through a script is spared, until that's unprotected" {
@@ -1557,18 +1565,21 @@ test "a command that reaches a protected one through a script is spared, until t
   is_exec = each(true, false)
   finish = Program { pid: if is_exec { 70 } else { 74 }, name: "dash", script: "finish.sh" }
   watch_during(() => {
-    run_programs([month], 5s)
-    if not is_exec { run_programs([month, Program { ..finish, parent: 70 }], 5s) }
+    run_programs([month_py], 5s)
+    if not is_exec {
+      run_programs([month_py, Program { ..finish, parent: 70 }], 5s)
+    }
+
     run_programs([finish], 5s)
-    run_programs([finish, Program { ..payroll_script, parent: finish.pid }], 5s)
+    run_programs([finish, Program { ..payroll_py, parent: finish.pid }], 5s)
     expect history_lines() == ["dash finish.sh", month_name].map(name => {
       "{name}: no earlier runs; has started payroll.py"
     })
 
-    run_programs([next_month, rival], 2m)
+    run_programs([next_month_py, rival_py], 2m)
     expect Kernel.nice.is_empty()
     protection.unprotect("payroll.py")
-    run_programs([Program { ..month, pid: 72 }, rival], 70s)
+    run_programs([Program { ..month_py, pid: 72 }, rival_py], 70s)
   })
 
   expect Kernel.nice == Map.of_pairs([(72, 5)])
@@ -1630,8 +1641,8 @@ test "forgetting a command doesn't expose a protected one that it has started" {
   ).bytes
   forget_between(
     each(Timing.all),
-    () => run_programs([encode, rival], 7s),
-    () => run_programs([encode, next_encode, rival], 2m),
+    () => run_programs([encode_py, rival_py], 7s),
+    () => run_programs([encode_py, next_encode_py, rival_py], 2m),
   )
 
   expect Kernel.nice.is_empty()
