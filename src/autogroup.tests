@@ -20,7 +20,7 @@ test "a session is only changed from a value that's expected" {
   expect change(9, 7, [5, 10], to: 3) == :changed_from(10) and Kernel.session_nice[7] == 3
 }
 
-test "and never by way of a pid that's now in another session" {
+test "a session is never changed by way of a pid that's now in another" {
   start(9, session: 8, nice: 5)
   expect change(9, 7, [5], to: 0) == :gone and change_any_way(7, [5], to: 0) == :gone
   expect Kernel.session_nice[8] == 5
@@ -35,13 +35,13 @@ test "a change that comes too soon after the last is tried again" {
   expect Kernel.set_session.calls.any(call => call.result == :too_soon)
 }
 
-test "but not for ever" {
+test "a change that keeps coming too soon is given up" {
   start(9, session: 7, nice: 5)
   for _ in 0..max_tries { Kernel.set_session.answer_next(:too_soon) }
   expect change_any_way(7, [5], to: 0) fails TooSoon {}
 }
 
-test "if one of its processes won't do, another is tried" {
+test "if one of a session's processes won't do, another is tried" {
   for pid in [8, 9] { start(pid, session: 7, nice: 5) }
   match each(0..3) {
     0 => Kernel.others_threads = [8]
@@ -52,7 +52,7 @@ test "if one of its processes won't do, another is tried" {
   expect change_any_way(7, [5], to: 0) == :changed_from(5)
 }
 
-test "if none will, the session isn't taken to have ended" {
+test "if none of a session's processes will do, it isn't taken to have ended" {
   start(8, session: 7, nice: 5)
   match each(0..3) {
     0 => Kernel.others_threads = [8]
@@ -63,7 +63,7 @@ test "if none will, the session isn't taken to have ended" {
   expect change_any_way(7, [5], to: 0) fails _
 }
 
-test "it has ended if only a zombie is left, whatever is hidden" {
+test "a session has ended if only a zombie is left, whatever is hidden" {
   start(8, session: 7, nice: 5, state: "Z")
   start(9, session: 6, nice: 0)
   Fs.denied = ["/proc/9/autogroup", "/proc/9/stat"]

@@ -36,7 +36,7 @@ fn connect_by(protocol: Str, local_port: Int, remote_port: Int) {
   Fs.files["/proc/{unix.Process.pid()}/net/{protocol}"] = listing.bytes
 }
 
-test "so is a connection to the display that ssh -X forwards" {
+test "a connection to the display that ssh -X forwards is a window" {
   connect_by("tcp", 40_000, 6010)
   expect contact_with("socket:[50]") == :window
 }
@@ -49,7 +49,7 @@ test "a TCP connection is a window just if it leads to one of X11's ports" {
   expect contact_with("socket:[51]") == :detached
 }
 
-test "other files aren't" {
+test "other sockets and files aren't windows" {
   foreground: Foreground? = each(none, :console)
   expect contact_with(each("socket:[31]", "pipe:[11]", "/dev/null"), foreground) == :detached
 }
@@ -66,7 +66,7 @@ test "a socket of another network namespace might be a window" {
   expect contact_with("/dev/null") == :detached
 }
 
-test "so might a file that's hidden" {
+test "a file that's hidden might be a window" {
   expect Displays.find().contact_of(9, none) == :unknown
   Fs.files["/proc/9/fd/1"] = []
   Kernel.links["9/fd/1"] = :unreadable
@@ -78,7 +78,7 @@ test "it doesn't guess if the kernel can't list sockets" {
   expect Displays.find() fails error.Error { .. }
 }
 
-test "or if its list of TCP connections isn't in the form expected" {
+test "it doesn't guess if the list of TCP connections isn't in the form expected" {
   Fs.files["/proc/{unix.Process.pid()}/net/tcp"] = "heading\n 0: 0100007F:9C40\n".bytes
   expect Displays.find() fails error.Error { .. }
 }

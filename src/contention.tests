@@ -23,11 +23,11 @@ test "a job whose threads only crowd each other isn't in the way" {
   expect not is_first_in_the_way([(0, 7000), (0, 5)])
 }
 
-test "nor is one that has a CPU of its own" {
+test "a job that has a CPU of its own isn't in the way" {
   expect not is_first_in_the_way([(0, 19), (0, 500), (0, 500)])
 }
 
-test "nor is one that only holds up work of a lower priority" {
+test "a job that only holds up work of a lower priority isn't in the way" {
   expect not is_first_in_the_way([(0, 400), (1, 600)])
 }
 

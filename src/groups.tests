@@ -32,7 +32,7 @@ test "an autogroup only applies in the root CPU cgroup" {
   expect group_of(start([listing])) == group
 }
 
-test "and only if the kernel has them, they're on, and the process has been given one" {
+test "autogroups only apply if the kernel has them, they're on, and the process has one" {
   threads = start(["0::/\n"])
   match each(0..3) {
     0 => io.remove(autogroups_file)
@@ -93,7 +93,7 @@ test "no group is assumed for a file that can't be read" {
   expect group_of(threads) is none
 }
 
-test "nor for a cgroup that's out of sight, or a file that isn't in the form expected" {
+test "no group is assumed for a cgroup that's out of sight, or a file in an unexpected form" {
   set_controllers("", "cpu")
   expect group_of(start([each("0::/gone\n", "0::/../a\n", "0::a\n", "cpu\n", "")])) is none
 }

@@ -1,6 +1,6 @@
 import ./usage { Usage }
 
-test "only the latest runs count, and being a launcher is never forgotten" {
+test "only the latest runs count, and later runs don't stop a command from being a launcher" {
   var history = History.new()
   history.add_launcher("make")
   for _ in 0..9 { history.add_run("make", :other) }

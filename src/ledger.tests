@@ -65,7 +65,7 @@ test "a value that someone else has set is left, even if it's the one from befor
     == ["Leaving the session of melt (pid 9) at nice {theirs}: someone else has changed it."]
 }
 
-test "and it's where any later step starts from" {
+test "a value that someone else has set is where any later step starts from" {
   var ledger = start(0)
   ledger.lower(next_step())
   Kernel.session_nice[7] = 12

@@ -167,7 +167,7 @@ test "a command that a running process is known to come from has been seen" with
 
 type Loss = ended | pid_reused | not_own | rebooted | damaged
 
-test "but not once that process has ended, or there's no telling that it's the one" with scenarios {
+test "a saved process vouches for nothing once it has ended, or may be another one" with scenarios {
   loss = each(Loss.all)
   with_tool(() => {
     pid = if loss is :ended { 42 } else { 41 }
@@ -248,7 +248,7 @@ test "a forgotten command's line leaves the history, and nothing else changes" w
   })
 }
 
-test "it takes one name, whole" with scenarios {
+test "forget takes one name, whole" with scenarios {
   with_history(two_commands, () => {
     for name in ["encode.py", "python3.11", "python3.11 encode.py ", ""] {
       expect run_command("forget '{name}'") == not_in_history(name)
@@ -347,7 +347,8 @@ test "nothing is forgotten if there's no history, or a file is damaged" with sce
   })
 }
 
-test "or if nothing can be written, whichever step finds that out" with scenarios {
+test "nothing is forgotten if nothing can be written, whichever step finds that out"
+    with scenarios {
   failing = each(0..12)
   with_history(two_commands, () => {
     main_host().edit_disk(disk => { disk.failing_changes = [failing] })

@@ -24,7 +24,7 @@ test "a process answers to its program, its script and the command that it's rem
   expect not script.answers_to(each("python", "pay", "python3 maps.py", "srv"))
 }
 
-test "and to a name that has spaces, or that the kernel has cut short" {
+test "a process answers to a name that has spaces, or that the kernel has cut short" {
   expect Process { ..sample(9, "firefox"), name: "Web Content" }.answers_to("Web Content")
   expect Process { ..sample(9, "sh"), name: "end-of-year-acc" }.answers_to("end-of-year-accounts")
 }
@@ -56,7 +56,7 @@ test "whatever its arguments, it answers to what the log and ps call it" (
   expect running.answers_to(running.arguments.join(" ").trim())
 }
 
-test "and so does one whose name is only a quote" {
+test "a script whose name is only a quote answers to the command that runs it" {
   script = Process { ..sample(9, "python3"), arguments: ["python3", "year/' "] }
   expect script.answers_to("python3 '")
 }
@@ -102,7 +102,7 @@ test "once it has ended, it goes by its whole name, its program and its script" 
 
 expect is_name_for("Year End", "Year End") and not is_name_for("Year End", "End")
 
-test "but one word doesn't protect every job that mentions it" {
+test "one word doesn't protect every job that mentions it" {
   encoder = Process { ..sample(9, "ffmpeg"), arguments: ["ffmpeg", "payroll meeting.mov"] }
   expect not encoder.answers_to(each("payroll", "ffmpeg payroll report.mov"))
 }

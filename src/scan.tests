@@ -158,7 +158,7 @@ test "a process is at a terminal if its group is the one in the foreground" {
   expect find(9)?.contact == contact
 }
 
-test "even if its input and output all go elsewhere" {
+test "a process in a terminal window's foreground is at it, even if its files all go elsewhere" {
   add_process(9, Task { ..background_task, foreground_group: 9 }.stat())
   Kernel.links["9/fd/0"] = link_to("/dev/null")
   expect find(9)?.contact == :terminal

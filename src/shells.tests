@@ -14,7 +14,7 @@ test "a shell is running a file if it's given one by name" {
   expect is_running_file(sample(9, command_line))
 }
 
-test "but not if its commands come from anywhere else, or it isn't a shell" {
+test "no file is being run if a shell's commands come from anywhere else, or it isn't a shell" {
   command_line = each(
     "sh",
     "-bash",

@@ -35,7 +35,7 @@ test "evidence and contention build up, and a demotion uses them up" {
   expect not scene.job(3).contention.is_sustained()
 }
 
-test "contention with other sessions builds up apart from that, and is used up too" {
+test "contention with other sessions builds up by itself, and a demotion uses it up" {
   apart = Process {
     ..sample(2, "ffmpeg"),
     group: :autogroup(7),
@@ -140,7 +140,7 @@ test "a launcher is found out even if it ends before the window opens" {
   expect scene.history.of("report").launches_interactive
 }
 
-test "or if the process in between has ended, and the launcher now runs another program" {
+test "a launcher is found out even if the process in between has ended, and it has since exec'd" {
   family = [sample(2, "report"), sample(3, "sh", 2), sample(4, "evince", 3)]
   var scene = Scene { processes: family }
   scene.run(1)
@@ -149,7 +149,7 @@ test "or if the process in between has ended, and the launcher now runs another 
   expect scene.job(2).has_launched_interactive
 }
 
-test "or if it left a helper behind, which opens the window later" {
+test "a launcher is found out if it left a helper behind, which opens the window later" {
   var scene = Scene { processes: [sample(2, "report"), sample(3, "helper", 2)] }
   scene.run(1)
   scene.processes = [sample(3, "helper"), Process { ..sample(4, "evince", 3), contact: :window }]
@@ -167,7 +167,7 @@ test "a command that ends by turning into an interactive program has launched it
   expect scene.history.of("evince").launches_interactive == (contact is :window)
 }
 
-test "but an interactive program that's seen as it ends hasn't launched anything" {
+test "an interactive program that's seen as it ends hasn't launched anything" {
   var scene = Scene { processes: [Process { ..sample(2, "python3 map.py"), contact: :terminal }] }
   scene.run(2)
   expect scene.job(2).was_interactive
@@ -210,7 +210,7 @@ test "protection reaches ancestors and descendants, even orphans, but not siblin
   expect [2, 4, 5].filter(pid => scene.job(pid).protected_below.has("backup")) == [2]
 }
 
-test "it reaches work that starts after the protected command has ended, or run another program" {
+test "protection reaches work that starts after the command has ended, or run another program" {
   var scene = Scene { processes: [sample(3, "backup"), sample(4, "tar", 3)], protected: ["backup"] }
   scene.run(1)
   heir = each(3, 4)
@@ -219,7 +219,7 @@ test "it reaches work that starts after the protected command has ended, or run 
   expect scene.job(5).protected_above.has("backup")
 }
 
-test "but not work that had left before its ancestor turned into the protected command" {
+test "protection misses work that had left before its ancestor turned into the protected command" {
   var scene = Scene { processes: [sample(2, "make"), sample(3, "tar", 2)], protected: ["backup"] }
   scene.run(1)
   scene.processes = [sample(2, "backup"), sample(3, "tar")]
@@ -290,7 +290,7 @@ test "whatever has come and gone, protecting a command late covers what protecti
   expect late.covered_by("backup") == first.covered_by("backup")
 }
 
-test "however many of the processes in between have ended, and whatever it's protected by" {
+test "protecting a command late covers its work, however many processes in between have ended" {
   var scene = Scene { processes: [sample(2, "python3 pay.py north"), sample(3, "sh", 2)] }
   scene.run(1)
   scene.processes.push(sample(4, "tar", 3))

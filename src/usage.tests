@@ -33,14 +33,14 @@ test "a starved thread is busy, though Linux hasn't counted its wait yet" {
   expect served.activity() == :solid
 }
 
-test "one that only happens to be awake at a look isn't" {
+test "a thread that only happens to be awake at a look isn't busy" {
   awake = Thread { ..thread(1, 100), is_runnable: true }
   expect Usage.between([thread(1, 100)], [awake], 300).activity() == :asleep
   expect Usage.between([awake], [thread(1, 100)], 300).activity() == :asleep
   expect Usage.between([awake], [Thread { ..awake, sleeps: 1 }], 300).activity() == :asleep
 }
 
-test "nor is a server whose many threads each wait a moment" {
+test "a server whose many threads each wait a moment isn't busy" {
   after = List.filled_by(200, at => thread(at + 1, 0, waiting_ms: 20, sleeps: 10))
   expect Usage.between([], after, 1000).activity() == :asleep
 }

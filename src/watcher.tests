@@ -134,7 +134,7 @@ test "a job that crowds the accounts is demoted, and the accounts aren't" {
   expect Console.print.calls.size == 2
 }
 
-test "it goes down in steps, and stops at the bottom" {
+test "a job goes down in steps, and stops at the bottom" {
   watch_during(() => run_programs([ffmpeg, gnucash], 10m))
   expect Kernel.lower_thread.calls.map(call => (call.args.thread, call.args.nice))
     == [(20, 5), (20, 10), (20, 15), (20, 19)]
@@ -185,7 +185,7 @@ type EditStart = Int where 50_000 <= it <= 60_000
 type EditLength = Int where 0 <= it < 10_000
 type BytesWritten = Int where 0 <= it <= 12
 
-test "nor does any edit that's over within two intervals" (
+test "no edit of the list that's over within two intervals ends a protection" (
   start: EditStart,
   length: EditLength,
   written: BytesWritten?,
@@ -241,7 +241,7 @@ test "a demotion that has been logged is made, even if the watcher is stopped ju
   expect decisions()[0] == "Lowering ffmpeg (pid 20) from nice 0 to 5" and Kernel.nice.get(20) == 5
 }
 
-test "if the system refuses, the log says so" {
+test "if the system refuses a demotion, the log says so" {
   Kernel.refuses = true
   watch_during(() => run_programs([ffmpeg, gnucash], 1m))
   expect decisions()[1] == "Couldn't finish lowering ffmpeg (pid 20)"
@@ -253,7 +253,7 @@ test "a job that has the machine to itself is left alone, and that's said once" 
   expect decisions() == ["Leaving ffmpeg (pid 20) alone for now"]
 }
 
-test "after a step, it's said again" {
+test "after a step, the log says again that a job is left alone" {
   watch_during(() => {
     var programs: List<Program> = [ffmpeg, Program { pid: 40, name: "qgis", user: 1001 }]
     for (is_crowded, time) in [(false, 1m), (true, 25s), (false, 2m)] {
@@ -271,7 +271,7 @@ test "another user's work counts as contention, and is never judged" {
   expect decisions() == ["Lowering ffmpeg (pid 20) from nice 0 to 5"]
 }
 
-test "only one family is judged if that's asked for" {
+test "with --under, only that process's family is judged" {
   script = Program { pid: 40, name: "bash", is_busy: false }
   programs = [ffmpeg, script, Program { pid: 41, name: "gdalwarp", parent: 40 }]
   settings = Settings { ..usual(), under: Identity { pid: 40, start_time: 0 } }
@@ -300,7 +300,7 @@ test "a command that was seen to start a protected one isn't demoted on its next
 
 type Route = directly | through_a_shell | by_exec
 
-test "however it started it, the next watcher spares just that command, until it's unprotected" {
+test "the next watcher spares just the starter of a protected command, until that's unprotected" {
   shell = Program { pid: 25, name: "sh", parent: 20, is_busy: false }
   family: List<Program> = match each(Route.all) {
     :directly => [ffmpeg, Program { ..payroll, parent: 20 }]
@@ -362,7 +362,7 @@ test "a program that has closed its window is still interactive after a restart"
   expect Kernel.nice == Map.of_pairs([(42, 5)])
 }
 
-test "but none of that passes to another process with the same pid, even after a reboot" {
+test "no saved mark passes to another process with the same pid, even after a reboot" {
   protection.protect(["rival.py", "payroll.py"])
   watch_payroll_start_work()
   has_rebooted = each(false, true)
@@ -601,7 +601,7 @@ test "earlier runs hasten a demotion" {
   expect decisions() == ["Lowering ffmpeg (pid 20) from nice 0 to 5"]
 }
 
-test "but they never bring one about, however crowded it is" {
+test "earlier runs never bring a demotion about, however crowded it is" {
   crowd = [31, 32].map(pid => Program { ..gnucash, pid, user: 0 })
   watch_during(() => {
     run_ffmpeg_five_times()
@@ -617,7 +617,7 @@ test "a second watcher refuses to start" {
   expect run(usual()) fails error.Error { .. }
 }
 
-test "a damaged history or record of processes stops it, and is kept" {
+test "a damaged history or record of processes stops the watcher, and is kept" {
   path = each(history_file, marks_file)
   Fs.files[path] = "\{".bytes
   expect run(usual()) fails error.Error { .. }
@@ -639,7 +639,7 @@ test "what's kept about a process goes when it ends, and an uneventful look writ
   expect Fs.files[marks_file].ends_with("\n")
 }
 
-test "if one of those files can't be written, the other is, and decisions are still printed" {
+test "if the history or the marks can't be saved, the other is, and decisions are still printed" {
   (stuck, other) = each((history_file, marks_file), (marks_file, history_file))
   watch_during(() => {
     var programs: List<Program> = [ffmpeg, gnucash]
@@ -700,7 +700,7 @@ test "however much evidence there is, each step needs three new readings" {
     == [(20, 5), (20, 10)]
 }
 
-test "whatever the disk does, only that job is lowered, and each step's line outlasts a power cut" {
+test "whatever the disk does, only the job is lowered, and each step's line outlasts a power cut" {
   protection.protect(["payroll"])
   simulate(() => watch_short_crowd())
 
@@ -717,7 +717,7 @@ test "whatever the disk does, only that job is lowered, and each step's line out
   }
 }
 
-test "whenever it's killed, and whatever the disk does, a job that it has spared stays spared" {
+test "whenever the watcher is killed, and whatever the disk does, a spared job stays spared" {
   protection.protect(["rival.py", "payroll.py"])
   boot_if_off()
   publish(payroll_py)
@@ -782,7 +782,7 @@ test "a job's session goes down in steps, each on new evidence, and goes back at
   expect Console.print.calls.size == decisions().size
 }
 
-test "a dry run keeps proposing the first of them" {
+test "a dry run keeps proposing a session's first step" {
   settings = Settings { ..with_sessions(), is_dry_run: true }
   watch_with(settings, () => run_programs([work_in_own_session, rival_py], 100s))
   proposal = "Would lower the session of python3 work.py (pid 41), with 1 process, from nice 0 to 5"
@@ -840,7 +840,7 @@ test "whatever holds a session back, it stays as it is, and the log says why onc
   expect has_logged("Leaving the session of python3 work.py (pid 41) alone: {obstacle.words}")
 }
 
-test "it also stays if those that wait are lower, or its value doesn't apply to the job" {
+test "a session stays if those that wait are lower, or its value doesn't apply to the job" {
   var settings = with_sessions()
   var programs: List<Program> = [tiles_sh, work_under_tiles_sh, rival_py]
   match each(0..3) {
@@ -962,7 +962,7 @@ test "a session is put back at the first look that finds it held back, even with
   expect Console.print.calls.size == decisions().size
 }
 
-test "or once nothing in it has been busy for three looks in a row" {
+test "a session is put back once nothing in it has been busy for three looks in a row" {
   watch_sessions(() => {
     var programs = lower_session_of_tiles_sh(1)
     for is_busy in [false, false, true] {
@@ -980,7 +980,7 @@ test "or once nothing in it has been busy for three looks in a row" {
   expect has_logged("back from nice 5 to 0: nothing in it has been busy for three looks.")
 }
 
-test "or if a look fails, since there's no telling what it would have found" {
+test "a session is put back if a look fails, since there's no telling what's in it" {
   watch_sessions(() => {
     var programs = lower_session_of_tiles_sh(1)
     if each(false, true) { Fs.denied = [list_file] } else { Kernel.sockets = none }
@@ -989,7 +989,7 @@ test "or if a look fails, since there's no telling what it would have found" {
   })
 }
 
-test "or if autogroups are turned off" {
+test "a session is put back if autogroups are turned off" {
   watch_sessions(() => {
     var programs = lower_session_of_tiles_sh(1)
     set_autogroups(false)
@@ -998,7 +998,7 @@ test "or if autogroups are turned off" {
   })
 }
 
-test "if the system refuses, it's tried at each look, even once the reason has gone" {
+test "a refused putting back is tried at each look, even once its reason has gone" {
   watch_sessions(() => {
     var programs = lower_session_of_tiles_sh(1)
     Kernel.refuses = true
@@ -1013,7 +1013,7 @@ test "if the system refuses, it's tried at each look, even once the reason has g
   })
 }
 
-test "a value that someone else has set is theirs, and is what a later step goes back to" {
+test "a session's value that someone else has set is theirs, and a later step goes back to it" {
   theirs = each(0, 12)
   watch_sessions(() => {
     var programs = lower_session_of_tiles_sh(1)
@@ -1025,7 +1025,7 @@ test "a value that someone else has set is theirs, and is what a later step goes
   expect times_logged("Leaving the session of python3 work.py (pid 41) at nice {theirs}") == 1
 }
 
-test "and stays theirs if they then set it to the watcher's value" {
+test "a session's value stays someone else's if they then set it to the watcher's" {
   watch_sessions(() => {
     var programs = lower_session_of_tiles_sh(1)
     for nice in [12, 5] {
@@ -1037,7 +1037,7 @@ test "and stays theirs if they then set it to the watcher's value" {
   expect Kernel.session_nice[2] == 5
 }
 
-test "a session that has ended is forgotten, and nothing passes to one that has its pids" {
+test "a session that has ended leaves the record, and nothing passes to one that has its pids" {
   watch_sessions(() => {
     var programs = lower_session_of_tiles_sh(1)
     Kernel.session_nice[3] = 5
@@ -1073,7 +1073,7 @@ fn lower_four_sessions() -> List<u8> {
   Fs.files["/kept"]
 }
 
-test "all of the sessions are put back before it stops, though they have to take turns" {
+test "all of the sessions are put back before the watcher stops, though they have to take turns" {
   _ = lower_four_sessions()
   expect four_values() == [0, 0, 0, 0] and not Fs.files.has(sessions_file)
   expect Kernel.set_session.calls.any(call => call.result == :too_soon)
@@ -1096,7 +1096,7 @@ test "after a kill, the next watcher puts back what's still its own, unless it's
   })
 }
 
-test "even if it can't write the log, or can't go on" {
+test "after a kill, the next watcher puts sessions back even if it can't log, or can't go on" {
   leave_four_lowered()
   if each(false, true) {
     Fs.denied = [log_file]
@@ -1109,7 +1109,7 @@ test "even if it can't write the log, or can't go on" {
   expect four_values() == [0, 0, 0, 12]
 }
 
-test "or has to keep trying, with or without autogroups" {
+test "after a kill, later watchers keep trying to put sessions back, with or without autogroups" {
   leave_four_lowered()
   set_autogroups(each(true, false))
   Kernel.refuses = true
@@ -1123,21 +1123,21 @@ test "or has to keep trying, with or without autogroups" {
   })
 }
 
-test "but not after a reboot, when other sessions have those numbers" {
+test "no session is put back after a reboot, when other sessions have those numbers" {
   leave_four_lowered()
   Fs.files[boot_file] = "e40066bf\n".bytes
   watch_sessions(() => run_programs(four_sessions(), 10s))
   expect four_values() == [5, 5, 5, 12]
 }
 
-test "a damaged record of sessions stops it, and is kept" {
+test "a damaged record of sessions stops the watcher, and is kept" {
   Fs.files[sessions_file] = "\{".bytes
   expect run(usual()) fails error.Error { .. }
   watch_with(Settings { ..usual(), is_dry_run: true }, () => run_programs([ffmpeg], 2s))
   expect Fs.files[sessions_file] == "\{"
 }
 
-test "whenever it's killed, and whatever fails, every session goes back to just what it was" {
+test "whenever the watcher is killed, and whatever fails, every session goes back to what it was" {
   settings = Settings { ..with_sessions(), interval: 1s, patience: 1000 }
   programs = [work_in_own_session, Program { ..work_py, pid: 42, session: 3 }, rival_py]
   Kernel.session_nice[2] = 3
@@ -1206,7 +1206,7 @@ test "a running watcher judges a forgotten command's next run like a first one" 
   expect Kernel.nice == Map.of_pairs([(71, 5)]) and has_logged(" 0 for no earlier runs.")
 }
 
-test "its earlier runs count neither for it nor against it, and the next is learned as usual" {
+test "forgotten runs count neither for a command nor against it, and its next is learned as usual" {
   run = each(`"background"`, `"other"`)
   runs = List.filled(5, run).join(",")
   Fs.files[history_file] = (`{"commands":{"python3.11 tiles.py":{"runs":[` + runs + "]}}}").bytes
@@ -1256,7 +1256,7 @@ test "a forgotten command can be found to be a launcher again, even by the very 
     and Kernel.nice.is_empty()
 }
 
-test "nothing is demoted until the watcher has been able to follow, and then it's as usual" {
+test "nothing is demoted until the watcher has been able to follow a forget" {
   learn_of_encode_and_tiles()
   watch_during(() => {
     run_programs([rival_py], 7s)
@@ -1273,7 +1273,7 @@ test "nothing is demoted until the watcher has been able to follow, and then it'
   expect history_lines() == [encode_launches]
 }
 
-test "whenever it's killed, and whatever the disk does, just what was forgotten stays forgotten" {
+test "whenever the watcher is killed, and whatever fails, just what was forgotten stays forgotten" {
   Fs.files[history_file] = `{"commands":{"a":{},"b":{},"c":{}}}`.bytes
   boot_if_off()
   var forgotten = List<Text>()
@@ -1318,7 +1318,7 @@ fn forget_between(timing: Timing, before: concurrent fn(), after: concurrent fn(
   if timing is not :while_watching { watch_during(after) }
 }
 
-test "a run from before it was forgotten isn't learned, however soon or late it ends" {
+test "a run from before a forget isn't learned, however soon or late it ends" {
   learn_of_encode_and_tiles()
   remaining = each(0s, 1m)
   forget_between(
@@ -1336,7 +1336,7 @@ test "a run from before it was forgotten isn't learned, however soon or late it 
   expect history_lines()[0] == "{encode_name}: background work in 1 of 1 recent run"
 }
 
-test "nor does an interactive program that it launched bring it back, and all of those stay spared" {
+test "what a forgotten run had launched stays spared, and doesn't make it a launcher again" {
   protection.protect(["rival.py", "payroll"])
   shell = Program { pid: 74, name: "sh", parent: 70, is_busy: false }
   child = Program { ..each(gnucash, payroll), pid: 75, parent: 74, is_busy: true }
@@ -1358,7 +1358,7 @@ test "nor does an interactive program that it launched bring it back, and all of
   }
 }
 
-test "nor does the program that it turned into, before it was forgotten or after" {
+test "a program that a forgotten run turns into, before or after, doesn't bring its line back" {
   (before, after) = each(
     (Program { ..gnucash, pid: 70 }, Program { ..gnucash, pid: 70 }),
     (encode_py, Program { ..ffmpeg, pid: 70 }),
@@ -1374,7 +1374,7 @@ test "nor does the program that it turned into, before it was forgotten or after
   expect history_lines() == [viewer_line]
 }
 
-test "but a window that an earlier run only opens afterwards is learned" {
+test "a window that a forgotten run's child only opens afterwards is learned" {
   learn_of_encode_and_tiles()
   helper = Program { ..encode_viewer, has_window: false }
   viewer = Program { ..encode_viewer, pid: each(75, 76) }
@@ -1387,7 +1387,7 @@ test "but a window that an earlier run only opens afterwards is learned" {
   expect history_lines() == [viewer_line, encode_launches, tiles_py_line(2, 2)]
 }
 
-test "and so is a run that an older process begins afterwards, by an exec" {
+test "a run that an older process begins after a forget, by an exec, is learned" {
   learn_of_encode_and_tiles()
   child = Program { pid: 71, name: "nice", parent: 70, is_busy: false }
   forget_between(
@@ -1487,7 +1487,7 @@ test "a command that has been seen with a window isn't demoted on its next run, 
   expect history_lines() == [plot_launches]
 }
 
-test "forgetting it while its window is open lasts, and its next run is demoted" {
+test "forgetting a command while its window is open lasts, and its next run is demoted" {
   protection.protect(["rival.py"])
   forget_between(
     each(Timing.all),
@@ -1504,7 +1504,7 @@ test "forgetting it while its window is open lasts, and its next run is demoted"
   expect Kernel.nice == Map.of_pairs([(71, 5)])
 }
 
-test "but a window that the same run opens afterwards is learned, whatever it was known for" {
+test "a window that a forgotten run itself opens afterwards is learned, whatever it was known for" {
   windowed = Program { ..encode_py, has_window: true }
   earlier: List<Program> = each([encode_py], [encode_py, encode_viewer], [windowed])
   learn_of_encode_and_tiles()
