@@ -1,131 +1,21 @@
 // These tests run the watcher on a simulated office computer that has one CPU.
-import clock { FakeRandom }
 import error
 import io
 import sim
-import system { Disks, FakeDisk, FakeEnv, FakeLog }
-import unix { FakeProcess }
+import unix
 import ./fake_files {
-  Task, autogroups_file, boot_file, forgotten_file, history_file, list_file, log_file, marks_file,
-  sessions_file, write_task,
+  boot_file, forgotten_file, history_file, list_file, log_file, marks_file, sessions_file,
 }
-import ./fake_kernel { FakeKernel, link_to }
+import ./fake_kernel { link_to }
 import ./forgetting
-import ./kernel { Kernel, UnixSocket }
-
-const display = UnixSocket { inode: 10, peer_inode: 11, address: "/tmp/.X11-unix/X0".bytes }
-
-with Kernel = FakeKernel { sockets: [display] },
-  unix.Process = FakeProcess { own_user: 1000 },
-  Env = FakeEnv { vars: Map.of_pairs([("HOME", "/home/clerk")]), arguments: [] },
-  Fs, Disk, Disks, FileInfo, FileControl = FakeDisk.new(),
-  Random = FakeRandom.new(),
-  Log = FakeLog.new()
-
-data Program {
-  pid: Int,
-  name: Text,
-  script: Text? = none,
-  title: Text? = none,  // This takes the place of its arguments, and of the kernel's name for it.
-  start_time: Int = 0,
-  parent: Int = 1,
-  is_busy: Bool = true,
-  has_window: Bool = false,
-  user: Int = 1000,
-  session: Int = 1,
-  has_terminal: Bool = false,  // It's in the background there.
-  cgroups: Text = "0::/",
-  running_ms: Int = 0,
-  waiting_ms: Int = 0,
+import ./kernel { Kernel }
+import ./watching/programs {
+  Program, encode_py, ffmpeg, gnucash, month_py, next_encode_py, next_month_py, next_plot_py,
+  payroll, payroll_py, plot_py, rival_py, second_py, tiles_py, tiles_sh, work_in_own_session,
+  work_py, work_under_tiles_sh,
 }
 
-fn publish(program: Program) {
-  Program { pid, name, .. } = program
-  task = Task {
-    pid,
-    name: (program.title else name).first_bytes(15),
-    state: if program.is_busy { "R" } else { "S" },
-    parent: program.parent,
-    leader: program.session,
-    terminal: if program.has_terminal { 34816 } else { 0 },
-    nice: Kernel.nice.get(pid) else 0,
-    start_time: program.start_time,
-    user: program.user,
-    running_ms: program.running_ms,
-    waiting_ms: program.waiting_ms,
-  }
-
-  for folder in ["/proc/{pid}", "/proc/{pid}/task/{pid}"] {
-    write_task(folder, task)
-    Fs.files["{folder}/cgroup"] = "{program.cgroups}\n".bytes
-  }
-
-  Fs.files["/proc/{pid}/cmdline"] = (program.title else "{name}\0{program.script else ""}").bytes
-  Kernel.session_of[pid] = program.session
-  session_nice = Kernel.session_nice.get_or_insert(program.session, 0)
-  Fs.files["/proc/{pid}/autogroup"] = "/autogroup-{program.session} nice {session_nice}\n".bytes
-  Fs.files["/proc/{pid}/fd/3"] = []
-  Kernel.links["{pid}/exe"] = link_to("/usr/bin/{name}")
-  Kernel.links["{pid}/fd/3"] = link_to(if program.has_window { "socket:[11]" } else { "/dev/null" })
-}
-
-// Runs just these programs for a while. The busy ones share the CPU equally.
-fn run_programs(take programs: List<Program>, time: Duration) {
-  for name in io.list_names("/proc") {
-    if name != "sys" { io.remove_tree("/proc/{name}") }
-  }
-
-  continue_programs(edit programs, time)
-}
-
-fn continue_programs(edit programs: List<Program>, time: Duration) {
-  share = 1000 / max(programs.count(program => program.is_busy), 1)
-  for _ in 0..time.seconds() {
-    for edit program in programs {
-      if program.is_busy {
-        program.running_ms += share
-        program.waiting_ms += 1000 - share
-      }
-
-      publish(program)
-    }
-
-    _ = tasks.sleep(1s)
-  }
-}
-
-fn usual() -> Settings {
-  Settings {
-    interval: 5s,
-    patience: 60_000,
-    under: none,
-    is_dry_run: false,
-    zone: zone.local("UTC0"),
-  }
-}
-
-fn watch_during(story: concurrent fn()) { watch_with(usual(), story) }
-
-fn boot_if_off() {
-  if not Fs.files.has(boot_file) { Fs.files[boot_file] = "7a363577\n".bytes }
-}
-
-fn watch_with(settings: Settings, story: concurrent fn()) {
-  boot_if_off()
-  tasks.cancel_when(() => {
-    _ = tasks.sleep(500ms)
-    run(settings)
-  }, story)
-}
-
-// The decisions in the log, without their times or their reasons.
-fn decisions() -> List<Text> {
-  log = (Fs.files.get(log_file) else return []).utf8_lossy()
-  log.lines().map(line => copy line["2027-03-01 09:00:00 ".size..].cut(':').0)
-}
-
-const ffmpeg = Program { pid: 20, name: "ffmpeg" }
-const gnucash = Program { pid: 30, name: "gnucash", has_window: true }
+with watcher
 
 test "a job that crowds the accounts is demoted, and the accounts aren't" {
   watch_during(() => run_programs([ffmpeg, gnucash], 1m))
@@ -286,8 +176,6 @@ test "a launcher is remembered by the next watcher" {
   expect decisions() == ["Leaving ffmpeg (pid 21) alone", "Leaving gnucash (pid 30) alone"]
 }
 
-const payroll = Program { pid: 40, name: "payroll", is_busy: false }
-
 test "a command that was seen to start a protected one isn't demoted on its next run" {
   protection.protect(["payroll"])
   watch_during(() => {
@@ -323,12 +211,6 @@ test "the next watcher spares just the starter of a protected command, until tha
   watch_during(() => run_programs(next_runs, 80s))
   expect Kernel.nice.has(21)
 }
-
-const payroll_py = Program { ..payroll, name: "python3", script: "payroll.py" }
-const work_py = Program { pid: 41, name: "python3", script: "work.py" }
-const rival_py = Program { pid: 60, name: "python3", script: "rival.py" }
-
-fn has_logged(words: Str) -> Bool { (Fs.files.get(log_file) else []).contains(words) }
 
 fn watch_payroll_start_work() {
   watch_during(() => {
@@ -396,6 +278,7 @@ test "protecting a command covers what it has already left running, and not its 
 
 // With so few of each, processes often last from one look to the next, and lose their parents.
 type FewPids = Int where 2 <= it <= 6
+
 type Name = payroll | melt | make
 data Drawn { pid: FewPids, parent: FewPids?, name: Name, has_window: Bool, is_own: Bool }
 type Glimpse = List<Drawn> where it.size <= 6
@@ -425,29 +308,11 @@ fn show(glimpses: [Glimpse]) {
   for glimpse in glimpses { show_programs(programs_in(glimpse)) }
 }
 
-fn show_programs(programs: List<Program>) {
-  looks = Kernel.unix_sockets.calls.size
-  run_programs(programs, 0s)
-  for program in programs { publish(program) }
-  while Kernel.unix_sockets.calls.size == looks { _ = tasks.sleep(250ms) }
-  _ = tasks.sleep(250ms)
-}
-
 // Closes their windows and makes them all busy, for long enough to be judged.
 fn set_to_work(glimpse: Glimpse) {
   var programs =
     programs_in(glimpse).map(idle => Program { ..idle, is_busy: true, has_window: false })
   continue_programs(edit programs, 5s)
-}
-
-fn reasons_to_spare() -> List<Text> {
-  log = (Fs.files.get(log_file) else []).utf8_lossy()
-  reasons = log.lines().filter(line => line.contains(" alone: "))
-  reasons.map(line => copy line["2027-03-01 09:00:00 ".size..]).sorted()
-}
-
-fn watch_hastily(story: concurrent fn()) {
-  watch_with(Settings { ..usual(), interval: 1s, patience: 1000, is_dry_run: true }, story)
 }
 
 test "whatever it has seen, a restart changes nobody's reason to be left alone" (
@@ -474,22 +339,8 @@ test "whatever it has seen, a restart changes nobody's reason to be left alone" 
   expect reasons_to_spare() == unbroken
 }
 
-fn set_autogroups(are_on: Bool) {
-  Fs.files[autogroups_file] = [if are_on { '1' } else { '0' }, '\n']
-}
-
-// `has_cpu` is whether its parent hands the CPU controller down to it.
-fn make_cgroup(path: Str, has_cpu: Bool) {
-  controllers = if has_cpu { "cpuset cpu pids\n" } else { "cpuset pids\n" }
-  Fs.files["/sys/fs/cgroup/cgroup.controllers"] = "cpuset cpu io memory pids\n".bytes
-  Fs.files["/sys/fs/cgroup{path}/cgroup.controllers"] = controllers.bytes
-  Fs.files["/sys/fs/cgroup{path}/cgroup.type"] = "domain\n".bytes
-}
-
 const would_not_help =
   "lowering it wouldn't help since those that wait are in another scheduling group"
-
-fn lines_about_work() -> List<Text> { decisions().filter(line => line.contains("work.py")) }
 
 test "a job in a session of its own is left alone while autogroups are on, and that's said once" {
   protection.protect(["rival.py"])
@@ -741,28 +592,6 @@ test "whenever the watcher is killed, and whatever the disk does, a spared job s
   expect Kernel.nice.is_empty()
 }
 
-const tiles_sh = Program { pid: 40, name: "sh", script: "tiles.sh", is_busy: false, session: 2 }
-const work_in_own_session = Program { ..work_py, session: 2 }
-const work_under_tiles_sh = Program { ..work_in_own_session, parent: 40 }
-const second_py = Program { ..work_in_own_session, pid: 42, script: "second.py" }
-
-fn with_sessions() -> Settings {
-  protection.protect(["rival.py"])
-  set_autogroups(true)
-  Settings { ..usual(), lowers_sessions: true }
-}
-
-fn watch_sessions(story: concurrent fn()) { watch_with(with_sessions(), story) }
-
-// The changes that were made, as each session's number and its new value.
-fn changes() -> List<(Int, Int)> {
-  Kernel.set_session.calls.filter_map(call => {
-    if call.result == :done { (call.args.session, Int(call.args.to)) } else { none }
-  })
-}
-
-fn times_logged(words: Str) -> Int { (Fs.files.get(log_file) else []).utf8_lossy().count(words) }
-
 test "a job's session goes down in steps, each on new evidence, and goes back at the end" {
   sim.set_max_delay(0ms)  // The times in the log are exact.
   watch_sessions(() => {
@@ -915,19 +744,6 @@ fn lower_session_of_tiles_sh(steps: Int) -> List<Program> {
   var programs: List<Program> = [tiles_sh, work_under_tiles_sh, rival_py]
   while changes().size < steps { continue_programs(edit programs, 1s) }
   programs
-}
-
-// Goes on until the watcher has finished its next look.
-fn continue_for_a_look(edit programs: List<Program>) {
-  looks = Kernel.unix_sockets.calls.size
-  while Kernel.unix_sockets.calls.size == looks { continue_programs(edit programs, 1s) }
-  continue_programs(edit programs, 1s)
-}
-
-fn end(pid: Int, edit programs: List<Program>) {
-  programs.retain(program => program.pid != pid)
-  io.remove_tree("/proc/{pid}")
-  _ = Kernel.session_of.swap_remove(pid)
 }
 
 table Arrival | words: Str {
@@ -1167,9 +983,6 @@ test "whenever the watcher is killed, and whatever fails, every session goes bac
   expect Kernel.nice.is_empty()
 }
 
-const encode_py = Program { pid: 70, name: "python3.11", script: "encode.py" }
-const next_encode_py = Program { ..encode_py, pid: 71 }
-const tiles_py = Program { pid: 80, name: "python3.11", script: "tiles.py" }
 const encode_name = "python3.11 encode.py"
 const viewer_line = "gnucash: launches interactive programs"
 const encode_launches = "python3.11 encode.py: launches interactive programs"
@@ -1177,12 +990,6 @@ const encode_launches = "python3.11 encode.py: launches interactive programs"
 fn tiles_py_line(background: Int, runs: Int) -> Text {
   "python3.11 tiles.py: background work in {background} of "
     + runs.with_noun("recent run", "recent runs")
-}
-
-// What `history` shows.
-fn history_lines() -> List<Text> {
-  learned = forgetting.load_history()
-  learned.commands.keys().sorted().map(command => explain.reputation(command, learned.of(command)))
 }
 
 fn learn_of_encode_and_tiles() {
@@ -1464,8 +1271,6 @@ test "whatever it has seen, a command stays forgotten while nothing new happens"
   }
 }
 
-const plot_py = Program { pid: 90, name: "python3.11", script: "plot.py" }
-const next_plot_py = Program { ..plot_py, pid: 91 }
 const plot_window = Program { ..plot_py, is_busy: false, has_window: true }
 const plot_name = "python3.11 plot.py"
 const plot_launches = "python3.11 plot.py: launches interactive programs"
@@ -1556,8 +1361,6 @@ test "a slash after a script's name makes no difference to the history, or to pr
   expect Kernel.nice.is_empty()
 }
 
-const month_py = Program { pid: 70, name: "python3.11", script: "month.py" }
-const next_month_py = Program { ..month_py, pid: 71 }
 const month_name = "python3.11 month.py"
 
 test "a command that reaches a protected one through a script is spared, until that's unprotected" {
@@ -1587,6 +1390,7 @@ test "a command that reaches a protected one through a script is spared, until t
 
 // How one stage of a chain leads to the next.
 type Handover = execs | starts | starts_and_ends
+
 type Chain = List<Handover> where 1 <= it.size <= 4
 
 // What each look finds as stage0 leads to payroll. It begins below another user's process, and a
