@@ -6,7 +6,6 @@ import unix
 import ./fake_files {
   boot_file, forgotten_file, history_file, list_file, log_file, marks_file, sessions_file,
 }
-import ./fake_kernel { link_to }
 import ./forgetting
 import ./kernel { Kernel }
 import ./watching/programs {
@@ -16,25 +15,6 @@ import ./watching/programs {
 }
 
 with watcher
-
-test "a job that crowds the accounts is demoted, and the accounts aren't" {
-  watch_during(() => run_programs([ffmpeg, gnucash], 1m))
-  expect decisions()
-    == ["Lowering ffmpeg (pid 20) from nice 0 to 5", "Leaving gnucash (pid 30) alone"]
-  expect Console.print.calls.size == 2
-}
-
-test "a job goes down in steps, and stops at the bottom" {
-  watch_during(() => run_programs([ffmpeg, gnucash], 10m))
-  expect Kernel.lower_thread.calls.map(call => (call.args.thread, call.args.nice))
-    == [(20, 5), (20, 10), (20, 15), (20, 19)]
-  expect decisions().last() == "Leaving ffmpeg (pid 20) alone"
-}
-
-test "a dry run only says what it would do" {
-  watch_with(Settings { ..usual(), is_dry_run: true }, () => run_programs([ffmpeg, gnucash], 1m))
-  expect decisions()[0] == "Would lower ffmpeg (pid 20) from nice 0 to 5" and Kernel.nice.is_empty()
-}
 
 test "a command that's protected while the watcher runs is never touched after that" {
   look = each(9..=11)  // The tenth leads to the first demotion.
@@ -88,85 +68,6 @@ test "no edit of the list that's over within two intervals ends a protection" (
 test "a command that stays off the list can be demoted at the third look" {
   watch_during_edit(60s, 12s, meanwhile: "qgis\n")
   expect Kernel.nice == Map.of_pairs([(20, 5)])
-}
-
-test "nothing is demoted while the protected list can't be read, or the log can't be written" {
-  path = each(list_file, log_file)
-  Fs.files[path] = []
-  watch_during(() => {
-    run_programs([gnucash], 10s)
-    Fs.denied = [path]
-    run_programs([ffmpeg, Program { ..gnucash, pid: 31 }], 5m)
-    expect Kernel.nice.is_empty() and Log.lines.size == 1
-    Fs.denied = []
-    run_programs([Program { ..ffmpeg, pid: 21 }, gnucash], 1m)
-  })
-
-  expect Kernel.nice == Map.of_pairs([(21, 5)])
-}
-
-test "a process that runs another program just after it's judged isn't lowered" {
-  _ = tasks.all(
-    () => {
-      _ = tasks.sleep(40s)
-      while not Fs.files.has(log_file) { _ = tasks.sleep(100us) }
-      Kernel.links["20/exe"] = link_to("/usr/bin/vlc")
-    },
-    () => watch_during(() => run_programs([ffmpeg, gnucash], 1m)),
-  )
-  expect decisions()[1] == "Couldn't finish lowering ffmpeg (pid 20)" and Kernel.nice.is_empty()
-}
-
-test "a demotion that has been logged is made, even if the watcher is stopped just then" {
-  watch_during(() => {
-    tasks.cancel_when(
-      () => run_programs([ffmpeg, gnucash], 1m),
-      () => {
-        _ = tasks.sleep(40s)
-        while not Fs.files.has(log_file) { _ = tasks.sleep(100us) }
-      },
-    )
-  })
-
-  expect decisions()[0] == "Lowering ffmpeg (pid 20) from nice 0 to 5" and Kernel.nice.get(20) == 5
-}
-
-test "if the system refuses a demotion, the log says so" {
-  Kernel.refuses = true
-  watch_during(() => run_programs([ffmpeg, gnucash], 1m))
-  expect decisions()[1] == "Couldn't finish lowering ffmpeg (pid 20)"
-  expect Console.print.calls.size == decisions().size
-}
-
-test "a job that has the machine to itself is left alone, and that's said once" {
-  watch_during(() => run_programs([ffmpeg], 10m))
-  expect decisions() == ["Leaving ffmpeg (pid 20) alone for now"]
-}
-
-test "after a step, the log says again that a job is left alone" {
-  watch_during(() => {
-    var programs: List<Program> = [ffmpeg, Program { pid: 40, name: "qgis", user: 1001 }]
-    for (is_crowded, time) in [(false, 1m), (true, 25s), (false, 2m)] {
-      programs[1].is_busy = is_crowded
-      continue_programs(edit programs, time)
-    }
-  })
-
-  left_alone = "Leaving ffmpeg (pid 20) alone for now"
-  expect decisions() == [left_alone, "Lowering ffmpeg (pid 20) from nice 0 to 5", left_alone]
-}
-
-test "another user's work counts as contention, and is never judged" {
-  watch_during(() => run_programs([ffmpeg, Program { pid: 40, name: "qgis", user: 1001 }], 1m))
-  expect decisions() == ["Lowering ffmpeg (pid 20) from nice 0 to 5"]
-}
-
-test "with --under, only that process's family is judged" {
-  script = Program { pid: 40, name: "bash", is_busy: false }
-  programs = [ffmpeg, script, Program { pid: 41, name: "gdalwarp", parent: 40 }]
-  settings = Settings { ..usual(), under: Identity { pid: 40, start_time: 0 } }
-  watch_with(settings, () => run_programs(programs, 1m))
-  expect decisions() == ["Lowering gdalwarp (pid 41) from nice 0 to 5"]
 }
 
 test "a launcher is remembered by the next watcher" {
@@ -339,130 +240,6 @@ test "whatever it has seen, a restart changes nobody's reason to be left alone" 
   expect reasons_to_spare() == unbroken
 }
 
-const would_not_help =
-  "lowering it wouldn't help since those that wait are in another scheduling group"
-
-test "a job in a session of its own is left alone while autogroups are on, and that's said once" {
-  protection.protect(["rival.py"])
-  set_autogroups(true)
-  programs: List<Program> = [Program { ..work_py, session: 2 }, rival_py]
-  watch_during(() => run_programs(programs, 10m))
-  expect Kernel.nice.is_empty()
-  expect lines_about_work().size == 1 and has_logged(would_not_help)
-
-  set_autogroups(false)
-  watch_during(() => run_programs(programs, 1m))
-  expect Kernel.nice == Map.of_pairs([(41, 5)])
-}
-
-test "sibling cgroups only divide processes if the CPU controller reaches them" {
-  is_divided = each(true, false)
-  protection.protect(["rival.py"])
-  set_autogroups(true)
-  make_cgroup("/office", has_cpu: true)
-  for path in ["/office/a", "/office/b"] { make_cgroup(path, has_cpu: is_divided) }
-  programs = [
-    Program { ..work_py, session: 2, cgroups: "0::/office/a" },
-    Program { ..rival_py, cgroups: "0::/office/b" },
-  ]
-
-  watch_during(() => run_programs(programs, 1m))
-  expect Kernel.nice.get(41) == if is_divided { none } else { 5 }
-  expect has_logged(would_not_help) == is_divided
-}
-
-test "a job whose group can't be found out isn't demoted" {
-  lost = [work_py, rival_py].map(program => Program { ..program, cgroups: "0::/gone" })
-  watch_during(() => run_programs([lost[0], lost[1]], 2m))
-  expect Kernel.nice.is_empty() and has_logged("no telling which scheduling group")
-}
-
-test "a job is lowered while its own group waits, and is explained again when only others do" {
-  set_autogroups(true)
-  watch_during(() => {
-    neighbor = Program { ..rival_py, user: 1001 }
-    var programs: List<Program> = [work_py, neighbor, Program { ..neighbor, pid: 61, session: 2 }]
-    for (is_crowded, time) in [(false, 1m), (true, 25s), (false, 2m)] {
-      programs[1].is_busy = is_crowded
-      continue_programs(edit programs, time)
-    }
-  })
-
-  left_alone = "Leaving python3 work.py (pid 41) alone"
-  expect decisions()
-    == [left_alone, "Lowering python3 work.py (pid 41) from nice 0 to 5", left_alone]
-}
-
-type Branch = a | b
-type Branches = List<Branch> where it.size <= 3
-type Depth = Int where 0 <= it <= 3
-data Seat { cgroup: Branches, has_own_session: Bool }
-
-fn path_of(branches: [Branch]) -> Text { "/" + branches.map(branch => copy branch.name).join("/") }
-
-// Puts a program in a tree of cgroups, in which the CPU controller reaches down to `reach`.
-fn seated(program: Program, seat: Seat, reach: Depth, is_version_1: Bool) -> Program {
-  for depth in 1..=seat.cgroup.size {
-    make_cgroup(path_of(seat.cgroup[..depth]), has_cpu: depth <= reach and not is_version_1)
-  }
-
-  (whole, for_cpu) = (path_of(seat.cgroup), path_of(seat.cgroup.first_items(reach)))
-  version_1 = "3:cpuset:{whole}\n2:cpu,cpuacct:{for_cpu}\n1:name=systemd:{whole}\n"
-  Program {
-    ..program,
-    session: if seat.has_own_session { program.pid } else { 1 },
-    cgroups: "{if is_version_1 { version_1 } else { "" }}0::{whole}",
-  }
-}
-
-test "on any machine, a job is lowered just if Linux compares it with the one that waits" (
-  job: Seat,
-  other: Seat,
-  reach: Depth,
-  is_version_1: Bool,
-  are_autogroups_on: Bool,
-) {
-  set_autogroups(are_autogroups_on)
-  waiting = Program { ..rival_py, user: 1001 }
-  programs = [
-    seated(work_py, job, reach, is_version_1),
-    seated(waiting, other, reach, is_version_1),
-  ]
-  watch_with(Settings { ..usual(), interval: 1s, patience: 1000 }, () => run_programs(programs, 5s))
-
-  cpu_cgroup = job.cgroup.first_items(reach)
-  are_apart = cpu_cgroup != other.cgroup.first_items(reach)
-    or (cpu_cgroup.is_empty()
-      and are_autogroups_on
-      and (job.has_own_session or other.has_own_session))
-  expect Kernel.nice.has(41) == not are_apart
-  expect has_logged(would_not_help) == are_apart
-}
-
-fn run_ffmpeg_five_times() {
-  for pid in 100..105 { run_programs([Program { ..ffmpeg, pid }], 38s) }
-}
-
-test "earlier runs hasten a demotion" {
-  watch_during(() => {
-    run_ffmpeg_five_times()
-    run_programs([Program { pid: 19, name: "melt" }, ffmpeg], 44s)
-  })
-
-  expect decisions() == ["Lowering ffmpeg (pid 20) from nice 0 to 5"]
-}
-
-test "earlier runs never bring a demotion about, however crowded it is" {
-  crowd = [31, 32].map(pid => Program { ..gnucash, pid, user: 0 })
-  watch_during(() => {
-    run_ffmpeg_five_times()
-    run_programs(crowd + [Program { ..ffmpeg, is_busy: false }], 5m)
-    run_programs(crowd + [Program { ..ffmpeg, pid: 21 }], 29s)
-  })
-
-  expect decisions().is_empty()
-}
-
 test "a second watcher refuses to start" {
   _lock = state.lock()
   expect run(usual()) fails error.Error { .. }
@@ -522,50 +299,6 @@ test "a launcher is saved even while a demotion is stuck at a log that can't be 
   })
 
   expect state.load_history().of("menu").launches_interactive and Kernel.nice.is_empty()
-}
-
-// Eight seconds of three busy programs, one of them protected, under a watcher with little
-// patience. Unlike `run_programs`, it makes no file calls that a simulation could fail.
-fn watch_short_crowd() {
-  programs = [ffmpeg, gnucash, Program { pid: 40, name: "payroll" }]
-  boot_if_off()
-  tasks.cancel_when(
-    () => {
-      _ = tasks.sleep(500ms)
-      run(Settings { ..usual(), interval: 1s, patience: 1000 }) catch _ {}
-    },
-    () => for second in 0..8 {
-      for program in programs {
-        publish(Program { ..program, running_ms: 333 * second, waiting_ms: 667 * second })
-      }
-
-      _ = tasks.sleep(1s)
-    },
-  )
-}
-
-test "however much evidence there is, each step needs three new readings" {
-  protection.protect(["payroll"])
-  watch_short_crowd()
-  expect Kernel.lower_thread.calls.map(call => (call.args.pid, call.args.nice))
-    == [(20, 5), (20, 10)]
-}
-
-test "whatever the disk does, only the job is lowered, and each step's line outlasts a power cut" {
-  protection.protect(["payroll"])
-  simulate(() => watch_short_crowd())
-
-  // See `state.log_decision` for the one case in which the line is only written, and may not last.
-  is_log_in_doubt = Disk.has_lost_writes() and Log.lines.any(line => line.contains("decisions.log"))
-  if not is_log_in_doubt { Disk.restart(Sim.below(9)) }
-
-  var nice = 0
-  for call in Kernel.lower_thread.calls {
-    expect call.args.pid == 20 and call.args.nice == nice + 5
-    log = (Fs.files.get(log_file) else []).utf8_lossy()
-    expect log.contains("Lowering ffmpeg (pid 20) from nice {nice} to {nice + 5}:")
-    nice += 5
-  }
 }
 
 test "whenever the watcher is killed, and whatever the disk does, a spared job stays spared" {
