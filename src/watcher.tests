@@ -8,110 +8,15 @@ import ./fake_files {
 }
 import ./forgetting
 import ./kernel { Kernel }
+import ./watching/drawn {
+  Chain, Glimpse, Glimpses, looks_at, set_to_work, show, starters_of_payroll,
+}
 import ./watching/programs {
-  Program, encode_py, ffmpeg, gnucash, month_py, next_encode_py, next_month_py, next_plot_py,
-  payroll, payroll_py, plot_py, rival_py, second_py, tiles_py, tiles_sh, work_in_own_session,
-  work_py, work_under_tiles_sh,
+  Program, encode_py, ffmpeg, gnucash, next_encode_py, payroll, payroll_py, rival_py, second_py,
+  tiles_py, tiles_sh, work_in_own_session, work_py, work_under_tiles_sh,
 }
 
 with watcher
-
-test "a command that's protected while the watcher runs is never touched after that" {
-  look = each(9..=11)  // The tenth leads to the first demotion.
-  var steps_before = 0
-  _ = tasks.all(
-    () => {
-      _ = tasks.sleep(40s)
-      while Kernel.unix_sockets.calls.size < look { _ = tasks.sleep(1ms) }
-      protection.protect(["ffmpeg"])
-      steps_before = Kernel.lower_thread.calls.size
-    },
-    () => watch_during(() => run_programs([ffmpeg, gnucash], 3m)),
-  )
-  expect Kernel.lower_thread.calls.size == steps_before
-}
-
-// Protects a busy job, and after a while leaves the list as `meanwhile` for the time of an edit.
-fn watch_during_edit(start: Duration, length: Duration, meanwhile: Str?) {
-  protection.protect(["qgis", "ffmpeg"])
-  _ = tasks.all(
-    () => {
-      _ = tasks.sleep(start)
-      _ = Fs.files.swap_remove(list_file)
-      if meanwhile is some(text) { Fs.files[list_file] = text.bytes }
-      _ = tasks.sleep(length)
-      Fs.files[list_file] = "qgis\nffmpeg\nmelt\n".bytes
-    },
-    () => watch_during(() => run_programs([ffmpeg, gnucash], 80s)),
-  )
-}
-
-test "a look that falls while an editor is saving the list doesn't end a protection" {
-  watch_during_edit(60s, 2s, meanwhile: none)
-  expect Kernel.nice.is_empty()
-}
-
-type EditStart = Int where 50_000 <= it <= 60_000
-type EditLength = Int where 0 <= it < 10_000
-type BytesWritten = Int where 0 <= it <= 12
-
-test "no edit of the list that's over within two intervals ends a protection" (
-  start: EditStart,
-  length: EditLength,
-  written: BytesWritten?,
-) {
-  meanwhile = written.map(size => "qgis\nffmpeg\n".first_bytes(size))
-  watch_during_edit(Duration.from_ms(start), Duration.from_ms(length), meanwhile)
-  expect Kernel.nice.is_empty()
-}
-
-test "a command that stays off the list can be demoted at the third look" {
-  watch_during_edit(60s, 12s, meanwhile: "qgis\n")
-  expect Kernel.nice == Map.of_pairs([(20, 5)])
-}
-
-test "a launcher is remembered by the next watcher" {
-  viewer = Program { ..gnucash, parent: 20, is_busy: false }
-  watch_during(() => run_programs([ffmpeg, viewer], 10s))
-  watch_during(() => run_programs([Program { ..ffmpeg, pid: 21 }, gnucash], 5m))
-  expect decisions() == ["Leaving ffmpeg (pid 21) alone", "Leaving gnucash (pid 30) alone"]
-}
-
-test "a command that was seen to start a protected one isn't demoted on its next run" {
-  protection.protect(["payroll"])
-  watch_during(() => {
-    run_programs([ffmpeg, Program { ..payroll, parent: 20 }], 10s)
-    run_programs([Program { ..ffmpeg, pid: 21 }, gnucash], 1m)
-  })
-
-  expect Kernel.nice.is_empty()
-}
-
-type Route = directly | through_a_shell | by_exec
-
-test "the next watcher spares just the starter of a protected command, until that's unprotected" {
-  shell = Program { pid: 25, name: "sh", parent: 20, is_busy: false }
-  family: List<Program> = match each(Route.all) {
-    :directly => [ffmpeg, Program { ..payroll, parent: 20 }]
-    :through_a_shell => [ffmpeg, shell, Program { ..payroll, parent: 25 }]
-    :by_exec => [Program { ..payroll, pid: 20 }]
-  }
-
-  sibling = Program { pid: 50, name: "melt", parent: 20 }
-  protection.protect(["payroll"])
-  watch_during(() => {
-    run_programs([ffmpeg], 10s)
-    run_programs(family + [sibling], 10s)
-  })
-
-  next_runs = [Program { ..ffmpeg, pid: 21 }, Program { pid: 51, name: "melt" }, gnucash]
-  watch_during(() => run_programs(next_runs, 80s))
-  expect Kernel.nice.keys() == [51]
-
-  protection.unprotect("payroll")
-  watch_during(() => run_programs(next_runs, 80s))
-  expect Kernel.nice.has(21)
-}
 
 fn watch_payroll_start_work() {
   watch_during(() => {
@@ -153,67 +58,6 @@ test "no saved mark passes to another process with the same pid, even after a re
   unrelated = Program { ..work_py, start_time: if has_rebooted { 0 } else { 900 } }
   watch_during(() => run_programs([unrelated, rival_py], 1m))
   expect Kernel.nice == Map.of_pairs([(41, 5)])
-}
-
-test "protecting a command covers what it has already left running, and not its siblings" {
-  protection.protect(["rival.py"])
-  office = Program { pid: 30, name: "office", is_busy: false }
-  sibling = Program { pid: 50, name: "melt", parent: 30 }
-  watch_during(() => {
-    family = [office, Program { ..payroll_py, parent: 30 }, Program { ..work_py, parent: 40 }]
-    run_programs(family + [sibling, rival_py], 3s)
-    run_programs([office, work_py, sibling, rival_py], 5s)
-  })
-
-  watch_during(() => {
-    run_programs([office, work_py, sibling, rival_py], 10s)
-    protection.protect(["payroll.py"])
-    run_programs(
-      [office, work_py, Program { pid: 42, name: "gzip", parent: 41 }, sibling, rival_py],
-      3m,
-    )
-  })
-
-  expect Kernel.nice.keys() == [50]
-}
-
-// With so few of each, processes often last from one look to the next, and lose their parents.
-type FewPids = Int where 2 <= it <= 6
-
-type Name = payroll | melt | make
-data Drawn { pid: FewPids, parent: FewPids?, name: Name, has_window: Bool, is_own: Bool }
-type Glimpse = List<Drawn> where it.size <= 6
-type Glimpses = List<Glimpse> where it.size <= 3
-
-fn programs_in(glimpse: Glimpse) -> List<Program> {
-  Map
-    .of(
-      glimpse,
-      drawn => (
-        drawn.pid,
-        Program {
-          pid: drawn.pid,
-          name: drawn.name.name,
-          parent: drawn.parent else 1,
-          is_busy: false,
-          has_window: drawn.has_window,
-          user: if drawn.is_own { 1000 } else { 0 },
-        },
-      ),
-    )
-    .values()
-}
-
-// Shows each of these to one look of the watcher.
-fn show(glimpses: [Glimpse]) {
-  for glimpse in glimpses { show_programs(programs_in(glimpse)) }
-}
-
-// Closes their windows and makes them all busy, for long enough to be judged.
-fn set_to_work(glimpse: Glimpse) {
-  var programs =
-    programs_in(glimpse).map(idle => Program { ..idle, is_busy: true, has_window: false })
-  continue_programs(edit programs, 5s)
 }
 
 test "whatever it has seen, a restart changes nobody's reason to be left alone" (
@@ -1004,26 +848,7 @@ test "whatever it has seen, a command stays forgotten while nothing new happens"
   }
 }
 
-const plot_window = Program { ..plot_py, is_busy: false, has_window: true }
 const plot_name = "python3.11 plot.py"
-const plot_launches = "python3.11 plot.py: launches interactive programs"
-
-test "a command that has been seen with a window isn't demoted on its next run, nor is its session" {
-  (is_restarted, has_own_session) = (each(false, true), each(false, true))
-  protection.protect(["rival.py"])
-  settings = if has_own_session { with_sessions() } else { usual() }
-  long_run = [Program { ..next_plot_py, session: if has_own_session { 2 } else { 1 } }, rival_py]
-  watch_with(settings, () => {
-    run_programs([plot_py], 5s)
-    run_programs([plot_window], 5s)
-    if not is_restarted { run_programs(long_run, 2m) }
-  })
-
-  if is_restarted { watch_with(settings, () => run_programs(long_run, 2m)) }
-  expect Kernel.nice.is_empty() and changes().is_empty()
-  expect has_logged("plot.py (pid 91) alone: it's known to launch interactive programs")
-  expect history_lines() == [plot_launches]
-}
 
 test "forgetting a command while its window is open lasts, and its next run is demoted" {
   protection.protect(["rival.py"])
@@ -1057,117 +882,6 @@ test "a window that a forgotten run itself opens afterwards is learned, whatever
   )
 
   expect history_lines().has(encode_launches)
-}
-
-test "a protected command that sets its title is left alone, and so is what it starts" {
-  protection.protect(["rival.py", "npm", "payroll.pl"])
-  programs = [
-    Program { pid: 40, name: "node", title: "npm run payroll", is_busy: false },
-    Program { pid: 41, name: "node", script: "pay.js", parent: 40 },
-    Program { pid: 42, name: "perl", title: "payroll.pl: March" },
-    Program { pid: 43, name: "perl", title: "tiles for payroll.pl" },
-    rival_py,
-  ]
-
-  watch_during(() => {
-    run_programs(programs, 2m)
-    run_programs([], 10s)
-  })
-
-  expect Kernel.nice.keys() == [43] and has_logged("Lowering perl (pid 43)")
-  expect not has_logged("tiles") and not Fs.files[history_file].contains("tiles")
-}
-
-test "a slash after a script's name makes no difference to the history, or to protection" {
-  protection.protect(["rival.py"])
-  spellings = ["payroll", "payroll/", "./payroll//"]
-  runs =
-    List.filled_by(3, at => Program { pid: 70 + at, name: "python3.11", script: spellings[at] })
-  watch_during(() => {
-    for its_run in runs { run_programs([its_run], 38s) }
-    run_programs([], 10s)
-    expect history_lines() == ["python3.11 payroll: background work in 3 of 3 recent runs"]
-    protection.protect(["payroll"])
-    run_programs(runs + [rival_py], 2m)
-  })
-
-  expect Kernel.nice.is_empty()
-}
-
-const month_name = "python3.11 month.py"
-
-test "a command that reaches a protected one through a script is spared, until that's unprotected" {
-  protection.protect(["rival.py", "payroll.py"])
-  is_exec = each(true, false)
-  finish = Program { pid: if is_exec { 70 } else { 74 }, name: "dash", script: "finish.sh" }
-  watch_during(() => {
-    run_programs([month_py], 5s)
-    if not is_exec {
-      run_programs([month_py, Program { ..finish, parent: 70 }], 5s)
-    }
-
-    run_programs([finish], 5s)
-    run_programs([finish, Program { ..payroll_py, parent: finish.pid }], 5s)
-    expect history_lines() == ["dash finish.sh", month_name].map(name => {
-      "{name}: no earlier runs; has started payroll.py"
-    })
-
-    run_programs([next_month_py, rival_py], 2m)
-    expect Kernel.nice.is_empty()
-    protection.unprotect("payroll.py")
-    run_programs([Program { ..month_py, pid: 72 }, rival_py], 70s)
-  })
-
-  expect Kernel.nice == Map.of_pairs([(72, 5)])
-}
-
-// How one stage of a chain leads to the next.
-type Handover = execs | starts | starts_and_ends
-
-type Chain = List<Handover> where 1 <= it.size <= 4
-
-// What each look finds as stage0 leads to payroll. It begins below another user's process, and a
-// stage that starts the next also starts a bystander.
-fn looks_at(chain: Chain) -> List<List<Program>> {
-  var current = Program { pid: 10, name: "stage0", parent: 9, is_busy: false }
-  var others: List<Program> = [Program { pid: 9, name: "cron", is_busy: false, user: 0 }]
-  var looks: List<List<Program>> = [others + [current]]
-  for at, handover in chain {
-    name: Text = if at + 1 == chain.size { "payroll" } else { "stage{at + 1}" }
-    if handover is :execs {
-      current.name = name
-    } else {
-      child = Program { ..current, pid: 11 + at, name, parent: current.pid }
-      others.push(Program { ..child, pid: 21 + at, name: "bystander" })
-      looks.push(others + [current, child])
-      if handover is :starts { others.push(current) }
-      current = child
-    }
-
-    looks.push(others + [current])
-  }
-
-  looks
-}
-
-fn starters_of_payroll() -> List<Text> {
-  learned = forgetting.load_history()
-  learned.commands.keys().filter(name => learned.of(name).has_started.has("payroll")).sorted()
-}
-
-test "by any chain of starts and execs, just its stages have started the protected command" (
-  chain: Chain,
-  restart: u8,
-) {
-  protection.protect(["payroll"])
-  looks = looks_at(chain)
-  at = 1 + Int(restart) % looks.size
-  for part in [looks[..at], looks[at..]] {
-    if part.is_empty() { continue }
-    watch_hastily(() => for programs in part { show_programs(programs) })
-  }
-
-  expect starters_of_payroll() == List.filled_by(chain.size, stage => "stage{stage}")
 }
 
 test "forgetting a command doesn't expose a protected one that it has started" {
