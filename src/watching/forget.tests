@@ -1,19 +1,24 @@
-// These tests run the watcher on a simulated office computer that has one CPU.
+// How a watcher follows a `forget`, and what can bring a forgotten command back.
 import io
 import sim
-import ./fake_files { forgotten_file, history_file, marks_file }
-import ./forgetting
-import ./kernel { Kernel }
-import ./watching/drawn {
-  Chain, Glimpse, Glimpses, looks_at, set_to_work, show, starters_of_payroll,
+import tasks
+import /src/fake_files { forgotten_file, history_file, marks_file }
+import /src/forgetting
+import /src/kernel { Kernel }
+import /src/protection
+import /src/watcher {
+  Settings, boot_if_off, continue_programs, has_logged, history_lines, publish, reasons_to_spare,
+  run, run_programs, show_programs, usual, watch_during, watch_hastily,
 }
-import ./watching/programs {
+import ./drawn { Chain, Glimpse, Glimpses, looks_at, set_to_work, show, starters_of_payroll }
+import ./programs {
   Program, encode_py, ffmpeg, gnucash, next_encode_py, payroll, rival_py, tiles_py, work_py,
 }
 
 with watcher
 
 const encode_name = "python3.11 encode.py"
+const encode_viewer = Program { ..gnucash, pid: 75, parent: 70, is_busy: false }
 const viewer_line = "gnucash: launches interactive programs"
 const encode_launches = "python3.11 encode.py: launches interactive programs"
 
@@ -29,6 +34,26 @@ fn learn_of_encode_and_tiles() {
       + `"python3.11 tiles.py":{"runs":["background","background"]}}}`
   ).bytes
 }
+
+type Timing = while_watching | before_a_restart | while_stopped
+
+// Forgets encode.py between two parts of a story.
+fn forget_between(timing: Timing, before: concurrent fn(), after: concurrent fn()) {
+  watch_during(() => {
+    before()
+    if timing is not :while_stopped { _ = forgetting.forget(encode_name) }
+    if timing is :while_watching {
+      after()
+    } else if timing is :before_a_restart {
+      _ = tasks.sleep(5s)
+    }
+  })
+
+  if timing is :while_stopped { _ = forgetting.forget(encode_name) }
+  if timing is not :while_watching { watch_during(after) }
+}
+
+// What's forgotten
 
 test "a running watcher judges a forgotten command's next run like a first one" {
   learn_of_encode_and_tiles()
@@ -76,23 +101,6 @@ test "what's forgotten doesn't come back when the watcher saves, or is stopped a
   expect not Fs.files[history_file].contains("encode.py") and not Fs.files.has(forgotten_file)
 }
 
-const encode_viewer = Program { ..gnucash, pid: 75, parent: 70, is_busy: false }
-
-test "a forgotten command can be found to be a launcher again, even by the very next look" {
-  learn_of_encode_and_tiles()
-  watch_during(() => {
-    run_programs([rival_py], 7s)
-    _ = forgetting.forget(encode_name)
-    run_programs([encode_py, encode_viewer, rival_py], 5s)
-    run_programs([encode_py, rival_py], 2m)
-  })
-
-  expect history_lines() == [viewer_line, encode_launches, tiles_py_line(2, 2)]
-  watch_during(() => run_programs([next_encode_py, rival_py], 2m))
-  expect history_lines() == [viewer_line, encode_launches, tiles_py_line(2, 2)]
-    and Kernel.nice.is_empty()
-}
-
 test "nothing is demoted until the watcher has been able to follow a forget" {
   learn_of_encode_and_tiles()
   watch_during(() => {
@@ -137,23 +145,32 @@ test "whenever the watcher is killed, and whatever fails, just what was forgotte
   expect commands.has("c") and forgotten.all(command => not commands.has(command))
 }
 
-type Timing = while_watching | before_a_restart | while_stopped
-
-// Forgets encode.py between two parts of a story.
-fn forget_between(timing: Timing, before: concurrent fn(), after: concurrent fn()) {
-  watch_during(() => {
-    before()
-    if timing is not :while_stopped { _ = forgetting.forget(encode_name) }
-    if timing is :while_watching {
-      after()
-    } else if timing is :before_a_restart {
-      _ = tasks.sleep(5s)
-    }
+test "whatever it has seen, a command stays forgotten while nothing new happens" (
+  earlier: Glimpses,
+  latest: Glimpse,
+  is_restarted: Bool,
+  is_listed: Bool,
+) {
+  protection.protect(["payroll"])
+  Fs.files[history_file] = `{"commands":{"make":{}}}`.bytes
+  watch_hastily(() => {
+    show(earlier + [latest])
+    if not is_listed { protection.unprotect("payroll") }
+    Fs.files["/kept"] = forgetting.forget("make").join("").bytes
+    protection.protect(["payroll"])
+    if not is_restarted { show([latest, latest, []]) }
   })
 
-  if timing is :while_stopped { _ = forgetting.forget(encode_name) }
-  if timing is not :while_watching { watch_during(after) }
+  if is_restarted { watch_hastily(() => show([latest, latest, []])) }
+  line = history_lines().first_where(line => line.starts_with("make:"))
+  if Fs.files["/kept"].is_empty() {
+    expect line is none
+  } else {
+    expect is_listed and line == "make: no earlier runs; has started payroll"
+  }
 }
+
+// A run that's still going doesn't bring it back
 
 test "a run from before a forget isn't learned, however soon or late it ends" {
   learn_of_encode_and_tiles()
@@ -211,98 +228,6 @@ test "a program that a forgotten run turns into, before or after, doesn't bring 
   expect history_lines() == [viewer_line]
 }
 
-test "a window that a forgotten run's child only opens afterwards is learned" {
-  learn_of_encode_and_tiles()
-  helper = Program { ..encode_viewer, has_window: false }
-  viewer = Program { ..encode_viewer, pid: each(75, 76) }
-  forget_between(
-    each(Timing.all),
-    () => run_programs([encode_py, helper], 7s),
-    () => { run_programs([encode_py, viewer], 10s) },
-  )
-
-  expect history_lines() == [viewer_line, encode_launches, tiles_py_line(2, 2)]
-}
-
-test "a run that an older process begins after a forget, by an exec, is learned" {
-  learn_of_encode_and_tiles()
-  child = Program { pid: 71, name: "nice", parent: 70, is_busy: false }
-  forget_between(
-    :while_watching,
-    () => run_programs([encode_py, child], 7s),
-    () => {
-      run_programs([next_encode_py], 45s)
-      run_programs([], 10s)
-    },
-  )
-
-  expect history_lines()[0] == "{encode_name}: background work in 1 of 1 recent run"
-}
-
-test "what a forgotten command left running is still covered if the command is then protected" {
-  learn_of_encode_and_tiles()
-  forget_between(
-    each(Timing.all),
-    () => run_programs([encode_py, Program { ..work_py, parent: 70 }], 7s),
-    () => {
-      protection.protect(["encode.py"])
-      run_programs([work_py, rival_py], 2m)
-    },
-  )
-  expect Kernel.nice.is_empty() and has_logged("was started by encode.py")
-}
-
-// The history's other lines, and the reasons for which processes were spared, after these looks.
-fn outcome_of(earlier: Glimpses, later: Glimpses, forgets: Bool) -> List<Text> {
-  io.remove_tree("/home/clerk/.local")
-  Fs.files[history_file] = `{"commands":{"make":{}}}`.bytes
-  watch_hastily(() => {
-    show(earlier)
-    if forgets { _ = forgetting.forget("make") }
-    show(later)
-    set_to_work(later.last() else [])
-  })
-
-  history_lines().filter(line => not line.starts_with("make:"))
-    + reasons_to_spare().filter(line => not line.starts_with("Leaving make "))
-}
-
-test "whatever it sees, forgetting one command changes nothing for the others" (
-  earlier: Glimpses,
-  later: Glimpses,
-) {
-  sim.set_max_delay(0ms)  // Whether a run was long enough to count depends on the exact times.
-  protection.protect(["payroll"])
-  expect outcome_of(earlier, later, forgets: true) == outcome_of(earlier, later, forgets: false)
-}
-
-test "whatever it has seen, a command stays forgotten while nothing new happens" (
-  earlier: Glimpses,
-  latest: Glimpse,
-  is_restarted: Bool,
-  is_listed: Bool,
-) {
-  protection.protect(["payroll"])
-  Fs.files[history_file] = `{"commands":{"make":{}}}`.bytes
-  watch_hastily(() => {
-    show(earlier + [latest])
-    if not is_listed { protection.unprotect("payroll") }
-    Fs.files["/kept"] = forgetting.forget("make").join("").bytes
-    protection.protect(["payroll"])
-    if not is_restarted { show([latest, latest, []]) }
-  })
-
-  if is_restarted { watch_hastily(() => show([latest, latest, []])) }
-  line = history_lines().first_where(line => line.starts_with("make:"))
-  if Fs.files["/kept"].is_empty() {
-    expect line is none
-  } else {
-    expect is_listed and line == "make: no earlier runs; has started payroll"
-  }
-}
-
-const plot_name = "python3.11 plot.py"
-
 test "forgetting a command while its window is open lasts, and its next run is demoted" {
   protection.protect(["rival.py"])
   forget_between(
@@ -320,6 +245,36 @@ test "forgetting a command while its window is open lasts, and its next run is d
   expect Kernel.nice == Map.of_pairs([(71, 5)])
 }
 
+// What happens afterwards is learned
+
+test "a forgotten command can be found to be a launcher again, even by the very next look" {
+  learn_of_encode_and_tiles()
+  watch_during(() => {
+    run_programs([rival_py], 7s)
+    _ = forgetting.forget(encode_name)
+    run_programs([encode_py, encode_viewer, rival_py], 5s)
+    run_programs([encode_py, rival_py], 2m)
+  })
+
+  expect history_lines() == [viewer_line, encode_launches, tiles_py_line(2, 2)]
+  watch_during(() => run_programs([next_encode_py, rival_py], 2m))
+  expect history_lines() == [viewer_line, encode_launches, tiles_py_line(2, 2)]
+    and Kernel.nice.is_empty()
+}
+
+test "a window that a forgotten run's child only opens afterwards is learned" {
+  learn_of_encode_and_tiles()
+  helper = Program { ..encode_viewer, has_window: false }
+  viewer = Program { ..encode_viewer, pid: each(75, 76) }
+  forget_between(
+    each(Timing.all),
+    () => run_programs([encode_py, helper], 7s),
+    () => { run_programs([encode_py, viewer], 10s) },
+  )
+
+  expect history_lines() == [viewer_line, encode_launches, tiles_py_line(2, 2)]
+}
+
 test "a window that a forgotten run itself opens afterwards is learned, whatever it was known for" {
   windowed = Program { ..encode_py, has_window: true }
   earlier: List<Program> = each([encode_py], [encode_py, encode_viewer], [windowed])
@@ -335,6 +290,36 @@ test "a window that a forgotten run itself opens afterwards is learned, whatever
   )
 
   expect history_lines().has(encode_launches)
+}
+
+test "a run that an older process begins after a forget, by an exec, is learned" {
+  learn_of_encode_and_tiles()
+  child = Program { pid: 71, name: "nice", parent: 70, is_busy: false }
+  forget_between(
+    :while_watching,
+    () => run_programs([encode_py, child], 7s),
+    () => {
+      run_programs([next_encode_py], 45s)
+      run_programs([], 10s)
+    },
+  )
+
+  expect history_lines()[0] == "{encode_name}: background work in 1 of 1 recent run"
+}
+
+// What's kept
+
+test "what a forgotten command left running is still covered if the command is then protected" {
+  learn_of_encode_and_tiles()
+  forget_between(
+    each(Timing.all),
+    () => run_programs([encode_py, Program { ..work_py, parent: 70 }], 7s),
+    () => {
+      protection.protect(["encode.py"])
+      run_programs([work_py, rival_py], 2m)
+    },
+  )
+  expect Kernel.nice.is_empty() and has_logged("was started by encode.py")
 }
 
 test "forgetting a command doesn't expose a protected one that it has started" {
@@ -382,4 +367,28 @@ test "whichever stage is forgotten, and whenever, each has still started the pro
   }
 
   expect starters_of_payroll() == List.filled_by(chain.size, number => "stage{number}")
+}
+
+// The history's other lines, and the reasons for which processes were spared, after these looks.
+fn outcome_of(earlier: Glimpses, later: Glimpses, forgets: Bool) -> List<Text> {
+  io.remove_tree("/home/clerk/.local")
+  Fs.files[history_file] = `{"commands":{"make":{}}}`.bytes
+  watch_hastily(() => {
+    show(earlier)
+    if forgets { _ = forgetting.forget("make") }
+    show(later)
+    set_to_work(later.last() else [])
+  })
+
+  history_lines().filter(line => not line.starts_with("make:"))
+    + reasons_to_spare().filter(line => not line.starts_with("Leaving make "))
+}
+
+test "whatever it sees, forgetting one command changes nothing for the others" (
+  earlier: Glimpses,
+  later: Glimpses,
+) {
+  sim.set_max_delay(0ms)  // Whether a run was long enough to count depends on the exact times.
+  protection.protect(["payroll"])
+  expect outcome_of(earlier, later, forgets: true) == outcome_of(earlier, later, forgets: false)
 }
