@@ -1,8 +1,5 @@
 #!/usr/bin/env python3
-"""Runs the built program, $PROGRAM, on real processes that compete for one CPU.
-
-The watcher is always given --under, so it can't demote anything that this test didn't start.
-"""
+"""Runs the built program, $PROGRAM, on real processes that compete for one CPU."""
 import os
 import pty
 import re
@@ -10,21 +7,15 @@ import signal
 import subprocess
 import sys
 import termios
-import time
 
-PROGRAM = os.environ["PROGRAM"]
-os.environ.update(XDG_CONFIG_HOME=os.path.abspath("config"), XDG_STATE_HOME=os.path.abspath("state"))
-LOG = "state/sure-enough/decisions.log"
-START = os.getpriority(os.PRIO_PROCESS, 0)
+from support import PROGRAM, START, STATE, do_autogroups_apply, kill, log, read, skip, start_watcher, wait_for, write
 
 if not 0 <= START <= 9:
-    with open(os.environ["SKIP_FILE"], "w") as skip:
-        skip.write(f"it needs room for two steps, and was started at nice {START}")
-    sys.exit(0)
+    skip(f"it needs room for two steps, and was started at nice {START}")
 
 # Each role is this script under another name. All of them end when the test closes their input.
 ROLE = """
-import os, pty, socket, subprocess, sys, threading, time
+import os, pty, subprocess, sys, threading, time, window
 role = os.path.basename(__file__)[:-3]
 lifeline = os.dup(0)
 start = lambda other: subprocess.Popen([sys.executable, other + ".py"])
@@ -46,11 +37,7 @@ if role == "menu":
 if role == "prompt" and pty.fork()[0] != 0:
     role = "terminal"
 if role in ("map", "viewer"):
-    server, client = socket.socket(socket.AF_UNIX), socket.socket(socket.AF_UNIX)
-    server.bind(f"\\0/test/.X11-unix/X{os.getpid()}")
-    server.listen()
-    client.connect(server.getsockname())
-    accepted = server.accept()
+    window.open_window()
 if role == "encoder":
     for _ in range(500):
         threading.Thread(target=time.sleep, args=[600], daemon=True).start()
@@ -78,24 +65,13 @@ ROLES = ["office", "outsider", "encoder", "viewer", *SPARED]
 BRANCH_ROLES = ["branch", "batch", "export", "sibling", "loner"]
 
 
-def read(path):
-    return open(path).read() if os.path.exists(path) else ""
-
-
-def wait_for(what, is_true):
-    deadline = time.monotonic() + 90
-    while not is_true():
-        assert time.monotonic() < deadline, f"still waiting for {what}:\n{read(LOG)}"
-        time.sleep(0.1)
-
-
 def nice_values(role):
     threads = os.listdir(f"/proc/{int(read(role + '.pid'))}/task")
     return {os.getpriority(os.PRIO_PROCESS, int(thread)) for thread in threads}
 
 
 def is_explained(role):
-    return re.search(rf"Leaving \S+ {role}\.py .* alone: .*{SPARED[role]}", read(LOG))
+    return re.search(rf"Leaving \S+ {role}\.py .* alone: .*{SPARED[role]}", log())
 
 
 def is_finished():
@@ -104,35 +80,25 @@ def is_finished():
     return values == {19} and all(map(is_explained, SPARED))
 
 
-def watch_command(top):
-    return [PROGRAM, "watch", "--interval", "300ms", "--patience", "2s", "--under", str(top)]
-
-
 def protect_while_output_is_stopped():
     _keyboard, screen = pty.openpty()
     termios.tcflow(screen, termios.TCOOFF)  # As Ctrl-S does.
-    logged_before = read(LOG)
-    watcher = subprocess.Popen([*watch_command(int(read("encoder.pid"))), "--dry-run"], stdout=screen)
-    try:
-        wait_for("a decision that can't be printed", lambda: read(LOG) != logged_before)
-        subprocess.run([PROGRAM, "protect", "gnucash"], check=True, timeout=20)
-    finally:
-        watcher.kill()
-        watcher.wait()
+    logged_before = log()
+    watcher = start_watcher("--dry-run", under=int(read("encoder.pid")), stdout=screen)
+    wait_for("a decision that can't be printed", lambda: log() != logged_before)
+    subprocess.run([PROGRAM, "protect", "gnucash"], check=True, timeout=20)
+    kill(watcher)
 
 
-def watch_until(what, is_true, *options):
-    command = watch_command(office.pid)
-    watcher = subprocess.Popen([*command, *options], stdout=subprocess.PIPE, text=True)
-    logged_before = read(LOG)
-    try:
-        wait_for(what, is_true)
-        assert subprocess.run(command, timeout=30).returncode == 1, "two watchers ran"
-    finally:
-        watcher.terminate()
+def watch_until(what, is_true, *flags):
+    watcher = start_watcher(*flags, under=office.pid, stdout=subprocess.PIPE, text=True)
+    logged_before = log()
+    wait_for(what, is_true)
+    assert start_watcher(under=office.pid).wait(timeout=30) == 1, "two watchers ran"
+    watcher.terminate()
     printed, _ = watcher.communicate(timeout=30)
     assert watcher.returncode == -signal.SIGTERM, watcher.returncode
-    assert logged_before + printed == read(LOG), printed
+    assert logged_before + printed == log(), printed
 
 
 def warnings_of(*commands):
@@ -143,26 +109,16 @@ def warnings_of(*commands):
     return [line.split()[1] for line in done.stderr.splitlines()]
 
 
-def do_autogroups_apply():
-    cgroups = read("/proc/self/cgroup")
-    is_real_root = cgroups == "0::/\n" and not os.path.exists("/sys/fs/cgroup/cgroup.type")
-    is_in_root = is_real_root or re.search(r":cpu(,cpuacct)?:/$", cgroups, re.MULTILINE)
-    return is_in_root and read("/proc/sys/kernel/sched_autogroup_enabled") == "1\n"
-
-
-def kill_watcher_when(top, what, is_true, *options):
-    watcher = subprocess.Popen([*watch_command(top.pid), *options], stdout=subprocess.DEVNULL)
-    try:
-        wait_for(what, is_true)
-    finally:
-        watcher.kill()
-        watcher.wait()
+def kill_watcher_when(top, what, is_true, *flags):
+    watcher = start_watcher(*flags, under=top.pid)
+    wait_for(what, is_true)
+    kill(watcher)
 
 
 def protect_what_has_ended():
     branch = subprocess.Popen([sys.executable, "branch.py"], stdin=subprocess.PIPE, preexec_fn=os.setpgrp)
     wait_for("the roles to start", lambda: all(read(f"{role}.pid").endswith("\n") for role in BRANCH_ROLES))
-    marks = "state/sure-enough/processes.json"
+    marks = f"{STATE}/processes.json"
     kill_watcher_when(branch, "a look", lambda: "export.py" in read(marks), "--dry-run")
     os.kill(int(read("batch.pid")), signal.SIGKILL)
     assert warnings_of("a-wrapper", "export.py", "menu.py") == ["a-wrapper"]
@@ -172,16 +128,15 @@ def protect_what_has_ended():
     expected = [r"export\.py .* alone: .* batch\.py, which is protected", r"Lowering \S+ sibling\.py"]
     if do_autogroups_apply():
         expected.append(r"loner\.py .* alone: lowering it wouldn't help")
-    kill_watcher_when(branch, "each decision", lambda: all(re.search(line, read(LOG)) for line in expected))
-    assert nice_values("export") == {START}, read(LOG)
-    assert nice_values("loner") == {START} or not do_autogroups_apply(), read(LOG)
+    kill_watcher_when(branch, "each decision", lambda: all(re.search(line, log()) for line in expected))
+    assert nice_values("export") == {START}, log()
+    assert nice_values("loner") == {START} or not do_autogroups_apply(), log()
     branch.communicate(timeout=30)
     wait_for("export.py's end to bring the warning back", lambda: warnings_of("batch.py") == ["batch.py"])
 
 
 for role in ROLES + BRANCH_ROLES:
-    with open(f"{role}.py", "w") as file:
-        file.write(ROLE)
+    write(f"{role}.py", ROLE)
 
 subprocess.run([PROGRAM, "protect", "payroll.py"], check=True)
 # Each has its own process group, so that it's in the background even if the test is run at a terminal.
@@ -191,14 +146,14 @@ office, outsider = [
 ]
 wait_for("the roles to start", lambda: all(read(f"{role}.pid").endswith("\n") for role in ROLES))
 
-watch_until("a dry run's decision", lambda: "Would lower" in read(LOG), "--dry-run")
+watch_until("a dry run's decision", lambda: "Would lower" in log(), "--dry-run")
 assert all(nice_values(role) == ({START, 19} if role == "encoder" else {START}) for role in ROLES)
 
 protect_while_output_is_stopped()
 
 watch_until("the last step", is_finished)
-assert all(nice_values(role) == {START} for role in ROLES if role != "encoder"), read(LOG)
-steps = re.findall(r"Lowering \S+ (\S+) .* to (\d+):", read(LOG))
+assert all(nice_values(role) == {START} for role in ROLES if role != "encoder"), log()
+steps = re.findall(r"Lowering \S+ (\S+) .* to (\d+):", log())
 assert steps == [("encoder.py", str(nice)) for nice in [*range(START + 5, 19, 5), 19]], steps
 
 history = subprocess.run([PROGRAM, "history"], check=True, capture_output=True, text=True).stdout
@@ -207,4 +162,4 @@ assert "menu.py: launches interactive programs" in history, history
 office.communicate(timeout=30)
 protect_what_has_ended()
 outsider.communicate(timeout=30)
-print(read(LOG))
+print(log())
