@@ -347,6 +347,16 @@ test "nothing is forgotten if there's no history, or a file is damaged" with sce
   })
 }
 
+test "history shows nothing while the list of what's forgotten is damaged" with scenarios {
+  with_history(two_commands, () => {
+    write_file(forgotten_file, "\{")
+    result = run_command("history")
+    expect result.exit_code == 1 and result.stdout.is_empty()
+    expect result.stderr.contains("forgotten.json") and result.stderr.contains("is damaged")
+    expect read_file(forgotten_file) == "\{"
+  })
+}
+
 test "nothing is forgotten if nothing can be written, whichever step finds that out"
     with scenarios {
   failing = each(0..12)

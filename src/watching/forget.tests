@@ -6,13 +6,15 @@ import /src/fake_files { forgotten_file, history_file, marks_file }
 import /src/forgetting
 import /src/kernel { Kernel }
 import /src/protection
+import /src/unseen
 import /src/watcher {
   Settings, boot_if_off, continue_programs, has_logged, history_lines, publish, reasons_to_spare,
   run, run_programs, show_programs, usual, watch_during, watch_hastily,
 }
 import ./drawn { Chain, Glimpse, Glimpses, looks_at, set_to_work, show, starters_of_payroll }
 import ./programs {
-  Program, encode_py, ffmpeg, gnucash, next_encode_py, payroll, rival_py, tiles_py, work_py,
+  Program, encode_py, ffmpeg, gnucash, month_py, next_encode_py, payroll, rival_py, tiles_py,
+  work_py,
 }
 
 with watcher
@@ -212,6 +214,18 @@ test "what a forgotten run had launched stays spared, and doesn't make it a laun
   }
 }
 
+test "a protected program that a forgotten run had launched doesn't make it a launcher later" {
+  learn_of_encode_and_tiles()
+  protection.protect(["payroll"])
+  child = Program { ..payroll, parent: 70 }
+  forget_between(
+    each(Timing.all),
+    () => run_programs([encode_py, child], 7s),
+    () => run_programs([encode_py, Program { ..child, has_window: true }], 10s),
+  )
+  expect history_lines().has("{encode_name}: no earlier runs; has started payroll")
+}
+
 test "a program that a forgotten run turns into, before or after, doesn't bring its line back" {
   (before, after) = each(
     (Program { ..gnucash, pid: 70 }, Program { ..gnucash, pid: 70 }),
@@ -305,6 +319,25 @@ test "a run that an older process begins after a forget, by an exec, is learned"
   )
 
   expect history_lines()[0] == "{encode_name}: background work in 1 of 1 recent run"
+}
+
+test "what a forgotten run left running counts against it, if it's only protected afterwards" {
+  wages_py = Program { pid: 75, name: "python3.11", script: "wages.py", is_busy: false }
+  watch_during(() => {
+    run_programs([month_py, Program { ..wages_py, parent: 70 }], 42s)
+    run_programs([wages_py], 5s)
+    expect history_lines() == ["python3.11 month.py: background work in 1 of 1 recent run"]
+    expect forgetting.forget("python3.11 month.py").is_empty() and history_lines().is_empty()
+    run_programs([wages_py], 5s)
+    protection.protect(["wages.py"])
+    unseen.warn_of(["wages.py"])
+    expect Stderr.write never called
+    unseen.warn_of(["misspelled.py"])
+    expect Stderr.write called
+    run_programs([wages_py], 5s)
+  })
+
+  expect history_lines() == ["python3.11 month.py: no earlier runs; has started wages.py"]
 }
 
 // What's kept

@@ -35,3 +35,11 @@ test "a command that has been seen with a window isn't demoted on its next run, 
   expect has_logged("plot.py (pid 91) alone: it's known to launch interactive programs")
   expect history_lines() == [plot_launches]
 }
+
+test "a command that execs a windowed program between two watchers is a launcher" {
+  prep_py = Program { pid: 70, name: "python3.11", script: "prep.py" }
+  viewer_py = Program { ..prep_py, script: "viewer.py", has_window: true }
+  watch_during(() => run_programs([prep_py], 5s))
+  watch_during(() => run_programs([viewer_py], 5s))
+  expect history_lines().has("python3.11 prep.py: launches interactive programs")
+}
