@@ -10,14 +10,15 @@ import ./sessions { Hold, Step }
 // A process chooses its own name, so it could otherwise forge a line of the log.
 pub fn printable(name: Str) -> Text { printf.replace_control_chars(name) }
 
-pub fn title(subject: Process) -> Text {
+// What the log calls a process.
+pub fn label(subject: Process) -> Text {
   "{printable(subject.command())} (pid {subject.identity.pid})"
 }
 
 pub fn demotion(decided: Demotion, is_dry_run: Bool) -> Text {
   case = decided.case
   verb = if is_dry_run { "Would lower" } else { "Lowering" }
-  "{verb} {title(case.job.process)} from nice {case.job.process.nice()} to {decided.to}: "
+  "{verb} {label(case.job.process)} from nice {case.job.process.nice()} to {decided.to}: "
     + "other processes {waited(case.job.contention)}. {evidence(case)}"
 }
 
@@ -25,7 +26,7 @@ pub fn step(decided: Step, is_dry_run: Bool) -> Text {
   case = decided.case
   verb = if is_dry_run { "Would lower" } else { "Lowering" }
   size = decided.roster.members.size.with_noun("process", "processes")
-  "{verb} the session of {title(case.job.process)}, with {size}, "
+  "{verb} the session of {label(case.job.process)}, with {size}, "
     + "from nice {decided.from} to {decided.to}: "
     + "processes outside it {waited(case.job.session_contention)}. {evidence(case)}"
 }
@@ -37,15 +38,15 @@ fn waited(contention: Contention) -> Text {
 }
 
 pub fn step_setback(decided: Step, reason: Str) -> Text {
-  "Couldn't finish lowering the session of {title(decided.case.job.process)}: {reason}."
+  "Couldn't finish lowering the session of {label(decided.case.job.process)}: {reason}."
 }
 
 pub fn setback(decided: Demotion, reason: Str) -> Text {
-  "Couldn't finish lowering {title(decided.case.job.process)}: {reason}."
+  "Couldn't finish lowering {label(decided.case.job.process)}: {reason}."
 }
 
 pub fn exemption(case: Case, reason: Exemption) -> Text {
-  "Leaving {title(case.job.process)} alone: {why_exempt(reason)}."
+  "Leaving {label(case.job.process)} alone: {why_exempt(reason)}."
 }
 
 fn why_exempt(reason: Exemption) -> Text {
@@ -64,24 +65,24 @@ fn why_exempt(reason: Exemption) -> Text {
 }
 
 pub fn uncrowded(case: Case) -> Text {
-  "Leaving {title(case.job.process)} alone for now: it isn't crowding anything. {evidence(case)}"
+  "Leaving {label(case.job.process)} alone for now: it isn't crowding anything. {evidence(case)}"
 }
 
 pub fn crowded_outside(case: Case) -> Text {
-  "Leaving {title(case.job.process)} alone: "
+  "Leaving {label(case.job.process)} alone: "
     + "lowering it wouldn't help since those that wait are in another scheduling group."
 }
 
 pub fn held(case: Case, hold: Hold) -> Text {
-  "Leaving the session of {title(case.job.process)} alone: {why_held(hold)}."
+  "Leaving the session of {label(case.job.process)} alone: {why_held(hold)}."
 }
 
 pub fn lowest_session(case: Case) -> Text {
-  "Leaving the session of {title(case.job.process)} alone: it already has the lowest priority."
+  "Leaving the session of {label(case.job.process)} alone: it already has the lowest priority."
 }
 
 pub fn unconvinced_of(case: Case, other: Process) -> Text {
-  "Leaving the session of {title(case.job.process)} alone for now: {title(other)} is busy in it "
+  "Leaving the session of {label(case.job.process)} alone for now: {label(other)} is busy in it "
     + "too, and there isn't enough evidence against that yet."
 }
 
@@ -89,8 +90,8 @@ fn why_held(hold: Hold) -> Text {
   match hold {
     :has_watcher => "the watcher is in it"
     :has_terminal => "it has a controlling terminal"
-    :exempt(member, reason) => "{title(member)} is in it, and {why_exempt(reason)}"
-    :out_of_scope(member) => "{title(member)} is in it, and it's outside --under"
+    :exempt(member, reason) => "{label(member)} is in it, and {why_exempt(reason)}"
+    :out_of_scope(member) => "{label(member)} is in it, and it's outside --under"
     :unknown_value => "there's no telling what nice value applies to it"
     :raised => "it was given a higher priority on purpose"
   }

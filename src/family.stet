@@ -22,10 +22,10 @@ pub spec fn has_window_below(processes: Processes, pid: Pid) -> Bool {
   any other, below in processes { below.contact is :window and is_above(processes, pid, other) }
 }
 
-// Whether a process above or below this one answers to the command.
-pub spec fn has_relative_called(processes: Processes, pid: Pid, command: Text) -> Bool {
+// Whether a process above or below this one matches the command.
+pub spec fn has_relative_matching(processes: Processes, pid: Pid, command: Text) -> Bool {
   any other, relative in processes {
-    relative.answers_to(command)
+    relative.matches_command(command)
       and (is_above(processes, other, pid) or is_above(processes, pid, other))
   }
 }
@@ -45,11 +45,11 @@ pub spec fn is_helper_in(processes: Processes, found: Process) -> Bool {
   }
 }
 
-// Whether it's that command, or comes from it. Arguments count for as long as the command runs.
-pub spec fn comes_from(job: Job, processes: Processes, command: Text) -> Bool {
+// Arguments count for as long as the command runs.
+pub spec fn runs_or_descends_from(job: Job, processes: Processes, command: Text) -> Bool {
   opaque
 
-  job.process.answers_to(command)
+  job.process.matches_command(command)
     or (any name: Text { hands_down(job, name) and is_name_for(name, command) })
     or any above in job.ancestors {
       is_running(processes, above, command) and hands_down(job, processes[above.pid].command())
@@ -59,12 +59,12 @@ pub spec fn comes_from(job: Job, processes: Processes, command: Text) -> Bool {
 spec fn is_running(processes: Processes, identity: Identity, command: Text) -> Bool {
   processes.get(identity.pid) is some(found)
     and found.identity == identity
-    and found.answers_to(command)
+    and found.matches_command(command)
 }
 
 pub spec fn passes_on(job: Job, processes: Processes, protected: [Text], command: Text) -> Bool {
   job.protected_above.has(command)
-    or (protected.has(command) and comes_from(job, processes, command))
+    or (protected.has(command) and runs_or_descends_from(job, processes, command))
 }
 
 pub spec fn hands_down(job: Job, name: Text) -> Bool {
@@ -265,7 +265,8 @@ fn mark_each(edit jobs: Jobs, processes: Processes, protected: [Text]) {
     }
 
     prove every command: Text {
-      comes_from(job, processes, command) == comes_from((old jobs)[identity], processes, command)
+      runs_or_descends_from(job, processes, command)
+        == runs_or_descends_from((old jobs)[identity], processes, command)
     }
 
     job.protected_above.add_all(sources_of(job, runs, processes))
@@ -282,7 +283,7 @@ fn runs_of(command: Text, processes: Processes) -> Set<Identity> {
         == (not _rest.has(identity.pid) and is_running(processes, identity, command))
     }
 
-    if found.answers_to(command) { _ = runs.add(found.identity) }
+    if found.matches_command(command) { _ = runs.add(found.identity) }
   }
 
   runs
@@ -294,14 +295,14 @@ fn sources_of(job: Job, runs: Map<Text, Set<Identity>>, processes: Processes) ->
   proved require processes.get(job.process.identity.pid) == job.process
   proved require job.lineage.has(job.process.command())
   claim every command: Text {
-    result.has(command) == (runs.has(command) and comes_from(job, processes, command))
+    result.has(command) == (runs.has(command) and runs_or_descends_from(job, processes, command))
   }
 
   var sources = Set<Text>()
   for command, found in runs {
     invariant every done: Text {
       sources.has(done)
-        == (runs.has(done) and not _rest.has(done) and comes_from(job, processes, done))
+        == (runs.has(done) and not _rest.has(done) and runs_or_descends_from(job, processes, done))
     }
 
     // It may have been cut off from a run that's still going, when a process in between ended. But
@@ -312,7 +313,7 @@ fn sources_of(job: Job, runs: Map<Text, Set<Identity>>, processes: Processes) ->
         found.has(above) and job.lineage.has(processes[above.pid].command())
       })
 
-    prove is_source == comes_from(job, processes, command)
+    prove is_source == runs_or_descends_from(job, processes, command)
     if is_source { _ = sources.add(command) }
   }
 

@@ -68,7 +68,7 @@ pub fn Ledger.lower(edit self, step: Step) {
 
   (number, job) = (step.roster.number, step.case.job.process)
   original = @start_of(number, step.from)
-  before = Lowered { job: explain.title(job), original, values: [step.from] }
+  before = Lowered { job: explain.label(job), original, values: [step.from] }
   @record(number, Lowered { ..before, values: [step.from, step.to] })
   outcome = {
     state.save_sessions(@lowered)
@@ -82,7 +82,7 @@ pub fn Ledger.lower(edit self, step: Step) {
     :changed_from(_) => @record(number, Lowered { ..before, values: [step.to] })
     :gone => fail error.other("the job has ended or left it")  // It may be at either value.
     :differs(_) => {
-      @forget(number)
+      @remove(number)
       fail error.other("someone else has changed it")
     }
   }
@@ -94,12 +94,12 @@ pub fn Ledger.start_of(self, number: Int, nice: Nice) -> Nice {
 }
 
 fn Ledger.record(edit self, number: Int, take lowered: Lowered) {
-  if lowered.values == [lowered.original] { return @forget(number) }
+  if lowered.values == [lowered.original] { return @remove(number) }
   @lowered[number] = lowered
   @is_saved = false
 }
 
-fn Ledger.forget(edit self, number: Int) {
+fn Ledger.remove(edit self, number: Int) {
   _ = @lowered.swap_remove(number)
   _ = @due.swap_remove(number)
   _ = @idle_looks.swap_remove(number)
@@ -147,7 +147,7 @@ fn Ledger.observe_one(edit self, number: Int, roster: Roster) {
   if roster.nice() is some(nice) and lowered.values != [nice] {
     if not lowered.values.has(nice) {
       @note(explain.given_up(lowered, nice))
-      return @forget(number)
+      return @remove(number)
     }
 
     // A step was cut short, and now it's known how that turned out.
@@ -202,7 +202,7 @@ fn Ledger.put_back_one(edit self, number: Int) {
     :gone => {}
   }
 
-  @forget(number)
+  @remove(number)
 }
 
 fn Ledger.note(edit self, take words: Text) { @notes.push(Note { time: Clock.now(), words }) }

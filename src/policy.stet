@@ -38,7 +38,7 @@ pub type Demotion { pub readonly case: Case, pub readonly to: Nice }
 
   // It isn't protected.
   claim every command in @case.protected {
-    not @case.job.process.answers_to(command)
+    not @case.job.process.matches_command(command)
       and not @case.job.protected_above.has(command)
       and not @case.job.protected_below.has(command)
       and not @case.reputation.has_started.has(command)
@@ -75,7 +75,7 @@ spec fn Case.bears_out(self, reason: Exemption) -> Bool {
   match reason {
     :not_own => not candidate.is_own
     :protected(command) => @protected.has(command)
-      and (candidate.answers_to(command)
+      and (candidate.matches_command(command)
         or @job.protected_above.has(command)
         or @job.protected_below.has(command)
         or @reputation.has_started.has(command))
@@ -115,7 +115,7 @@ pub spec fn is_protected_or_in_use(job: Job, protected: [Text]) -> Bool {
     or job.was_interactive
     or job.has_launched_interactive
     or any command in protected {
-      job.process.answers_to(command)
+      job.process.matches_command(command)
         or job.protected_above.has(command)
         or job.protected_below.has(command)
     }
@@ -223,7 +223,7 @@ fn Case.first_exemption(self, is_for_session: Bool) -> Exemption? {
     is_relative = @job.protected_above.has(command)
       or @job.protected_below.has(command)
       or @reputation.has_started.has(command)
-    if is_relative or candidate.answers_to(command) { return :protected(command) }
+    if is_relative or candidate.matches_command(command) { return :protected(command) }
   }
 
   if @job.was_interactive { return :interactive }
@@ -288,7 +288,7 @@ pub fn Demotion.applies_to(self, current: Process) -> Bool {
       and current.contact is :detached
       and current.group == @case.job.process.group
       and @to <= current.nice() + 5
-      and every command in @case.protected { not current.answers_to(command) }
+      and every command in @case.protected { not current.matches_command(command) }
   }
 
   // It's running the same program, which still isn't a launcher and has no special priority.

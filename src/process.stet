@@ -123,20 +123,22 @@ pub fn Process.has_left(self, command: Str) -> Bool {
 // Whether a user who wrote `command` might mean this process. It errs on the side of yes. Folders
 // are ignored, any argument counts since it may be a script, and each of several words has to
 // match. Those can also be the pieces of an argument that has spaces.
-pub fn Process.answers_to(self, command: Str) -> Bool {
+pub fn Process.matches_command(self, command: Str) -> Bool {
   claim result
     == (command == @name or @goes_by(file_name(command)) or every word in command.words() {
-      @goes_by(file_name(word)) or (has_several_words(command) and @has_word(word))
+      @goes_by(file_name(word)) or (has_several_words(command) and @has_word_in_arguments(word))
     })
 
-  if command == @name or @is_called(command) { return true }
+  if command == @name or @has_whole_name(command) { return true }
   is_several = has_several_words(command)
-  command.words().all(word => @is_called(word) or (is_several and @has_word(word)))
+  command.words()
+    .all(word => @has_whole_name(word) or (is_several and @has_word_in_arguments(word)))
 }
 
 fn has_several_words(command: Str) -> Bool { command.words().count() > 1 }
 
-fn Process.has_word(self, word: Str) -> Bool {
+// Whether it's one of the pieces, between spaces, of any argument or of its title.
+fn Process.has_word_in_arguments(self, word: Str) -> Bool {
   // A quote after the last slash may be the name itself, or may close it.
   names = [unquoted(word), unquoted(word.trim_chars(quotes))]
   @arguments.any(argument => argument.words().any(piece => names.has(unquoted(piece))))
@@ -166,7 +168,8 @@ spec fn Process.goes_by(self, wanted: Str) -> Bool {
 
 const max_name_bytes = 15
 
-fn Process.is_called(self, path: Str) -> Bool {
+// Whether the path's file name, spaces and all, is one of its names.
+fn Process.has_whole_name(self, path: Str) -> Bool {
   claim result == @goes_by(file_name(path))
 
   wanted = file_name(path)

@@ -15,24 +15,26 @@ test "a process is as favored as its most favored thread" {
   expect Process { ..sample(9, "ffmpeg"), threads }.nice() == 3
 }
 
-test "a process answers to its program, its script and the command that it's remembered by" {
+test "a process matches its program, its script and the command that it's remembered by" {
   script = Process { ..sample(9, "python3 -W ignore /srv/pay.py"), executable: "/bin/python3.11" }
-  expect script.answers_to(
+  expect script.matches_command(
     each("python3", "/bin/python3.11", "pay.py", "./pay.py", "python3 pay.py")
   )
-  expect script.answers_to(script.command())
-  expect not script.answers_to(each("python", "pay", "python3 maps.py", "srv"))
+  expect script.matches_command(script.command())
+  expect not script.matches_command(each("python", "pay", "python3 maps.py", "srv"))
 }
 
-test "a process answers to a name that has spaces, or that the kernel has cut short" {
-  expect Process { ..sample(9, "firefox"), name: "Web Content" }.answers_to("Web Content")
-  expect Process { ..sample(9, "sh"), name: "end-of-year-acc" }.answers_to("end-of-year-accounts")
+test "a process matches a name that has spaces, or that the kernel has cut short" {
+  expect Process { ..sample(9, "firefox"), name: "Web Content" }.matches_command("Web Content")
+  expect Process { ..sample(9, "sh"), name: "end-of-year-acc" }.matches_command(
+    "end-of-year-accounts"
+  )
 }
 
-test "a script with a space in its name answers to the command that runs it" {
+test "a script with a space in its name matches the command that runs it" {
   slash = each("", "/")
   script = Process { ..sample(9, "python3"), arguments: ["python3", "year end.py{slash}"] }
-  expect script.answers_to(
+  expect script.matches_command(
     each("python3 year end.py", `python3 "year end.py"`, `python3 "year end.py/"`)
   )
 }
@@ -46,19 +48,17 @@ table Piece | spelling: Str {
   quote     | "'"
 }
 
-test "whatever its arguments, it answers to what the log and ps call it" (
-  drawn: List<List<Piece>>,
-) {
+test "whatever its arguments, it matches what the log and ps call it" (drawn: List<List<Piece>>) {
   program = sample(9, each("python3", "melt"))
   operands = drawn.map(pieces => spelled(pieces))
   running = Process { ..program, arguments: program.arguments + operands }
-  expect running.answers_to(running.command().trim())
-  expect running.answers_to(running.arguments.join(" ").trim())
+  expect running.matches_command(running.command().trim())
+  expect running.matches_command(running.arguments.join(" ").trim())
 }
 
-test "a script whose name is only a quote answers to the command that runs it" {
+test "a script whose name is only a quote matches the command that runs it" {
   script = Process { ..sample(9, "python3"), arguments: ["python3", "year/' "] }
-  expect script.answers_to("python3 '")
+  expect script.matches_command("python3 '")
 }
 
 fn spelled(pieces: [Piece]) -> Text { pieces.map(piece => piece.spelling).join("") }
@@ -67,16 +67,16 @@ fn titled(title: Str) -> Process {
   Process { ..sample(9, "perl"), name: title.first_bytes(15), arguments: [title] }
 }
 
-test "it answers to the name that its title begins with, whatever follows" (rest: List<Piece>) {
+test "it matches the name that its title begins with, whatever follows" (rest: List<Piece>) {
   name = each("npm", "payroll.pl", "end-of-year-accounts.pl", "year end.pl")
   start = each("", "./", "/srv/office/") + name + each("", ":", "/:")
   running = titled(if rest.is_empty() { start } else { "{start} {spelled(rest)}" })
-  for command in [name, "/opt/{name}", "perl {name}"] { expect running.answers_to(command) }
+  for command in [name, "/opt/{name}", "perl {name}"] { expect running.matches_command(command) }
 }
 
-expect not titled(each("tiles for payroll.pl", "payroll.plan: March")).answers_to("payroll.pl")
+expect not titled(each("tiles for payroll.pl", "payroll.plan: March")).matches_command("payroll.pl")
 
-test "slashes at the end of an argument change neither its name, nor what it answers to" (
+test "slashes at the end of an argument change neither its name, nor what it matches" (
   start: List<Piece>,
   asked: List<Piece>,
 ) {
@@ -89,7 +89,7 @@ test "slashes at the end of an argument change neither its name, nor what it ans
   slashed.arguments[before.size] += each("/", "///")
   expect slashed.command() == plain.command()
   for command in [spelled(asked), "payroll", "year end", "{program} payroll/ -u", plain.command()] {
-    expect slashed.answers_to(command) == plain.answers_to(command)
+    expect slashed.matches_command(command) == plain.matches_command(command)
   }
 }
 
@@ -104,7 +104,7 @@ expect is_name_for("Year End", "Year End") and not is_name_for("Year End", "End"
 
 test "one word doesn't protect every job that mentions it" {
   encoder = Process { ..sample(9, "ffmpeg"), arguments: ["ffmpeg", "payroll meeting.mov"] }
-  expect not encoder.answers_to(each("payroll", "ffmpeg payroll report.mov"))
+  expect not encoder.matches_command(each("payroll", "ffmpeg payroll report.mov"))
 }
 
 // For each interpreter, options from its manual: some that may come before a script, and the ways

@@ -97,7 +97,7 @@ fn add_threads(are_alive: [Bool]) {
 
 test "a process is still seen after its main thread has ended" {
   add_threads([false, true])
-  expect find(9) is some(found) and found.answers_to("payroll")
+  expect find(9) is some(found) and found.matches_command("payroll")
 }
 
 test "whichever threads have ended, it's read in full for as long as one is left" {
@@ -135,12 +135,12 @@ test "a stat file that's cut short is refused" {
   expect parse_stat(stat_text("x").first_bytes(each(0..110))) is none
 }
 
-test "a process answers to its whole name, even if the kernel cut that inside a character" {
+test "a process matches its whole name, even if the kernel cut that inside a character" {
   name = each("jahresabschlusß", "comptabilité-générale", "abcdefghijkl📒", "会計-年度末の処理")
   add_process(9, stat_text("NAME"))
   (start, some(rest)) = stat_text("NAME").cut_text("NAME") else panic("it has a name")
   Fs.files["/proc/9/stat"] = concat([start, name.bytes[..15], rest])
-  expect find(9) is some(found) and found.answers_to(name)
+  expect find(9) is some(found) and found.matches_command(name)
 }
 
 test "a thread that only asked for spare time doesn't count as kept waiting" {

@@ -3,7 +3,7 @@ import ./ancestry { is_above }
 import ./contention { Contention, Load, Waits }
 import ./evidence { Patience }
 import ./family {
-  Jobs, are_jobs_for, have_same_keys, has_relative_called, has_window_below, is_helper_in,
+  Jobs, are_jobs_for, have_same_keys, has_relative_matching, has_window_below, is_helper_in,
 }
 import ./history { Forgets, History, drops_start }
 import ./job { Job, Marks, SavedMarks, Start }
@@ -96,7 +96,7 @@ pub fn Tracker.observe(
 
   claim every identity, job in @jobs {
     every command in look.protected {
-      if has_relative_called(look.processes, identity.pid, command) {
+      if has_relative_matching(look.processes, identity.pid, command) {
         job.protected_above.has(command) or job.protected_below.has(command)
       }
     }
@@ -125,7 +125,7 @@ pub fn Tracker.observe(
   family.mark(edit @jobs, look.processes, look.protected)
   prove every _, found in look.processes {
     every command in look.protected {
-      if found.answers_to(command) {
+      if found.matches_command(command) {
         family.passes_on(followed[found.identity], look.processes, look.protected, command)
       }
     }
@@ -135,7 +135,7 @@ pub fn Tracker.observe(
     @jobs.has(below.identity)
       and (below.contact is not :window or @jobs[below.identity].was_interactive)
       and (every command in look.protected {
-        not below.answers_to(command) or @jobs[below.identity].protected_above.has(command)
+        not below.matches_command(command) or @jobs[below.identity].protected_above.has(command)
       })
       and every identity, _ in @jobs {
         not is_above(look.processes, identity.pid, pid)
@@ -146,7 +146,7 @@ pub fn Tracker.observe(
   prove every identity, job in @jobs {
     every pid, below in look.processes {
       every command in look.protected {
-        if below.answers_to(command) and is_above(look.processes, identity.pid, pid) {
+        if below.matches_command(command) and is_above(look.processes, identity.pid, pid) {
           job.protected_below.has(command)
         }
       }
@@ -156,7 +156,7 @@ pub fn Tracker.observe(
   prove every identity, job in @jobs {
     every pid, above in look.processes {
       every command in look.protected {
-        if above.answers_to(command) and is_above(look.processes, pid, identity.pid) {
+        if above.matches_command(command) and is_above(look.processes, pid, identity.pid) {
           job.protected_above.has(command)
         }
       }
@@ -307,7 +307,7 @@ fn record_launchers(jobs: Jobs, edit history: History) {
 spec fn has_starters(history: History, jobs: Jobs, protected: [Text]) -> Bool {
   every _, job in jobs {
     every command in protected {
-      if job.process.answers_to(command) {
+      if job.process.matches_command(command) {
         every starter: Text {
           if job.has_origin(starter) {
             history.of(starter).has_started.has(command)
@@ -329,7 +329,7 @@ fn record_starters(jobs: Jobs, protected: [Text], edit history: History) {
 
   for _, job in jobs {
     for command in protected {
-      if not job.process.answers_to(command) { continue }
+      if not job.process.matches_command(command) { continue }
       starters = job.origins().filter(starter => {
         not job.forgotten_starts.has(Start { starter, started: command })
       })
@@ -499,7 +499,7 @@ pub fn Tracker.note_demotion(edit self, demoted: Identity) {
   }
 
   if edit @jobs.get(demoted) is some(job) { job.evidence.spend() }
-  @forget_contention()
+  @reset_contention()
 }
 
 pub spec fn Tracker.has_spent_session(self, session: Int) -> Bool {
@@ -537,10 +537,10 @@ pub fn Tracker.note_step(edit self, session: Int) {
     if job.process.session?.number == session { job.evidence.spend() }
   }
 
-  @forget_contention()
+  @reset_contention()
 }
 
-pub fn Tracker.forget_contention(edit self) {
+pub fn Tracker.reset_contention(edit self) {
   claim have_same_keys(@jobs, old @jobs)
   claim every identity, job in @jobs {
     job.contention.readings.is_empty()

@@ -21,7 +21,7 @@ pub fn warn_of(commands: [Command]) {
 
   for command in Set.of(commands) {
     if running.any(found => is_covered_by(found, command, marks)) { continue }
-    if own.any(found => comes_from(found, command, marks)) { continue }
+    if own.any(found => has_inherited_name_for(found, command, marks)) { continue }
     if names.any(name => is_name_for(name, command)) { continue }
     io.print_error(
       "sure-enough: {printf.replace_control_chars(command)} is protected, but nothing has been seen "
@@ -32,10 +32,11 @@ pub fn warn_of(commands: [Command]) {
 
 // A command that has ended may have been matched by its arguments, if it was protected at the time.
 fn is_covered_by(found: Process, command: Text, marks: SavedMarks) -> Bool {
-  found.answers_to(command) or marks.get(found.identity)?.protected_above.has(command) == true
+  found.matches_command(command) or marks.get(found.identity)?.protected_above.has(command) == true
 }
 
-fn comes_from(found: Process, command: Text, marks: SavedMarks) -> Bool {
+// Whether it's known to come from a command of that name. Its own name doesn't count here.
+fn has_inherited_name_for(found: Process, command: Text, marks: SavedMarks) -> Bool {
   known = marks.get(found.identity) else return false
   known.lineage.any(name => is_name_for(name, command) and name != found.command())
 }

@@ -3,7 +3,7 @@ import tasks
 import zone
 import ./evidence { Patience }
 import ./explain
-import ./family { have_same_keys, has_relative_called, has_window_below, is_helper_in }
+import ./family { have_same_keys, has_relative_matching, has_window_below, is_helper_in }
 import ./history { Forgets, History, drops_start }
 import ./job { Job, SavedMarks }
 import ./kernel { Kernel }
@@ -263,7 +263,7 @@ fn Watcher.take_turn(edit self) {
       and not is_helper_in(processes, judged)
       and last protection.load returned protected
       and every command in protected {
-        not judged.answers_to(command) and not has_relative_called(processes, pid, command)
+        not judged.matches_command(command) and not has_relative_matching(processes, pid, command)
       }
   }
 
@@ -414,7 +414,7 @@ fn Watcher.forget(edit self, forgets: Forgets) {
 fn Watcher.look(edit self, protected: [Text]) {
   // The list may be missing or cut short while an editor saves it. So when it loses a command,
   // nothing is demoted until that has been missing at three looks.
-  if @last_protected.any(command => not protected.has(command)) { @tracker.forget_contention() }
+  if @last_protected.any(command => not protected.has(command)) { @tracker.reset_contention() }
   @last_protected = protected
 
   now = Clock.monotonic()
