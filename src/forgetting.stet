@@ -3,7 +3,7 @@
 import error
 import io
 import ./explain { printable }
-import ./history { History, drops_start }
+import ./history { Forget, History, drops_start }
 import ./protection
 import ./state
 
@@ -53,8 +53,10 @@ pub fn forget(name: Text) -> List<Text> {
 
   // What an earlier `forget` took away stays away, even if no watcher has followed that yet.
   earlier = state.load_forgotten()
+  kept_starts =
+    protected.filter(started => earlier.get(command)?.kept_starts.has(started) else true)
   var forgets = copy earlier
-  forgets[command] = protected.filter(started => earlier.get(command)?.has(started) else true)
+  forgets[command] = Forget { kept_starts }
   state.save_forgotten(forgets) catch e {
     state.save_forgotten(earlier) catch _ {}  // It may have failed after replacing the file.
     fail e

@@ -46,18 +46,22 @@ pub fn History.of(self, command: Str) -> Reputation {
   @commands.get(command) else Reputation {}
 }
 
-// The commands to forget, each with the protected list as it was at its `forget`.
-pub type Forgets = Map<Text, List<Text>>
+// A `forget` takes away all that's known of a command, apart from its having started one of these.
+// They're the commands that were protected at the time.
+pub data Forget { kept_starts: List<Text> }
+
+// By the commands that are forgotten.
+pub type Forgets = Map<Text, Forget>
 
 // Whether it's to be forgotten that one command has started another.
 pub spec fn drops_start(forgets: Forgets, starter: Text, started: Text) -> Bool {
-  forgets.get(starter) is some(protected) and not protected.has(started)
+  forgets.get(starter) is some(forget) and not forget.kept_starts.has(started)
 }
 
 // All that it may have left of those commands is which protected ones they've started.
 pub spec fn History.has_forgotten(self, forgets: Forgets) -> Bool {
-  every command, protected in forgets {
-    @commands.get(command) is not some(left) or left.is_only_starter_of(protected)
+  every command, forget in forgets {
+    @commands.get(command) is not some(left) or left.is_only_starter_of(forget.kept_starts)
   }
 }
 
@@ -83,18 +87,18 @@ pub fn History.without(self, forgets: Forgets) -> History {
   }
 
   var commands = @commands.filter((command, _) => not forgets.has(command))
-  for command, protected in forgets {
+  for command, forget in forgets {
     invariant every other: Text {
       if not forgets.has(other) {
         identical(commands.get(other), @commands.get(other))
       } else if _rest.has(other) {
         not commands.has(other)
       } else {
-        is_left_of(commands.get(other), @of(other), forgets[other])
+        is_left_of(commands.get(other), @of(other), forgets[other].kept_starts)
       }
     }
 
-    has_started = @of(command).has_started.filter(started => protected.has(started))
+    has_started = @of(command).has_started.filter(started => forget.kept_starts.has(started))
     if not has_started.is_empty() { commands[command] = Reputation { has_started } }
   }
 

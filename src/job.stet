@@ -81,7 +81,7 @@ fn Marks.starts_dropped_by(self, forgets: Forgets) -> Set<Start> {
   claim every start: Start { result.has(start) == @is_dropped(start, forgets) }
 
   var dropped = Set<Start>()
-  for starter, protected in forgets {
+  for starter, forget in forgets {
     invariant every start: Start {
       dropped.has(start) == (@is_dropped(start, forgets) and not _rest.has(start.starter))
     }
@@ -95,7 +95,7 @@ fn Marks.starts_dropped_by(self, forgets: Forgets) -> Set<Start> {
         dropped.has(start) == (before.has(start) or is_new)
       }
 
-      if not protected.has(started) { _ = dropped.add(Start { starter, started }) }
+      if not forget.kept_starts.has(started) { _ = dropped.add(Start { starter, started }) }
     }
   }
 
@@ -251,11 +251,12 @@ pub spec fn Job.has_starter(self, command: Text) -> Bool {
 
 // Nothing that's known of it so far can put what's forgotten back in the history.
 pub spec fn Job.is_silent_on(self, forgets: Forgets) -> Bool {
-  every command, protected in forgets {
+  every command, forget in forgets {
     (@forgotten_runs.has(command) or not @lineage.has(command))
       and not @makes_launcher(command)
       and (not @has_origin(command) or every started in @protected_above {
-        protected.has(started) or @forgotten_starts.has(Start { starter: command, started })
+        forget.kept_starts.has(started)
+          or @forgotten_starts.has(Start { starter: command, started })
       })
   }
 }

@@ -3,7 +3,7 @@ import error
 import io
 import json { Json }
 import settings
-import ./history { Forgets, History }
+import ./history { Forget, Forgets, History }
 import ./job { SavedMarks }
 import ./ledger { LoweredSessions }
 import ./scan
@@ -35,21 +35,25 @@ pub fn load_history() -> History { load<History>("{folder()}/history.json") else
 
 pub fn save_history(learned: History) { io.save("{folder()}/history.json", json.encode(learned)) }
 
-// An earlier release only listed the commands, and kept nothing of them.
-data Forgotten { commands: List<Text>, protected: Forgets = Map() }
+// `protected` has the starts that each command keeps. An earlier release left that out, and kept
+// none.
+data Forgotten { commands: List<Text>, protected: Map<Text, List<Text>> = Map() }
 
 Forgotten is Json { is_saved = true }
 
 // The commands that have been forgotten, and that no watcher has taken out of its files yet.
 pub fn load_forgotten() -> Forgets {
   saved = load<Forgotten>("{folder()}/forgotten.json") else return Map()
-  Map.of(saved.commands, command => (command, saved.protected.get(command) else []))
+  Map.of(saved.commands, command => {
+    (command, Forget { kept_starts: saved.protected.get(command) else [] })
+  })
 }
 
 pub fn save_forgotten(forgets: Forgets) {
   path: Path = "{folder()}/forgotten.json"
   if forgets.is_empty() { return io.remove(path) }
-  io.save(path, json.encode(Forgotten { commands: forgets.keys(), protected: forgets }))
+  protected = Map.of_pairs(forgets.map((command, forget) => (command, forget.kept_starts)))
+  io.save(path, json.encode(Forgotten { commands: forgets.keys(), protected }))
 }
 
 data Running { boot_id: Text, processes: SavedMarks }
