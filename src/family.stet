@@ -3,6 +3,7 @@ part proofs/family
 
 import ./ancestry { ancestors_of, is_above }
 import ./job { Job }
+import ./marks { Marks }
 import ./process { Identity, Pid, Process, Processes, is_name_for }
 
 pub type Jobs = Map<Identity, Job>
@@ -51,7 +52,7 @@ pub spec fn runs_or_descends_from(job: Job, processes: Processes, command: Text)
 
   job.process.matches_command(command)
     or (any name: Text { hands_down(job, name) and is_name_for(name, command) })
-    or any above in job.ancestors {
+    or any above in job.marks.ancestors {
       is_running(processes, above, command) and hands_down(job, processes[above.pid].command())
     }
 }
@@ -63,19 +64,19 @@ spec fn is_running(processes: Processes, identity: Identity, command: Text) -> B
 }
 
 pub spec fn passes_on(job: Job, processes: Processes, protected: [Text], command: Text) -> Bool {
-  job.protected_above.has(command)
+  job.marks.protected_above.has(command)
     or (protected.has(command) and runs_or_descends_from(job, processes, command))
 }
 
 pub spec fn hands_down(job: Job, name: Text) -> Bool {
-  job.lineage.has(name) or job.process.command() == name
+  job.marks.lineage.has(name) or job.process.command() == name
 }
 
 pub spec fn has_lineage(job: Job, identity: Identity, earlier: Jobs, processes: Processes) -> Bool {
   opaque
 
   every name: Text {
-    job.lineage.has(name)
+    job.marks.lineage.has(name)
       == (had_name(earlier, identity, name) or any pid, above in processes {
         is_above(processes, pid, identity.pid) and had_name(earlier, above.identity, name)
       })
@@ -86,8 +87,8 @@ pub spec fn has_origins(job: Job, identity: Identity, earlier: Jobs, processes: 
   opaque
 
   every command: Text {
-    job.started_through.has(command)
-      == (earlier.get(identity)?.started_through.has(command) == true
+    job.marks.started_through.has(command)
+      == (earlier.get(identity)?.marks.started_through.has(command) == true
         or any pid, above in processes {
           is_above(processes, pid, identity.pid) and had_origin(earlier, above.identity, command)
         })
@@ -95,7 +96,7 @@ pub spec fn has_origins(job: Job, identity: Identity, earlier: Jobs, processes: 
 }
 
 pub spec fn had_origin(jobs: Jobs, identity: Identity, command: Text) -> Bool {
-  jobs.get(identity) is some(job) and job.has_origin(command)
+  jobs.get(identity) is some(job) and job.marks.has_origin(command)
 }
 
 pub spec fn had_name(jobs: Jobs, identity: Identity, name: Text) -> Bool {
@@ -103,9 +104,9 @@ pub spec fn had_name(jobs: Jobs, identity: Identity, name: Text) -> Bool {
 }
 
 pub spec fn is_protected_by_lineage(job: Job, protected: [Text]) -> Bool {
-  every name in job.lineage {
+  every name in job.marks.lineage {
     every command in protected {
-      not is_name_for(name, command) or job.protected_above.has(command)
+      not is_name_for(name, command) or job.marks.protected_above.has(command)
     }
   }
 }
@@ -114,16 +115,16 @@ pub fn mark(edit jobs: Jobs, processes: Processes, protected: [Text]) {
   proved require are_jobs_for(jobs, processes)
   claim have_same_keys(jobs, old jobs)
   claim every identity, job in jobs {
-    job.is_run_of((old jobs)[identity]) and job.keeps_marks_of((old jobs)[identity])
+    job.is_run_of((old jobs)[identity]) and job.marks.keep((old jobs)[identity].marks)
   }
 
-  claim every identity, job in jobs { job.hides_no_more_than((old jobs)[identity]) }
+  claim every identity, job in jobs { job.marks.hide_no_more_than((old jobs)[identity].marks) }
 
   // A job remembers just the processes that it has been seen below, and their commands.
   claim every identity, job in jobs {
     every other: Identity {
-      job.ancestors.has(other)
-        == ((old jobs)[identity].ancestors.has(other) or any pid, above in processes {
+      job.marks.ancestors.has(other)
+        == ((old jobs)[identity].marks.ancestors.has(other) or any pid, above in processes {
           is_above(processes, pid, identity.pid) and above.identity == other
         })
     }
@@ -131,8 +132,8 @@ pub fn mark(edit jobs: Jobs, processes: Processes, protected: [Text]) {
 
   claim every identity, job in jobs {
     every command: Text {
-      job.started_by.has(command)
-        == ((old jobs)[identity].started_by.has(command) or any pid, above in processes {
+      job.marks.started_by.has(command)
+        == ((old jobs)[identity].marks.started_by.has(command) or any pid, above in processes {
           is_above(processes, pid, identity.pid) and above.is_own and above.command() == command
         })
     }
@@ -146,23 +147,24 @@ pub fn mark(edit jobs: Jobs, processes: Processes, protected: [Text]) {
 
   // It's interactive once it's in use, or is a helper of a program that has a window.
   claim every identity, job in jobs {
-    job.was_interactive
-      == ((old jobs)[identity].was_interactive
+    job.marks.was_interactive
+      == ((old jobs)[identity].marks.was_interactive
         or is_in_use(job, identity.pid, processes)
         or is_helper_in(processes, job.process))
   }
 
   // It's a launcher once it's the ancestor of one that's interactive.
   claim every identity, job in jobs {
-    job.has_launched_interactive
-      == ((old jobs)[identity].has_launched_interactive
-        or any _, below in jobs { below.was_interactive and below.ancestors.has(identity) })
+    job.marks.has_launched_interactive
+      == ((old jobs)[identity].marks.has_launched_interactive or any _, below in jobs {
+        below.marks.was_interactive and below.marks.ancestors.has(identity)
+      })
   }
 
   // Protection passes down from a protected command, or from a job that already has it from above.
   claim every identity, job in jobs {
     every command: Text {
-      job.protected_above.has(command)
+      job.marks.protected_above.has(command)
         == (passes_on((old jobs)[identity], processes, protected, command)
           or any pid, above in processes {
             is_above(processes, pid, identity.pid)
@@ -177,10 +179,10 @@ pub fn mark(edit jobs: Jobs, processes: Processes, protected: [Text]) {
   // It passes up to their ancestors, but not down again from those.
   claim every identity, job in jobs {
     every command: Text {
-      job.protected_below.has(command)
-        == ((old jobs)[identity].protected_below.has(command)
+      job.marks.protected_below.has(command)
+        == ((old jobs)[identity].marks.protected_below.has(command)
           or (protected.has(command) and any _, below in jobs {
-            below.protected_above.has(command) and below.ancestors.has(identity)
+            below.marks.protected_above.has(command) and below.marks.ancestors.has(identity)
           }))
     }
   }
@@ -215,8 +217,8 @@ pub fn mark(edit jobs: Jobs, processes: Processes, protected: [Text]) {
 
   prove every identity, job in inherited {
     jobs.has(identity)
-      and identical(jobs[identity].protected_above, job.protected_above)
-      and identical(jobs[identity].ancestors, job.ancestors)
+      and identical(jobs[identity].marks.protected_above, job.marks.protected_above)
+      and identical(jobs[identity].marks.ancestors, job.marks.ancestors)
   }
 
   prove every identity, job in marked { is_protected_by_lineage(job, protected) } by {
@@ -258,8 +260,8 @@ fn mark_each(edit jobs: Jobs, processes: Processes, protected: [Text]) {
       }
     }
 
-    if is_interactive(job, parents.has(identity.pid)) { job.was_interactive = true }
-    _ = job.lineage.add(job.process.command())
+    if is_interactive(job, parents.has(identity.pid)) { job.marks.was_interactive = true }
+    _ = job.marks.lineage.add(job.process.command())
     prove every name: Text {
       hands_down(job, name) == hands_down((old jobs)[identity], name)
     }
@@ -269,7 +271,7 @@ fn mark_each(edit jobs: Jobs, processes: Processes, protected: [Text]) {
         == runs_or_descends_from((old jobs)[identity], processes, command)
     }
 
-    job.protected_above.add_all(sources_of(job, runs, processes))
+    job.marks.protected_above.add_all(sources_of(job, runs, processes))
   }
 }
 
@@ -293,7 +295,7 @@ fn runs_of(command: Text, processes: Processes) -> Set<Identity> {
 fn sources_of(job: Job, runs: Map<Text, Set<Identity>>, processes: Processes) -> Set<Text> {
   proved require every command, found in runs { are_runs_of(found, command, processes) }
   proved require processes.get(job.process.identity.pid) == job.process
-  proved require job.lineage.has(job.process.command())
+  proved require job.marks.lineage.has(job.process.command())
   claim every command: Text {
     result.has(command) == (runs.has(command) and runs_or_descends_from(job, processes, command))
   }
@@ -308,9 +310,9 @@ fn sources_of(job: Job, runs: Map<Text, Set<Identity>>, processes: Processes) ->
     // It may have been cut off from a run that's still going, when a process in between ended. But
     // that run may only have begun since, by an exec, so its name has to be in the lineage too.
     is_source = found.has(job.process.identity)
-      or job.lineage.any(name => is_name_for(name, command))
-      or job.ancestors.any(above => {
-        found.has(above) and job.lineage.has(processes[above.pid].command())
+      or job.marks.lineage.any(name => is_name_for(name, command))
+      or job.marks.ancestors.any(above => {
+        found.has(above) and job.marks.lineage.has(processes[above.pid].command())
       })
 
     prove is_source == runs_or_descends_from(job, processes, command)
@@ -343,9 +345,9 @@ fn pass_down(edit jobs: Jobs, processes: Processes) {
 
     legacies[identity] = Legacy {
       command: job.process.command(),
-      origins: job.origins(),
-      lineage: job.lineage,
-      protected: job.protected_above,
+      origins: job.marks.origins(),
+      lineage: job.marks.lineage,
+      protected: job.marks.protected_above,
     }
   }
 
@@ -377,53 +379,55 @@ fn inherit(
   pids = ancestors_of(job.process.identity.pid, processes)
   for pid in pids {
     invariant every identity: Identity {
-      job.ancestors.has(identity)
-        == ((old job).ancestors.has(identity) or any key, above in processes {
+      job.marks.ancestors.has(identity)
+        == ((old job).marks.ancestors.has(identity) or any key, above in processes {
           pids.has(key) and not _rest.has(key) and above.identity == identity
         })
     }
 
     invariant every command: Text {
-      job.started_by.has(command)
-        == ((old job).started_by.has(command) or any key, above in processes {
+      job.marks.started_by.has(command)
+        == ((old job).marks.started_by.has(command) or any key, above in processes {
           pids.has(key) and not _rest.has(key) and above.is_own and above.command() == command
         })
     }
 
     invariant every command: Text {
-      job.started_through.has(command)
-        == ((old job).started_through.has(command) or any key, above in processes {
+      job.marks.started_through.has(command)
+        == ((old job).marks.started_through.has(command) or any key, above in processes {
           pids.has(key) and not _rest.has(key) and legacies[above.identity].origins.has(command)
         })
     }
 
     invariant every command: Text {
-      job.protected_above.has(command)
-        == ((old job).protected_above.has(command) or any key, above in processes {
-          pids.has(key) and not _rest.has(key) and jobs[above.identity].protected_above.has(command)
+      job.marks.protected_above.has(command)
+        == ((old job).marks.protected_above.has(command) or any key, above in processes {
+          pids.has(key)
+            and not _rest.has(key)
+            and jobs[above.identity].marks.protected_above.has(command)
         })
     }
 
     invariant every name: Text {
-      job.lineage.has(name)
-        == ((old job).lineage.has(name) or any key, above in processes {
-          pids.has(key) and not _rest.has(key) and jobs[above.identity].lineage.has(name)
+      job.marks.lineage.has(name)
+        == ((old job).marks.lineage.has(name) or any key, above in processes {
+          pids.has(key) and not _rest.has(key) and jobs[above.identity].marks.lineage.has(name)
         })
     }
 
-    invariant job.was_interactive
-      == ((old job).was_interactive or any key, above in processes {
+    invariant job.marks.was_interactive
+      == ((old job).marks.was_interactive or any key, above in processes {
         pids.has(key) and not _rest.has(key) and is_helper(job.process, above)
       })
 
     ancestor = processes[pid]
     legacy = legacies[ancestor.identity]
-    _ = job.ancestors.add(ancestor.identity)
-    if ancestor.is_own { _ = job.started_by.add(legacy.command) }
-    job.started_through.add_all(legacy.origins)
-    job.lineage.add_all(legacy.lineage)
-    job.protected_above.add_all(legacy.protected)
-    if is_helper(job.process, ancestor) { job.was_interactive = true }
+    _ = job.marks.ancestors.add(ancestor.identity)
+    if ancestor.is_own { _ = job.marks.started_by.add(legacy.command) }
+    job.marks.started_through.add_all(legacy.origins)
+    job.marks.lineage.add_all(legacy.lineage)
+    job.marks.protected_above.add_all(legacy.protected)
+    if is_helper(job.process, ancestor) { job.marks.was_interactive = true }
   }
 }
 
@@ -437,18 +441,18 @@ fn pass_up(edit jobs: Jobs, protected: [Text]) {
   claim have_same_keys(jobs, old jobs)
   claim every identity, job in jobs { has_heard(job, identity, old jobs, protected) }
 
-  launchers = ancestors_where(jobs, job => job.was_interactive)
+  launchers = ancestors_where(jobs, job => job.marks.was_interactive)
   var starters = Map<Text, Set<Identity>>()
   for at, command in protected {
     invariant every done in protected[..at] {
       starters.has(done) and every identity: Identity {
         starters[done].has(identity) == any _, below in jobs {
-          below.protected_above.has(done) and below.ancestors.has(identity)
+          below.marks.protected_above.has(done) and below.marks.ancestors.has(identity)
         }
       }
     }
 
-    starters[command] = ancestors_where(jobs, job => job.protected_above.has(command))
+    starters[command] = ancestors_where(jobs, job => job.marks.protected_above.has(command))
   }
 
   for identity, edit job in jobs {
@@ -460,19 +464,20 @@ fn pass_up(edit jobs: Jobs, protected: [Text]) {
       }
     }
 
-    if launchers.has(identity) { job.has_launched_interactive = true }
-    job.protected_below.extend(protected.filter(command => starters[command].has(identity)))
+    if launchers.has(identity) { job.marks.has_launched_interactive = true }
+    job.marks.protected_below.extend(protected.filter(command => starters[command].has(identity)))
   }
 }
 
 fn ancestors_where(jobs: Jobs, is_wanted: fn(Job) -> Bool) -> Set<Identity> {
   claim every identity: Identity {
-    result.has(identity) == any _, job in jobs { is_wanted(job) and job.ancestors.has(identity) }
+    result.has(identity)
+      == any _, job in jobs { is_wanted(job) and job.marks.ancestors.has(identity) }
   }
 
   var ancestors = Set<Identity>()
   for _, job in jobs {
-    if is_wanted(job) { ancestors.add_all(job.ancestors) }
+    if is_wanted(job) { ancestors.add_all(job.marks.ancestors) }
   }
 
   ancestors

@@ -39,14 +39,14 @@ pub type Demotion { pub readonly case: Case, pub readonly to: Nice }
   // It isn't protected.
   claim every command in @case.protected {
     not @case.job.process.matches_command(command)
-      and not @case.job.protected_above.has(command)
-      and not @case.job.protected_below.has(command)
+      and not @case.job.marks.protected_above.has(command)
+      and not @case.job.marks.protected_below.has(command)
       and not @case.reputation.has_started.has(command)
   }
 
   // It isn't in use, and isn't known to launch what is.
-  claim @case.job.process.contact is :detached and not @case.job.was_interactive
-  claim not @case.job.has_launched_interactive and not @case.reputation.launches_interactive
+  claim @case.job.process.contact is :detached and not @case.job.marks.was_interactive
+  claim not @case.job.marks.has_launched_interactive and not @case.reputation.launches_interactive
   claim not goes_by_launcher_name(@case.job.process)
 
   // Its scheduling group is known.
@@ -76,13 +76,13 @@ spec fn Case.bears_out(self, reason: Exemption) -> Bool {
     :not_own => not candidate.is_own
     :protected(command) => @protected.has(command)
       and (candidate.matches_command(command)
-        or @job.protected_above.has(command)
-        or @job.protected_below.has(command)
+        or @job.marks.protected_above.has(command)
+        or @job.marks.protected_below.has(command)
         or @reputation.has_started.has(command))
-    :launcher => @job.has_launched_interactive
+    :launcher => @job.marks.has_launched_interactive
       or @reputation.launches_interactive
       or goes_by_launcher_name(candidate)
-    :interactive => @job.was_interactive or candidate.contact is :window
+    :interactive => @job.marks.was_interactive or candidate.contact is :window
     :foreground => candidate.contact is :terminal
     :unknown_contact => candidate.contact is :unknown
     :special_priority => any thread in candidate.threads {
@@ -100,7 +100,7 @@ spec fn Case.has_exemption(self) -> Bool {
 // Whether it's a reason to leave the process's session alone too. Having the lowest priority isn't,
 // and nor is merely being a shell that's running a script file.
 pub spec fn Case.holds_session_for(self, reason: Exemption) -> Bool {
-  is_mere_shell = not @job.has_launched_interactive
+  is_mere_shell = not @job.marks.has_launched_interactive
     and not @reputation.launches_interactive
     and shells.is_running_file(@job.process)
     and not goes_by_other_launcher_name(@job.process)
@@ -112,12 +112,12 @@ pub spec fn Case.holds_session_for(self, reason: Exemption) -> Bool {
 // What must never be slowed down, whatever the exemptions are.
 pub spec fn is_protected_or_in_use(job: Job, protected: [Text]) -> Bool {
   job.process.contact is :window | :terminal
-    or job.was_interactive
-    or job.has_launched_interactive
+    or job.marks.was_interactive
+    or job.marks.has_launched_interactive
     or any command in protected {
       job.process.matches_command(command)
-        or job.protected_above.has(command)
-        or job.protected_below.has(command)
+        or job.marks.protected_above.has(command)
+        or job.marks.protected_below.has(command)
     }
 }
 
@@ -125,10 +125,10 @@ pub spec fn Case.holds_session(self) -> Bool {
   claim if is_protected_or_in_use(@job, @protected) or not @job.process.is_own { result }
 
   prove @job.process.is_own or @holds_session_for(:not_own)
-  prove not (@job.was_interactive or @job.process.contact is :window)
+  prove not (@job.marks.was_interactive or @job.process.contact is :window)
     or @holds_session_for(:interactive)
   prove @job.process.contact is not :terminal or @holds_session_for(:foreground)
-  prove not @job.has_launched_interactive or @holds_session_for(:launcher)
+  prove not @job.marks.has_launched_interactive or @holds_session_for(:launcher)
   prove every command in @protected {
     @holds_session_for(:protected(command)) == @bears_out(:protected(command))
   }
@@ -220,14 +220,14 @@ fn Case.first_exemption(self, is_for_session: Bool) -> Exemption? {
   candidate = @job.process
   if not candidate.is_own { return :not_own }
   for command in @protected {
-    is_relative = @job.protected_above.has(command)
-      or @job.protected_below.has(command)
+    is_relative = @job.marks.protected_above.has(command)
+      or @job.marks.protected_below.has(command)
       or @reputation.has_started.has(command)
     if is_relative or candidate.matches_command(command) { return :protected(command) }
   }
 
-  if @job.was_interactive { return :interactive }
-  if @job.has_launched_interactive or @reputation.launches_interactive { return :launcher }
+  if @job.marks.was_interactive { return :interactive }
+  if @job.marks.has_launched_interactive or @reputation.launches_interactive { return :launcher }
   if is_well_known_launcher(candidate, is_for_session) { return :launcher }
   match candidate.contact {
     :window => return :interactive

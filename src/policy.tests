@@ -50,12 +50,12 @@ fn exemption_if(change: fn(edit Case)) -> Exemption? {
 
 expect exemption_if(case => case.job.process.is_own = false) == :not_own
 expect exemption_if(case => case.protected.push("/bin/ffmpeg")) == :protected("/bin/ffmpeg")
-expect exemption_if(case => case.job.protected_above.extend(["qgis"])) == :protected("qgis")
-expect exemption_if(case => case.job.protected_below.extend(["qgis"])) == :protected("qgis")
-expect exemption_if(case => case.job.protected_above.extend(["unprotected"])) is none
-expect exemption_if(case => case.job.protected_below.extend(["unprotected"])) is none
-expect exemption_if(case => case.job.was_interactive = true) == :interactive
-expect exemption_if(case => case.job.has_launched_interactive = true) == :launcher
+expect exemption_if(case => case.job.marks.protected_above.extend(["qgis"])) == :protected("qgis")
+expect exemption_if(case => case.job.marks.protected_below.extend(["qgis"])) == :protected("qgis")
+expect exemption_if(case => case.job.marks.protected_above.extend(["unprotected"])) is none
+expect exemption_if(case => case.job.marks.protected_below.extend(["unprotected"])) is none
+expect exemption_if(case => case.job.marks.was_interactive = true) == :interactive
+expect exemption_if(case => case.job.marks.has_launched_interactive = true) == :launcher
 expect exemption_if(case => case.reputation.launches_interactive = true) == :launcher
 expect exemption_if(case => case.job.process.executable = "/bin/dash") == :launcher
 expect exemption_if(case => case.job.process.contact = :window) == :interactive
@@ -96,8 +96,11 @@ fn holds_session_if(change: fn(edit Case)) -> Exemption? {
 expect holds_session_if(case => case.job.process = sample(9, "sh -c melt")) == :launcher
 expect holds_session_if(case => case.job.process.name = "xdg-open") == :launcher
 expect holds_session_if(case => case.reputation.launches_interactive = true) == :launcher
-expect holds_session_if(case => case.job.has_launched_interactive = true) == :launcher
-expect holds_session_if(case => case.job.protected_below.extend(["qgis"])) == :protected("qgis")
+expect holds_session_if(case => case.job.marks.has_launched_interactive = true) == :launcher
+
+expect holds_session_if(case => case.job.marks.protected_below.extend(["qgis"]))
+  == :protected("qgis")
+
 expect holds_session_if(case => case.job.process.is_own = false) == :not_own
 expect holds_session_if(case => case.job.process.contact = :window) == :interactive
 expect holds_session_if(case => case.job.process.contact = :unknown) == :unknown_contact

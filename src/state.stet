@@ -4,8 +4,8 @@ import io
 import json { Json }
 import settings
 import ./history { Forget, Forgets, History }
-import ./job { SavedMarks }
 import ./ledger { LoweredSessions }
+import ./marks { SavedMarks }
 import ./scan
 
 fn folder() -> Path {

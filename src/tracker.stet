@@ -5,8 +5,9 @@ import ./evidence { Patience }
 import ./family {
   Jobs, are_jobs_for, have_same_keys, has_relative_matching, has_window_below, is_helper_in,
 }
-import ./history { Forgets, History, drops_start }
-import ./job { Job, Marks, SavedMarks, Start }
+import ./history { Forgets, History }
+import ./job { Job }
+import ./marks { SavedMarks, Start, marks_in }
 import ./process { Identity, Processes }
 import ./usage { Elapsed, Usage }
 
@@ -44,7 +45,7 @@ pub fn Tracker.observe(
 
   // No mark is ever lost.
   claim every identity, job in @jobs {
-    (old @jobs).get(identity) is not some(was) or job.keeps_marks_of(was)
+    (old @jobs).get(identity) is not some(was) or job.marks.keep(was.marks)
   }
 
   // Nor is one that an earlier watcher saved.
@@ -54,7 +55,7 @@ pub fn Tracker.observe(
   // the program that it was seen to turn into.
   claim every identity, job in @jobs {
     if (old @jobs).get(identity) is some(was) and job.process.has_replaced(was.process) {
-      job.started_by.has(was.process.command())
+      job.marks.started_by.has(was.process.command())
     }
   }
 
@@ -72,7 +73,7 @@ pub fn Tracker.observe(
   claim every _, job in @jobs {
     command = job.process.command()
     if job.process.is_own and job.process.contact is :window {
-      history.of(command).launches_interactive or job.forgotten_window == command
+      history.of(command).launches_interactive or job.marks.forgotten_window == command
     }
   }
 
@@ -81,23 +82,23 @@ pub fn Tracker.observe(
 
   // Only a `forget` makes an exception to those, and never a look.
   claim every identity, job in @jobs {
-    job.hides_no_more_than((old @jobs).get(identity) else Job.new(job.process, saved.get(identity)))
+    job.marks.hide_no_more_than((old @jobs).get(identity)?.marks else marks_in(saved.get(identity)))
   }
 
   // Whatever came before, this look marks all that's above a window, a window's helpers, and the
   // relatives of a protected command.
   claim every identity, job in @jobs {
-    if has_window_below(look.processes, identity.pid) { job.has_launched_interactive }
+    if has_window_below(look.processes, identity.pid) { job.marks.has_launched_interactive }
   }
 
   claim every _, job in @jobs {
-    if is_helper_in(look.processes, job.process) { job.was_interactive }
+    if is_helper_in(look.processes, job.process) { job.marks.was_interactive }
   }
 
   claim every identity, job in @jobs {
     every command in look.protected {
       if has_relative_matching(look.processes, identity.pid, command) {
-        job.protected_above.has(command) or job.protected_below.has(command)
+        job.marks.protected_above.has(command) or job.marks.protected_below.has(command)
       }
     }
   }
@@ -109,7 +110,7 @@ pub fn Tracker.observe(
     if above.is_own and has_window_below(look.processes, pid) {
       history.of(above.command()).launches_interactive or every other, below in look.processes {
         if below.contact is :window and is_above(look.processes, pid, other) {
-          @jobs[below.identity].forgotten_starters.has(above.command())
+          @jobs[below.identity].marks.forgotten_starters.has(above.command())
         }
       }
     }
@@ -133,13 +134,14 @@ pub fn Tracker.observe(
 
   prove every pid, below in look.processes {
     @jobs.has(below.identity)
-      and (below.contact is not :window or @jobs[below.identity].was_interactive)
+      and (below.contact is not :window or @jobs[below.identity].marks.was_interactive)
       and (every command in look.protected {
-        not below.matches_command(command) or @jobs[below.identity].protected_above.has(command)
+        not below.matches_command(command)
+          or @jobs[below.identity].marks.protected_above.has(command)
       })
       and every identity, _ in @jobs {
         not is_above(look.processes, identity.pid, pid)
-          or @jobs[below.identity].ancestors.has(identity)
+          or @jobs[below.identity].marks.ancestors.has(identity)
       }
   }
 
@@ -147,7 +149,7 @@ pub fn Tracker.observe(
     every pid, below in look.processes {
       every command in look.protected {
         if below.matches_command(command) and is_above(look.processes, identity.pid, pid) {
-          job.protected_below.has(command)
+          job.marks.protected_below.has(command)
         }
       }
     }
@@ -157,7 +159,7 @@ pub fn Tracker.observe(
     every pid, above in look.processes {
       every command in look.protected {
         if above.matches_command(command) and is_above(look.processes, pid, identity.pid) {
-          job.protected_above.has(command)
+          job.marks.protected_above.has(command)
         }
       }
     }
@@ -169,7 +171,7 @@ pub fn Tracker.observe(
 
 pub spec fn has_recalled(jobs: Jobs, earlier: Jobs, saved: SavedMarks) -> Bool {
   every identity, job in jobs {
-    earlier.has(identity) or job.keeps_marks_of(Job.new(job.process, saved.get(identity)))
+    earlier.has(identity) or job.marks.keep(marks_in(saved.get(identity)))
   }
 }
 
@@ -299,7 +301,10 @@ fn record_launchers(jobs: Jobs, edit history: History) {
           or any key, done in jobs { not _rest.has(key) and done.makes_launcher(command) })
     }
 
-    if job.was_interactive or job.has_launched_interactive { history.add_launchers(job.starters()) }
+    if job.marks.was_interactive or job.marks.has_launched_interactive {
+      history.add_launchers(job.marks.starters())
+    }
+
     if job.shows_window() { history.add_launcher(job.process.command()) }
   }
 }
@@ -309,9 +314,9 @@ spec fn has_starters(history: History, jobs: Jobs, protected: [Text]) -> Bool {
     every command in protected {
       if job.process.matches_command(command) {
         every starter: Text {
-          if job.has_origin(starter) {
+          if job.marks.has_origin(starter) {
             history.of(starter).has_started.has(command)
-              or job.forgotten_starts.has(Start { starter, started: command })
+              or job.marks.forgotten_starts.has(Start { starter, started: command })
           }
         }
       }
@@ -330,8 +335,8 @@ fn record_starters(jobs: Jobs, protected: [Text], edit history: History) {
   for _, job in jobs {
     for command in protected {
       if not job.process.matches_command(command) { continue }
-      starters = job.origins().filter(starter => {
-        not job.forgotten_starts.has(Start { starter, started: command })
+      starters = job.marks.origins().filter(starter => {
+        not job.marks.forgotten_starts.has(Start { starter, started: command })
       })
 
       history.add_starters(starters, command)
@@ -340,18 +345,18 @@ fn record_starters(jobs: Jobs, protected: [Text], edit history: History) {
 }
 
 // The kernel's threads are left out, since they keep changing and never become the user's.
-pub fn Tracker.marks(self) -> SavedMarks {
+pub fn Tracker.to_save(self) -> SavedMarks {
   claim every identity, job in @jobs { job.process.is_kernel or result.has(identity) }
-  claim every identity, marks in result {
-    @jobs.get(identity) is some(job) and marks.are_those_of(job, @jobs)
+  claim every identity, saved in result {
+    @jobs.get(identity) is some(job) and job.is_saved_as(saved, @jobs)
   }
 
-  var marks = SavedMarks()
+  var saved = SavedMarks()
   for identity, job in @jobs {
-    if not job.process.is_kernel { marks[identity] = job.marks(@jobs) }
+    if not job.process.is_kernel { saved[identity] = job.to_save(@jobs) }
   }
 
-  marks
+  saved
 }
 
 // Keeps the processes that have been seen so far from bringing what's forgotten back into the
@@ -359,100 +364,39 @@ pub fn Tracker.marks(self) -> SavedMarks {
 pub fn Tracker.forget(edit self, forgets: Forgets, saved: SavedMarks) -> SavedMarks {
   // No process loses a reason to be left alone, whether it has a job yet or not.
   claim have_same_keys(@jobs, old @jobs)
-  claim every identity, job in @jobs { job.keeps_marks_of((old @jobs)[identity]) }
+  claim every identity, job in @jobs { job.marks.keep((old @jobs)[identity].marks) }
   claim has_saved_marks_of(result, saved, @jobs)
 
   claim every _, job in @jobs { job.process.is_kernel or job.is_silent_on(forgets) }
 
   // But each still tells of having led to a command that was protected at the `forget`.
-  claim every identity, job in @jobs { drops_only(job, (old @jobs)[identity], forgets) }
+  claim every identity, job in @jobs { job.drops_only((old @jobs)[identity], forgets) }
 
-  // Before the first look there are only the saved marks, and after it those may be out of date.
-  var marks = saved
-  latest = @marks()
-  for identity, known in latest {
-    invariant every key: Identity {
-      identical(
-        marks.get(key),
-        if latest.has(key) and not _rest.has(key) { latest.get(key) } else { saved.get(key) },
-      )
-    }
-
-    marks[identity] = known
-  }
-
-  spec before = marks
-  for _, edit known in marks {
-    invariant every key: Identity { marks.has(key) == before.has(key) }
-    invariant every key, value in marks {
-      if _rest.has(key) {
-        identical(value, before[key])
-      } else {
-        value.has_forgotten(before[key], forgets)
-      }
-    }
-
-    known.forget(forgets)
-  }
-
-  prove every key, job in @jobs {
-    if not job.process.is_kernel {
-      marks.has(key) and follows_forget(with_forgotten(job, marks[key]), job, forgets)
-    }
-  } by {
-    if not job.process.is_kernel {
-      marks_follow_forget(job, @jobs, before[key], marks[key], forgets)
-    }
-  }
-
-  for identity, edit job in @jobs {
+  for _, edit job in @jobs {
     invariant have_same_keys(@jobs, old @jobs)
     invariant every key, value in @jobs {
       was = (old @jobs)[key]
       if _rest.has(key) or was.process.is_kernel {
         identical(value, was)
       } else {
-        follows_forget(value, was, forgets)
+        identical(value.process, was.process) and value.follows_forget(was, forgets)
       }
     }
 
-    if not job.process.is_kernel { job = with_forgotten(job, marks[identity]) }
+    if not job.process.is_kernel { job.forget(forgets) }
   }
 
-  marks
-}
-
-fn with_forgotten(job: Job, marks: Marks) -> Job {
-  Job {
-    ..job,
-    forgotten_runs: marks.forgotten_runs,
-    forgotten_starts: marks.forgotten_starts,
-    forgotten_starters: marks.forgotten_starters,
-    forgotten_window: marks.forgotten_window,
-  }
-}
-
-spec fn follows_forget(job: Job, was: Job, forgets: Forgets) -> Bool {
-  opaque
-
-  job.keeps_marks_of(was) and job.is_silent_on(forgets) and drops_only(job, was, forgets)
-}
-
-proof fn marks_follow_forget(job: Job, jobs: Jobs, was: Marks, marks: Marks, forgets: Forgets) {
-  require was.are_those_of(job, jobs) and marks.has_forgotten(was, forgets)
-  claim follows_forget(with_forgotten(job, marks), job, forgets)
-}
-
-spec fn drops_only(job: Job, was: Job, forgets: Forgets) -> Bool {
-  every start in job.forgotten_starts {
-    was.forgotten_starts.has(start) or drops_start(forgets, start.starter, start.started)
-  }
+  // Before the first look there are only the saved marks, and after it those may be out of date.
+  var all = saved
+  for _, edit known in all { known.forget(forgets) }
+  for identity, latest in take @to_save() { all[identity] = latest }
+  all
 }
 
 // It has all the marks that were saved, for each process that has no job.
-pub spec fn has_saved_marks_of(marks: SavedMarks, saved: SavedMarks, jobs: Jobs) -> Bool {
+pub spec fn has_saved_marks_of(now: SavedMarks, saved: SavedMarks, jobs: Jobs) -> Bool {
   every identity, was in saved {
-    jobs.has(identity) or (marks.get(identity) is some(known) and known.keeps(was))
+    jobs.has(identity) or (now.get(identity) is some(known) and known.has_only_forgotten(was))
   }
 }
 
@@ -461,18 +405,18 @@ pub proof fn marks_carry_on(
   jobs: Jobs,
   between: Jobs,
   earlier: Jobs,
-  marks: SavedMarks,
+  resaved: SavedMarks,
   saved: SavedMarks,
 ) {
-  require have_same_keys(between, earlier) and has_saved_marks_of(marks, saved, between)
-  require every identity, job in between { job.keeps_marks_of(earlier[identity]) }
+  require have_same_keys(between, earlier) and has_saved_marks_of(resaved, saved, between)
+  require every identity, job in between { job.marks.keep(earlier[identity].marks) }
   require every identity, job in jobs {
-    between.get(identity) is not some(was) or job.keeps_marks_of(was)
+    between.get(identity) is not some(was) or job.marks.keep(was.marks)
   }
 
-  require has_recalled(jobs, between, marks)
+  require has_recalled(jobs, between, resaved)
   claim every identity, job in jobs {
-    earlier.get(identity) is not some(was) or job.keeps_marks_of(was)
+    earlier.get(identity) is not some(was) or job.marks.keep(was.marks)
   }
 
   claim has_recalled(jobs, earlier, saved)
@@ -493,7 +437,7 @@ pub fn Tracker.note_demotion(edit self, demoted: Identity) {
   claim have_same_keys(@jobs, old @jobs)
   claim every identity, job in @jobs {
     was = (old @jobs)[identity]
-    job.has_marks_of(was)
+    identical(job.marks, was.marks)
       and identical(job.process, was.process)
       and (identity == demoted or job.evidence == was.evidence)
   }
@@ -517,7 +461,7 @@ pub fn Tracker.note_step(edit self, session: Int) {
   claim have_same_keys(@jobs, old @jobs)
   claim every identity, job in @jobs {
     was = (old @jobs)[identity]
-    job.has_marks_of(was)
+    identical(job.marks, was.marks)
       and identical(job.process, was.process)
       and (job.process.session?.number == session or job.evidence == was.evidence)
   }

@@ -127,7 +127,7 @@ test "every ancestor of a window is a launcher, and stays one after it has close
   scene.run(1)
   _ = scene.processes.pop()
   scene.run(1)
-  expect [2, 3, 5].map(pid => scene.job(pid).has_launched_interactive) == [true, true, false]
+  expect [2, 3, 5].map(pid => scene.job(pid).marks.has_launched_interactive) == [true, true, false]
   expect scene.history.commands.keys().sorted() == ["evince", "make", "python3 report.py"]
   expect scene.history.of("make").launches_interactive
 }
@@ -146,7 +146,7 @@ test "a launcher is found out even if the process in between has ended, and it h
   scene.run(1)
   scene.processes = [sample(2, "ffmpeg"), Process { ..sample(4, "evince"), contact: :window }]
   scene.run(1)
-  expect scene.job(2).has_launched_interactive
+  expect scene.job(2).marks.has_launched_interactive
 }
 
 test "a launcher is found out if it left a helper behind, which opens the window later" {
@@ -170,7 +170,7 @@ test "a command that ends by turning into an interactive program has launched it
 test "an interactive program that's seen as it ends hasn't launched anything" {
   var scene = Scene { processes: [Process { ..sample(2, "python3 map.py"), contact: :terminal }] }
   scene.run(2)
-  expect scene.job(2).was_interactive
+  expect scene.job(2).marks.was_interactive
   scene.processes = [Process { ..sample(2, "python3"), executable: none, contact: :unknown }]
   scene.run(1)
   expect scene.history.commands.is_empty()
@@ -181,7 +181,7 @@ test "a command is no launcher for having been a window's helper, or waited at a
   waiting = Process { ..sample(4, "python3 tiles.py"), contact: :terminal }
   var scene = Scene { processes: [menu, sample(3, "python3 tiles.py", 2), waiting] }
   scene.run(2)
-  expect scene.job(3).was_interactive and scene.job(4).was_interactive
+  expect scene.job(3).marks.was_interactive and scene.job(4).marks.was_interactive
   expect scene.history.commands.keys() == ["python3 menu.py"]
 }
 
@@ -189,14 +189,14 @@ test "a browser's tab is interactive, but an editor's renderer isn't" {
   browser = Process { ..sample(2, "firefox"), contact: :window }
   var scene = Scene { processes: [browser, sample(3, "firefox -tab", 2), sample(4, "ffmpeg", 2)] }
   scene.run(1)
-  expect scene.job(3).was_interactive and not scene.job(4).was_interactive
+  expect scene.job(3).marks.was_interactive and not scene.job(4).marks.was_interactive
 }
 
 test "at a terminal, it's the process that waits for keys that's interactive" {
   family = [sample(2, "git"), sample(3, "vim", 2), sample(4, "make"), sample(5, "cc", 4)]
   var scene = Scene { processes: family.map(member => Process { ..member, contact: :terminal }) }
   scene.run(3, busy: [5])
-  expect [2, 3, 4, 5].filter(pid => scene.job(pid).was_interactive) == [3]
+  expect [2, 3, 4, 5].filter(pid => scene.job(pid).marks.was_interactive) == [3]
   expect scene.history.commands.keys() == ["git"]
 }
 
@@ -206,8 +206,8 @@ test "protection reaches ancestors and descendants, even orphans, but not siblin
   scene.run(1)
   _ = scene.processes.pop()
   scene.run(1)
-  expect [2, 4, 5].filter(pid => scene.job(pid).protected_above.has("backup")) == [4]
-  expect [2, 4, 5].filter(pid => scene.job(pid).protected_below.has("backup")) == [2]
+  expect [2, 4, 5].filter(pid => scene.job(pid).marks.protected_above.has("backup")) == [4]
+  expect [2, 4, 5].filter(pid => scene.job(pid).marks.protected_below.has("backup")) == [2]
 }
 
 test "protection reaches work that starts after the command has ended, or run another program" {
@@ -216,7 +216,7 @@ test "protection reaches work that starts after the command has ended, or run an
   heir = each(3, 4)
   scene.processes = [sample(heir, "tar"), sample(5, "gzip", heir)]
   scene.run(1)
-  expect scene.job(5).protected_above.has("backup")
+  expect scene.job(5).marks.protected_above.has("backup")
 }
 
 test "protection misses work that had left before its ancestor turned into the protected command" {
@@ -230,7 +230,7 @@ test "protection misses work that had left before its ancestor turned into the p
 test "parents that form a circle don't hang it" {
   var scene = Scene { processes: [sample(2, "a", 3), sample(3, "b", 2), sample(4, "c", 3)] }
   scene.run(1)
-  expect scene.job(4).ancestors.map(ancestor => ancestor.pid) == [3, 2]
+  expect scene.job(4).marks.ancestors.map(ancestor => ancestor.pid) == [3, 2]
 }
 
 // With so few of each, pids are often reused, and parents often form circles.
@@ -269,7 +269,7 @@ test "no series of looks makes it panic" (looks: List<List<Drawn>>) {
 
 fn Scene.covered_by(self, command: Str) -> List<Pid> {
   @tracker.jobs.filter_map((identity, job) => {
-    if job.protected_above.has(command) { identity.pid } else { none }
+    if job.marks.protected_above.has(command) { identity.pid } else { none }
   })
 }
 
@@ -307,5 +307,5 @@ test "protecting a command late covers its work, however many processes in betwe
 
   scene.protected = [command]
   scene.run(1)
-  expect scene.job(5).protected_above.has(command)
+  expect scene.job(5).marks.protected_above.has(command)
 }

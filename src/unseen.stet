@@ -5,7 +5,7 @@ import printf
 import unix
 import ./ancestry { ancestors_of }
 import ./forgetting
-import ./job { SavedMarks }
+import ./marks { SavedMarks }
 import ./process { Pid, Process, Processes, is_name_for }
 import ./protection { Command }
 import ./scan
@@ -17,11 +17,11 @@ pub fn warn_of(commands: [Command]) {
   own = processes.values().filter(found => found.is_own)
   running = other_processes(processes) catch _ { List<Process>() }
   names = forgetting.load_history().commands.keys() catch _ { List<Text>() }
-  marks = (state.read_marks() catch _ { none }) else SavedMarks()
+  saved = (state.read_marks() catch _ { none }) else SavedMarks()
 
   for command in Set.of(commands) {
-    if running.any(found => is_covered_by(found, command, marks)) { continue }
-    if own.any(found => has_inherited_name_for(found, command, marks)) { continue }
+    if running.any(found => is_covered_by(found, command, saved)) { continue }
+    if own.any(found => has_inherited_name_for(found, command, saved)) { continue }
     if names.any(name => is_name_for(name, command)) { continue }
     io.print_error(
       "sure-enough: {printf.replace_control_chars(command)} is protected, but nothing has been seen "
@@ -31,14 +31,15 @@ pub fn warn_of(commands: [Command]) {
 }
 
 // A command that has ended may have been matched by its arguments, if it was protected at the time.
-fn is_covered_by(found: Process, command: Text, marks: SavedMarks) -> Bool {
-  found.matches_command(command) or marks.get(found.identity)?.protected_above.has(command) == true
+fn is_covered_by(found: Process, command: Text, saved: SavedMarks) -> Bool {
+  found.matches_command(command)
+    or saved.get(found.identity)?.marks.value.protected_above.has(command) == true
 }
 
 // Whether it's known to come from a command of that name. Its own name doesn't count here.
-fn has_inherited_name_for(found: Process, command: Text, marks: SavedMarks) -> Bool {
-  known = marks.get(found.identity) else return false
-  known.lineage.any(name => is_name_for(name, command) and name != found.command())
+fn has_inherited_name_for(found: Process, command: Text, saved: SavedMarks) -> Bool {
+  known = saved.get(found.identity) else return false
+  known.marks.value.lineage.any(name => is_name_for(name, command) and name != found.command())
 }
 
 // The user's processes, apart from this one and those above it, whose arguments may well have the

@@ -5,9 +5,10 @@ import ./evidence { Patience }
 import ./explain
 import ./family { have_same_keys, has_relative_matching, has_window_below, is_helper_in }
 import ./history { Forgets, History, drops_start }
-import ./job { Job, SavedMarks }
+import ./job { Job }
 import ./kernel { Kernel }
 import ./ledger { Ledger, Release }
+import ./marks { SavedMarks }
 import ./policy { Case, Demotion, is_protected_or_in_use, judge }
 import ./priority
 import ./process { Identity, is_name_for }
@@ -197,7 +198,7 @@ fn Watcher.take_turn(edit self) {
   }
 
   claim every identity, job in @tracker.jobs {
-    (old @tracker.jobs).get(identity) is not some(was) or job.keeps_marks_of(was)
+    (old @tracker.jobs).get(identity) is not some(was) or job.marks.keep(was.marks)
   }
 
   claim has_recalled(@tracker.jobs, old @tracker.jobs, old @saved_marks)
@@ -269,7 +270,7 @@ fn Watcher.take_turn(edit self) {
 
   // Nor does it come from a protected command that has ended.
   claim before priority.lower(demotion) {
-    last protection.load returned protected and every name in demotion.case.job.lineage {
+    last protection.load returned protected and every name in demotion.case.job.marks.lineage {
       every command in protected { not is_name_for(name, command) }
     }
   }
@@ -333,7 +334,7 @@ fn Watcher.take_turn(edit self) {
   }
 
   prove if chosen is some(:process(demotion)) {
-    every name in demotion.case.job.lineage {
+    every name in demotion.case.job.marks.lineage {
       every command in protected { not is_name_for(name, command) }
     }
   }
@@ -361,7 +362,7 @@ fn Watcher.take_turn(edit self) {
 spec fn are_marks_of(marks: SavedMarks, followed: Tracker) -> Bool {
   opaque
 
-  marks == followed.marks()
+  marks == followed.to_save()
 }
 
 // This is finished before anything more is learned, so it does no harm to repeat it after a failure
@@ -384,7 +385,7 @@ fn Watcher.forget(edit self, forgets: Forgets) {
 
   // No process loses a reason to be left alone.
   claim have_same_keys(@tracker.jobs, old @tracker.jobs)
-  claim every identity, job in @tracker.jobs { job.keeps_marks_of((old @tracker.jobs)[identity]) }
+  claim every identity, job in @tracker.jobs { job.marks.keep((old @tracker.jobs)[identity].marks) }
   claim has_saved_marks_of(@saved_marks, old @saved_marks, @tracker.jobs)
 
   // None of them can bring that back by what's known of it so far.
@@ -462,7 +463,7 @@ fn Watcher.save_marks(edit self) {
   claim @saved_marks == old @saved_marks
     or (any state.save_marks(saved) returned _ { saved == @saved_marks })
 
-  marks = @tracker.marks()
+  marks = @tracker.to_save()
   if marks == @saved_marks { return }
   state.save_marks(marks)
   @saved_marks = marks
@@ -491,7 +492,7 @@ fn Choice.case(self) -> read Case {
 }
 
 fn Watcher.is_in_scope(self, job: Job) -> Bool {
-  @settings.under is not some(top) or job.process.identity == top or job.ancestors.has(top)
+  @settings.under is not some(top) or job.process.identity == top or job.marks.ancestors.has(top)
 }
 
 fn Watcher.is_candidate(self, job: Job) -> Bool {
@@ -523,7 +524,7 @@ spec fn Watcher.is_member(self, member: Member, number: Int, protected: [Text]) 
     and case.protected == protected
     and case.patience == @settings.patience
     and member.is_in_scope
-      == (@settings.under is not some(top) or identity == top or job.ancestors.has(top))
+      == (@settings.under is not some(top) or identity == top or job.marks.ancestors.has(top))
 }
 
 // The sessions that have been lowered or might be, by their numbers.
@@ -620,7 +621,7 @@ spec fn Watcher.is_case_for_job(self, case: Case, protected: [Text]) -> Bool {
     and case.reputation == @history.of(job.process.command())
     and case.protected == protected
     and case.patience == @settings.patience
-    and (@settings.under is not some(top) or identity == top or job.ancestors.has(top))
+    and (@settings.under is not some(top) or identity == top or job.marks.ancestors.has(top))
 }
 
 fn Watcher.review(self, protected: [Text], verdicts: Verdicts) -> Review {
@@ -738,7 +739,7 @@ fn refusals_for(case: Case, own: policy.Verdict, session: sessions.Verdict?) -> 
 fn Watcher.act_on(edit self, chosen: Choice?) -> List<Text> {
   claim every identity, job in @tracker.jobs {
     (old @tracker.jobs).get(identity) is some(was)
-      and job.has_marks_of(was)
+      and identical(job.marks, was.marks)
       and identical(job.process, was.process)
   }
 

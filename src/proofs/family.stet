@@ -1,17 +1,20 @@
 // What each pass does to one job. The claims on `mark` are proved from these.
 part of family
 
+spec fn has_same_run(job: Job, was: Job) -> Bool { identical(job, Job { ..was, marks: job.marks }) }
+
 spec fn is_marked(job: Job, was: Job, pid: Pid, processes: Processes, protected: [Text]) -> Bool {
-  identical(job, Job {
-    ..was,
-    lineage: job.lineage,
-    was_interactive: job.was_interactive,
-    protected_above: job.protected_above,
-  })
-    and job.was_interactive == (was.was_interactive or is_in_use(was, pid, processes))
-    and (every name: Text { job.lineage.has(name) == hands_down(was, name) })
+  has_same_run(job, was)
+    and identical(job.marks, Marks {
+      ..was.marks,
+      lineage: job.marks.lineage,
+      was_interactive: job.marks.was_interactive,
+      protected_above: job.marks.protected_above,
+    })
+    and job.marks.was_interactive == (was.marks.was_interactive or is_in_use(was, pid, processes))
+    and (every name: Text { job.marks.lineage.has(name) == hands_down(was, name) })
     and every command: Text {
-      job.protected_above.has(command) == passes_on(was, processes, protected, command)
+      job.marks.protected_above.has(command) == passes_on(was, processes, protected, command)
     }
 }
 
@@ -24,71 +27,76 @@ spec fn are_runs_of(runs: Set<Identity>, command: Text, processes: Processes) ->
 spec fn is_legacy_of(legacy: Legacy?, job: Job) -> Bool {
   legacy is some(left)
     and left.command == job.process.command()
-    and (every command: Text { left.origins.has(command) == job.has_origin(command) })
-    and identical(left.lineage, job.lineage)
-    and identical(left.protected, job.protected_above)
+    and (every command: Text { left.origins.has(command) == job.marks.has_origin(command) })
+    and identical(left.lineage, job.marks.lineage)
+    and identical(left.protected, job.marks.protected_above)
 }
 
 spec fn has_inherited(job: Job, was: Job, jobs: Jobs, processes: Processes) -> Bool {
   pid = was.process.identity.pid
-  identical(job, Job {
-    ..was,
-    ancestors: job.ancestors,
-    started_by: job.started_by,
-    started_through: job.started_through,
-    lineage: job.lineage,
-    was_interactive: job.was_interactive,
-    protected_above: job.protected_above,
-  })
+  has_same_run(job, was)
+    and identical(job.marks, Marks {
+      ..was.marks,
+      ancestors: job.marks.ancestors,
+      started_by: job.marks.started_by,
+      started_through: job.marks.started_through,
+      lineage: job.marks.lineage,
+      was_interactive: job.marks.was_interactive,
+      protected_above: job.marks.protected_above,
+    })
     and (every identity: Identity {
-      job.ancestors.has(identity)
-        == (was.ancestors.has(identity) or any key, above in processes {
+      job.marks.ancestors.has(identity)
+        == (was.marks.ancestors.has(identity) or any key, above in processes {
           is_above(processes, key, pid) and above.identity == identity
         })
     })
     and (every command: Text {
-      job.started_by.has(command)
-        == (was.started_by.has(command) or any key, above in processes {
+      job.marks.started_by.has(command)
+        == (was.marks.started_by.has(command) or any key, above in processes {
           is_above(processes, key, pid) and above.is_own and above.command() == command
         })
     })
     and (every command: Text {
-      job.protected_above.has(command)
-        == (was.protected_above.has(command) or any key, above in processes {
+      job.marks.protected_above.has(command)
+        == (was.marks.protected_above.has(command) or any key, above in processes {
           is_above(processes, key, pid)
-            and jobs.get(above.identity)?.protected_above.has(command) == true
+            and jobs.get(above.identity)?.marks.protected_above.has(command) == true
         })
     })
     and (every command: Text {
-      job.started_through.has(command)
-        == (was.started_through.has(command) or any key, above in processes {
+      job.marks.started_through.has(command)
+        == (was.marks.started_through.has(command) or any key, above in processes {
           is_above(processes, key, pid) and had_origin(jobs, above.identity, command)
         })
     })
     and (every name: Text {
-      job.lineage.has(name)
-        == (was.lineage.has(name) or any key, above in processes {
-          is_above(processes, key, pid) and jobs.get(above.identity)?.lineage.has(name) == true
+      job.marks.lineage.has(name)
+        == (was.marks.lineage.has(name) or any key, above in processes {
+          is_above(processes, key, pid)
+            and jobs.get(above.identity)?.marks.lineage.has(name) == true
         })
     })
-    and job.was_interactive == (was.was_interactive or is_helper_in(processes, was.process))
+    and job.marks.was_interactive
+      == (was.marks.was_interactive or is_helper_in(processes, was.process))
 }
 
 spec fn has_heard(job: Job, identity: Identity, jobs: Jobs, protected: [Text]) -> Bool {
   was = jobs.get(identity) else return false
-  identical(job, Job {
-    ..was,
-    has_launched_interactive: job.has_launched_interactive,
-    protected_below: job.protected_below,
-  })
-    and job.has_launched_interactive
-      == (was.has_launched_interactive
-        or any _, below in jobs { below.was_interactive and below.ancestors.has(identity) })
+  has_same_run(job, was)
+    and identical(job.marks, Marks {
+      ..was.marks,
+      has_launched_interactive: job.marks.has_launched_interactive,
+      protected_below: job.marks.protected_below,
+    })
+    and job.marks.has_launched_interactive
+      == (was.marks.has_launched_interactive or any _, below in jobs {
+        below.marks.was_interactive and below.marks.ancestors.has(identity)
+      })
     and every command: Text {
-      job.protected_below.has(command)
-        == (was.protected_below.has(command)
+      job.marks.protected_below.has(command)
+        == (was.marks.protected_below.has(command)
           or (protected.has(command) and any _, below in jobs {
-            below.protected_above.has(command) and below.ancestors.has(identity)
+            below.marks.protected_above.has(command) and below.marks.ancestors.has(identity)
           }))
     }
 }
@@ -104,7 +112,7 @@ proof fn lineage_is_handed_down(
   require has_inherited(job, marked[identity], marked, processes)
   require every key: Identity {
     every name: Text {
-      (marked.get(key)?.lineage.has(name) == true) == had_name(earlier, key, name)
+      (marked.get(key)?.marks.lineage.has(name) == true) == had_name(earlier, key, name)
     }
   }
 
@@ -122,8 +130,8 @@ proof fn origins_are_handed_down(
   require has_inherited(job, marked[identity], marked, processes)
   require have_same_keys(marked, earlier)
   require every key, value in marked {
-    identical(value.started_by, earlier[key].started_by)
-      and identical(value.started_through, earlier[key].started_through)
+    identical(value.marks.started_by, earlier[key].marks.started_by)
+      and identical(value.marks.started_through, earlier[key].marks.started_through)
   }
 
   claim has_origins(job, identity, earlier, processes)
@@ -160,7 +168,7 @@ spec fn has_protection(
   protected: [Text],
 ) -> Bool {
   earlier.has(identity) and every command: Text {
-    job.protected_above.has(command)
+    job.marks.protected_above.has(command)
       == (passes_on(earlier[identity], processes, protected, command)
         or any pid, above in processes {
           is_above(processes, pid, identity.pid)
@@ -183,7 +191,8 @@ proof fn protection_is_handed_down(
   require have_same_keys(marked, earlier)
   require every key, value in marked {
     every command: Text {
-      value.protected_above.has(command) == passes_on(earlier[key], processes, protected, command)
+      value.marks.protected_above.has(command)
+        == passes_on(earlier[key], processes, protected, command)
     }
   }
 
