@@ -69,42 +69,52 @@ pub spec fn passes_on(job: Job, processes: Processes, protected: [Text], command
 }
 
 pub spec fn hands_down(job: Job, name: Text) -> Bool {
-  job.marks.lineage.has(name) or job.process.command() == name
+  job.marks.protectable_names.has(name) or job.process.command() == name
 }
 
-pub spec fn has_lineage(job: Job, identity: Identity, earlier: Jobs, processes: Processes) -> Bool {
+pub spec fn has_protectable_names(
+  job: Job,
+  identity: Identity,
+  earlier: Jobs,
+  processes: Processes,
+) -> Bool {
   opaque
 
   every name: Text {
-    job.marks.lineage.has(name)
+    job.marks.protectable_names.has(name)
       == (had_name(earlier, identity, name) or any pid, above in processes {
         is_above(processes, pid, identity.pid) and had_name(earlier, above.identity, name)
       })
   }
 }
 
-pub spec fn has_origins(job: Job, identity: Identity, earlier: Jobs, processes: Processes) -> Bool {
+pub spec fn has_distant_starters(
+  job: Job,
+  identity: Identity,
+  earlier: Jobs,
+  processes: Processes,
+) -> Bool {
   opaque
 
   every command: Text {
-    job.marks.started_through.has(command)
-      == (earlier.get(identity)?.marks.started_through.has(command) == true
+    job.marks.distant_starters.has(command)
+      == (earlier.get(identity)?.marks.distant_starters.has(command) == true
         or any pid, above in processes {
-          is_above(processes, pid, identity.pid) and had_origin(earlier, above.identity, command)
+          is_above(processes, pid, identity.pid) and had_starter(earlier, above.identity, command)
         })
   }
 }
 
-pub spec fn had_origin(jobs: Jobs, identity: Identity, command: Text) -> Bool {
-  jobs.get(identity) is some(job) and job.marks.has_origin(command)
+pub spec fn had_starter(jobs: Jobs, identity: Identity, command: Text) -> Bool {
+  jobs.get(identity) is some(job) and job.marks.has_starter(command)
 }
 
 pub spec fn had_name(jobs: Jobs, identity: Identity, name: Text) -> Bool {
   jobs.get(identity) is some(job) and hands_down(job, name)
 }
 
-pub spec fn is_protected_by_lineage(job: Job, protected: [Text]) -> Bool {
-  every name in job.marks.lineage {
+pub spec fn is_protected_by_its_names(job: Job, protected: [Text]) -> Bool {
+  every name in job.marks.protectable_names {
     every command in protected {
       not is_name_for(name, command) or job.marks.protected_above.has(command)
     }
@@ -132,18 +142,18 @@ pub fn mark(edit jobs: Jobs, processes: Processes, protected: [Text]) {
 
   claim every identity, job in jobs {
     every command: Text {
-      job.marks.started_by.has(command)
-        == ((old jobs)[identity].marks.started_by.has(command) or any pid, above in processes {
+      job.marks.near_starters.has(command)
+        == ((old jobs)[identity].marks.near_starters.has(command) or any pid, above in processes {
           is_above(processes, pid, identity.pid) and above.is_own and above.command() == command
         })
     }
   }
 
   // So it comes from whatever those came from, however long the chain gets.
-  claim every identity, job in jobs { has_origins(job, identity, old jobs, processes) }
+  claim every identity, job in jobs { has_distant_starters(job, identity, old jobs, processes) }
 
-  // Its lineage has its own command, and all that's in the lineage of those above it.
-  claim every identity, job in jobs { has_lineage(job, identity, old jobs, processes) }
+  // It can be protected by its own command's name, and by all that those above it can.
+  claim every identity, job in jobs { has_protectable_names(job, identity, old jobs, processes) }
 
   // It's interactive once it's in use, or is a helper of a program that has a window.
   claim every identity, job in jobs {
@@ -174,7 +184,7 @@ pub fn mark(edit jobs: Jobs, processes: Processes, protected: [Text]) {
   }
 
   // So it reaches whatever a protected command was ever seen to start, however long ago.
-  claim every _, job in jobs { is_protected_by_lineage(job, protected) }
+  claim every _, job in jobs { is_protected_by_its_names(job, protected) }
 
   // It passes up to their ancestors, but not down again from those.
   claim every identity, job in jobs {
@@ -201,12 +211,16 @@ pub fn mark(edit jobs: Jobs, processes: Processes, protected: [Text]) {
       and has_heard(job, identity, inherited, protected)
   }
 
-  prove every identity, job in jobs { has_lineage(job, identity, old jobs, processes) } by {
-    lineage_is_handed_down(inherited[identity], identity, old jobs, marked, processes)
+  prove every identity, job in jobs {
+    has_protectable_names(job, identity, old jobs, processes)
+  } by {
+    names_are_handed_down(inherited[identity], identity, old jobs, marked, processes)
   }
 
-  prove every identity, job in jobs { has_origins(job, identity, old jobs, processes) } by {
-    origins_are_handed_down(inherited[identity], identity, old jobs, marked, processes)
+  prove every identity, job in jobs {
+    has_distant_starters(job, identity, old jobs, processes)
+  } by {
+    starters_are_handed_down(inherited[identity], identity, old jobs, marked, processes)
   }
 
   prove every identity, job in inherited {
@@ -221,12 +235,12 @@ pub fn mark(edit jobs: Jobs, processes: Processes, protected: [Text]) {
       and identical(jobs[identity].marks.ancestors, job.marks.ancestors)
   }
 
-  prove every identity, job in marked { is_protected_by_lineage(job, protected) } by {
-    marking_covers_lineage(job, (old jobs)[identity], identity.pid, processes, protected)
+  prove every identity, job in marked { is_protected_by_its_names(job, protected) } by {
+    marking_covers_names(job, (old jobs)[identity], identity.pid, processes, protected)
   }
 
-  prove every identity, job in inherited { is_protected_by_lineage(job, protected) } by {
-    inheriting_covers_lineage(job, marked[identity], marked, processes, protected)
+  prove every identity, job in inherited { is_protected_by_its_names(job, protected) } by {
+    inheriting_covers_names(job, marked[identity], marked, processes, protected)
   }
 }
 
@@ -261,7 +275,7 @@ fn mark_each(edit jobs: Jobs, processes: Processes, protected: [Text]) {
     }
 
     if is_interactive(job, parents.has(identity.pid)) { job.marks.was_interactive = true }
-    _ = job.marks.lineage.add(job.process.command())
+    _ = job.marks.protectable_names.add(job.process.command())
     prove every name: Text {
       hands_down(job, name) == hands_down((old jobs)[identity], name)
     }
@@ -295,7 +309,7 @@ fn runs_of(command: Text, processes: Processes) -> Set<Identity> {
 fn sources_of(job: Job, runs: Map<Text, Set<Identity>>, processes: Processes) -> Set<Text> {
   proved require every command, found in runs { are_runs_of(found, command, processes) }
   proved require processes.get(job.process.identity.pid) == job.process
-  proved require job.marks.lineage.has(job.process.command())
+  proved require job.marks.protectable_names.has(job.process.command())
   claim every command: Text {
     result.has(command) == (runs.has(command) and runs_or_descends_from(job, processes, command))
   }
@@ -308,11 +322,11 @@ fn sources_of(job: Job, runs: Map<Text, Set<Identity>>, processes: Processes) ->
     }
 
     // It may have been cut off from a run that's still going, when a process in between ended. But
-    // that run may only have begun since, by an exec, so its name has to be in the lineage too.
+    // that run may only have begun since, by an exec, so its name has to be one of the job's too.
     is_source = found.has(job.process.identity)
-      or job.marks.lineage.any(name => is_name_for(name, command))
+      or job.marks.protectable_names.any(name => is_name_for(name, command))
       or job.marks.ancestors.any(above => {
-        found.has(above) and job.marks.lineage.has(processes[above.pid].command())
+        found.has(above) and job.marks.protectable_names.has(processes[above.pid].command())
       })
 
     prove is_source == runs_or_descends_from(job, processes, command)
@@ -330,7 +344,12 @@ fn is_interactive(job: Job, has_child: Bool) -> Bool {
 }
 
 // What a process hands down to its descendants.
-data Legacy { command: Text, origins: Set<Text>, lineage: Set<Text>, protected: Set<Text> }
+data Legacy {
+  command: Text,
+  all_starters: Set<Text>,
+  protectable_names: Set<Text>,
+  protected: Set<Text>,
+}
 
 fn pass_down(edit jobs: Jobs, processes: Processes) {
   proved require are_jobs_for(jobs, processes)
@@ -345,8 +364,8 @@ fn pass_down(edit jobs: Jobs, processes: Processes) {
 
     legacies[identity] = Legacy {
       command: job.process.command(),
-      origins: job.marks.origins(),
-      lineage: job.marks.lineage,
+      all_starters: job.marks.all_starters(),
+      protectable_names: job.marks.protectable_names,
       protected: job.marks.protected_above,
     }
   }
@@ -386,16 +405,18 @@ fn inherit(
     }
 
     invariant every command: Text {
-      job.marks.started_by.has(command)
-        == ((old job).marks.started_by.has(command) or any key, above in processes {
+      job.marks.near_starters.has(command)
+        == ((old job).marks.near_starters.has(command) or any key, above in processes {
           pids.has(key) and not _rest.has(key) and above.is_own and above.command() == command
         })
     }
 
     invariant every command: Text {
-      job.marks.started_through.has(command)
-        == ((old job).marks.started_through.has(command) or any key, above in processes {
-          pids.has(key) and not _rest.has(key) and legacies[above.identity].origins.has(command)
+      job.marks.distant_starters.has(command)
+        == ((old job).marks.distant_starters.has(command) or any key, above in processes {
+          pids.has(key)
+            and not _rest.has(key)
+            and legacies[above.identity].all_starters.has(command)
         })
     }
 
@@ -409,9 +430,11 @@ fn inherit(
     }
 
     invariant every name: Text {
-      job.marks.lineage.has(name)
-        == ((old job).marks.lineage.has(name) or any key, above in processes {
-          pids.has(key) and not _rest.has(key) and jobs[above.identity].marks.lineage.has(name)
+      job.marks.protectable_names.has(name)
+        == ((old job).marks.protectable_names.has(name) or any key, above in processes {
+          pids.has(key)
+            and not _rest.has(key)
+            and jobs[above.identity].marks.protectable_names.has(name)
         })
     }
 
@@ -423,9 +446,9 @@ fn inherit(
     ancestor = processes[pid]
     legacy = legacies[ancestor.identity]
     _ = job.marks.ancestors.add(ancestor.identity)
-    if ancestor.is_own { _ = job.marks.started_by.add(legacy.command) }
-    job.marks.started_through.add_all(legacy.origins)
-    job.marks.lineage.add_all(legacy.lineage)
+    if ancestor.is_own { _ = job.marks.near_starters.add(legacy.command) }
+    job.marks.distant_starters.add_all(legacy.all_starters)
+    job.marks.protectable_names.add_all(legacy.protectable_names)
     job.marks.protected_above.add_all(legacy.protected)
     if is_helper(job.process, ancestor) { job.marks.was_interactive = true }
   }

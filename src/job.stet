@@ -63,7 +63,8 @@ pub fn Job.shows_window(self) -> Bool {
 
 // Whether it makes the command a launcher in the history.
 pub spec fn Job.makes_launcher(self, command: Text) -> Bool {
-  ((@marks.was_interactive or @marks.has_launched_interactive) and @marks.has_starter(command))
+  ((@marks.was_interactive or @marks.has_launched_interactive)
+      and @marks.has_possible_launcher(command))
     or (@shows_window() and @process.command() == command)
 }
 
@@ -83,19 +84,20 @@ pub spec fn Job.follows_forget(self, was: Job, forgets: Forgets) -> Bool {
 }
 
 pub spec fn Job.drops_only(self, was: Job, forgets: Forgets) -> Bool {
-  every start in @marks.forgotten_starts {
-    was.marks.forgotten_starts.has(start) or drops_start(forgets, start.starter, start.started)
+  every start in @marks.forgotten_protected_starts {
+    was.marks.forgotten_protected_starts.has(start)
+      or drops_start(forgets, start.starter, start.started)
   }
 }
 
 // Nothing that's known of it so far can put what's forgotten back in the history.
 pub spec fn Job.is_silent_on(self, forgets: Forgets) -> Bool {
   every command, forget in forgets {
-    (@marks.forgotten_runs.has(command) or not @marks.lineage.has(command))
+    (@marks.forgotten_runs.has(command) or not @marks.protectable_names.has(command))
       and not @makes_launcher(command)
-      and (not @marks.has_origin(command) or every started in @marks.protected_above {
+      and (not @marks.has_starter(command) or every started in @marks.protected_above {
         forget.kept_starts.has(started)
-          or @marks.forgotten_starts.has(Start { starter: command, started })
+          or @marks.forgotten_protected_starts.has(Start { starter: command, started })
       })
   }
 }

@@ -1,6 +1,7 @@
 // What's remembered of a process for as long as it lasts, even if its parent ends, it runs another
 // program or the watcher is restarted.
 import format
+import json { Json }
 import ./history { Forgets, drops_start }
 import ./process { Identity }
 
@@ -8,23 +9,36 @@ import ./process { Identity }
 pub data Marks {
   was_interactive: Bool,
   has_launched_interactive: Bool,
-  ancestors: Set<Identity>,
-  started_by: Set<Text>,               // The user's commands that they ran, or that it ran earlier.
-  started_through: Set<Text> = Set(),  // Those that had led to its ancestors, by starts or execs.
+  ancestors: Set<Identity>,  // Those that it has been seen below.
 
-  // Every command seen in it or above it, or that was handed down to it. Any of them may be
-  // protected later.
-  lineage: Set<Text> = Set(),
+  // The user's commands that led to it. If it's interactive, the near ones go into the history as
+  // launchers. If it's protected, both kinds do, as having started it.
+  near_starters: Set<Text>,             // Seen above it, or in it before an exec.
+  distant_starters: Set<Text> = Set(),  // All the starters of those above it.
+
+  // Protecting any of these, even later, protects it. Unlike the starters, they include its own
+  // command and other users'. They're what was seen in it or above it, and all that those had.
+  protectable_names: Set<Text> = Set(),
 
   // Protected commands. Only the first kind is passed down, so that siblings aren't covered.
   protected_above: Set<Text>,  // Seen in it or above it.
   protected_below: Set<Text>,
 
-  // What was forgotten while it ran, and that it mustn't bring back into the history.
-  forgotten_runs: Set<Text> = Set(),      // These commands' runs, until it runs another.
-  forgotten_starts: Set<Start> = Set(),   // These too only last until then.
-  forgotten_starters: Set<Text> = Set(),  // That these launch interactive programs.
-  forgotten_window: Text? = none,         // That this one has a window, until that closes.
+  // What was forgotten while it ran, and that it mustn't bring back into the history. The first two
+  // last until it runs another command.
+  forgotten_runs: Set<Text> = Set(),               // That these commands have had a run.
+  forgotten_protected_starts: Set<Start> = Set(),  // That these led to a protected command.
+  forgotten_launchers: Set<Text> = Set(),          // That these launch interactive programs.
+  forgotten_window: Text? = none,                  // That this one has a window, until that closes.
+}
+
+// processes.json has these under their first names.
+pub Marks is Json {
+  near_starters as "started_by"
+  distant_starters as "started_through"
+  protectable_names as "lineage"
+  forgotten_protected_starts as "forgotten_starts"
+  forgotten_launchers as "forgotten_starters"
 }
 
 // That one command has led to another, which was protected.
@@ -35,7 +49,7 @@ pub fn Marks.new() -> Marks {
     was_interactive: false,
     has_launched_interactive: false,
     ancestors: Set(),
-    started_by: Set(),
+    near_starters: Set(),
     protected_above: Set(),
     protected_below: Set(),
   }
@@ -46,45 +60,45 @@ pub spec fn Marks.keep(self, was: Marks) -> Bool {
   (@was_interactive or not was.was_interactive)
     and (@has_launched_interactive or not was.has_launched_interactive)
     and @ancestors.has_all(was.ancestors)
-    and @started_by.has_all(was.started_by)
-    and @started_through.has_all(was.started_through)
-    and @lineage.has_all(was.lineage)
+    and @near_starters.has_all(was.near_starters)
+    and @distant_starters.has_all(was.distant_starters)
+    and @protectable_names.has_all(was.protectable_names)
     and @protected_above.has_all(was.protected_above)
     and @protected_below.has_all(was.protected_below)
-    and @forgotten_starters.has_all(was.forgotten_starters)
+    and @forgotten_launchers.has_all(was.forgotten_launchers)
 }
 
 pub spec fn Marks.hide_no_more_than(self, was: Marks) -> Bool {
-  was.forgotten_starts.has_all(@forgotten_starts)
+  was.forgotten_protected_starts.has_all(@forgotten_protected_starts)
     and (@forgotten_window is none or @forgotten_window == was.forgotten_window)
 }
 
 // The user's commands that it comes from, by any chain of starts and execs that was seen.
-pub fn Marks.origins(self) -> Set<Text> {
-  claim every command: Text { result.has(command) == @has_origin(command) }
-
-  @started_by.union(@started_through)
-}
-
-pub spec fn Marks.has_origin(self, command: Text) -> Bool {
-  @started_by.has(command) or @started_through.has(command)
-}
-
-// The commands that the history is told of if it's interactive or a launcher.
-pub fn Marks.starters(self) -> Set<Text> {
+pub fn Marks.all_starters(self) -> Set<Text> {
   claim every command: Text { result.has(command) == @has_starter(command) }
 
-  @started_by.difference(@forgotten_starters)
+  @near_starters.union(@distant_starters)
 }
 
 pub spec fn Marks.has_starter(self, command: Text) -> Bool {
-  @started_by.has(command) and not @forgotten_starters.has(command)
+  @near_starters.has(command) or @distant_starters.has(command)
+}
+
+// The commands that go into the history as launchers if it's interactive, or a launcher itself.
+pub fn Marks.possible_launchers(self) -> Set<Text> {
+  claim every command: Text { result.has(command) == @has_possible_launcher(command) }
+
+  @near_starters.difference(@forgotten_launchers)
+}
+
+pub spec fn Marks.has_possible_launcher(self, command: Text) -> Bool {
+  @near_starters.has(command) and not @forgotten_launchers.has(command)
 }
 
 pub fn Marks.note_exec_from(edit self, command: Text) {
-  _ = @started_by.add(command)
+  _ = @near_starters.add(command)
   @forgotten_runs = Set()
-  @forgotten_starts = Set()
+  @forgotten_protected_starts = Set()
 }
 
 // They're as they were, unless the process has `left` a command for another. It was then started by
@@ -93,14 +107,14 @@ pub spec fn Marks.carry_on(self, was: Marks, left: Text?) -> Bool {
   earlier = left else return identical(self, was)
   identical(self, Marks {
     ..was,
-    started_by: @started_by,
+    near_starters: @near_starters,
     forgotten_runs: @forgotten_runs,
-    forgotten_starts: @forgotten_starts,
+    forgotten_protected_starts: @forgotten_protected_starts,
   })
     and @forgotten_runs.is_empty()
-    and @forgotten_starts.is_empty()
+    and @forgotten_protected_starts.is_empty()
     and every command: Text {
-      @started_by.has(command) == (was.started_by.has(command) or command == earlier)
+      @near_starters.has(command) == (was.near_starters.has(command) or command == earlier)
     }
 }
 
@@ -109,15 +123,16 @@ pub spec fn Marks.carry_on(self, was: Marks, left: Text?) -> Bool {
 pub fn Marks.forget(edit self, forgets: Forgets, windowed: Text?) {
   claim @have_forgotten(old self, forgets, windowed)
 
-  @forgotten_starts.add_all(@starts_dropped_by(forgets))
-  related = forgets.keys().filter(command => @lineage.has(command) or @started_by.has(command))
+  @forgotten_protected_starts.add_all(@starts_dropped_by(forgets))
+  related =
+    forgets.keys().filter(command => @protectable_names.has(command) or @near_starters.has(command))
   @forgotten_runs.extend(related)
 
   // The forgotten run is already known to have launched this process, if it's interactive, a
   // launcher or protected. So it's no news if a protected one, too, opens a window later. But any
   // other is news about its starters once it's found to be interactive.
   if @was_interactive or @has_launched_interactive or not @protected_above.is_empty() {
-    @forgotten_starters.extend(related)
+    @forgotten_launchers.extend(related)
   }
 
   if windowed is some(command) and forgets.has(command) { @forgotten_window = command }
@@ -132,7 +147,7 @@ fn Marks.starts_dropped_by(self, forgets: Forgets) -> Set<Start> {
       dropped.has(start) == (@is_dropped(start, forgets) and not _rest.has(start.starter))
     }
 
-    if not @started_by.has(starter) and not @started_through.has(starter) { continue }
+    if not @near_starters.has(starter) and not @distant_starters.has(starter) { continue }
     spec before = dropped
     for started in @protected_above {
       invariant every start: Start {
@@ -149,7 +164,7 @@ fn Marks.starts_dropped_by(self, forgets: Forgets) -> Set<Start> {
 }
 
 spec fn Marks.is_dropped(self, start: Start, forgets: Forgets) -> Bool {
-  @has_origin(start.starter)
+  @has_starter(start.starter)
     and @protected_above.has(start.started)
     and drops_start(forgets, start.starter, start.started)
 }
@@ -158,10 +173,10 @@ spec fn Marks.have_only_forgotten(self, was: Marks) -> Bool {
   identical(self, Marks {
     ..was,
     forgotten_runs: @forgotten_runs,
-    forgotten_starts: @forgotten_starts,
-    forgotten_starters: @forgotten_starters,
+    forgotten_protected_starts: @forgotten_protected_starts,
+    forgotten_launchers: @forgotten_launchers,
     forgotten_window: @forgotten_window,
-  }) and @forgotten_starters.has_all(was.forgotten_starters)
+  }) and @forgotten_launchers.has_all(was.forgotten_launchers)
 }
 
 pub spec fn Marks.have_forgotten(self, was: Marks, forgets: Forgets, windowed: Text?) -> Bool {
@@ -171,14 +186,15 @@ pub spec fn Marks.have_forgotten(self, was: Marks, forgets: Forgets, windowed: T
   @have_only_forgotten(was)
     and @forgotten_window == (if is_window_new { windowed } else { was.forgotten_window })
     and (every start: Start {
-      @forgotten_starts.has(start)
-        == (was.forgotten_starts.has(start) or was.is_dropped(start, forgets))
+      @forgotten_protected_starts.has(start)
+        == (was.forgotten_protected_starts.has(start) or was.is_dropped(start, forgets))
     })
     and every command: Text {
-      is_new = forgets.has(command) and (was.lineage.has(command) or was.started_by.has(command))
+      is_new = forgets.has(command)
+        and (was.protectable_names.has(command) or was.near_starters.has(command))
       @forgotten_runs.has(command) == (was.forgotten_runs.has(command) or is_new)
-        and @forgotten_starters.has(command)
-          == (was.forgotten_starters.has(command) or (is_new and is_known_launch))
+        and @forgotten_launchers.has(command)
+          == (was.forgotten_launchers.has(command) or (is_new and is_known_launch))
     }
 }
 

@@ -55,7 +55,7 @@ pub fn Tracker.observe(
   // the program that it was seen to turn into.
   claim every identity, job in @jobs {
     if (old @jobs).get(identity) is some(was) and job.process.has_replaced(was.process) {
-      job.marks.started_by.has(was.process.command())
+      job.marks.near_starters.has(was.process.command())
     }
   }
 
@@ -104,13 +104,13 @@ pub fn Tracker.observe(
   }
 
   // And it marks whatever a protected command was ever seen to start, however long ago.
-  claim every _, job in @jobs { family.is_protected_by_lineage(job, look.protected) }
+  claim every _, job in @jobs { family.is_protected_by_its_names(job, look.protected) }
 
   claim every pid, above in look.processes {
     if above.is_own and has_window_below(look.processes, pid) {
       history.of(above.command()).launches_interactive or every other, below in look.processes {
         if below.contact is :window and is_above(look.processes, pid, other) {
-          @jobs[below.identity].marks.forgotten_starters.has(above.command())
+          @jobs[below.identity].marks.forgotten_launchers.has(above.command())
         }
       }
     }
@@ -302,7 +302,7 @@ fn record_launchers(jobs: Jobs, edit history: History) {
     }
 
     if job.marks.was_interactive or job.marks.has_launched_interactive {
-      history.add_launchers(job.marks.starters())
+      history.add_launchers(job.marks.possible_launchers())
     }
 
     if job.shows_window() { history.add_launcher(job.process.command()) }
@@ -314,9 +314,9 @@ spec fn has_starters(history: History, jobs: Jobs, protected: [Text]) -> Bool {
     every command in protected {
       if job.process.matches_command(command) {
         every starter: Text {
-          if job.marks.has_origin(starter) {
+          if job.marks.has_starter(starter) {
             history.of(starter).has_started.has(command)
-              or job.marks.forgotten_starts.has(Start { starter, started: command })
+              or job.marks.forgotten_protected_starts.has(Start { starter, started: command })
           }
         }
       }
@@ -335,8 +335,8 @@ fn record_starters(jobs: Jobs, protected: [Text], edit history: History) {
   for _, job in jobs {
     for command in protected {
       if not job.process.matches_command(command) { continue }
-      starters = job.marks.origins().filter(starter => {
-        not job.marks.forgotten_starts.has(Start { starter, started: command })
+      starters = job.marks.all_starters().filter(starter => {
+        not job.marks.forgotten_protected_starts.has(Start { starter, started: command })
       })
 
       history.add_starters(starters, command)

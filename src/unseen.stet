@@ -39,7 +39,9 @@ fn is_covered_by(found: Process, command: Text, saved: SavedMarks) -> Bool {
 // Whether it's known to come from a command of that name. Its own name doesn't count here.
 fn has_inherited_name_for(found: Process, command: Text, saved: SavedMarks) -> Bool {
   known = saved.get(found.identity) else return false
-  known.marks.value.lineage.any(name => is_name_for(name, command) and name != found.command())
+  known.marks.value.protectable_names.any(
+    name => is_name_for(name, command) and name != found.command()
+  )
 }
 
 // The user's processes, apart from this one and those above it, whose arguments may well have the

@@ -270,9 +270,10 @@ fn Watcher.take_turn(edit self) {
 
   // Nor does it come from a protected command that has ended.
   claim before priority.lower(demotion) {
-    last protection.load returned protected and every name in demotion.case.job.marks.lineage {
-      every command in protected { not is_name_for(name, command) }
-    }
+    last protection.load returned protected
+      and every name in demotion.case.job.marks.protectable_names {
+        every command in protected { not is_name_for(name, command) }
+      }
   }
 
   // A session's step is judged on every process that the look found in the session.
@@ -334,7 +335,7 @@ fn Watcher.take_turn(edit self) {
   }
 
   prove if chosen is some(:process(demotion)) {
-    every name in demotion.case.job.marks.lineage {
+    every name in demotion.case.job.marks.protectable_names {
       every command in protected { not is_name_for(name, command) }
     }
   }

@@ -7,12 +7,14 @@ spec fn is_marked(job: Job, was: Job, pid: Pid, processes: Processes, protected:
   has_same_run(job, was)
     and identical(job.marks, Marks {
       ..was.marks,
-      lineage: job.marks.lineage,
+      protectable_names: job.marks.protectable_names,
       was_interactive: job.marks.was_interactive,
       protected_above: job.marks.protected_above,
     })
     and job.marks.was_interactive == (was.marks.was_interactive or is_in_use(was, pid, processes))
-    and (every name: Text { job.marks.lineage.has(name) == hands_down(was, name) })
+    and (every name: Text {
+      job.marks.protectable_names.has(name) == hands_down(was, name)
+    })
     and every command: Text {
       job.marks.protected_above.has(command) == passes_on(was, processes, protected, command)
     }
@@ -27,8 +29,10 @@ spec fn are_runs_of(runs: Set<Identity>, command: Text, processes: Processes) ->
 spec fn is_legacy_of(legacy: Legacy?, job: Job) -> Bool {
   legacy is some(left)
     and left.command == job.process.command()
-    and (every command: Text { left.origins.has(command) == job.marks.has_origin(command) })
-    and identical(left.lineage, job.marks.lineage)
+    and (every command: Text {
+      left.all_starters.has(command) == job.marks.has_starter(command)
+    })
+    and identical(left.protectable_names, job.marks.protectable_names)
     and identical(left.protected, job.marks.protected_above)
 }
 
@@ -38,9 +42,9 @@ spec fn has_inherited(job: Job, was: Job, jobs: Jobs, processes: Processes) -> B
     and identical(job.marks, Marks {
       ..was.marks,
       ancestors: job.marks.ancestors,
-      started_by: job.marks.started_by,
-      started_through: job.marks.started_through,
-      lineage: job.marks.lineage,
+      near_starters: job.marks.near_starters,
+      distant_starters: job.marks.distant_starters,
+      protectable_names: job.marks.protectable_names,
       was_interactive: job.marks.was_interactive,
       protected_above: job.marks.protected_above,
     })
@@ -51,8 +55,8 @@ spec fn has_inherited(job: Job, was: Job, jobs: Jobs, processes: Processes) -> B
         })
     })
     and (every command: Text {
-      job.marks.started_by.has(command)
-        == (was.marks.started_by.has(command) or any key, above in processes {
+      job.marks.near_starters.has(command)
+        == (was.marks.near_starters.has(command) or any key, above in processes {
           is_above(processes, key, pid) and above.is_own and above.command() == command
         })
     })
@@ -64,16 +68,16 @@ spec fn has_inherited(job: Job, was: Job, jobs: Jobs, processes: Processes) -> B
         })
     })
     and (every command: Text {
-      job.marks.started_through.has(command)
-        == (was.marks.started_through.has(command) or any key, above in processes {
-          is_above(processes, key, pid) and had_origin(jobs, above.identity, command)
+      job.marks.distant_starters.has(command)
+        == (was.marks.distant_starters.has(command) or any key, above in processes {
+          is_above(processes, key, pid) and had_starter(jobs, above.identity, command)
         })
     })
     and (every name: Text {
-      job.marks.lineage.has(name)
-        == (was.marks.lineage.has(name) or any key, above in processes {
+      job.marks.protectable_names.has(name)
+        == (was.marks.protectable_names.has(name) or any key, above in processes {
           is_above(processes, key, pid)
-            and jobs.get(above.identity)?.marks.lineage.has(name) == true
+            and jobs.get(above.identity)?.marks.protectable_names.has(name) == true
         })
     })
     and job.marks.was_interactive
@@ -101,7 +105,7 @@ spec fn has_heard(job: Job, identity: Identity, jobs: Jobs, protected: [Text]) -
     }
 }
 
-proof fn lineage_is_handed_down(
+proof fn names_are_handed_down(
   job: Job,
   identity: Identity,
   earlier: Jobs,
@@ -112,14 +116,14 @@ proof fn lineage_is_handed_down(
   require has_inherited(job, marked[identity], marked, processes)
   require every key: Identity {
     every name: Text {
-      (marked.get(key)?.marks.lineage.has(name) == true) == had_name(earlier, key, name)
+      (marked.get(key)?.marks.protectable_names.has(name) == true) == had_name(earlier, key, name)
     }
   }
 
-  claim has_lineage(job, identity, earlier, processes)
+  claim has_protectable_names(job, identity, earlier, processes)
 }
 
-proof fn origins_are_handed_down(
+proof fn starters_are_handed_down(
   job: Job,
   identity: Identity,
   earlier: Jobs,
@@ -130,14 +134,14 @@ proof fn origins_are_handed_down(
   require has_inherited(job, marked[identity], marked, processes)
   require have_same_keys(marked, earlier)
   require every key, value in marked {
-    identical(value.marks.started_by, earlier[key].marks.started_by)
-      and identical(value.marks.started_through, earlier[key].marks.started_through)
+    identical(value.marks.near_starters, earlier[key].marks.near_starters)
+      and identical(value.marks.distant_starters, earlier[key].marks.distant_starters)
   }
 
-  claim has_origins(job, identity, earlier, processes)
+  claim has_distant_starters(job, identity, earlier, processes)
 }
 
-proof fn marking_covers_lineage(
+proof fn marking_covers_names(
   job: Job,
   was: Job,
   pid: Pid,
@@ -145,19 +149,19 @@ proof fn marking_covers_lineage(
   protected: [Text],
 ) {
   require is_marked(job, was, pid, processes, protected)
-  claim is_protected_by_lineage(job, protected)
+  claim is_protected_by_its_names(job, protected)
 }
 
-proof fn inheriting_covers_lineage(
+proof fn inheriting_covers_names(
   job: Job,
   was: Job,
   marked: Jobs,
   processes: Processes,
   protected: [Text],
 ) {
-  require has_inherited(job, was, marked, processes) and is_protected_by_lineage(was, protected)
-  require every _, above in marked { is_protected_by_lineage(above, protected) }
-  claim is_protected_by_lineage(job, protected)
+  require has_inherited(job, was, marked, processes) and is_protected_by_its_names(was, protected)
+  require every _, above in marked { is_protected_by_its_names(above, protected) }
+  claim is_protected_by_its_names(job, protected)
 }
 
 spec fn has_protection(
