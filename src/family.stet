@@ -121,6 +121,25 @@ pub spec fn is_protected_by_its_names(job: Job, protected: [Text]) -> Bool {
   }
 }
 
+// Protection passes down from a protected command, or from a job that already has it from above.
+pub spec fn has_protection(
+  job: Job,
+  identity: Identity,
+  earlier: Jobs,
+  processes: Processes,
+  protected: [Text],
+) -> Bool {
+  earlier.has(identity) and every command: Text {
+    job.marks.protected_above.has(command)
+      == (passes_on(earlier[identity], processes, protected, command)
+        or any pid, above in processes {
+          is_above(processes, pid, identity.pid)
+            and earlier.has(above.identity)
+            and passes_on(earlier[above.identity], processes, protected, command)
+        })
+  }
+}
+
 pub fn mark(edit jobs: Jobs, processes: Processes, protected: [Text]) {
   proved require are_jobs_for(jobs, processes)
   claim have_same_keys(jobs, old jobs)
@@ -171,19 +190,11 @@ pub fn mark(edit jobs: Jobs, processes: Processes, protected: [Text]) {
       })
   }
 
-  // Protection passes down from a protected command, or from a job that already has it from above.
   claim every identity, job in jobs {
-    every command: Text {
-      job.marks.protected_above.has(command)
-        == (passes_on((old jobs)[identity], processes, protected, command)
-          or any pid, above in processes {
-            is_above(processes, pid, identity.pid)
-              and passes_on((old jobs)[above.identity], processes, protected, command)
-          })
-    }
+    has_protection(job, identity, old jobs, processes, protected)
   }
 
-  // So it reaches whatever a protected command was ever seen to start, however long ago.
+  // Protection reaches whatever a protected command was ever seen to start, however long ago.
   claim every _, job in jobs { is_protected_by_its_names(job, protected) }
 
   // It passes up to their ancestors, but not down again from those.

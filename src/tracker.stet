@@ -1,4 +1,6 @@
 // Follows the processes from one look to the next.
+part proofs/tracker
+
 import ./ancestry { is_above }
 import ./contention { Contention, Load, Waits }
 import ./evidence { Patience }
@@ -43,135 +45,98 @@ pub fn Tracker.observe(
     }
   }
 
-  // No mark is ever lost.
-  claim every identity, job in @jobs {
-    (old @jobs).get(identity) is not some(was) or job.marks.keep(was.marks)
-  }
+  // No mark is ever lost, and nor is one that an earlier watcher saved.
+  claim keep_marks_of(@jobs, old @jobs) and has_recalled(@jobs, old @jobs, saved)
+  claim have_noted_execs(@jobs, old @jobs)
 
-  // Nor is one that an earlier watcher saved.
-  claim has_recalled(@jobs, old @jobs, saved)
+  // Whatever came before, this look marks the relatives of each window and protected command, and
+  // whatever a protected command was ever seen to start, however long ago.
+  claim have_marked_relatives(@jobs, look.processes, look.protected)
+  claim every _, job in @jobs { family.is_protected_by_its_names(job, look.protected) }
 
-  // A priority is inherited through an exec as it is through a fork. So a command has also started
-  // the program that it was seen to turn into.
-  claim every identity, job in @jobs {
-    if (old @jobs).get(identity) is some(was) and job.process.has_replaced(was.process) {
-      job.marks.near_starters.has(was.process.command())
-    }
-  }
-
-  claim history.keeps_launchers_of(old history)
-
-  // The history's new launchers are the commands that have a window, and those that started an
-  // interactive job or its launcher.
-  claim every command: Text {
-    history.of(command).launches_interactive
-      == ((old history).of(command).launches_interactive
-        or any _, job in @jobs { job.makes_launcher(command) })
-  }
-
-  // So a command that's seen with a window is one, unless it was forgotten with that window open.
-  claim every _, job in @jobs {
-    command = job.process.command()
-    if job.process.is_own and job.process.contact is :window {
-      history.of(command).launches_interactive or job.marks.forgotten_window == command
-    }
-  }
-
-  // It also has the commands that led to a protected one.
+  // The history gains the launchers, and the commands that led to a protected one.
+  claim history.keeps_launchers_of(old history) and has_new_launchers(history, old history, @jobs)
+  claim has_launchers_of_windows(history, @jobs, look.processes)
   claim has_starters(history, @jobs, look.protected)
 
   // Only a `forget` makes an exception to those, and never a look.
-  claim every identity, job in @jobs {
-    job.marks.hide_no_more_than((old @jobs).get(identity)?.marks else marks_in(saved.get(identity)))
-  }
-
-  // Whatever came before, this look marks all that's above a window, a window's helpers, and the
-  // relatives of a protected command.
-  claim every identity, job in @jobs {
-    if has_window_below(look.processes, identity.pid) { job.marks.has_launched_interactive }
-  }
-
-  claim every _, job in @jobs {
-    if is_helper_in(look.processes, job.process) { job.marks.was_interactive }
-  }
-
-  claim every identity, job in @jobs {
-    every command in look.protected {
-      if has_relative_matching(look.processes, identity.pid, command) {
-        job.marks.protected_above.has(command) or job.marks.protected_below.has(command)
-      }
-    }
-  }
-
-  // And it marks whatever a protected command was ever seen to start, however long ago.
-  claim every _, job in @jobs { family.is_protected_by_its_names(job, look.protected) }
-
-  claim every pid, above in look.processes {
-    if above.is_own and has_window_below(look.processes, pid) {
-      history.of(above.command()).launches_interactive or every other, below in look.processes {
-        if below.contact is :window and is_above(look.processes, pid, other) {
-          @jobs[below.identity].marks.forgotten_launchers.has(above.command())
-        }
-      }
-    }
-  }
+  claim hide_nothing_new(@jobs, old @jobs, saved)
 
   waits = measure(@jobs, look)
   follow(edit @jobs, look, saved, waits, patience, edit history)
-  prove every _, found in look.processes {
-    @jobs.has(found.identity) and identical(@jobs[found.identity].process, found)
-  }
-
   spec followed = @jobs
   family.mark(edit @jobs, look.processes, look.protected)
-  prove every _, found in look.processes {
-    every command in look.protected {
-      if found.matches_command(command) {
-        family.passes_on(followed[found.identity], look.processes, look.protected, command)
-      }
-    }
-  }
-
-  prove every pid, below in look.processes {
-    @jobs.has(below.identity)
-      and (below.contact is not :window or @jobs[below.identity].marks.was_interactive)
-      and (every command in look.protected {
-        not below.matches_command(command)
-          or @jobs[below.identity].marks.protected_above.has(command)
-      })
-      and every identity, _ in @jobs {
-        not is_above(look.processes, identity.pid, pid)
-          or @jobs[below.identity].marks.ancestors.has(identity)
-      }
-  }
-
-  prove every identity, job in @jobs {
-    every pid, below in look.processes {
-      every command in look.protected {
-        if below.matches_command(command) and is_above(look.processes, identity.pid, pid) {
-          job.marks.protected_below.has(command)
-        }
-      }
-    }
-  }
-
-  prove every identity, job in @jobs {
-    every pid, above in look.processes {
-      every command in look.protected {
-        if above.matches_command(command) and is_above(look.processes, pid, identity.pid) {
-          job.marks.protected_above.has(command)
-        }
-      }
-    }
-  }
-
+  proof marking_reaches_relatives(@jobs, followed, look.processes, look.protected)
   record_launchers(@jobs, edit history)
   record_starters(@jobs, look.protected, edit history)
+}
+
+pub spec fn keep_marks_of(jobs: Jobs, earlier: Jobs) -> Bool {
+  every identity, job in jobs {
+    earlier.get(identity) is not some(was) or job.marks.keep(was.marks)
+  }
 }
 
 pub spec fn has_recalled(jobs: Jobs, earlier: Jobs, saved: SavedMarks) -> Bool {
   every identity, job in jobs {
     earlier.has(identity) or job.marks.keep(marks_in(saved.get(identity)))
+  }
+}
+
+// A priority is inherited through an exec as it is through a fork. So a command has also started
+// the program that it was seen to turn into.
+spec fn have_noted_execs(jobs: Jobs, earlier: Jobs) -> Bool {
+  every identity, job in jobs {
+    if earlier.get(identity) is some(was) and job.process.has_replaced(was.process) {
+      job.marks.near_starters.has(was.process.command())
+    }
+  }
+}
+
+spec fn have_marked_relatives(jobs: Jobs, processes: Processes, protected: [Text]) -> Bool {
+  every identity, job in jobs {
+    (not has_window_below(processes, identity.pid) or job.marks.has_launched_interactive)
+      and (not is_helper_in(processes, job.process) or job.marks.was_interactive)
+      and every command in protected {
+        if has_relative_matching(processes, identity.pid, command) {
+          job.marks.protected_above.has(command) or job.marks.protected_below.has(command)
+        }
+      }
+  }
+}
+
+// They're the commands that have a window, and those that started an interactive job or its
+// launcher.
+spec fn has_new_launchers(history: History, earlier: History, jobs: Jobs) -> Bool {
+  every command: Text {
+    history.of(command).launches_interactive
+      == (earlier.of(command).launches_interactive
+        or any _, job in jobs { job.makes_launcher(command) })
+  }
+}
+
+// A command that has a window or is above one is a launcher, unless just that was forgotten.
+spec fn has_launchers_of_windows(history: History, jobs: Jobs, processes: Processes) -> Bool {
+  (every _, job in jobs {
+    command = job.process.command()
+    if job.process.is_own and job.process.contact is :window {
+      history.of(command).launches_interactive or job.marks.forgotten_window == command
+    }
+  })
+    and every pid, above in processes {
+      if above.is_own and has_window_below(processes, pid) {
+        history.of(above.command()).launches_interactive or every other, below in processes {
+          if below.contact is :window and is_above(processes, pid, other) {
+            jobs.get(below.identity)?.marks.forgotten_launchers.has(above.command()) == true
+          }
+        }
+      }
+    }
+}
+
+spec fn hide_nothing_new(jobs: Jobs, earlier: Jobs, saved: SavedMarks) -> Bool {
+  every identity, job in jobs {
+    job.marks.hide_no_more_than(earlier.get(identity)?.marks else marks_in(saved.get(identity)))
   }
 }
 
@@ -286,12 +251,7 @@ fn measure(jobs: Jobs, look: Look) -> Waits {
 // Whatever started a launcher is one too. So is a command that opens its own window, since its next
 // run may work for a long time first.
 fn record_launchers(jobs: Jobs, edit history: History) {
-  claim history.keeps_launchers_of(old history)
-  claim every command: Text {
-    history.of(command).launches_interactive
-      == ((old history).of(command).launches_interactive
-        or any _, job in jobs { job.makes_launcher(command) })
-  }
+  claim history.keeps_launchers_of(old history) and has_new_launchers(history, old history, jobs)
 
   for _, job in jobs {
     // The launchers so far are those of the jobs that are done.
@@ -398,28 +358,6 @@ pub spec fn has_saved_marks_of(now: SavedMarks, saved: SavedMarks, jobs: Jobs) -
   every identity, was in saved {
     jobs.has(identity) or (now.get(identity) is some(known) and known.has_only_forgotten(was))
   }
-}
-
-// Marks that outlast a forget, and then a look, have outlasted both.
-pub proof fn marks_carry_on(
-  jobs: Jobs,
-  between: Jobs,
-  earlier: Jobs,
-  resaved: SavedMarks,
-  saved: SavedMarks,
-) {
-  require have_same_keys(between, earlier) and has_saved_marks_of(resaved, saved, between)
-  require every identity, job in between { job.marks.keep(earlier[identity].marks) }
-  require every identity, job in jobs {
-    between.get(identity) is not some(was) or job.marks.keep(was.marks)
-  }
-
-  require has_recalled(jobs, between, resaved)
-  claim every identity, job in jobs {
-    earlier.get(identity) is not some(was) or job.marks.keep(was.marks)
-  }
-
-  claim has_recalled(jobs, earlier, saved)
 }
 
 pub spec fn Tracker.has_spent(self, demoted: Identity) -> Bool {

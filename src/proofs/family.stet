@@ -164,24 +164,6 @@ proof fn inheriting_covers_names(
   claim is_protected_by_its_names(job, protected)
 }
 
-spec fn has_protection(
-  job: Job,
-  identity: Identity,
-  earlier: Jobs,
-  processes: Processes,
-  protected: [Text],
-) -> Bool {
-  earlier.has(identity) and every command: Text {
-    job.marks.protected_above.has(command)
-      == (passes_on(earlier[identity], processes, protected, command)
-        or any pid, above in processes {
-          is_above(processes, pid, identity.pid)
-            and earlier.has(above.identity)
-            and passes_on(earlier[above.identity], processes, protected, command)
-        })
-  }
-}
-
 proof fn protection_is_handed_down(
   job: Job,
   identity: Identity,
