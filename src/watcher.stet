@@ -1,6 +1,7 @@
 // Looks at the processes at regular intervals, and acts on what it finds.
 import tasks
 import zone
+import ./decision_log
 import ./evidence { Patience }
 import ./explain
 import ./family { have_same_keys, has_relative_matching, has_window_below, is_helper_in }
@@ -131,25 +132,13 @@ fn put_all_back(edit ledger: Ledger, reason: Release, settings: Settings) {
       ledger.put_back()
     }
 
-    lines = ledger.notes.map(note => dated(note.words, note.time, settings.zone))
-    ledger.clear_notes()
     ledger.save() catch e {
-      log_and_print(lines)
+      decision_log.write_and_print_notes(edit ledger, settings.zone)
       fail e
     }
 
-    log_and_print(lines)
+    decision_log.write_and_print_notes(edit ledger, settings.zone)
   })
-}
-
-fn log_and_print(lines: [Text]) {
-  if lines.is_empty() { return }
-  state.log_decision(lines.join("\n")) catch e {
-    for line in lines { Console.print(line) }
-    fail e
-  }
-
-  for line in lines { Console.print(line) }
 }
 
 // Stopping partway could lose what was learned, or leave a demotion in the log that wasn't made.
@@ -342,7 +331,7 @@ fn Watcher.take_turn(edit self) {
 
   // Only this comes between the look and the demotion, since it mustn't depend on the log.
   if not @settings.is_dry_run { @ledger.put_back() }
-  lines = (@log_notes() + @act_on(chosen)) catch e {
+  lines = (decision_log.write_notes(edit @ledger, @settings.zone) + @act_on(chosen)) catch e {
     @save()  // The log may stay unwritable until the watcher is stopped.
     fail e
   }
@@ -350,12 +339,12 @@ fn Watcher.take_turn(edit self) {
   protection.unlock(lock)
 
   @save() catch e {
-    for line in lines { Console.print(line) }
+    decision_log.print(lines)
     fail e
   }
 
   spec saved = self
-  for line in lines { Console.print(line) }
+  decision_log.print(lines)
   for refusal in refusals { @explain_once(refusal) }
   prove identical(@tracker, saved.tracker) and identical(@saved_marks, saved.saved_marks)
 }
@@ -803,14 +792,6 @@ fn Watcher.lower_session(edit self, step: Step) -> List<Text> {
   [line]
 }
 
-// Returns the lines that it logged. If they can't be written, they're kept for the next look.
-fn Watcher.log_notes(edit self) -> List<Text> {
-  lines = @ledger.notes.map(note => dated(note.words, note.time, @settings.zone))
-  if not lines.is_empty() { state.log_decision(lines.join("\n")) }
-  @ledger.clear_notes()
-  lines
-}
-
 fn Watcher.explain_once(edit self, refusal: Refusal) {
   key = (refusal.identity, refusal.reason)
   if @explained.has(key) { return }
@@ -818,13 +799,4 @@ fn Watcher.explain_once(edit self, refusal: Refusal) {
   _ = @explained.add(key)
 }
 
-// Returns the line that it logged.
-fn Watcher.log(self, words: Str) -> Text {
-  line = dated(words, Clock.now(), @settings.zone)
-  state.log_decision(line)
-  line
-}
-
-fn dated(words: Str, time: Moment, local: zone.Zone) -> Text {
-  "{local.format("%Y-%m-%d %H:%M:%S", time)} {words}"
-}
+fn Watcher.log(self, words: Str) -> Text { decision_log.write(words, @settings.zone) }
