@@ -4,12 +4,12 @@ import zone
 import ./decision_log
 import ./evidence { Patience }
 import ./explain
-import ./family { have_same_keys, has_relative_matching, has_window_below, is_helper_in }
-import ./history { Forgets, History, drops_start }
+import ./family { has_relative_matching, has_window_below, is_helper_in }
+import ./history { drops_start }
 import ./job { Job }
 import ./kernel { Kernel }
+import ./knowledge { Knowledge }
 import ./ledger { Ledger, Release }
-import ./marks { SavedMarks }
 import ./policy { Case, Demotion, is_protected_or_in_use, judge }
 import ./priority
 import ./process { Identity, is_name_for }
@@ -17,7 +17,7 @@ import ./protection
 import ./scan
 import ./sessions { Member, Roster, Step }
 import ./state
-import ./tracker { Look, Tracker, has_recalled, has_saved_marks_of, marks_carry_on }
+import ./tracker { Look, has_recalled, marks_carry_on }
 import ./usage { Elapsed }
 
 pub data Settings {
@@ -31,13 +31,10 @@ pub data Settings {
 
 type Watcher {
   settings: Settings,
-  history: History,
-  saved_history: History,
-  saved_marks: SavedMarks,
+  known: Knowledge,
   last_look: MonotonicTime,
   ledger: Ledger,
   own_session: Int?,
-  tracker: Tracker = Tracker.new(),
   has_looked: Bool = false,  // In this turn.
   last_protected: List<Text> = [],
   explained: Set<(Identity, Text)> = Set(),  // So that a reason for leaving a job is given once.
@@ -77,13 +74,11 @@ pub fn run(settings: Settings) {
   var ledger = if settings.is_dry_run { Ledger.new() } else { Ledger.load() }
   put_all_back(edit ledger, :left_over, settings) catch e { Log.line("sure-enough: {e}") }
 
-  history = state.load_history()
-  spec loaded = history
+  known = Knowledge.load()
+  spec loaded = known.history
   var watcher = Watcher {
     settings,
-    history,
-    saved_history: history,
-    saved_marks: state.load_marks(),
+    known,
     last_look: Clock.monotonic(),
     ledger,
     own_session: if settings.lowers_sessions { scan.own_session() } else { none },
@@ -94,14 +89,14 @@ pub fn run(settings: Settings) {
   var last_problem = ""
   while tasks.sleep(settings.interval) is :woke {
     invariant every command: Text {
-      watcher.history.of(command).launches_interactive
+      watcher.known.history.of(command).launches_interactive
         or not loaded.of(command).launches_interactive
         or any state.load_forgotten() returned forgotten { forgotten.has(command) }
     }
 
     invariant every command: Text {
       every started in loaded.of(command).has_started {
-        watcher.history.of(command).has_started.has(started)
+        watcher.known.history.of(command).has_started.has(started)
           or any state.load_forgotten() returned forgets { drops_start(forgets, command, started) }
       }
     }
@@ -146,7 +141,7 @@ fn Watcher.take_whole_turn(edit self) {
   claim before priority.lower(demotion) {
     command = demotion.case.job.process.command()
     every started in demotion.case.protected {
-      not (old @history).of(command).has_started.has(started)
+      not (old @known.history).of(command).has_started.has(started)
         or any state.load_forgotten() returned forgets { drops_start(forgets, command, started) }
     }
   }
@@ -174,23 +169,23 @@ fn Watcher.take_turn(edit self) {
 
   // However a turn ends, no launcher is lost unless it was forgotten, and no job loses a mark.
   claim every command: Text {
-    @history.of(command).launches_interactive
-      or not (old @history).of(command).launches_interactive
+    @known.history.of(command).launches_interactive
+      or not (old @known.history).of(command).launches_interactive
       or any state.load_forgotten() returned forgotten { forgotten.has(command) }
   }
 
   claim every command: Text {
-    every started in (old @history).of(command).has_started {
-      @history.of(command).has_started.has(started)
+    every started in (old @known.history).of(command).has_started {
+      @known.history.of(command).has_started.has(started)
         or any state.load_forgotten() returned forgets { drops_start(forgets, command, started) }
     }
   }
 
-  claim every identity, job in @tracker.jobs {
-    (old @tracker.jobs).get(identity) is not some(was) or job.marks.keep(was.marks)
+  claim every identity, job in @known.tracker.jobs {
+    (old @known.tracker.jobs).get(identity) is not some(was) or job.marks.keep(was.marks)
   }
 
-  claim has_recalled(@tracker.jobs, old @tracker.jobs, old @saved_marks)
+  claim has_recalled(@known.tracker.jobs, old @known.tracker.jobs, old @known.saved_marks)
 
   // A turn that succeeds has acted on the review's choice, and saved what was learned.
   claim if succeeds {
@@ -201,9 +196,7 @@ fn Watcher.take_turn(edit self) {
     }
   }
 
-  claim if succeeds {
-    @saved_history == @history and are_marks_of(@saved_marks, @tracker)
-  }
+  claim if succeeds { @known.is_saved() }
 
   // The lock is taken once, and then the list is read, and then the processes.
   claim protection.lock.calls.size <= 1
@@ -213,7 +206,7 @@ fn Watcher.take_turn(edit self) {
   // Before that look, whatever has been forgotten has left the history.
   claim before state.load_forgotten() { protection.lock returned _ }
   claim before Watcher.look(watcher, _) {
-    last state.load_forgotten returned forgets and watcher.history.has_forgotten(forgets)
+    last state.load_forgotten returned forgets and watcher.known.history.has_forgotten(forgets)
   }
 
   // It's held until the demotion is made, but not while printing, which can block for ever.
@@ -231,14 +224,14 @@ fn Watcher.take_turn(edit self) {
 
   claim before priority.lower(demotion) {
     command = demotion.case.job.process.command()
-    not (old @history).of(command).launches_interactive
+    not (old @known.history).of(command).launches_interactive
       or any state.load_forgotten() returned forgotten { forgotten.has(command) }
   }
 
   claim before priority.lower(demotion) {
     command = demotion.case.job.process.command()
     every started in demotion.case.protected {
-      not (old @history).of(command).has_started.has(started)
+      not (old @known.history).of(command).has_started.has(started)
         or any state.load_forgotten() returned forgets { drops_start(forgets, command, started) }
     }
   }
@@ -281,21 +274,21 @@ fn Watcher.take_turn(edit self) {
   lock = protection.lock()
   protected = protection.load()
   forgets = state.load_forgotten()
-  @forget(forgets)
+  @known.forget(forgets)
   spec before = self
   prove every command: Text {
-    every started in (old @history).of(command).has_started {
-      @history.of(command).has_started.has(started) or drops_start(forgets, command, started)
+    every started in (old @known.history).of(command).has_started {
+      @known.history.of(command).has_started.has(started) or drops_start(forgets, command, started)
     }
   }
 
   @look(protected)
   proof marks_carry_on(
-    @tracker.jobs,
-    before.tracker.jobs,
-    old @tracker.jobs,
-    before.saved_marks,
-    old @saved_marks,
+    @known.tracker.jobs,
+    before.known.tracker.jobs,
+    old @known.tracker.jobs,
+    before.known.saved_marks,
+    old @known.saved_marks,
   )
 
   rosters = @check_sessions(protected)
@@ -303,22 +296,23 @@ fn Watcher.take_turn(edit self) {
   prove if chosen is some(:session(step)) { @is_roster(step.roster, protected) }
   prove if chosen is some(:process(demotion)) {
     command = demotion.case.job.process.command()
-    not @history.of(command).launches_interactive and every started in demotion.case.protected {
-      not @history.of(command).has_started.has(started)
+    not @known.history.of(command).launches_interactive
+      and every started in demotion.case.protected {
+        not @known.history.of(command).has_started.has(started)
+      }
+  }
+
+  prove if chosen is some(:process(demotion)) {
+    command = demotion.case.job.process.command()
+    every started in demotion.case.protected {
+      not before.known.history.of(command).has_started.has(started)
     }
   }
 
   prove if chosen is some(:process(demotion)) {
     command = demotion.case.job.process.command()
     every started in demotion.case.protected {
-      not before.history.of(command).has_started.has(started)
-    }
-  }
-
-  prove if chosen is some(:process(demotion)) {
-    command = demotion.case.job.process.command()
-    every started in demotion.case.protected {
-      not (old @history).of(command).has_started.has(started)
+      not (old @known.history).of(command).has_started.has(started)
         or drops_start(forgets, command, started)
     }
   }
@@ -346,66 +340,17 @@ fn Watcher.take_turn(edit self) {
   spec saved = self
   decision_log.print(lines)
   for refusal in refusals { @explain_once(refusal) }
-  prove identical(@tracker, saved.tracker) and identical(@saved_marks, saved.saved_marks)
-}
-
-spec fn are_marks_of(marks: SavedMarks, followed: Tracker) -> Bool {
-  opaque
-
-  marks == followed.to_save()
-}
-
-// This is finished before anything more is learned, so it does no harm to repeat it after a failure
-// or a kill.
-fn Watcher.forget(edit self, forgets: Forgets) {
-  claim identical(self, Watcher {
-    ..old self,
-    history: @history,
-    saved_history: @saved_history,
-    saved_marks: @saved_marks,
-    tracker: @tracker,
-  })
-
-  // Just those commands leave the history, apart from their having started what was protected.
-  claim @history.has_forgotten(forgets) and @history.keeps_starts_of(old @history, forgets)
-  claim every other: Text {
-    forgets.has(other)
-      or identical(@history.commands.get(other), (old @history).commands.get(other))
-  }
-
-  // No process loses a reason to be left alone.
-  claim have_same_keys(@tracker.jobs, old @tracker.jobs)
-  claim every identity, job in @tracker.jobs { job.marks.keep((old @tracker.jobs)[identity].marks) }
-  claim has_saved_marks_of(@saved_marks, old @saved_marks, @tracker.jobs)
-
-  // None of them can bring that back by what's known of it so far.
-  claim every _, job in @tracker.jobs { job.process.is_kernel or job.is_silent_on(forgets) }
-
-  // The list is only cleared once both files are saved.
-  claim before state.save_forgotten(_) {
-    state.save_marks returned _
-      and last state.save_history(saved) returned _
-      and saved.has_forgotten(forgets)
-  }
-
-  claim if succeeds and not forgets.is_empty() { state.save_forgotten returned _ }
-
-  if forgets.is_empty() { return }
-  @history = @history.without(forgets)
-  marks = @tracker.forget(forgets, @saved_marks)
-
-  // Both are saved even if they seem unchanged, since a save that failed may have replaced a file.
-  state.save_marks(marks)
-  @saved_marks = marks
-  state.save_history(@history)
-  @saved_history = @history
-  state.save_forgotten(Map())
+  prove identical(@known.tracker, saved.known.tracker)
+    and identical(@known.saved_marks, saved.known.saved_marks)
 }
 
 fn Watcher.look(edit self, protected: [Text]) {
   // The list may be missing or cut short while an editor saves it. So when it loses a command,
   // nothing is demoted until that has been missing at three looks.
-  if @last_protected.any(command => not protected.has(command)) { @tracker.reset_contention() }
+  if @last_protected.any(command => not protected.has(command)) {
+    @known.tracker.reset_contention()
+  }
+
   @last_protected = protected
 
   now = Clock.monotonic()
@@ -413,60 +358,22 @@ fn Watcher.look(edit self, protected: [Text]) {
   elapsed: Elapsed = max((now - @last_look).ms(), 1)  // Only the first look can take no time.
   @last_look = now
   @has_looked = true
-  look = Look { processes, elapsed, protected }
-  @tracker.observe(look, @saved_marks, @settings.patience, edit @history)
-  @explained.retain(((identity, _)) => @tracker.jobs.has(identity))
+  @known.observe(Look { processes, elapsed, protected }, @settings.patience)
+  @explained.retain(((identity, _)) => @known.tracker.jobs.has(identity))
 }
 
 // If one file can't be written, the others still are.
 fn Watcher.save(edit self) {
-  claim if succeeds {
-    @saved_history == @history and are_marks_of(@saved_marks, @tracker)
-  }
-
-  claim identical(self, Watcher {
-    ..old self,
-    saved_history: @saved_history,
-    saved_marks: @saved_marks,
-    ledger: @ledger,
-  })
+  claim if succeeds { @known.is_saved() }
+  claim identical(self, Watcher { ..old self, known: @known, ledger: @ledger })
+  claim @known.has_only_saved(old @known)
 
   @ledger.save() catch e {
-    @save_learned()
+    @known.save()
     fail e
   }
 
-  @save_learned()
-}
-
-fn Watcher.save_learned(edit self) {
-  @save_marks() catch e {
-    @save_history()
-    fail e
-  }
-
-  @save_history()
-}
-
-fn Watcher.save_marks(edit self) {
-  claim if succeeds { are_marks_of(@saved_marks, @tracker) }
-  claim @saved_marks == old @saved_marks
-    or (any state.save_marks(saved) returned _ { saved == @saved_marks })
-
-  marks = @tracker.to_save()
-  if marks == @saved_marks { return }
-  state.save_marks(marks)
-  @saved_marks = marks
-}
-
-fn Watcher.save_history(edit self) {
-  claim if succeeds { @saved_history == @history }
-  claim @saved_history == old @saved_history
-    or (any state.save_history(saved) returned _ { saved == @saved_history })
-
-  if @history == @saved_history { return }
-  state.save_history(@history)
-  @saved_history = @history
+  @known.save()
 }
 
 // The most convincing of the demotions that are allowed, and why other convincing jobs are spared.
@@ -490,7 +397,7 @@ fn Watcher.is_candidate(self, job: Job) -> Bool {
 }
 
 fn Watcher.case_for(self, job: Job, protected: [Text]) -> Case {
-  reputation = @history.of(job.process.command())
+  reputation = @known.history.of(job.process.command())
   Case { job, reputation, protected: copy protected, patience: @settings.patience }
 }
 
@@ -498,7 +405,7 @@ fn Watcher.case_for(self, job: Job, protected: [Text]) -> Case {
 spec fn Watcher.is_roster(self, roster: Roster, protected: [Text]) -> Bool {
   roster.has_watcher == (roster.number == @own_session)
     and (every member in roster.members { @is_member(member, roster.number, protected) })
-    and every identity, job in @tracker.jobs {
+    and every identity, job in @known.tracker.jobs {
       job.process.session?.number != roster.number
         or any member in roster.members { member.case.job.process.identity == identity }
     }
@@ -507,10 +414,10 @@ spec fn Watcher.is_roster(self, roster: Roster, protected: [Text]) -> Bool {
 spec fn Watcher.is_member(self, member: Member, number: Int, protected: [Text]) -> Bool {
   case = member.case
   identity = case.job.process.identity
-  @tracker.jobs.get(identity) is some(job)
+  @known.tracker.jobs.get(identity) is some(job)
     and identical(case.job, job)
     and job.process.session?.number == number
-    and case.reputation == @history.of(job.process.command())
+    and case.reputation == @known.history.of(job.process.command())
     and case.protected == protected
     and case.patience == @settings.patience
     and member.is_in_scope
@@ -524,7 +431,7 @@ fn Watcher.rosters(self, protected: [Text]) -> Map<Int, Roster> {
 
   var numbers = @ledger.lowered.keys()
   if @settings.lowers_sessions {
-    for _, job in @tracker.jobs {
+    for _, job in @known.tracker.jobs {
       if @is_candidate(job) and job.process.session is some(its) { numbers.push(its.number) }
     }
   }
@@ -541,7 +448,7 @@ fn Watcher.rosters(self, protected: [Text]) -> Map<Int, Roster> {
     rosters[number] = Roster { number, members: [], has_watcher: number == @own_session }
   }
 
-  for _, job in @tracker.jobs {
+  for _, job in @known.tracker.jobs {
     invariant every number, _ in @ledger.lowered { rosters.has(number) }
     invariant every number, roster in rosters {
       roster.number == number
@@ -549,7 +456,7 @@ fn Watcher.rosters(self, protected: [Text]) -> Map<Int, Roster> {
         and every member in roster.members { @is_member(member, number, protected) }
     }
 
-    invariant every identity, done in @tracker.jobs {
+    invariant every identity, done in @known.tracker.jobs {
       if not _rest.has(identity) and done.process.session is some(its) and rosters.has(its.number) {
         any member in rosters[its.number].members { member.case.job.process.identity == identity }
       }
@@ -568,7 +475,7 @@ fn Watcher.check_sessions(edit self, protected: [Text]) -> Map<Int, Roster> {
   claim every number, roster in result { roster.number == number and @is_roster(roster, protected) }
 
   // A lowered session is due if anything in it is protected or in use.
-  claim every _, job in @tracker.jobs {
+  claim every _, job in @known.tracker.jobs {
     if job.process.session is some(its) and @ledger.lowered.has(its.number) {
       @ledger.due.has(its.number) or not is_protected_or_in_use(job, protected)
     }
@@ -606,9 +513,9 @@ fn waits_for_session(job: Job, verdicts: Verdicts) -> Bool {
 // Whether this is all that's known of a job that the watcher was asked to watch.
 spec fn Watcher.is_case_for_job(self, case: Case, protected: [Text]) -> Bool {
   identity = case.job.process.identity
-  @tracker.jobs.get(identity) is some(job)
+  @known.tracker.jobs.get(identity) is some(job)
     and identical(case.job, job)
-    and case.reputation == @history.of(job.process.command())
+    and case.reputation == @known.history.of(job.process.command())
     and case.protected == protected
     and case.patience == @settings.patience
     and (@settings.under is not some(top) or identity == top or job.marks.ancestors.has(top))
@@ -637,7 +544,7 @@ fn Watcher.review(self, protected: [Text], verdicts: Verdicts) -> Review {
   }
 
   var allowed = List<Demotion>(), refusals = List<Refusal>()
-  for _, job in @tracker.jobs {
+  for _, job in @known.tracker.jobs {
     invariant every demotion in allowed {
       @is_case_for_job(demotion.case, protected)
         and not waits_for_session(demotion.case.job, verdicts)
@@ -727,8 +634,8 @@ fn refusals_for(case: Case, own: policy.Verdict, session: sessions.Verdict?) -> 
 
 // This and those that it calls return the lines that they logged, for printing.
 fn Watcher.act_on(edit self, chosen: Choice?) -> List<Text> {
-  claim every identity, job in @tracker.jobs {
-    (old @tracker.jobs).get(identity) is some(was)
+  claim every identity, job in @known.tracker.jobs {
+    (old @known.tracker.jobs).get(identity) is some(was)
       and identical(job.marks, was.marks)
       and identical(job.process, was.process)
   }
@@ -754,12 +661,12 @@ fn Watcher.demote(edit self, demotion: Demotion) -> List<Text> {
 
   // However it turns out, the next step needs new evidence and new readings.
   claim if succeeds or priority.lower called {
-    @tracker.has_spent(demotion.case.job.process.identity)
+    @known.tracker.has_spent(demotion.case.job.process.identity)
   }
 
   line = @log(explain.demotion(demotion, @settings.is_dry_run))
   demoted = demotion.case.job.process.identity
-  @tracker.note_demotion(demoted)
+  @known.tracker.note_demotion(demoted)
   @explained.retain(((identity, _)) => identity != demoted)
 
   if not @settings.is_dry_run {
@@ -778,10 +685,10 @@ fn Watcher.lower_session(edit self, step: Step) -> List<Text> {
   }
 
   claim if succeeds and not @settings.is_dry_run { Ledger.lower called }
-  claim if succeeds or Ledger.lower called { @tracker.has_spent_session(step.roster.number) }
+  claim if succeeds or Ledger.lower called { @known.tracker.has_spent_session(step.roster.number) }
 
   line = @log(explain.step(step, @settings.is_dry_run))
-  @tracker.note_step(step.roster.number)
+  @known.tracker.note_step(step.roster.number)
   members = Set.of(step.roster.members.map(member => member.case.job.process.identity))
   @explained.retain(((identity, _)) => not members.has(identity))
 
