@@ -14,6 +14,7 @@ import ./process { Identity, Pid }
 import ./protection
 import ./scan
 import ./unseen
+import ./watch_settings { Settings }
 import ./watcher
 
 // No priority is ever changed without a Demotion, whose claims are the program's rules.
@@ -67,7 +68,7 @@ fn watch(options: Watch) {
       and (given.under is none) == (options.under is none)
   }
 
-  settings = watcher.Settings {
+  settings = Settings {
     interval: options.interval,
     patience: options.patience.ms(),
     under: if options.under is some(pid) { identify(pid) } else { none },
@@ -82,7 +83,7 @@ fn watch(options: Watch) {
 }
 
 // It has to get as far as putting the sessions back, which takes 100 ms for each.
-fn watch_sessions(settings: watcher.Settings) {
+fn watch_sessions(settings: Settings) {
   (is_output_open, received) = sockets.until_signal(
     [:int, :term, :hup, :quit, :xcpu],
     forever,

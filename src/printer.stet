@@ -3,6 +3,7 @@
 import io
 import queue
 import tasks
+import ./watch_settings { Settings }
 import ./watcher
 
 shared port Unprinted = queue.Queue<Text> { handle }
@@ -19,7 +20,7 @@ Queued is Console {
 }
 
 // Stops the watcher if the output is closed, as by `| head`, and then returns false.
-pub fn run_watcher(settings: watcher.Settings) -> Bool {
+pub fn run_watcher(settings: Settings) -> Bool {
   with Unprinted = queue.Queue<Text>.new(Size.max_items()) {
     tasks.cancel_when(
       () => {

@@ -1,8 +1,6 @@
 // Looks at the processes at regular intervals, and acts on what it finds.
 import tasks
-import zone
 import ./decision_log
-import ./evidence { Patience }
 import ./explain
 import ./family { has_relative_matching, has_window_below, is_helper_in }
 import ./history { drops_start }
@@ -14,20 +12,14 @@ import ./policy { Case, Demotion, is_protected_or_in_use, judge }
 import ./priority
 import ./process { Identity, is_name_for }
 import ./protection
+import ./rosters { Rosters, is_whole }
 import ./scan
-import ./sessions { Member, Roster, Step }
+import ./sessions { Step }
+import ./situation { Situation }
 import ./state
 import ./tracker { Look, has_recalled, marks_carry_on }
 import ./usage { Elapsed }
-
-pub data Settings {
-  interval: Duration,
-  patience: Patience,
-  under: Identity?,
-  is_dry_run: Bool,
-  zone: zone.Zone,
-  lowers_sessions: Bool = false,
-}
+import ./watch_settings { Settings }
 
 type Watcher {
   settings: Settings,
@@ -219,7 +211,8 @@ fn Watcher.take_turn(edit self) {
 
   // A demotion is judged on that list, that look and the history as the look left it.
   claim before Watcher.demote(watcher, demotion) {
-    last protection.load returned protected and watcher.is_case_for_job(demotion.case, protected)
+    last protection.load returned protected
+      and watcher.situation(protected).is_case_for_job(demotion.case)
   }
 
   claim before priority.lower(demotion) {
@@ -260,7 +253,8 @@ fn Watcher.take_turn(edit self) {
 
   // A session's step is judged on every process that the look found in the session.
   claim before Watcher.lower_session(watcher, step) {
-    last protection.load returned protected and watcher.is_roster(step.roster, protected)
+    last protection.load returned protected
+      and is_whole(step.roster, watcher.situation(protected), watcher.own_session)
   }
 
   // Every look is followed by putting back what it found to be due, before the log can fail.
@@ -291,9 +285,12 @@ fn Watcher.take_turn(edit self) {
     old @known.saved_marks,
   )
 
-  rosters = @check_sessions(protected)
-  Review { chosen, refusals } = @review(protected, @judge_sessions(rosters))
-  prove if chosen is some(:session(step)) { @is_roster(step.roster, protected) }
+  found = @check_sessions(protected)
+  Review { chosen, refusals } = @review(protected, @judge_sessions(found))
+  prove if chosen is some(:session(step)) {
+    is_whole(step.roster, @situation(protected), @own_session)
+  }
+
   prove if chosen is some(:process(demotion)) {
     command = demotion.case.job.process.command()
     not @known.history.of(command).launches_interactive
@@ -344,6 +341,11 @@ fn Watcher.take_turn(edit self) {
     and identical(@known.saved_marks, saved.known.saved_marks)
 }
 
+// The claims' own view of it, which the code doesn't use.
+spec fn Watcher.situation(self, protected: [Text]) -> Situation {
+  Situation { known: @known, settings: @settings, protected }
+}
+
 fn Watcher.look(edit self, protected: [Text]) {
   // The list may be missing or cut short while an editor saves it. So when it loses a command,
   // nothing is demoted until that has been missing at three looks.
@@ -388,91 +390,12 @@ fn Choice.case(self) -> read Case {
   }
 }
 
-fn Watcher.is_in_scope(self, job: Job) -> Bool {
-  @settings.under is not some(top) or job.process.identity == top or job.marks.ancestors.has(top)
-}
-
-fn Watcher.is_candidate(self, job: Job) -> Bool {
-  job.process.is_own and job.evidence.is_in_burst and @is_in_scope(job)
-}
-
-fn Watcher.case_for(self, job: Job, protected: [Text]) -> Case {
-  reputation = @known.history.of(job.process.command())
-  Case { job, reputation, protected: copy protected, patience: @settings.patience }
-}
-
-// Whether it has all that's known of every job in its session, and of no others.
-spec fn Watcher.is_roster(self, roster: Roster, protected: [Text]) -> Bool {
-  roster.has_watcher == (roster.number == @own_session)
-    and (every member in roster.members { @is_member(member, roster.number, protected) })
-    and every identity, job in @known.tracker.jobs {
-      job.process.session?.number != roster.number
-        or any member in roster.members { member.case.job.process.identity == identity }
-    }
-}
-
-spec fn Watcher.is_member(self, member: Member, number: Int, protected: [Text]) -> Bool {
-  case = member.case
-  identity = case.job.process.identity
-  @known.tracker.jobs.get(identity) is some(job)
-    and identical(case.job, job)
-    and job.process.session?.number == number
-    and case.reputation == @known.history.of(job.process.command())
-    and case.protected == protected
-    and case.patience == @settings.patience
-    and member.is_in_scope
-      == (@settings.under is not some(top) or identity == top or job.marks.ancestors.has(top))
-}
-
-// The sessions that have been lowered or might be, by their numbers.
-fn Watcher.rosters(self, protected: [Text]) -> Map<Int, Roster> {
-  claim every number, roster in result { roster.number == number and @is_roster(roster, protected) }
-  claim every number, _ in @ledger.lowered { result.has(number) }
-
-  var numbers = @ledger.lowered.keys()
-  if @settings.lowers_sessions {
-    for _, job in @known.tracker.jobs {
-      if @is_candidate(job) and job.process.session is some(its) { numbers.push(its.number) }
-    }
-  }
-
-  var rosters = Map<Int, Roster>()
-  for at, number in numbers {
-    invariant every done in numbers[..at] { rosters.has(done) }
-    invariant every key, roster in rosters {
-      roster.number == key
-        and roster.members.is_empty()
-        and roster.has_watcher == (key == @own_session)
-    }
-
-    rosters[number] = Roster { number, members: [], has_watcher: number == @own_session }
-  }
-
-  for _, job in @known.tracker.jobs {
-    invariant every number, _ in @ledger.lowered { rosters.has(number) }
-    invariant every number, roster in rosters {
-      roster.number == number
-        and roster.has_watcher == (number == @own_session)
-        and every member in roster.members { @is_member(member, number, protected) }
-    }
-
-    invariant every identity, done in @known.tracker.jobs {
-      if not _rest.has(identity) and done.process.session is some(its) and rosters.has(its.number) {
-        any member in rosters[its.number].members { member.case.job.process.identity == identity }
-      }
-    }
-
-    edit roster = rosters.get(job.process.session?.number else continue) else continue
-    roster.members.push(Member { case: @case_for(job, protected), is_in_scope: @is_in_scope(job) })
-  }
-
-  rosters
-}
-
 // Finds out which of the lowered sessions are due to be put back, and returns the rosters.
-fn Watcher.check_sessions(edit self, protected: [Text]) -> Map<Int, Roster> {
+fn Watcher.check_sessions(edit self, protected: [Text]) -> Rosters {
   claim identical(self, Watcher { ..old self, ledger: @ledger })
-  claim every number, roster in result { roster.number == number and @is_roster(roster, protected) }
+  claim every number, roster in result {
+    roster.number == number and is_whole(roster, @situation(protected), @own_session)
+  }
 
   // A lowered session is due if anything in it is protected or in use.
   claim every _, job in @known.tracker.jobs {
@@ -481,23 +404,24 @@ fn Watcher.check_sessions(edit self, protected: [Text]) -> Map<Int, Roster> {
     }
   }
 
-  rosters = @rosters(protected)
-  @ledger.observe(rosters)
-  rosters
+  now = Situation { known: @known, settings: @settings, protected }
+  found = rosters.gather(now, @ledger.lowered, @own_session)
+  @ledger.observe(found)
+  found
 }
 
 type Verdicts = Map<Int, sessions.Verdict>
 
-fn Watcher.judge_sessions(self, rosters: Map<Int, Roster>) -> Verdicts {
+fn Watcher.judge_sessions(self, found: Rosters) -> Verdicts {
   claim every number, verdict in result {
     @settings.lowers_sessions
-      and rosters.get(number) is some(roster)
+      and found.get(number) is some(roster)
       and (verdict is not :lower(step) or identical(step.roster, roster))
   }
 
   var verdicts = Verdicts()
   if not @settings.lowers_sessions { return verdicts }
-  for number, roster in rosters { verdicts[number] = sessions.judge(roster) }
+  for number, roster in found { verdicts[number] = sessions.judge(roster) }
   verdicts
 }
 
@@ -510,20 +434,9 @@ fn waits_for_session(job: Job, verdicts: Verdicts) -> Bool {
   verdict_on_session_of(job, verdicts) is some(:lower(_) | :unconvinced_of(_))
 }
 
-// Whether this is all that's known of a job that the watcher was asked to watch.
-spec fn Watcher.is_case_for_job(self, case: Case, protected: [Text]) -> Bool {
-  identity = case.job.process.identity
-  @known.tracker.jobs.get(identity) is some(job)
-    and identical(case.job, job)
-    and case.reputation == @known.history.of(job.process.command())
-    and case.protected == protected
-    and case.patience == @settings.patience
-    and (@settings.under is not some(top) or identity == top or job.marks.ancestors.has(top))
-}
-
 fn Watcher.review(self, protected: [Text], verdicts: Verdicts) -> Review {
   claim if result.chosen is some(:process(demotion)) {
-    @is_case_for_job(demotion.case, protected)
+    @situation(protected).is_case_for_job(demotion.case)
       and not waits_for_session(demotion.case.job, verdicts)
   }
 
@@ -536,22 +449,23 @@ fn Watcher.review(self, protected: [Text], verdicts: Verdicts) -> Review {
 
   // If any job meets every condition, one is chosen, and none of them is more convincing.
   claim every case: Case {
-    if @is_case_for_job(case, protected)
+    if @situation(protected).is_case_for_job(case)
         and case.meets_every_condition()
         and not waits_for_session(case.job, verdicts) {
       result.chosen is some(choice) and choice.case().worth() >= case.worth()
     }
   }
 
+  now = Situation { known: @known, settings: @settings, protected }
   var allowed = List<Demotion>(), refusals = List<Refusal>()
   for _, job in @known.tracker.jobs {
     invariant every demotion in allowed {
-      @is_case_for_job(demotion.case, protected)
+      @situation(protected).is_case_for_job(demotion.case)
         and not waits_for_session(demotion.case.job, verdicts)
     }
 
     invariant every case: Case {
-      if @is_case_for_job(case, protected)
+      if @situation(protected).is_case_for_job(case)
           and case.meets_every_condition()
           and not waits_for_session(case.job, verdicts)
           and not _rest.has(case.job.process.identity) {
@@ -559,8 +473,8 @@ fn Watcher.review(self, protected: [Text], verdicts: Verdicts) -> Review {
       }
     }
 
-    if not @is_candidate(job) { continue }
-    case = @case_for(job, protected)
+    if not now.is_candidate(job) { continue }
+    case = now.case_for(job)
     verdict = judge(case)
     if verdict is :demote(demotion) and not waits_for_session(job, verdicts) {
       allowed.push(demotion)

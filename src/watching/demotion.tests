@@ -6,9 +6,10 @@ import /src/fake_kernel { link_to }
 import /src/kernel { Kernel }
 import /src/process { Identity }
 import /src/protection
+import /src/watch_settings { Settings }
 import /src/watcher {
-  Settings, boot_if_off, continue_programs, decisions, publish, run, run_programs, usual,
-  watch_during, watch_with,
+  boot_if_off, continue_programs, decisions, publish, run, run_programs, usual, watch_during,
+  watch_with,
 }
 import ./programs { Program, ffmpeg, gnucash }
 

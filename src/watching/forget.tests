@@ -7,9 +7,10 @@ import /src/forgetting
 import /src/kernel { Kernel }
 import /src/protection
 import /src/unseen
+import /src/watch_settings { Settings }
 import /src/watcher {
-  Settings, boot_if_off, continue_programs, has_logged, history_lines, publish, reasons_to_spare,
-  run, run_programs, show_programs, usual, watch_during, watch_hastily,
+  boot_if_off, continue_programs, has_logged, history_lines, publish, reasons_to_spare, run,
+  run_programs, show_programs, usual, watch_during, watch_hastily,
 }
 import ./drawn { Chain, Glimpse, Glimpses, looks_at, set_to_work, show, starters_of_payroll }
 import ./programs {

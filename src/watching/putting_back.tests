@@ -5,10 +5,11 @@ import tasks
 import /src/fake_files { boot_file, history_file, list_file, log_file, marks_file, sessions_file }
 import /src/kernel { Kernel }
 import /src/protection
+import /src/watch_settings { Settings }
 import /src/watcher {
-  Settings, boot_if_off, changes, continue_for_a_look, continue_programs, decisions, end,
-  has_logged, publish, run, run_programs, set_autogroups, times_logged, usual, watch_during,
-  watch_sessions, watch_with, with_sessions,
+  boot_if_off, changes, continue_for_a_look, continue_programs, decisions, end, has_logged, publish,
+  run, run_programs, set_autogroups, times_logged, usual, watch_during, watch_sessions, watch_with,
+  with_sessions,
 }
 import ./programs {
   Program, ffmpeg, gnucash, rival_py, tiles_sh, work_in_own_session, work_py, work_under_tiles_sh,

@@ -8,8 +8,9 @@ import /src/forgetting
 import /src/kernel { Kernel }
 import /src/protection
 import /src/state
+import /src/watch_settings { Settings }
 import /src/watcher {
-  Settings, boot_if_off, continue_programs, decisions, has_logged, publish, reasons_to_spare, run,
+  boot_if_off, continue_programs, decisions, has_logged, publish, reasons_to_spare, run,
   run_programs, usual, watch_during, watch_hastily,
 }
 import ./drawn { Glimpse, Glimpses, set_to_work, show }

@@ -1,8 +1,9 @@
 // A job is only lowered for those that Linux compares its nice value with.
 import /src/kernel { Kernel }
 import /src/protection
+import /src/watch_settings { Settings }
 import /src/watcher {
-  Settings, continue_programs, decisions, has_logged, lines_about_work, make_cgroup, run_programs,
+  continue_programs, decisions, has_logged, lines_about_work, make_cgroup, run_programs,
   set_autogroups, usual, watch_during, watch_with,
 }
 import ./programs { Program, rival_py, work_py }

@@ -5,9 +5,10 @@ import /src/fake_files { history_file, log_file }
 import /src/kernel { Kernel }
 import /src/process { Identity }
 import /src/protection
+import /src/watch_settings { Settings }
 import /src/watcher {
-  Settings, changes, continue_programs, decisions, has_logged, lines_about_work, make_cgroup,
-  run_programs, set_autogroups, times_logged, watch_sessions, watch_with, with_sessions,
+  changes, continue_programs, decisions, has_logged, lines_about_work, make_cgroup, run_programs,
+  set_autogroups, times_logged, watch_sessions, watch_with, with_sessions,
 }
 import ./programs {
   Program, ffmpeg, rival_py, second_py, tiles_sh, work_in_own_session, work_under_tiles_sh,
