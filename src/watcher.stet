@@ -1,17 +1,18 @@
 // Looks at the processes at regular intervals, and acts on what it finds.
 import tasks
+import ./choice { Choice, Review }
 import ./decision_log
 import ./explain
 import ./family { has_relative_matching, has_window_below, is_helper_in }
 import ./history { drops_start }
-import ./job { Job }
 import ./kernel { Kernel }
 import ./knowledge { Knowledge }
 import ./ledger { Ledger, Release }
-import ./policy { Case, Demotion, is_protected_or_in_use, judge }
+import ./policy { Demotion, is_protected_or_in_use }
 import ./priority
 import ./process { Identity, is_name_for }
 import ./protection
+import ./refusals { Refusal }
 import ./rosters { Rosters, is_whole }
 import ./scan
 import ./sessions { Step }
@@ -181,7 +182,7 @@ fn Watcher.take_turn(edit self) {
 
   // A turn that succeeds has acted on the review's choice, and saved what was learned.
   claim if succeeds {
-    last Watcher.review(_, _) returned review and match review.chosen {
+    last choice.review returned review and match review.chosen {
       none => true
       some(:process(_)) => Watcher.demote called
       some(:session(_)) => Watcher.lower_session called
@@ -286,7 +287,7 @@ fn Watcher.take_turn(edit self) {
   )
 
   found = @check_sessions(protected)
-  Review { chosen, refusals } = @review(protected, @judge_sessions(found))
+  Review { chosen, refusals } = @review(found, protected)
   prove if chosen is some(:session(step)) {
     is_whole(step.roster, @situation(protected), @own_session)
   }
@@ -378,18 +379,6 @@ fn Watcher.save(edit self) {
   @known.save()
 }
 
-// The most convincing of the demotions that are allowed, and why other convincing jobs are spared.
-data Review { chosen: Choice?, refusals: List<Refusal> }
-data Refusal { identity: Identity, reason: Text, words: Text }
-type Choice = process(Demotion) | session(Step)
-
-fn Choice.case(self) -> read Case {
-  match self {
-    :process(demotion) => demotion.case
-    :session(step) => step.case
-  }
-}
-
 // Finds out which of the lowered sessions are due to be put back, and returns the rosters.
 fn Watcher.check_sessions(edit self, protected: [Text]) -> Rosters {
   claim identical(self, Watcher { ..old self, ledger: @ledger })
@@ -410,140 +399,9 @@ fn Watcher.check_sessions(edit self, protected: [Text]) -> Rosters {
   found
 }
 
-type Verdicts = Map<Int, sessions.Verdict>
-
-fn Watcher.judge_sessions(self, found: Rosters) -> Verdicts {
-  claim every number, verdict in result {
-    @settings.lowers_sessions
-      and found.get(number) is some(roster)
-      and (verdict is not :lower(step) or identical(step.roster, roster))
-  }
-
-  var verdicts = Verdicts()
-  if not @settings.lowers_sessions { return verdicts }
-  for number, roster in found { verdicts[number] = sessions.judge(roster) }
-  verdicts
-}
-
-fn verdict_on_session_of(job: Job, verdicts: Verdicts) -> read sessions.Verdict? {
-  verdicts.get(try job.process.session?.number)
-}
-
-// A session's step can be undone, so a job takes none of its own while that's on the way.
-fn waits_for_session(job: Job, verdicts: Verdicts) -> Bool {
-  verdict_on_session_of(job, verdicts) is some(:lower(_) | :unconvinced_of(_))
-}
-
-fn Watcher.review(self, protected: [Text], verdicts: Verdicts) -> Review {
-  claim if result.chosen is some(:process(demotion)) {
-    @situation(protected).is_case_for_job(demotion.case)
-      and not waits_for_session(demotion.case.job, verdicts)
-  }
-
-  claim if result.chosen is some(:session(step)) { is_step_in(step, verdicts) }
-  claim every number, verdict in verdicts {
-    if verdict is :lower(step) and not @ledger.due.has(number) {
-      result.chosen is some(choice) and choice.case().worth() >= step.case.worth()
-    }
-  }
-
-  // If any job meets every condition, one is chosen, and none of them is more convincing.
-  claim every case: Case {
-    if @situation(protected).is_case_for_job(case)
-        and case.meets_every_condition()
-        and not waits_for_session(case.job, verdicts) {
-      result.chosen is some(choice) and choice.case().worth() >= case.worth()
-    }
-  }
-
+fn Watcher.review(self, found: Rosters, protected: [Text]) -> Review {
   now = Situation { known: @known, settings: @settings, protected }
-  var allowed = List<Demotion>(), refusals = List<Refusal>()
-  for _, job in @known.tracker.jobs {
-    invariant every demotion in allowed {
-      @situation(protected).is_case_for_job(demotion.case)
-        and not waits_for_session(demotion.case.job, verdicts)
-    }
-
-    invariant every case: Case {
-      if @situation(protected).is_case_for_job(case)
-          and case.meets_every_condition()
-          and not waits_for_session(case.job, verdicts)
-          and not _rest.has(case.job.process.identity) {
-        any demotion in allowed { identical(demotion.case, case) }
-      }
-    }
-
-    if not now.is_candidate(job) { continue }
-    case = now.case_for(job)
-    verdict = judge(case)
-    if verdict is :demote(demotion) and not waits_for_session(job, verdicts) {
-      allowed.push(demotion)
-    } else if verdict is not :unconvinced {
-      refusals.append(refusals_for(case, verdict, verdict_on_session_of(job, verdicts)))
-    }
-  }
-
-  chosen = choose(allowed.max_by(demotion => demotion.case.weight()), @best_step(verdicts))
-  Review { chosen, refusals }
-}
-
-spec fn is_step_in(step: Step, verdicts: Verdicts) -> Bool {
-  any _, verdict in verdicts { verdict is :lower(allowed) and identical(allowed, step) }
-}
-
-fn Watcher.best_step(self, verdicts: Verdicts) -> Step? {
-  claim if result is some(best) { is_step_in(best, verdicts) }
-  claim every number, verdict in verdicts {
-    if verdict is :lower(step) and not @ledger.due.has(number) {
-      result is some(best) and best.case.worth() >= step.case.worth()
-    }
-  }
-
-  var best: Step? = none
-  for number, verdict in verdicts {
-    :lower(step) = verdict else continue
-    if @ledger.due.has(number) { continue }
-    if best is not some(other) or step.case.weight() > other.case.weight() { best = step }
-  }
-
-  best
-}
-
-fn choose(demotion: Demotion?, step: Step?) -> Choice? {
-  for_session = step else return :process(try demotion)
-  if demotion is some(own) and own.case.weight() > for_session.case.weight() {
-    :process(own)
-  } else {
-    :session(for_session)
-  }
-}
-
-// Why a convincing job takes no step of its own, and why its session takes none.
-fn refusals_for(case: Case, own: policy.Verdict, session: sessions.Verdict?) -> List<Refusal> {
-  var reasons = List<(Text, Text)>()
-  match session {
-    some(:lower(_)) => return []
-    some(:unconvinced_of(other)) => reasons.push(("others", explain.unconvinced_of(case, other)))
-    some(:held(hold)) => if case.session_exemption() is none {
-      reasons.push(("session: {hold.kind()}", explain.held(case, hold)))
-    }
-    some(:lowest_priority) => reasons.push(("session: lowest", explain.lowest_session(case)))
-
-    // If it has any readings, the session may well be lowered in a look or two.
-    some(:uncrowded) => if not case.job.session_contention.readings.is_empty() { return [] }
-    none => {}
-  }
-
-  if session is not some(:unconvinced_of(_)) {
-    match own {
-      :exempt(why) => reasons.push(("{why}", explain.exemption(case, why)))
-      :uncrowded => reasons.push(("uncrowded", explain.uncrowded(case)))
-      :crowded_outside => reasons.push(("outside", explain.crowded_outside(case)))
-      :demote(_) | :unconvinced | :measuring => {}
-    }
-  }
-
-  reasons.map(((reason, words)) => Refusal { identity: case.job.process.identity, reason, words })
+  choice.review(now, choice.judge_sessions(now, found), @ledger.due)
 }
 
 // This and those that it calls return the lines that they logged, for printing.
