@@ -4,7 +4,7 @@ import ./family { have_same_keys }
 import ./history { Forgets, History }
 import ./marks { SavedMarks }
 import ./state
-import ./tracker { Look, Tracker, has_saved_marks_of }
+import ./tracker { Look, Tracker, has_recalled, has_saved_marks_of, keep_marks_of }
 
 pub type Knowledge {
   pub readonly history: History,
@@ -18,6 +18,12 @@ pub type Knowledge {
 pub fn Knowledge.load() -> Knowledge {
   history = state.load_history()
   Knowledge { history, saved_history: history, saved_marks: state.load_marks() }
+}
+
+// No job has lost a mark, and each new one has those that were saved for it.
+pub spec fn Knowledge.keeps_marks_of(self, was: Knowledge) -> Bool {
+  keep_marks_of(@tracker.jobs, was.tracker.jobs)
+    and has_recalled(@tracker.jobs, was.tracker.jobs, was.saved_marks)
 }
 
 pub fn Knowledge.observe(edit self, look: Look, patience: Patience) {

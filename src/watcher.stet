@@ -3,14 +3,13 @@ import tasks
 import ./choice { Choice, Review }
 import ./decision_log
 import ./explain
-import ./family { has_relative_matching, has_window_below, is_helper_in }
-import ./history { drops_start }
+import ./guarantees { allows_demotion, keeps_unforgotten, was_clear_at_look }
 import ./kernel { Kernel }
 import ./knowledge { Knowledge }
 import ./ledger { Ledger, Release }
 import ./policy { Demotion, is_protected_or_in_use }
 import ./priority
-import ./process { Identity, is_name_for }
+import ./process { Identity }
 import ./protection
 import ./refusals { Refusal }
 import ./rosters { Rosters, is_whole }
@@ -18,7 +17,7 @@ import ./scan
 import ./sessions { Step }
 import ./situation { Situation }
 import ./state
-import ./tracker { Look, has_recalled, marks_carry_on }
+import ./tracker { Look, marks_carry_on }
 import ./usage { Elapsed }
 import ./watch_settings { Settings }
 
@@ -46,21 +45,10 @@ pub fn run(settings: Settings) {
   // What an earlier watcher left lowered is put back even if the history is damaged.
   claim before state.load_history() { put_all_back called }
 
-  // A launcher that an earlier watcher saved is never demoted, however long this one runs, unless
-  // it has been forgotten.
+  // A launcher or a protected command's starter that an earlier watcher saved is never demoted,
+  // however long this one runs, unless that has been forgotten.
   claim before priority.lower(demotion) {
-    command = demotion.case.job.process.command()
-    (last state.load_history returned saved and not saved.of(command).launches_interactive)
-      or any state.load_forgotten() returned forgotten { forgotten.has(command) }
-  }
-
-  // Nor is one that has started a protected command, whatever is forgotten while that's protected.
-  claim before priority.lower(demotion) {
-    command = demotion.case.job.process.command()
-    last state.load_history returned saved and every started in demotion.case.protected {
-      not saved.of(command).has_started.has(started)
-        or any state.load_forgotten() returned forgets { drops_start(forgets, command, started) }
-    }
+    last state.load_history returned saved and allows_demotion(saved, demotion.case)
   }
 
   _lock = state.lock()
@@ -81,18 +69,7 @@ pub fn run(settings: Settings) {
   watcher.take_whole_turn()
   var last_problem = ""
   while tasks.sleep(settings.interval) is :woke {
-    invariant every command: Text {
-      watcher.known.history.of(command).launches_interactive
-        or not loaded.of(command).launches_interactive
-        or any state.load_forgotten() returned forgotten { forgotten.has(command) }
-    }
-
-    invariant every command: Text {
-      every started in loaded.of(command).has_started {
-        watcher.known.history.of(command).has_started.has(started)
-          or any state.load_forgotten() returned forgets { drops_start(forgets, command, started) }
-      }
-    }
+    invariant keeps_unforgotten(watcher.known.history, loaded)
 
     watcher.take_whole_turn() catch e {
       if "{e}" != last_problem { Log.line("sure-enough: {e}") }
@@ -131,14 +108,7 @@ fn put_all_back(edit ledger: Ledger, reason: Release, settings: Settings) {
 
 // Stopping partway could lose what was learned, or leave a demotion in the log that wasn't made.
 fn Watcher.take_whole_turn(edit self) {
-  claim before priority.lower(demotion) {
-    command = demotion.case.job.process.command()
-    every started in demotion.case.protected {
-      not (old @known.history).of(command).has_started.has(started)
-        or any state.load_forgotten() returned forgets { drops_start(forgets, command, started) }
-    }
-  }
-
+  claim before priority.lower(demotion) { allows_demotion(old @known.history, demotion.case) }
   claim if old @settings.is_dry_run { Kernel.set_session never called }
 
   @has_looked = false
@@ -153,109 +123,37 @@ fn Watcher.take_whole_turn(edit self) {
 }
 
 fn Watcher.take_turn(edit self) {
-  claim priority.lower.calls.size <= 1
-  claim Ledger.lower.calls.size <= 1
+  // It takes at most one step, of a kind that the settings allow.
+  claim priority.lower.calls.size <= 1 and Ledger.lower.calls.size <= 1
   claim priority.lower never called or Ledger.lower never called
   claim if old @settings.is_dry_run { Kernel.set_session never called }
   claim if not old @settings.lowers_sessions { Ledger.lower never called }
   claim identical(@settings, old @settings)
 
-  // However a turn ends, no launcher is lost unless it was forgotten, and no job loses a mark.
-  claim every command: Text {
-    @known.history.of(command).launches_interactive
-      or not (old @known.history).of(command).launches_interactive
-      or any state.load_forgotten() returned forgotten { forgotten.has(command) }
-  }
+  // However it ends, nothing that's known is lost. If it succeeds, it has acted and saved.
+  claim keeps_unforgotten(@known.history, old @known.history) and @known.keeps_marks_of(old @known)
+  claim if succeeds { has_acted_on_review() and @known.is_saved() }
 
-  claim every command: Text {
-    every started in (old @known.history).of(command).has_started {
-      @known.history.of(command).has_started.has(started)
-        or any state.load_forgotten() returned forgets { drops_start(forgets, command, started) }
-    }
-  }
-
-  claim every identity, job in @known.tracker.jobs {
-    (old @known.tracker.jobs).get(identity) is not some(was) or job.marks.keep(was.marks)
-  }
-
-  claim has_recalled(@known.tracker.jobs, old @known.tracker.jobs, old @known.saved_marks)
-
-  // A turn that succeeds has acted on the review's choice, and saved what was learned.
-  claim if succeeds {
-    last choice.review returned review and match review.chosen {
-      none => true
-      some(:process(_)) => Watcher.demote called
-      some(:session(_)) => Watcher.lower_session called
-    }
-  }
-
-  claim if succeeds { @known.is_saved() }
-
-  // The lock is taken once, and then the list is read, and then the processes.
+  // The lock is taken once. Under it, the look comes after the list is read and each `forget` is
+  // followed.
   claim protection.lock.calls.size <= 1
   claim before protection.load() { protection.lock returned _ }
-  claim before scan.all() { protection.load returned _ }
-
-  // Before that look, whatever has been forgotten has left the history.
   claim before state.load_forgotten() { protection.lock returned _ }
+  claim before scan.all() { protection.load returned _ }
   claim before Watcher.look(watcher, _) {
     last state.load_forgotten returned forgets and watcher.known.history.has_forgotten(forgets)
   }
 
-  // It's held until the demotion is made, but not while printing, which can block for ever.
+  // It's held until the step is made. Printing can block for ever, so that comes after saving too.
   claim before priority.lower(_) { protection.unlock never called }
   claim before Ledger.lower(_, _) { protection.unlock never called }
-  claim before Console.print(_) { protection.unlock called }
+  claim before Console.print(_) { protection.unlock called and Watcher.save called }
 
-  // Nor does saving wait for that.
-  claim before Console.print(_) { Watcher.save called }
-
-  // A demotion is judged on that list, that look and the history as the look left it.
-  claim before Watcher.demote(watcher, demotion) {
-    last protection.load returned protected
-      and watcher.situation(protected).is_case_for_job(demotion.case)
-  }
-
+  // A step is judged on that list, that look and the history as the look left it.
+  claim before Watcher.demote(watcher, demotion) { watcher.has_judged(:process(demotion)) }
+  claim before Watcher.lower_session(watcher, step) { watcher.has_judged(:session(step)) }
   claim before priority.lower(demotion) {
-    command = demotion.case.job.process.command()
-    not (old @known.history).of(command).launches_interactive
-      or any state.load_forgotten() returned forgotten { forgotten.has(command) }
-  }
-
-  claim before priority.lower(demotion) {
-    command = demotion.case.job.process.command()
-    every started in demotion.case.protected {
-      not (old @known.history).of(command).has_started.has(started)
-        or any state.load_forgotten() returned forgets { drops_start(forgets, command, started) }
-    }
-  }
-
-  // So that look showed no window below it, and nothing protected in it, above it or below it.
-  claim before priority.lower(demotion) {
-    judged = demotion.case.job.process
-    pid = judged.identity.pid
-    last scan.all returned processes
-      and processes.get(pid) == judged
-      and not has_window_below(processes, pid)
-      and not is_helper_in(processes, judged)
-      and last protection.load returned protected
-      and every command in protected {
-        not judged.matches_command(command) and not has_relative_matching(processes, pid, command)
-      }
-  }
-
-  // Nor does it come from a protected command that has ended.
-  claim before priority.lower(demotion) {
-    last protection.load returned protected
-      and every name in demotion.case.job.marks.protectable_names {
-        every command in protected { not is_name_for(name, command) }
-      }
-  }
-
-  // A session's step is judged on every process that the look found in the session.
-  claim before Watcher.lower_session(watcher, step) {
-    last protection.load returned protected
-      and is_whole(step.roster, watcher.situation(protected), watcher.own_session)
+    allows_demotion(old @known.history, demotion.case) and was_clear_at_look(demotion.case.job)
   }
 
   // Every look is followed by putting back what it found to be due, before the log can fail.
@@ -268,58 +166,9 @@ fn Watcher.take_turn(edit self) {
 
   lock = protection.lock()
   protected = protection.load()
-  forgets = state.load_forgotten()
-  @known.forget(forgets)
-  spec before = self
-  prove every command: Text {
-    every started in (old @known.history).of(command).has_started {
-      @known.history.of(command).has_started.has(started) or drops_start(forgets, command, started)
-    }
-  }
-
-  @look(protected)
-  proof marks_carry_on(
-    @known.tracker.jobs,
-    before.known.tracker.jobs,
-    old @known.tracker.jobs,
-    before.known.saved_marks,
-    old @known.saved_marks,
-  )
-
+  @learn(protected)
   found = @check_sessions(protected)
   Review { chosen, refusals } = @review(found, protected)
-  prove if chosen is some(:session(step)) {
-    is_whole(step.roster, @situation(protected), @own_session)
-  }
-
-  prove if chosen is some(:process(demotion)) {
-    command = demotion.case.job.process.command()
-    not @known.history.of(command).launches_interactive
-      and every started in demotion.case.protected {
-        not @known.history.of(command).has_started.has(started)
-      }
-  }
-
-  prove if chosen is some(:process(demotion)) {
-    command = demotion.case.job.process.command()
-    every started in demotion.case.protected {
-      not before.known.history.of(command).has_started.has(started)
-    }
-  }
-
-  prove if chosen is some(:process(demotion)) {
-    command = demotion.case.job.process.command()
-    every started in demotion.case.protected {
-      not (old @known.history).of(command).has_started.has(started)
-        or drops_start(forgets, command, started)
-    }
-  }
-
-  prove if chosen is some(:process(demotion)) {
-    every name in demotion.case.job.marks.protectable_names {
-      every command in protected { not is_name_for(name, command) }
-    }
-  }
 
   // Only this comes between the look and the demotion, since it mustn't depend on the log.
   if not @settings.is_dry_run { @ledger.put_back() }
@@ -329,22 +178,48 @@ fn Watcher.take_turn(edit self) {
   }
 
   protection.unlock(lock)
+  @save_and_report(lines, refusals)
+}
 
-  @save() catch e {
-    decision_log.print(lines)
-    fail e
+spec fn has_acted_on_review() -> Bool {
+  last choice.review returned review and match review.chosen {
+    none => true
+    some(:process(_)) => Watcher.demote called
+    some(:session(_)) => Watcher.lower_session called
   }
+}
 
-  spec saved = self
-  decision_log.print(lines)
-  for refusal in refusals { @explain_once(refusal) }
-  prove identical(@known.tracker, saved.known.tracker)
-    and identical(@known.saved_marks, saved.known.saved_marks)
+spec fn Watcher.has_judged(self, chosen: Choice) -> Bool {
+  last protection.load returned protected and @is_based_on_all(chosen, protected)
+}
+
+// A demotion has all that's known of its job, and a session's step has that of every job in it.
+spec fn Watcher.is_based_on_all(self, chosen: Choice, protected: [Text]) -> Bool {
+  match chosen {
+    :process(demotion) => @situation(protected).is_case_for_job(demotion.case)
+    :session(step) => is_whole(step.roster, @situation(protected), @own_session)
+  }
 }
 
 // The claims' own view of it, which the code doesn't use.
 spec fn Watcher.situation(self, protected: [Text]) -> Situation {
   Situation { known: @known, settings: @settings, protected }
+}
+
+// Follows each `forget` that's waiting, and then looks at the processes.
+fn Watcher.learn(edit self, protected: [Text]) {
+  claim keeps_unforgotten(@known.history, old @known.history) and @known.keeps_marks_of(old @known)
+
+  @known.forget(state.load_forgotten())
+  spec between = @known
+  @look(protected)
+  proof marks_carry_on(
+    @known.tracker.jobs,
+    between.tracker.jobs,
+    old @known.tracker.jobs,
+    between.saved_marks,
+    old @known.saved_marks,
+  )
 }
 
 fn Watcher.look(edit self, protected: [Text]) {
@@ -363,20 +238,6 @@ fn Watcher.look(edit self, protected: [Text]) {
   @has_looked = true
   @known.observe(Look { processes, elapsed, protected }, @settings.patience)
   @explained.retain(((identity, _)) => @known.tracker.jobs.has(identity))
-}
-
-// If one file can't be written, the others still are.
-fn Watcher.save(edit self) {
-  claim if succeeds { @known.is_saved() }
-  claim identical(self, Watcher { ..old self, known: @known, ledger: @ledger })
-  claim @known.has_only_saved(old @known)
-
-  @ledger.save() catch e {
-    @known.save()
-    fail e
-  }
-
-  @known.save()
 }
 
 // Finds out which of the lowered sessions are due to be put back, and returns the rosters.
@@ -400,6 +261,9 @@ fn Watcher.check_sessions(edit self, protected: [Text]) -> Rosters {
 }
 
 fn Watcher.review(self, found: Rosters, protected: [Text]) -> Review {
+  proved require every _, roster in found { is_whole(roster, @situation(protected), @own_session) }
+  claim if result.chosen is some(chosen) { @is_based_on_all(chosen, protected) }
+
   now = Situation { known: @known, settings: @settings, protected }
   choice.review(now, choice.judge_sessions(now, found), @ledger.due)
 }
@@ -469,6 +333,34 @@ fn Watcher.lower_session(edit self, step: Step) -> List<Text> {
   }
 
   [line]
+}
+
+// `lines` have been logged already.
+fn Watcher.save_and_report(edit self, lines: [Text], refusals: [Refusal]) {
+  claim if succeeds { @known.is_saved() }
+  claim @known.has_only_saved(old @known)
+
+  @save() catch e {
+    decision_log.print(lines)
+    fail e
+  }
+
+  decision_log.print(lines)
+  for refusal in refusals { @explain_once(refusal) }
+}
+
+// If one file can't be written, the others still are.
+fn Watcher.save(edit self) {
+  claim if succeeds { @known.is_saved() }
+  claim identical(self, Watcher { ..old self, known: @known, ledger: @ledger })
+  claim @known.has_only_saved(old @known)
+
+  @ledger.save() catch e {
+    @known.save()
+    fail e
+  }
+
+  @known.save()
 }
 
 fn Watcher.explain_once(edit self, refusal: Refusal) {
