@@ -223,6 +223,16 @@ pub fn mark(edit jobs: Jobs, processes: Processes, protected: [Text]) {
   }
 
   prove every identity, job in jobs {
+    job.marks.keep(inherited[identity].marks)
+      and inherited[identity].marks.keep(marked[identity].marks)
+      and marked[identity].marks.keep((old jobs)[identity].marks)
+  } by {
+    passing_up_keeps_marks(job, identity, inherited, protected)
+    inheriting_keeps_marks(inherited[identity], marked[identity], marked, processes)
+    marking_keeps_marks(marked[identity], (old jobs)[identity], identity.pid, processes, protected)
+  }
+
+  prove every identity, job in jobs {
     has_protectable_names(job, identity, old jobs, processes)
   } by {
     names_are_handed_down(inherited[identity], identity, old jobs, marked, processes)

@@ -1,8 +1,8 @@
 // The terms that the watcher's claims are written in. Only proofs use them.
-import ./family { has_relative_matching, has_window_below, is_helper_in }
+import ./family { Jobs, has_relative_matching, has_window_below, is_helper_in }
 import ./history { History, drops_start }
 import ./job { Job }
-import ./policy { Case }
+import ./policy { Case, is_protected_or_in_use }
 import ./process { Processes, is_name_for }
 import ./protection
 import ./scan
@@ -18,28 +18,41 @@ spec fn was_start_forgotten(starter: Text, started: Text) -> Bool {
   any state.load_forgotten() returned forgets { drops_start(forgets, starter, started) }
 }
 
-// It still has each launcher, and each start of a protected command, that hasn't been forgotten.
-pub spec fn keeps_unforgotten(later: History, earlier: History) -> Bool {
-  (every command: Text {
+pub spec fn keeps_unforgotten_launchers(later: History, earlier: History) -> Bool {
+  every command: Text {
     later.of(command).launches_interactive
       or not earlier.of(command).launches_interactive
       or was_forgotten(command)
-  })
-    and every command: Text {
-      every started in earlier.of(command).has_started {
-        later.of(command).has_started.has(started) or was_start_forgotten(command, started)
-      }
-    }
+  }
 }
 
-// The history doesn't have the job's command as a launcher, or as the starter of one that's
-// protected, unless that has been forgotten since.
-pub spec fn allows_demotion(learned: History, case: Case) -> Bool {
-  command = case.job.process.command()
-  (not learned.of(command).launches_interactive or was_forgotten(command))
-    and every started in case.protected {
-      not learned.of(command).has_started.has(started) or was_start_forgotten(command, started)
+pub spec fn keeps_unforgotten_starts(later: History, earlier: History) -> Bool {
+  every command: Text {
+    every started in earlier.of(command).has_started {
+      later.of(command).has_started.has(started) or was_start_forgotten(command, started)
     }
+  }
+}
+
+// Whether the history has the job's command as a launcher, and that hasn't been forgotten since.
+pub spec fn is_unforgotten_launcher(case: Case, learned: History) -> Bool {
+  command = case.job.process.command()
+  learned.of(command).launches_interactive and not was_forgotten(command)
+}
+
+// The same for its having started a command that's protected.
+pub spec fn is_unforgotten_starter(case: Case, learned: History) -> Bool {
+  command = case.job.process.command()
+  any started in case.protected {
+    learned.of(command).has_started.has(started) and not was_start_forgotten(command, started)
+  }
+}
+
+// The latest look left each job that it didn't find clear with a reason to be left alone.
+pub spec fn are_spared_unless_clear(jobs: Jobs, protected: [Text]) -> Bool {
+  last scan.all returned processes and every _, job in jobs {
+    is_protected_or_in_use(job, protected) or is_clear_in(job, processes, protected)
+  }
 }
 
 // The look showed no window below the job or that it's a helper of, and nothing protected in it,
@@ -51,6 +64,8 @@ pub spec fn was_clear_at_look(job: Job) -> Bool {
 }
 
 spec fn is_clear_in(job: Job, processes: Processes, protected: [Text]) -> Bool {
+  opaque
+
   pid = job.process.identity.pid
   processes.get(pid) == job.process
     and not has_window_below(processes, pid)

@@ -3,7 +3,10 @@ import tasks
 import ./choice { Choice, Review }
 import ./decision_log
 import ./explain
-import ./guarantees { allows_demotion, keeps_unforgotten, was_clear_at_look }
+import ./guarantees {
+  are_spared_unless_clear, is_unforgotten_launcher, is_unforgotten_starter,
+  keeps_unforgotten_launchers, keeps_unforgotten_starts, was_clear_at_look,
+}
 import ./kernel { Kernel }
 import ./knowledge { Knowledge }
 import ./ledger { Ledger, Release }
@@ -45,10 +48,14 @@ pub fn run(settings: Settings) {
   // What an earlier watcher left lowered is put back even if the history is damaged.
   claim before state.load_history() { put_all_back called }
 
-  // A launcher or a protected command's starter that an earlier watcher saved is never demoted,
-  // however long this one runs, unless that has been forgotten.
+  // A launcher that an earlier watcher saved is never demoted, however long this one runs.
   claim before priority.lower(demotion) {
-    last state.load_history returned saved and allows_demotion(saved, demotion.case)
+    last state.load_history returned saved and not is_unforgotten_launcher(demotion.case, saved)
+  }
+
+  // Nor is one that has started a protected command, whatever is forgotten while that's protected.
+  claim before priority.lower(demotion) {
+    last state.load_history returned saved and not is_unforgotten_starter(demotion.case, saved)
   }
 
   _lock = state.lock()
@@ -69,7 +76,8 @@ pub fn run(settings: Settings) {
   watcher.take_whole_turn()
   var last_problem = ""
   while tasks.sleep(settings.interval) is :woke {
-    invariant keeps_unforgotten(watcher.known.history, loaded)
+    invariant keeps_unforgotten_launchers(watcher.known.history, loaded)
+    invariant keeps_unforgotten_starts(watcher.known.history, loaded)
 
     watcher.take_whole_turn() catch e {
       if "{e}" != last_problem { Log.line("sure-enough: {e}") }
@@ -108,7 +116,10 @@ fn put_all_back(edit ledger: Ledger, reason: Release, settings: Settings) {
 
 // Stopping partway could lose what was learned, or leave a demotion in the log that wasn't made.
 fn Watcher.take_whole_turn(edit self) {
-  claim before priority.lower(demotion) { allows_demotion(old @known.history, demotion.case) }
+  claim before priority.lower(demotion) {
+    not is_unforgotten_starter(demotion.case, old @known.history)
+  }
+
   claim if old @settings.is_dry_run { Kernel.set_session never called }
 
   @has_looked = false
@@ -131,7 +142,9 @@ fn Watcher.take_turn(edit self) {
   claim identical(@settings, old @settings)
 
   // However it ends, nothing that's known is lost. If it succeeds, it has acted and saved.
-  claim keeps_unforgotten(@known.history, old @known.history) and @known.keeps_marks_of(old @known)
+  claim keeps_unforgotten_launchers(@known.history, old @known.history)
+  claim keeps_unforgotten_starts(@known.history, old @known.history)
+  claim @known.keeps_marks_of(old @known)
   claim if succeeds { has_acted_on_review() and @known.is_saved() }
 
   // The lock is taken once. Under it, the look comes after the list is read and each `forget` is
@@ -152,8 +165,10 @@ fn Watcher.take_turn(edit self) {
   // A step is judged on that list, that look and the history as the look left it.
   claim before Watcher.demote(watcher, demotion) { watcher.has_judged(:process(demotion)) }
   claim before Watcher.lower_session(watcher, step) { watcher.has_judged(:session(step)) }
+  claim before priority.lower(demotion) { was_clear_at_look(demotion.case.job) }
   claim before priority.lower(demotion) {
-    allows_demotion(old @known.history, demotion.case) and was_clear_at_look(demotion.case.job)
+    not is_unforgotten_launcher(demotion.case, old @known.history)
+      and not is_unforgotten_starter(demotion.case, old @known.history)
   }
 
   // Every look is followed by putting back what it found to be due, before the log can fail.
@@ -208,7 +223,9 @@ spec fn Watcher.situation(self, protected: [Text]) -> Situation {
 
 // Follows each `forget` that's waiting, and then looks at the processes.
 fn Watcher.learn(edit self, protected: [Text]) {
-  claim keeps_unforgotten(@known.history, old @known.history) and @known.keeps_marks_of(old @known)
+  claim keeps_unforgotten_launchers(@known.history, old @known.history)
+  claim keeps_unforgotten_starts(@known.history, old @known.history)
+  claim @known.keeps_marks_of(old @known)
 
   @known.forget(state.load_forgotten())
   spec between = @known
@@ -223,6 +240,8 @@ fn Watcher.learn(edit self, protected: [Text]) {
 }
 
 fn Watcher.look(edit self, protected: [Text]) {
+  claim if succeeds { are_spared_unless_clear(@known.tracker.jobs, protected) }
+
   // The list may be missing or cut short while an editor saves it. So when it loses a command,
   // nothing is demoted until that has been missing at three looks.
   if @last_protected.any(command => not protected.has(command)) {
@@ -263,6 +282,12 @@ fn Watcher.check_sessions(edit self, protected: [Text]) -> Rosters {
 fn Watcher.review(self, found: Rosters, protected: [Text]) -> Review {
   proved require every _, roster in found { is_whole(roster, @situation(protected), @own_session) }
   claim if result.chosen is some(chosen) { @is_based_on_all(chosen, protected) }
+  claim if result.chosen is some(:process(demotion)) {
+    reputation = @known.history.of(demotion.case.job.process.command())
+    not is_protected_or_in_use(demotion.case.job, protected)
+      and not reputation.launches_interactive
+      and every started in demotion.case.protected { not reputation.has_started.has(started) }
+  }
 
   now = Situation { known: @known, settings: @settings, protected }
   choice.review(now, choice.judge_sessions(now, found), @ledger.due)
@@ -270,6 +295,7 @@ fn Watcher.review(self, found: Rosters, protected: [Text]) -> Review {
 
 // This and those that it calls return the lines that they logged, for printing.
 fn Watcher.act_on(edit self, chosen: Choice?) -> List<Text> {
+  claim identical(@known.history, old @known.history)
   claim every identity, job in @known.tracker.jobs {
     (old @known.tracker.jobs).get(identity) is some(was)
       and identical(job.marks, was.marks)

@@ -105,6 +105,27 @@ spec fn has_heard(job: Job, identity: Identity, jobs: Jobs, protected: [Text]) -
     }
 }
 
+proof fn marking_keeps_marks(
+  job: Job,
+  was: Job,
+  pid: Pid,
+  processes: Processes,
+  protected: [Text],
+) {
+  require is_marked(job, was, pid, processes, protected)
+  claim job.marks.keep(was.marks)
+}
+
+proof fn inheriting_keeps_marks(job: Job, was: Job, marked: Jobs, processes: Processes) {
+  require has_inherited(job, was, marked, processes)
+  claim job.marks.keep(was.marks)
+}
+
+proof fn passing_up_keeps_marks(job: Job, identity: Identity, inherited: Jobs, protected: [Text]) {
+  require inherited.has(identity) and has_heard(job, identity, inherited, protected)
+  claim job.marks.keep(inherited[identity].marks)
+}
+
 proof fn names_are_handed_down(
   job: Job,
   identity: Identity,
