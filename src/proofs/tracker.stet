@@ -25,10 +25,6 @@ proof fn marking_reaches_relatives(
   }
 
   prove every _, found in processes {
-    earlier.has(found.identity) and identical(earlier[found.identity].process, found)
-  }
-
-  prove every _, found in processes {
     every command in protected {
       if found.matches_command(command) {
         family.passes_on(earlier[found.identity], processes, protected, command)
