@@ -68,8 +68,14 @@ pub spec fn Job.makes_launcher(self, command: Text) -> Bool {
     or (@shows_window() and @process.command() == command)
 }
 
+// Keeps it from bringing those commands back into the history.
 pub fn Job.forget(edit self, forgets: Forgets) {
   claim identical(self, Job { ..old self, marks: @marks }) and @follows_forget(old self, forgets)
+  claim @marks.have_forgotten(
+    old @marks,
+    forgets,
+    if @process.is_own and @process.contact is :window { @process.command() } else { none },
+  )
 
   has_own_window = @process.is_own and @process.contact is :window
   @marks.forget(forgets, if has_own_window { @process.command() } else { none })

@@ -55,7 +55,7 @@ pub fn Marks.new() -> Marks {
   }
 }
 
-// Nothing has been lost that gets the process, or a command that it comes from, left alone.
+// None has been lost, of the kinds that last for the life of the process.
 pub spec fn Marks.keep(self, was: Marks) -> Bool {
   (@was_interactive or not was.was_interactive)
     and (@has_launched_interactive or not was.has_launched_interactive)

@@ -30,7 +30,7 @@ const plot_py_entry = `[{"pid":90,"start_time":0},{"was_interactive":true,`
   + `"forgotten_runs":[],"forgotten_starts":[],"forgotten_starters":[],`
   + `"command":"python3.11 plot.py","has_window":true}]`
 
-test "a watcher carries on from an earlier release that was killed, and from its forget" {
+test "a watcher carries on from a killed one of an earlier release, and from its forget" {
   protection.protect(["rival.py", "payroll.py"])
   set_autogroups(true)
   Fs.files[marks_file] = marks_of([work_py_entry, plot_py_entry]).bytes
