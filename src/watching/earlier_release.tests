@@ -34,7 +34,10 @@ test "a watcher carries on from a killed one of an earlier release, and from its
   protection.protect(["rival.py", "payroll.py"])
   set_autogroups(true)
   Fs.files[marks_file] = marks_of([work_py_entry, plot_py_entry]).bytes
-  Fs.files[history_file] = (`{"commands":{"python3.11 plot.py":{"runs":[],"launches_interactive":true,"has_started":[]}}}`).bytes
+  Fs.files[history_file] = (
+    `{"commands":{"python3.11 plot.py":`
+      + `{"runs":[],"launches_interactive":true,"has_started":[]}}}`
+  ).bytes
   Fs.files[sessions_file] = (
     `{"boot_id":"7a363577",`
       + `"lowered":[[2,{"job":"python3.11 tiles.py (pid 80)","original":0,"values":[5]}]]}`
