@@ -86,6 +86,15 @@ test "a running process's title has been seen, though only its first word" with 
   })
 }
 
+test "a whole title has been seen, but not its first word with the colon" with scenarios {
+  with_tool(() => {
+    start_process(20, "perl")
+    write_file("/proc/20/cmdline", "Wages: March")
+    expect run_command("protect 'Wages: March'") == CommandResult {}
+    expect run_command("protect Wages:") == warning_of(["Wages:"])
+  })
+}
+
 test "a name in the history has been seen, and a misspelled one hasn't" with scenarios {
   with_tool(() => {
     write_file(history_file, `{"commands":{"python3.11 year end.py":{},"gnucash":{}}}`)

@@ -47,6 +47,14 @@ test "a protected command that sets its title is left alone, and so is what it s
   expect not has_logged("tiles") and not Fs.files[history_file].contains("tiles")
 }
 
+test "a whole title protects a job, but its first word with the colon doesn't" {
+  (command, lowered): (Text, List<Int>) = each(("Wages: March", []), ("Wages:", [42]))
+  protection.protect(["rival.py", command])
+  titled = Program { pid: 42, name: "perl", title: "Wages: March" }
+  watch_during(() => run_programs([titled, rival_py], 2m))
+  expect Kernel.nice.keys() == lowered
+}
+
 test "a slash after a script's name makes no difference to the history, or to protection" {
   protection.protect(["rival.py"])
   spellings = ["payroll", "payroll/", "./payroll//"]
