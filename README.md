@@ -119,7 +119,7 @@ A process inherits its parent's priority, so a protected command is also slowed 
 | The same file is run by another name, as through a link or by `python3 -m payroll`. | Protect each of those names. |
 | You protect `python3 batch.py`, which the log calls `python3.11 batch.py`, and it ends before the next look. What it left running isn't covered, since an ended command only goes by the log's name, its program and its script. | Protect just the script. |
 | Its file name isn't UTF-8. `protect` accepts the name with a warning, but it never matches. | Rename the file. |
-| It replaces its arguments with a title that doesn't begin with its name. (`npm` does cover "npm run payroll", and `payroll.pl` covers "payroll.pl: March".) | Protect the title's first word, as `ps` shows it. |
+| It replaces its arguments with a title that doesn't begin with its name, as when payroll.pl becomes "Wages: March". | Keep its name on the list, and add the title's first word from `ps x`, less any folder and a final colon: `protect Wages`. |
 | It joins a lowered session, or is protected while it's in one. It shares that priority until the next look, which doesn't come while the watcher is suspended or after `kill -9`. So does a window. | Resume the watcher, or start another. |
 
 ### A program with a window can be lowered
